@@ -1,0 +1,93 @@
+// What a file's name suggests about its job. A name is a path below the watched folder.
+
+pub type Label = lock | backup | scratch | plain
+
+// How a file's name relates to one document.
+pub type Relation = lock | backup | named_after | unrelated
+
+// An editor's swap file counts as a lock. It marks the document as open, and isn't a copy of it.
+const lock_prefixes: List<Text> = [".~lock.", ".#", "~$"]
+
+const lock_suffixes: List<Text> = [
+  ".lock", "-lock", "_lock", ".lockfile", ".lck", ".lk", ".pid", ".dwl", ".dwl2", ".laccdb", "-shm",
+  ".swp", ".swo", ".swx", ".swpx", ".kate-swp",
+]
+
+const backup_suffixes: List<Text> = ["~", ".bak", "-bak", ".bk", ".backup", ".old", ".orig"]
+const scratch_prefixes: List<Text> = [".goutputstream-", ".tmp", "#"]
+const scratch_suffixes: List<Text> = [".tmp", ".temp", ".part", ".autosave", "-journal", "-wal"]
+
+const decoration = ascii_set(".#~$")
+
+pub fn base(name: Str) -> Str {
+  (folder, last) = name.cut_last('/')
+  last else folder
+}
+
+pub fn is_below(name: Str, folder: Str) -> Bool {
+  name.starts_with(folder) and name.get(folder.size) == '/'
+}
+
+pub fn label(name: Str) -> Label {
+  lower = base(name).lower_ascii()
+  backed_up = backup_suffixes.filter_map(suffix => lower.strip_suffix(suffix)).first()
+
+  // The backup of a lock file is still no copy of the document.
+  if is_lock(lower) or (backed_up is some(inner) and is_lock(inner)) { return :lock }
+  if backed_up is not none { return :backup }
+  if has_affix(lower, scratch_prefixes, scratch_suffixes) { :scratch } else { :plain }
+}
+
+fn is_lock(lower: Str) -> Bool {
+  lower == "lock" or has_affix(lower, lock_prefixes, lock_suffixes)
+}
+
+fn has_affix(text: Str, prefixes: [Text], suffixes: [Text]) -> Bool {
+  prefixes.any(prefix => text.starts_with(prefix)) or suffixes.any(suffix => text.ends_with(suffix))
+}
+
+// Returns "notes" for notes.txt, .notes.txt.swp and .~lock.notes.txt#.
+fn stem(name: Str) -> Str {
+  base(name).trim_prefix(".~lock.").trim_chars(decoration).cut('.').0
+}
+
+// Returns a key that a document shares with the locks, backups and temporary files beside it.
+pub fn family(name: Str) -> Text { "{name.trim_suffix(base(name))}{stem(name)}" }
+
+pub fn relation(name: Str, document: Str) -> Relation {
+  own = base(name)
+  whole = base(document)
+
+  // Only what is added to the document's name counts, so Cargo.lock.bak is a backup of Cargo.lock.
+  has_whole = has_word(own, whole, may_be_numbered: true)
+  added = if has_whole { label(own.replace(whole, "x")) } else { label(own) }
+  if added is :lock { return :lock }
+  if not has_whole and not has_word(own, stem(document), may_be_numbered: false) {
+    return :unrelated
+  }
+
+  if added is :backup { return :backup }
+
+  // notes-2.txt may be a copy of notes.txt, but notes.pdf is another document.
+  if has_whole or added is :scratch or own.cut_last('.').1 == whole.cut_last('.').1 {
+    :named_after
+  } else {
+    :unrelated
+  }
+}
+
+// Whether `word` is in `text`, and not just as a part of a longer word.
+fn has_word(text: Str, word: Str, may_be_numbered: Bool) -> Bool {
+  if word.is_empty() or not text.contains(word) { return false }
+  for start in 0..text.size {
+    if not text.bytes[start..].starts_with(word) { continue }
+    if text.get(start - 1) is some(before) and (before.is_letter() or before.is_digit()) {
+      continue
+    }
+
+    after = text.get(start + word.size) else return true
+    if not after.is_letter() and (may_be_numbered or not after.is_digit()) { return true }
+  }
+
+  false
+}

@@ -1,0 +1,60 @@
+test "the lock files of well-known applications are locks" {
+  name = each(
+    ".~lock.notes.txt#",
+    ".#notes.txt",
+    "~$tes.txt",
+    "notes.txt.lock",
+    ".notes.txt.swp",
+    "LOCK",
+    "notes.LCK",
+    "sub/.lock",
+    "notes.txt.lock~",
+    "notes.txt.lock.bak",
+    "notes.txt.bak.lock",
+    "~$notes.txt.bak",
+  )
+  expect label(name) == :lock
+  expect relation(name, "notes.txt") == :lock
+}
+
+test "backups" {
+  name = each("notes.txt~", "notes.bak", "notes.txt.BAK", "notes.txt.~1~", "old/notes.txt.orig")
+  expect label(name) == :backup
+  expect relation(name, "notes.txt") == :backup
+}
+
+test "other names that may hold a copy" {
+  name = each(
+    "notes.txt.gz",
+    "notes.txt1",
+    "#notes.txt#",
+    "notes.tmp",
+    "notes (copy).txt",
+    "old/notes.txt",
+    "Backup of notes.txt",
+    "notes.txt-journal",
+  )
+  expect relation(name, "notes.txt") == :named_after
+}
+
+test "other documents and their backups are unrelated" {
+  name = each("notes.pdf", "footnotes.txt", "notes2.txt", "todo.txt~", "sedA1b2C3", "é", "~")
+  expect relation(name, "notes.txt") == :unrelated
+}
+
+test "a document may itself be named like a lock" {
+  expect relation("Cargo.lock.bak", "Cargo.lock") == :backup
+  expect relation("Cargo.lock.lock", "Cargo.lock") == :lock
+}
+
+test "a family is the files beside a document that share its stem" {
+  expect family(each("a/.~lock.notes.txt#", "a/.notes.txt.swp", "a/notes~")) == "a/notes"
+}
+
+test "no name makes it panic" (name: Text, document: Text) {
+  _ = relation(name, document)
+  _ = family(name)
+}
+
+expect label("clock") == :plain and label("package-lock.json") == :plain
+expect is_below("a/b", "a") and not is_below("ab/c", "a") and not is_below("a", "a")

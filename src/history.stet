@@ -1,0 +1,254 @@
+// Follows each file through its renames, and keeps the steps of its life.
+import system
+import ./events { Event, Inode, Look }
+import ./names
+
+pub type Action =
+  | found
+  | unseen  // it appeared or changed, and no event said so
+  | created
+  | written
+  | closed
+  | moved_in
+  | renamed(from: Text)
+  | swapped(from: Text)
+  | removed
+  | replaced
+  | moved_out
+  | vanished  // it left, and no event said so
+
+// A file is settled once it's closed or renamed, which is how an application says that it's done.
+pub type Phase = fresh | open | settled | gone
+
+// One thing that happened to a file, and the state that it left the file in.
+pub data Step {
+  index: Int,  // orders the steps of all files. Steps that one event caused share it.
+  at: Duration,
+  action: Action,
+  name: Text,
+  phase: Phase,
+  version: Int,  // the index at which these contents began, or 0 if they predate the watch
+  size: Int?,
+}
+
+pub data File {
+  id: Int,
+  steps: List<Step>,
+  is_folder: Bool,
+  inode: Inode? = none,
+  is_regular: Bool? = none,
+  modified: system.FileTime? = none,
+}
+
+pub fn File.last(self) -> read Step { @steps[@steps.size - 1] }
+
+// Returns the position of the latest step up to `index`.
+pub fn File.position(self, index: Int) -> Int? {
+  count = @steps.partition_point(step => step.index <= index)
+  if count == 0 { none } else { count - 1 }
+}
+
+// Returns the latest step up to `index`, if the file was in the folder then.
+pub fn File.state(self, index: Int) -> read Step? {
+  step = @steps[try @position(index)]
+  if step.phase is :gone { none } else { step }
+}
+
+pub type History {
+  pub readonly files: Map<Int, File> = Map(),
+  pub readonly last_loss: Duration? = none,
+  holders: Map<Text, Int> = Map(),
+  families: Map<Text, Set<Int>> = Map(),
+  file_count: Int = 0,
+  index: Int = 0,
+  now: Duration = 0s,
+  added: List<Step> = [],
+}
+
+pub fn History.new() -> History { History {} }
+
+pub fn History.holder(self, name: Str) -> read File? { @files.get(try @holders.get(name)) }
+
+// Returns the ids of the files that have had a name in the same family as `name`.
+pub fn History.relatives(self, name: Str) -> List<Int> {
+  (@families.get(names.family(name)) else return []).keys()
+}
+
+// Returns the steps that the event added.
+pub fn History.apply(edit self, event: Event) -> List<Step> {
+  @index += 1
+  @now = event.at
+  name = event.name
+  match event.change {
+    :found => @discover(event, :found)
+    :found_late => @discover(event, :unseen)
+    :created => @discover(event, :created)
+    :written => @change(event, :written)
+    :closed => @change(event, :closed)
+    :touched => if @holders.get(name) is some(id) { @file(id).modified = none }
+    :removed => @end(name, :removed)
+    :moved_in => @move_in(name, event.is_folder)
+    :moved_out => for inner in @tree(name) { @end(inner, :moved_out) }
+    :renamed(to) => @rename(name, to, event.is_folder)
+    :swapped(other) => @swap(name, other, event.is_folder)
+    :seen(look) => @inspect(name, look)
+    :lost(present) => {
+      @last_loss = event.at
+      for known in @holders.keys() {
+        if not present.has(known) { @end(known, :vanished) }
+      }
+    }
+  }
+
+  replace(edit @added, [])
+}
+
+// Drops what happened before `time`, apart from the state that it left.
+pub fn History.forget_before(edit self, time: Duration) {
+  @files.retain((_, file) => file.last().phase is not :gone or file.last().at >= time)
+  @families.clear()
+  for id, edit file in @files {
+    stale = file.steps.partition_point(step => step.at < time)
+    if stale > 1 { file.steps.remove_range(0, stale - 1) }
+    for step in file.steps {
+      @families.get_or_insert(names.family(step.name), Set()).add(id)
+    }
+  }
+}
+
+fn History.file(edit self, id: Int) -> edit File {
+  @files.get(id) else panic("a file is kept for as long as it has a name")
+}
+
+// A listing may run ahead of the events, so a name that's already known is no news.
+fn History.discover(edit self, event: Event, action: Action) {
+  if not @holders.has(event.name) { @begin(event.name, event.is_folder, action) }
+}
+
+fn History.change(edit self, event: Event, action: Action) {
+  if @holders.get(event.name) is some(id) {
+    @add_step(id, action, event.name)
+  } else {
+    @begin(event.name, event.is_folder, :unseen)
+  }
+}
+
+fn History.begin(edit self, name: Str, is_folder: Bool, action: Action) {
+  id = @file_count
+  @file_count += 1
+  @files[id] = File { id, steps: [], is_folder }
+  @give_name(id, action, name)
+}
+
+fn History.give_name(edit self, id: Int, action: Action, name: Str) {
+  @holders[name] = id
+  @families.get_or_insert(names.family(name), Set()).add(id)
+  @add_step(id, action, name)
+}
+
+fn History.end(edit self, name: Str, action: Action) {
+  if @holders.swap_remove(name) is some(id) { @add_step(id, action, name) }
+}
+
+fn History.move_in(edit self, name: Str, is_folder: Bool) {
+  @end(name, :replaced)
+  @begin(name, is_folder, :moved_in)
+}
+
+fn History.rename(edit self, from: Str, to: Str, is_folder: Bool) {
+  if not @holders.has(from) { return @move_in(to, is_folder) }
+  moving = @lift(from)
+  for (old_name, id) in moving {
+    new_name = "{to}{old_name.trim_prefix(from)}"
+    @end(new_name, :replaced)
+    @give_name(id, :renamed(old_name), new_name)
+  }
+}
+
+// Linux reports a swap as a rename there and back. If the other name was free, that's what it was.
+fn History.swap(edit self, one: Str, other: Str, is_folder: Bool) {
+  if not @holders.has(one) or not @holders.has(other) {
+    @rename(one, other, is_folder)
+    @index += 1
+    return @rename(other, one, is_folder)
+  }
+
+  going = @lift(one)
+  coming = @lift(other)
+  for (name, id) in coming {
+    @give_name(id, :swapped(name), "{one}{name.trim_prefix(other)}")
+  }
+
+  for (name, id) in going {
+    @give_name(id, :swapped(name), "{other}{name.trim_prefix(one)}")
+  }
+}
+
+// Returns `top`, and every name below it if it's a folder.
+fn History.tree(self, top: Str) -> List<Text> {
+  if not (@holder(top) else return []).is_folder { return [top] }
+  @holders.keys().filter(name => name == top or names.is_below(name, top))
+}
+
+// Takes the names from the files of a tree, and returns them.
+fn History.lift(edit self, top: Str) -> List<(Text, Int)> {
+  var lifted = List<(Text, Int)>()
+  for name in @tree(top) {
+    lifted.push((name, @holders.swap_remove(name) else panic("a tree has only known names")))
+  }
+
+  lifted
+}
+
+fn History.add_step(edit self, id: Int, action: Action, name: Str) {
+  var step = Step { index: @index, at: @now, action, name, phase: :settled, version: 0, size: none }
+  edit file = @files.get(id) else panic("a file is kept for as long as it has a name")
+  match action {
+    :found => {}
+    :unseen | :moved_in | :created | :written => {
+      step.version = @index
+      file.modified = none
+      if action is :created { step.phase = :fresh }
+      if action is :written { step.phase = :open }
+    }
+    :closed | :renamed(_) | :swapped(_) | :removed | :replaced | :moved_out | :vanished => {
+      step.version = file.last().version
+      step.size = file.last().size
+      if action is :removed | :replaced | :moved_out | :vanished { step.phase = :gone }
+    }
+  }
+
+  if not file.is_folder { @added.push(step) }
+  file.steps.push(step)
+}
+
+// A look that contradicts the events shows that some change went unreported, as one that's made
+// through a memory map does.
+fn History.inspect(edit self, name: Str, look: Look) {
+  known = @holder(name) else return
+  if known.inode is some(inode) and inode != look.inode {
+    is_folder = known.is_folder
+    @end(name, :vanished)
+    @begin(name, is_folder, :unseen)
+  } else if known.is_contradicted_by(look) {
+    @add_step(known.id, :unseen, name)
+  }
+
+  edit file = @file(@holders.get(name) else panic("the name still has a holder"))
+  file.inode = look.inode
+  file.is_regular = look.is_regular
+  file.modified = look.modified
+
+  // Renames and closes don't change the size, so it holds back to the last write.
+  version = file.last().version
+  for edit step in reverse file.steps {
+    if step.version != version { break }
+    step.size = look.size
+  }
+}
+
+fn File.is_contradicted_by(self, look: Look) -> Bool {
+  if @is_folder or @last().phase is not :settled { return false }
+  (@last().size is some(size) and size != look.size)
+    or (@modified is some(time) and time != look.modified)
+}

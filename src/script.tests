@@ -1,0 +1,55 @@
+// A short way to write events in tests.
+import system
+import ./events { Change, Event, Inode, Look }
+
+pub fn look(number: Int, size: Int, modified: Int = 0) -> Look {
+  Look {
+    inode: Inode { device: 1, number },
+    size,
+    modified: system.FileTime.from_seconds(modified),
+    is_regular: true,
+  }
+}
+
+// Reads events such as "written a; seen a INODE SIZE; wait MS; renamed a b", which come 10 ms
+// apart. "have a INODE SIZE" is a file that was there at the start, and a folder's name ends in /.
+pub fn events(script: Str) -> List<Event> {
+  var all = List<Event>(), at = 0s
+  for line in script.replace("\n", ";").split(';') {
+    words = line.words().list()
+    [verb, subject, ..] = words[..] else continue
+    if verb == "wait" {
+      at += Duration.from_ms(number(subject))
+      continue
+    }
+
+    if verb is not "seen" { at += 10ms }
+    name = subject.trim_suffix("/")
+    is_folder = subject.ends_with("/")
+    if verb == "have" { all.push(Event { at, name, change: :found, is_folder }) }
+    all.push(Event { at, name, change: change(verb, words[1..]), is_folder })
+  }
+
+  all
+}
+
+fn change(verb: Str, words: [Str]) -> Change {
+  match verb {
+    "have" | "seen" =>
+      :seen(look(number(words[1]), number(words[2]), number(words.get(3) else "0")))
+    "found_late" => :found_late
+    "created" => :created
+    "written" => :written
+    "closed" => :closed
+    "touched" => :touched
+    "removed" => :removed
+    "moved_in" => :moved_in
+    "moved_out" => :moved_out
+    "renamed" => :renamed(words[1])
+    "swapped" => :swapped(words[1])
+    "lost" => :lost(Set.of(words.map(word => "{word}")))
+    else => panic("not a verb")
+  }
+}
+
+fn number(word: Str) -> Int { word.to_int() else panic("not a number") }

@@ -69,6 +69,15 @@ pub fn History.new() -> History { History {} }
 
 pub fn History.holder(self, name: Str) -> read File? { @files.get(try @holders.get(name)) }
 
+// Returns the file that had a name just after the step at `index`.
+pub fn History.holder_at(self, name: Str, index: Int) -> read File? {
+  for id in try @families.get(names.family(name)) {
+    if @files[id].state(index) is some(step) and step.name == name { return @files[id] }
+  }
+
+  none
+}
+
 // Returns the ids of the files that have had a name in the same family as `name`.
 pub fn History.relatives(self, name: Str) -> List<Int> {
   (@families.get(names.family(name)) else return []).keys()

@@ -1,0 +1,122 @@
+// Decides where one save ends and the next begins. Each document has its own clock, so saves of
+// different documents may overlap, and a busy log holds nothing up.
+import ./history { History, Step }
+import ./names
+
+pub data Rules {
+  quiet: Duration = 500ms,  // how long a finished document is left alone before its save is over
+  patience: Duration = 3s,  // the same, for one that's new, missing or still open
+  document: Text? = none,   // the only name to follow, whatever it looks like
+}
+
+// A document that never rests is reported in pieces of this length.
+const longest_save = 5m
+
+// The first and last steps that a save took on the document's own name.
+pub data Span { document: Text, first: Int, last: Int, began: Duration, ended: Duration }
+
+type Ongoing { span: Span, is_new: Bool, is_finished: Bool }
+
+pub type Grouper { rules: Rules, ongoing: Map<Text, Ongoing> = Map(), cut_off: List<Span> = [] }
+
+pub fn Grouper.new(rules: Rules) -> Grouper { Grouper { rules } }
+
+pub fn Grouper.note(edit self, step: Step) {
+  match step.action {
+    :found => {}
+    :closed => if @ongoing.has(step.name) { @extend(step.name, step, is_finished: true) }
+    :written => @arrive(step, is_new: false)
+    :unseen | :created | :moved_in => @arrive(step, is_new: true)
+    :renamed(from) => {
+      @depart(from, step)
+      @arrive(step, is_new: true)
+    }
+    :swapped(_) => {
+      @depart(step.name, step)
+      @arrive(step, is_new: false)
+    }
+    :removed | :replaced | :moved_out | :vanished => @depart(step.name, step)
+  }
+}
+
+// Returns the saves that are over, in the order that they began.
+pub fn Grouper.take_due(edit self, past: History, now: Duration) -> List<Span> {
+  var due = @cut_off.filter(span => now - span.ended >= @rules.quiet)
+  @cut_off.retain(span => now - span.ended < @rules.quiet)
+  for _, save in @ongoing {
+    if save.is_over(@rules, past, now) { due.push(save.span) }
+  }
+
+  @ongoing.retain((_, save) => not save.is_over(@rules, past, now))
+  due.sorted_by(span => span.first)
+}
+
+pub fn Grouper.take_all(edit self) -> List<Span> {
+  all = replace(edit @cut_off, []) + @ongoing.map((_, save) => save.span)
+  @ongoing.clear()
+  all.sorted_by(span => span.first)
+}
+
+// Returns when the oldest save that hasn't been taken began.
+pub fn Grouper.oldest(self) -> Duration? {
+  (@cut_off.map(span => span.began) + @ongoing.map((_, save) => save.span.began)).min()
+}
+
+fn Grouper.arrive(edit self, step: Step, is_new: Bool) {
+  if @ongoing.get(step.name) is some(save) and step.at - save.span.ended >= @rules.quiet {
+    @cut_if_finished(step.name)
+  }
+
+  @extend(step.name, step, step.phase is :settled, is_new)
+}
+
+// Replacing a finished document begins another save, however soon. Writing to it again may not,
+// since some applications close and reopen a file within one save.
+fn Grouper.depart(edit self, name: Str, step: Step) {
+  @cut_if_finished(name)
+  @extend(name, step, is_finished: false)
+}
+
+fn Grouper.cut_if_finished(edit self, name: Str) {
+  if @ongoing.get(name) is some(save) and save.is_finished {
+    @cut_off.push(save.span)
+    @ongoing.swap_remove(name)
+  }
+}
+
+fn Grouper.extend(edit self, name: Str, step: Step, is_finished: Bool, is_new: Bool = false) {
+  if not @rules.follows(name) { return }
+  span = Span {
+    document: name,
+    first: step.index,
+    last: step.index,
+    began: step.at,
+    ended: step.at,
+  }
+
+  edit save = @ongoing.get_or_insert(name, Ongoing { span, is_new, is_finished })
+  save.span.last = step.index
+  save.span.ended = step.at
+  save.is_finished = is_finished
+}
+
+fn Rules.follows(self, name: Str) -> Bool {
+  if @document is some(chosen) { name == chosen } else { names.label(name) is :plain }
+}
+
+fn Ongoing.is_over(self, rules: Rules, past: History, now: Duration) -> Bool {
+  if now - @span.began >= longest_save { return true }
+  idle = now - @span.ended
+
+  // A new name gets longer, as it may yet turn out to be a temporary file.
+  if @is_finished and not @is_new { return idle >= rules.quiet }
+  idle >= max(rules.patience, rules.quiet) and not is_being_refilled(@span, past)
+}
+
+// Whether the document is still open, and shorter than it was.
+fn is_being_refilled(span: Span, past: History) -> Bool {
+  now = (past.holder(span.document) else return false).last()
+  if now.phase is :settled { return false }
+  original = past.holder_at(span.document, span.first - 1) else return false
+  now.size is some(size) and original.state(span.first - 1)?.size is some(was) and size < was
+}

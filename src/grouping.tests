@@ -1,0 +1,58 @@
+import ./script
+
+// Returns each save that's over some time after the last event, as "name began-ended" in ms.
+fn saves(text: Str, later: Duration, rules: Rules = Rules {}) -> List<Text> {
+  var past = History.new(), grouper = Grouper.new(rules), spans = List<Span>(), now = 0s
+  for event in script.events(text) {
+    now = event.at
+    spans.append(grouper.take_due(past, now))
+    for step in past.apply(event) { grouper.note(step) }
+  }
+
+  spans.append(grouper.take_due(past, now + later))
+  spans.map(span => "{span.document} {span.began.ms()}-{span.ended.ms()}")
+}
+
+test "a save is over once the document has been quiet" {
+  text = "have a 1 5; written a; written a; closed a"
+  expect saves(text, 499ms) == []
+  expect saves(text, 500ms) == ["a 20-40"]
+  expect saves("{text}; wait 600; written a; closed a", 1s) == ["a 20-40", "a 650-660"]
+}
+
+test "a document that's reopened at once is in the same save" {
+  expect saves("have a 1 5; written a; closed a; written a; closed a", 1s) == ["a 20-50"]
+}
+
+test "each replacement is a save of its own" {
+  once = "created a.tmp; written a.tmp; closed a.tmp; renamed a.tmp a"
+  expect saves("have a 1 5; {once}; {once}", 1s) == ["a 50-50", "a 90-90"]
+}
+
+test "overlapping saves are told apart" {
+  text = "have a 1 5; have b 2 5; written a; written b; closed a; written b; closed b"
+  expect saves(text, 1s) == ["a 30-50", "b 40-70"]
+}
+
+test "a pause doesn't split a save" {
+  expect saves("have a 1 5; removed a; wait 2000; created a; closed a", 1s) == ["a 20-2040"]
+  text = "have a 1 5; written a; seen a 1 0; wait 60000; written a; closed a"
+  expect saves(text, 1s) == ["a 20-60040"]
+}
+
+test "a file that stays open is reported in the end" {
+  expect saves("have a 1 5; written a; seen a 1 9", 2s) == []
+  expect saves("have a 1 5; written a; seen a 1 9", 3s) == ["a 20-20"]
+  expect saves("have a 1 5; written a; seen a 1 0", 5m) == ["a 20-20"]
+}
+
+test "a new file's next save is separate" {
+  text = "created a; closed a; wait 1000; written a; closed a"
+  expect saves(text, 1s) == ["a 10-20", "a 1030-1040"]
+}
+
+test "locks and backups aren't documents, unless one is chosen" {
+  text = "created a.lock; closed a.lock; created a~; closed a~; created a; closed a"
+  expect saves(text, 9s) == ["a 50-60"]
+  expect saves(text, 9s, Rules { document: "a.lock" }) == ["a.lock 10-20"]
+}

@@ -1,6 +1,8 @@
 // A short way to write events in tests.
 import system
 import ./events { Change, Event, Inode, Look }
+import ./grouping { Grouper, Rules, Span }
+import ./history { History }
 
 pub fn look(number: Int, size: Int, modified: Int = 0) -> Look {
   Look {
@@ -31,6 +33,16 @@ pub fn events(script: Str) -> List<Event> {
   }
 
   all
+}
+
+// Returns the history that a script leaves, and the spans of its saves.
+pub fn play(script: Str) -> (History, List<Span>) {
+  var past = History.new(), grouper = Grouper.new(Rules {})
+  for event in events(script) {
+    for step in past.apply(event) { grouper.note(step) }
+  }
+
+  (past, grouper.take_all())
 }
 
 fn change(verb: Str, words: [Str]) -> Change {

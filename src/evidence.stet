@@ -1,0 +1,299 @@
+// Gathers the files and steps of one save, and says what was known of each file at each moment. It
+// looks back on a save that's over, so a later write can show that a file wasn't finished.
+import ./grouping { Span }
+import ./history { File, History, Step }
+import ./names
+import ./verdict { Fill, Role, Witness }
+
+pub data Entry { id: Int, step: Step }
+
+pub data Evidence {
+  past: read History,
+  span: Span,
+  quiet: Duration,
+  original: read File?,   // what had the document's name before the save
+  successor: read File?,  // and after it
+  old_size: Int?,
+  new_size: Int?,
+  entries: List<Entry> = [],   // the save's steps in order, with those of its locks and backups
+  cast: List<Int> = [],        // the files that were there, of those named after the document
+  versions: Set<Int> = Set(),  // those that had its very name
+  may_be_append: Bool = false,
+}
+
+pub fn gather(past: History, span: Span, quiet: Duration) -> Evidence {
+  original = past.holder_at(span.document, span.first - 1)
+  successor = past.holder_at(span.document, span.last)
+  var evidence = Evidence {
+    past,
+    span,
+    quiet,
+    original,
+    successor,
+    old_size: original?.state(span.first - 1)?.size,
+    new_size: successor?.state(span.last)?.size,
+  }
+
+  relatives = past.relatives(span.document)
+  evidence.entries = evidence.find_entries(relatives)
+  for id in relatives { evidence.enlist(id) }
+  evidence.may_be_append = evidence.only_grew()
+  evidence
+}
+
+pub fn Evidence.start(self) -> Int { @entries[0].step.index }
+pub fn Evidence.end(self) -> Int { @entries[@entries.size - 1].step.index }
+
+pub fn Evidence.is_in_place(self) -> Bool { @original is some(file) and file.id == @successor?.id }
+
+pub fn Evidence.has_lost_events(self) -> Bool {
+  @past.last_loss is some(time) and time >= @entries[0].step.at - @quiet
+}
+
+pub fn Evidence.has_unseen_changes(self) -> Bool {
+  @entries.any(entry => entry.step.action is :unseen | :vanished and @role(entry) is not :lock)
+}
+
+// Returns the names of the save's files that were gone before they could be inspected.
+pub fn Evidence.uninspected(self) -> List<Text> {
+  @cast.filter_map(id => {
+    file = @past.files[id]
+    last = Entry { id, step: file.last() }
+    if last.step.phase is :gone and size_of(file, last.step) is none and @role(last) is not :lock {
+      last.step.name
+    } else {
+      none
+    }
+  })
+}
+
+// Whether a step gave the document's name, used it or took it away.
+pub fn Evidence.is_on_document(self, step: Step) -> Bool {
+  step.name == @span.document
+    or (step.action is :renamed(from) | :swapped(from) and from == @span.document)
+}
+
+// Describes a file of the cast just after the step at `index`, if it was in the folder then.
+pub fn Evidence.witness(self, id: Int, index: Int) -> Witness? {
+  file = @past.files[id]
+  step = try file.state(index)
+  if file.is_regular == false and not @versions.has(id) { return none }
+
+  // A hard link has the original's contents, so it's no backup against a write in place.
+  source = if @original is some(original) and is_link(file, original) { original } else { file }
+  var position = source.position(index) else panic("a link is made after its source")
+  if source.steps[position].phase is :gone and position > 0 { position -= 1 }
+  Witness {
+    name: step.name,
+    role: @role(Entry { id: source.id, step }),
+    fill: @fill(source, position),
+    size: size_of(source, source.steps[position]),
+  }
+}
+
+// Looks through the rest of the folder for a file that may have held a copy at any time in the
+// save. Only a save that would otherwise be called dangerous needs this.
+pub fn Evidence.find_bystander(self) -> Witness? {
+  cast = Set.of(@cast)
+  for id, file in @past.files {
+    if not @was_present(file) or cast.has(id) { continue }
+    if @is_in_place() and @original is some(original) and is_link(file, original) { continue }
+    if @as_bystander(file) is some(witness) { return witness }
+  }
+
+  none
+}
+
+fn Evidence.as_bystander(self, file: File) -> Witness? {
+  if file.is_folder {
+    // Files may have come and gone in a folder before it was watched.
+    birth = file.steps[0]
+    is_new = birth.action is :created | :moved_in | :unseen and birth.at >= @span.began - @quiet
+    if file.inode is not none and not is_new { return none }
+    return Witness { name: "{file.last().name}/", role: :unrelated, fill: :unsure, size: none }
+  }
+
+  if file.is_regular == false { return none }
+  for position in (file.position(@start()) else 0)..file.steps.size {
+    step = file.steps[position]
+    if step.phase is :gone { break }
+
+    // While a file is being written, its next state speaks for one that wasn't inspected.
+    is_growing = step.phase is not :settled and file.steps.get(position + 1)?.action == :written
+    if is_growing and step.size is none { continue }
+    role: Role = match names.relation(step.name, @span.document) {
+      :lock => :lock
+      :backup | :named_after => :named_after
+      :unrelated => :unrelated
+    }
+
+    witness = Witness { name: step.name, role, fill: :unsure, size: size_of(file, step) }
+    if verdict.holds_copy(witness, @old_size, @new_size) is not :no { return witness }
+    if not is_growing and (file.steps.get(position + 1) else break).index > @end() { break }
+  }
+
+  none
+}
+
+fn Evidence.role(self, entry: Entry) -> Role {
+  if @versions.has(entry.id) { return :document }
+  match names.relation(entry.step.name, @span.document) {
+    :lock => :lock
+    :backup if @was_written_from_original(entry.step) => :backup
+    :backup | :named_after => :named_after
+    :unrelated => :unrelated
+  }
+}
+
+fn Evidence.was_written_from_original(self, step: Step) -> Bool {
+  @original?.state(@span.first - 1) is some(before) and before.version < step.version < @span.first
+}
+
+fn Evidence.fill(self, file: File, position: Int) -> Fill {
+  step = file.steps[position]
+  if file.id == @original?.id and step.version < @span.first {
+    return if step.phase is :open { :unsure } else { :finished }
+  }
+
+  next = file.steps.get(position + 1)
+  is_written_next = next is some(it) and it.action is :written and it.index <= @end()
+  match step.phase {
+    :fresh => if is_written_next and (step.size else 0) == 0 { :partial } else { :unsure }
+    :open => if is_written_next and @is_torn(file, position) { :partial } else { :unsure }
+    :settled | :gone => {
+      is_rewritten = file.steps[file.position(@end()) else position].version != step.version
+
+      // Some applications reserve the name with an empty file, and then replace it.
+      is_placeholder = size_of(file, step) == 0
+        and next is some(it)
+        and it.action is :replaced
+        and it.at - step.at < @quiet
+      if is_rewritten or is_placeholder { :unsure } else { :finished }
+    }
+  }
+}
+
+// Whether a file was neither the old version nor the new, between this write and the next.
+fn Evidence.is_torn(self, file: File, position: Int) -> Bool {
+  step = file.steps[position]
+  if (step.size, @old_size, @new_size) is (some(size), before, some(after))
+      and size < after
+      and size < (before else after) {
+    return true
+  }
+
+  // An append keeps the old bytes. A long pause may lie between two saves to a file that stays
+  // open.
+  if @may_be_append or file.steps[position + 1].at - step.at >= @quiet { return false }
+
+  // The last write may only have set the length, which was right already.
+  file.steps.get(position + 2)?.action == :written
+    or (step.size is some(size) and size != @new_size)
+}
+
+fn Evidence.only_grew(self) -> Bool {
+  if not @is_in_place() { return false }
+  before = @old_size else return true
+  @entries.all(entry => {
+    entry.id != @original?.id
+      or entry.step.action is not :written
+      or entry.step.size is none
+      or (entry.step.size is some(size) and size > before)
+  })
+}
+
+fn Evidence.was_present(self, file: File) -> Bool {
+  file.steps[0].index <= @end()
+    and (file.last().phase is not :gone or file.last().index >= @start())
+}
+
+fn Evidence.enlist(edit self, id: Int) {
+  file = @past.files[id]
+  if not @was_present(file) or not @is_relative(file) { return }
+  @cast.push(id)
+  had_name =
+    file.steps.any(step => @span.first <= step.index <= @span.last and @is_on_document(step))
+  if had_name { @versions.add(id) }
+}
+
+fn Evidence.is_relative(self, file: File) -> Bool {
+  not file.is_folder and file.steps.any(step => {
+    step.name == @span.document or names.relation(step.name, @span.document) is not :unrelated
+  })
+}
+
+// Returns the span's steps, with those that led up to it and those that tidied up after it.
+fn Evidence.find_entries(self, relatives: [Int]) -> List<Entry> {
+  var previous: Step? = none, next = Int.max_value()
+  for id in relatives {
+    for step in @past.files[id].steps {
+      if step.index < @span.first
+          and step.index > (previous?.index else 0)
+          and @is_on_document(step) {
+        previous = step
+      }
+
+      if @span.last < step.index < next and @is_on_document(step) { next = step.index }
+    }
+  }
+
+  after = previous?.index else 0
+  var near = List<Entry>()
+  for id in relatives {
+    file = @past.files[id]
+    if file.last().index <= after or file.steps[0].index >= next or not @is_relative(file) {
+      continue
+    }
+
+    for step in file.steps {
+      if after < step.index < next and step.action is not :found { near.push(Entry { id, step }) }
+    }
+  }
+
+  near.sort_by_int(entry => entry.step.index)
+  var first = near.partition_point(entry => entry.step.index < @span.first)
+  var end = near.partition_point(entry => entry.step.index <= @span.last)
+  while end < near.size and @is_tidying(near[end], @span.ended) { end += 1 }
+
+  // The temporary file belongs to the save however long it took, and the rest if it had no pause.
+  var earliest = 0
+  if previous is some(step) and step.action is not :found {
+    while earliest < first and @is_tidying(near[earliest], step.at) { earliest += 1 }
+  }
+
+  if near.find_where(entry => entry.id == @successor?.id) is some(birth) {
+    first = min(first, birth)
+  }
+
+  while first > earliest and near[first].step.at - near[first - 1].step.at < @quiet { first -= 1 }
+  copy near[first..end]
+}
+
+// Whether a step tidies up after a save that ended at this time.
+fn Evidence.is_tidying(self, entry: Entry, ended: Duration) -> Bool {
+  if entry.step.at - ended >= @quiet { return false }
+  match entry.step.action {
+    :closed | :removed | :replaced | :moved_out | :vanished | :renamed(_) | :swapped(_) => true
+    :written => names.relation(entry.step.name, @span.document) is :lock
+    :found | :unseen | :created | :moved_in => false
+  }
+}
+
+// Inode numbers are reused, so two files are links to one only if they were there together.
+fn is_link(file: File, original: File) -> Bool {
+  birth = file.steps[0]
+  file.inode is not none
+    and file.inode == original.inode
+    and (original.state(birth.index) is not none or file.state(original.steps[0].index) is not none)
+}
+
+// A file that was created and closed with no write between is known to be empty.
+fn size_of(file: File, step: Step) -> Int? {
+  if step.size is not none { return step.size }
+  [birth, second, ..] = file.steps[..] else return none
+  if birth.action is :created and second.action is :closed and step.version == birth.version {
+    0
+  } else {
+    none
+  }
+}

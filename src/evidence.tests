@@ -1,0 +1,75 @@
+import ./script
+
+// Returns how full a's file was after each step of a's first save.
+fn fills(text: Str) -> List<Fill> {
+  (past, spans) = script.play(text)
+  evidence = gather(past, spans[0], 500ms)
+  evidence.entries.filter_map(entry => evidence.witness(entry.id, entry.step.index)?.fill)
+}
+
+// Returns the names in the steps of each save.
+fn steps(text: Str) -> List<Text> {
+  (past, spans) = script.play(text)
+  spans.map(span => gather(past, span, 500ms).entries.map(entry => entry.step.name).join(" "))
+}
+
+fn bystander(text: Str) -> Text? {
+  (past, spans) = script.play("have a 1 100; {text}; written a; closed a; seen a 1 120")
+  span = spans.last_where(span => span.document == "a") else panic("a is saved")
+  copy gather(past, span, 500ms).find_bystander()?.name
+}
+
+test "a truncated file is partial until its last write" {
+  expect fills("have a 1 100; written a; seen a 1 0; written a; closed a; seen a 1 120")
+    == [:partial, :unsure, :finished]
+}
+
+test "so is one that's overwritten piece by piece" {
+  expect fills("have a 1 100; written a; written a; written a; closed a; seen a 1 100")
+    == [:partial, :unsure, :unsure, :finished]
+}
+
+test "an append isn't shown to be partial" {
+  expect fills(
+    "have a 1 100; written a; seen a 1 105; written a; written a; closed a; seen a 1 120"
+  ) == [:unsure, :unsure, :unsure, :finished]
+}
+
+test "nor is a file that stays open between saves" {
+  text = "have a 1 100; written a; seen a 1 100; wait 900; written a; written a; seen a 1 100"
+  expect fills(text) == [:unsure, :unsure, :unsure]
+}
+
+test "a file that's closed and written again may not have been finished" {
+  expect fills("have a 1 100; written a; closed a; seen a 1 50; written a; closed a; seen a 1 120")
+    == [:unsure, :unsure, :unsure, :finished]
+}
+
+test "an empty file that's replaced at once may be a placeholder" {
+  expect fills("created a; closed a; seen a 1 0; moved_in a") == [:unsure, :unsure]
+}
+
+test "saves in quick succession each get their own lock" {
+  once = "created a.lock; written a; closed a; removed a.lock"
+  again = "created a.lock; removed a; created a; closed a; removed a.lock"
+  expect steps("have a 1 5; {once}; {again}") == ["a.lock a a a.lock", "a.lock a a a a.lock"]
+}
+
+test "a slow temporary file is part of the save, and an old lock isn't" {
+  text =
+    "have a 1 5; created a.lock; wait 900; created x.tmp; wait 900; written x.tmp; renamed x.tmp a"
+  expect steps(text) == ["x.tmp x.tmp a a"]
+}
+
+test "what else in the folder may hold a copy" {
+  expect bystander("have b 2 100") == "b"
+  expect bystander("have old/ 2 0; have old/a.bak 3 7") == "old/a.bak"
+  expect bystander("created d/; seen d 2 0") == "d/"
+  expect bystander("found_late d/; wait 900") == "d/"
+}
+
+test "and what can't" {
+  expect bystander("have b 2 7; have d/ 3 0; have b.lock 4 100") is none
+  expect bystander("have link 1 100") is none
+  expect bystander("have log 2 7; written log; written log; seen log 2 9") is none
+}

@@ -135,7 +135,7 @@ fn Evidence.as_bystander(self, file: File) -> Witness? {
   none
 }
 
-fn Evidence.role(self, entry: Entry) -> Role {
+pub fn Evidence.role(self, entry: Entry) -> Role {
   if @versions.has(entry.id) { return :document }
   match names.relation(entry.step.name, @span.document) {
     :lock => :lock

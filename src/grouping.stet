@@ -15,6 +15,7 @@ const longest_save = 5m
 // The first and last steps that a save took on the document's own name.
 pub data Span { document: Text, first: Int, last: Int, began: Duration, ended: Duration }
 
+// A name that's new may yet turn out to be a temporary file's.
 type Ongoing { span: Span, is_new: Bool, is_finished: Bool }
 
 pub type Grouper { rules: Rules, ongoing: Map<Text, Ongoing> = Map(), cut_off: List<Span> = [] }
@@ -28,12 +29,13 @@ pub fn Grouper.note(edit self, step: Step) {
     :written => @arrive(step, is_new: false)
     :unseen | :created | :moved_in => @arrive(step, is_new: true)
     :renamed(from) => {
-      @depart(from, step)
+      is_temporary = @is_new(from) and @rules.follows(step.name)
+      if is_temporary { @ongoing.swap_remove(from) } else { @depart(from, step) }
       @arrive(step, is_new: true)
     }
     :swapped(_) => {
-      @depart(step.name, step)
-      @arrive(step, is_new: false)
+      if not @is_new(step.name) { @depart(step.name, step) }
+      @extend(step.name, step, is_finished: true)
     }
     :removed | :replaced | :moved_out | :vanished => @depart(step.name, step)
   }
@@ -41,21 +43,47 @@ pub fn Grouper.note(edit self, step: Step) {
 
 // Returns the saves that are over, in the order that they began.
 pub fn Grouper.take_due(edit self, past: History, now: Duration) -> List<Span> {
-  var due = @cut_off.filter(span => now - span.ended >= @rules.quiet)
-  @cut_off.retain(span => now - span.ended < @rules.quiet)
-  for _, save in @ongoing {
-    if save.is_over(@rules, past, now) { due.push(save.span) }
+  var over = List<Text>(), due = List<Span>()
+  for name, save in @ongoing {
+    if save.is_over(@rules, past, now) { over.push(name) }
   }
 
-  @ongoing.retain((_, save) => not save.is_over(@rules, past, now))
+  @conclude(over, past, edit due)
+  for span in replace(edit @cut_off, []) {
+    is_undecided = @is_new(span.document)
+      and (past.holder(span.document) is none or now - span.ended < @rules.patience)
+    if is_undecided or now - span.ended < @rules.quiet {
+      @cut_off.push(span)
+    } else {
+      due.push(span)
+    }
+  }
+
   due.sorted_by(span => span.first)
 }
 
-pub fn Grouper.take_all(edit self) -> List<Span> {
-  all = replace(edit @cut_off, []) + @ongoing.map((_, save) => save.span)
-  @ongoing.clear()
-  all.sorted_by(span => span.first)
+pub fn Grouper.take_all(edit self, past: History) -> List<Span> {
+  var all = List<Span>()
+  @conclude(@ongoing.keys(), past, edit all)
+  (all + replace(edit @cut_off, [])).sorted_by(span => span.first)
 }
+
+// A name that came and went was never a document, so nothing is reported about it.
+fn Grouper.conclude(edit self, documents: [Text], past: History, edit spans: List<Span>) {
+  var temporary = Set<Text>()
+  for name in documents {
+    save = @ongoing.swap_remove(name) else panic("only an ongoing save is concluded")
+    if save.is_new and past.holder(name) is none {
+      temporary.add(name)
+    } else {
+      spans.push(save.span)
+    }
+  }
+
+  @cut_off.retain(span => not temporary.has(span.document))
+}
+
+fn Grouper.is_new(self, name: Str) -> Bool { @ongoing.get(name)?.is_new == true }
 
 // Returns when the oldest save that hasn't been taken began.
 pub fn Grouper.oldest(self) -> Duration? {
@@ -73,8 +101,9 @@ fn Grouper.arrive(edit self, step: Step, is_new: Bool) {
 // Replacing a finished document begins another save, however soon. Writing to it again may not,
 // since some applications close and reopen a file within one save.
 fn Grouper.depart(edit self, name: Str, step: Step) {
+  is_new = @is_new(name) and step.action is not :replaced
   @cut_if_finished(name)
-  @extend(name, step, is_finished: false)
+  @extend(name, step, is_finished: false, is_new)
 }
 
 fn Grouper.cut_if_finished(edit self, name: Str) {
@@ -107,8 +136,6 @@ fn Rules.follows(self, name: Str) -> Bool {
 fn Ongoing.is_over(self, rules: Rules, past: History, now: Duration) -> Bool {
   if now - @span.began >= longest_save { return true }
   idle = now - @span.ended
-
-  // A new name gets longer, as it may yet turn out to be a temporary file.
   if @is_finished and not @is_new { return idle >= rules.quiet }
   idle >= max(rules.patience, rules.quiet) and not is_being_refilled(@span, past)
 }

@@ -56,3 +56,16 @@ test "locks and backups aren't documents, unless one is chosen" {
   expect saves(text, 9s) == ["a 50-60"]
   expect saves(text, 9s, Rules { document: "a.lock" }) == ["a.lock 10-20"]
 }
+
+test "nor is a name that comes and goes, however often" {
+  temporary = "created t; written t; closed t; wait 1000"
+  expect saves("{temporary}; removed t; {temporary}; removed t", 9s) == []
+  once = "{temporary}; renamed t a"
+  expect saves("have a 1 5; {once}; {once}", 9s) == ["a 1050-1050", "a 2090-2090"]
+  expect saves("have a 1 5; {temporary}; swapped t a; removed t", 9s) == ["a 1050-1050"]
+}
+
+test "a first save is kept when the next one begins by deleting it" {
+  text = "created a; closed a; wait 1000; removed a; wait 1000; created a; closed a"
+  expect saves(text, 9s) == ["a 10-20", "a 1030-2050"]
+}

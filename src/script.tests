@@ -42,7 +42,8 @@ pub fn play(script: Str) -> (History, List<Span>) {
     for step in past.apply(event) { grouper.note(step) }
   }
 
-  (past, grouper.take_all())
+  spans = grouper.take_all(past)
+  (past, spans)
 }
 
 fn change(verb: Str, words: [Str]) -> Change {

@@ -1,0 +1,111 @@
+import ./script
+
+fn findings(text: Str) -> List<Finding> {
+  (past, spans) = script.play(text)
+  spans.filter_map(span => examine(past, span, 500ms))
+}
+
+// Returns the save of a document of 100 bytes.
+fn save_of(text: Str) -> Save {
+  for finding in take findings("have a 1 100; {text}") {
+    if take finding is :save(save) and save.document == "a" { return save }
+  }
+
+  panic("a wasn't saved")
+}
+
+// One mark for each row: . for safe, ? for uncertain and ! for dangerous.
+fn Save.marks(self) -> Text {
+  @rows
+    .map(row => match row.crash {
+      :safe(_) => "."
+      :uncertain(_) | :blind => "?"
+      :dangerous => "!"
+    })
+    .join("")
+}
+
+const overwrite = "written a; seen a 1 0; written a; closed a; seen a 1 120"
+
+test "overwriting in place is dangerous until the last write" {
+  save = save_of(overwrite)
+  expect save.marks() == "!?." and save.verdict == :dangerous
+  expect save.rows.map(row => row.reading) == [:incomplete, :unknown, :complete]
+}
+
+test "a rename over the original is safe throughout" {
+  save = save_of("created t; written t; closed t; renamed t a; seen a 2 120")
+  expect save.marks() == "...." and save.verdict == :safe
+  expect save.rows.all(row => row.reading is :complete)
+}
+
+test "a document that's moved aside is safe, but missing" {
+  save = save_of("renamed a a~; created a; written a; closed a; seen a 2 120; removed a~")
+  expect save.marks() == "....." and save.rows[0].witness?.name == "a~"
+  expect save.rows.map(row => row.reading)
+    == [:missing, :incomplete, :unknown, :complete, :complete]
+}
+
+test "deleting first is dangerous, unless the new version is ready" {
+  expect save_of("removed a; created a; written a; closed a; seen a 2 120").marks() == "!!?."
+  ready = "created t; written t; closed t; removed a; renamed t a; seen a 2 120"
+  expect save_of(ready).verdict == :safe
+}
+
+test "a backup protects only while it's there" {
+  backup = "created a~; written a~; closed a~; seen a~ 2 100"
+  expect save_of("{backup}; {overwrite}; removed a~").verdict == :safe
+  expect save_of("{backup}; removed a~; {overwrite}").marks() == "....!?."
+}
+
+test "a lock file of the document's size is no backup" {
+  save = save_of("created a.lock; written a.lock; closed a.lock; seen a.lock 2 100; {overwrite}")
+  expect save.marks() == "...!?." and save.rows[0].is_lock
+}
+
+test "a hard link is no backup against a write in place" {
+  expect save_of("created a~; seen a~ 1 100; {overwrite}").marks() == ".!?."
+  relinked = "created a~; seen a~ 1 100; removed a; created a; written a; closed a; seen a 2 120"
+  expect save_of(relinked).verdict == :safe
+}
+
+test "an old backup, or a file of the same size, leaves it open" {
+  other = each("have a~ 2 60", "have a~ 2 100", "have b 2 100")
+  expect save_of("{other}; {overwrite}").marks() == "??."
+}
+
+test "a backup that was gone too soon makes the verdict uncertain" {
+  brief = "created a~; written a~; closed a~"
+  save = save_of("{brief}; {overwrite}; removed a~")
+  expect save.marks() == "...??.." and save.uninspected == ["a~"]
+  expect save_of("{brief}; created t; written t; renamed t a; seen a 2 9; removed a~").verdict
+    == :uncertain
+}
+
+test "lost events make every moment uncertain" {
+  save = save_of("{overwrite}; lost a")
+  expect save.marks() == "??" and save.verdict == :uncertain
+  expect save.rows.all(row => row.reading is :unknown)
+}
+
+test "overlapping saves get their own verdicts" {
+  save = save_of(
+    "have b 2 50; written b; written a; seen a 1 0; written b; written a; closed b; seen b 2 55; closed a; seen a 1 120"
+  )
+  expect save.marks() == "!?."
+}
+
+test "a run of writes is one row" {
+  save = save_of(
+    "written a; seen a 1 0; written a; written a; seen a 1 80; written a; closed a; seen a 1 120"
+  )
+  expect save.rows.map(row => row.count) == [3, 1, 1]
+}
+
+test "what isn't a save" {
+  expect findings("created t; written t; closed t; removed t") == []
+  expect findings("have a 1 5; touched a; closed a; seen a 1 5 9") == []
+  expect findings("have a 1 5; renamed a b; renamed b a") == []
+  expect findings("have a 1 5; removed a") == [:gone("a", :removed, "a")]
+  expect findings("have a 1 5; renamed a b") == [:gone("a", :renamed("a"), "b")]
+}

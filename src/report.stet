@@ -1,0 +1,195 @@
+// Words and draws the findings.
+import printf
+import unicode
+import ./history { Action }
+import ./timeline { Row, Save }
+import ./verdict { Verdict, Witness }
+
+const flush_notice = "can't be seen from file events, so none of this says what a power cut leaves"
+
+// Names are the application's, so they may hold anything.
+pub fn shown(name: Str) -> Text { printf.replace_control_chars(name) }
+
+pub fn gone(document: Str, action: Action, name: Str) -> Text {
+  what = match action {
+    :removed => "was removed"
+    :moved_out => "was moved out of the folder"
+    :renamed(_) | :swapped(_) => "was renamed to {shown(name)}"
+    else => "is gone"
+  }
+
+  "{shown(document)} {what}, and nothing took its place.\n"
+}
+
+pub fn save_report(number: Int, save: Save) -> Text {
+  var text = "Save {number}: {shown(save.document)}, {save.rows[0].at.float_seconds().to_fixed(1)} s into the watch\n"
+  text.add("  Method   {save.method.title()}\n")
+  text.add("  Crash    {crash_summary(save)}\n")
+  text.add("  Reading  {reading_summary(save)}\n")
+  for doubt in doubts(save) { text.add("  Doubt    {doubt}\n") }
+  text.add("  Flush    {flush_notice}\n\n")
+  for line in draw(save).lines() { text.add("  {line}\n") }
+  text
+}
+
+fn crash_summary(save: Save) -> Text {
+  match save.verdict {
+    :dangerous => "DANGEROUS: the folder held no complete copy {stretches(save, row => row.crash is :dangerous)}"
+    :safe if save.is_first => "safe: there was no earlier version to lose"
+    :safe => "safe: the folder held a complete copy throughout"
+    :uncertain => {
+      unsure = save.rows.any(row => row.crash is :uncertain(_)) and not save.is_first
+      if not unsure { return "uncertain: the evidence has gaps" }
+      "uncertain: the folder may have held no complete copy {stretches(save, row => row.crash is :uncertain(_))}"
+    }
+  }
+}
+
+// Says when a condition held, as in "from 0.0 to 40.2 ms".
+fn stretches(save: Save, holds: fn(Row) -> Bool) -> Text {
+  var parts = List<Text>(), since: Text? = none
+  for row in save.rows {
+    now = offset(save, row)
+    if holds(row) {
+      since = since else now
+    } else if since.take() is some(start) {
+      parts.push(
+        if start == now { "at {now} ms, too briefly to time" } else { "from {start} to {now} ms" }
+      )
+    }
+  }
+
+  if since is some(start) { parts.push("from {start} ms on") }
+  if parts.size > 2 { "{parts[0]}, and {parts.size - 1} more times" } else { parts.join(", and ") }
+}
+
+fn reading_summary(save: Save) -> Text {
+  last_risk = save.rows.find_last_where(row => row.reading is not :complete or row.is_old_version)
+  ready = save.rows.get((last_risk else -1) + 1)
+    else return "uncertain: nothing showed that the new version was finished"
+
+  was_whole = not save.is_first and save.rows.all(row => row.reading is :complete)
+  signal = match ready.action {
+    :closed => " (IN_CLOSE_WRITE)"
+    :renamed(_) | :swapped(_) | :moved_in => " (IN_MOVED_TO)"
+    else => ""
+  }
+
+  time = "{offset(save, ready)} ms{signal}"
+  if was_whole {
+    "safe throughout, and new from {time}"
+  } else {
+    "safe from {time}, so wait for that"
+  }
+}
+
+fn doubts(save: Save) -> List<Text> {
+  var all = List<Text>()
+  if save.has_lost_events { all.push("events were lost, so steps may be missing") }
+  if save.has_unseen_changes { all.push("a file changed with no event to say how") }
+  if save.is_still_open { all.push("{shown(save.document)} wasn't seen to be closed") }
+  for name in save.uninspected {
+    all.push_unique("{shown(name)} was gone too soon to inspect")
+  }
+
+  if save.method.way is :overwrite | :overwrite_or_append
+      and save.verdict is :uncertain
+      and save.rows.any(row => row.crash is :uncertain(_) and row.witness?.name == save.document) {
+    all.push("a write in place can tear the document, even if none was caught doing it")
+  }
+
+  if save.rows.any(row => row.action is :moved_out and not row.is_lock) {
+    all.push("a file left the folder, and may be a copy elsewhere")
+  }
+
+  all
+}
+
+fn draw(save: Save) -> Text {
+  var table: List<List<Text>> = [
+    ["ms", "event", "inode", "bytes", "after a crash", "a plugin reads"],
+  ]
+  for row in save.rows {
+    table.push([
+      offset(save, row),
+      event_text(row),
+      if row.inode is some(inode) { "{inode}" } else { "" },
+      if row.size is some(size) { size.with_commas() } else { "" },
+      crash_text(save, row),
+      reading_text(row),
+    ])
+  }
+
+  unicode.format_table(table, [:right, :left, :right, :right])
+}
+
+fn offset(save: Save, row: Row) -> Text {
+  ((row.at - save.rows[0].at).float_seconds() * 1000.0).to_fixed(1)
+}
+
+fn event_text(row: Row) -> Text {
+  name = if row.is_lock { "lock {row.name}" } else { row.name }
+  match row.action {
+    :found => "find {name}"
+    :unseen => "{name} changed unseen"
+    :created => "create {name}"
+    :written => if row.count == 1 { "write {name}" } else { "write {name} ×{row.count}" }
+    :closed => "close {name}"
+    :moved_in => "move in {name}"
+    :renamed(from) => "rename {from} → {row.name}"
+    :swapped(from) => "swap {from} ↔ {row.name}"
+    :removed => "remove {name}"
+    :replaced => "replace {name}"
+    :moved_out => "move out {name}"
+    :vanished => "{name} vanished unseen"
+  }
+}
+
+// The first characters make a rail down the timeline, which is thickest where the danger is.
+fn crash_text(save: Save, row: Row) -> Text {
+  if save.is_first and row.crash is :dangerous | :uncertain(_) { return "┊ nothing to lose yet" }
+  match (row.crash, row.witness) {
+    (:dangerous, _) => "█ NO COMPLETE COPY"
+    (:safe(_), some(file)) if file.role is :backup => "│ safe in {file.name}, by its size"
+    (:safe(_), some(file)) => "│ safe in {file.name}"
+    (:uncertain(_), some(file)) => "▒ uncertain: {suspicion(file)}"
+    else => "▒ uncertain"
+  }
+}
+
+fn suspicion(file: Witness) -> Text {
+  if file.role is not :document { return "{file.name} may hold a copy" }
+  if file.fill is :finished { "{file.name} wasn't inspected" } else { "{file.name} may be partial" }
+}
+
+fn reading_text(row: Row) -> Text {
+  match row.reading {
+    :complete => if row.is_old_version { "│ the old version" } else { "│ the new version" }
+    :incomplete => "█ a partial file"
+    :missing => "█ no file"
+    :unknown => "▒ uncertain"
+  }
+}
+
+// Counts the saves of each document by method and verdict.
+pub type Tally { pub readonly saves: Int = 0, counts: Map<(Text, Text), Map<Verdict, Int>> = Map() }
+
+pub fn Tally.new() -> Tally { Tally {} }
+
+pub fn Tally.add(edit self, save: Save) {
+  @saves += 1
+  @counts.get_or_insert((save.document, save.method.title()), Map()).increment(save.verdict)
+}
+
+pub fn Tally.summary(self) -> Text {
+  if @saves == 0 {
+    return "No saves were seen. A document that's named like a lock or a backup needs --document.\n"
+  }
+
+  var table: List<List<Text>> = [["safe", "uncertain", "dangerous", "document", "method"]]
+  for (document, method), counts in @counts {
+    table.push(Verdict.all.map(verdict => "{counts.get(verdict) else 0}") + [document, method])
+  }
+
+  "{@saves.with_noun("save", "saves")} in all\n{unicode.format_table(table, [:right, :right, :right])}"
+}

@@ -1,0 +1,65 @@
+import ./script
+import ./timeline
+
+fn first_save(text: Str) -> Save {
+  (past, spans) = script.play(text)
+  some(:save(save)) = timeline.examine(past, spans[0], 500ms) else panic("there's a save")
+  save
+}
+
+fn report_of(text: Str) -> Text { save_report(1, first_save(text)) }
+
+const overwrite = "have a 7 1000; written a; seen a 7 0; written a; closed a; seen a 7 1200"
+
+test "an overwrite" {
+  expect report_of(overwrite) == """
+    Save 1: a, 0.0 s into the watch
+      Method   overwrite in place
+      Crash    DANGEROUS: the folder held no complete copy from 0.0 to 10.0 ms
+      Reading  safe from 20.0 ms (IN_CLOSE_WRITE), so wait for that
+      Flush    can't be seen from file events, so none of this says what a power cut leaves
+
+        ms  event    inode  bytes  after a crash                  a plugin reads
+       0.0  write a      7      0  █ NO COMPLETE COPY             █ a partial file
+      10.0  write a      7  1,200  ▒ uncertain: a may be partial  ▒ uncertain
+      20.0  close a      7  1,200  │ safe in a                    │ the new version
+
+    """
+}
+
+test "a rename over the original" {
+  text = report_of("have a 7 10; created t; written t; closed t; renamed t a; seen a 8 12")
+  expect text.contains("Crash    safe: the folder held a complete copy throughout\n")
+  expect text.contains("Reading  safe throughout, and new from 30.0 ms (IN_MOVED_TO)\n")
+  expect text.contains("rename t → a")
+}
+
+test "a first save has nothing to lose" {
+  text = report_of("created a; written a; closed a; seen a 7 10")
+  expect text.contains("no earlier version to lose") and not text.contains("NO COMPLETE COPY")
+}
+
+test "each doubt is named" {
+  expect report_of("{overwrite}; lost a").contains("Doubt    events were lost")
+  expect report_of("have a 7 10; written a; seen a 7 10").contains("a wasn't seen to be closed")
+  expect report_of("have a 7 10; created a~; written a~; moved_in a; removed a~; seen a 8 12")
+    .contains("Doubt    a~ was gone too soon to inspect")
+}
+
+test "a name can't send escapes to the terminal" {
+  expect not report_of(overwrite.replace(" a", " a\u{1b}[2J")).contains("\u{1b}")
+  expect not gone("a\u{1b}", :renamed("a"), "b\u{1b}").contains("\u{1b}")
+}
+
+test "the summary counts verdicts" {
+  var tally = Tally.new()
+  expect tally.summary().starts_with("No saves were seen.")
+  tally.add(first_save(overwrite))
+  tally.add(first_save(overwrite))
+  expect tally.summary() == """
+    2 saves in all
+    safe  uncertain  dangerous  document  method
+       0          0          2  a         overwrite in place
+
+    """
+}

@@ -1,0 +1,147 @@
+// Puts the kernel's changes and our own looks at files into one trustworthy order.
+//
+// A look always comes later than the change that prompted it, so it may show a later state, or
+// another file. It's kept only once the changes that were made meanwhile have all been read, and
+// none of them spoils it.
+import unix { ChangeKind }
+import ./events { Change, Event, Look }
+
+// How long an event waits for the rest of its rename.
+pub const hold = 20ms
+
+type Unconfirmed { position: Int, follows_write: Bool }
+
+// A position counts from the start of the watch, so it stays valid as events are released.
+pub type Feed {
+  held: List<Event?> = [],
+  released: Int = 0,
+  moves: Map<Int, Int> = Map(),     // the position of each rename's first half
+  latest: Int? = none,              // the position of the latest change, if that was a rename
+  wanted: Map<Text, Bool> = Map(),  // the names to look at, and whether each was last written to
+  unconfirmed: Map<Text, Unconfirmed> = Map(),
+}
+
+pub fn Feed.new() -> Feed { Feed {} }
+
+pub fn Feed.is_idle(self) -> Bool { @held.is_empty() and @wanted.is_empty() }
+
+pub fn Feed.add_change(
+  edit self,
+  at: Duration,
+  name: Str,
+  kind: ChangeKind,
+  is_folder: Bool = false,
+  move_id: Int = 0,
+) {
+  if is_folder and kind is :moved_away | :moved_here { @spoil_all() }
+  if @unconfirmed.get(name) is some(look) and spoils(kind, look.follows_write) { @spoil(name) }
+  if kind is :removed | :moved_away {
+    @wanted.swap_remove(name)
+  } else if not is_folder {
+    @wanted[name] = kind is :written
+  }
+
+  if kind is not :moved_away | :moved_here { @latest = none }
+  change: Change = match kind {
+    :created => :created
+    :written => :written
+    :closed_after_write => :closed
+    :metadata_changed => :touched
+    :removed => :removed
+    :moved_away => {
+      @moves[move_id] = @released + @held.size
+      :moved_out
+    }
+    :moved_here => {
+      if @moves.swap_remove(move_id) is some(position) { return @finish_rename(position, name) }
+      :moved_in
+    }
+    :watch_ended | :events_lost | :unreadable => panic("not a change to one name")
+  }
+
+  @held.push(Event { at, name, change, is_folder })
+}
+
+// Adds a name from a listing. A folder is looked at only once it's watched, through `want`.
+pub fn Feed.add_found(edit self, at: Duration, name: Str, is_folder: Bool, is_late: Bool) {
+  @held.push(Event { at, name, change: if is_late { :found_late } else { :found }, is_folder })
+  if not is_folder { @want(name) }
+}
+
+pub fn Feed.add_loss(edit self, at: Duration, take present: Set<Text>) {
+  @spoil_all()
+  @latest = none
+  @held.push(Event { at, name: "", change: :lost(present) })
+}
+
+pub fn Feed.want(edit self, name: Str) { _ = @wanted.get_or_insert(name, false) }
+
+// Call this when the kernel's queue has been emptied, at `now`. It returns the events that can no
+// longer change, and looks at the names that have changed since the last call.
+pub fn Feed.catch_up(edit self, now: Duration, look_at: fn(Str) -> Look?) -> List<Event> {
+  @unconfirmed.clear()
+  count = @held.find_where(event => event is some(it) and now - it.at < hold) else @held.size
+  ready = @release(count)
+  for name, follows_write in replace(edit @wanted, Map()) {
+    look = look_at(name) else continue
+    @unconfirmed[name] = Unconfirmed { position: @released + @held.size, follows_write }
+    @held.push(Event { at: now, name, change: :seen(look) })
+  }
+
+  ready
+}
+
+// Returns all that's held, apart from the looks that couldn't be confirmed.
+pub fn Feed.drain(edit self) -> List<Event> {
+  @spoil_all()
+  @release(@held.size)
+}
+
+fn Feed.release(edit self, count: Int) -> List<Event> {
+  if count == 0 { return [] }
+  rest = @held.split_off(count)
+  @released += count
+  released = @released
+  @moves.retain((_, position) => position >= released)
+  if @latest is some(position) and position < released { @latest = none }
+  replace(edit @held, rest).filter_map(event => event)
+}
+
+// A look between two writes shows a size that the file really had while it was being written.
+fn spoils(kind: ChangeKind, follows_write: Bool) -> Bool {
+  match kind {
+    :closed_after_write | :metadata_changed => false
+    :written => not follows_write
+    else => true
+  }
+}
+
+fn Feed.spoil(edit self, name: Str) {
+  if @unconfirmed.swap_remove(name) is some(look) { @held[look.position - @released] = none }
+}
+
+fn Feed.spoil_all(edit self) {
+  for name in @unconfirmed.keys() {
+    @spoil(name)
+    @want(name)
+  }
+}
+
+fn Feed.event(edit self, position: Int) -> edit Event {
+  @held[position - @released] else panic("a rename is held until it's released")
+}
+
+// Linux reports a swap as two renames, there and back.
+fn Feed.finish_rename(edit self, position: Int, to: Str) {
+  from = copy @event(position).name
+  if @latest.take() is some(earlier)
+      and @event(earlier).name == to
+      and @event(earlier).change == :renamed(from) {
+    @event(earlier).change = :swapped(from)
+    if not @event(earlier).is_folder { @want(from) }
+    @held[position - @released] = none
+  } else {
+    @event(position).change = :renamed(to)
+    @latest = position
+  }
+}

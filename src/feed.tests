@@ -1,0 +1,68 @@
+import ./script
+
+fn Feed.look(edit self, now: Duration, size: Int) -> List<Event> {
+  @catch_up(now, _ => script.look(1, size))
+}
+
+// Returns the changes that come out once all is quiet and every file has 9 bytes.
+fn Feed.settle(edit self) -> List<Change> {
+  (@look(1s, 9) + @look(2s, 9)).map(event => event.change)
+}
+
+fn seen(size: Int) -> Change { :seen(script.look(1, size)) }
+
+test "the halves of a rename are joined, even across reads" {
+  var feed = Feed.new()
+  feed.add_change(0s, "t", :moved_away, move_id: 4)
+  expect feed.look(1ms, 0) == []
+  feed.add_change(2ms, "a", :moved_here, move_id: 4)
+  expect feed.settle() == [:renamed("a"), seen(9)]
+  expect feed.is_idle()
+}
+
+test "a half with no other is a move in or out" {
+  var feed = Feed.new()
+  feed.add_change(0s, "a", :moved_away, move_id: 4)
+  feed.add_change(0s, "a", :moved_here, move_id: 5)
+  expect feed.settle() == [:moved_out, :moved_in, seen(9)]
+}
+
+test "a rename there and back is a swap" {
+  var feed = Feed.new()
+  feed.add_change(0s, "t", :moved_away, move_id: 4)
+  feed.add_change(0s, "a", :moved_here, move_id: 4)
+  feed.add_change(0s, "a", :moved_away, move_id: 5)
+  feed.add_change(0s, "t", :moved_here, move_id: 5)
+  expect feed.settle() == [:swapped("a"), seen(9), seen(9)]
+}
+
+test "a look is dropped if the file may have been replaced or rewritten before it" {
+  var feed = Feed.new()
+  feed.add_change(0s, "a", :closed_after_write)
+  _ = feed.look(0s, 5)
+  feed.add_change(1ms, "a", each(:moved_here, :written, :removed))
+  expect not feed.settle().has(seen(5))
+}
+
+test "or if events were lost meanwhile" {
+  var feed = Feed.new()
+  feed.add_change(0s, "a", :closed_after_write)
+  _ = feed.look(0s, 5)
+  feed.add_loss(1ms, Set())
+  expect feed.settle() == [:closed, :lost(Set()), seen(9)]
+}
+
+test "a look between two writes is kept" {
+  var feed = Feed.new()
+  feed.add_change(0s, "a", :written)
+  _ = feed.look(0s, 0)
+  feed.add_change(1ms, "a", :written)
+  expect feed.settle() == [:written, seen(0), :written, seen(9)]
+}
+
+test "a look that was never confirmed isn't passed on" {
+  var feed = Feed.new()
+  feed.add_change(0s, "a", :written)
+  _ = feed.look(0s, 0)
+  expect feed.drain().map(event => event.change) == [:written]
+}

@@ -1,0 +1,183 @@
+// Watches a folder and those below it. It lists folders and inspects names, and opens no file.
+//
+// std's TreeWatch won't do here. It holds back a removal that leaves the folder empty for up to
+// 200 ms, which would hide how long a deleted document was gone.
+import file_details
+import io
+import system
+import tasks
+import unix { Watch }
+import ./events { Event, Inode, Look }
+import ./feed { Feed }
+import ./names
+
+// One read has room for more changes than this, however long their names. So a read that returns
+// fewer has emptied the kernel's queue.
+const full_read = 64
+
+// The folders below one that's being renamed, by what follows its name in theirs.
+type Moving { move_id: Int, folders: Map<Int, Text> }
+
+pub type Watcher {
+  top: Path,
+  handle: unix.Watcher,
+  started: MonotonicTime,
+  folders: Map<Int, Text> = Map(),  // the name of each watch's folder, which is empty for the top
+  moving: Moving? = none,
+  feed: Feed = Feed.new(),
+  pub readonly delivered: Duration = 0s,  // every event before this time has been returned
+  pub readonly has_ended: Bool = false,   // the top folder was removed or moved
+}
+
+pub fn Watcher.open(top: Path) -> Watcher {
+  if (io.stat(top) else fail io.error(top, :missing)).kind is not :folder {
+    fail io.error(top, :not_folder)
+  }
+
+  handle = match Watch.open() {
+    :ok(opened) => opened
+    :failed(reason) => fail io.error(top, reason)
+  }
+
+  var watcher = Watcher { top, handle, started: Clock.monotonic() }
+  watcher.add_listing(watcher.explore(""), is_late: false)
+  _ = watcher.catch_up()
+  watcher
+}
+
+pub fn Watcher.is_idle(self) -> Bool { @feed.is_idle() }
+
+// Waits for changes, for at most `patience`, and returns the events that are ready.
+pub fn Watcher.poll(edit self, patience: Duration) -> List<Event> {
+  asked = @now()
+  wait = if @feed.is_idle() { patience } else { 1us }
+  changes: List<unix.Change> = match tasks.limit_waits(wait, () => Watch.read(@handle)) {
+    :ok(changes) => changes
+    :timed_out => []
+    :canceled => return []
+    :failed(reason) => fail io.error(@top, reason)
+    :malformed => fail io.error(@top, :other)
+  }
+
+  // A cancel mustn't make a folder seem unreadable.
+  tasks.uncanceled(forever, () => @take_in(changes))
+  if changes.size >= full_read { return [] }
+  @delivered = asked - feed.hold
+  @catch_up()
+}
+
+// Returns the events that are still held back.
+pub fn Watcher.drain(edit self) -> List<Event> { @feed.drain() }
+
+fn Watcher.now(self) -> Duration { Clock.monotonic() - @started }
+
+fn Watcher.catch_up(edit self) -> List<Event> {
+  top = @top
+  @feed.catch_up(@now(), name => look_at(top, name))
+}
+
+fn Watcher.take_in(edit self, changes: [unix.Change]) {
+  at = @now()
+  var arrivals = List<Text>(), has_loss = false
+  for change in changes {
+    if change.kind is :events_lost {
+      has_loss = true
+      continue
+    }
+
+    folder = @folders.get(change.id) else continue
+    if change.name.is_empty() {
+      if change.kind is :watch_ended and folder.is_empty() { @has_ended = true }
+      continue
+    }
+
+    name = join(folder, system.decode_file_name(change.name))
+    @feed.add_change(at, name, change.kind, change.is_folder, change.move_id)
+    if change.is_folder {
+      @follow_folder(name, change)
+      if change.kind is :created | :moved_here { arrivals.push(name) }
+    }
+  }
+
+  if has_loss {
+    @folders.clear()
+    listing = @explore("")
+    @feed.add_loss(@now(), Set.of(listing.map(entry => entry.name)))
+    @add_listing(listing, is_late: true)
+  } else {
+    for name in arrivals { @add_listing(@explore_below(name), is_late: true) }
+  }
+}
+
+// A watch stays with its folder, so a rename changes the names that its changes stand for.
+fn Watcher.follow_folder(edit self, name: Str, change: unix.Change) {
+  if change.kind is :moved_away | :removed {
+    var leaving = Map<Int, Text>()
+    for id, folder in @folders {
+      if folder == name or names.is_below(folder, name) { leaving[id] = folder.trim_prefix(name) }
+    }
+
+    for id, _ in leaving { @folders.swap_remove(id) }
+    if change.kind is :moved_away {
+      @moving = Moving { move_id: change.move_id, folders: leaving }
+    }
+  } else if change.kind is :moved_here
+      and @moving.take() is some(moved)
+      and moved.move_id == change.move_id {
+    for id, rest in moved.folders { @folders[id] = "{name}{rest}" }
+  }
+}
+
+type Listed { name: Text, is_folder: Bool }
+
+fn Watcher.add_listing(edit self, listing: [Listed], is_late: Bool) {
+  at = @now()
+  for entry in listing { @feed.add_found(at, entry.name, entry.is_folder, is_late) }
+}
+
+// Watches a folder and those below it, and returns what they hold. Each watch begins before its
+// listing, so that nothing can arrive unseen between the two.
+fn Watcher.explore(edit self, folder: Str) -> List<Listed> {
+  path = path_of(@top, folder)
+  match Watch.add(@handle, path) {
+    :ok(id) => @folders[id] = folder
+    :failed(reason) => fail io.error(path, reason)
+  }
+
+  var listing = List<Listed>()
+  for entry in io.list(path) {
+    name = join(folder, entry.name)
+    listing.push(Listed { name, is_folder: entry.stat.kind is :folder })
+    if entry.stat.kind is :folder { listing.append(@explore_below(name)) }
+  }
+
+  if not folder.is_empty() { @feed.want(folder) }
+  listing
+}
+
+// A folder that can't be watched is never inspected, so it goes on counting as a place for a copy.
+fn Watcher.explore_below(edit self, folder: Str) -> List<Listed> {
+  @explore(folder) catch e {
+    if e.reason is not :missing | :not_folder { Log.line("can't watch {e}") }
+    []
+  }
+}
+
+fn join(folder: Str, name: Str) -> Text {
+  if folder.is_empty() { name } else { "{folder}/{name}" }
+}
+
+fn path_of(top: Path, name: Str) -> Path {
+  if name.is_empty() { top } else { top.inside(name) else panic("the system gave this name") }
+}
+
+// Whatever stops a look, the file stays uninspected, and the verdicts allow for that.
+fn look_at(top: Path, name: Str) -> Look? {
+  found = try (file_details.metadata(path_of(top, name), follow: false) catch _ { none })
+  Look {
+    inode: Inode { device: found.device, number: found.inode },
+    size: found.size,
+    modified: found.modified,
+    is_regular: found.kind is :file,
+  }
+}

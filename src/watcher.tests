@@ -1,0 +1,62 @@
+import system { Disks, FakeDisk }
+import unix { FakeWatch }
+
+fn disk() -> FakeDisk {
+  var made = FakeDisk.new()
+  made.files["top/a"] = "12345".bytes
+  made.files["top/sub/b"] = "123".bytes
+  made
+}
+
+with Fs, Disk, Disks, FileInfo, FileControl = disk(), Watch = FakeWatch.new()
+
+// Returns the events up to the next lull, in words.
+fn Watcher.news(edit self) -> List<Text> {
+  var all = @poll(1s)
+  while not @is_idle() { all.append(@poll(1s)) }
+  all.map(event => match event.change {
+    :seen(look) => if look.is_regular {
+      "{event.name} has {look.size}"
+    } else {
+      "{event.name} is seen"
+    }
+    :lost(_) => "lost"
+    else => "{event.name} {event.change}"
+  })
+}
+
+test "it starts with all that's there" {
+  var watcher = Watcher.open("top")
+  expect watcher.news()
+    == ["a found", "sub found", "sub/b found", "sub is seen", "a has 5", "sub/b has 3"]
+}
+
+test "a renamed folder is still watched, under its new name" {
+  var watcher = Watcher.open("top")
+  _ = watcher.news()
+  io.rename("top/sub", "top/moved")
+  io.remove("top/moved/b")
+  expect watcher.news() == [`sub renamed("moved")`, "moved/b removed", "moved is seen"]
+}
+
+test "a new folder's first files are found by listing it" {
+  var watcher = Watcher.open("top")
+  _ = watcher.news()
+  io.make_folders("top/new")
+  io.save("top/new/c", "1")
+  expect watcher.news() == ["new created", "new/c found_late", "new is seen", "new/c has 1"]
+}
+
+test "after lost events it looks at everything again" {
+  var watcher = Watcher.open("top")
+  _ = watcher.news()
+  Fs.files["top/a"] = "1".bytes
+  Watch.emit(-1, :events_lost, false, 0, "")
+  news = watcher.news()
+  expect news[0] == "lost" and news.has("a has 1")
+}
+
+test "it needs a folder" {
+  expect Watcher.open("nowhere") fails io.Error { reason: :missing, .. }
+  expect Watcher.open("top/a") fails io.Error { reason: :not_folder, .. }
+}

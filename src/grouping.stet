@@ -22,6 +22,8 @@ pub type Grouper { rules: Rules, ongoing: Map<Text, Ongoing> = Map(), cut_off: L
 
 pub fn Grouper.new(rules: Rules) -> Grouper { Grouper { rules } }
 
+pub fn Grouper.is_idle(self) -> Bool { @ongoing.is_empty() and @cut_off.is_empty() }
+
 pub fn Grouper.note(edit self, step: Step) {
   match step.action {
     :found => {}

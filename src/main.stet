@@ -1,11 +1,72 @@
+// how-it-saves watch FOLDER
 import cli
+import io
+import sockets
+import tasks
+import ./grouping { Rules }
+import ./report
+import ./session { Session }
 
 // Watches an application save, and shows when the document is at risk and when it's safe to read.
-data Options {}
+data Options { command: Subcommand }
 
-Options is cli.Cli {}
+type Subcommand =
+  | watch(folder: cli.File, WatchOptions)  // report on each save in a folder, until Ctrl-C
+
+data WatchOptions {
+  document: Document?,   // follow only this file, given by its path within the folder
+  quiet: Pause = 500ms,  // a save is over once its document has been left alone this long
+  patience: Pause = 3s,  // the same, for a document that's new, missing or still open
+  duration: Pause?,      // stop after this long
+}
+
+type Pause = Duration where it > 0s, "has to be more than 0s"
+
+type Document = Text
+  where is_inner_path(it), "has to be a path within the folder, such as notes.txt"
+
+Options is cli.Cli { command as "COMMAND" }
+
+WatchOptions is cli.Cli {
+  document as "--document NAME"
+  quiet as "--quiet TIME"
+  patience as "--patience TIME"
+  duration as "--for TIME"
+}
+
+fn is_inner_path(name: Str) -> Bool { name.split('/').all(part => part is not "" | "." | "..") }
+
+fn watch(folder: cli.File, options: WatchOptions) -> u8 {
+  claim never uses files except [files.read]
+  claim never uses programs
+
+  rules = Rules { quiet: options.quiet, patience: options.patience, document: options.document }
+  var session = Session.start(folder.path(), rules)
+  Console.print(
+    "Watching \"{report.shown(folder.text())}\". Save a few times, then press Ctrl-C.\n"
+  )
+  tasks.cancel_when(() => session.run(), () => { _ = tasks.sleep(options.duration else forever) })
+  Console.print(session.tally.summary())
+  if session.has_lost_folder() {
+    io.report(1, "how-it-saves: {folder} was removed or moved")
+  } else {
+    0
+  }
+}
+
+fn run(command: Subcommand) -> u8 {
+  match command {
+    :watch(folder, options) => watch(folder, options)
+  }
+}
 
 fn main() -> u8 {
-  _ = cli.read<Options>("how-it-saves") catch e { return cli.report(e) }
-  0
+  options = cli.read<Options>("how-it-saves") catch e { return cli.report(e) }
+
+  // A signal is the usual way to end a watch, so it doesn't change the exit code.
+  (exit_code, _) = sockets.until_signal([:int, :term, :hup], 1m, () => {
+    run(options.command) catch e { io.report(1, "how-it-saves: {e}") }
+  })
+
+  exit_code
 }

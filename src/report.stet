@@ -7,6 +7,9 @@ import ./verdict { Verdict, Witness }
 
 const flush_notice = "can't be seen from file events, so none of this says what a power cut leaves"
 
+pub const loss_notice =
+  "Events were lost. Saves around now are uncertain, and some may be missing.\n"
+
 // Names are the application's, so they may hold anything.
 pub fn shown(name: Str) -> Text { printf.replace_control_chars(name) }
 
@@ -19,6 +22,10 @@ pub fn gone(document: Str, action: Action, name: Str) -> Text {
   }
 
   "{shown(document)} {what}, and nothing took its place.\n"
+}
+
+pub fn growing_notice(document: Str) -> Text {
+  "While {shown(document)} stays open and only grows, its further writes are just counted.\n"
 }
 
 pub fn save_report(number: Int, save: Save) -> Text {
@@ -183,7 +190,7 @@ pub fn Tally.add(edit self, save: Save) {
 
 pub fn Tally.summary(self) -> Text {
   if @saves == 0 {
-    return "No saves were seen. A document that's named like a lock or a backup needs --document.\n"
+    return "No saves were seen. A document that's named like a lock or a backup needs --document."
   }
 
   var table: List<List<Text>> = [["safe", "uncertain", "dangerous", "document", "method"]]
@@ -191,5 +198,5 @@ pub fn Tally.summary(self) -> Text {
     table.push(Verdict.all.map(verdict => "{counts.get(verdict) else 0}") + [document, method])
   }
 
-  "{@saves.with_noun("save", "saves")} in all\n{unicode.format_table(table, [:right, :right, :right])}"
+  "{@saves.with_noun("save", "saves")} in all\n{unicode.format_table(table, [:right, :right, :right]).trim_end()}"
 }

@@ -60,6 +60,5 @@ test "the summary counts verdicts" {
     2 saves in all
     safe  uncertain  dangerous  document  method
        0          0          2  a         overwrite in place
-
     """
 }

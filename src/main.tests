@@ -1,0 +1,28 @@
+// These tests run the real main on a simulated machine. test/run.sh uses the real kernel.
+import tasks
+import server/scenarios { CommandResult, run_command, start_command }
+
+fn with_folder(scene: fn()) {
+  scenarios.run(main, autostart: false, files: [("work/notes.txt", "hello\n")], scene)
+}
+
+test "a watch with no saves says so" with scenarios {
+  with_folder(() => {
+    result = run_command("watch work --for 2s")
+    expect result.exit_code == 0 and result.stdout.contains("No saves were seen.")
+  })
+}
+
+test "mistakes on the command line" with scenarios {
+  with_folder(() => {
+    expect run_command("watch nowhere") == CommandResult {
+      exit_code: 1,
+      stderr: "how-it-saves: \"nowhere\": no such file or folder\n",
+    }
+
+    expect run_command("watch work/notes.txt").exit_code == 1
+    expect run_command("watch work --quiet 0s").exit_code == 2
+    expect run_command("watch work --document ../x").exit_code == 2
+    expect run_command("").exit_code == 2
+  })
+}

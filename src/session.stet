@@ -1,0 +1,93 @@
+// One watch from start to end. It passes events on, and prints each save once it's over.
+import tasks
+import ./events { Event }
+import ./grouping { Grouper, Rules, Span }
+import ./history { History }
+import ./report { Tally }
+import ./timeline { Save }
+import ./watcher { Watcher }
+
+// How often to ask whether a save is over.
+const tick = 50ms
+
+// How far before a save its lock, backup or temporary file can still be shown.
+const memory = 1m
+
+pub type Session {
+  watcher: Watcher,
+  rules: Rules,
+  grouper: Grouper,
+  past: History = History.new(),
+  pub readonly tally: Tally = Tally.new(),
+  checked: Duration = 0s,
+  forgot: Duration = 0s,
+  growing: Set<Text> = Set(),  // the files whose appends are only counted
+}
+
+pub fn Session.start(folder: Path, take rules: Rules) -> Session {
+  claim never uses files except [files.read]
+
+  var session = Session { watcher: Watcher.open(folder), grouper: Grouper.new(rules), rules }
+
+  // This confirms the first sizes, before anyone is told to go ahead and save.
+  session.take_in(session.watcher.poll(0s))
+  session
+}
+
+pub fn Session.has_lost_folder(self) -> Bool { @watcher.has_ended }
+
+// Watches until the task is canceled or the folder is gone, and then reports what's unfinished.
+pub fn Session.run(edit self) {
+  claim never uses files except [files.read]
+  claim never uses programs
+
+  while not tasks.is_canceled() and not @watcher.has_ended {
+    @take_in(@watcher.poll(if @grouper.is_idle() { memory } else { tick }))
+    @report_due()
+  }
+
+  // What happened just before the end still counts, but a busy folder mustn't keep us here.
+  tasks.uncanceled(1s, () => {
+    @take_in(@watcher.poll(1ms))
+    while not @watcher.is_idle() and not tasks.is_canceled() { @take_in(@watcher.poll(1ms)) }
+  })
+
+  @take_in(@watcher.drain())
+  for span in @grouper.take_all(@past) { @report(span) }
+}
+
+fn Session.take_in(edit self, arrived: [Event]) {
+  for event in arrived {
+    if event.change is :lost(_) { Console.print(report.loss_notice) }
+    for step in @past.apply(event) { @grouper.note(step) }
+  }
+}
+
+fn Session.report_due(edit self) {
+  now = @watcher.delivered
+  if now - @checked < tick { return }
+  @checked = now
+  for span in @grouper.take_due(@past, now) { @report(span) }
+  if now - @forgot >= memory {
+    @forgot = now
+    @past.forget_before(min(@grouper.oldest() else now, now) - memory - @rules.quiet)
+  }
+}
+
+fn Session.report(edit self, span: Span) {
+  match timeline.examine(@past, span, @rules.quiet) else return {
+    :gone(document, action, name) => Console.print(report.gone(document, action, name))
+    :save(save) => @report_save(save)
+  }
+}
+
+// A log that stays open is shown once. It may be this program's own output, and then each report
+// would prompt another.
+fn Session.report_save(edit self, save: Save) {
+  @tally.add(save)
+  is_growing = save.is_still_open and save.method.way is :overwrite_or_append
+  if not is_growing { @growing.swap_remove(save.document) }
+  if is_growing and not @growing.add(save.document) { return }
+  Console.print(report.save_report(@tally.saves, save))
+  if is_growing { Console.print(report.growing_notice(save.document)) }
+}

@@ -1,0 +1,87 @@
+import io
+import system { Disks, FakeDisk, FakeStdout }
+import unix { FakeWatch }
+
+fn disk() -> FakeDisk {
+  var made = FakeDisk.new()
+  for name in ["a", "b"] {
+    made.files["top/{name}"] = "{name.repeat(if name == "a" { 50 } else { 70 })}".bytes
+  }
+
+  made
+}
+
+with Fs, Disk, Disks, FileInfo, FileControl = disk(),
+  Watch = FakeWatch.new(),
+  Stdout, Console = FakeStdout.new()
+
+fn pause(time: Duration = 40ms) { _ = tasks.sleep(time) }
+
+fn watched(work: concurrent fn()) -> Text {
+  var session = Session.start("top", Rules {})
+  tasks.cancel_when(() => session.run(), work)
+  session.tally.summary()
+}
+
+fn overwrite(path: Path, size: Int) {
+  pause()
+  {
+    file = io.open_to_write(path)
+    file.resize(0)
+    for part in 0..2 {
+      pause()
+      file.write_at(part * size, "x".repeat(size))
+    }
+
+    pause()
+    file.close()  // The fake disk doesn't report the close of a file that's only dropped.
+  } catch _ {
+    panic("the disk works")
+  }
+}
+
+fn delete_and_write(path: Path) {
+  io.remove(path) catch _ { panic("the disk works") }
+  overwrite(path, 8)
+}
+
+test "two applications save at the same time" {
+  summary = watched(() => {
+    _ = tasks.all(() => overwrite("top/a", 31), () => delete_and_write("top/b"))
+  })
+
+  expect summary == """
+    2 saves in all
+    safe  uncertain  dangerous  document  method
+       0          0          1  b         delete the original, and write a new file
+       0          0          1  a         overwrite in place
+    """
+}
+
+test "a save is reported without waiting for the end, even after old events are forgotten" {
+  _ = watched(() => {
+    for round in 1..=3 {
+      overwrite("top/a", 30 + round)
+      pause(600ms)
+      expect Stdout.out.utf8_lossy().lines().count(line => line.contains("DANGEROUS")) == round
+      pause(5m)
+    }
+  })
+}
+
+test "a log that stays open is shown once" {
+  summary = watched(() => {
+    {
+      file = io.open_to_write("top/a")
+      for _ in 0..3 {
+        file.add("line")
+        pause(10s)
+      }
+    } catch _ {
+      panic("the disk works")
+    }
+  })
+
+  expect summary.starts_with("3 saves")
+  expect Stdout.out.utf8_lossy().lines().count(line => line.starts_with("Save")) == 1
+}

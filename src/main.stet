@@ -1,10 +1,12 @@
 // how-it-saves watch FOLDER
+// how-it-saves imitate SAVER --in FOLDER
 import cli
 import io
 import sockets
 import tasks
 import ./grouping { Rules }
 import ./report
+import ./savers { Saver }
 import ./session { Session }
 
 // Watches an application save, and shows when the document is at risk and when it's safe to read.
@@ -12,6 +14,8 @@ data Options { command: Subcommand }
 
 type Subcommand =
   | watch(folder: cli.File, WatchOptions)  // report on each save in a folder, until Ctrl-C
+  // save imitation.txt once, by one of the savers that `practice` shows
+  | imitate(saver: Saver, ImitateOptions)
 
 data WatchOptions {
   document: Document?,   // follow only this file, given by its path within the folder
@@ -20,6 +24,14 @@ data WatchOptions {
   duration: Pause?,      // stop after this long
 }
 
+data ImitateOptions {
+  folder: cli.File,           // where imitation.txt is kept
+  pace: Pace = default_pace,  // how long to wait after each step
+}
+
+const default_pace = 40ms
+
+type Pace = Duration where it >= 0s, "can't be negative"
 type Pause = Duration where it > 0s, "has to be more than 0s"
 
 type Document = Text
@@ -33,6 +45,8 @@ WatchOptions is cli.Cli {
   patience as "--patience TIME"
   duration as "--for TIME"
 }
+
+ImitateOptions is cli.Cli { folder as "--in FOLDER", pace as "--pace TIME" }
 
 fn is_inner_path(name: Str) -> Bool { name.split('/').all(part => part is not "" | "." | "..") }
 
@@ -57,6 +71,10 @@ fn watch(folder: cli.File, options: WatchOptions) -> u8 {
 fn run(command: Subcommand) -> u8 {
   match command {
     :watch(folder, options) => watch(folder, options)
+    :imitate(saver, options) => {
+      savers.save(saver, options.folder.path(), options.pace)
+      0
+    }
   }
 }
 

@@ -1,10 +1,12 @@
 // how-it-saves watch FOLDER
+// how-it-saves practice [SAVER...]
 // how-it-saves imitate SAVER --in FOLDER
 import cli
 import io
 import sockets
 import tasks
 import ./grouping { Rules }
+import ./practice
 import ./report
 import ./savers { Saver }
 import ./session { Session }
@@ -14,14 +16,18 @@ data Options { command: Subcommand }
 
 type Subcommand =
   | watch(folder: cli.File, WatchOptions)  // report on each save in a folder, until Ctrl-C
-  // save imitation.txt once, by one of the savers that `practice` shows
-  | imitate(saver: Saver, ImitateOptions)
+  | practice(savers: List<Saver>, PracticeOptions)  // watch the imitation savers, or those named
+  | imitate(saver: Saver, ImitateOptions)  // save imitation.txt once, as one of those savers
 
 data WatchOptions {
   document: Document?,   // follow only this file, given by its path within the folder
   quiet: Pause = 500ms,  // a save is over once its document has been left alone this long
   patience: Pause = 3s,  // the same, for a document that's new, missing or still open
   duration: Pause?,      // stop after this long
+}
+
+data PracticeOptions {
+  pace: Pace = default_pace,  // how long a saver waits after each step
 }
 
 data ImitateOptions {
@@ -46,6 +52,7 @@ WatchOptions is cli.Cli {
   duration as "--for TIME"
 }
 
+PracticeOptions is cli.Cli { pace as "--pace TIME" }
 ImitateOptions is cli.Cli { folder as "--in FOLDER", pace as "--pace TIME" }
 
 fn is_inner_path(name: Str) -> Bool { name.split('/').all(part => part is not "" | "." | "..") }
@@ -71,6 +78,10 @@ fn watch(folder: cli.File, options: WatchOptions) -> u8 {
 fn run(command: Subcommand) -> u8 {
   match command {
     :watch(folder, options) => watch(folder, options)
+    :practice(chosen, options) => {
+      practice.run(if chosen.is_empty() { Saver.all[..] } else { chosen[..] }, options.pace)
+      0
+    }
     :imitate(saver, options) => {
       savers.save(saver, options.folder.path(), options.pace)
       0

@@ -1,5 +1,5 @@
 // These tests run the real main on a simulated machine. test/run.sh uses the real kernel.
-import tasks
+import exec
 import server/scenarios { CommandResult, run_command, start_command }
 
 fn with_folder(scene: fn()) {
@@ -24,5 +24,13 @@ test "mistakes on the command line" with scenarios {
     expect run_command("watch work --quiet 0s").exit_code == 2
     expect run_command("watch work --document ../x").exit_code == 2
     expect run_command("").exit_code == 2
+  })
+}
+
+test "practice says so if a saver fails" with scenarios {
+  with_folder(() => {
+    Exec.register("/proc/self/exe", exec.Script { code: 1 })
+    result = run_command("practice delete")
+    expect result.exit_code == 1 and result.stderr.contains("delete")
   })
 }

@@ -1,4 +1,4 @@
-// Small imitations of the ways that applications save. This is the only module that changes files.
+// Small imitations of the ways that applications save.
 import file_details
 import io
 import tasks

@@ -121,7 +121,7 @@ fn draw(save: Save) -> Text {
       offset(save, row),
       event_text(row),
       if row.inode is some(inode) { "{inode}" } else { "" },
-      if row.size is some(size) { size.with_commas() } else { "" },
+      size_text(row),
       crash_text(save, row),
       reading_text(row),
     ])
@@ -132,6 +132,12 @@ fn draw(save: Save) -> Text {
 
 fn offset(save: Save, row: Row) -> Text {
   ((row.at - save.rows[0].at).float_seconds() * 1000.0).to_fixed(1)
+}
+
+fn size_text(row: Row) -> Text {
+  size = row.size else return ""
+  later = row.later_size else size
+  if later == size { size.with_commas() } else { "{size.with_commas()} → {later.with_commas()}" }
 }
 
 fn event_text(row: Row) -> Text {

@@ -62,3 +62,8 @@ test "the summary counts verdicts" {
        0          0          2  a         overwrite in place
     """
 }
+
+test "a run of writes shows how the file grew" {
+  text = report_of(overwrite.replace("seen a 7 0;", "seen a 7 0; written a; seen a 7 600;"))
+  expect text.contains("write a ×2      7  0 → 600  █")
+}

@@ -14,6 +14,7 @@ pub data Row {
   is_lock: Bool,
   inode: Int?,
   size: Int?,
+  later_size: Int? = none,  // the last that was seen in a run of writes
   count: Int = 1,
   crash: Crash,
   witness: Witness?,  // the file that decided `crash`
@@ -135,6 +136,7 @@ fn add_row(edit rows: List<Row>, take row: Row) {
     if earlier.name == row.name {
       earlier.count += 1
       earlier.size = earlier.size else row.size
+      earlier.later_size = row.size else earlier.later_size
       return
     }
   }

@@ -13,6 +13,7 @@ pub data Evidence {
   quiet: Duration,
   original: read File?,   // what had the document's name before the save
   successor: read File?,  // and after it
+  finished: Int,          // the step that first finished the new version, or else the span's last
   old_size: Int?,
   new_size: Int?,
   entries: List<Entry> = [],   // the save's steps in order, with those of its locks and backups
@@ -24,14 +25,20 @@ pub data Evidence {
 pub fn gather(past: History, span: Span, quiet: Duration) -> Evidence {
   original = past.holder_at(span.document, span.first - 1)
   successor = past.holder_at(span.document, span.last)
+  finish = successor?.steps.first_where(step => {
+    step.name == span.document and step.phase is :settled and span.first <= step.index <= span.last
+  })
+
+  finished = finish?.index else span.last
   var evidence = Evidence {
     past,
     span,
     quiet,
     original,
     successor,
+    finished,
     old_size: original?.state(span.first - 1)?.size,
-    new_size: successor?.state(span.last)?.size,
+    new_size: successor?.state(finished)?.size,
   }
 
   relatives = past.relatives(span.document)
@@ -45,6 +52,11 @@ pub fn Evidence.start(self) -> Int { @entries[0].step.index }
 pub fn Evidence.end(self) -> Int { @entries[@entries.size - 1].step.index }
 
 pub fn Evidence.is_in_place(self) -> Bool { @original is some(file) and file.id == @successor?.id }
+
+// Whether the document was closed, and then written again before it had been quiet.
+pub fn Evidence.was_reopened(self) -> Bool {
+  @successor?.state(@finished)?.version != @successor?.state(@span.last)?.version
+}
 
 pub fn Evidence.has_lost_events(self) -> Bool {
   @past.last_loss is some(time) and time >= @entries[0].step.at - @quiet
@@ -83,9 +95,13 @@ pub fn Evidence.witness(self, id: Int, index: Int) -> Witness? {
   source = if @original is some(original) and is_link(file, original) { original } else { file }
   var position = source.position(index) else panic("a link is made after its source")
   if source.steps[position].phase is :gone and position > 0 { position -= 1 }
+  role = @role(Entry { id: source.id, step })
+
+  // If the document is written again, a copy from before its first writing may be out of date.
+  is_outdated = index > @finished and @was_reopened() and source.id != @successor?.id
   Witness {
     name: step.name,
-    role: @role(Entry { id: source.id, step }),
+    role: if is_outdated and role is :document | :backup { :named_after } else { role },
     fill: @fill(source, position),
     size: size_of(source, source.steps[position]),
   }
@@ -139,14 +155,20 @@ pub fn Evidence.role(self, entry: Entry) -> Role {
   if @versions.has(entry.id) { return :document }
   match names.relation(entry.step.name, @span.document) {
     :lock => :lock
-    :backup if @was_written_from_original(entry.step) => :backup
+    :backup if @was_written_from_original(entry) => :backup
     :backup | :named_after => :named_after
     :unrelated => :unrelated
   }
 }
 
-fn Evidence.was_written_from_original(self, step: Step) -> Bool {
-  @original?.state(@span.first - 1) is some(before) and before.version < step.version < @span.first
+// Whether we saw a file being written while the old version was intact, and have missed nothing
+// since.
+fn Evidence.was_written_from_original(self, entry: Entry) -> Bool {
+  before = @original?.state(@span.first - 1) else return false
+  writing = @past.files[entry.id].state(entry.step.version) else return false
+  writing.action is :written
+    and before.version < writing.index < @span.first
+    and not (@past.last_loss is some(time) and time >= writing.at)
 }
 
 fn Evidence.fill(self, file: File, position: Int) -> Fill {
@@ -176,19 +198,22 @@ fn Evidence.fill(self, file: File, position: Int) -> Fill {
 // Whether a file was neither the old version nor the new, between this write and the next.
 fn Evidence.is_torn(self, file: File, position: Int) -> Bool {
   step = file.steps[position]
-  if (step.size, @old_size, @new_size) is (some(size), before, some(after))
-      and size < after
-      and size < (before else after) {
-    return true
-  }
+  next = file.steps[position + 1]
+
+  // The sizes that we compare with are those of the first time that the document was written.
+  if step.index > @finished { return false }
+
+  // The last write may only have set the length, which was right already.
+  is_last = file.steps.get(position + 2)?.action != :written
+  if is_last and (step.size is none or next.size is none or step.size == next.size) { return false }
+
+  is_refilling = (step.size, @new_size) is (some(size), some(after))
+    and size < min(after, @old_size else after)
+    and size < (next.size else after)
 
   // An append keeps the old bytes. A long pause may lie between two saves to a file that stays
   // open.
-  if @may_be_append or file.steps[position + 1].at - step.at >= @quiet { return false }
-
-  // The last write may only have set the length, which was right already.
-  file.steps.get(position + 2)?.action == :written
-    or (step.size is some(size) and size != @new_size)
+  is_refilling or (not @may_be_append and next.at - step.at < @quiet)
 }
 
 fn Evidence.only_grew(self) -> Bool {
@@ -197,6 +222,7 @@ fn Evidence.only_grew(self) -> Bool {
   @entries.all(entry => {
     entry.id != @original?.id
       or entry.step.action is not :written
+      or entry.step.index > @finished
       or entry.step.size is none
       or (entry.step.size is some(size) and size > before)
   })

@@ -95,6 +95,10 @@ fn doubts(save: Save) -> List<Text> {
   if save.has_lost_events { all.push("events were lost, so steps may be missing") }
   if save.has_unseen_changes { all.push("a file changed with no event to say how") }
   if save.is_still_open { all.push("{shown(save.document)} wasn't seen to be closed") }
+  if save.was_reopened {
+    all.push("it was closed and written again, so this may be several saves (see --quiet)")
+  }
+
   for name in save.uninspected {
     all.push_unique("{shown(name)} was gone too soon to inspect")
   }

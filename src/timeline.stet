@@ -29,6 +29,7 @@ pub data Save {
   verdict: Verdict,
   is_first: Bool,  // there was no earlier version to lose
   is_still_open: Bool,
+  was_reopened: Bool,
   has_lost_events: Bool,
   has_unseen_changes: Bool,
   uninspected: List<Text>,
@@ -66,6 +67,7 @@ pub fn examine(past: History, span: Span, quiet: Duration) -> Finding? {
     rows,
     is_first,
     is_still_open: successor.state(span.last)?.phase != :settled,
+    was_reopened: save.was_reopened(),
     has_lost_events,
     has_unseen_changes,
     uninspected,

@@ -1,0 +1,83 @@
+#!/bin/sh
+# Tries the built program, $PROGRAM, against the real kernel. It runs in an empty folder.
+set -eu
+
+watcher=
+trap '[ -z "$watcher" ] || kill -KILL "$watcher" 2> /dev/null' EXIT
+
+fail() { echo "$scene: $1"; cat out; exit 1; }
+expect() { grep -qF -- "$1" out || fail "expected '$1'"; }
+refuse() { ! grep -qF -- "$1" out || fail "didn't expect '$1'"; }
+
+await() {
+  for _ in $(seq 600); do
+    if grep -qF -- "$1" out; then return; fi
+    sleep 0.05
+  done
+  fail "never printed '$1'"
+}
+
+# Starts a scene with a folder that holds one document.
+prepare() { scene=$1; rm -rf work; mkdir work; seq 1000 > work/doc.txt; }
+start() { : > out; "$PROGRAM" watch work --quiet 5s "$@" > out & watcher=$!; await Watching; }
+stop() { kill -TERM "$watcher"; wait "$watcher" || fail "exit code $?"; watcher=; }
+step() { sleep 0.3; }
+
+# Holds the watcher still, so that it gets to a save only when that's over.
+freeze() { kill -STOP "$watcher"; step; }
+thaw() { kill -CONT "$watcher"; step; }
+
+scene=practice
+"$PROGRAM" practice --pace 150ms > out
+[ "$(awk '/^==/ { name = $2 } /^  Crash/ { printf "%s%s ", name, $2 }' out)" = "overwrite:DANGEROUS: \
+locked:DANGEROUS: backup:safe: linked:DANGEROUS: rename:safe: swap:safe: aside:safe: \
+delete:DANGEROUS: " ] || fail "wrong verdicts"
+[ "$(grep -c "^  Flush    can't be seen" out)" = 8 ] || fail "each save says that flushes are unseen"
+! grep -v -e '^==' -e "^  Flush    can't be seen" out | grep -qi -e flush -e sync || fail "a flush is claimed"
+
+prepare "sed, twice"
+start; sed -i s/1/one/ work/doc.txt; step; sed -i s/2/two/ work/doc.txt; stop
+expect "2          0          0  doc.txt   write a temporary file, and rename it over the original"
+
+prepare "the only document is deleted, and the gap is timed"
+start; rm work/doc.txt; step; seq 5 > work/doc.txt; stop
+expect "delete the original, and write a new file"
+grep -q "DANGEROUS.* from 0.0 to [0-9][0-9][0-9]" out || fail "the gap was about 300 ms"
+
+prepare "a backup that's gone too soon"
+start; freeze; cp work/doc.txt work/doc.txt~; seq 5 > work/doc.txt; rm work/doc.txt~; thaw; stop
+expect "Crash    uncertain"; expect "doc.txt~ was gone too soon to inspect"
+
+prepare "a copy in a subfolder"
+mkdir work/old; cp work/doc.txt work/old/copy
+start; rm work/doc.txt; step; seq 5 > work/doc.txt; stop
+expect "old/copy may hold a copy"; refuse DANGEROUS
+
+prepare "a folder that's saved by renames"
+mkdir work/book; seq 10 > work/book/text
+start; mkdir work/book.tmp; step; seq 20 > work/book.tmp/text; step
+mv work/book work/book.old; mv work/book.tmp work/book; rm -r work/book.old; stop
+expect "1          0          0  book/text  move the original aside, and rename a temporary file"
+
+prepare "the kernel's queue overflows"
+start; freeze; rm work/doc.txt
+yes "work/1.tmp work/2.tmp" | head -n "$(cat /proc/sys/fs/inotify/max_queued_events)" | xargs touch
+seq 5 > work/doc.txt; thaw; await "Events were lost"; stop
+expect "0          1          0  doc.txt   unknown"; refuse DANGEROUS
+
+prepare "watching touches nothing"
+touch -a -d 2001-01-01 work/doc.txt  # Reading the file would move so old a time.
+start; mv work/doc.txt work/doc.txt~; before=$(stat -c '%x %y %z' work/doc.txt~)
+seq 5 > work/doc.txt; stop
+[ "$(stat -c '%x %y %z' work/doc.txt~)" = "$before" ] || fail "a time changed"
+[ "$(ls -A work | wc -l)" = 2 ] || fail "a file was added"
+
+prepare "odd names"
+start; echo a > "work/$(printf 'a\033[2J\377\nb')"; stop
+expect "write a new file"; refuse "$(printf '\033')"
+
+prepare "the folder is removed"
+start 2> err; rm -r work
+code=0; wait "$watcher" || code=$?; watcher=
+[ "$code" = 1 ] && grep -q "removed or moved" err || fail "exit code $code"
+expect "doc.txt was removed, and nothing took its place"

@@ -69,10 +69,11 @@ pub fn History.new() -> History { History {} }
 
 pub fn History.holder(self, name: Str) -> read File? { @files.get(try @holders.get(name)) }
 
-// Returns the file that had a name just after the step at `index`.
+// Returns the file that had a name just after the step at `index`, unless it was a folder's.
 pub fn History.holder_at(self, name: Str, index: Int) -> read File? {
   for id in try @families.get(names.family(name)) {
-    if @files[id].state(index) is some(step) and step.name == name { return @files[id] }
+    file = @files[id]
+    if not file.is_folder and file.state(index) is some(step) and step.name == name { return file }
   }
 
   none
@@ -96,7 +97,7 @@ pub fn History.apply(edit self, event: Event) -> List<Step> {
     :closed => @change(event, :closed)
     :touched => if @holders.get(name) is some(id) { @file(id).modified = none }
     :removed => @end(name, :removed)
-    :moved_in => @move_in(name, event.is_folder)
+    :moved_in => @begin(name, event.is_folder, :moved_in)
     :moved_out => for inner in @tree(name) { @end(inner, :moved_out) }
     :renamed(to) => @rename(name, to, event.is_folder)
     :swapped(other) => @swap(name, other, event.is_folder)
@@ -150,6 +151,7 @@ fn History.begin(edit self, name: Str, is_folder: Bool, action: Action) {
 }
 
 fn History.give_name(edit self, id: Int, action: Action, name: Str) {
+  @end(name, :replaced)
   @holders[name] = id
   @families.get_or_insert(names.family(name), Set()).add(id)
   @add_step(id, action, name)
@@ -159,18 +161,11 @@ fn History.end(edit self, name: Str, action: Action) {
   if @holders.swap_remove(name) is some(id) { @add_step(id, action, name) }
 }
 
-fn History.move_in(edit self, name: Str, is_folder: Bool) {
-  @end(name, :replaced)
-  @begin(name, is_folder, :moved_in)
-}
-
 fn History.rename(edit self, from: Str, to: Str, is_folder: Bool) {
-  if not @holders.has(from) { return @move_in(to, is_folder) }
+  if not @holders.has(from) { return @begin(to, is_folder, :moved_in) }
   moving = @lift(from)
   for (old_name, id) in moving {
-    new_name = "{to}{old_name.trim_prefix(from)}"
-    @end(new_name, :replaced)
-    @give_name(id, :renamed(old_name), new_name)
+    @give_name(id, :renamed(old_name), "{to}{old_name.trim_prefix(from)}")
   }
 }
 

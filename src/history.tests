@@ -53,3 +53,9 @@ test "forgetting keeps the state of each file that's still there" {
   expect history.files.keys() == [0] and history.life(0) == [:closed, :written]
   expect history.relatives("t") == [] and history.relatives("a") == [0]
 }
+
+test "no two files share a name, even after events that contradict each other" {
+  history = after("moved_in d; created d/a/; created d/a/a; swapped d/a d")
+  names_now = history.files.values().filter_map(file => file.state(99)?.name)
+  expect names_now.sorted() == ["d", "d/a"]
+}

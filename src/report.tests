@@ -1,3 +1,5 @@
+import ./grouping { Grouper, Rules, Span }
+import ./history { History }
 import ./script
 import ./timeline
 
@@ -66,4 +68,51 @@ test "the summary counts verdicts" {
 test "a run of writes shows how the file grew" {
   text = report_of(overwrite.replace("seen a 7 0;", "seen a 7 0; written a; seen a 7 600;"))
   expect text.contains("write a ×2      7  0 → 600  █")
+}
+
+table Name | text: Str {
+  document | "a"
+  backup   | "a~"
+  lock     | "a.lock"
+  other    | "b"
+  folder   | "d"
+  inner    | "d/a"
+}
+
+type Noise =
+  | plain(Name, verb: u8)
+  | move(Name, Name, swaps: Bool)
+  | look(Name, inode: Bool, size: u8)
+  | pause(u8)
+
+fn Noise.text(self) -> Text {
+  verbs = [
+    "created", "written", "written", "closed", "removed", "moved_in", "moved_out", "found_late",
+    "lost",
+  ]
+  match self {
+    :plain(name, verb) =>
+      "{verbs[verb % verbs.size]} {name.text}{if name is :folder { "/" } else { "" }}"
+    :move(from, to, swaps) => "{if swaps { "swapped" } else { "renamed" }} {from.text} {to.text}"
+    :look(name, inode, size) => "seen {name.text} {if inode { 1 } else { 2 }} {size % 4}"
+    :pause(tenths) => "wait {Int(tenths) * 100}"
+  }
+}
+
+// Lost events can leave any gap, so no order of events is impossible.
+test "any events at all can be reported on" (noise: List<Noise>) {
+  var past = History.new(), grouper = Grouper.new(Rules {})
+  for event in script.events("have a 1 2; {noise.map(item => item.text()).join("; ")}") {
+    for span in grouper.take_due(past, event.at) { report_on(past, span) }
+    past.forget_before(min(grouper.oldest() else event.at, event.at) - 1s)
+    for step in past.apply(event) { grouper.note(step) }
+  }
+
+  for span in grouper.take_all(past) { report_on(past, span) }
+}
+
+fn report_on(past: History, span: Span) {
+  if timeline.examine(past, span, 500ms) is some(:save(save)) {
+    expect save_report(1, save).contains("Flush    can't be seen")
+  }
 }

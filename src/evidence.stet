@@ -185,14 +185,20 @@ fn Evidence.fill(self, file: File, position: Int) -> Fill {
     :settled | :gone => {
       is_rewritten = file.steps[file.position(@end()) else position].version != step.version
 
-      // Some applications reserve the name with an empty file, and then replace it.
-      is_placeholder = size_of(file, step) == 0
-        and next is some(it)
-        and it.action is :replaced
-        and it.at - step.at < @quiet
-      if is_rewritten or is_placeholder { :unsure } else { :finished }
+      if is_rewritten or @is_suspiciously_empty(file, position) { :unsure } else { :finished }
     }
   }
+}
+
+// An application that dies just after emptying a file leaves it closed, as if it were saved. Others
+// reserve a name with an empty file, and then replace it.
+fn Evidence.is_suspiciously_empty(self, file: File, position: Int) -> Bool {
+  step = file.steps[position]
+  if size_of(file, step) != 0 { return false }
+  if @versions.has(file.id) and @old_size is some(size) and size > 0 { return true }
+  file.steps.get(position + 1) is some(next)
+    and next.action is :replaced
+    and next.at - step.at < @quiet
 }
 
 // Whether a file was neither the old version nor the new, between this write and the next.

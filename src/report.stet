@@ -176,6 +176,7 @@ fn crash_text(save: Save, row: Row) -> Text {
 
 fn suspicion(file: Witness) -> Text {
   if file.role is not :document { return "{file.name} may hold a copy" }
+  if file.size == 0 { return "{file.name} is empty" }
   if file.fill is :finished { "{file.name} wasn't inspected" } else { "{file.name} may be partial" }
 }
 

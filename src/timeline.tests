@@ -125,3 +125,8 @@ test "a backup from a time when events were lost may be out of date" {
   backup = each("lost a a~; found_late a~", "created a~; written a~; closed a~; lost a a~")
   expect save_of("{backup}; seen a~ 2 100; wait 900; {overwrite}").verdict == :uncertain
 }
+
+test "a document that's left empty isn't called safe to read" {
+  save = save_of("written a; closed a; seen a 1 0")
+  expect save.verdict == :uncertain and save.rows.all(row => row.reading is :unknown)
+}

@@ -18,3 +18,28 @@
 4. I'm never told that a missing or half-written document is safe to read.
 5. It never claims to have seen a flush to disk.
 6. Watching leaves the application's files untouched.
+
+## Other rules
+- Subfolders are watched too, and links aren't followed. A subfolder that can't be watched gets a
+  warning, and then no moment is called dangerous, since it might hold a copy.
+- Every regular file is a document, unless it's named like a lock, a backup or a temporary file.
+  src/names.stet lists those names. An editor's swap file counts as a lock.
+- A file with a lock's name that is renamed to the document's, as git's are, is the new version.
+- Each document has its own clock, so saves of different documents may overlap. A save is over after
+  `--quiet`, or after `--patience` if the document is new, missing or still open. One that's open and
+  shorter than it was is waited for. A save is cut after 5 minutes, so that a file that never rests
+  is still reported.
+- Replacing a finished document always starts a new save. Writing to it again within `--quiet`
+  doesn't, and the second writing is never called dangerous.
+- A write in place is dangerous only between two writes, where the sizes or a run of writes show that
+  the file was neither version. One that's too fast for that, or that may be an append, is uncertain.
+- A save that leaves an empty file where there were contents is uncertain.
+- A first save is never dangerous, since there's nothing to lose.
+- Danger that was seen stands even if another moment of that save is uncertain. Lost events, or a
+  change with no event, as through a memory map, make every moment uncertain and the method unknown.
+- A document that goes and doesn't come back within `--patience` gets one line, and isn't a save.
+- A file that stays open and only grows is shown once. Its later writes are only counted.
+- `watch` exits with 0 when it's stopped, with 1 if its folder can't be watched or goes away, and
+  with 2 for a wrong option. The verdicts don't affect the code.
+- `imitate` changes only imitation.txt and its `~`, `.tmp` and `.lock`. `practice` works in a
+  temporary folder, which it removes.

@@ -60,3 +60,10 @@ test "it needs a folder" {
   expect Watcher.open("nowhere") fails io.Error { reason: :missing, .. }
   expect Watcher.open("top/a") fails io.Error { reason: :not_folder, .. }
 }
+
+test "a subfolder that can't be read is found, but never inspected" {
+  Watch.add.answer_next(:ok(1))
+  Watch.add.answer_next(:failed(:denied))
+  var watcher = Watcher.open("top")
+  expect watcher.news() == ["a found", "sub found", "a has 5"]
+}

@@ -58,7 +58,8 @@ ImitateOptions is cli.Cli { folder as "--in FOLDER", pace as "--pace TIME" }
 fn is_inner_path(name: Str) -> Bool { name.split('/').all(part => part is not "" | "." | "..") }
 
 fn watch(folder: cli.File, options: WatchOptions) -> u8 {
-  claim never uses files except [files.read]
+  // It lists folders and inspects names, and never opens a file.
+  claim never uses files except [Watch, Fs.list_with_stat, Fs.stat_path, FileInfo.stat]
   claim never uses programs
 
   rules = Rules { quiet: options.quiet, patience: options.patience, document: options.document }

@@ -25,7 +25,7 @@ pub type Session {
 }
 
 pub fn Session.start(folder: Path, take rules: Rules) -> Session {
-  claim never uses files except [files.read]
+  claim never uses files except [Watch, Fs.list_with_stat, Fs.stat_path, FileInfo.stat]
 
   var session = Session { watcher: Watcher.open(folder), grouper: Grouper.new(rules), rules }
 
@@ -38,7 +38,7 @@ pub fn Session.has_lost_folder(self) -> Bool { @watcher.has_ended }
 
 // Watches until the task is canceled or the folder is gone, and then reports what's unfinished.
 pub fn Session.run(edit self) {
-  claim never uses files except [files.read]
+  claim never uses files except [Watch, Fs.list_with_stat, Fs.stat_path, FileInfo.stat]
   claim never uses programs
 
   while not tasks.is_canceled() and not @watcher.has_ended {

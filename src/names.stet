@@ -59,10 +59,11 @@ pub fn relation(name: Str, document: Str) -> Relation {
   whole = base(document)
 
   // Only what is added to the document's name counts, so Cargo.lock.bak is a backup of Cargo.lock.
-  has_whole = has_word(own, whole, may_be_numbered: true)
-  added = if has_whole { label(own.replace(whole, "x")) } else { label(own) }
+  at = find_word(own, whole, may_be_numbered: true)
+  has_whole = at is not none
+  added = label(if at is some(start) { "{own[..start]}x{own[start + whole.size..]}" } else { own })
   if added is :lock { return :lock }
-  if not has_whole and not has_word(own, stem(document), may_be_numbered: false) {
+  if not has_whole and find_word(own, stem(document), may_be_numbered: false) is none {
     return :unrelated
   }
 
@@ -76,18 +77,18 @@ pub fn relation(name: Str, document: Str) -> Relation {
   }
 }
 
-// Whether `word` is in `text`, and not just as a part of a longer word.
-fn has_word(text: Str, word: Str, may_be_numbered: Bool) -> Bool {
-  if word.is_empty() or not text.contains(word) { return false }
+// Returns where `word` is first found in `text`, and not just as a part of a longer word.
+fn find_word(text: Str, word: Str, may_be_numbered: Bool) -> Int? {
+  if word.is_empty() or not text.contains(word) { return none }
   for start in 0..text.size {
     if not text.bytes[start..].starts_with(word) { continue }
     if text.get(start - 1) is some(before) and (before.is_letter() or before.is_digit()) {
       continue
     }
 
-    after = text.get(start + word.size) else return true
-    if not after.is_letter() and (may_be_numbered or not after.is_digit()) { return true }
+    after = text.get(start + word.size) else return start
+    if not after.is_letter() and (may_be_numbered or not after.is_digit()) { return start }
   }
 
-  false
+  none
 }

@@ -47,6 +47,19 @@ test "a document may itself be named like a lock" {
   expect relation("Cargo.lock.lock", "Cargo.lock") == :lock
 }
 
+test "a lock is a lock, and a backup a backup, even if the document's name is a part of the suffix" {
+  document = each("notes.txt", "a", "k", "o", "ck", "lo", "sw", "my notes", "a.b.c")
+  for backup in backup_suffixes {
+    expect relation("{document}{backup}", document) == :backup
+    for lock in lock_suffixes {
+      expect relation("{document}{lock}", document) == :lock
+      expect relation("{document}{lock}{backup}", document) == :lock
+    }
+  }
+
+  for lock in lock_prefixes { expect relation("{lock}{document}", document) == :lock }
+}
+
 test "a family is the files beside a document that share its stem" {
   expect family(each("a/.~lock.notes.txt#", "a/.notes.txt.swp", "a/notes~")) == "a/notes"
 }

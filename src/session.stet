@@ -1,33 +1,27 @@
 // One watch from start to end. It passes events on, and prints each save once it's over.
 import tasks
 import ./events { Event }
-import ./grouping { Grouper, Rules, Span }
-import ./history { History }
+import ./grouping { Rules }
 import ./report { Tally }
-import ./timeline { Save }
+import ./timeline { Finding, Save }
+import ./tracker { Tracker, memory }
 import ./watcher { Watcher }
 
 // How often to ask whether a save is over.
 const tick = 50ms
 
-// How far before a save its lock, backup or temporary file can still be shown.
-const memory = 1m
-
 pub type Session {
   watcher: Watcher,
-  rules: Rules,
-  grouper: Grouper,
-  past: History = History.new(),
+  tracker: Tracker,
   pub readonly tally: Tally = Tally.new(),
   checked: Duration = 0s,
-  forgot: Duration = 0s,
   growing: Set<Text> = Set(),  // the files whose appends are only counted
 }
 
 pub fn Session.start(folder: Path, take rules: Rules) -> Session {
   claim never uses files except [Watch, Fs.list_with_stat, Fs.stat_path, FileInfo.stat]
 
-  var session = Session { watcher: Watcher.open(folder), grouper: Grouper.new(rules), rules }
+  var session = Session { watcher: Watcher.open(folder), tracker: Tracker.new(rules) }
 
   // This confirms the first sizes, before anyone is told to go ahead and save.
   session.take_in(session.watcher.poll(0s))
@@ -42,7 +36,7 @@ pub fn Session.run(edit self) {
   claim never uses programs
 
   while not tasks.is_canceled() and not @watcher.has_ended {
-    @take_in(@watcher.poll(if @grouper.is_idle() { memory } else { tick }))
+    @take_in(@watcher.poll(if @tracker.is_idle() { memory } else { tick }))
     @report_due()
   }
 
@@ -53,13 +47,13 @@ pub fn Session.run(edit self) {
   })
 
   @take_in(@watcher.drain())
-  for span in @grouper.take_all(@past) { @report(span) }
+  for finding in @tracker.take_all() { @report(finding) }
 }
 
 fn Session.take_in(edit self, arrived: [Event]) {
   for event in arrived {
     if event.change is :lost(_) { Console.print(report.loss_notice) }
-    for step in @past.apply(event) { @grouper.note(step) }
+    @tracker.note(event)
   }
 }
 
@@ -67,15 +61,11 @@ fn Session.report_due(edit self) {
   now = @watcher.delivered
   if now - @checked < tick { return }
   @checked = now
-  for span in @grouper.take_due(@past, now) { @report(span) }
-  if now - @forgot >= memory {
-    @forgot = now
-    @past.forget_before(min(@grouper.oldest() else now, now) - memory - @rules.quiet)
-  }
+  for finding in @tracker.take_due(now) { @report(finding) }
 }
 
-fn Session.report(edit self, span: Span) {
-  match timeline.examine(@past, span, @rules.quiet) else return {
+fn Session.report(edit self, finding: Finding) {
+  match finding {
     :gone(document, action, name) => Console.print(report.gone(document, action, name))
     :save(save) => @report_save(save)
   }

@@ -2,12 +2,12 @@
 // the test can read, while the watcher falls behind at random, and the kernel merges and drops
 // events.
 import unix { ChangeKind }
-import ./events { Event, Look }
+import ./events { Look }
 import ./feed { Feed }
-import ./grouping { Grouper, Rules }
-import ./history { History }
+import ./grouping { Rules }
 import ./script
-import ./timeline { Save }
+import ./timeline { Finding, Save }
+import ./tracker { Tracker }
 
 type Way = truncate | overwrite | append | rename | swap | aside | aside_then_rename | delete
 type Copying = no_copy | copy_to_backup | copy_to_any_name | link_to_backup
@@ -38,7 +38,8 @@ type World {
   has_overflowed: Bool = false,
   turns: List<Bool>,  // whether the watcher gets to run, after each operation in turn
   feed: Feed = Feed.new(),
-  events: List<Event> = [],
+  tracker: Tracker = Tracker.new(Rules { document: "doc" }),
+  findings: List<Finding> = [],
 }
 
 fn World.now(self) -> Duration { Duration.from_ms(@truths.size) }
@@ -82,7 +83,8 @@ fn World.watch(edit self) {
   }
 
   looks = Map.of(@inodes.keys(), name => (name, @look(name)))
-  @events.append(@feed.catch_up(@now(), name => looks.get(name) else none))
+  for event in @feed.catch_up(@now(), name => looks.get(name) else none) { @tracker.note(event) }
+  @findings.append(@tracker.take_due(@now() - feed.hold))
 }
 
 fn World.rest(edit self, ms: Int) {
@@ -192,15 +194,8 @@ fn observe(habits: [Habit], turns: [Bool], queue_limit: Int) -> (World, List<Sav
   for index, habit in habits { world.save(habit, "bcd"[index..index + 1]) }
   world.rest(600)
 
-  var past = History.new(), grouper = Grouper.new(Rules { document: "doc" }), saves = List<Save>()
-  for event in world.events {
-    for step in past.apply(event) { grouper.note(step) }
-  }
-
-  for span in grouper.take_all(past) {
-    if timeline.examine(past, span, 500ms) is some(:save(save)) { saves.push(save) }
-  }
-
+  findings = world.findings + world.tracker.take_all()
+  saves = findings.filter_map(finding => if finding is :save(save) { save } else { none })
   (world, saves)
 }
 

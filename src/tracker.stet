@@ -1,0 +1,40 @@
+// Turns events into findings as time passes. It uses no port, so a test can run it on a model.
+import ./events { Event }
+import ./grouping { Grouper, Rules, Span }
+import ./history { History }
+import ./timeline { Finding }
+
+// How far before a save its lock, backup or temporary file can still be shown.
+pub const memory = 1m
+
+pub type Tracker {
+  rules: Rules,
+  grouper: Grouper,
+  past: History = History.new(),
+  forgot: Duration = 0s,
+}
+
+pub fn Tracker.new(take rules: Rules) -> Tracker { Tracker { grouper: Grouper.new(rules), rules } }
+
+pub fn Tracker.is_idle(self) -> Bool { @grouper.is_idle() }
+
+pub fn Tracker.note(edit self, event: Event) {
+  for step in @past.apply(event) { @grouper.note(step) }
+}
+
+// Judges the saves that are over. Every event before `now` has to have been noted.
+pub fn Tracker.take_due(edit self, now: Duration) -> List<Finding> {
+  findings = @examine(@grouper.take_due(@past, now))
+  if now - @forgot >= memory {
+    @forgot = now
+    @past.forget_before(min(@grouper.oldest() else now, now) - memory - @rules.quiet)
+  }
+
+  findings
+}
+
+pub fn Tracker.take_all(edit self) -> List<Finding> { @examine(@grouper.take_all(@past)) }
+
+fn Tracker.examine(self, spans: [Span]) -> List<Finding> {
+  spans.filter_map(span => timeline.examine(@past, span, @rules.quiet))
+}

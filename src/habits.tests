@@ -1,0 +1,146 @@
+// A model application, which saves its document in whichever ways a test chooses.
+import ./names
+import ./world { Call, Operation }
+
+pub type Way = truncate | overwrite | append | rename | swap | aside | aside_then_rename | delete
+
+pub type Copying =
+  | no_copy
+  | copy_to_backup
+  | copy_to_any_name
+  | copy_to_subfolder
+  | copy_to_new_folder
+  | link_to_backup
+
+pub table Lock | prefix: Str | suffix: Str {
+  plain        | ""          | ".lock"
+  office       | ".~lock."   | "#"
+  emacs        | ".#"        | ""
+  vim          | "."         | ".swp"
+  backed_up    | ""          | ".lock~"
+}
+
+pub table Pause | ms: Int {
+  no_pause      | 0
+  past_quiet    | 1000
+  past_patience | 4000
+}
+
+pub type Small = Int where 1 <= it <= 4
+
+pub data Habit {
+  way: Way,
+  copying: Copying = :no_copy,
+  lock: Lock? = none,
+  keeps_copy: Bool = false,
+  sets_length_last: Bool = false,
+  size: Small = 4,
+  rest: Pause = :past_patience,  // after the save
+}
+
+// One real save. It lasts until the next begins.
+pub data Attempt { began: Int, before: Text, after: Text }
+
+pub type Application {
+  pub readonly document: Text,
+  pub readonly operations: List<Operation> = [],
+  pub readonly attempts: List<Attempt> = [],
+  pub readonly locks: Set<Text> = Set(),
+  letters: Text,  // one for each version
+  text: Text,
+  now: Int,
+}
+
+pub fn first_version(letters: Str) -> Text { letters[..1].repeat(3) }
+
+// It makes a call every 2 ms, so one that starts at an odd time can overlap one that doesn't.
+pub fn plan(document: Str, letters: Str, start: Int, habits: [Habit]) -> Application {
+  var application = Application { document, letters, text: first_version(letters), now: start }
+  for habit in habits { application.save(habit) }
+  application
+}
+
+pub fn Application.attempt_at(self, time: Int) -> read Attempt {
+  @attempts.last_where(attempt => attempt.began <= time) else panic("no row comes before a save")
+}
+
+fn Application.call(edit self, name: Str, take call: Call) {
+  @operations.push(Operation { time: @now, name, call })
+  @now += 2
+}
+
+// Returns a name in the document's folder.
+fn Application.beside(self, name: Str) -> Text {
+  "{@document.trim_suffix(names.base(@document))}{name}"
+}
+
+// Writes one byte at a time, over whatever is there.
+fn Application.fill(edit self, name: Str, text: Str, sets_length: Bool, start: Int = 0) {
+  for at in start..text.size { @call(name, :write(at, text[at..at + 1])) }
+  if sets_length { @call(name, :resize(text.size)) }
+  @call(name, :close)
+}
+
+fn Application.write_new(edit self, name: Str, text: Str, sets_length: Bool = false) {
+  @call(name, :remove)
+  @call(name, :create)
+  @fill(name, text, sets_length)
+}
+
+// Returns the copy's name.
+fn Application.make_copy(edit self, copying: Copying) -> Text? {
+  own = @letters[..1]
+  name = match copying {
+    :no_copy => return none
+    :copy_to_backup | :link_to_backup => "{@document}.bak"
+    :copy_to_any_name => "elsewhere-{own}"
+    :copy_to_subfolder => "sub/kept-{own}"
+    :copy_to_new_folder => "new-{own}/kept"
+  }
+
+  if copying is :copy_to_new_folder { @call("new-{own}", :make_folder) }
+  if copying is :link_to_backup {
+    @call(name, :remove)
+    @call(@document, :link(name))
+  } else {
+    @write_new(name, @text)
+  }
+
+  name
+}
+
+fn Application.save(edit self, habit: Habit) {
+  document = @document
+  before = @text
+  letter = @letters[@attempts.size + 1..][..1]
+  after = "{if habit.way is :append { before[..] } else { "" }}{letter.repeat(habit.size)}"
+  @attempts.push(Attempt { began: @now, before, after })
+  temporary = @beside("x{@letters[..1]}")
+  var leftovers: List<Text> = [temporary, "{document}~"]
+  if habit.lock is some(lock) {
+    name = @beside("{lock.prefix}{names.base(document)}{lock.suffix}")
+    @write_new(name, "#".repeat(before.size))
+    @locks.add(name)
+    leftovers.push(name)
+  }
+
+  if @make_copy(habit.copying) is some(name) and not habit.keeps_copy { leftovers.push(name) }
+  if habit.way is :rename | :swap | :aside_then_rename {
+    @write_new(temporary, after, habit.sets_length_last)
+  }
+
+  if habit.way is :aside | :aside_then_rename { @call(document, :rename("{document}~")) }
+  if habit.way is :truncate { @call(document, :resize(0)) }
+  match habit.way {
+    :truncate => @fill(document, after, habit.sets_length_last)
+    :overwrite => @fill(document, after, habit.sets_length_last or after.size < before.size)
+    :append => @fill(document, after, habit.sets_length_last, start: before.size)
+    :rename | :aside_then_rename => @call(temporary, :rename(document))
+    :swap => @call(temporary, :swap(document))
+    :aside | :delete => @write_new(document, after, habit.sets_length_last)
+  }
+
+  for name in leftovers { @call(name, :remove) }
+  @text = after
+  @now += habit.rest.ms
+}

@@ -1,0 +1,225 @@
+// A model disk whose contents a test can read, and a kernel that merges and drops its events. The
+// real Feed and Tracker watch it, and fall behind as the test chooses.
+import unix { ChangeKind }
+import ./events { Look }
+import ./feed { Feed }
+import ./grouping { Rules }
+import ./names
+import ./script
+import ./timeline { Finding, Save }
+import ./tracker { Tracker }
+
+pub type Call =
+  | create
+  | write(at: Int, bytes: Text)
+  | resize(Int)
+  | close
+  | remove  // if it's there
+  | rename(to: Text)
+  | swap(other: Text)
+  | link(to: Text)
+  | make_folder
+
+// One system call. Times are in milliseconds, and no two calls share one.
+pub data Operation { time: Int, name: Text, call: Call }
+
+// What the watcher does after an operation. If it's overtaken, it reads the kernel's queue, and the
+// next operation comes before it gets to look at the files.
+pub type Turn = runs | sleeps | is_overtaken
+
+pub data Conditions { turns: List<Turn> = [], queue_limit: Int = 1000, rules: Rules = Rules {} }
+pub data Notice { time: Int, name: Text, kind: ChangeKind, move_id: Int, is_folder: Bool }
+
+// What every file held, from this time until the next snapshot.
+pub data Snapshot { time: Int, files: Map<Text, Text> }
+
+type Content { text: Text, modified: Int }
+
+type Disk { inodes: Map<Text, Int> = Map(), contents: Map<Int, Content> = Map() }
+
+pub type World {
+  pub readonly snapshots: List<Snapshot> = [],
+  pub readonly dropped: List<Notice> = [],
+  conditions: Conditions,
+  now: Int = 0,
+  disk: Disk = Disk {},
+  folders: List<Text> = [],
+  watched: Set<Text> = Set(),
+  queue: List<Notice> = [],
+  has_overflowed: Bool = false,
+  read_at: Int? = none,  // when the watcher read the queue, if it has yet to look at the files
+  feed: Feed = Feed.new(),
+  tracker: Tracker,
+  findings: List<Finding> = [],
+}
+
+// The watch begins with these files, and goes on for a while after the last operation.
+pub fn run(files: [(Text, Text)], operations: [Operation], conditions: Conditions) -> World {
+  var world = World { conditions, tracker: Tracker.new(conditions.rules) }
+  for (name, text) in files {
+    world.disk.create(name, text, 0)
+    if name.cut_last('/') is (folder, some(_)) { world.folders.push_unique("{folder}") }
+  }
+
+  world.list("", is_late: false)
+  world.take_snapshot()
+  turns = conditions.turns
+  for index, operation in operations.sorted_by(operation => operation.time) {
+    world.wait_until(operation.time)
+    world.perform(operation.name, operation.call)
+    world.take_snapshot()
+    world.look()
+    turn = if turns.is_empty() { Turn.runs } else { turns[index % turns.size] }
+    if turn is not :sleeps { world.read() }
+    if turn is :runs { world.look() }
+  }
+
+  world.wait_until(world.now + 4000)
+  world.findings.append(world.tracker.take_all())
+  world
+}
+
+pub fn World.saves(self, document: Str) -> List<Save> {
+  @findings.filter_map(finding => {
+    if finding is :save(save) and save.document == document { save } else { none }
+  })
+}
+
+// Returns the states that the disk was in, from `start` until just before `end`.
+pub fn World.between(self, start: Int, end: Int) -> [Snapshot] {
+  first = @snapshots.partition_point(snapshot => snapshot.time <= start) - 1
+  @snapshots[first..max(first, @snapshots.partition_point(snapshot => snapshot.time < end))]
+}
+
+pub fn World.text(self, name: Str, time: Int) -> Text? {
+  copy @between(time, time + 1)[0].files.get(name)
+}
+
+// Inode numbers are reused at once, as on ext4.
+fn Disk.create(edit self, name: Str, text: Str, now: Int) {
+  var inode = 1
+  while @inodes.values().has(inode) { inode += 1 }
+  @inodes[name] = inode
+  @contents[inode] = Content { text, modified: now }
+}
+
+fn Disk.text(self, name: Str) -> Text { @contents[@inodes[name]].text }
+
+fn Disk.look(self, name: Str) -> Look {
+  inode = @inodes.get(name) else return Look { ..script.look(0, 0), is_regular: false }
+  script.look(inode, @contents[inode].text.size, @contents[inode].modified)
+}
+
+fn World.take_snapshot(edit self) {
+  files = Map.of(@disk.inodes.keys(), name => (name, @disk.text(name)))
+  @snapshots.push(Snapshot { time: @now, files })
+}
+
+fn World.perform(edit self, name: Str, call: Call) {
+  match call {
+    :create => {
+      @disk.create(name, "", @now)
+      @notify(name, :created)
+    }
+    :write(at, bytes) => {
+      before = @disk.text(name)
+      @set(name, "{before[..at]}{bytes}{before[min(at + bytes.size, before.size)..]}")
+    }
+    :resize(size) => @set(name, @disk.text(name).first_bytes(size))
+    :close => @notify(name, :closed_after_write)
+    :remove => if @disk.inodes.swap_remove(name) is not none { @notify(name, :removed) }
+    :rename(to) => {
+      @disk.inodes[to] = @disk.inodes.swap_remove(name) else panic("it's there")
+      @notify_move(name, to, @now * 2)
+    }
+    :swap(other) => {
+      moving = @disk.inodes[name]
+      @disk.inodes[name] = @disk.inodes[other]
+      @disk.inodes[other] = moving
+      @notify_move(name, other, @now * 2)
+      @notify_move(other, name, @now * 2 + 1)
+    }
+    :link(to) => {
+      @disk.inodes[to] = @disk.inodes[name]
+      @notify(to, :created)
+    }
+    :make_folder => if not @folders.has(name) {
+      @folders.push(name)
+      @notify(name, :created)
+    }
+  }
+}
+
+fn World.set(edit self, name: Str, take text: Text) {
+  @disk.contents[@disk.inodes[name]] = Content { text, modified: @now }
+  @notify(name, :written)
+}
+
+fn World.notify_move(edit self, from: Str, to: Str, move_id: Int) {
+  @notify(from, :moved_away, move_id)
+  @notify(to, :moved_here, move_id)
+}
+
+// Nothing is reported from a new folder until the watcher has got to it.
+fn World.notify(edit self, name: Str, kind: ChangeKind, move_id: Int = 0) {
+  if name.cut_last('/') is (folder, some(_)) and not @watched.has(folder) { return }
+  notice = Notice { time: @now, name, kind, move_id, is_folder: @folders.has(name) }
+  if @queue.size >= @conditions.queue_limit { @has_overflowed = true }
+  if @has_overflowed {
+    @dropped.push(notice)
+  } else if not (@queue.last() is some(last) and Notice { ..last, time: @now } == notice) {
+    @queue.push(notice)
+  }
+}
+
+// The watcher catches up whenever the applications pause.
+fn World.wait_until(edit self, time: Int) {
+  while time - @now > 100 {
+    for _ in 0..3 {
+      @look()
+      @read()
+    }
+
+    @look()
+    @now += 100
+  }
+
+  @now = time
+}
+
+// Each event gets the time when it really happened, so that a row can be set beside the truth.
+fn World.read(edit self) {
+  @read_at = @now
+  for notice in replace(edit @queue, []) {
+    at = Duration.from_ms(notice.time)
+    @feed.add_change(at, notice.name, notice.kind, notice.is_folder, notice.move_id)
+  }
+
+  if replace(edit @has_overflowed, false) {
+    @feed.add_loss(Duration.from_ms(@now), Set.of(@disk.inodes.keys() + @folders))
+    @list("", is_late: true)
+  }
+
+  for folder in @folders.filter(folder => not @watched.has(folder)) { @list(folder, is_late: true) }
+}
+
+fn World.list(edit self, top: Str, is_late: Bool) {
+  for name in @folders + @disk.inodes.keys() {
+    if top != "" and name != top and not names.is_below(name, top) { continue }
+    @feed.add_found(Duration.from_ms(@now), name, @folders.has(name), is_late)
+    if @folders.has(name) {
+      @watched.add(name)
+      @feed.want(name)
+    }
+  }
+}
+
+fn World.look(edit self) {
+  read_at = @read_at.take() else return
+  arrived = @feed.catch_up(Duration.from_ms(@now), name => {
+    if @disk.inodes.has(name) or @folders.has(name) { @disk.look(name) } else { none }
+  })
+
+  for event in arrived { @tracker.note(event) }
+  @findings.append(@tracker.take_due(Duration.from_ms(read_at) - feed.hold))
+}

@@ -19,6 +19,7 @@ pub data Evidence {
   entries: List<Entry> = [],   // the save's steps in order, with those of its locks and backups
   cast: List<Int> = [],        // the files that were there, of those named after the document
   versions: Set<Int> = Set(),  // those that had its very name
+  neighbors: List<Int> = [],   // the other documents that share its stem
   may_be_append: Bool = false,
 }
 
@@ -44,6 +45,7 @@ pub fn gather(past: History, span: Span, quiet: Duration) -> Evidence {
   relatives = past.relatives(span.document)
   evidence.entries = evidence.find_entries(relatives)
   for id in relatives { evidence.enlist(id) }
+  evidence.neighbors = relatives.filter(id => is_other_document(past.files[id], span.document))
   evidence.may_be_append = evidence.only_grew()
   evidence
 }
@@ -155,7 +157,7 @@ pub fn Evidence.role(self, entry: Entry) -> Role {
   if @versions.has(entry.id) { return :document }
   match names.relation(entry.step.name, @span.document) {
     :lock => :lock
-    :backup if @was_written_from_original(entry) => :backup
+    :backup if @was_written_from_original(entry) and not @may_back_up_another(entry) => :backup
     :backup | :named_after => :named_after
     :unrelated => :unrelated
   }
@@ -169,6 +171,21 @@ fn Evidence.was_written_from_original(self, entry: Entry) -> Bool {
   writing.action is :written
     and before.version < writing.index < @span.first
     and not (@past.last_loss is some(time) and time >= writing.at)
+}
+
+// By its name, notes.bak is as much the backup of notes.md as of notes.txt. Only sizes can tell.
+fn Evidence.may_back_up_another(self, entry: Entry) -> Bool {
+  @neighbors.any(id => {
+    other = @past.files[id]
+    size = other.state(entry.step.version)?.size
+    (other.last().phase is not :gone or other.last().index > entry.step.version)
+      and (size is none or size == @old_size)
+      and names.relation(entry.step.name, other.last().name) is :backup
+  })
+}
+
+fn is_other_document(file: File, document: Str) -> Bool {
+  not file.is_folder and file.last().name != document and names.label(file.last().name) is :plain
 }
 
 fn Evidence.fill(self, file: File, position: Int) -> Fill {

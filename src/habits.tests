@@ -61,7 +61,7 @@ pub fn plan(document: Str, letters: Str, start: Int, habits: [Habit]) -> Applica
 }
 
 pub fn Application.attempt_at(self, time: Int) -> read Attempt {
-  @attempts.last_where(attempt => attempt.began <= time) else panic("no row comes before a save")
+  @attempts.last_where(attempt => attempt.began <= time) else @attempts[0]
 }
 
 fn Application.call(edit self, name: Str, take call: Call) {

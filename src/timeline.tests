@@ -58,6 +58,13 @@ test "a backup protects only while it's there" {
   expect save_of("{backup}; removed a~; {overwrite}").marks() == "....!?."
 }
 
+test "a backup that may be another document's is no proof" {
+  name = each("a.bak", "a.md.bak")
+  backup = "created {name}; written {name}; closed {name}; seen {name} 2 100"
+  expect save_of("have a.md 3 100; {backup}; {overwrite}").verdict == :uncertain
+  expect save_of("have a.md 3 70; {backup}; {overwrite}").verdict == :safe
+}
+
 test "a lock file of the document's size is no backup" {
   save = save_of("created a.lock; written a.lock; closed a.lock; seen a.lock 2 100; {overwrite}")
   expect save.marks() == "...!?." and save.rows[0].is_lock

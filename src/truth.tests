@@ -12,6 +12,7 @@ table Neighbor | document: Str {
   unrelated    | "book"
   in_subfolder | "sub/book.txt"
   namesake     | "sub/doc"
+  same_stem    | "doc.txt"
 }
 
 data Story {

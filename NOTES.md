@@ -3,8 +3,8 @@
 ## Open questions
 - **What is a complete copy, to a watcher that never opens a file?** We take it to be the old or the
   new document itself, under any name, or a finished file that is named like its backup, was made
-  from this version, and has its size. Anything else that could be a copy, such as an older backup or
-  another file of the same size, makes the moment uncertain, and neither safe nor dangerous.
+  from this version, and has its size. Anything else that could be a copy, such as an older backup,
+  one that may be another document's, or another file of the same size, makes the moment uncertain, and neither safe nor dangerous.
 - **Does every file that's gone too soon make a verdict uncertain?** We say yes if it is the document
   or is named after it. An unrelated one only stops a moment from being called dangerous, and a lock
   file changes nothing.
@@ -31,8 +31,9 @@
   is still reported.
 - Replacing a finished document always starts a new save. Writing to it again within `--quiet`
   doesn't, and the second writing is never called dangerous.
-- A write in place is dangerous only between two writes, where the sizes or a run of writes show that
-  the file was neither version. One that's too fast for that, or that may be an append, is uncertain.
+- A file is known to be partial only if it's written again, and was just created or was seen to be
+  shorter than both versions. So a write in place that's too fast for that, or that never shortens the
+  file, is uncertain and not dangerous.
 - A save that leaves an empty file where there were contents is uncertain.
 - A first save is never dangerous, since there's nothing to lose.
 - Danger that was seen stands even if another moment of that save is uncertain. Lost events, or a

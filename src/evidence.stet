@@ -20,7 +20,6 @@ pub data Evidence {
   cast: List<Int> = [],        // the files that were there, of those named after the document
   versions: Set<Int> = Set(),  // those that had its very name
   neighbors: List<Int> = [],   // the other documents that share its stem
-  may_be_append: Bool = false,
 }
 
 pub fn gather(past: History, span: Span, quiet: Duration) -> Evidence {
@@ -46,7 +45,6 @@ pub fn gather(past: History, span: Span, quiet: Duration) -> Evidence {
   evidence.entries = evidence.find_entries(relatives)
   for id in relatives { evidence.enlist(id) }
   evidence.neighbors = relatives.filter(id => is_other_document(past.files[id], span.document))
-  evidence.may_be_append = evidence.only_grew()
   evidence
 }
 
@@ -218,28 +216,28 @@ fn Evidence.is_suspiciously_empty(self, file: File, position: Int) -> Bool {
     and next.at - step.at < @quiet
 }
 
-// Whether a file was neither the old version nor the new, between this write and the next.
+// Whether a file was neither the old version nor the new, between this write and the next. Writes
+// alone don't show that, since they may only repeat the bytes that were there.
 fn Evidence.is_torn(self, file: File, position: Int) -> Bool {
   step = file.steps[position]
-  next = file.steps[position + 1]
 
   // The sizes that we compare with are those of the first time that the document was written.
   if step.index > @finished { return false }
+  if step.size is not none { return @is_short(step.size) }
 
-  // The last write may only have set the length, which was right already.
-  is_last = file.steps.get(position + 2)?.action != :written
-  if is_last and (step.size is none or next.size is none or step.size == next.size) { return false }
-
-  is_refilling = (step.size, @new_size) is (some(size), some(after))
-    and size < min(after, @old_size else after)
-    and size < (next.size else after)
-
-  // An append keeps the old bytes. A long pause may lie between two saves to a file that stays
-  // open.
-  is_refilling or (not @may_be_append and next.at - step.at < @quiet)
+  // A write that wasn't inspected is judged by those on either side.
+  earlier = file.steps.get(position - 1) else return false
+  (earlier.phase is :fresh or (earlier.phase is :open and @is_short(earlier.size)))
+    and @is_short(file.steps[position + 1].size)
 }
 
-fn Evidence.only_grew(self) -> Bool {
+// Whether a size is known to be less than that of each version.
+fn Evidence.is_short(self, size: Int?) -> Bool {
+  (some(bytes), some(after)) = (size, @new_size) else return false
+  bytes < after and (@original is none or (@old_size is some(before) and bytes < before))
+}
+
+pub fn Evidence.may_be_append(self) -> Bool {
   if not @is_in_place() { return false }
   before = @old_size else return true
   @entries.all(entry => {

@@ -24,9 +24,15 @@ test "a truncated file is partial until its last write" {
     == [:partial, :unsure, :finished]
 }
 
-test "so is one that's overwritten piece by piece" {
+test "one that's overwritten piece by piece may still be the old version" {
   expect fills("have a 1 100; written a; written a; written a; closed a; seen a 1 100")
-    == [:partial, :unsure, :unsure, :finished]
+    == [:unsure, :unsure, :unsure, :finished]
+}
+
+test "and so may one that's been refilled to the old size" {
+  refill = "written a; seen a 1 99; written a; seen a 1 100; written a; seen a 1 110; written a"
+  expect fills("have a 1 100; {refill}; closed a; seen a 1 120")
+    == [:partial, :unsure, :unsure, :unsure, :finished]
 }
 
 test "an append isn't shown to be partial" {

@@ -34,6 +34,7 @@ pub data Habit {
   lock: Lock? = none,
   keeps_copy: Bool = false,
   sets_length_last: Bool = false,
+  keeps_start: Bool = false,  // the edit is at the end, so the first writes repeat the old bytes
   size: Small = 4,
   rest: Pause = :past_patience,  // after the save
 }
@@ -113,7 +114,13 @@ fn Application.save(edit self, habit: Habit) {
   document = @document
   before = @text
   letter = @letters[@attempts.size + 1..][..1]
-  after = "{if habit.way is :append { before[..] } else { "" }}{letter.repeat(habit.size)}"
+  kept = before.first_bytes(if habit.keeps_start { habit.size - 1 } else { 0 })
+  after = if habit.way is :append {
+    "{before}{letter.repeat(habit.size)}"
+  } else {
+    "{kept}{letter.repeat(habit.size - kept.size)}"
+  }
+
   @attempts.push(Attempt { began: @now, before, after })
   temporary = @beside("x{@letters[..1]}")
   var leftovers: List<Text> = [temporary, "{document}~"]

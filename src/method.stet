@@ -51,7 +51,7 @@ pub fn identify(save: Evidence) -> Method {
   if save.has_lost_events() or save.has_unseen_changes() { return Method { way: :unknown } }
   way: Way = if not save.is_in_place() {
     way_of(departure(save), arrival(save))
-  } else if save.may_be_append {
+  } else if save.may_be_append() {
     :overwrite_or_append
   } else {
     :overwrite

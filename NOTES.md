@@ -35,6 +35,8 @@
   shorter than both versions. So a write in place that's too fast for that, or that never shortens the
   file, is uncertain and not dangerous.
 - A save that leaves an empty file where there were contents is uncertain.
+- The old version is whatever the document held when the save began. If the save before didn't end
+  safe to read, it isn't safe to read in this one either, but a crash that keeps it loses nothing.
 - A first save is never dangerous, since there's nothing to lose.
 - Danger that was seen stands even if another moment of that save is uncertain. Lost events, or a
   change with no event, as through a memory map, make every moment uncertain and the method unknown.

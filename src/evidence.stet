@@ -107,6 +107,15 @@ pub fn Evidence.witness(self, id: Int, index: Int) -> Witness? {
   }
 }
 
+// Describes what a plugin would find under the document's name just after the step at `index`.
+pub fn Evidence.document(self, index: Int) -> Witness? {
+  id = try @cast.first_where(id => @past.files[id].state(index)?.name == @span.document)
+  file = @past.files[id]
+  witness = try @witness(id, index)
+  is_doubted = witness.fill is :finished and file.state(index)?.version == file.doubted_version
+  if is_doubted { Witness { ..witness, fill: :unsure } } else { witness }
+}
+
 // Looks through the rest of the folder for a file that may have held a copy at any time in the
 // save. Only a save that would otherwise be called dangerous needs this.
 pub fn Evidence.find_bystander(self) -> Witness? {
@@ -171,14 +180,16 @@ fn Evidence.was_written_from_original(self, entry: Entry) -> Bool {
     and not (@past.last_loss is some(time) and time >= writing.at)
 }
 
-// By its name, notes.bak is as much the backup of notes.md as of notes.txt. Only sizes can tell.
+// notes.bak is as much the backup of notes.md as of notes.txt, and sizes can't tell, since a backup
+// may be short or compressed. One that spells out a whole name belongs to the longest such.
 fn Evidence.may_back_up_another(self, entry: Entry) -> Bool {
+  backup = entry.step.name
   @neighbors.any(id => {
-    other = @past.files[id]
-    size = other.state(entry.step.version)?.size
-    (other.last().phase is not :gone or other.last().index > entry.step.version)
-      and (size is none or size == @old_size)
-      and names.relation(entry.step.name, other.last().name) is :backup
+    other = @past.files[id].last()
+    is_closer = backup.starts_with(other.name) and other.name.size > @span.document.size
+    (other.phase is not :gone or other.index > entry.step.version)
+      and (is_closer or not backup.starts_with(@span.document))
+      and names.relation(backup, other.name) is :backup
   })
 }
 

@@ -7,6 +7,7 @@ pub type Way = truncate | overwrite | append | rename | swap | aside | aside_the
 pub type Copying =
   | no_copy
   | copy_to_backup
+  | short_backup  // its last byte is never written
   | copy_to_any_name
   | copy_to_subfolder
   | copy_to_new_folder
@@ -28,6 +29,9 @@ pub table Pause | ms: Int {
 
 pub type Small = Int where 1 <= it <= 4
 
+// What happens partway through writing the new version.
+pub type Hitch = no_hitch | stalls(Pause) | reopens
+
 pub data Habit {
   way: Way,
   copying: Copying = :no_copy,
@@ -36,6 +40,8 @@ pub data Habit {
   sets_length_last: Bool = false,
   keeps_start: Bool = false,  // the edit is at the end, so the first writes repeat the old bytes
   size: Small = 4,
+  hitch: Hitch = :no_hitch,
+  hitch_after: Small = 1,        // bytes
   rest: Pause = :past_patience,  // after the save
 }
 
@@ -76,16 +82,37 @@ fn Application.beside(self, name: Str) -> Text {
 }
 
 // Writes one byte at a time, over whatever is there.
-fn Application.fill(edit self, name: Str, text: Str, sets_length: Bool, start: Int = 0) {
-  for at in start..text.size { @call(name, :write(at, text[at..at + 1])) }
-  if sets_length { @call(name, :resize(text.size)) }
+fn Application.write(edit self, name: Str, text: Str, start: Int, end: Int) {
+  for at in start..end { @call(name, :write(at, text[at..at + 1])) }
+}
+
+fn Application.create(edit self, name: Str) {
+  @call(name, :remove)
+  @call(name, :create)
+}
+
+fn Application.write_new(edit self, name: Str, text: Str) {
+  @create(name)
+  @write(name, text, 0, text.size)
   @call(name, :close)
 }
 
-fn Application.write_new(edit self, name: Str, text: Str, sets_length: Bool = false) {
-  @call(name, :remove)
-  @call(name, :create)
-  @fill(name, text, sets_length)
+fn Application.write_version(edit self, name: Str, text: Str, habit: Habit) {
+  start = if habit.way is :append { @text.size } else { 0 }
+  middle = min(start + habit.hitch_after, text.size - 1)
+  @write(name, text, start, middle)
+  match habit.hitch {
+    :no_hitch => {}
+    :stalls(pause) => @now += pause.ms
+    :reopens => @call(name, :close)
+  }
+
+  @write(name, text, middle, text.size)
+  if habit.sets_length_last or (habit.way is :overwrite and text.size < @text.size) {
+    @call(name, :resize(text.size))
+  }
+
+  @call(name, :close)
 }
 
 // Returns the copy's name.
@@ -93,7 +120,7 @@ fn Application.make_copy(edit self, copying: Copying) -> Text? {
   own = @letters[..1]
   name = match copying {
     :no_copy => return none
-    :copy_to_backup | :link_to_backup => "{@document}.bak"
+    :copy_to_backup | :short_backup | :link_to_backup => "{@document}.bak"
     :copy_to_any_name => "elsewhere-{own}"
     :copy_to_subfolder => "sub/kept-{own}"
     :copy_to_new_folder => "new-{own}/kept"
@@ -104,7 +131,8 @@ fn Application.make_copy(edit self, copying: Copying) -> Text? {
     @call(name, :remove)
     @call(@document, :link(name))
   } else {
-    @write_new(name, @text)
+    size = if copying is :short_backup { @text.size - 1 } else { @text.size }
+    @write_new(name, copy @text[..size])
   }
 
   name
@@ -132,21 +160,22 @@ fn Application.save(edit self, habit: Habit) {
   }
 
   if @make_copy(habit.copying) is some(name) and not habit.keeps_copy { leftovers.push(name) }
-  if habit.way is :rename | :swap | :aside_then_rename {
-    @write_new(temporary, after, habit.sets_length_last)
+  uses_rename = habit.way is :rename | :swap | :aside_then_rename
+  if uses_rename {
+    @create(temporary)
+    @write_version(temporary, after, habit)
   }
 
   if habit.way is :aside | :aside_then_rename { @call(document, :rename("{document}~")) }
-  if habit.way is :truncate { @call(document, :resize(0)) }
   match habit.way {
-    :truncate => @fill(document, after, habit.sets_length_last)
-    :overwrite => @fill(document, after, habit.sets_length_last or after.size < before.size)
-    :append => @fill(document, after, habit.sets_length_last, start: before.size)
+    :truncate => @call(document, :resize(0))
+    :overwrite | :append => {}
     :rename | :aside_then_rename => @call(temporary, :rename(document))
     :swap => @call(temporary, :swap(document))
-    :aside | :delete => @write_new(document, after, habit.sets_length_last)
+    :aside | :delete => @create(document)
   }
 
+  if not uses_rename { @write_version(document, after, habit) }
   for name in leftovers { @call(name, :remove) }
   @text = after
   @now += habit.rest.ms

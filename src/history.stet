@@ -38,6 +38,7 @@ pub data File {
   inode: Inode? = none,
   is_regular: Bool? = none,
   modified: system.FileTime? = none,
+  doubted_version: Int? = none,  // one that its own save didn't show to be finished
 }
 
 pub fn File.last(self) -> read Step { @steps[@steps.size - 1] }
@@ -111,6 +112,13 @@ pub fn History.apply(edit self, event: Event) -> List<Step> {
   }
 
   replace(edit @added, [])
+}
+
+// Remembers that what had this name after the step at `index` may have been left unfinished.
+pub fn History.doubt(edit self, name: Str, index: Int) {
+  file = @holder_at(name, index) else return
+  version = copy file.state(index)?.version
+  @file(file.id).doubted_version = version
 }
 
 // Drops what happened before `time`, apart from the state that it left.

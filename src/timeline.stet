@@ -112,8 +112,6 @@ fn judge_moment(save: Evidence, entry: Entry, missed_events: Bool, bystander: Wi
   if bystander is some(file) { witnesses.push(file) }
   scene = Scene { witnesses, old_size: save.old_size, new_size: save.new_size, missed_events }
   crash = verdict.crash(scene)
-  document =
-    scene.witnesses.first_where(file => file.name == save.span.document and file.role is :document)
   Row {
     at: step.at,
     action: step.action,
@@ -123,7 +121,7 @@ fn judge_moment(save: Evidence, entry: Entry, missed_events: Bool, bystander: Wi
     size: if step.phase is :gone { none } else { step.size },
     crash,
     witness: if crash is :safe(index) | :uncertain(index) { scene.witnesses[index] } else { none },
-    reading: verdict.reading(copy document, missed_events),
+    reading: verdict.reading(save.document(step.index), missed_events),
     is_old_version: step.index < save.span.first,
   }
 }

@@ -59,10 +59,19 @@ test "a backup protects only while it's there" {
 }
 
 test "a backup that may be another document's is no proof" {
-  name = each("a.bak", "a.md.bak")
+  (name, verdict) = each(("a.bak", Verdict.safe), ("a.md.bak", Verdict.uncertain))
   backup = "created {name}; written {name}; closed {name}; seen {name} 2 100"
-  expect save_of("have a.md 3 100; {backup}; {overwrite}").verdict == :uncertain
-  expect save_of("have a.md 3 70; {backup}; {overwrite}").verdict == :safe
+  expect save_of("have a.md 3 {each(70, 100)}; {backup}; {overwrite}").verdict == verdict
+}
+
+test "nor is one that two documents could share" {
+  has_neighbor = each(false, true)
+  neighbor = if has_neighbor { "have n.md 3 70" } else { "" }
+  backup = "created n.bak; written n.bak; closed n.bak; seen n.bak 2 100"
+  saving = overwrite.replace(" a", " n.txt")
+  [:save(save)] =
+    findings("have n.txt 1 100; {neighbor}; {backup}; {saving}")[..] else panic("a save")
+  expect save.verdict == if has_neighbor { :uncertain } else { :safe }
 }
 
 test "a lock file of the document's size is no backup" {

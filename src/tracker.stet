@@ -35,6 +35,18 @@ pub fn Tracker.take_due(edit self, now: Duration) -> List<Finding> {
 
 pub fn Tracker.take_all(edit self) -> List<Finding> { @examine(@grouper.take_all(@past)) }
 
-fn Tracker.examine(self, spans: [Span]) -> List<Finding> {
-  spans.filter_map(span => timeline.examine(@past, span, @rules.quiet))
+fn Tracker.examine(edit self, spans: [Span]) -> List<Finding> {
+  var findings = List<Finding>()
+  for span in spans {
+    finding = timeline.examine(@past, span, @rules.quiet) else continue
+
+    // What one save may have left half-written is the next one's old version.
+    if finding is :save(save) and save.rows.last()?.reading != :complete {
+      @past.doubt(span.document, span.last)
+    }
+
+    findings.push(finding)
+  }
+
+  findings
 }

@@ -48,8 +48,12 @@ fn World.during(self, save: Save, index: Int) -> [Snapshot] {
   @between(start, save.rows.get(index + 1)?.at.ms() else (start + 1))
 }
 
-fn check_crash(application: Application, row: Row, truth: Snapshot) {
-  attempt = application.attempt_at(row.at.ms())
+// `remains` is what an earlier save left, if the watcher said that it might be unfinished. A crash
+// that keeps it loses nothing more.
+fn check_crash(application: Application, save: Save, row: Row, truth: Snapshot, remains: Text?) {
+  // The next save may begin while this one's last rows are still being added.
+  end = save.rows.last_where(it => it.name == save.document) else panic("a save has its document")
+  attempt = application.attempt_at(min(row.at, end.at).ms())
   if row.crash is :dangerous {
     expect not truth.files.any(
       (_, text) => text.starts_with(attempt.before) or text == attempt.after
@@ -58,8 +62,9 @@ fn check_crash(application: Application, row: Row, truth: Snapshot) {
 
   // The very file that's named has to be the copy.
   if row.crash is :safe(_) {
-    copy_text = truth.files.get(row.witness?.name else "")
-    expect copy_text == attempt.before or copy_text == attempt.after
+    text = truth.files.get(row.witness?.name else "")
+    expect text is some(held)
+      and (held == attempt.before or held == attempt.after or held == remains)
   }
 
   expect not application.locks.has(row.witness?.name else "")
@@ -106,16 +111,20 @@ fn check_losses(disk: World, save: Save) {
 }
 
 fn check(disk: World, application: Application) {
+  var remains: Text? = none
   for save in disk.saves(application.document) {
     check_losses(disk, save)
     check_versions(disk, save)
     for index, row in save.rows {
       if row.crash is :blind { continue }
       for truth in disk.during(save, index) {
-        check_crash(application, row, truth)
+        check_crash(application, save, row, truth, remains)
         check_reading(application, row, truth)
       }
     }
+
+    last = save.rows[save.rows.size - 1]
+    remains = if last.reading is :complete { none } else { disk.text(save.document, last.at.ms()) }
   }
 }
 

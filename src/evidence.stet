@@ -58,6 +58,8 @@ pub fn Evidence.was_reopened(self) -> Bool {
   @successor?.state(@finished)?.version != @successor?.state(@span.last)?.version
 }
 
+pub fn Evidence.is_still_open(self) -> Bool { @successor?.state(@span.last)?.phase != :settled }
+
 pub fn Evidence.has_lost_events(self) -> Bool {
   @past.last_loss is some(time) and time >= @entries[0].step.at - @quiet
 }
@@ -149,7 +151,7 @@ fn Evidence.as_bystander(self, file: File) -> Witness? {
     role: Role = match names.relation(step.name, @span.document) {
       :lock => :lock
       :backup | :named_after => :named_after
-      :unrelated => :unrelated
+      :unrelated => if @may_be_draft(file, step) { :named_after } else { :unrelated }
     }
 
     witness = Witness { name: step.name, role, fill: :unsure, size: size_of(file, step) }
@@ -158,6 +160,16 @@ fn Evidence.as_bystander(self, file: File) -> Witness? {
   }
 
   none
+}
+
+// Some applications write the new version elsewhere, and then copy it into the document. If we may
+// not know its full size, any new file that's longer could be that draft.
+fn Evidence.may_be_draft(self, file: File, step: Step) -> Bool {
+  knows_new_size = @new_size is not none and not @was_reopened() and not @is_still_open()
+  not knows_new_size
+    and file.steps[0].action is :created
+    and step.at >= @span.began - @quiet
+    and (step.size else 0) > (@new_size else 0)
 }
 
 pub fn Evidence.role(self, entry: Entry) -> Role {

@@ -2,7 +2,16 @@
 import ./names
 import ./world { Call, Operation }
 
-pub type Way = truncate | overwrite | append | rename | swap | aside | aside_then_rename | delete
+pub type Way =
+  | truncate
+  | overwrite
+  | append
+  | rename
+  | swap
+  | aside
+  | aside_then_rename
+  | delete
+  | copy_over  // write a temporary file, and then copy that into the document
 
 pub type Copying =
   | no_copy
@@ -166,9 +175,10 @@ fn Application.save(edit self, habit: Habit) {
     @write_version(temporary, after, habit)
   }
 
+  if habit.way is :copy_over { @write_new(temporary, after) }
   if habit.way is :aside | :aside_then_rename { @call(document, :rename("{document}~")) }
   match habit.way {
-    :truncate => @call(document, :resize(0))
+    :truncate | :copy_over => @call(document, :resize(0))
     :overwrite | :append => {}
     :rename | :aside_then_rename => @call(temporary, :rename(document))
     :swap => @call(temporary, :swap(document))

@@ -66,7 +66,7 @@ pub fn examine(past: History, span: Span, quiet: Duration) -> Finding? {
     verdict: verdict.overall(at_stake.map(row => row.crash), missed_events, uninspected.size > 0),
     rows,
     is_first,
-    is_still_open: successor.state(span.last)?.phase != :settled,
+    is_still_open: save.is_still_open(),
     was_reopened: save.was_reopened(),
     has_lost_events,
     has_unseen_changes,

@@ -90,6 +90,12 @@ test "an old backup, or a file of the same size, leaves it open" {
   expect save_of("{other}; {overwrite}").marks() == "??."
 }
 
+test "so does a new file that may be the draft of a document whose full size isn't known" {
+  draft = "created t; written t; closed t; seen t 2 150"
+  expect save_of("{draft}; {overwrite}").verdict == :dangerous
+  expect save_of("{draft}; {overwrite}; written a; closed a; seen a 1 150").verdict == :uncertain
+}
+
 test "a backup that was gone too soon makes the verdict uncertain" {
   brief = "created a~; written a~; closed a~"
   save = save_of("{brief}; {overwrite}; removed a~")

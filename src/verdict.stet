@@ -7,7 +7,7 @@ pub type Role =
   | document  // a version of the document, whatever it's called just now
   | lock
   | backup       // named like a backup, and written while the old version was intact
-  | named_after  // any other file whose name recalls the document's
+  | named_after  // any other file whose name or timing ties it to the document
   | unrelated
 
 // A file that was in the folder at some moment. It has no size if it couldn't be inspected.

@@ -29,6 +29,8 @@
   `--quiet`, or after `--patience` if the document is new, missing or still open. One that's open and
   shorter than it was is waited for. A save is cut after 5 minutes, so that a file that never rests
   is still reported.
+- A file that's renamed while it's still open isn't finished until it's closed. If no write comes
+  between, it counts as finished from the rename.
 - Replacing a finished document always starts a new save. Writing to it again within `--quiet`
   doesn't, and the second writing is never called dangerous.
 - A file is known to be partial only if it's written again, and was just created or was seen to be

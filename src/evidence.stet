@@ -229,11 +229,16 @@ fn Evidence.fill(self, file: File, position: Int) -> Fill {
 }
 
 // An application that dies just after emptying a file leaves it closed, as if it were saved. Others
-// reserve a name with an empty file, and then replace it.
+// rename a file before they write it, or reserve a name with an empty file and then replace it.
 fn Evidence.is_suspiciously_empty(self, file: File, position: Int) -> Bool {
   step = file.steps[position]
   if size_of(file, step) != 0 { return false }
   if @versions.has(file.id) and @old_size is some(size) and size > 0 { return true }
+  is_unwritten = file.state(step.version)?.action == :created
+  if is_unwritten and file.steps.all(it => it.action is not :closed or it.version != step.version) {
+    return true
+  }
+
   file.steps.get(position + 1) is some(next)
     and next.action is :replaced
     and next.at - step.at < @quiet

@@ -37,7 +37,7 @@ pub fn Grouper.note(edit self, step: Step) {
     }
     :swapped(_) => {
       if not @is_new(step.name) { @depart(step.name, step) }
-      @extend(step.name, step, is_finished: true)
+      @extend(step.name, step, is_finished: step.phase is :settled)
     }
     :removed | :replaced | :moved_out | :vanished => @depart(step.name, step)
   }

@@ -41,6 +41,9 @@ pub type Small = Int where 1 <= it <= 4
 // What happens partway through writing the new version.
 pub type Hitch = no_hitch | stalls(Pause) | reopens
 
+// When a temporary file is given the document's name.
+pub type Renaming = once_closed | before_closing | midway
+
 pub data Habit {
   way: Way,
   copying: Copying = :no_copy,
@@ -49,6 +52,7 @@ pub data Habit {
   sets_length_last: Bool = false,
   keeps_start: Bool = false,  // the edit is at the end, so the first writes repeat the old bytes
   size: Small = 4,
+  renaming: Renaming = :once_closed,
   hitch: Hitch = :no_hitch,
   hitch_after: Small = 1,        // bytes
   rest: Pause = :past_patience,  // after the save
@@ -106,10 +110,19 @@ fn Application.write_new(edit self, name: Str, text: Str) {
   @call(name, :close)
 }
 
-fn Application.write_version(edit self, name: Str, text: Str, habit: Habit) {
+fn Application.write_version(edit self, text: Str, habit: Habit, temporary: Str) {
+  uses_rename = habit.way is :rename | :swap | :aside_then_rename
+  var name: Text = if uses_rename { copy temporary } else { copy @document }
+  match habit.way {
+    :overwrite | :append => {}
+    :truncate | :copy_over => @call(name, :resize(0))
+    :aside | :delete | :rename | :swap | :aside_then_rename => @create(name)
+  }
+
   start = if habit.way is :append { @text.size } else { 0 }
   middle = min(start + habit.hitch_after, text.size - 1)
   @write(name, text, start, middle)
+  if uses_rename and habit.renaming is :midway { @publish(edit name, habit.way) }
   match habit.hitch {
     :no_hitch => {}
     :stalls(pause) => @now += pause.ms
@@ -121,7 +134,15 @@ fn Application.write_version(edit self, name: Str, text: Str, habit: Habit) {
     @call(name, :resize(text.size))
   }
 
+  if uses_rename and habit.renaming is :before_closing { @publish(edit name, habit.way) }
   @call(name, :close)
+  if uses_rename and habit.renaming is :once_closed { @publish(edit name, habit.way) }
+}
+
+fn Application.publish(edit self, edit name: Text, way: Way) {
+  if way is :aside_then_rename { @call(@document, :rename("{@document}~")) }
+  @call(name, if way is :swap { :swap(@document) } else { :rename(@document) })
+  name = @document
 }
 
 // Returns the copy's name.
@@ -169,23 +190,9 @@ fn Application.save(edit self, habit: Habit) {
   }
 
   if @make_copy(habit.copying) is some(name) and not habit.keeps_copy { leftovers.push(name) }
-  uses_rename = habit.way is :rename | :swap | :aside_then_rename
-  if uses_rename {
-    @create(temporary)
-    @write_version(temporary, after, habit)
-  }
-
   if habit.way is :copy_over { @write_new(temporary, after) }
-  if habit.way is :aside | :aside_then_rename { @call(document, :rename("{document}~")) }
-  match habit.way {
-    :truncate | :copy_over => @call(document, :resize(0))
-    :overwrite | :append => {}
-    :rename | :aside_then_rename => @call(temporary, :rename(document))
-    :swap => @call(temporary, :swap(document))
-    :aside | :delete => @create(document)
-  }
-
-  if not uses_rename { @write_version(document, after, habit) }
+  if habit.way is :aside { @call(document, :rename("{document}~")) }
+  @write_version(after, habit, temporary)
   for name in leftovers { @call(name, :remove) }
   @text = after
   @now += habit.rest.ms

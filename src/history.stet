@@ -18,6 +18,7 @@ pub type Action =
   | vanished  // it left, and no event said so
 
 // A file is settled once it's closed or renamed, which is how an application says that it's done.
+// But one that's renamed between a write and its close is still open.
 pub type Phase = fresh | open | settled | gone
 
 // One thing that happened to a file, and the state that it left the file in.
@@ -227,6 +228,15 @@ fn History.add_step(edit self, id: Int, action: Action, name: Str) {
       step.version = file.last().version
       step.size = file.last().size
       if action is :removed | :replaced | :moved_out | :vanished { step.phase = :gone }
+      if action is :renamed(_) | :swapped(_) and file.last().phase is :open { step.phase = :open }
+    }
+  }
+
+  // A close with no further write shows that the file was finished when it was renamed.
+  if action is :closed {
+    for edit earlier in reverse file.steps {
+      if earlier.action is not :renamed(_) | :swapped(_) { break }
+      earlier.phase = :settled
     }
   }
 

@@ -39,6 +39,19 @@ test "a rename over the original is safe throughout" {
   expect save.rows.all(row => row.reading is :complete)
 }
 
+test "a file that's renamed while it's open is finished only if it's closed with no more writes" {
+  early = "created t; written t; renamed t a; seen a 2 120"
+  expect save_of("{early}; closed a").rows.all(row => row.reading is :complete)
+  expect save_of(early).rows.last()?.reading == :unknown
+  expect save_of("{early}; wait 1000; written a; closed a; seen a 2 150").marks() == "..??."
+}
+
+test "so is one that's renamed before its first write, unless it's a link to a finished file" {
+  (size, reading) = each((0, Reading.unknown), (120, Reading.complete))
+  [:save(save)] = findings("created t; renamed t a; seen a 2 {size}")[..] else panic("a save")
+  expect save.rows.last()?.reading == reading
+}
+
 test "a document that's moved aside is safe, but missing" {
   save = save_of("renamed a a~; created a; written a; closed a; seen a 2 120; removed a~")
   expect save.marks() == "....." and save.rows[0].witness?.name == "a~"

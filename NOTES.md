@@ -15,7 +15,9 @@
 1. A moment is called dangerous only when the evidence shows no complete copy in the folder.
 2. A lock file is never taken for a backup.
 3. Lost events, or a file that was gone too soon to inspect, make the verdict uncertain.
-4. I'm never told that a missing or half-written document is safe to read.
+4. I'm never told that a missing or half-written document is safe to read. The limit: a close
+   looks the same whether the saver finished or died. So a half-written document passes for finished
+   if it's closed, and was either renamed into place or is at least as long as it was.
 5. It never claims to have seen a flush to disk.
 6. Watching leaves the application's files untouched.
 
@@ -36,6 +38,8 @@
 - A file is known to be partial only if it's written again, and was just created or was seen to be
   shorter than both versions. So a write in place that's too fast for that, or that never shortens the
   file, is uncertain and not dangerous.
+- A document that's closed shorter than it was may have been cut short, so it isn't called safe,
+  unless it was renamed into place after its last write, or its backup is then removed.
 - A save that leaves an empty file where there were contents is uncertain.
 - The old version is whatever the document held when the save began. If the save before didn't end
   safe to read, it isn't safe to read in this one either, but a crash that keeps it loses nothing.

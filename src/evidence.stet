@@ -7,6 +7,10 @@ import ./verdict { Fill, Role, Witness }
 
 pub data Entry { id: Int, step: Step }
 
+// Why a close may not have been the end of a save. The kernel also closes a dead application's
+// file.
+pub type Misgiving = shorter
+
 pub data Evidence {
   past: read History,
   span: Span,
@@ -20,6 +24,7 @@ pub data Evidence {
   cast: List<Int> = [],        // the files that were there, of those named after the document
   versions: Set<Int> = Set(),  // those that had its very name
   neighbors: List<Int> = [],   // the other documents that share its stem
+  misgiving: Misgiving? = none,
 }
 
 pub fn gather(past: History, span: Span, quiet: Duration) -> Evidence {
@@ -45,6 +50,7 @@ pub fn gather(past: History, span: Span, quiet: Duration) -> Evidence {
   evidence.entries = evidence.find_entries(relatives)
   for id in relatives { evidence.enlist(id) }
   evidence.neighbors = relatives.filter(id => is_other_document(past.files[id], span.document))
+  evidence.misgiving = evidence.find_misgiving()
   evidence
 }
 
@@ -165,7 +171,8 @@ fn Evidence.as_bystander(self, file: File) -> Witness? {
 // Some applications write the new version elsewhere, and then copy it into the document. If we may
 // not know its full size, any new file that's longer could be that draft.
 fn Evidence.may_be_draft(self, file: File, step: Step) -> Bool {
-  knows_new_size = @new_size is not none and not @was_reopened() and not @is_still_open()
+  knows_new_size =
+    @new_size is not none and @misgiving is none and not @was_reopened() and not @is_still_open()
   not knows_new_size
     and file.steps[0].action is :created
     and step.at >= @span.began - @quiet
@@ -222,10 +229,48 @@ fn Evidence.fill(self, file: File, position: Int) -> Fill {
     :open => if is_written_next and @is_torn(file, position) { :partial } else { :unsure }
     :settled | :gone => {
       is_rewritten = file.steps[file.position(@end()) else position].version != step.version
-
-      if is_rewritten or @is_suspiciously_empty(file, position) { :unsure } else { :finished }
+      is_doubted = file.id == @successor?.id and @misgiving is not none
+      if is_rewritten or is_doubted or @is_suspiciously_empty(file, position) {
+        :unsure
+      } else {
+        :finished
+      }
     }
   }
+}
+
+fn Evidence.find_misgiving(self) -> Misgiving? {
+  file = try @successor
+  last = try file.state(@span.last)
+  if last.phase is not :settled or @has_dropped_backup(file, last.version) { return none }
+  if @is_shorter(file, last) and not was_put_in_place(file, last.version) { :shorter } else { none }
+}
+
+// An application that throws its backup away is alive, and takes the new version to be finished.
+fn Evidence.has_dropped_backup(self, file: File, version: Int) -> Bool {
+  @entries.any(entry => {
+    entry.step.action is :removed
+      and file.state(entry.step.index) is some(step)
+      and step.phase is :settled
+      and step.version == version
+      and (entry.id == @original?.id
+        or (names.relation(entry.step.name, @span.document) is :backup
+          and not @may_back_up_another(entry)))
+  })
+}
+
+// Whether the file may have ended up shorter than the document was, before or during the save.
+fn Evidence.is_shorter(self, file: File, last: Step) -> Bool {
+  size = last.size else return false
+  (@original is not none and (@old_size else Int.max_value()) > size) or file.steps.any(step => {
+    @span.first <= step.index < last.index and step.phase is :settled and (step.size else 0) > size
+  })
+}
+
+fn was_put_in_place(file: File, version: Int) -> Bool {
+  file.steps.any(step => {
+    step.version == version and step.action is :renamed(_) | :swapped(_) | :moved_in
+  })
 }
 
 // An application that dies just after emptying a file leaves it closed, as if it were saved. Others

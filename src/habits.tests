@@ -39,7 +39,7 @@ pub table Pause | ms: Int {
 pub type Small = Int where 1 <= it <= 4
 
 // What happens partway through writing the new version.
-pub type Hitch = no_hitch | stalls(Pause) | reopens
+pub type Hitch = no_hitch | stalls(Pause) | reopens | dies
 
 // When a temporary file is given the document's name.
 pub type Renaming = once_closed | before_closing | midway
@@ -59,7 +59,7 @@ pub data Habit {
 }
 
 // One real save. It lasts until the next begins.
-pub data Attempt { began: Int, before: Text, after: Text }
+pub data Attempt { began: Int, before: Text, after: Text, starts_torn: Bool }
 
 pub type Application {
   pub readonly document: Text,
@@ -68,6 +68,7 @@ pub type Application {
   pub readonly locks: Set<Text> = Set(),
   letters: Text,  // one for each version
   text: Text,
+  is_torn: Bool = false,
   now: Int,
 }
 
@@ -110,7 +111,8 @@ fn Application.write_new(edit self, name: Str, text: Str) {
   @call(name, :close)
 }
 
-fn Application.write_version(edit self, text: Str, habit: Habit, temporary: Str) {
+// Returns false if the application died.
+fn Application.write_version(edit self, text: Str, habit: Habit, temporary: Str) -> Bool {
   uses_rename = habit.way is :rename | :swap | :aside_then_rename
   var name: Text = if uses_rename { copy temporary } else { copy @document }
   match habit.way {
@@ -127,6 +129,11 @@ fn Application.write_version(edit self, text: Str, habit: Habit, temporary: Str)
     :no_hitch => {}
     :stalls(pause) => @now += pause.ms
     :reopens => @call(name, :close)
+    :dies => if middle > start {
+      @call(name, :close)  // The kernel does this.
+      if name == @document { @leave(text[..middle], habit.way, was_renamed: uses_rename) }
+      return false
+    }
   }
 
   @write(name, text, middle, text.size)
@@ -137,6 +144,17 @@ fn Application.write_version(edit self, text: Str, habit: Habit, temporary: Str)
   if uses_rename and habit.renaming is :before_closing { @publish(edit name, habit.way) }
   @call(name, :close)
   if uses_rename and habit.renaming is :once_closed { @publish(edit name, habit.way) }
+  true
+}
+
+// This is the limit of rule 4, as NOTES.md states it. A half-written document that's closed and
+// left alone passes for the new version if it's no shorter than it was, or was renamed into place.
+fn Application.leave(edit self, written: Str, way: Way, was_renamed: Bool) {
+  rest = if way is :overwrite { @text[min(written.size, @text.size)..] } else { "" }
+  left = "{written}{rest}"
+  @is_torn = left.size < @text.size and not was_renamed
+  if not @is_torn { @attempts[@attempts.size - 1].after = left }
+  @text = left
 }
 
 fn Application.publish(edit self, edit name: Text, way: Way) {
@@ -179,7 +197,9 @@ fn Application.save(edit self, habit: Habit) {
     "{kept}{letter.repeat(habit.size - kept.size)}"
   }
 
-  @attempts.push(Attempt { began: @now, before, after })
+  // Within --quiet, a death and the saves around it would be one save.
+  if habit.hitch is :dies { @now += Pause.past_quiet.ms }
+  @attempts.push(Attempt { began: @now, before, after, starts_torn: @is_torn })
   temporary = @beside("x{@letters[..1]}")
   var leftovers: List<Text> = [temporary, "{document}~"]
   if habit.lock is some(lock) {
@@ -192,8 +212,13 @@ fn Application.save(edit self, habit: Habit) {
   if @make_copy(habit.copying) is some(name) and not habit.keeps_copy { leftovers.push(name) }
   if habit.way is :copy_over { @write_new(temporary, after) }
   if habit.way is :aside { @call(document, :rename("{document}~")) }
-  @write_version(after, habit, temporary)
-  for name in leftovers { @call(name, :remove) }
-  @text = after
+  if @write_version(after, habit, temporary) {
+    for name in leftovers { @call(name, :remove) }
+    @text = after
+    @is_torn = false
+  } else {
+    @now += Pause.past_quiet.ms
+  }
+
   @now += habit.rest.ms
 }

@@ -99,6 +99,10 @@ fn doubts(save: Save) -> List<Text> {
     all.push("it was closed and written again, so this may be several saves (see --quiet)")
   }
 
+  if save.misgiving is :shorter {
+    all.push("it may have been cut short: it shrank, and a dead application's file is closed too")
+  }
+
   for name in save.uninspected {
     all.push_unique("{shown(name)} was gone too soon to inspect")
   }

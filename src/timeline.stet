@@ -1,5 +1,5 @@
 // Gives each moment of a save its verdicts.
-import ./evidence { Entry, Evidence }
+import ./evidence { Entry, Evidence, Misgiving }
 import ./grouping { Span }
 import ./history { Action, History }
 import ./method { Method }
@@ -30,6 +30,7 @@ pub data Save {
   is_first: Bool,  // there was no earlier version to lose
   is_still_open: Bool,
   was_reopened: Bool,
+  misgiving: Misgiving?,
   has_lost_events: Bool,
   has_unseen_changes: Bool,
   uninspected: List<Text>,
@@ -68,6 +69,7 @@ pub fn examine(past: History, span: Span, quiet: Duration) -> Finding? {
     is_first,
     is_still_open: save.is_still_open(),
     was_reopened: save.was_reopened(),
+    misgiving: save.misgiving,
     has_lost_events,
     has_unseen_changes,
     uninspected,

@@ -165,3 +165,26 @@ test "a document that's left empty isn't called safe to read" {
   save = save_of("written a; closed a; seen a 1 0")
   expect save.verdict == :uncertain and save.rows.all(row => row.reading is :unknown)
 }
+
+test "nor is one that's left shorter, as it is by a saver that's killed after its first write" {
+  opening = each("written a; seen a 1 0", "removed a; created a", "renamed a a~; created a")
+  inode = if opening.starts_with("written") { 1 } else { 2 }
+  save = save_of("{opening}; written a; closed a; seen a {inode} 40")
+  expect save.misgiving == :shorter and save.rows.all(row => row.reading is not :complete)
+}
+
+test "or shorter than an earlier close left it" {
+  expect save_of("{overwrite}; written a; closed a; seen a 1 110").misgiving == :shorter
+}
+
+test "a shorter document is finished if its saver renames it or drops a backup" {
+  save = save_of(
+    each(
+      "created t; written t; closed t; renamed t a; seen a 2 40",
+      "moved_in a; seen a 2 40",
+      "renamed a a~; created a; written a; closed a; seen a 2 40; removed a~",
+      "created a~; written a~; closed a~; seen a~ 2 100; written a; closed a; seen a 1 40; removed a~",
+    )
+  )
+  expect save.verdict == :safe and save.rows.last()?.reading == :complete
+}

@@ -55,9 +55,8 @@ fn check_crash(application: Application, save: Save, row: Row, truth: Snapshot, 
   end = save.rows.last_where(it => it.name == save.document) else panic("a save has its document")
   attempt = application.attempt_at(min(row.at, end.at).ms())
   if row.crash is :dangerous {
-    expect not truth.files.any(
-      (_, text) => text.starts_with(attempt.before) or text == attempt.after
-    )
+    expect not truth.files.any((_, text) => text == attempt.before or text == attempt.after)
+    expect not (truth.files.get(save.document) is some(text) and text.starts_with(attempt.before))
   }
 
   // The very file that's named has to be the copy.
@@ -73,7 +72,7 @@ fn check_crash(application: Application, save: Save, row: Row, truth: Snapshot, 
 fn check_reading(application: Application, row: Row, truth: Snapshot) {
   attempt = application.attempt_at(truth.time)
   text = truth.files.get(application.document)
-  is_whole = text == attempt.before or text == attempt.after
+  is_whole = (text == attempt.before and not attempt.starts_torn) or text == attempt.after
   match row.reading {
     :complete => expect is_whole
     :incomplete => expect text is not none and not is_whole
@@ -83,7 +82,7 @@ fn check_reading(application: Application, row: Row, truth: Snapshot) {
 }
 
 // The old version is the one from before the save's first row, and the new one is there at its end.
-fn check_versions(disk: World, save: Save) {
+fn check_versions(disk: World, application: Application, save: Save) {
   before = disk.text(save.document, save.rows[0].at.ms() - 1)
   after = disk.text(save.document, save.rows[save.rows.size - 1].at.ms())
   for index, row in save.rows {
@@ -91,7 +90,8 @@ fn check_versions(disk: World, save: Save) {
     for truth in disk.during(save, index) {
       expect (copy truth.files.get(save.document))
         == if row.is_old_version { before } else { after }
-      expect row.is_old_version or after != before
+      attempt = application.attempt_at(truth.time)
+      expect row.is_old_version or after != before or attempt.after == attempt.before
     }
   }
 }
@@ -114,7 +114,7 @@ fn check(disk: World, application: Application) {
   var remains: Text? = none
   for save in disk.saves(application.document) {
     check_losses(disk, save)
-    check_versions(disk, save)
+    check_versions(disk, application, save)
     for index, row in save.rows {
       if row.crash is :blind { continue }
       for truth in disk.during(save, index) {
@@ -130,7 +130,7 @@ fn check(disk: World, application: Application) {
 
 test "no verdict is false, however the watcher lags" (story: Story) {
   (disk, applications) = observe(story)
-  expect not disk.saves("doc").is_empty()
+  expect not disk.saves("doc").is_empty() or story.habits.all(habit => habit.hitch is :dies)
   for application in applications { check(disk, application) }
 }
 

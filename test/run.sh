@@ -48,6 +48,10 @@ prepare "a backup that's gone too soon"
 start; freeze; cp work/doc.txt work/doc.txt~; seq 5 > work/doc.txt; rm work/doc.txt~; thaw; stop
 expect "Crash    uncertain"; expect "doc.txt~ was gone too soon to inspect"
 
+prepare "a saver that's killed after its first write"
+start; sh -c 'exec > work/doc.txt; sleep 0.3; seq 300; kill -KILL $$' 2> /dev/null || true; step; stop
+expect "Reading  uncertain"; expect "it may have been cut short"; refuse "│ the new version"
+
 prepare "a copy in a subfolder"
 mkdir work/old; cp work/doc.txt work/old/copy
 start; rm work/doc.txt; step; seq 5 > work/doc.txt; stop

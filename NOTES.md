@@ -16,8 +16,13 @@
 2. A lock file is never taken for a backup.
 3. Lost events, or a file that was gone too soon to inspect, make the verdict uncertain.
 4. I'm never told that a missing or half-written document is safe to read. The limit: a close
-   looks the same whether the saver finished or died. So a half-written document passes for finished
-   if it's closed, and was either renamed into place or is at least as long as it was.
+   looks the same whether the saver finished, died, or only paused while a second handle was closed.
+   So a half-written document passes for finished if it's closed, and either
+   - its backup is then removed, or
+   - it was renamed into place or is at least as long as it was last seen to be, and nothing carries on
+     writing it within `--patience` and before the watch ends.
+
+   A file that was there when the watch began is taken to be whole.
 5. It never claims to have seen a flush to disk.
 6. Watching leaves the application's files untouched.
 
@@ -28,8 +33,8 @@
   src/names.stet lists those names. An editor's swap file counts as a lock.
 - A file with a lock's name that is renamed to the document's, as git's are, is the new version.
 - Each document has its own clock, so saves of different documents may overlap. A save is over after
-  `--quiet`, or after `--patience` if the document is new, missing or still open. One that's open and
-  shorter than it was is waited for. A save is cut after 5 minutes, so that a file that never rests
+  `--quiet` if it ended with a rename, and otherwise it's reported after `--patience`. One that's open
+  and shorter than it was is waited for. A save is cut after 5 minutes, so that a file that never rests
   is still reported.
 - A file that's renamed while it's still open isn't finished until it's closed. If no write comes
   between, it counts as finished from the rename.
@@ -40,6 +45,8 @@
   file, is uncertain and not dangerous.
 - A document that's closed shorter than it was may have been cut short, so it isn't called safe,
   unless it was renamed into place after its last write, or its backup is then removed.
+- Nor is one that's closed and then written again within `--patience`, unless its backup was removed
+  or the new writes are seen to start it afresh.
 - A save that leaves an empty file where there were contents is uncertain.
 - The old version is whatever the document held when the save began. If the save before didn't end
   safe to read, it isn't safe to read in this one either, but a crash that keeps it loses nothing.

@@ -7,9 +7,9 @@ import ./verdict { Fill, Role, Witness }
 
 pub data Entry { id: Int, step: Step }
 
-// Why a close may not have been the end of a save. The kernel also closes a dead application's
-// file.
-pub type Misgiving = shorter
+// Why a close may not have been the end of a save. The kernel reports the same event when it closes
+// a dead application's file, and when anyone closes a second handle.
+pub type Misgiving = shorter | resumed
 
 pub data Evidence {
   past: read History,
@@ -243,7 +243,8 @@ fn Evidence.find_misgiving(self) -> Misgiving? {
   file = try @successor
   last = try file.state(@span.last)
   if last.phase is not :settled or @has_dropped_backup(file, last.version) { return none }
-  if @is_shorter(file, last) and not was_put_in_place(file, last.version) { :shorter } else { none }
+  if @span.is_resumed and not starts_afresh(file, last) { return :resumed }
+  if @is_shorter(file, last) and not was_put_in_place(file, last) { :shorter } else { none }
 }
 
 // An application that throws its backup away is alive, and takes the new version to be finished.
@@ -267,9 +268,24 @@ fn Evidence.is_shorter(self, file: File, last: Step) -> Bool {
   })
 }
 
-fn was_put_in_place(file: File, version: Int) -> Bool {
+// Whether the first writes after this step were seen to empty the file, or to cut and refill it.
+fn starts_afresh(file: File, last: Step) -> Bool {
+  full = last.size else return false
+  var least = full
+  for step in file.steps[file.steps.partition_point(step => step.index <= last.index)..] {
+    if step.action is :closed and step.version != last.version { break }
+    size = step.size else continue
+    if (size == 0 and least > 0) or (size > least and least < full) { return true }
+    least = min(least, size)
+  }
+
+  false
+}
+
+fn was_put_in_place(file: File, last: Step) -> Bool {
   file.steps.any(step => {
-    step.version == version and step.action is :renamed(_) | :swapped(_) | :moved_in
+    last.version <= step.index <= last.index
+      and step.action is :renamed(_) | :swapped(_) | :moved_in
   })
 }
 

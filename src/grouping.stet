@@ -5,7 +5,7 @@ import ./names
 
 pub data Rules {
   quiet: Duration = 500ms,  // how long a finished document is left alone before its save is over
-  patience: Duration = 3s,  // the same, for one that's new, missing or still open
+  patience: Duration = 3s,  // the same, for one that's new, missing or may still be open
   document: Text? = none,   // the only name to follow, whatever it looks like
 }
 
@@ -13,12 +13,26 @@ pub data Rules {
 const longest_save = 5m
 
 // The first and last steps that a save took on the document's own name.
-pub data Span { document: Text, first: Int, last: Int, began: Duration, ended: Duration }
+pub data Span {
+  document: Text,
+  first: Int,
+  last: Int,
+  began: Duration,
+  ended: Duration,
+  is_resumed: Bool = false,  // it may still have been open, and was written again within `patience`
+}
 
-// A name that's new may yet turn out to be a temporary file's.
-type Ongoing { span: Span, is_new: Bool, is_finished: Bool }
+type Ongoing {
+  span: Span,
+  is_new: Bool,  // a name that's new may yet turn out to be a temporary file's
+  is_finished: Bool,
+  may_be_open: Bool = true,  // a close may be another handle's, so only a rename rules this out
+}
 
-pub type Grouper { rules: Rules, ongoing: Map<Text, Ongoing> = Map(), cut_off: List<Span> = [] }
+// A save that the next one has ended.
+type CutOff { span: Span, due: Duration }
+
+pub type Grouper { rules: Rules, ongoing: Map<Text, Ongoing> = Map(), cut_off: List<CutOff> = [] }
 
 pub fn Grouper.new(rules: Rules) -> Grouper { Grouper { rules } }
 
@@ -27,7 +41,9 @@ pub fn Grouper.is_idle(self) -> Bool { @ongoing.is_empty() and @cut_off.is_empty
 pub fn Grouper.note(edit self, step: Step) {
   match step.action {
     :found => {}
-    :closed => if @ongoing.has(step.name) { @extend(step.name, step, is_finished: true) }
+    :closed => if @ongoing.get(step.name) is some(save) and not save.has_rested(step.at, @rules) {
+      @extend(step.name, step, is_finished: true)
+    }
     :written => @arrive(step, is_new: false)
     :unseen | :created | :moved_in => @arrive(step, is_new: true)
     :renamed(from) => {
@@ -51,14 +67,11 @@ pub fn Grouper.take_due(edit self, past: History, now: Duration) -> List<Span> {
   }
 
   @conclude(over, past, edit due)
-  for span in replace(edit @cut_off, []) {
+  for save in replace(edit @cut_off, []) {
+    span = save.span
     is_undecided = @is_new(span.document)
       and (past.holder(span.document) is none or now - span.ended < @rules.patience)
-    if is_undecided or now - span.ended < @rules.quiet {
-      @cut_off.push(span)
-    } else {
-      due.push(span)
-    }
+    if is_undecided or now < save.due { @cut_off.push(save) } else { due.push(span) }
   }
 
   due.sorted_by(span => span.first)
@@ -67,7 +80,7 @@ pub fn Grouper.take_due(edit self, past: History, now: Duration) -> List<Span> {
 pub fn Grouper.take_all(edit self, past: History) -> List<Span> {
   var all = List<Span>()
   @conclude(@ongoing.keys(), past, edit all)
-  (all + replace(edit @cut_off, [])).sorted_by(span => span.first)
+  (all + replace(edit @cut_off, []).map(save => save.span)).sorted_by(span => span.first)
 }
 
 // A name that came and went was never a document, so nothing is reported about it.
@@ -82,19 +95,24 @@ fn Grouper.conclude(edit self, documents: [Text], past: History, edit spans: Lis
     }
   }
 
-  @cut_off.retain(span => not temporary.has(span.document))
+  @cut_off.retain(save => not temporary.has(save.span.document))
 }
 
 fn Grouper.is_new(self, name: Str) -> Bool { @ongoing.get(name)?.is_new == true }
 
 // Returns when the oldest save that hasn't been taken began.
 pub fn Grouper.oldest(self) -> Duration? {
-  (@cut_off.map(span => span.began) + @ongoing.map((_, save) => save.span.began)).min()
+  (@cut_off.map(save => save.span.began) + @ongoing.map((_, save) => save.span.began)).min()
 }
 
 fn Grouper.arrive(edit self, step: Step, is_new: Bool) {
-  if @ongoing.get(step.name) is some(save) and step.at - save.span.ended >= @rules.quiet {
-    @cut_if_finished(step.name)
+  if @ongoing.get(step.name) is some(save) and save.has_rested(step.at, @rules) {
+    is_resumed =
+      step.action is :written and save.may_be_open and step.at - save.span.ended < @rules.patience
+
+    // The first writes of the next save may show whether it only carries on with this one.
+    @cut_off.push(CutOff { span: Span { ..save.span, is_resumed }, due: step.at + @rules.quiet })
+    @ongoing.swap_remove(step.name)
   }
 
   @extend(step.name, step, step.phase is :settled, is_new)
@@ -104,15 +122,12 @@ fn Grouper.arrive(edit self, step: Step, is_new: Bool) {
 // since some applications close and reopen a file within one save.
 fn Grouper.depart(edit self, name: Str, step: Step) {
   is_new = @is_new(name) and step.action is not :replaced
-  @cut_if_finished(name)
-  @extend(name, step, is_finished: false, is_new)
-}
-
-fn Grouper.cut_if_finished(edit self, name: Str) {
   if @ongoing.get(name) is some(save) and save.is_finished {
-    @cut_off.push(save.span)
+    @cut_off.push(CutOff { span: save.span, due: save.span.ended + @rules.quiet })
     @ongoing.swap_remove(name)
   }
+
+  @extend(name, step, is_finished: false, is_new)
 }
 
 fn Grouper.extend(edit self, name: Str, step: Step, is_finished: Bool, is_new: Bool = false) {
@@ -129,17 +144,21 @@ fn Grouper.extend(edit self, name: Str, step: Step, is_finished: Bool, is_new: B
   save.span.last = step.index
   save.span.ended = step.at
   save.is_finished = is_finished
+  save.may_be_open = not (is_finished and step.action is :renamed(_) | :swapped(_))
 }
 
 fn Rules.follows(self, name: Str) -> Bool {
   if @document is some(chosen) { name == chosen } else { names.label(name) is :plain }
 }
 
+fn Ongoing.has_rested(self, now: Duration, rules: Rules) -> Bool {
+  @is_finished and now - @span.ended >= rules.quiet
+}
+
 fn Ongoing.is_over(self, rules: Rules, past: History, now: Duration) -> Bool {
   if now - @span.began >= longest_save { return true }
-  idle = now - @span.ended
-  if @is_finished and not @is_new { return idle >= rules.quiet }
-  idle >= max(rules.patience, rules.quiet) and not is_being_refilled(@span, past)
+  if not @may_be_open and not @is_new { return @has_rested(now, rules) }
+  now - @span.ended >= max(rules.patience, rules.quiet) and not is_being_refilled(@span, past)
 }
 
 // Whether the document is still open, and shorter than it was.

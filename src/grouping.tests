@@ -13,15 +13,27 @@ fn saves(text: Str, later: Duration, rules: Rules = Rules {}) -> List<Text> {
   spans.map(span => "{span.document} {span.began.ms()}-{span.ended.ms()}")
 }
 
-test "a save is over once the document has been quiet" {
-  text = "have a 1 5; written a; written a; closed a"
+test "a save that ends with a rename is over once the document has been quiet" {
+  text = "have a 1 5; created a.tmp; written a.tmp; closed a.tmp; renamed a.tmp a"
   expect saves(text, 499ms) == []
-  expect saves(text, 500ms) == ["a 20-40"]
-  expect saves("{text}; wait 600; written a; closed a", 1s) == ["a 20-40", "a 650-660"]
+  expect saves(text, 500ms) == ["a 50-50"]
+}
+
+test "one that ends with a close is held for longer, in case its saver carries on" {
+  text = "have a 1 5; written a; written a; closed a"
+  expect saves(text, 2999ms) == []
+  expect saves(text, 3s) == ["a 20-40"]
+  expect saves("{text}; wait 600; written a; closed a", 500ms) == ["a 20-40"]
+  expect saves("{text}; wait 600; written a; closed a", 3s) == ["a 20-40", "a 650-660"]
+}
+
+test "a close with no write doesn't join a save to the next" {
+  once = "closed a; written a; closed a"
+  expect saves("have a 1 5; {once}; wait 1000; {once}", 3s) == ["a 30-40", "a 1060-1070"]
 }
 
 test "a document that's reopened at once is in the same save" {
-  expect saves("have a 1 5; written a; closed a; written a; closed a", 1s) == ["a 20-50"]
+  expect saves("have a 1 5; written a; closed a; written a; closed a", 3s) == ["a 20-50"]
 }
 
 test "each replacement is a save of its own" {
@@ -31,13 +43,13 @@ test "each replacement is a save of its own" {
 
 test "overlapping saves are told apart" {
   text = "have a 1 5; have b 2 5; written a; written b; closed a; written b; closed b"
-  expect saves(text, 1s) == ["a 30-50", "b 40-70"]
+  expect saves(text, 3s) == ["a 30-50", "b 40-70"]
 }
 
 test "a pause doesn't split a save" {
-  expect saves("have a 1 5; removed a; wait 2000; created a; closed a", 1s) == ["a 20-2040"]
+  expect saves("have a 1 5; removed a; wait 2000; created a; closed a", 3s) == ["a 20-2040"]
   text = "have a 1 5; written a; seen a 1 0; wait 60000; written a; closed a"
-  expect saves(text, 1s) == ["a 20-60040"]
+  expect saves(text, 3s) == ["a 20-60040"]
 }
 
 test "a file that stays open is reported in the end" {
@@ -48,7 +60,7 @@ test "a file that stays open is reported in the end" {
 
 test "a new file's next save is separate" {
   text = "created a; closed a; wait 1000; written a; closed a"
-  expect saves(text, 1s) == ["a 10-20", "a 1030-1040"]
+  expect saves(text, 3s) == ["a 10-20", "a 1030-1040"]
 }
 
 test "locks and backups aren't documents, unless one is chosen" {

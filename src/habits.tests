@@ -38,8 +38,9 @@ pub table Pause | ms: Int {
 
 pub type Small = Int where 1 <= it <= 4
 
-// What happens partway through writing the new version.
-pub type Hitch = no_hitch | stalls(Pause) | reopens | dies
+// What happens partway through writing the new version. A second handle that's opened and closed
+// causes the same event as the saver's own close.
+pub type Hitch = no_hitch | stalls(Pause) | is_closed(then: Pause) | dies
 
 // When a temporary file is given the document's name.
 pub type Renaming = once_closed | before_closing | midway
@@ -77,7 +78,7 @@ pub fn first_version(letters: Str) -> Text { letters[..1].repeat(3) }
 // It makes a call every 2 ms, so one that starts at an odd time can overlap one that doesn't.
 pub fn plan(document: Str, letters: Str, start: Int, habits: [Habit]) -> Application {
   var application = Application { document, letters, text: first_version(letters), now: start }
-  for habit in habits { application.save(habit) }
+  for index, habit in habits { application.save(habit, letters[index + 1..index + 2]) }
   application
 }
 
@@ -121,14 +122,23 @@ fn Application.write_version(edit self, text: Str, habit: Habit, temporary: Str)
     :aside | :delete | :rename | :swap | :aside_then_rename => @create(name)
   }
 
-  start = if habit.way is :append { @text.size } else { 0 }
+  old_size = @text.size
+  start = if habit.way is :append { old_size } else { 0 }
   middle = min(start + habit.hitch_after, text.size - 1)
   @write(name, text, start, middle)
   if uses_rename and habit.renaming is :midway { @publish(edit name, habit.way) }
   match habit.hitch {
     :no_hitch => {}
     :stalls(pause) => @now += pause.ms
-    :reopens => @call(name, :close)
+    :is_closed(pause) => {
+      @call(name, :close)
+      if pause is :past_patience and name == @document {
+        @leave(text[..middle], habit.way, was_renamed: uses_rename)
+        @begin(text, at: @now + pause.ms)
+      }
+
+      @now += pause.ms
+    }
     :dies => if middle > start {
       @call(name, :close)  // The kernel does this.
       if name == @document { @leave(text[..middle], habit.way, was_renamed: uses_rename) }
@@ -137,7 +147,7 @@ fn Application.write_version(edit self, text: Str, habit: Habit, temporary: Str)
   }
 
   @write(name, text, middle, text.size)
-  if habit.sets_length_last or (habit.way is :overwrite and text.size < @text.size) {
+  if habit.sets_length_last or (habit.way is :overwrite and text.size < old_size) {
     @call(name, :resize(text.size))
   }
 
@@ -186,10 +196,13 @@ fn Application.make_copy(edit self, copying: Copying) -> Text? {
   name
 }
 
-fn Application.save(edit self, habit: Habit) {
+fn Application.begin(edit self, after: Str, at: Int) {
+  @attempts.push(Attempt { began: at, before: @text, after, starts_torn: @is_torn })
+}
+
+fn Application.save(edit self, habit: Habit, letter: Str) {
   document = @document
   before = @text
-  letter = @letters[@attempts.size + 1..][..1]
   kept = before.first_bytes(if habit.keeps_start { habit.size - 1 } else { 0 })
   after = if habit.way is :append {
     "{before}{letter.repeat(habit.size)}"
@@ -197,9 +210,9 @@ fn Application.save(edit self, habit: Habit) {
     "{kept}{letter.repeat(habit.size - kept.size)}"
   }
 
-  // Within --quiet, a death and the saves around it would be one save.
-  if habit.hitch is :dies { @now += Pause.past_quiet.ms }
-  @attempts.push(Attempt { began: @now, before, after, starts_torn: @is_torn })
+  // The limit goes by how long the document was, so the watcher gets time to see that.
+  if habit.hitch is :dies | :is_closed(:past_patience) { @now += Pause.past_quiet.ms }
+  @begin(after, at: @now)
   temporary = @beside("x{@letters[..1]}")
   var leftovers: List<Text> = [temporary, "{document}~"]
   if habit.lock is some(lock) {

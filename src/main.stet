@@ -22,7 +22,7 @@ type Subcommand =
 data WatchOptions {
   document: Document?,   // follow only this file, given by its path within the folder
   quiet: Pause = 500ms,  // a save is over once its document has been left alone this long
-  patience: Pause = 3s,  // the same, for a document that's new, missing or still open
+  patience: Pause = 3s,  // the same, for a document that's new, missing or may still be open
   duration: Pause?,      // stop after this long
 }
 

@@ -99,8 +99,12 @@ fn doubts(save: Save) -> List<Text> {
     all.push("it was closed and written again, so this may be several saves (see --quiet)")
   }
 
-  if save.misgiving is :shorter {
-    all.push("it may have been cut short: it shrank, and a dead application's file is closed too")
+  match save.misgiving {
+    none => {}
+    some(:shorter) =>
+      all.push("it may have been cut short: it shrank, and a dead application's file is closed too")
+    some(:resumed) =>
+      all.push("it was soon written again, so its saver may only have paused (see --patience)")
   }
 
   for name in save.uninspected {

@@ -62,7 +62,7 @@ test "a save is reported without waiting for the end, even after old events are 
   _ = watched(() => {
     for round in 1..=3 {
       overwrite("top/a", 30 + round)
-      pause(600ms)
+      pause(3100ms)
       expect Stdout.out.utf8_lossy().lines().count(line => line.contains("DANGEROUS")) == round
       pause(5m)
     }

@@ -18,3 +18,24 @@ test "what a save may have left unfinished isn't safe to read during the next" {
   expect second.rows.map(row => row.reading) == [:unknown, :unknown, :unknown, :complete]
   expect second.verdict == :safe
 }
+
+const overwrite = "written a; seen a 1 0; written a; closed a; seen a 1 110"
+
+test "a second handle's close isn't taken for the end of a save, if the saver carries on" {
+  rest = each("written a; seen a 1 150", "written a; seen a 1 110", "written a; seen a 1 105")
+  [first, second] =
+    saves("{overwrite}; wait {each(600, 1000, 2900)}; {rest}; closed a")[..] else panic("two saves")
+  expect first.misgiving == :resumed and first.rows.all(row => row.reading is not :complete)
+  expect second.rows.last()?.size == 105 or second.rows.last()?.reading == :complete
+}
+
+test "but a save is finished if the next starts afresh, or comes much later" {
+  next = each(
+    "wait 1000; written a; seen a 1 0; wait 900; written a",
+    "wait 1000; written a; seen a 1 50; written a",
+    "wait 1000; removed a; created a; written a",
+    "wait 3000; written a",
+  )
+  first = saves("{overwrite}; {next}; seen a 1 150; closed a")[0]
+  expect first.misgiving is none and first.rows.last()?.reading == :complete
+}

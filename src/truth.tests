@@ -52,7 +52,8 @@ fn World.during(self, save: Save, index: Int) -> [Snapshot] {
 // that keeps it loses nothing more.
 fn check_crash(application: Application, save: Save, row: Row, truth: Snapshot, remains: Text?) {
   // The next save may begin while this one's last rows are still being added.
-  end = save.rows.last_where(it => it.name == save.document) else panic("a save has its document")
+  end = save.rows.last_where(it => it.name == save.document and it.action is not :closed)
+    else panic("a save changes its document")
   attempt = application.attempt_at(min(row.at, end.at).ms())
   if row.crash is :dangerous {
     expect not truth.files.any((_, text) => text == attempt.before or text == attempt.after)
@@ -111,8 +112,9 @@ fn check_losses(disk: World, save: Save) {
 }
 
 fn check(disk: World, application: Application) {
-  var remains: Text? = none
+  var was_doubted = false
   for save in disk.saves(application.document) {
+    remains = if was_doubted { disk.text(save.document, save.rows[0].at.ms() - 1) } else { none }
     check_losses(disk, save)
     check_versions(disk, application, save)
     for index, row in save.rows {
@@ -123,8 +125,7 @@ fn check(disk: World, application: Application) {
       }
     }
 
-    last = save.rows[save.rows.size - 1]
-    remains = if last.reading is :complete { none } else { disk.text(save.document, last.at.ms()) }
+    was_doubted = save.rows.last()?.reading != :complete
   }
 }
 

@@ -19,7 +19,7 @@ await() {
 
 # Starts a scene with a folder that holds one document.
 prepare() { scene=$1; rm -rf work; mkdir work; seq 1000 > work/doc.txt; }
-start() { : > out; "$PROGRAM" watch work --quiet 5s "$@" > out & watcher=$!; await Watching; }
+start() { : > out; "$PROGRAM" watch work --quiet "${1:-5s}" --patience 10s > out & watcher=$!; await Watching; }
 stop() { kill -TERM "$watcher"; wait "$watcher" || fail "exit code $?"; watcher=; }
 step() { sleep 0.3; }
 
@@ -51,6 +51,12 @@ expect "Crash    uncertain"; expect "doc.txt~ was gone too soon to inspect"
 prepare "a saver that's killed after its first write"
 start; sh -c 'exec > work/doc.txt; sleep 0.3; seq 300; kill -KILL $$' 2> /dev/null || true; step; stop
 expect "Reading  uncertain"; expect "it may have been cut short"; refuse "│ the new version"
+
+prepare "a second handle is closed while the saver pauses"
+start 500ms
+{ seq 2000; step; : >> work/doc.txt; sleep 1; seq 2000; } > work/doc.txt; stop
+expect "so its saver may only have paused"
+[ "$(grep -c "│ the new version" out)" = 1 ] || fail "only the last close is safe"
 
 prepare "a copy in a subfolder"
 mkdir work/old; cp work/doc.txt work/old/copy

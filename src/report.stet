@@ -3,7 +3,7 @@ import printf
 import unicode
 import ./history { Action }
 import ./timeline { Row, Save }
-import ./verdict { Verdict, Witness }
+import ./verdict { Verdict }
 
 const flush_notice = "can't be seen from file events, so none of this says what a power cut leaves"
 
@@ -173,19 +173,16 @@ fn event_text(row: Row) -> Text {
 // The first characters make a rail down the timeline, which is thickest where the danger is.
 fn crash_text(save: Save, row: Row) -> Text {
   if save.is_first and row.crash is :dangerous | :uncertain(_) { return "┊ nothing to lose yet" }
-  match (row.crash, row.witness) {
-    (:dangerous, _) => "█ NO COMPLETE COPY"
-    (:safe(_), some(file)) if file.role is :backup => "│ safe in {file.name}, by its size"
-    (:safe(_), some(file)) => "│ safe in {file.name}"
-    (:uncertain(_), some(file)) => "▒ uncertain: {suspicion(file)}"
-    else => "▒ uncertain"
+  if row.crash is :dangerous { return "█ NO COMPLETE COPY" }
+  file = row.witness else return "▒ uncertain"
+  match file.reason {
+    :is_version => "│ safe in {file.name}"
+    :has_old_size => "│ safe in {file.name}, by its size"
+    :may_be_copy => "▒ uncertain: {file.name} may hold a copy"
+    :is_empty => "▒ uncertain: {file.name} is empty"
+    :was_not_inspected => "▒ uncertain: {file.name} wasn't inspected"
+    :may_be_partial => "▒ uncertain: {file.name} may be partial"
   }
-}
-
-fn suspicion(file: Witness) -> Text {
-  if file.role is not :document { return "{file.name} may hold a copy" }
-  if file.size == 0 { return "{file.name} is empty" }
-  if file.fill is :finished { "{file.name} wasn't inspected" } else { "{file.name} may be partial" }
 }
 
 fn reading_text(row: Row) -> Text {

@@ -70,6 +70,18 @@ test "a run of writes shows how the file grew" {
   expect text.contains("write a ×2      7  0 → 600  █")
 }
 
+test "a run of writes is split where its reason changes" {
+  refill = "written a; seen a 7 0; written a; seen a 7 600; written a; written a; seen a 7 900"
+  text = report_of("have a 7 0; {refill}; closed a")
+  expect text.contains("0.0  write a         7          0  ▒ uncertain: a is empty ")
+  expect text.contains("10.0  write a ×3      7  600 → 900  ▒ uncertain: a may be partial ")
+}
+
+test "a rename is shown by the file that arrives, even if that's the older one" {
+  text = report_of("have a~ 8 12; have a 7 10; renamed a~ a")
+  expect text.contains("rename a~ → a") and text.contains("new from 0.0 ms (IN_MOVED_TO)\n")
+}
+
 table Name | text: Str {
   document | "a"
   backup   | "a~"

@@ -6,6 +6,17 @@ import ./method { Method }
 import ./names
 import ./verdict { Crash, Reading, Scene, Verdict, Witness }
 
+// Why a file makes a moment safe, or leaves it uncertain.
+pub type Reason =
+  | is_version
+  | has_old_size
+  | may_be_copy
+  | is_empty
+  | was_not_inspected
+  | may_be_partial
+
+pub data Grounds { name: Text, reason: Reason }
+
 // One step, and the state from then until the next row. A row may stand for a run of writes.
 pub data Row {
   at: Duration,
@@ -17,7 +28,7 @@ pub data Row {
   later_size: Int? = none,  // the last that was seen in a run of writes
   count: Int = 1,
   crash: Crash,
-  witness: Witness?,  // the file that decided `crash`
+  witness: Grounds?,  // the file that decided `crash`
   reading: Reading,
   is_old_version: Bool,  // whether the document's own name was still untouched
 }
@@ -97,8 +108,8 @@ fn judge(save: Evidence, missed_events: Bool, bystander: Witness?) -> List<Row> 
   var rows = List<Row>()
   for moment in save.entries.chunks_by(entry => entry.step.index) {
     // A rename is shown by the file that arrives, and not by the one that it displaces.
-    entry =
-      moment.last_where(entry => entry.step.name == save.span.document) else moment[moment.size - 1]
+    entry = moment.max_by(it => (it.step.phase is not :gone, it.step.name == save.span.document))
+      else panic("a moment has a step")
     add_row(edit rows, judge_moment(save, entry, missed_events, bystander))
   }
 
@@ -122,13 +133,31 @@ fn judge_moment(save: Evidence, entry: Entry, missed_events: Bool, bystander: Wi
     inode: save.past.files[entry.id].inode?.number,
     size: if step.phase is :gone { none } else { step.size },
     crash,
-    witness: if crash is :safe(index) | :uncertain(index) { scene.witnesses[index] } else { none },
+    witness: grounds(scene, crash),
     reading: verdict.reading(save.document(step.index), missed_events),
     is_old_version: step.index < save.span.first,
   }
 }
 
-// A write joins the same file's row if only writes came between, and no verdict changed.
+fn grounds(scene: Scene, crash: Crash) -> Grounds? {
+  :safe(index) | :uncertain(index) = crash else return none
+  file = scene.witnesses[index]
+  reason: Reason = if crash is :safe(_) {
+    if file.role is :backup { :has_old_size } else { :is_version }
+  } else if file.role is not :document {
+    :may_be_copy
+  } else if file.size == 0 {
+    :is_empty
+  } else if file.fill is :finished {
+    :was_not_inspected
+  } else {
+    :may_be_partial
+  }
+
+  Grounds { name: file.name, reason }
+}
+
+// A write joins the same file's row if only writes came between, and no verdict or reason changed.
 fn add_row(edit rows: List<Row>, take row: Row) {
   for edit earlier in reverse rows {
     if not (row.action is :written and earlier.action is :written and earlier.agrees_with(row)) {
@@ -148,7 +177,7 @@ fn add_row(edit rows: List<Row>, take row: Row) {
 
 fn Row.agrees_with(self, other: Row) -> Bool {
   @crash == other.crash
-    and @witness?.name == other.witness?.name
+    and @witness == other.witness
     and @reading == other.reading
     and @is_old_version == other.is_old_version
 }

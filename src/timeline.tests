@@ -148,12 +148,12 @@ test "what isn't a save" {
 test "the first of two quick saves isn't measured against the second" {
   first = "written a; seen a 1 0; written a; seen a 1 30; written a; closed a; seen a 1 30"
   save = save_of("{first}; {overwrite}")
-  expect save.marks() == "!???." and save.was_reopened
+  expect save.marks() == "!????." and save.was_reopened
 }
 
 test "nor does its backup vouch for the second" {
   backup = "created a~; written a~; closed a~; seen a~ 2 100"
-  expect save_of("{backup}; {overwrite}; {overwrite}").marks() == "......?."
+  expect save_of("{backup}; {overwrite}; {overwrite}").marks() == "......??."
 }
 
 test "a backup from a time when events were lost may be out of date" {

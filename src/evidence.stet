@@ -120,7 +120,9 @@ pub fn Evidence.document(self, index: Int) -> Witness? {
   id = try @cast.first_where(id => @past.files[id].state(index)?.name == @span.document)
   file = @past.files[id]
   witness = try @witness(id, index)
-  is_doubted = witness.fill is :finished and file.state(index)?.version == file.doubted_version
+  is_doubted = witness.fill is :finished
+    and id == @original?.id
+    and file.state(index)?.version == file.doubted_version
   if is_doubted { Witness { ..witness, fill: :unsure } } else { witness }
 }
 

@@ -72,21 +72,37 @@ fn stretches(save: Save, holds: fn(Row) -> Bool) -> Text {
 
 fn reading_summary(save: Save) -> Text {
   last_risk = save.rows.find_last_where(row => row.reading is not :complete or row.is_old_version)
-  ready = save.rows.get((last_risk else -1) + 1)
-    else return "uncertain: nothing showed that the new version was finished"
-
-  was_whole = not save.is_first and save.rows.all(row => row.reading is :complete)
-  signal = match ready.action {
-    :closed => " (IN_CLOSE_WRITE)"
-    :renamed(_) | :swapped(_) | :moved_in => " (IN_MOVED_TO)"
-    else => ""
-  }
-
-  time = "{offset(save, ready)} ms{signal}"
-  if was_whole {
+  position = (last_risk else -1) + 1
+  ready = save.rows.get(position) else return unready_summary(save)
+  signal = signal_of(save, ready)
+  time = "{offset(save, ready)} ms{if signal is some(name) { " ({name})" } else { "" }}"
+  if not save.is_first and save.rows.all(row => row.reading is :complete) {
     "safe throughout, and new from {time}"
+  } else if signal is not none
+      and save.rows[..position].any(row => signal_of(save, row) == signal) {
+    "safe from {time}, but that event also came earlier, so wait until it's quiet"
   } else {
     "safe from {time}, so wait for that"
+  }
+}
+
+fn unready_summary(save: Save) -> Text {
+  if save.misgiving is not none
+      and save.rows.last_where(row => signal_of(save, row) is not none) is some(row)
+      and signal_of(save, row) is some(signal) {
+    return "uncertain: it may not have been finished at {offset(save, row)} ms ({signal})"
+  }
+
+  "uncertain: nothing showed that the new version was finished"
+}
+
+// The event that a plugin would get for this row, if it's one that says that the document is ready.
+fn signal_of(save: Save, row: Row) -> Text? {
+  if row.name != save.document { return none }
+  match row.action {
+    :closed => "IN_CLOSE_WRITE"
+    :renamed(_) | :swapped(_) | :moved_in => "IN_MOVED_TO"
+    else => none
   }
 }
 
@@ -96,15 +112,22 @@ fn doubts(save: Save) -> List<Text> {
   if save.has_unseen_changes { all.push("a file changed with no event to say how") }
   if save.is_still_open { all.push("{shown(save.document)} wasn't seen to be closed") }
   if save.was_reopened {
-    all.push("it was closed and written again, so this may be several saves (see --quiet)")
+    all.push(
+      "it was written again after a close or a rename, so this may be several saves (see --quiet)"
+    )
   }
 
   match save.misgiving {
     none => {}
     some(:shorter) =>
-      all.push("it may have been cut short: it shrank, and a dead application's file is closed too")
+      all.push("it may have been cut short by its saver's death, which closes a file too")
     some(:resumed) =>
       all.push("it was soon written again, so its saver may only have paused (see --patience)")
+  }
+
+  last = save.rows.last_where(row => row.name == save.document)
+  if last?.size == 0 and last?.reading != :complete {
+    all.push("{shown(save.document)} was left empty")
   }
 
   for name in save.uninspected {

@@ -36,6 +36,17 @@ test "a rename over the original" {
   expect text.contains("rename t → a")
 }
 
+test "a plugin isn't told to wait for an event that also came too soon" {
+  expect report_of("{overwrite}; written a; closed a; seen a 7 1300").contains(
+    "Reading  safe from 40.0 ms (IN_CLOSE_WRITE), but that event also came earlier, so wait until it's quiet\n"
+  )
+}
+
+test "a close that may not have been the end is still named" {
+  expect report_of(overwrite.replace("1200", "300"))
+    .contains("Reading  uncertain: it may not have been finished at 20.0 ms (IN_CLOSE_WRITE)\n")
+}
+
 test "a first save has nothing to lose" {
   text = report_of("created a; written a; closed a; seen a 7 10")
   expect text.contains("no earlier version to lose") and not text.contains("NO COMPLETE COPY")

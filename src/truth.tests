@@ -5,17 +5,17 @@ import ./habits { Application, Copying, Habit, Lock, Small, Way }
 import ./timeline { Row, Save }
 import ./world { Conditions, Snapshot, Turn, World }
 
-type Habits = List<Habit> where 1 <= it.size <= 3
-type FewHabits = List<Habit> where it.size <= 2
+pub type Habits = List<Habit> where 1 <= it.size <= 3
+pub type FewHabits = List<Habit> where it.size <= 2
 
-table Neighbor | document: Str {
-  unrelated    | "book"
-  in_subfolder | "sub/book.txt"
-  namesake     | "sub/doc"
-  same_stem    | "doc.txt"
+pub table Neighbor | document: Str {
+  unrelated        | "book"
+  in_subfolder     | "sub/book.txt"
+  namesake         | "sub/doc"
+  same_stem        | "doc.txt"
 }
 
-data Story {
+pub data Story {
   habits: Habits,
   neighbor: Neighbor,
   neighbor_habits: FewHabits,
@@ -24,7 +24,7 @@ data Story {
   follows_one: Bool,
 }
 
-fn observe(story: Story, queue_limit: Int = 1000) -> (World, List<Application>) {
+pub fn observe(story: Story, queue_limit: Int = 1000) -> (World, List<Application>) {
   neighbor = story.neighbor.document
   applications: List<Application> = [
     habits.plan("doc", "abcd", 1000, story.habits),

@@ -39,6 +39,7 @@ type Disk { inodes: Map<Text, Int> = Map(), contents: Map<Int, Content> = Map() 
 
 pub type World {
   pub readonly snapshots: List<Snapshot> = [],
+  pub readonly notices: List<Notice> = [],  // what a plugin that keeps up would get
   pub readonly dropped: List<Notice> = [],
   conditions: Conditions,
   now: Int = 0,
@@ -164,6 +165,7 @@ fn World.notify_move(edit self, from: Str, to: Str, move_id: Int) {
 fn World.notify(edit self, name: Str, kind: ChangeKind, move_id: Int = 0) {
   if name.cut_last('/') is (folder, some(_)) and not @watched.has(folder) { return }
   notice = Notice { time: @now, name, kind, move_id, is_folder: @folders.has(name) }
+  @notices.push(notice)
   if @queue.size >= @conditions.queue_limit { @has_overflowed = true }
   if @has_overflowed {
     @dropped.push(notice)

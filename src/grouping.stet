@@ -52,7 +52,7 @@ pub fn Grouper.note(edit self, step: Step) {
       @arrive(step, is_new: true)
     }
     :swapped(_) => {
-      if not @is_new(step.name) { @depart(step.name, step) }
+      @depart(step.name, step)
       @extend(step.name, step, is_finished: step.phase is :settled)
     }
     :removed | :replaced | :moved_out | :vanished => @depart(step.name, step)

@@ -81,3 +81,8 @@ test "a first save is kept when the next one begins by deleting it" {
   text = "created a; closed a; wait 1000; removed a; wait 1000; created a; closed a"
   expect saves(text, 9s) == ["a 10-20", "a 1030-2050"]
 }
+
+test "or by swapping it" {
+  text = "created a; closed a; wait 1000; created t; written t; closed t; swapped t a; removed t"
+  expect saves(text, 9s) == ["a 10-20", "a 1060-1060"]
+}

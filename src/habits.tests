@@ -69,17 +69,34 @@ pub type Application {
   pub readonly locks: Set<Text> = Set(),
   letters: Text,  // one for each version
   text: Text,
-  is_torn: Bool = false,
+  exists: Bool,
+  is_torn: Bool,  // there's no whole version under the document's name
   now: Int,
 }
 
 pub fn first_version(letters: Str) -> Text { letters[..1].repeat(3) }
 
 // It makes a call every 2 ms, so one that starts at an odd time can overlap one that doesn't.
-pub fn plan(document: Str, letters: Str, start: Int, habits: [Habit]) -> Application {
-  var application = Application { document, letters, text: first_version(letters), now: start }
-  for index, habit in habits { application.save(habit, letters[index + 1..index + 2]) }
+pub fn plan(
+  document: Str,
+  letters: Str,
+  start: Int,
+  habits: [Habit],
+  exists: Bool = true,
+) -> Application {
+  text = if exists { first_version(letters) } else { "" }
+  var application = Application { document, letters, text, exists, is_torn: not exists, now: start }
+  for index, habit in habits {
+    letter = letters[index + 1..index + 2]
+    application.save(if application.exists { habit } else { habit.for_new_document() }, letter)
+  }
+
   application
+}
+
+fn Habit.for_new_document(self) -> Habit {
+  way: Way = if @way is :rename | :swap | :aside_then_rename { :rename } else { :delete }
+  Habit { ..self, way, copying: :no_copy }
 }
 
 pub fn Application.attempt_at(self, time: Int) -> read Attempt {
@@ -165,6 +182,7 @@ fn Application.leave(edit self, written: Str, way: Way, was_renamed: Bool) {
   @is_torn = left.size < @text.size and not was_renamed
   if not @is_torn { @attempts[@attempts.size - 1].after = left }
   @text = left
+  @exists = true
 }
 
 fn Application.publish(edit self, edit name: Text, way: Way) {
@@ -229,6 +247,7 @@ fn Application.save(edit self, habit: Habit, letter: Str) {
     for name in leftovers { @call(name, :remove) }
     @text = after
     @is_torn = false
+    @exists = true
   } else {
     @now += Pause.past_quiet.ms
   }

@@ -17,6 +17,7 @@ pub table Neighbor | document: Str {
 
 pub data Story {
   habits: Habits,
+  is_new: Bool,  // the document isn't there until its first save
   neighbor: Neighbor,
   neighbor_habits: FewHabits,
   neighbor_delay: Small,
@@ -27,16 +28,16 @@ pub data Story {
 pub fn observe(story: Story, queue_limit: Int = 1000) -> (World, List<Application>) {
   neighbor = story.neighbor.document
   applications: List<Application> = [
-    habits.plan("doc", "abcd", 1000, story.habits),
+    habits.plan("doc", "abcd", 1000, story.habits, exists: not story.is_new),
     habits.plan(neighbor, "wxyz", 981 + story.neighbor_delay * 10, story.neighbor_habits),
   ]
 
-  files: List<(Text, Text)> = [
-    ("doc", habits.first_version("a")),
+  var files: List<(Text, Text)> = [
     (neighbor, habits.first_version("w")),
     ("sub/readme", "#".repeat(40)),
   ]
 
+  if not story.is_new { files.push(("doc", habits.first_version("a"))) }
   rules = Rules { document: if story.follows_one { "doc" } else { none } }
   conditions = Conditions { turns: story.turns, queue_limit, rules }
   (world.run(files, applications.flat_map(it => it.operations), conditions), applications)
@@ -55,7 +56,7 @@ fn check_crash(application: Application, save: Save, row: Row, truth: Snapshot, 
   end = save.rows.last_where(it => it.name == save.document and it.action is not :closed)
     else panic("a save changes its document")
   attempt = application.attempt_at(min(row.at, end.at).ms())
-  if row.crash is :dangerous {
+  if row.crash is :dangerous and not save.is_first {
     expect not truth.files.any((_, text) => text == attempt.before or text == attempt.after)
     expect not (truth.files.get(save.document) is some(text) and text.starts_with(attempt.before))
   }
@@ -116,6 +117,11 @@ fn check(disk: World, application: Application) {
   for save in disk.saves(application.document) {
     remains = if was_doubted { disk.text(save.document, save.rows[0].at.ms() - 1) } else { none }
     check_losses(disk, save)
+    if save.is_first { expect save.verdict != :dangerous }
+    if disk.dropped.is_empty() {
+      expect save.is_first == (disk.text(save.document, save.rows[0].at.ms() - 1) is none)
+    }
+
     check_versions(disk, application, save)
     for index, row in save.rows {
       if row.crash is :blind { continue }

@@ -50,12 +50,19 @@ fn Page.times_of(self, mark: Str) -> Text {
 }
 
 fn check_crash_line(page: Page) {
-  expected = if page.lines.any(line => line.crash.starts_with("█")) {
+  is_uninspected = page.text.contains("too soon")
+  expected = if page.save.is_first {
+    is_safe = page.lines[page.lines.size - 1].crash.starts_with("│") and not is_uninspected
+    if is_safe {
+      "safe: there was no earlier version to lose"
+    } else {
+      "uncertain: the evidence has gaps"
+    }
+  } else if page.lines.any(line => line.crash.starts_with("█")) {
     "DANGEROUS: the folder held no complete copy {page.times_of("█")}"
   } else if page.lines.any(line => line.crash.starts_with("▒ uncertain:")) {
     "uncertain: the folder may have held no complete copy {page.times_of("▒")}"
-  } else if page.lines.all(line => line.crash.starts_with("│"))
-      and not page.text.contains("too soon") {
+  } else if page.lines.all(line => line.crash.starts_with("│")) and not is_uninspected {
     "safe: the folder held a complete copy throughout"
   } else {
     "uncertain: the evidence has gaps"
@@ -73,6 +80,8 @@ fn check_timeline(page: Page) {
     name = row.witness?.name else ""
     match row.crash {
       :safe(_) => expect line.crash.trim_suffix(", by its size") == "│ safe in {name}"
+      :uncertain(_) | :dangerous if page.save.is_first =>
+        expect line.crash == "┊ nothing to lose yet"
       :uncertain(_) => expect line.crash.starts_with("▒ uncertain: {name} ")
       :blind => expect line.crash == "▒ uncertain"
       :dangerous => expect line.crash == "█ NO COMPLETE COPY"

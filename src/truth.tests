@@ -1,7 +1,7 @@
 // Checks the verdicts against the truth. Two model applications save to a model disk at once, while
 // the watcher falls behind at random, and the kernel merges and drops events.
 import ./grouping { Rules }
-import ./habits { Application, Copying, Habit, Lock, Small, Way }
+import ./habits { Application, Copying, Habit, Hitch, Lock, Renaming, Small, Way }
 import ./timeline { Row, Save }
 import ./world { Conditions, Snapshot, Turn, World }
 
@@ -24,6 +24,9 @@ pub data Story {
   turns: List<Turn>,
   follows_one: Bool,
 }
+
+// A test gets only a few hundred runs, and most mistakes need thousands of stories to show.
+pub type Stories = [Story; 16]
 
 pub fn observe(story: Story, queue_limit: Int = 1000) -> (World, List<Application>) {
   neighbor = story.neighbor.document
@@ -135,15 +138,19 @@ fn check(disk: World, application: Application) {
   }
 }
 
-test "no verdict is false, however the watcher lags" (story: Story) {
-  (disk, applications) = observe(story)
-  expect not disk.saves("doc").is_empty() or story.habits.all(habit => habit.hitch is :dies)
-  for application in applications { check(disk, application) }
+test "no verdict is false, however the watcher lags" (stories: Stories) {
+  for story in stories {
+    (disk, applications) = observe(story)
+    expect not disk.saves("doc").is_empty() or story.habits.all(habit => habit.hitch is :dies)
+    for application in applications { check(disk, application) }
+  }
 }
 
-test "or when events are lost" (story: Story, room: Small) {
-  (disk, applications) = observe(story, queue_limit: room * 2)
-  for application in applications { check(disk, application) }
+test "or when events are lost" (stories: Stories, room: Small) {
+  for story in stories {
+    (disk, applications) = observe(story, queue_limit: room * 2)
+    for application in applications { check(disk, application) }
+  }
 }
 
 // Watches one application that has the folder to itself, and checks what comes out.
@@ -173,4 +180,25 @@ test "a watcher that keeps up finds the danger, and the safety" {
   })
 
   expect save.verdict == if is_safe { :safe } else { :dangerous }
+
+  // Only a document that was written directly and shrank is left in doubt.
+  is_doubted = habit.size < 3 and habit.way is :truncate | :delete
+  expect save.rows.last()?.reading == if is_doubted { :unknown } else { :complete }
+}
+
+test "no interruption makes a half-written document safe to read, within the stated limit" {
+  hitch =
+    each(Hitch.dies, :stalls(:past_quiet), :is_closed(:past_quiet), :is_closed(:past_patience))
+  turn = each(Turn.all)
+  for way in Way.all {
+    for renaming in Renaming.all {
+      for hitch_after in 1..=3 {
+        // The next save has a lock, so that its timeline starts with what this one left.
+        _ = watch_alone(
+          [Habit { way, renaming, hitch, hitch_after }, Habit { way, lock: :plain }],
+          [turn],
+        )
+      }
+    }
+  }
 }

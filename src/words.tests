@@ -3,7 +3,7 @@ import unix { ChangeKind }
 import ./habits { Application, Small }
 import ./report
 import ./timeline { Save }
-import ./truth { Story }
+import ./truth { Stories }
 import ./world { Notice, Snapshot, World }
 
 // A line of the timeline. Its time counts from the start of the watch.
@@ -205,18 +205,20 @@ fn check_flush(page: Page) {
     == ["  Flush    can't be seen from file events, so none of this says what a power cut leaves"]
 }
 
-test "what's printed is true" (story: Story, room: Small?) {
-  (disk, applications) = truth.observe(story, queue_limit: (room else 500) * 2)
-  for application in applications {
-    for save in disk.saves(application.document) {
-      page = read_page(save)
-      check_timeline(page)
-      check_crash_line(page)
-      check_reading_line(disk, application, page)
-      check_doubts(disk, page)
-      check_flush(page)
-      if story.turns.all(turn => turn is :runs) and disk.dropped.is_empty() {
-        check_reasons(disk, page)
+test "what's printed is true" (stories: Stories, room: Small?) {
+  for story in stories {
+    (disk, applications) = truth.observe(story, queue_limit: (room else 500) * 2)
+    for application in applications {
+      for save in disk.saves(application.document) {
+        page = read_page(save)
+        check_timeline(page)
+        check_crash_line(page)
+        check_reading_line(disk, application, page)
+        check_doubts(disk, page)
+        check_flush(page)
+        if story.turns.all(turn => turn is :runs) and disk.dropped.is_empty() {
+          check_reasons(disk, page)
+        }
       }
     }
   }

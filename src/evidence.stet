@@ -87,6 +87,14 @@ pub fn Evidence.uninspected(self) -> List<Text> {
   })
 }
 
+// Whether the document's name was still, or again, on its old contents after the step at `index`.
+pub fn Evidence.shows_old_version(self, index: Int) -> Bool {
+  index < @span.first
+    or (@original?.state(index) is some(step)
+      and step.name == @span.document
+      and step.version < @span.first)
+}
+
 // Whether a step gave the document's name, used it or took it away.
 pub fn Evidence.is_on_document(self, step: Step) -> Bool {
   step.name == @span.document

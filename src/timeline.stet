@@ -135,7 +135,7 @@ fn judge_moment(save: Evidence, entry: Entry, missed_events: Bool, bystander: Wi
     crash,
     witness: grounds(scene, crash),
     reading: verdict.reading(save.document(step.index), missed_events),
-    is_old_version: step.index < save.span.first,
+    is_old_version: save.shows_old_version(step.index),
   }
 }
 

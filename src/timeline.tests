@@ -59,6 +59,11 @@ test "a document that's moved aside is safe, but missing" {
     == [:missing, :incomplete, :unknown, :complete, :complete]
 }
 
+test "and if it's moved back before it's written, it's still the old version" {
+  save = save_of("renamed a a~; renamed a~ a; {overwrite}")
+  expect save.rows[1].reading == :complete and save.rows[1].is_old_version
+}
+
 test "deleting first is dangerous, unless the new version is ready" {
   expect save_of("removed a; created a; written a; closed a; seen a 2 120").marks() == "!!?."
   ready = "created t; written t; closed t; removed a; renamed t a; seen a 2 120"

@@ -28,6 +28,17 @@ pub data Evidence {
 }
 
 pub fn gather(past: History, span: Span, quiet: Duration) -> Evidence {
+  claim identical(result.past, past) and result.span == span and result.quiet == quiet
+
+  // Only a file that had the document's name during the save counts as a version of it.
+  claim every id in result.versions {
+    past.files.get(id) is some(file) and any step in file.steps {
+      span.first <= step.index <= span.last
+        and (step.name == span.document
+          or (step.action is :renamed(from) | :swapped(from) and from == span.document))
+    }
+  }
+
   original = past.holder_at(span.document, span.first - 1)
   successor = past.holder_at(span.document, span.last)
   finish = successor?.steps.first_where(step => {
@@ -67,7 +78,7 @@ pub fn Evidence.was_reopened(self) -> Bool {
 pub fn Evidence.is_still_open(self) -> Bool { @successor?.state(@span.last)?.phase != :settled }
 
 pub fn Evidence.has_lost_events(self) -> Bool {
-  @past.last_loss is some(time) and time >= @entries[0].step.at - @quiet
+  @past.last_loss is some(time) and time >= min(@entries[0].step.at, @span.began) - @quiet
 }
 
 pub fn Evidence.has_unseen_changes(self) -> Bool {
@@ -190,6 +201,21 @@ fn Evidence.may_be_draft(self, file: File, step: Step) -> Bool {
 }
 
 pub fn Evidence.role(self, entry: Entry) -> Role {
+  claim (result is :document) == @versions.has(entry.id)
+  claim (result is :lock)
+    == (not @versions.has(entry.id) and names.relation(entry.step.name, @span.document) is :lock)
+
+  // A backup is named like one, and was seen being written, with no loss since, between the old
+  // version and the save.
+  claim if result is :backup {
+    names.relation(entry.step.name, @span.document) is :backup
+      and @original?.state(@span.first - 1) is some(before)
+      and @past.files.get(entry.id)?.state(entry.step.version) is some(writing)
+      and writing.action is :written
+      and before.version < writing.index < @span.first
+      and not (@past.last_loss is some(time) and time >= writing.at)
+  }
+
   if @versions.has(entry.id) { return :document }
   match names.relation(entry.step.name, @span.document) {
     :lock => :lock
@@ -226,7 +252,34 @@ fn is_other_document(file: File, document: Str) -> Bool {
   not file.is_folder and file.last().name != document and names.label(file.last().name) is :plain
 }
 
+// Whether the events show that a file was finished after one of its steps. Unless it's the old
+// version, it was closed or renamed, wasn't written again in the save, and its close isn't doubted.
+pub spec fn is_shown_finished(save: Evidence, file: File, position: Int) -> Bool {
+  file.steps.get(position) is some(step)
+    and step.phase is not :open
+    and ((file.id == save.original?.id and step.version < save.span.first)
+      or (step.phase is not :fresh
+        and (file.id != save.successor?.id or save.misgiving is none)
+        and save.entries.last() is some(last)
+        and file.steps.get(file.position(last.step.index) else position)?.version == step.version))
+}
+
+// Whether they show that it was no version: it was written again, and was new or too short for one.
+pub spec fn is_shown_partial(save: Evidence, file: File, position: Int) -> Bool {
+  file.steps.get(position) is some(step)
+    and file.steps.get(position + 1) is some(next)
+    and next.action is :written
+    and ((step.phase is :fresh and (step.size is none or step.size == 0))
+      or ((step.size else next.size) is some(size)
+        and save.new_size is some(after)
+        and size < after
+        and (save.original is none or (save.old_size is some(before) and size < before))))
+}
+
 fn Evidence.fill(self, file: File, position: Int) -> Fill {
+  claim if result is :finished { is_shown_finished(self, file, position) }
+  claim if result is :partial { is_shown_partial(self, file, position) }
+
   step = file.steps[position]
   if file.id == @original?.id and step.version < @span.first {
     return if step.phase is :open { :unsure } else { :finished }
@@ -250,6 +303,23 @@ fn Evidence.fill(self, file: File, position: Int) -> Fill {
 }
 
 fn Evidence.find_misgiving(self) -> Misgiving? {
+  // A document that shrank is trusted only if it was put in place, or a file was then removed.
+  claim if @successor is some(file)
+      and file.state(@span.last) is some(last)
+      and last.phase is :settled
+      and last.size is some(size)
+      and @original is not none
+      and not (@old_size is some(before) and before <= size)
+      and result is none {
+    (any step in file.steps {
+      last.version <= step.index <= last.index
+        and step.action is :renamed(_) | :swapped(_) | :moved_in
+    })
+      or any entry in @entries {
+        entry.step.action is :removed and file.state(entry.step.index)?.version == last.version
+      }
+  }
+
   file = try @successor
   last = try file.state(@span.last)
   if last.phase is not :settled or @has_dropped_backup(file, last.version) { return none }
@@ -273,7 +343,8 @@ fn Evidence.has_dropped_backup(self, file: File, version: Int) -> Bool {
 // Whether the file may have ended up shorter than the document was, before or during the save.
 fn Evidence.is_shorter(self, file: File, last: Step) -> Bool {
   size = last.size else return false
-  (@original is not none and (@old_size else Int.max_value()) > size) or file.steps.any(step => {
+  if @original is not none and not (@old_size is some(before) and before <= size) { return true }
+  file.steps.any(step => {
     @span.first <= step.index < last.index and step.phase is :settled and (step.size else 0) > size
   })
 }

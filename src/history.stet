@@ -46,6 +46,14 @@ pub fn File.last(self) -> read Step { @steps[@steps.size - 1] }
 
 // Returns the position of the latest step up to `index`.
 pub fn File.position(self, index: Int) -> Int? {
+  claim if result is some(at) {
+    0 <= at < @steps.size
+      and @steps[at].index <= index
+      and (at + 1 == @steps.size or @steps[at + 1].index > index)
+  }
+
+  claim if result is none { @steps.is_empty() or @steps[0].index > index }
+
   count = @steps.partition_point(step => step.index <= index)
   if count == 0 { none } else { count - 1 }
 }
@@ -88,6 +96,9 @@ pub fn History.relatives(self, name: Str) -> List<Int> {
 
 // Returns the steps that the event added.
 pub fn History.apply(edit self, event: Event) -> List<Step> {
+  // A loss is always noted, and nothing else hides it.
+  claim if event.change is :lost(_) { @last_loss == event.at } else { @last_loss == old @last_loss }
+
   @index += 1
   @now = event.at
   name = event.name
@@ -124,6 +135,8 @@ pub fn History.doubt(edit self, name: Str, index: Int) {
 
 // Drops what happened before `time`, apart from the state that it left.
 pub fn History.forget_before(edit self, time: Duration) {
+  claim @last_loss == old @last_loss
+
   @files.retain((_, file) => file.last().phase is not :gone or file.last().at >= time)
   @families.clear()
   for id, edit file in @files {

@@ -30,6 +30,20 @@ pub data Evidence {
 pub fn gather(past: History, span: Span, quiet: Duration) -> Evidence {
   claim identical(result.past, past) and result.span == span and result.quiet == quiet
 
+  // The sizes are those of the files that had the document's name before and after the save.
+  claim if result.original is some(file) {
+    file.state(span.first - 1) is some(step)
+      and step.name == span.document
+      and result.old_size == step.size
+  }
+
+  claim if result.successor is some(file) {
+    file.state(span.last)?.name == span.document
+      and result.new_size == file.state(result.finished)?.size
+  }
+
+  claim result.misgiving is not none or may_trust_shrinking(result)
+
   // Only a file that had the document's name during the save counts as a version of it.
   claim every id in result.versions {
     past.files.get(id) is some(file) and any step in file.steps {
@@ -60,7 +74,6 @@ pub fn gather(past: History, span: Span, quiet: Duration) -> Evidence {
   relatives = past.relatives(span.document)
   evidence.entries = evidence.find_entries(relatives)
   for id in relatives { evidence.enlist(id) }
-  evidence.neighbors = relatives.filter(id => is_other_document(past.files[id], span.document))
   evidence.misgiving = evidence.find_misgiving()
   evidence
 }
@@ -85,8 +98,23 @@ pub fn Evidence.has_unseen_changes(self) -> Bool {
   @entries.any(entry => entry.step.action is :unseen | :vanished and @role(entry) is not :lock)
 }
 
+// Whether a file that's no lock went without its size being seen. One that was closed as soon as it
+// was created is known to be empty.
+pub spec fn was_too_brief(save: Evidence, id: Int) -> Bool {
+  save.past.files.get(id) is some(file)
+    and file.steps.last() is some(last)
+    and last.phase is :gone
+    and last.size is none
+    and file.steps.get(1)?.action != :closed
+    and (save.versions.has(id) or names.relation(last.name, save.span.document) is not :lock)
+}
+
 // Returns the names of the save's files that were gone before they could be inspected.
 pub fn Evidence.uninspected(self) -> List<Text> {
+  claim if result.is_empty() {
+    every id in @cast { not was_too_brief(self, id) }
+  }
+
   @cast.filter_map(id => {
     file = @past.files[id]
     last = Entry { id, step: file.last() }
@@ -112,14 +140,51 @@ pub fn Evidence.is_on_document(self, step: Step) -> Bool {
     or (step.action is :renamed(from) | :swapped(from) and from == @span.document)
 }
 
+// A hard link has the original's contents, so it's no backup against a write in place.
+pub fn Evidence.source(self, id: Int) -> read File {
+  claim identical(result, @past.files[id])
+    or (@original is some(file)
+      and identical(result, file)
+      and file.inode is not none
+      and file.inode == @past.files[id].inode)
+
+  file = @past.files[id]
+  if @original is some(original) and is_link(file, original) { original } else { file }
+}
+
+// Whether a file's contents were in this state after the step at `index`, or when their first name
+// was removed.
+spec fn is_current(source: File, position: Int, index: Int) -> Bool {
+  source.position(index) is some(at)
+    and (position == at or (position == at - 1 and source.steps.get(at)?.phase == :gone))
+}
+
+// Whether a witness says nothing of a file that the events don't show.
+pub spec fn testifies(save: Evidence, id: Int, index: Int, witness: Witness) -> Bool {
+  save.past.files.get(id)?.state(index) is some(step)
+    and witness.name == step.name
+    and (witness.role is not :document or save.versions.has(save.source(id).id))
+    and (witness.role is not :backup or names.relation(step.name, save.span.document) is :backup)
+    and (witness.role is not :lock or names.relation(step.name, save.span.document) is :lock)
+    and any position, held in save.source(id).steps {
+      is_current(save.source(id), position, index)
+        and (witness.fill is not :finished or is_shown_finished(save, save.source(id), position))
+        and (witness.fill is not :partial or is_shown_partial(save, save.source(id), position))
+        and (witness.size == held.size or (held.size is none and witness.size == 0))
+    }
+}
+
 // Describes a file of the cast just after the step at `index`, if it was in the folder then.
 pub fn Evidence.witness(self, id: Int, index: Int) -> Witness? {
+  claim if result is some(witness) { testifies(self, id, index, witness) }
+  claim if result is none {
+    @past.files[id].state(index) is none or @past.files[id].is_regular == false
+  }
+
   file = @past.files[id]
   step = try file.state(index)
   if file.is_regular == false and not @versions.has(id) { return none }
-
-  // A hard link has the original's contents, so it's no backup against a write in place.
-  source = if @original is some(original) and is_link(file, original) { original } else { file }
+  source = @source(id)
   var position = source.position(index) else panic("a link is made after its source")
   if source.steps[position].phase is :gone and position > 0 { position -= 1 }
   role = @role(Entry { id: source.id, step })
@@ -136,6 +201,10 @@ pub fn Evidence.witness(self, id: Int, index: Int) -> Witness? {
 
 // Describes what a plugin would find under the document's name just after the step at `index`.
 pub fn Evidence.document(self, index: Int) -> Witness? {
+  claim if result is some(witness) {
+    witness.name == @span.document and any id in @cast { testifies(self, id, index, witness) }
+  }
+
   id = try @cast.first_where(id => @past.files[id].state(index)?.name == @span.document)
   file = @past.files[id]
   witness = try @witness(id, index)
@@ -148,6 +217,21 @@ pub fn Evidence.document(self, index: Int) -> Witness? {
 // Looks through the rest of the folder for a file that may have held a copy at any time in the
 // save. Only a save that would otherwise be called dangerous needs this.
 pub fn Evidence.find_bystander(self) -> Witness? {
+  claim if result is some(witness) {
+    witness.fill is :unsure and verdict.holds_copy(witness, @old_size, @new_size) is :maybe
+  }
+
+  // No file is passed over, unless it's a link to a document that's written in place.
+  claim if result is none {
+    every id, file in @past.files {
+      (file.steps.first() is some(first) and first.index > @end())
+        or (file.steps.last() is some(last) and last.phase is :gone and last.index < @start())
+        or @cast.has(id)
+        or (@is_in_place() and file.inode is not none and file.inode == @original?.inode)
+        or @as_bystander(file) is none
+    }
+  }
+
   cast = Set.of(@cast)
   for id, file in @past.files {
     if not @was_present(file) or cast.has(id) { continue }
@@ -158,7 +242,31 @@ pub fn Evidence.find_bystander(self) -> Witness? {
   none
 }
 
+// Whether a step shows that a file from outside the cast was no copy just then.
+spec fn is_cleared(save: Evidence, file: File, position: Int) -> Bool {
+  file.steps.get(position) is some(step)
+    and (names.relation(step.name, save.span.document) is :lock
+      or (step.size is some(size) and size != save.old_size and size != save.new_size)
+      or (step.size is none and file.steps.get(position + 1)?.action == :written)
+      or (step.size is none and size_of(file, step) == 0))
+}
+
 fn Evidence.as_bystander(self, file: File) -> Witness? {
+  claim if result is some(witness) {
+    witness.fill is :unsure and verdict.holds_copy(witness, @old_size, @new_size) is :maybe
+  }
+
+  // A folder is cleared only if it's watched, and a file only if each of its states in the save is.
+  claim if result is none and file.is_folder { file.inode is not none }
+  claim if result is none and not file.is_folder and file.is_regular != false {
+    first = file.position(@start()) else 0
+    every position in first..file.steps.size {
+      is_cleared(self, file, position) or any at in first..=position {
+        file.steps[at].phase is :gone or (at > first and file.steps[at].index > @end())
+      }
+    }
+  }
+
   if file.is_folder {
     // Files may have come and gone in a folder before it was watched.
     birth = file.steps[0]
@@ -248,8 +356,13 @@ fn Evidence.may_back_up_another(self, entry: Entry) -> Bool {
   })
 }
 
-fn is_other_document(file: File, document: Str) -> Bool {
-  not file.is_folder and file.last().name != document and names.label(file.last().name) is :plain
+// Only a backup made between the old version and the save can count, so a document matters only if
+// it was there since. That spares reading the names of the many files that a busy saver leaves.
+fn Evidence.is_neighbor(self, file: File) -> Bool {
+  last = file.last()
+  if file.is_folder or last.name == @span.document or file.steps[0].index > @end() { return false }
+  since = @original?.state(@span.first - 1)?.version else return false
+  (last.phase is not :gone or last.index > since) and names.label(last.name) is :plain
 }
 
 // Whether the events show that a file was finished after one of its steps. Unless it's the old
@@ -302,23 +415,25 @@ fn Evidence.fill(self, file: File, position: Int) -> Fill {
   }
 }
 
-fn Evidence.find_misgiving(self) -> Misgiving? {
-  // A document that shrank is trusted only if it was put in place, or a file was then removed.
-  claim if @successor is some(file)
-      and file.state(@span.last) is some(last)
-      and last.phase is :settled
-      and last.size is some(size)
-      and @original is not none
-      and not (@old_size is some(before) and before <= size)
-      and result is none {
-    (any step in file.steps {
+// A document that shrank may be trusted only if it was put in place, or a file was then removed.
+pub spec fn may_trust_shrinking(save: Evidence) -> Bool {
+  file = save.successor else return true
+  last = file.state(save.span.last) else return true
+  size = last.size else return true
+  last.phase is not :settled
+    or save.original is none
+    or (save.old_size is some(before) and before <= size)
+    or (any step in file.steps {
       last.version <= step.index <= last.index
         and step.action is :renamed(_) | :swapped(_) | :moved_in
     })
-      or any entry in @entries {
-        entry.step.action is :removed and file.state(entry.step.index)?.version == last.version
-      }
-  }
+    or any entry in save.entries {
+      entry.step.action is :removed and file.state(entry.step.index)?.version == last.version
+    }
+}
+
+fn Evidence.find_misgiving(self) -> Misgiving? {
+  claim result is not none or may_trust_shrinking(self)
 
   file = try @successor
   last = try file.state(@span.last)
@@ -426,6 +541,7 @@ fn Evidence.was_present(self, file: File) -> Bool {
 
 fn Evidence.enlist(edit self, id: Int) {
   file = @past.files[id]
+  if @is_neighbor(file) { @neighbors.push(id) }
   if not @was_present(file) or not @is_relative(file) { return }
   @cast.push(id)
   had_name =

@@ -60,6 +60,12 @@ pub fn File.position(self, index: Int) -> Int? {
 
 // Returns the latest step up to `index`, if the file was in the folder then.
 pub fn File.state(self, index: Int) -> read Step? {
+  claim if @position(index) is some(at) and @steps[at].phase is not :gone {
+    result == @steps[at]
+  } else {
+    result is none
+  }
+
   step = @steps[try @position(index)]
   if step.phase is :gone { none } else { step }
 }

@@ -28,7 +28,18 @@ pub fn is_below(name: Str, folder: Str) -> Bool {
   name.starts_with(folder) and name.get(folder.size) == '/'
 }
 
+spec fn is_named_like_lock(lower: Str) -> Bool {
+  lower == "lock"
+    or (any prefix in lock_prefixes { lower.starts_with(prefix) })
+    or any suffix in lock_suffixes { lower.ends_with(suffix) }
+}
+
 pub fn label(name: Str) -> Label {
+  claim if is_named_like_lock(base(name).lower_ascii()) { result is :lock }
+  claim if result is :lock and not is_named_like_lock(base(name).lower_ascii()) {
+    any suffix in backup_suffixes { base(name).lower_ascii().ends_with(suffix) }
+  }
+
   lower = base(name).lower_ascii()
   backed_up = backup_suffixes.filter_map(suffix => lower.strip_suffix(suffix)).first()
 
@@ -55,13 +66,23 @@ fn stem(name: Str) -> Str {
 pub fn family(name: Str) -> Text { "{name.trim_suffix(base(name))}{stem(name)}" }
 
 pub fn relation(name: Str, document: Str) -> Relation {
+  claim if label(name) is :lock and label(document) is not :lock { result is :lock }
+  claim if result is :lock { label(name) is :lock or base(name).contains(base(document)) }
+
+  alone = label(name)
+  if alone is :lock and label(document) is not :lock { return :lock }
   own = base(name)
   whole = base(document)
 
   // Only what is added to the document's name counts, so Cargo.lock.bak is a backup of Cargo.lock.
   at = find_word(own, whole, may_be_numbered: true)
   has_whole = at is not none
-  added = label(if at is some(start) { "{own[..start]}x{own[start + whole.size..]}" } else { own })
+  added = if at is some(start) {
+    label("{own[..start]}x{own[start + whole.size..]}")
+  } else {
+    alone
+  }
+
   if added is :lock { return :lock }
   if not has_whole and find_word(own, stem(document), may_be_numbered: false) is none {
     return :unrelated

@@ -70,9 +70,17 @@ fn stretches(save: Save, holds: fn(Row) -> Bool) -> Text {
   if parts.size > 2 { "{parts[0]}, and {parts.size - 1} more times" } else { parts.join(", and ") }
 }
 
+// Returns the first row from which the new version stays safe to read, or else the number of rows.
+fn ready_position(rows: [Row]) -> Int {
+  claim 0 <= result <= rows.size
+  claim every row in rows[result..] { row.reading is :complete and not row.is_old_version }
+  claim result == 0 or rows[result - 1].reading is not :complete or rows[result - 1].is_old_version
+
+  (rows.find_last_where(row => row.reading is not :complete or row.is_old_version) else -1) + 1
+}
+
 fn reading_summary(save: Save) -> Text {
-  last_risk = save.rows.find_last_where(row => row.reading is not :complete or row.is_old_version)
-  position = (last_risk else -1) + 1
+  position = ready_position(save.rows)
   ready = save.rows.get(position) else return unready_summary(save)
   signal = signal_of(save, ready)
   time = "{offset(save, ready)} ms{if signal is some(name) { " ({name})" } else { "" }}"

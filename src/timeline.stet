@@ -19,6 +19,7 @@ pub data Grounds { name: Text, reason: Reason }
 
 // One step, and the state from then until the next row. A row may stand for a run of writes.
 pub data Row {
+  index: Int,  // of its first step
   at: Duration,
   action: Action,
   name: Text,
@@ -51,6 +52,33 @@ pub type Finding = save(Save) | gone(document: Text, action: Action, name: Text)
 
 // Returns none if the span was no save, but a mere rename or the like.
 pub fn examine(past: History, span: Span, quiet: Duration) -> Finding? {
+  // Each row rests on the events, and there's no alarm while another file may hold a copy.
+  claim if result is some(:save(found)) {
+    gathered = evidence.gather(past, span, quiet)
+    every row in found.rows {
+      is_founded(gathered, row)
+        and (row.crash is not :dangerous or found.is_first or gathered.find_bystander() is none)
+    }
+  }
+
+  // Missed events leave nothing certain, and nor is a save safe if a file was gone too soon.
+  claim if result is some(:save(found)) and has_gap(evidence.gather(past, span, quiet)) {
+    found.verdict is :uncertain
+      and found.method.way is :unknown
+      and every row in found.rows { row.crash is :blind and row.reading is :unknown }
+  }
+
+  claim if result is some(:save(found)) and found.verdict is :safe {
+    gathered = evidence.gather(past, span, quiet)
+    every id in gathered.cast { not evidence.was_too_brief(gathered, id) }
+  }
+
+  // The verdict on the whole save is that of its rows.
+  claim if result is some(:save(found)) and not found.is_first {
+    (found.verdict is :dangerous) == (any row in found.rows { row.crash is :dangerous })
+      and (found.verdict is not :safe or every row in found.rows { row.crash is :safe(_) })
+  }
+
   save = evidence.gather(past, span, quiet)
   successor = save.successor else {
     exit = (try save.original).state(span.last) else (try save.original).last()
@@ -104,7 +132,72 @@ fn is_save(save: Evidence) -> Bool {
     and before.version == successor.state(span.last)?.version)
 }
 
+// Whether events were lost since just before the save, or one of its files changed without any.
+spec fn has_gap(save: Evidence) -> Bool {
+  (save.past.last_loss is some(time) and time >= save.span.began - save.quiet)
+    or any entry in save.entries {
+      entry.step.action is :unseen | :vanished
+        and (save.versions.has(entry.id)
+          or names.relation(entry.step.name, save.span.document) is not :lock)
+    }
+}
+
+// Whether a row's verdicts rest on what the events show of the files that were there.
+spec fn is_founded(save: Evidence, row: Row) -> Bool {
+  (row.crash is not :safe(_) or names_a_copy(save, row))
+    and (row.crash is not :dangerous or rules_out_cast(save, row.index))
+    and (row.reading is not :complete or shows_finished_document(save, row.index))
+}
+
+spec fn names_a_copy(save: Evidence, row: Row) -> Bool {
+  any id in save.cast {
+    save.witness(id, row.index) is some(file)
+      and evidence.testifies(save, id, row.index, file)
+      and row.witness?.name == file.name
+      and file.fill is :finished
+      and file.size is not none
+      and (file.role is :document or (file.role is :backup and file.size == save.old_size))
+  }
+}
+
+spec fn rules_out_cast(save: Evidence, index: Int) -> Bool {
+  every id in save.cast {
+    if save.witness(id, index) is some(file) {
+      evidence.testifies(save, id, index, file)
+        and (file.role is :lock
+          or file.fill is :partial
+          or (file.size is not none and file.size != save.old_size and file.size != save.new_size))
+    }
+  }
+}
+
+spec fn shows_finished_document(save: Evidence, index: Int) -> Bool {
+  save.document(index) is some(file)
+    and file.name == save.span.document
+    and file.fill is :finished
+    and file.size is not none
+    and any id in save.cast { evidence.testifies(save, id, index, file) }
+}
+
+// What holds of every row, given what `examine` found out about the save as a whole.
+spec fn is_fair(save: Evidence, row: Row, missed_events: Bool, bystander: Witness?) -> Bool {
+  is_founded(save, row)
+    and (not missed_events or (row.crash is :blind and row.reading is :unknown))
+    and (bystander is none or row.crash is not :dangerous)
+}
+
+spec fn is_possible_copy(save: Evidence, bystander: Witness?) -> Bool {
+  if bystander is some(file) {
+    verdict.holds_copy(file, save.old_size, save.new_size) is :maybe
+  } else {
+    true
+  }
+}
+
 fn judge(save: Evidence, missed_events: Bool, bystander: Witness?) -> List<Row> {
+  proved require is_possible_copy(save, bystander)
+  claim every row in result { is_fair(save, row, missed_events, bystander) }
+
   var rows = List<Row>()
   for moment in save.entries.chunks_by(entry => entry.step.index) {
     // A rename is shown by the file that arrives, and not by the one that it displaces.
@@ -117,6 +210,9 @@ fn judge(save: Evidence, missed_events: Bool, bystander: Witness?) -> List<Row> 
 }
 
 fn judge_moment(save: Evidence, entry: Entry, missed_events: Bool, bystander: Witness?) -> Row {
+  proved require is_possible_copy(save, bystander)
+  claim is_fair(save, result, missed_events, bystander)
+
   step = entry.step
 
   // The document itself comes first, so that it's the copy that gets named if it's complete.
@@ -126,6 +222,7 @@ fn judge_moment(save: Evidence, entry: Entry, missed_events: Bool, bystander: Wi
   scene = Scene { witnesses, old_size: save.old_size, new_size: save.new_size, missed_events }
   crash = verdict.crash(scene)
   Row {
+    index: step.index,
     at: step.at,
     action: step.action,
     name: step.name,
@@ -157,8 +254,22 @@ fn grounds(scene: Scene, crash: Crash) -> Grounds? {
   Grounds { name: file.name, reason }
 }
 
+spec fn has_same_verdicts(one: Row, other: Row) -> Bool {
+  (one.crash, one.witness, one.reading, one.is_old_version)
+    == (other.crash, other.witness, other.reading, other.is_old_version)
+}
+
 // A write joins the same file's row if only writes came between, and no verdict or reason changed.
 fn add_row(edit rows: List<Row>, take row: Row) {
+  // The last row always has the verdicts and the reason of the latest step, and no others change.
+  claim rows.size == (old rows).size or rows.size == (old rows).size + 1
+  claim rows.last() is some(last) and has_same_verdicts(last, row)
+  claim every at, earlier in old rows {
+    rows[at].index == earlier.index and has_same_verdicts(rows[at], earlier)
+  }
+
+  claim if rows.size > (old rows).size { rows[rows.size - 1] == row }
+
   for edit earlier in reverse rows {
     if not (row.action is :written and earlier.action is :written and earlier.agrees_with(row)) {
       break

@@ -20,10 +20,10 @@ pub data Evidence {
   finished: Int,          // the step that first finished the new version, or else the span's last
   old_size: Int?,
   new_size: Int?,
-  entries: List<Entry> = [],   // the save's steps in order, with those of its locks and backups
-  cast: List<Int> = [],        // the files that were there, of those named after the document
-  versions: Set<Int> = Set(),  // those that had its very name
-  neighbors: List<Int> = [],   // the other documents that share its stem
+  entries: List<Entry> = [],     // the save's steps in order, with those of its locks and backups
+  cast: List<Int> = [],          // the files that were there, of those named after the document
+  versions: Set<Int> = Set(),    // those that had its very name
+  neighbors: Set<Text> = Set(),  // the names of the other documents that share its stem
   misgiving: Misgiving? = none,
 }
 
@@ -347,22 +347,24 @@ fn Evidence.was_written_from_original(self, entry: Entry) -> Bool {
 // may be short or compressed. One that spells out a whole name belongs to the longest such.
 fn Evidence.may_back_up_another(self, entry: Entry) -> Bool {
   backup = entry.step.name
-  @neighbors.any(id => {
-    other = @past.files[id].last()
-    is_closer = backup.starts_with(other.name) and other.name.size > @span.document.size
-    (other.phase is not :gone or other.index > entry.step.version)
-      and (is_closer or not backup.starts_with(@span.document))
-      and names.relation(backup, other.name) is :backup
+  @neighbors.any(other => {
+    is_closer = backup.starts_with(other) and other.size > @span.document.size
+    (is_closer or not backup.starts_with(@span.document))
+      and names.relation(backup, other) is :backup
   })
 }
 
 // Only a backup made between the old version and the save can count, so a document matters only if
 // it was there since. That spares reading the names of the many files that a busy saver leaves.
-fn Evidence.is_neighbor(self, file: File) -> Bool {
-  last = file.last()
-  if file.is_folder or last.name == @span.document or file.steps[0].index > @end() { return false }
-  since = @original?.state(@span.first - 1)?.version else return false
-  (last.phase is not :gone or last.index > since) and names.label(last.name) is :plain
+fn Evidence.note_neighbor(edit self, file: File) {
+  since = @original?.state(@span.first - 1)?.version else return
+  if file.is_folder or (file.last().phase is :gone and file.last().index <= since) { return }
+  if file.steps.any(step => step.name == @span.document) { return }
+
+  // It may have been moved aside by a save of its own, so each of its names counts.
+  for run in file.steps.chunks_by(step => step.name[..]) {
+    if names.label(run[0].name) is :plain { @neighbors.add(run[0].name) }
+  }
 }
 
 // Whether the events show that a file was finished after one of its steps. Unless it's the old
@@ -444,6 +446,7 @@ fn Evidence.find_misgiving(self) -> Misgiving? {
 
 // An application that throws its backup away is alive, and takes the new version to be finished.
 fn Evidence.has_dropped_backup(self, file: File, version: Int) -> Bool {
+  if @original is none { return false }
   @entries.any(entry => {
     entry.step.action is :removed
       and file.state(entry.step.index) is some(step)
@@ -541,7 +544,7 @@ fn Evidence.was_present(self, file: File) -> Bool {
 
 fn Evidence.enlist(edit self, id: Int) {
   file = @past.files[id]
-  if @is_neighbor(file) { @neighbors.push(id) }
+  @note_neighbor(file)
   if not @was_present(file) or not @is_relative(file) { return }
   @cast.push(id)
   had_name =

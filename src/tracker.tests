@@ -39,3 +39,16 @@ test "but a save is finished if the next starts afresh, or comes much later" {
   first = saves("{overwrite}; {next}; seen a 1 150; closed a")[0]
   expect first.misgiving is none and first.rows.last()?.reading == :complete
 }
+
+test "another document's backup doesn't vouch for a first save" {
+  first =
+    "created b; written b; closed b; seen b 4 9; removed b.md~; wait 1000; written b; closed b"
+  expect saves("have b.md 2 5; have b.md~ 3 5; {first}")[0].misgiving == :resumed
+}
+
+test "nor does it become ours when that document is swapped out or moved aside later" {
+  backup = "created a.md.bak; written a.md.bak; closed a.md.bak; seen a.md.bak 3 100"
+  next = each("created t; written t; closed t; swapped t a.md; removed t", "renamed a.md a.md~")
+  all = saves("have a.md 2 100; {backup}; {overwrite}; wait 1000; {next}")
+  expect all.first_where(save => save.document == "a")?.verdict == :uncertain
+}

@@ -93,6 +93,48 @@ test "a rename is shown by the file that arrives, even if that's the older one" 
   expect text.contains("rename a~ → a") and text.contains("new from 0.0 ms (IN_MOVED_TO)\n")
 }
 
+// Returns the Crash line's times for rows at these times, of which those marked ! are dangerous.
+fn times_of(marks: Str, times: [Int]) -> Text {
+  save = first_save(overwrite)
+  rows = List.filled_by(times.size, at => {
+    Row { ..save.rows[if marks[at] == '!' { 0 } else { 2 }], at: Duration.from_ms(times[at]) }
+  })
+
+  crash_summary(Save { ..save, rows }).trim_prefix("DANGEROUS: the folder held no complete copy ")
+}
+
+test times_of {
+  ".!!.", [5, 6, 7, 9]         => "from 1.0 to 4.0 ms"
+  ".!.", [0, 3, 3]             => "at 3.0 ms, too briefly to time"
+  "!.!", [0, 1, 2]             => "from 0.0 to 1.0 ms, and from 2.0 ms on"
+  "!.!.!.", [0, 1, 2, 3, 4, 5] => "from 0.0 to 1.0 ms, and 2 more times"
+}
+
+test "each row gives its own reason" {
+  backup = "have a 7 10; created a~; written a~; closed a~; seen a~ 8 10"
+  expect report_of("{backup}; written a; closed a; seen a 7 12")
+    .contains("│ safe in a~, by its size ")
+  expect report_of("have a 7 10; written a; closed a").contains("▒ uncertain: a wasn't inspected ")
+  expect report_of("have b 8 1000; {overwrite}").contains("▒ uncertain: b may hold a copy ")
+}
+
+fn doubts_of(text: Str) -> Text { doubts(first_save("have a 7 10; {text}")).join("; ") }
+
+test doubts_of {
+  "written a; seen a 7 0; written a; closed a; seen a 7 12" => ""
+  "written a; closed a; seen a 7 12"                        => "a write in place can tear the document, even if none was caught doing it"
+  "moved_out a; moved_in a; seen a 8 12"                    => "a file left the folder, and may be a copy elsewhere"
+  "moved_in a; seen a 8 0"                                  => "a was left empty"
+  "closed a; seen a 7 10 99"                                => "a file changed with no event to say how"
+}
+
+test gone {
+  "a", :removed, "a"      => "a was removed, and nothing took its place.\n"
+  "a", :moved_out, "a"    => "a was moved out of the folder, and nothing took its place.\n"
+  "a", :renamed("a"), "b" => "a was renamed to b, and nothing took its place.\n"
+  "a", :vanished, "a"     => "a is gone, and nothing took its place.\n"
+}
+
 table Name | text: Str {
   document | "a"
   backup   | "a~"

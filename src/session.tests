@@ -85,3 +85,14 @@ test "a log that stays open is shown once" {
   expect summary.starts_with("3 saves")
   expect Stdout.out.utf8_lossy().lines().count(line => line.starts_with("Save")) == 1
 }
+
+test "lost events are announced at once, and spoil the save around them" {
+  summary = watched(() => {
+    overwrite("top/a", 31)
+    Watch.emit(-1, :events_lost, false, 0, "")
+    pause()
+    expect Stdout.out.utf8_lossy().starts_with("Events were lost.")
+  })
+
+  expect summary.ends_with("0          1          0  a         unknown")
+}

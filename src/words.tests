@@ -104,6 +104,7 @@ fn check_reasons(disk: World, page: Page) {
       if line.crash.ends_with("is empty") { expect truth.files.get(name) == "" }
       if line.crash.ends_with("may hold a copy") { expect name != page.save.document }
       if line.crash.ends_with("by its size") { expect name.ends_with(".bak") }
+      if line.crash.ends_with("may be partial") { expect truth.files.has(name) }
     }
   }
 

@@ -4,10 +4,14 @@
 - **What is a complete copy, to a watcher that never opens a file?** We take it to be the old or the
   new document itself, under any name, or a finished file that is named like its backup, was made
   from this version, and has its size. Anything else that could be a copy, such as an older backup,
-  one that may be another document's, or another file of the same size, makes the moment uncertain, and neither safe nor dangerous.
+  one that may be another document's, or another file of the same size, makes the moment uncertain,
+  and neither safe nor dangerous.
 - **Does every file that's gone too soon make a verdict uncertain?** We say yes if it is the document
   or is named after it. An unrelated one only stops a moment from being called dangerous, and a lock
   file changes nothing.
+- **Is a shorter document a finished save, or a killed one?** The events are the same. We keep rule 4
+  and say uncertain, so a real save that shrinks the document in place isn't called safe to read. For
+  the same reason, nor is the first of two quick saves in place within `--patience`.
 - **Which crash?** We judge a crash of the application. What a power cut leaves depends on flushes,
   which a watcher can't see.
 
@@ -17,10 +21,11 @@
 3. Lost events, or a file that was gone too soon to inspect, make the verdict uncertain.
 4. I'm never told that a missing or half-written document is safe to read. The limit: a close
    looks the same whether the saver finished, died, or only paused while a second handle was closed.
-   So a half-written document passes for finished if it's closed, and either
+   So a half-written document passes for finished if it's closed or moved in from outside, and either
    - its backup is then removed, or
-   - it was renamed into place or is at least as long as it was last seen to be, and nothing carries on
-     writing it within `--patience` and before the watch ends.
+   - it was renamed into place or is as long as it was ever seen to be in that save, and no write
+     carries on with it before the report. That comes after `--patience`, after `--quiet` if the file
+     was closed and then renamed, or when the watch ends.
 
    A file that was there when the watch began is taken to be whole.
 5. It never claims to have seen a flush to disk.
@@ -31,6 +36,10 @@
   warning, and then no moment is called dangerous, since it might hold a copy.
 - Every regular file is a document, unless it's named like a lock, a backup or a temporary file.
   src/names.stet lists those names. An editor's swap file counts as a lock.
+- A backup that could be another document's by its name, as notes.bak could with both notes.txt and
+  notes.md, isn't relied on.
+- If a save may not have reached its full size, a longer file that was just made may be its draft, so
+  no moment is called dangerous.
 - A file with a lock's name that is renamed to the document's, as git's are, is the new version.
 - Each document has its own clock, so saves of different documents may overlap. A save is over after
   `--quiet` if it ended with a rename, and otherwise it's reported after `--patience`. One that's open

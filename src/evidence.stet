@@ -105,7 +105,9 @@ pub spec fn was_too_brief(save: Evidence, id: Int) -> Bool {
     and file.steps.last() is some(last)
     and last.phase is :gone
     and last.size is none
-    and file.steps.get(1)?.action != :closed
+    and not (file.steps[0].action is :created
+      and file.steps.get(1)?.action == :closed
+      and last.version == file.steps[0].version)
     and (save.versions.has(id) or names.relation(last.name, save.span.document) is not :lock)
 }
 

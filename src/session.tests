@@ -96,20 +96,3 @@ test "lost events are announced at once, and spoil the save around them" {
 
   expect summary.ends_with("0          1          0  a         unknown")
 }
-
-test "a document that's moved onto its old backup and straight back wasn't saved" {
-  summary = watched(() => {
-    {
-      io.save("top/a~", "older")
-      pause(5s)
-      io.rename("top/a", "top/a~")
-      io.rename("top/a~", "top/a")
-    } catch _ {
-      panic("the disk works")
-    }
-
-    pause()
-  })
-
-  expect summary.starts_with("No saves were seen.")
-}

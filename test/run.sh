@@ -58,6 +58,11 @@ start 500ms
 expect "so its saver may only have paused"
 [ "$(grep -c "│ the new version" out)" = 1 ] || fail "only the last close is safe"
 
+prepare "a save that's rolled back"
+seq 5 > work/doc.txt~
+start; freeze; mv work/doc.txt work/doc.txt~; mv work/doc.txt~ work/doc.txt; thaw; stop
+expect "No saves were seen"
+
 prepare "a copy in a subfolder"
 mkdir work/old; cp work/doc.txt work/old/copy
 start; rm work/doc.txt; step; seq 5 > work/doc.txt; stop

@@ -46,12 +46,6 @@ pub fn observe(story: Story, queue_limit: Int = 1000) -> (World, List<Applicatio
   (world.run(files, applications.flat_map(it => it.operations), conditions), applications)
 }
 
-// Returns the states of the disk that a row speaks for.
-fn World.during(self, save: Save, index: Int) -> [Snapshot] {
-  start = save.rows[index].at.ms()
-  @between(start, save.rows.get(index + 1)?.at.ms() else (start + 1))
-}
-
 // `remains` is what an earlier save left, if the watcher said that it might be unfinished. A crash
 // that keeps it loses nothing more.
 fn check_crash(application: Application, save: Save, row: Row, truth: Snapshot, remains: Text?) {

@@ -92,6 +92,12 @@ pub fn World.between(self, start: Int, end: Int) -> [Snapshot] {
   @snapshots[first..max(first, @snapshots.partition_point(snapshot => snapshot.time < end))]
 }
 
+// Returns the states of the disk that a row speaks for.
+pub fn World.during(self, save: Save, index: Int) -> [Snapshot] {
+  start = save.rows[index].at.ms()
+  @between(start, save.rows.get(index + 1)?.at.ms() else (start + 1))
+}
+
 pub fn World.text(self, name: Str, time: Int) -> Text? {
   copy @between(time, time + 1)[0].files.get(name)
 }

@@ -1,0 +1,135 @@
+// Checks the reports against the truth, for whole-file operations in any order. The applications in
+// src/truth.tests keep to a method, so the sequences that nobody planned are tried here.
+import ./habits { Pause, Small }
+import ./timeline { Row, Save }
+import ./world { Call, Conditions, Operation, Snapshot, Turn, World }
+
+table Place | file: Str {
+  document  | "doc"
+  draft     | "t"
+  elsewhere | "keep"
+}
+
+const backup = "doc.bak"
+
+type Writing = in_place | afresh
+
+// A backup is known by its name and size, so only the document's own contents are given that name.
+type Task =
+  | write(Place, Small, Writing)
+  | duplicate(from: Place, to: Place, Writing)
+  | rename(from: Place, to: Place)
+  | remove(Place)
+  | back_up
+  | move_aside
+  | restore
+
+data Errand { task: Task, rest: Pause }
+type Errands = List<Errand> where it.size <= 7
+
+// Turns errands into system calls, and skips those that make no sense just then.
+type User {
+  operations: List<Operation> = [],
+  holders: Map<Text, Int> = Map.of_pairs([("doc", 0)]),  // each name's place in `texts`
+  texts: List<Text> = ["aaa"],
+  pauses: List<Int> = [],  // the times between errands, when every file is whole
+  now: Int = 1000,
+}
+
+fn User.call(edit self, name: Str, take call: Call) {
+  @operations.push(Operation { time: @now, name, call })
+  @now += 2
+}
+
+fn User.remove(edit self, name: Str) {
+  if @holders.swap_remove(name) is not none { @call(name, :remove) }
+}
+
+fn User.write(edit self, name: Str, text: Str, writing: Writing) {
+  if writing is not :in_place { @remove(name) }
+  if @holders.get(name) is some(id) {
+    @texts[id] = text
+    @call(name, :resize(0))
+  } else {
+    @holders[name] = @texts.size
+    @texts.push(text)
+    @call(name, :create)
+  }
+
+  for at in 0..text.size { @call(name, :write(at, text[at..at + 1])) }
+  @call(name, :close)
+}
+
+fn User.can_move(self, from: Str, to: Str) -> Bool {
+  @holders.has(from) and @holders.get(from) != @holders.get(to)
+}
+
+fn User.duplicate(edit self, from: Str, to: Str, writing: Writing) {
+  if @can_move(from, to) { @write(to, @texts[@holders[from]], writing) }
+}
+
+fn User.rename(edit self, from: Str, to: Str) {
+  if not @can_move(from, to) { return }
+  @holders[to] = @holders.swap_remove(from) else panic("it's there")
+  @call(from, :rename(to))
+}
+
+fn plan(errands: [Errand]) -> User {
+  var user = User {}
+  for index, errand in errands {
+    letter = "bcdefgh"[index..index + 1]
+    match errand.task {
+      :write(place, size, writing) => user.write(place.file, letter.repeat(size), writing)
+      :duplicate(from, to, writing) => user.duplicate(from.file, to.file, writing)
+      :rename(from, to) => user.rename(from.file, to.file)
+      :remove(place) => user.remove(place.file)
+      :back_up => user.duplicate("doc", backup, :afresh)
+      :move_aside => user.rename("doc", backup)
+      :restore => user.rename(backup, "doc")
+    }
+
+    user.pauses.push(user.now - 1)
+    user.now += errand.rest.ms
+  }
+
+  user
+}
+
+// Returns what the document held before a save, and whenever it was whole during it.
+fn versions(disk: World, user: User, save: Save) -> List<Text> {
+  start = save.rows[0].at.ms()
+  end = save.rows[save.rows.size - 1].at.ms()
+  times = user.pauses.filter(time => start <= time <= end) + [start - 1]
+  times.filter_map(time => disk.text("doc", time))
+}
+
+fn check_row(row: Row, truth: Snapshot, whole: [Text]) {
+  if row.crash is :safe(_) {
+    expect truth.files.get(row.witness?.name else "") is some(text) and whole.has(text)
+  }
+
+  if row.reading is :complete {
+    expect truth.files.get("doc") is some(text) and whole.has(text)
+  }
+
+  if row.reading is :missing { expect not truth.files.has("doc") }
+}
+
+fn check(errands: [Errand], turns: [Turn]) {
+  user = plan(errands)
+  disk = world.run([("doc", "aaa")], user.operations, Conditions { turns: copy turns })
+  for save in disk.saves("doc") {
+    expect not save.has_unseen_changes
+    whole = versions(disk, user, save)
+    for index, row in save.rows {
+      for truth in disk.during(save, index) { check_row(row, truth, whole) }
+    }
+  }
+}
+
+test "no report is false, in whatever order files are written, copied, renamed and removed" (
+  lists: [Errands; 32],
+  turns: List<Turn>,
+) {
+  for errands in lists { check(errands, turns) }
+}

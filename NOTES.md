@@ -40,6 +40,8 @@
   notes.md, isn't relied on.
 - If a save may not have reached its full size, a longer file that was just made may be its draft, so
   no moment is called dangerous.
+- Linux reports a swap just as it does a rename onto a name and back. They're told apart by whether
+  that name is still in use. If it's replaced again before it can be inspected, the save is uncertain.
 - A file with a lock's name that is renamed to the document's, as git's are, is the new version.
 - Each document has its own clock, so saves of different documents may overlap. A save is over after
   `--quiet` if it ended with a rename, and otherwise it's reported after `--patience`. One that's open

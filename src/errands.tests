@@ -99,7 +99,7 @@ fn plan(errands: [Errand]) -> User {
 fn versions(disk: World, user: User, save: Save) -> List<Text> {
   start = save.rows[0].at.ms()
   end = save.rows[save.rows.size - 1].at.ms()
-  times = user.pauses.filter(time => start <= time <= end) + [start - 1]
+  times = user.pauses.filter(time => start <= time <= end + 1) + [start - 1]
   times.filter_map(time => disk.text("doc", time))
 }
 
@@ -119,7 +119,7 @@ fn check(errands: [Errand], turns: [Turn]) {
   user = plan(errands)
   disk = world.run([("doc", "aaa")], user.operations, Conditions { turns: copy turns })
   for save in disk.saves("doc") {
-    expect not save.has_unseen_changes
+    expect not save.has_unseen_changes or disk.lags()
     whole = versions(disk, user, save)
     for index, row in save.rows {
       for truth in disk.during(save, index) { check_row(row, truth, whole) }

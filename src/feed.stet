@@ -11,6 +11,10 @@ pub const hold = 20ms
 
 type Unconfirmed { position: Int, follows_write: Bool }
 
+// Two renames, to a name and back. Linux reports a swap that way too, and then the name stays in
+// use.
+type Crossing { there: Int, back: Int, is_in_use: Bool? = none }
+
 // A position counts from the start of the watch, so it stays valid as events are released.
 pub type Feed {
   held: List<Event?> = [],
@@ -19,6 +23,7 @@ pub type Feed {
   latest: Int? = none,              // the position of the latest change, if that was a rename
   wanted: Map<Text, Bool> = Map(),  // the names to look at, and whether each was last written to
   unconfirmed: Map<Text, Unconfirmed> = Map(),
+  crossings: Map<Text, Crossing> = Map(),  // by that name, until it's known whether it's in use
 }
 
 pub fn Feed.new() -> Feed { Feed {} }
@@ -35,6 +40,8 @@ pub fn Feed.add_change(
 ) {
   if is_folder and kind is :moved_away | :moved_here { @spoil_all() }
   if @unconfirmed.get(name) is some(look) and spoils(kind, look.follows_write) { @spoil(name) }
+  if @crossings.get(name) is some(crossing) { @decide(name, crossing.was_in_use_before(kind)) }
+
   if kind is :removed | :moved_away {
     @wanted.swap_remove(name)
   } else if not is_folder {
@@ -80,10 +87,20 @@ pub fn Feed.want(edit self, name: Str) { _ = @wanted.get_or_insert(name, false) 
 // longer change, and looks at the names that have changed since the last call.
 pub fn Feed.catch_up(edit self, now: Duration, look_at: fn(Str) -> Look?) -> List<Event> {
   @unconfirmed.clear()
-  count = @held.find_where(event => event is some(it) and now - it.at < hold) else @held.size
+  var count = @held.find_where(event => event is some(it) and now - it.at < hold) else @held.size
+  for name, crossing in copy @crossings {
+    if crossing.is_in_use is none {
+      count = min(count, crossing.there - @released)
+    } else {
+      @decide(name, crossing.is_in_use)
+    }
+  }
+
   ready = @release(count)
   for name, follows_write in replace(edit @wanted, Map()) {
-    look = look_at(name) else continue
+    found = look_at(name)
+    if edit @crossings.get(name) is some(crossing) { crossing.is_in_use = found is not none }
+    look = found else continue
     @unconfirmed[name] = Unconfirmed { position: @released + @held.size, follows_write }
     @held.push(Event { at: now, name, change: :seen(look) })
   }
@@ -121,6 +138,7 @@ fn Feed.spoil(edit self, name: Str) {
 }
 
 fn Feed.spoil_all(edit self) {
+  for name in @crossings.keys() { @decide(name, none) }
   for name in @unconfirmed.keys() {
     @spoil(name)
     @want(name)
@@ -131,17 +149,31 @@ fn Feed.event(edit self, position: Int) -> edit Event {
   @held[position - @released] else panic("a rename is held until it's released")
 }
 
-// Linux reports a swap as two renames, there and back.
 fn Feed.finish_rename(edit self, position: Int, to: Str) {
   from = copy @event(position).name
-  if @latest.take() is some(earlier)
-      and @event(earlier).name == to
-      and @event(earlier).change == :renamed(from) {
-    @event(earlier).change = :swapped(from)
-    if not @event(earlier).is_folder { @want(from) }
-    @held[position - @released] = none
+  @event(position).change = :renamed(to)
+  if @latest.take() is some(there)
+      and @event(there).name == to
+      and @event(there).change == :renamed(from) {
+    @crossings[from] = Crossing { there, back: position }
+
+    // No folder that holds anything can be replaced by a rename.
+    if @event(there).is_folder { @decide(from, true) } else { @want(from) }
   } else {
-    @event(position).change = :renamed(to)
     @latest = position
   }
+}
+
+// A file can be moved to a name whether or not it's in use, and the look may have found that file.
+fn Crossing.was_in_use_before(self, kind: ChangeKind) -> Bool? {
+  if kind is not :moved_here { return kind is not :created }
+  if @is_in_use == false { false } else { none }
+}
+
+// Joins the renames of a crossing into one event, unless they're known to have left the name free.
+fn Feed.decide(edit self, name: Str, is_in_use: Bool?) {
+  crossing = @crossings.swap_remove(name) else panic("only a crossing is decided")
+  if is_in_use == false { return }
+  @event(crossing.there).change = if is_in_use == true { :swapped(name) } else { :crossed(name) }
+  @held[crossing.back - @released] = none
 }

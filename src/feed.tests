@@ -27,13 +27,35 @@ test "a half with no other is a move in or out" {
   expect feed.settle() == [:moved_out, :moved_in, seen(9)]
 }
 
-test "a rename there and back is a swap" {
+fn there_and_back() -> Feed {
   var feed = Feed.new()
   feed.add_change(0s, "t", :moved_away, move_id: 4)
   feed.add_change(0s, "a", :moved_here, move_id: 4)
   feed.add_change(0s, "a", :moved_away, move_id: 5)
   feed.add_change(0s, "t", :moved_here, move_id: 5)
+  feed
+}
+
+test "a rename there and back is a swap" {
+  var feed = there_and_back()
   expect feed.settle() == [:swapped("a"), seen(9), seen(9)]
+}
+
+test "unless it left the other name free" {
+  var feed = there_and_back()
+  expect feed.catch_up(1s, _ => none) == []
+  expect feed.settle() == [:renamed("a"), :renamed("t")]
+}
+
+test "the next change to that name may tell, if it comes before the look" {
+  (kind, change) = each(
+    (ChangeKind.removed, Change.swapped("a")),
+    (ChangeKind.created, Change.renamed("a")),
+    (ChangeKind.moved_here, Change.crossed("a")),
+  )
+  var feed = there_and_back()
+  feed.add_change(1ms, "a", kind, move_id: 6)
+  expect feed.settle()[0] == change
 }
 
 test "a look is dropped if the file may have been replaced or rewritten before it" {

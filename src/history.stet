@@ -120,6 +120,7 @@ pub fn History.apply(edit self, event: Event) -> List<Step> {
     :moved_out => for inner in @tree(name) { @end(inner, :moved_out) }
     :renamed(to) => @rename(name, to, event.is_folder)
     :swapped(other) => @swap(name, other, event.is_folder)
+    :crossed(other) => @cross(name, other)
     :seen(look) => @inspect(name, look)
     :lost(present) => {
       @last_loss = event.at
@@ -213,6 +214,15 @@ fn History.swap(edit self, one: Str, other: Str, is_folder: Bool) {
 
   for (name, id) in going {
     @give_name(id, :swapped(name), "{other}{name.trim_prefix(one)}")
+  }
+}
+
+// If both names were in use, there's no telling which file is now where.
+fn History.cross(edit self, one: Str, other: Str) {
+  if not @holders.has(one) or not @holders.has(other) { return @swap(one, other, false) }
+  for name in [one, other] {
+    @end(name, :vanished)
+    @begin(name, false, :unseen)
   }
 }
 

@@ -105,7 +105,11 @@ fn check_losses(disk: World, save: Save) {
   }
 
   if disk.dropped.is_empty() {
-    expect not save.has_lost_events and not save.has_unseen_changes
+    expect not save.has_lost_events
+
+    // A swap can't be told from a rename there and back, if its file is replaced before any look.
+    has_hidden_swap = save.rows.any(row => row.action is :unseen and disk.swaps.has(row.at.ms()))
+    expect not save.has_unseen_changes or (disk.lags() and has_hidden_swap)
   }
 }
 

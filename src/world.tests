@@ -41,6 +41,7 @@ pub type World {
   pub readonly snapshots: List<Snapshot> = [],
   pub readonly notices: List<Notice> = [],  // what a plugin that keeps up would get
   pub readonly dropped: List<Notice> = [],
+  pub readonly swaps: List<Int> = [],  // their times
   conditions: Conditions,
   now: Int = 0,
   disk: Disk = Disk {},
@@ -79,6 +80,8 @@ pub fn run(files: [(Text, Text)], operations: [Operation], conditions: Condition
   world.findings.append(world.tracker.take_all())
   world
 }
+
+pub fn World.lags(self) -> Bool { @conditions.turns.any(turn => turn is not :runs) }
 
 pub fn World.saves(self, document: Str) -> List<Save> {
   @findings.filter_map(finding => {
@@ -140,6 +143,7 @@ fn World.perform(edit self, name: Str, call: Call) {
       @notify_move(name, to, @now * 2)
     }
     :swap(other) => {
+      @swaps.push(@now)
       moving = @disk.inodes[name]
       @disk.inodes[name] = @disk.inodes[other]
       @disk.inodes[other] = moving

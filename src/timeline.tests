@@ -64,6 +64,11 @@ test "and if it's moved back before it's written, it's still the old version" {
   expect save.rows[1].reading == :complete and save.rows[1].is_old_version
 }
 
+test "but once it's overwritten under its other name, it's no longer the document" {
+  reused = "renamed a b; written b; closed b; seen b 1 30"
+  expect save_of("{reused}; created a; written a; closed a; seen a 2 120").marks() == ".????."
+}
+
 test "deleting first is dangerous, unless the new version is ready" {
   expect save_of("removed a; created a; written a; closed a; seen a 2 120").marks() == "!!?."
   ready = "created t; written t; closed t; removed a; renamed t a; seen a 2 120"

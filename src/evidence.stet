@@ -193,12 +193,21 @@ pub fn Evidence.witness(self, id: Int, index: Int) -> Witness? {
 
   // If the document is written again, a copy from before its first writing may be out of date.
   is_outdated = index > @finished and @was_reopened() and source.id != @successor?.id
+  is_doubtful = is_outdated or @was_reused(source, source.steps[position])
   Witness {
     name: step.name,
-    role: if is_outdated and role is :document | :backup { :named_after } else { role },
+    role: if is_doubtful and role is :document | :backup { :named_after } else { role },
     fill: @fill(source, position),
     size: size_of(source, source.steps[position]),
   }
+}
+
+// Whether a file was written under another name once it had lost the document's, and never came back.
+fn Evidence.was_reused(self, file: File, step: Step) -> Bool {
+  @versions.has(file.id)
+    and file.id != @successor?.id
+    and step.version >= @span.first
+    and file.state(step.version)?.name != @span.document
 }
 
 // Describes what a plugin would find under the document's name just after the step at `index`.

@@ -202,7 +202,8 @@ pub fn Evidence.witness(self, id: Int, index: Int) -> Witness? {
   }
 }
 
-// Whether a file was written under another name once it had lost the document's, and never came back.
+// Whether a file was written under another name once it had lost the document's, and never came
+// back.
 fn Evidence.was_reused(self, file: File, step: Step) -> Bool {
   @versions.has(file.id)
     and file.id != @successor?.id
@@ -324,14 +325,15 @@ pub fn Evidence.role(self, entry: Entry) -> Role {
   claim (result is :lock)
     == (not @versions.has(entry.id) and names.relation(entry.step.name, @span.document) is :lock)
 
-  // A backup is named like one, and was seen being written, with no loss since, between the old
-  // version and the save.
+  // A backup is named like one, and was seen being written, with no loss since, while the
+  // document's name was on the old version.
   claim if result is :backup {
     names.relation(entry.step.name, @span.document) is :backup
       and @original?.state(@span.first - 1) is some(before)
       and @past.files.get(entry.id)?.state(entry.step.version) is some(writing)
       and writing.action is :written
       and before.version < writing.index < @span.first
+      and @original?.state(writing.index)?.name == @span.document
       and not (@past.last_loss is some(time) and time >= writing.at)
   }
 

@@ -346,13 +346,14 @@ pub fn Evidence.role(self, entry: Entry) -> Role {
   }
 }
 
-// Whether we saw a file being written while the old version was intact, and have missed nothing
-// since.
+// Whether we saw a file being written while the old version was intact and was the document, and
+// have missed nothing since.
 fn Evidence.was_written_from_original(self, entry: Entry) -> Bool {
   before = @original?.state(@span.first - 1) else return false
   writing = @past.files[entry.id].state(entry.step.version) else return false
   writing.action is :written
     and before.version < writing.index < @span.first
+    and @original?.state(writing.index)?.name == @span.document
     and not (@past.last_loss is some(time) and time >= writing.at)
 }
 

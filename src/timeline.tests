@@ -117,6 +117,22 @@ test "a hard link is no backup against a write in place" {
   expect save_of(relinked).verdict == :safe
 }
 
+test "nor is one that's emptied once the document is gone" {
+  emptied = "created a~; seen a~ 1 100; removed a; written a~; closed a~; seen a~ 1 0"
+  expect save_of("{emptied}; created a; written a; closed a; seen a 2 120").marks() == "..!!!?."
+}
+
+test "a write through a hard link changes the document" {
+  save = save_of("have b 1 100; written b; seen b 1 0; written b; closed b; seen b 1 120")
+  expect save.marks() == "!?." and save.method.way == :overwrite
+}
+
+test "and a write to the document changes the link" {
+  later = "wait 9000; removed a; created a; written a; closed a; seen a 2 130"
+  last = findings("have a 1 100; have b 1 100; {overwrite}; {later}").last()
+  expect last is some(:save(save)) and save.marks() == "???."
+}
+
 test "an old backup, or a file of the same size, leaves it open" {
   other = each("have a~ 2 60", "have a~ 2 100", "have b 2 100")
   expect save_of("{other}; {overwrite}").marks() == "??."

@@ -20,7 +20,10 @@ type Task =
   | duplicate(from: Place, to: Place, Writing)
   | rename(from: Place, to: Place)
   | remove(Place)
+  | link(from: Place, to: Place)
   | back_up
+  | link_backup
+  | empty_backup
   | move_aside
   | restore
 
@@ -74,6 +77,16 @@ fn User.rename(edit self, from: Str, to: Str) {
   @call(from, :rename(to))
 }
 
+// No watcher can tell that a name was a link if it's gone before any look, so this waits for one.
+fn User.link(edit self, from: Str, to: Str) {
+  if not @can_move(from, to) { return }
+  @remove(to)
+  @holders[to] = @holders[from]
+  @call(from, :link(to))
+  @pauses.push(@now - 1)
+  @now += 200
+}
+
 fn plan(errands: [Errand]) -> User {
   var user = User {}
   for index, errand in errands {
@@ -83,6 +96,9 @@ fn plan(errands: [Errand]) -> User {
       :duplicate(from, to, writing) => user.duplicate(from.file, to.file, writing)
       :rename(from, to) => user.rename(from.file, to.file)
       :remove(place) => user.remove(place.file)
+      :link(from, to) => user.link(from.file, to.file)
+      :link_backup => user.link("doc", backup)
+      :empty_backup => if user.holders.has(backup) { user.write(backup, "", :in_place) }
       :back_up => user.duplicate("doc", backup, :afresh)
       :move_aside => user.rename("doc", backup)
       :restore => user.rename(backup, "doc")
@@ -115,9 +131,23 @@ fn check_row(row: Row, truth: Snapshot, whole: [Text]) {
   if row.reading is :missing { expect not truth.files.has("doc") }
 }
 
+// Whenever an errand changes what the document holds, there's a report of that time.
+fn check_coverage(disk: World, user: User) {
+  var start = 0
+  for end in user.pauses {
+    if (disk.text("doc", start), disk.text("doc", end)) is (some(before), some(after))
+        and before != after {
+      expect disk.saves("doc").any(save => save.rows.any(row => start < row.at.ms() < end))
+    }
+
+    start = end
+  }
+}
+
 fn check(errands: [Errand], turns: [Turn]) {
   user = plan(errands)
   disk = world.run([("doc", "aaa")], user.operations, Conditions { turns: copy turns })
+  check_coverage(disk, user)
   for save in disk.saves("doc") {
     expect not save.has_unseen_changes or disk.lags()
     whole = versions(disk, user, save)
@@ -127,7 +157,7 @@ fn check(errands: [Errand], turns: [Turn]) {
   }
 }
 
-test "no report is false, in whatever order files are written, copied, renamed and removed" (
+test "no report is false, in whatever order files are written, copied, linked, renamed and removed" (
   lists: [Errands; 32],
   turns: List<Turn>,
 ) {

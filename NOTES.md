@@ -40,6 +40,7 @@
   notes.md, isn't relied on.
 - If a save may not have reached its full size, a longer file that was just made may be its draft, so
   no moment is called dangerous.
+- A write through one hard link is a save of every document that's linked to it.
 - Linux reports a swap just as it does a rename onto a name and back. They're told apart by whether
   that name is still in use. If it's replaced again before it can be inspected, the save is uncertain.
 - A file with a lock's name that is renamed to the document's, as git's are, is the new version.

@@ -131,12 +131,17 @@ fn check_row(row: Row, truth: Snapshot, whole: [Text]) {
   if row.reading is :missing { expect not truth.files.has("doc") }
 }
 
-// Whenever an errand changes what the document holds, there's a report of that time.
+// Whenever an errand changes what the document holds, there's a report of that time. But a name
+// that comes and goes may be a temporary one, and a link is never closed, so it finishes no save.
 fn check_coverage(disk: World, user: User) {
+  if user.operations.any(it => it.call == :link("doc")) { return }
+  gaps = user.pauses.filter(time => disk.text("doc", time) is none)
   var start = 0
   for end in user.pauses {
+    is_passing = gaps.any(gap => gap < end) and gaps.any(gap => gap > end)
     if (disk.text("doc", start), disk.text("doc", end)) is (some(before), some(after))
-        and before != after {
+        and before != after
+        and not is_passing {
       expect disk.saves("doc").any(save => save.rows.any(row => start < row.at.ms() < end))
     }
 

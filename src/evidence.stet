@@ -142,8 +142,8 @@ pub fn Evidence.is_on_document(self, step: Step) -> Bool {
     or (step.action is :renamed(from) | :swapped(from) and from == @span.document)
 }
 
-// A hard link has the original's contents, so it's no backup against a write in place.
-pub fn Evidence.source(self, id: Int) -> read File {
+// A hard link has the original's contents, until it's written to alone.
+pub fn Evidence.source(self, id: Int, index: Int) -> read File {
   claim identical(result, @past.files[id])
     or (@original is some(file)
       and identical(result, file)
@@ -151,7 +151,10 @@ pub fn Evidence.source(self, id: Int) -> read File {
       and file.inode == @past.files[id].inode)
 
   file = @past.files[id]
-  if @original is some(original) and is_link(file, original) { original } else { file }
+  original = @original else return file
+  version = file.state(index)?.version else return file
+  is_shared = version == file.steps[0].version or original.state(version)?.version == version
+  if is_link(file, original) and is_shared { original } else { file }
 }
 
 // Whether a file's contents were in this state after the step at `index`, or when their first name
@@ -165,13 +168,15 @@ spec fn is_current(source: File, position: Int, index: Int) -> Bool {
 pub spec fn testifies(save: Evidence, id: Int, index: Int, witness: Witness) -> Bool {
   save.past.files.get(id)?.state(index) is some(step)
     and witness.name == step.name
-    and (witness.role is not :document or save.versions.has(save.source(id).id))
+    and (witness.role is not :document or save.versions.has(save.source(id, index).id))
     and (witness.role is not :backup or names.relation(step.name, save.span.document) is :backup)
     and (witness.role is not :lock or names.relation(step.name, save.span.document) is :lock)
-    and any position, held in save.source(id).steps {
-      is_current(save.source(id), position, index)
-        and (witness.fill is not :finished or is_shown_finished(save, save.source(id), position))
-        and (witness.fill is not :partial or is_shown_partial(save, save.source(id), position))
+    and any position, held in save.source(id, index).steps {
+      is_current(save.source(id, index), position, index)
+        and (witness.fill is not :finished
+          or is_shown_finished(save, save.source(id, index), position))
+        and (witness.fill is not :partial
+          or is_shown_partial(save, save.source(id, index), position))
         and (witness.size == held.size or (held.size is none and witness.size == 0))
     }
 }
@@ -186,7 +191,7 @@ pub fn Evidence.witness(self, id: Int, index: Int) -> Witness? {
   file = @past.files[id]
   step = try file.state(index)
   if file.is_regular == false and not @versions.has(id) { return none }
-  source = @source(id)
+  source = @source(id, index)
   var position = source.position(index) else panic("a link is made after its source")
   if source.steps[position].phase is :gone and position > 0 { position -= 1 }
   role = @role(Entry { id: source.id, step })

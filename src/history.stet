@@ -75,6 +75,8 @@ pub type History {
   pub readonly last_loss: Duration? = none,
   holders: Map<Text, Int> = Map(),
   families: Map<Text, Set<Int>> = Map(),
+  // the files that are there. Each hard link is one of its own.
+  inodes: Map<Inode, List<Int>> = Map(),
   file_count: Int = 0,
   index: Int = 0,
   now: Duration = 0s,
@@ -114,7 +116,9 @@ pub fn History.apply(edit self, event: Event) -> List<Step> {
     :created => @discover(event, :created)
     :written => @change(event, :written)
     :closed => @change(event, :closed)
-    :touched => if @holders.get(name) is some(id) { @file(id).modified = none }
+    :touched => if @holders.get(name) is some(id) {
+      for link in @links(id) { @file(link).modified = none }
+    }
     :removed => @end(name, :removed)
     :moved_in => @begin(name, event.is_folder, :moved_in)
     :moved_out => for inner in @tree(name) { @end(inner, :moved_out) }
@@ -164,9 +168,16 @@ fn History.discover(edit self, event: Event, action: Action) {
   if not @holders.has(event.name) { @begin(event.name, event.is_folder, action) }
 }
 
+// Returns a file, and those that are known to be hard links to it.
+fn History.links(self, id: Int) -> List<Int> {
+  inode = @files[id].inode else return [id]
+  copy @inodes[inode]
+}
+
+// The kernel names only the link that was used, but they all change.
 fn History.change(edit self, event: Event, action: Action) {
   if @holders.get(event.name) is some(id) {
-    @add_step(id, action, event.name)
+    for link in @links(id) { @add_step(link, action, copy @files[link].last().name) }
   } else {
     @begin(event.name, event.is_folder, :unseen)
   }
@@ -187,7 +198,11 @@ fn History.give_name(edit self, id: Int, action: Action, name: Str) {
 }
 
 fn History.end(edit self, name: Str, action: Action) {
-  if @holders.swap_remove(name) is some(id) { @add_step(id, action, name) }
+  id = @holders.swap_remove(name) else return
+  @add_step(id, action, name)
+  inode = @files[id].inode else return
+  @inodes[inode].retain(link => link != id)
+  if @inodes[inode].is_empty() { @inodes.swap_remove(inode) }
 }
 
 fn History.rename(edit self, from: Str, to: Str, is_folder: Bool) {
@@ -273,19 +288,31 @@ fn History.add_step(edit self, id: Int, action: Action, name: Str) {
   file.steps.push(step)
 }
 
-// A look that contradicts the events shows that some change went unreported, as one that's made
-// through a memory map does.
 fn History.inspect(edit self, name: Str, look: Look) {
   known = @holder(name) else return
   if known.inode is some(inode) and inode != look.inode {
     is_folder = known.is_folder
     @end(name, :vanished)
     @begin(name, is_folder, :unseen)
-  } else if known.is_contradicted_by(look) {
-    @add_step(known.id, :unseen, name)
   }
 
-  edit file = @file(@holders.get(name) else panic("the name still has a holder"))
+  id = @holders.get(name) else panic("the name still has a holder")
+  if @files[id].inode is none { @inodes.get_or_insert(look.inode, []).push(id) }
+  @record(id, look)
+
+  // The write reached every link, even if it came before this one was known to be a link.
+  version = @files[id].last().version
+  if @files[id].state(version)?.action != :written { return }
+  for link in @links(id) {
+    if link != id { @record(link, look) }
+  }
+}
+
+// A look that contradicts the events shows that some change went unreported, as one that's made
+// through a memory map does.
+fn History.record(edit self, id: Int, look: Look) {
+  if @files[id].is_contradicted_by(look) { @add_step(id, :unseen, copy @files[id].last().name) }
+  edit file = @file(id)
   file.inode = look.inode
   file.is_regular = look.is_regular
   file.modified = look.modified

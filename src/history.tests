@@ -40,6 +40,15 @@ test "a look that contradicts the events is an unseen change" {
   expect after("have a 1 5; seen a 2 5").life(0) == [:found, :vanished]
 }
 
+test "a write reaches every hard link, and one that came before the link was known is unseen" {
+  history = after("have a 1 5; have b 1 5; written b; closed b; seen b 1 9; removed b; written a")
+  expect history.life(0) == [:found, :written, :closed, :written]
+  expect history.files[0].steps[2].size == 9 and history.life(1).last() == :removed
+  expect after("have a 1 5; created b; written b; seen b 1 0").life(0) == [:found, :unseen]
+  expect after("have a 1 5; removed a; created b; written b; seen b 1 0").life(0)
+    == [:found, :removed]
+}
+
 test "after lost events, what isn't listed has vanished" {
   history = after("have a 1 5; have b 2 5; lost b c; found_late b; found_late c")
   expect history.last_loss == 30ms

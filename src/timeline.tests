@@ -111,6 +111,15 @@ test "a lock file of the document's size is no backup" {
   expect save.marks() == "...!?." and save.rows[0].is_lock
 }
 
+test "but a backup isn't ruled out because the document's own name has a lock's word in it" {
+  backup = "created door-lock.bak; written door-lock.bak; closed door-lock.bak"
+  saving = overwrite.replace(" a", " door-lock.txt")
+  [:save(save)] = findings(
+    "have door-lock.txt 1 100; {backup}; seen door-lock.bak 2 100; {saving}"
+  )[..] else panic("a save")
+  expect save.verdict == :uncertain
+}
+
 test "a hard link is no backup against a write in place" {
   expect save_of("created a~; seen a~ 1 100; {overwrite}").marks() == ".!?."
   relinked = "created a~; seen a~ 1 100; removed a; created a; written a; closed a; seen a 2 120"

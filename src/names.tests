@@ -60,6 +60,19 @@ test "a lock is a lock, and a backup a backup, even if the document's name is a 
   for lock in lock_prefixes { expect relation("{lock}{document}", document) == :lock }
 }
 
+test "no backup of a document is ruled out as a lock, whatever the document is called" {
+  for word in lock_suffixes + lock_prefixes + backup_suffixes + scratch_suffixes + ["lock"] {
+    for title in ["{word}", "door{word}", "{word}door", "Door{word}{word}"] {
+      document = "{title}.txt"
+      if label(document) is not :plain { continue }
+      for backup in backup_suffixes {
+        expect relation("{document}{backup}", document) == :backup
+        expect relation("{title}{backup}", document) != :lock
+      }
+    }
+  }
+}
+
 test "a family is the files beside a document that share its stem" {
   expect family(each("a/.~lock.notes.txt#", "a/.notes.txt.swp", "a/notes~")) == "a/notes"
 }

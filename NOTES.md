@@ -38,6 +38,8 @@
   src/names.stet lists those names. An editor's swap file counts as a lock.
 - A backup that could be another document's by its name, as notes.bak could with both notes.txt and
   notes.md, isn't relied on.
+- Nor is door-lock.bak, which may be the backup of door-lock.txt or of a lock. It isn't ruled out
+  either.
 - If a save may not have reached its full size, a longer file that was just made may be its draft, so
   no moment is called dangerous.
 - A write through one hard link is a save of every document that's linked to it.

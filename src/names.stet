@@ -66,11 +66,18 @@ fn stem(name: Str) -> Str {
 pub fn family(name: Str) -> Text { "{name.trim_suffix(base(name))}{stem(name)}" }
 
 pub fn relation(name: Str, document: Str) -> Relation {
-  claim if label(name) is :lock and label(document) is not :lock { result is :lock }
+  claim if label(name) is :lock and label(document) is not :lock {
+    result is :lock or (result is :named_after and is_short_backup(name, document))
+  }
+
   claim if result is :lock { label(name) is :lock or base(name).contains(base(document)) }
 
   alone = label(name)
-  if alone is :lock and label(document) is not :lock { return :lock }
+  if alone is :lock and label(document) is not :lock {
+    // door-lock.bak may be the backup of a lock, or of door-lock.txt.
+    return if is_short_backup(name, document) { :named_after } else { :lock }
+  }
+
   own = base(name)
   whole = base(document)
 
@@ -96,6 +103,12 @@ pub fn relation(name: Str, document: Str) -> Relation {
   } else {
     :unrelated
   }
+}
+
+// Whether a name is the document's, with a backup's suffix in place of its extension.
+fn is_short_backup(name: Str, document: Str) -> Bool {
+  suffix = base(name).strip_prefix(base(document).cut_last('.').0) else return false
+  backup_suffixes.has(suffix.lower_ascii())
 }
 
 // Returns where `word` is first found in `text`, and not just as a part of a longer word.

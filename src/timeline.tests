@@ -153,6 +153,20 @@ test "so does a new file that may be the draft of a document whose full size isn
   expect save_of("{draft}; {overwrite}; written a; closed a; seen a 1 150").verdict == :uncertain
 }
 
+test "however long the application took to get from the draft to the document" {
+  draft = "created t; written t; closed t; seen t 2 150; wait 2000"
+  rest = each(
+    "removed a; created a; closed a; seen a 3 0; written a; closed a; seen a 3 150",
+    "written a; seen a 1 0; written a; closed a; seen a 1 40",
+  )
+  expect save_of("{draft}; {rest}").verdict == :uncertain
+}
+
+test "and so does a scratch file that was emptied again before it could be inspected" {
+  save = save_of("have t 2 0; written t; {overwrite}; written t; closed t; seen t 2 0")
+  expect save.verdict == :uncertain
+}
+
 test "a backup that was gone too soon makes the verdict uncertain" {
   brief = "created a~; written a~; closed a~"
   save = save_of("{brief}; {overwrite}; removed a~")

@@ -12,7 +12,7 @@ table Place | file: Str {
 
 const backup = "doc.bak"
 
-type Writing = in_place | afresh
+type Writing = in_place | afresh | touched_first | left_open
 
 // A backup is known by its name and size, so only the document's own contents are given that name.
 type Task =
@@ -49,7 +49,7 @@ fn User.remove(edit self, name: Str) {
 }
 
 fn User.write(edit self, name: Str, text: Str, writing: Writing) {
-  if writing is not :in_place { @remove(name) }
+  if writing is :afresh | :touched_first { @remove(name) }
   if @holders.get(name) is some(id) {
     @texts[id] = text
     @call(name, :resize(0))
@@ -57,10 +57,11 @@ fn User.write(edit self, name: Str, text: Str, writing: Writing) {
     @holders[name] = @texts.size
     @texts.push(text)
     @call(name, :create)
+    if writing is :touched_first { @call(name, :close) }
   }
 
   for at in 0..text.size { @call(name, :write(at, text[at..at + 1])) }
-  @call(name, :close)
+  if writing is not :left_open or @holders.get(name) == @holders.get("doc") { @call(name, :close) }
 }
 
 fn User.can_move(self, from: Str, to: Str) -> Bool {
@@ -119,7 +120,11 @@ fn versions(disk: World, user: User, save: Save) -> List<Text> {
   times.filter_map(time => disk.text("doc", time))
 }
 
-fn check_row(row: Row, truth: Snapshot, whole: [Text]) {
+fn check_row(save: Save, row: Row, truth: Snapshot, whole: [Text]) {
+  if row.crash is :dangerous and not save.is_first {
+    expect not truth.files.any((_, text) => whole.has(text))
+  }
+
   if row.crash is :safe(_) {
     expect truth.files.get(row.witness?.name else "") is some(text) and whole.has(text)
   }
@@ -157,7 +162,7 @@ fn check(errands: [Errand], turns: [Turn]) {
     expect not save.has_unseen_changes or disk.lags()
     whole = versions(disk, user, save)
     for index, row in save.rows {
-      for truth in disk.during(save, index) { check_row(row, truth, whole) }
+      for truth in disk.during(save, index) { check_row(save, row, truth, whole) }
     }
   }
 }

@@ -264,7 +264,9 @@ spec fn is_cleared(save: Evidence, file: File, position: Int) -> Bool {
   file.steps.get(position) is some(step)
     and (names.relation(step.name, save.span.document) is :lock
       or (step.size is some(size) and size != save.old_size and size != save.new_size)
-      or (step.size is none and file.steps.get(position + 1)?.action == :written)
+      or (step.size is none
+        and step.phase is :fresh
+        and file.steps.get(position + 1)?.action == :written)
       or (step.size is none and size_of(file, step) == 0))
 }
 

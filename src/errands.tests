@@ -36,6 +36,7 @@ type User {
   holders: Map<Text, Int> = Map.of_pairs([("doc", 0)]),  // each name's place in `texts`
   texts: List<Text> = ["aaa"],
   pauses: List<Int> = [],  // the times between errands, when every file is whole
+  has_left_open: Bool = false,
   now: Int = 1000,
 }
 
@@ -61,7 +62,11 @@ fn User.write(edit self, name: Str, text: Str, writing: Writing) {
   }
 
   for at in 0..text.size { @call(name, :write(at, text[at..at + 1])) }
-  if writing is not :left_open or @holders.get(name) == @holders.get("doc") { @call(name, :close) }
+  if writing is :left_open and @holders.get(name) != @holders.get("doc") {
+    @has_left_open = true
+  } else {
+    @call(name, :close)
+  }
 }
 
 fn User.can_move(self, from: Str, to: Str) -> Bool {
@@ -121,8 +126,9 @@ fn versions(disk: World, user: User, save: Save) -> List<Text> {
 }
 
 fn check_row(save: Save, row: Row, truth: Snapshot, whole: [Text]) {
+  // Every file is empty at first, and that's no copy of a version that a later errand empties.
   if row.crash is :dangerous and not save.is_first {
-    expect not truth.files.any((_, text) => whole.has(text))
+    expect not truth.files.any((_, text) => text != "" and whole.has(text))
   }
 
   if row.crash is :safe(_) {
@@ -137,9 +143,9 @@ fn check_row(save: Save, row: Row, truth: Snapshot, whole: [Text]) {
 }
 
 // Whenever an errand changes what the document holds, there's a report of that time. But a name
-// that comes and goes may be a temporary one, and a link is never closed, so it finishes no save.
+// that comes and goes may be a temporary one, and a file that's never closed finishes no save.
 fn check_coverage(disk: World, user: User) {
-  if user.operations.any(it => it.call == :link("doc")) { return }
+  if user.has_left_open or user.operations.any(it => it.call == :link("doc")) { return }
   gaps = user.pauses.filter(time => disk.text("doc", time) is none)
   var start = 0
   for end in user.pauses {

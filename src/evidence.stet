@@ -299,9 +299,9 @@ fn Evidence.as_bystander(self, file: File) -> Witness? {
     step = file.steps[position]
     if step.phase is :gone { break }
 
-    // While a file is being written, its next state speaks for one that wasn't inspected.
+    // A new file is empty until it's written.
     is_growing = step.phase is not :settled and file.steps.get(position + 1)?.action == :written
-    if is_growing and step.size is none { continue }
+    if is_growing and step.phase is :fresh and step.size is none { continue }
     role: Role = match names.relation(step.name, @span.document) {
       :lock => :lock
       :backup | :named_after => :named_after
@@ -316,15 +316,20 @@ fn Evidence.as_bystander(self, file: File) -> Witness? {
   none
 }
 
-// Some applications write the new version elsewhere, and then copy it into the document. If we may
-// not know its full size, any new file that's longer could be that draft.
+// Some applications write the new version elsewhere, and then link or copy it into the document. If we may
+// not know its full size, that draft could be any longer file that's newer than the old version, or
+// any that has the size that the document ended with.
 fn Evidence.may_be_draft(self, file: File, step: Step) -> Bool {
+  if @versions.any(id => is_link(file, @past.files[id])) { return true }
   knows_new_size =
     @new_size is not none and @misgiving is none and not @was_reopened() and not @is_still_open()
-  not knows_new_size
-    and file.steps[0].action is :created
-    and step.at >= @span.began - @quiet
-    and (step.size else 0) > (@new_size else 0)
+  if knows_new_size { return false }
+  birth = file.steps[0]
+  is_new = birth.action is :created | :moved_in
+    and (birth.index > (@original?.state(@span.first - 1)?.version else 0)
+      or step.at >= @span.began - @quiet)
+  (is_new and (step.size else 0) > (@new_size else 0))
+    or step.size == @successor?.state(@span.last)?.size
 }
 
 pub fn Evidence.role(self, entry: Entry) -> Role {

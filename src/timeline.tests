@@ -181,11 +181,12 @@ test "lost events make every moment uncertain" {
   expect save.rows.all(row => row.reading is :unknown)
 }
 
-test "overlapping saves get their own verdicts" {
+test "overlapping saves get their own verdicts, if the other document was inspected" {
+  (look, marks) = each(("seen b 2 0", "!?."), ("", "??."))
   save = save_of(
-    "have b 2 50; written b; written a; seen a 1 0; written b; written a; closed b; seen b 2 55; closed a; seen a 1 120"
+    "have b 2 50; written b; {look}; written a; seen a 1 0; written b; written a; closed b; seen b 2 55; closed a; seen a 1 120"
   )
-  expect save.marks() == "!?."
+  expect save.marks() == marks
 }
 
 test "a run of writes is one row" {

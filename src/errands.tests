@@ -117,11 +117,12 @@ fn plan(errands: [Errand]) -> User {
   user
 }
 
-// Returns what the document held before a save, and whenever it was whole during it.
+// Returns what the document held before a save, and after each errand that the save has a part of.
 fn versions(disk: World, user: User, save: Save) -> List<Text> {
   start = save.rows[0].at.ms()
-  end = save.rows[save.rows.size - 1].at.ms()
-  times = user.pauses.filter(time => start <= time <= end + 1) + [start - 1]
+  last = save.rows[save.rows.size - 1].at.ms()
+  end = user.pauses.first_where(time => time > last) else last
+  times = user.pauses.filter(time => start <= time <= end) + [start - 1]
   times.filter_map(time => disk.text("doc", time))
 }
 

@@ -18,7 +18,7 @@ pub type Change =
   | moved_out
   | renamed(to: Text)
   | swapped(other: Text)
-  | crossed(other: Text)  // swapped, or else renamed to the other name and back
+  | crossed(other: Text, back: Duration)  // swapped, or else renamed to the other name and back
   | seen(Look)
   | lost(present: Set<Text>)  // events were lost, and these names were there afterward
 

@@ -316,9 +316,9 @@ fn Evidence.as_bystander(self, file: File) -> Witness? {
   none
 }
 
-// Some applications write the new version elsewhere, and then link or copy it into the document. If we may
-// not know its full size, that draft could be any longer file that's newer than the old version, or
-// any that has the size that the document ended with.
+// Some applications write the new version elsewhere, and then link or copy it into the document. If
+// we may not know its full size, that draft could be any longer file that's newer than the old
+// version, or any that has the size that the document ended with.
 fn Evidence.may_be_draft(self, file: File, step: Step) -> Bool {
   if @versions.any(id => is_link(file, @past.files[id])) { return true }
   knows_new_size =

@@ -174,6 +174,12 @@ fn Crossing.was_in_use_before(self, kind: ChangeKind) -> Bool? {
 fn Feed.decide(edit self, name: Str, is_in_use: Bool?) {
   crossing = @crossings.swap_remove(name) else panic("only a crossing is decided")
   if is_in_use == false { return }
-  @event(crossing.there).change = if is_in_use == true { :swapped(name) } else { :crossed(name) }
+  back = @event(crossing.back).at
+  @event(crossing.there).change = if is_in_use == true {
+    :swapped(name)
+  } else {
+    :crossed(name, back)
+  }
+
   @held[crossing.back - @released] = none
 }

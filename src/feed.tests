@@ -51,7 +51,7 @@ test "the next change to that name may tell, if it comes before the look" {
   (kind, change) = each(
     (ChangeKind.removed, Change.swapped("a")),
     (ChangeKind.created, Change.renamed("a")),
-    (ChangeKind.moved_here, Change.crossed("a")),
+    (ChangeKind.moved_here, Change.crossed("a", 0s)),
   )
   var feed = there_and_back()
   feed.add_change(1ms, "a", kind, move_id: 6)

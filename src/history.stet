@@ -124,7 +124,7 @@ pub fn History.apply(edit self, event: Event) -> List<Step> {
     :moved_out => for inner in @tree(name) { @end(inner, :moved_out) }
     :renamed(to) => @rename(name, to, event.is_folder)
     :swapped(other) => @swap(name, other, event.is_folder)
-    :crossed(other) => @cross(name, other)
+    :crossed(other, back) => @cross(name, other, back)
     :seen(look) => @inspect(name, look)
     :lost(present) => {
       @last_loss = event.at
@@ -214,11 +214,16 @@ fn History.rename(edit self, from: Str, to: Str, is_folder: Bool) {
 }
 
 // Linux reports a swap as a rename there and back. If the other name was free, that's what it was.
+fn History.bounce(edit self, one: Str, other: Str, is_folder: Bool, back: Duration) {
+  @rename(one, other, is_folder)
+  @index += 1
+  @now = back
+  @rename(other, one, is_folder)
+}
+
 fn History.swap(edit self, one: Str, other: Str, is_folder: Bool) {
   if not @holders.has(one) or not @holders.has(other) {
-    @rename(one, other, is_folder)
-    @index += 1
-    return @rename(other, one, is_folder)
+    return @bounce(one, other, is_folder, @now)
   }
 
   going = @lift(one)
@@ -233,8 +238,8 @@ fn History.swap(edit self, one: Str, other: Str, is_folder: Bool) {
 }
 
 // If both names were in use, there's no telling which file is now where.
-fn History.cross(edit self, one: Str, other: Str) {
-  if not @holders.has(one) or not @holders.has(other) { return @swap(one, other, false) }
+fn History.cross(edit self, one: Str, other: Str, back: Duration) {
+  if not @holders.has(one) or not @holders.has(other) { return @bounce(one, other, false, back) }
   for name in [one, other] {
     @end(name, :vanished)
     @begin(name, false, :unseen)

@@ -41,7 +41,8 @@
 - Nor is door-lock.bak, which may be the backup of door-lock.txt or of a lock. It isn't ruled out
   either.
 - If a save may not have reached its full size, a longer file that was made since the old version,
-  and within about a minute, may be its draft. Then no moment is called dangerous. Nor is one while
+  and within about a minute, may be its draft, and if its size was never seen, any file may be. Then no
+  moment is called dangerous. Nor is one while
   any other file was being written and its size wasn't seen, as a busy log's may not be.
 - A write through one hard link is a save of every document that's linked to it.
 - Linux reports a swap just as it does a rename onto a name and back. They're told apart by whether

@@ -24,6 +24,7 @@ pub data Evidence {
   cast: List<Int> = [],          // the files that were there, of those named after the document
   versions: Set<Int> = Set(),    // those that had its very name
   neighbors: Set<Text> = Set(),  // the names of the other documents that share its stem
+  left_sizes: Set<Int?> = Set(),
   misgiving: Misgiving? = none,
 }
 
@@ -74,6 +75,7 @@ pub fn gather(past: History, span: Span, quiet: Duration) -> Evidence {
   relatives = past.relatives(span.document)
   evidence.entries = evidence.find_entries(relatives)
   for id in relatives { evidence.enlist(id) }
+  evidence.left_sizes = evidence.find_left_sizes()
   evidence.misgiving = evidence.find_misgiving()
   evidence
 }
@@ -318,7 +320,7 @@ fn Evidence.as_bystander(self, file: File) -> Witness? {
 
 // Some applications write the new version elsewhere, and then link or copy it into the document. If
 // we may not know its full size, that draft could be any longer file that's newer than the old
-// version, or any that has the size that the document ended with.
+// version, or any that has a size that the document may have been left with.
 fn Evidence.may_be_draft(self, file: File, step: Step) -> Bool {
   if @versions.any(id => is_link(file, @past.files[id])) { return true }
   knows_new_size =
@@ -329,7 +331,18 @@ fn Evidence.may_be_draft(self, file: File, step: Step) -> Bool {
     and (birth.index > (@original?.state(@span.first - 1)?.version else 0)
       or step.at >= @span.began - @quiet)
   (is_new and (step.size else 0) > (@new_size else 0))
-    or step.size == @successor?.state(@span.last)?.size
+    or @left_sizes.has(step.size)
+    or @left_sizes.has(none)
+}
+
+// Returns the document's size at each close or rename in the save, and at its end.
+fn Evidence.find_left_sizes(self) -> Set<Int?> {
+  file = @successor else return Set()
+  ends = file.steps.filter(step => {
+    @span.first <= step.index <= @span.last and (step.phase is :settled or step.index == @span.last)
+  })
+
+  Set.of(ends.map(step => size_of(file, step)))
 }
 
 pub fn Evidence.role(self, entry: Entry) -> Role {
@@ -354,7 +367,11 @@ pub fn Evidence.role(self, entry: Entry) -> Role {
     :lock => :lock
     :backup if @was_written_from_original(entry) and not @may_back_up_another(entry) => :backup
     :backup | :named_after => :named_after
-    :unrelated => :unrelated
+    :unrelated => if @may_be_draft(@past.files[entry.id], entry.step) {
+      :named_after
+    } else {
+      :unrelated
+    }
   }
 }
 

@@ -162,7 +162,18 @@ test "however long the application took to get from the draft to the document" {
   expect save_of("{draft}; {rest}").verdict == :uncertain
 }
 
-test "and so does a scratch file that was emptied again before it could be inspected" {
+test "or if the draft was once the document" {
+  earlier = "renamed a t; created a; written a; closed a; seen a 2 7; wait 9000"
+  again = "removed a; created a; closed a; seen a 3 0; written a; closed a; seen a 3 100"
+  last = findings("have a 1 100; {earlier}; {again}").last()
+  expect last is some(:save(save)) and save.verdict == :uncertain
+}
+
+test "any file may be the draft of a version that was never inspected" {
+  expect save_of("have b 2 7; removed a; created a; written a; closed a").verdict == :uncertain
+}
+
+test "and a scratch file may have held it, if it was emptied again before it could be inspected" {
   save = save_of("have t 2 0; written t; {overwrite}; written t; closed t; seen t 2 0")
   expect save.verdict == :uncertain
 }

@@ -247,6 +247,10 @@ test "or shorter than an earlier close left it" {
   expect save_of("{overwrite}; written a; closed a; seen a 1 110").misgiving == :shorter
 }
 
+test "or shorter than it was seen to be while it was open" {
+  expect save_of("written a; seen a 1 900; written a; closed a; seen a 1 500").misgiving == :shorter
+}
+
 test "a shorter document is finished if its saver renames it or drops a backup" {
   save = save_of(
     each(

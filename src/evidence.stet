@@ -460,14 +460,17 @@ fn Evidence.fill(self, file: File, position: Int) -> Fill {
   }
 }
 
-// A document that shrank may be trusted only if it was put in place, or a file was then removed.
+// A document that's shorter than it was, before the save or during it, may be trusted only if it
+// was put in place, or a file was then removed.
 pub spec fn may_trust_shrinking(save: Evidence) -> Bool {
   file = save.successor else return true
   last = file.state(save.span.last) else return true
   size = last.size else return true
   last.phase is not :settled
-    or save.original is none
-    or (save.old_size is some(before) and before <= size)
+    or ((save.original is none or (save.old_size is some(before) and before <= size))
+      and every step in file.steps {
+        if save.span.first <= step.index < last.index and step.size is some(seen) { seen <= size }
+      })
     or (any step in file.steps {
       last.version <= step.index <= last.index
         and step.action is :renamed(_) | :swapped(_) | :moved_in

@@ -509,7 +509,7 @@ fn Evidence.is_shorter(self, file: File, last: Step) -> Bool {
   size = last.size else return false
   if @original is not none and not (@old_size is some(before) and before <= size) { return true }
   file.steps.any(step => {
-    @span.first <= step.index < last.index and step.phase is :settled and (step.size else 0) > size
+    @span.first <= step.index < last.index and (step.size else 0) > size
   })
 }
 

@@ -41,6 +41,12 @@ test "backups are named, and locks aren't" {
   expect method_of("have a 1 100; created a.lock; written a.lock; {overwrite}").backup == :no_backup
 }
 
+test "nor is another document's backup" {
+  backup = "created a.md.bak; written a.md.bak; closed a.md.bak"
+  saving = "written a.txt; closed a.txt"
+  expect method_of("have a.txt 1 100; have a.md 2 70; {backup}; {saving}").backup == :no_backup
+}
+
 test "no method is named if events are missing" {
   expect way("written a; lost a; closed a") == :unknown
   expect way("closed a; seen a 1 100 7") == :unknown

@@ -123,6 +123,11 @@ fn check(disk: World, application: Application) {
       expect save.is_first == (disk.text(save.document, save.rows[0].at.ms() - 1) is none)
     }
 
+    if save.method.backup is not :no_backup {
+      backup = "{save.document}.bak"
+      expect application.operations.any(it => it.name == backup)
+    }
+
     check_versions(disk, application, save)
     for index, row in save.rows {
       if row.crash is :blind { continue }

@@ -388,7 +388,7 @@ fn Evidence.was_written_from_original(self, entry: Entry) -> Bool {
 
 // notes.bak is as much the backup of notes.md as of notes.txt, and sizes can't tell, since a backup
 // may be short or compressed. One that spells out a whole name belongs to the longest such.
-fn Evidence.may_back_up_another(self, entry: Entry) -> Bool {
+pub fn Evidence.may_back_up_another(self, entry: Entry) -> Bool {
   backup = entry.step.name
   @neighbors.any(other => {
     is_closer = backup.starts_with(other) and other.size > @span.document.size

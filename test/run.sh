@@ -68,6 +68,11 @@ mkdir work/old; cp work/doc.txt work/old/copy
 start; rm work/doc.txt; step; seq 5 > work/doc.txt; stop
 expect "old/copy may hold a copy"; refuse DANGEROUS
 
+prepare "a document that's a symbolic link to a file beside it"
+mv work/doc.txt work/real; ln -s real work/doc.txt
+start; rm work/doc.txt; step; seq 5 > work/doc.txt; stop
+expect "real may hold a copy"; refuse DANGEROUS
+
 prepare "a folder that's saved by renames"
 mkdir work/book; seq 10 > work/book/text
 start; mkdir work/book.tmp; step; seq 20 > work/book.tmp/text; step

@@ -31,11 +31,12 @@ pub data Evidence {
 pub fn gather(past: History, span: Span, quiet: Duration) -> Evidence {
   claim identical(result.past, past) and result.span == span and result.quiet == quiet
 
-  // The sizes are those of the files that had the document's name before and after the save.
+  // The sizes are those of the files that had the document's name before and after the save. The
+  // length of a symbolic link is no document's size.
   claim if result.original is some(file) {
     file.state(span.first - 1) is some(step)
       and step.name == span.document
-      and result.old_size == step.size
+      and result.old_size == (if file.is_regular == false { none } else { step.size })
   }
 
   claim if result.successor is some(file) {

@@ -34,6 +34,7 @@
 ## Other rules
 - Subfolders are watched too, and links aren't followed. A subfolder that can't be watched gets a
   warning, and then no moment is called dangerous, since it might hold a copy.
+- If a save replaces a symbolic link, the old size isn't known, so any file may hold a copy.
 - Every regular file is a document, unless it's named like a lock, a backup or a temporary file.
   src/names.stet lists those names. An editor's swap file counts as a lock.
 - A backup that could be another document's by its name, as notes.bak could with both notes.txt and

@@ -69,7 +69,11 @@ pub fn gather(past: History, span: Span, quiet: Duration) -> Evidence {
     original,
     successor,
     finished,
-    old_size: original?.state(span.first - 1)?.size,
+    old_size: if original?.is_regular == false {
+      none
+    } else {
+      original?.state(span.first - 1)?.size
+    },
     new_size: successor?.state(finished)?.size,
   }
 

@@ -236,6 +236,13 @@ test "a document that's left empty isn't called safe to read" {
   expect save.verdict == :uncertain and save.rows.all(row => row.reading is :unknown)
 }
 
+test "nor is an empty file that only tries the name out, as zip's does" {
+  trial = "created a; closed a; seen a 1 0; removed a"
+  [:save(save)] = findings("{trial}; created t; written t; closed t; renamed t a; seen a 1 120")[..]
+    else panic("one save")
+  expect save.is_first and save.rows.count(row => row.reading is :complete) == 1
+}
+
 test "nor is one that's left shorter, as it is by a saver that's killed after its first write" {
   opening = each("written a; seen a 1 0", "removed a; created a", "renamed a a~; created a")
   inode = if opening.starts_with("written") { 1 } else { 2 }

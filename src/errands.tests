@@ -12,7 +12,7 @@ table Place | file: Str {
 
 const backup = "doc.bak"
 
-type Writing = in_place | afresh | touched_first | left_open
+type Writing = in_place | afresh | touched_first | tried_first | left_open
 
 // A backup is known by its name and size, so only the document's own contents are given that name.
 type Task =
@@ -50,7 +50,7 @@ fn User.remove(edit self, name: Str) {
 }
 
 fn User.write(edit self, name: Str, text: Str, writing: Writing) {
-  if writing is :afresh | :touched_first { @remove(name) }
+  if writing is :afresh | :touched_first | :tried_first { @remove(name) }
   if @holders.get(name) is some(id) {
     @texts[id] = text
     @call(name, :resize(0))
@@ -59,6 +59,9 @@ fn User.write(edit self, name: Str, text: Str, writing: Writing) {
     @texts.push(text)
     @call(name, :create)
     if writing is :touched_first { @call(name, :close) }
+    if writing is :tried_first {
+      for call in [Call.close, :remove, :create] { @call(name, call) }
+    }
   }
 
   for at in 0..text.size { @call(name, :write(at, text[at..at + 1])) }

@@ -57,6 +57,7 @@
   between, it counts as finished from the rename.
 - Replacing a finished document always starts a new save. Writing to it again within `--quiet`
   doesn't, and the second writing is never called dangerous.
+- An empty file that's created and removed within `--quiet` only tried the name out, and is no save.
 - A file is known to be partial only if it's written again, and was just created or was seen to be
   shorter than both versions. So a write in place that's too fast for that, or that never shortens the
   file, is uncertain and not dangerous.

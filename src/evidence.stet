@@ -540,7 +540,8 @@ fn was_put_in_place(file: File, last: Step) -> Bool {
 }
 
 // An application that dies just after emptying a file leaves it closed, as if it were saved. Others
-// rename a file before they write it, or reserve a name with an empty file and then replace it.
+// rename a file before they write it, or reserve a name with an empty file and then replace or
+// remove it.
 fn Evidence.is_suspiciously_empty(self, file: File, position: Int) -> Bool {
   step = file.steps[position]
   if size_of(file, step) != 0 { return false }
@@ -551,7 +552,7 @@ fn Evidence.is_suspiciously_empty(self, file: File, position: Int) -> Bool {
   }
 
   file.steps.get(position + 1) is some(next)
-    and next.action is :replaced
+    and next.action is :replaced | :removed
     and next.at - step.at < @quiet
 }
 

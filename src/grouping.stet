@@ -26,6 +26,7 @@ type Ongoing {
   span: Span,
   is_new: Bool,  // a name that's new may yet turn out to be a temporary file's
   is_finished: Bool,
+  is_blank: Bool = false,    // the file was created, and hasn't been written
   may_be_open: Bool = true,  // a close may be another handle's, so only a rename rules this out
 }
 
@@ -119,10 +120,13 @@ fn Grouper.arrive(edit self, step: Step, is_new: Bool) {
 }
 
 // Replacing a finished document begins another save, however soon. Writing to it again may not,
-// since some applications close and reopen a file within one save.
+// since some applications close and reopen a file within one save. Nor does removing an empty file
+// that only tried the name out.
 fn Grouper.depart(edit self, name: Str, step: Step) {
   is_new = @is_new(name) and step.action is not :replaced
-  if @ongoing.get(name) is some(save) and save.is_finished {
+  if @ongoing.get(name) is some(save)
+      and save.is_finished
+      and not (save.is_blank and step.action is :removed and not save.has_rested(step.at, @rules)) {
     @cut_off.push(CutOff { span: save.span, due: save.span.ended + @rules.quiet })
     @ongoing.swap_remove(name)
   }
@@ -144,6 +148,7 @@ fn Grouper.extend(edit self, name: Str, step: Step, is_finished: Bool, is_new: B
   save.span.last = step.index
   save.span.ended = step.at
   save.is_finished = is_finished
+  if step.action is not :closed { save.is_blank = step.action is :created }
   save.may_be_open = not (is_finished and step.action is :renamed(_) | :swapped(_))
 }
 

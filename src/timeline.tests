@@ -207,6 +207,12 @@ test "a run of writes is one row" {
   expect save.rows.map(row => row.count) == [3, 1, 1]
 }
 
+test "a first save is one, however long its temporary file waited for the rename" {
+  text = "created t; written t; closed t; wait {each(0, 1000)}; renamed t a; seen a 1 9"
+  [:save(save)] = findings(text)[..] else panic("one save")
+  expect save.document == "a" and save.method.way == :new_by_rename
+}
+
 test "what isn't a save" {
   expect findings("created t; written t; closed t; removed t") == []
   expect findings("have a 1 5; touched a; closed a; seen a 1 5 9") == []

@@ -164,10 +164,23 @@ fn check_coverage(disk: World, user: User) {
   }
 }
 
+// And whatever new text the document ends with, some save was seen to write it, under some name.
+fn check_last_version(disk: World, user: User) {
+  text = disk.text("doc", user.now) else return
+  if text is "" | "aaa" or user.has_left_open or user.operations.any(it => it.call is :link(_)) {
+    return
+  }
+
+  expect Place.all.flat_map(place => disk.saves(place.file)).any(save => {
+    save.rows.any(row => disk.text(save.document, row.at.ms()) == text)
+  })
+}
+
 fn check(errands: [Errand], turns: [Turn]) {
   user = plan(errands)
   disk = world.run([("doc", "aaa")], user.operations, Conditions { turns: copy turns })
   check_coverage(disk, user)
+  check_last_version(disk, user)
   for save in disk.saves("doc") {
     expect not save.has_unseen_changes or disk.lags()
     whole = versions(disk, user, save)

@@ -20,6 +20,7 @@ pub data Span {
   began: Duration,
   ended: Duration,
   is_resumed: Bool = false,  // it may still have been open, and was written again within `patience`
+  drafted: Int? = none,  // the first step under a temporary name, which gets no report of its own
 }
 
 type Ongoing {
@@ -49,8 +50,12 @@ pub fn Grouper.note(edit self, step: Step) {
     :unseen | :created | :moved_in => @arrive(step, is_new: true)
     :renamed(from) => {
       is_temporary = @is_new(from) and @rules.follows(step.name)
-      if is_temporary { @ongoing.swap_remove(from) } else { @depart(from, step) }
+      draft = if is_temporary { @ongoing.swap_remove(from) } else { none }
+      if not is_temporary { @depart(from, step) }
       @arrive(step, is_new: true)
+      if draft is some(it) and edit @ongoing.get(step.name) is some(save) {
+        save.span.drafted = it.span.drafted else it.span.first
+      }
     }
     :swapped(_) => {
       @depart(step.name, step)

@@ -123,8 +123,10 @@ fn is_save(save: Evidence) -> Bool {
       or original.state(span.last)?.version != original.state(span.first - 1)?.version
   }
 
-  // A file that had long been at rest under a document's name has only been renamed.
+  // A file that had long been at rest under a document's name has only been renamed, unless its
+  // writing was never reported.
   before = successor.state(span.first - 1) else return true
+  if span.drafted is some(start) and before.version >= start { return true }
   is_rested = before.action is :found or span.began - before.at >= save.quiet
   not (is_rested
     and before.phase is :settled

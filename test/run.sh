@@ -79,6 +79,13 @@ start; mkdir work/book.tmp; step; seq 20 > work/book.tmp/text; step
 mv work/book work/book.old; mv work/book.tmp work/book; rm -r work/book.old; stop
 expect "1          0          0  book/text  move the original aside, and rename a temporary file"
 
+prepare "or by a swap, and the old one is cleared out before the watcher gets to it"
+mkdir work/book; seq 10 > work/book/text
+start; mkdir work/book.tmp; step; seq 20 > work/book.tmp/text; step; freeze
+python3 -c 'import ctypes; assert ctypes.CDLL(None).renameat2(-100, b"work/book", -100, b"work/book.tmp", 2) == 0'
+rm -r work/book.tmp; thaw; stop
+expect "1          0          0  book/text  write a temporary file, and swap it"; expect "1 save in all"
+
 prepare "the kernel's queue overflows"
 start; freeze; rm work/doc.txt
 yes "work/1.tmp work/2.tmp" | head -n "$(cat /proc/sys/fs/inotify/max_queued_events)" | xargs touch

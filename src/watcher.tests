@@ -39,6 +39,26 @@ test "a renamed folder is still watched, under its new name" {
   expect watcher.news() == [`sub renamed("moved")`, "moved/b removed", "moved is seen"]
 }
 
+test "after any moves of folders, a change is put under the name that its folder had just then" {
+  io.make_folders("top/other")
+  io.save("top/other/b", "1")
+  var watcher = Watcher.open("top")
+  _ = watcher.news()
+  for _ in 0..2 {
+    (one, other): (Path, Path) = each(("top/sub", "top/other"), ("top/other", "top/sub"))
+    if each(true, false) {
+      expect io.swap(one, other, durable: false)
+    } else {
+      io.rename(one, "top/aside", durable: false)
+      io.rename("top/aside", one, durable: false)
+    }
+  }
+
+  name = each("sub/b", "other/b")
+  io.remove(path_of("top", name), durable: false)
+  expect watcher.news().filter(line => line.ends_with("removed")) == ["{name} removed"]
+}
+
 test "a new folder's first files are found by listing it" {
   var watcher = Watcher.open("top")
   _ = watcher.news()

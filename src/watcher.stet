@@ -15,8 +15,11 @@ import ./names
 // fewer has emptied the kernel's queue.
 const full_read = 64
 
-// The folders below one that's being renamed, by what follows its name in theirs.
-type Moving { move_id: Int, folders: Map<Int, Text> }
+// The folders below one that's being renamed.
+type Moving { move_id: Int, from: Text, folders: Map<Int, Text> }
+
+// The folders that the latest rename landed on. If it's half of a swap, they go to where it's from.
+type Displaced { from: Text, folders: Map<Int, Text> }
 
 pub type Watcher {
   top: Path,
@@ -24,6 +27,7 @@ pub type Watcher {
   started: MonotonicTime,
   folders: Map<Int, Text> = Map(),  // the name of each watch's folder, which is empty for the top
   moving: Moving? = none,
+  displaced: Displaced? = none,
   feed: Feed = Feed.new(),
   pub readonly delivered: Duration = 0s,  // every event before this time has been returned
   pub readonly has_ended: Bool = false,   // the top folder was removed or moved
@@ -112,20 +116,33 @@ fn Watcher.take_in(edit self, changes: [unix.Change]) {
 // A watch stays with its folder, so a rename changes the names that its changes stand for.
 fn Watcher.follow_folder(edit self, name: Str, change: unix.Change) {
   if change.kind is :moved_away | :removed {
-    var leaving = Map<Int, Text>()
-    for id, folder in @folders {
-      if folder == name or names.is_below(folder, name) { leaving[id] = folder.trim_prefix(name) }
-    }
-
+    leaving = @tree(name)
     for id, _ in leaving { @folders.swap_remove(id) }
     if change.kind is :moved_away {
-      @moving = Moving { move_id: change.move_id, folders: leaving }
+      @moving = Moving { move_id: change.move_id, from: name, folders: leaving }
     }
   } else if change.kind is :moved_here
       and @moving.take() is some(moved)
       and moved.move_id == change.move_id {
-    for id, rest in moved.folders { @folders[id] = "{name}{rest}" }
+    earlier = @displaced.take()
+    is_swap =
+      earlier is some(it) and it.from == name and it.folders.any((id, _) => moved.folders.has(id))
+    @displaced = Displaced { from: moved.from, folders: @tree(name) }
+    for id, rest in moved.folders {
+      stays = is_swap and earlier?.folders.has(id) == false
+      @folders[id] = "{if stays { moved.from[..] } else { name }}{rest}"
+    }
   }
+}
+
+// Returns the watches of a folder and those below it, by what follows its name in theirs.
+fn Watcher.tree(self, top: Str) -> Map<Int, Text> {
+  var found = Map<Int, Text>()
+  for id, folder in @folders {
+    if folder == top or names.is_below(folder, top) { found[id] = folder.trim_prefix(top) }
+  }
+
+  found
 }
 
 type Listed { name: Text, is_folder: Bool }

@@ -92,6 +92,10 @@ yes "work/1.tmp work/2.tmp" | head -n "$(cat /proc/sys/fs/inotify/max_queued_eve
 seq 5 > work/doc.txt; thaw; await "Events were lost"; stop
 expect "0          1          0  doc.txt   unknown"; refuse DANGEROUS
 
+prepare "numbered frames are rendered, and each report is about its own"
+start; for frame in $(seq -w 300); do echo "$frame" > "work/frame.$frame.png"; done; stop
+expect "300 saves in all"; [ "$(grep -c "create frame" out)" = 300 ] || fail "frames are mixed"
+
 prepare "watching touches nothing"
 touch -a -d 2001-01-01 work/doc.txt  # Reading the file would move so old a time.
 start; mv work/doc.txt work/doc.txt~; before=$(stat -c '%x %y %z' work/doc.txt~)

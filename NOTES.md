@@ -34,6 +34,7 @@
 ## Other rules
 - Subfolders are watched too, and links aren't followed. A subfolder that can't be watched gets a
   warning, and then no moment is called dangerous, since it might hold a copy.
+- Numbered files, such as frame.001.png and frame.002.png, are left out of each other's timelines.
 - If a save replaces a symbolic link, the old size isn't known, so any file may hold a copy.
 - Every regular file is a document, unless it's named like a lock, a backup or a temporary file.
   src/names.stet lists those names. An editor's swap file counts as a lock.

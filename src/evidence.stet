@@ -604,9 +604,12 @@ fn Evidence.enlist(edit self, id: Int) {
   if had_name { @versions.add(id) }
 }
 
+// The rest of a numbered series may hold a copy, like any file, but has no part in this save.
 fn Evidence.is_relative(self, file: File) -> Bool {
   not file.is_folder and file.steps.any(step => {
-    step.name == @span.document or names.relation(step.name, @span.document) is not :unrelated
+    step.name == @span.document
+      or (not names.is_in_series(step.name, @span.document)
+        and names.relation(step.name, @span.document) is not :unrelated)
   })
 }
 

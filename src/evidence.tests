@@ -61,6 +61,11 @@ test "saves in quick succession each get their own lock" {
   expect steps("have a 1 5; {once}; {again}") == ["a.lock a a a.lock", "a.lock a a a a.lock"]
 }
 
+test "numbered files each get their own steps" {
+  text = "created f.1.png; created f.2.png; created f.2.png~; closed f.1.png; closed f.2.png"
+  expect steps(text)[1] == "f.2.png f.2.png~ f.2.png"
+}
+
 test "a slow temporary file is part of the save, and an old lock isn't" {
   text =
     "have a 1 5; created a.lock; wait 900; created x.tmp; wait 900; written x.tmp; renamed x.tmp a"

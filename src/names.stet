@@ -18,6 +18,7 @@ const scratch_prefixes: List<Text> = [".goutputstream-", ".tmp", "#"]
 const scratch_suffixes: List<Text> = [".tmp", ".temp", ".part", ".autosave", "-journal", "-wal"]
 
 const decoration = ascii_set(".#~$")
+const digits = ascii_set("0123456789")
 
 pub fn base(name: Str) -> Str {
   (folder, last) = name.cut_last('/')
@@ -64,6 +65,15 @@ fn stem(name: Str) -> Str {
 
 // Returns a key that a document shares with the locks, backups and temporary files beside it.
 pub fn family(name: Str) -> Text { "{name.trim_suffix(base(name))}{stem(name)}" }
+
+// Whether two names in a family are numbered alike, as frame.001.png and frame.002.png are.
+pub fn is_in_series(name: Str, document: Str) -> Bool {
+  (title, extension) = name.cut_last('.')
+  (own_title, own_extension) = document.cut_last('.')
+  title != own_title
+    and extension == own_extension
+    and title.trim_chars(digits) == own_title.trim_chars(digits)
+}
 
 pub fn relation(name: Str, document: Str) -> Relation {
   claim if label(name) is :lock and label(document) is not :lock {

@@ -96,6 +96,17 @@ prepare "numbered frames are rendered, and each report is about its own"
 start; for frame in $(seq -w 300); do echo "$frame" > "work/frame.$frame.png"; done; stop
 expect "300 saves in all"; [ "$(grep -c "create frame" out)" = 300 ] || fail "frames are mixed"
 
+prepare "a database makes and removes 15,000 journals in one save"
+start; python3 -c '
+import os
+for _ in range(15000):
+    with open("work/doc.txt-journal", "w") as journal: journal.write("old page")
+    with open("work/doc.txt", "r+") as database: database.write("new page")
+    os.remove("work/doc.txt-journal")'
+began=$(date +%s); stop; took=$(($(date +%s) - began))
+tail -n 3 out > summary; mv summary out
+expect "doc.txt"; [ "$took" -lt 30 ] || fail "the report took $took s"
+
 prepare "watching touches nothing"
 touch -a -d 2001-01-01 work/doc.txt  # Reading the file would move so old a time.
 start; mv work/doc.txt work/doc.txt~; before=$(stat -c '%x %y %z' work/doc.txt~)

@@ -54,8 +54,18 @@ pub fn File.position(self, index: Int) -> Int? {
 
   claim if result is none { @steps.is_empty() or @steps[0].index > index }
 
+  if (try @steps.first()).index > index { return none }
+  if @last().index <= index { return @steps.size - 1 }
   count = @steps.partition_point(step => step.index <= index)
   if count == 0 { none } else { count - 1 }
+}
+
+// Whether the file was in the folder after any of the steps from `first` to `last`.
+pub fn File.is_there_between(self, first: Int, last: Int) -> Bool {
+  claim every index in first..=last { result or @state(index) is none }
+
+  (some(birth), some(latest)) = (@steps.first(), @steps.last()) else return false
+  birth.index <= last and (latest.phase is not :gone or latest.index > first)
 }
 
 // Returns the latest step up to `index`, if the file was in the folder then.

@@ -200,25 +200,60 @@ fn judge(save: Evidence, missed_events: Bool, bystander: Witness?) -> List<Row> 
   proved require is_possible_copy(save, bystander)
   claim every row in result { is_fair(save, row, missed_events, bystander) }
 
-  var rows = List<Row>()
+  var rows = List<Row>(), stage = set_stage(save, save.start())
   for moment in save.entries.chunks_by(entry => entry.step.index) {
     // A rename is shown by the file that arrives, and not by the one that it displaces.
     entry = moment.max_by(it => (it.step.phase is not :gone, it.step.name == save.span.document))
       else panic("a moment has a step")
-    add_row(edit rows, judge_moment(save, entry, missed_events, bystander))
+    if not (stage.first <= entry.step.index <= stage.last) {
+      stage = set_stage(save, entry.step.index)
+    }
+
+    add_row(edit rows, judge_moment(save, stage, entry, missed_events, bystander))
   }
 
   rows
 }
 
-fn judge_moment(save: Evidence, entry: Entry, missed_events: Bool, bystander: Witness?) -> Row {
+// The part of the cast that's there during some steps. A database may make thousands of journals in
+// one save, and asking about them all at each step would take minutes.
+type Stage { first: Int, last: Int, cast: List<Int> }
+
+const stage_steps = 256
+
+spec fn leaves_none_out(save: Evidence, stage: Stage) -> Bool {
+  (every id in stage.cast { save.cast.has(id) }) and every id in save.cast {
+    stage.cast.has(id)
+      or save.past.files.get(id)?.is_there_between(stage.first, stage.last) == false
+  }
+}
+
+fn set_stage(save: Evidence, first: Int) -> Stage {
+  claim leaves_none_out(save, result) and result.first <= first <= result.last
+
+  last = first + stage_steps
+  Stage {
+    first,
+    last,
+    cast: save.cast.filter(id => save.past.files[id].is_there_between(first, last)),
+  }
+}
+
+fn judge_moment(
+  save: Evidence,
+  stage: Stage,
+  entry: Entry,
+  missed_events: Bool,
+  bystander: Witness?,
+) -> Row {
   proved require is_possible_copy(save, bystander)
+  proved require leaves_none_out(save, stage) and stage.first <= entry.step.index <= stage.last
   claim is_fair(save, result, missed_events, bystander)
 
   step = entry.step
 
   // The document itself comes first, so that it's the copy that gets named if it's complete.
-  var witnesses = save.cast.filter_map(id => save.witness(id, step.index))
+  var witnesses = stage.cast.filter_map(id => save.witness(id, step.index))
   witnesses.sort_by(file => (file.name != save.span.document, file.role is not :document))
   if bystander is some(file) { witnesses.push(file) }
   scene = Scene { witnesses, old_size: save.old_size, new_size: save.new_size, missed_events }

@@ -12,6 +12,14 @@
 - **Is a shorter document a finished save, or a killed one?** The events are the same. We keep rule 4
   and say uncertain, so a real save that shrinks the document in place isn't called safe to read. For
   the same reason, nor is the first of two quick saves in place within `--patience`.
+- **Is a document that comes back after `--patience` the same one?** We say no. It's reported as
+  removed, and then as a first save with nothing to lose, so a very slow delete-and-write is never
+  called dangerous. The alternative is to remember it, and call the whole gap dangerous.
+- **Is a new file that's renamed within `--patience` a temporary one?** We say yes, if its new name is
+  a document's. So if a first save is at once moved aside to a name like scene.blend1, it's reported
+  under that name, and the second save is called a first. `--document` avoids that.
+- **Is what a killed save left a complete copy?** In the next save's crash column we say yes, since a
+  crash that keeps it loses nothing more. The alternative is to call those moments uncertain.
 - **Which crash?** We judge a crash of the application. What a power cut leaves depends on flushes,
   which a watcher can't see.
 
@@ -32,21 +40,21 @@
 6. Watching leaves the application's files untouched.
 
 ## Other rules
-- Subfolders are watched too, and links aren't followed. A subfolder that can't be watched gets a
-  warning, and then no moment is called dangerous, since it might hold a copy.
-- Numbered files, such as frame.001.png and frame.002.png, are left out of each other's timelines.
+- Subfolders are watched too, and symbolic links aren't followed. A subfolder that can't be watched
+  gets a warning, and then no moment is called dangerous, since it might hold a copy.
 - If a save replaces a symbolic link, the old size isn't known, so any file may hold a copy.
+- A write through one hard link is a save of every document that's linked to it. The timeline shows
+  it under the document's name, though a plugin that watches the folder gets the link's.
 - Every regular file is a document, unless it's named like a lock, a backup or a temporary file.
   src/names.stet lists those names. An editor's swap file counts as a lock.
+- Numbered files, such as frame.001.png and frame.002.png, are left out of each other's timelines.
 - A backup that could be another document's by its name, as notes.bak could with both notes.txt and
-  notes.md, isn't relied on.
-- Nor is door-lock.bak, which may be the backup of door-lock.txt or of a lock. It isn't ruled out
-  either.
-- If a save may not have reached its full size, a longer file that was made since the old version,
-  and within about a minute, may be its draft, and if its size was never seen, any file may be. Then no
-  moment is called dangerous. Nor is one while
-  any other file was being written and its size wasn't seen, as a busy log's may not be.
-- A write through one hard link is a save of every document that's linked to it.
+  notes.md, isn't relied on, or named in the method.
+- door-lock.bak may be the backup of door-lock.txt or of a lock, so it leaves a moment uncertain.
+- If a save may not have reached its full size, a longer file may be its draft, if that was made since
+  the old version and within about a minute. If the new size was never seen, any file may be. Then no
+  moment is called dangerous.
+- Nor is one if another file was being written and its size wasn't seen, as a busy log's may not be.
 - Linux reports a swap just as it does a rename onto a name and back. They're told apart by whether
   that name is still in use. If it's replaced again before it can be inspected, the save is uncertain.
 - A file with a lock's name that is renamed to the document's, as git's are, is the new version.

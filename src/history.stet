@@ -85,7 +85,7 @@ pub type History {
   pub readonly last_loss: Duration? = none,
   holders: Map<Text, Int> = Map(),
   families: Map<Text, Set<Int>> = Map(),
-  // the files that are there. Each hard link is one of its own.
+  // The ids of the files that are there. Each hard link has an id of its own.
   inodes: Map<Inode, List<Int>> = Map(),
   file_count: Int = 0,
   index: Int = 0,

@@ -42,6 +42,7 @@ pub type World {
   pub readonly notices: List<Notice> = [],  // what a plugin that keeps up would get
   pub readonly dropped: List<Notice> = [],
   pub readonly swaps: List<Int> = [],  // their times
+  pub readonly findings: List<Finding> = [],
   conditions: Conditions,
   now: Int = 0,
   disk: Disk = Disk {},
@@ -52,7 +53,6 @@ pub type World {
   read_at: Int? = none,  // when the watcher read the queue, if it has yet to look at the files
   feed: Feed = Feed.new(),
   tracker: Tracker,
-  findings: List<Finding> = [],
 }
 
 // The watch begins with these files, and goes on for a while after the last operation.

@@ -1,0 +1,83 @@
+// A short way to write what a saver does on the model disk, and to read what's reported.
+import ./grouping { Rules }
+import ./report
+import ./timeline { Save }
+import ./world { Call, Conditions, Operation, World }
+
+// It pauses for 50 ms after each call.
+type Saver { names: Set<Text>, operations: List<Operation> = [], now: Int = 1000 }
+
+// Watches steps such as "remove a; wait MS; write a SIZE; rename a b". "die a SIZE" is killed after
+// one write. The folder begins with these files, of 4,890 bytes each.
+pub fn play(steps: Str, files: Str = "doc.txt", rules: Rules = Rules {}) -> World {
+  names = files.words().map(name => "{name}")
+  var saver = Saver { names: Set.of(names) }
+  for step in steps.split(';') { saver.perform(step.words().list()) }
+  world.run(names.map(name => (name, "o".repeat(4890))), saver.operations, Conditions { rules })
+}
+
+// Returns a line for each finding.
+pub fn headlines(disk: World) -> List<Text> {
+  disk.findings.map(finding => match finding {
+    :save(save) => "{save.document}, {save.verdict}: {save.method.title()}"
+    :gone(document, _, _) => "{document} went"
+  })
+}
+
+// One mark for each row: . for safe, ? for uncertain and ! for dangerous.
+pub fn rail(save: Save) -> Text {
+  save.rows
+    .map(row => match row.crash {
+      :safe(_) => "."
+      :uncertain(_) | :blind => "?"
+      :dangerous => "!"
+    })
+    .join("")
+}
+
+pub fn says(save: Save, words: Str) -> Bool { report.save_report(1, save).contains(words) }
+
+fn Saver.perform(edit self, words: [Str]) {
+  match words {
+    [] => {}
+    ["wait", time] => @now += number(time)
+    ["write", name, size] => @write(name, number(size), parts: 3)
+    ["die", name, size] => @write(name, number(size), parts: 1)
+    ["open", name] => @open(name)
+    ["put", name, at, size] => @call(name, :write(number(at), "n".repeat(number(size))))
+    ["close", name] => @call(name, :close)
+    ["remove", name] => if @names.swap_remove(name) { @call(name, :remove) }
+    ["rename", from, to] => if @names.swap_remove(from) {
+      @names.add(to)
+      @call(from, :rename(to))
+    }
+    ["link", from, to] => {
+      @names.add(to)
+      @call(from, :link(to))
+    }
+    ["swap", one, other] => @call(one, :swap(other))
+    else => panic("not a step")
+  }
+}
+
+fn Saver.call(edit self, name: Str, take call: Call) {
+  @operations.push(Operation { time: @now, name, call })
+  @now += 50
+}
+
+fn Saver.open(edit self, name: Str) {
+  is_new = @names.add(name)
+  @call(name, if is_new { :create } else { :resize(0) })
+}
+
+fn Saver.write(edit self, name: Str, size: Int, parts: Int) {
+  @open(name)
+  for part in 0..parts {
+    start = size * part / parts
+    @call(name, :write(start, "n".repeat(size * (part + 1) / parts - start)))
+  }
+
+  @call(name, :close)
+}
+
+fn number(word: Str) -> Int { word.to_int() else panic("not a number") }

@@ -176,12 +176,15 @@ fn check_last_version(disk: World, user: User) {
   })
 }
 
+// The document is there at the start, and the errands take less than a minute, so there's always a
+// version to lose.
 fn check(errands: [Errand], turns: [Turn]) {
   user = plan(errands)
   disk = world.run([("doc", "aaa")], user.operations, Conditions { turns: copy turns })
   check_coverage(disk, user)
   check_last_version(disk, user)
   for save in disk.saves("doc") {
+    expect not save.is_first
     expect not save.has_unseen_changes or disk.lags()
     whole = versions(disk, user, save)
     for index, row in save.rows {

@@ -12,9 +12,6 @@
 - **Is a shorter document a finished save, or a killed one?** The events are the same. We keep rule 4
   and say uncertain, so a real save that shrinks the document in place isn't called safe to read. For
   the same reason, nor is the first of two quick saves in place within `--patience`.
-- **Is a document that comes back after `--patience` the same one?** We say no. It's reported as
-  removed, and then as a first save with nothing to lose, so a very slow delete-and-write is never
-  called dangerous. The alternative is to remember it, and call the whole gap dangerous.
 - **Is a new file that's renamed within `--patience` a temporary one?** We say yes, if its new name is
   a document's. So if a first save is at once moved aside to a name like scene.blend1, it's reported
   under that name, and the second save is called a first. `--document` avoids that.
@@ -80,7 +77,11 @@
 - A first save is never dangerous, since there's nothing to lose.
 - Danger that was seen stands even if another moment of that save is uncertain. Lost events, or a
   change with no event, as through a memory map, make every moment uncertain and the method unknown.
-- A document that goes and doesn't come back within `--patience` gets one line, and isn't a save.
+- A document that goes and doesn't come back within `--patience` gets one line, and isn't a save. If
+  it comes back within a minute, or within `--patience` if that's longer, that's one save from its
+  going, judged as if the gap were short. After that time it's a first save.
+- A new name that goes within `--patience` gets no line. Its saves are reported only if it comes back
+  in that same time, and stays.
 - A file that stays open and only grows is shown once. Its later writes are only counted.
 - `watch` exits with 0 when it's stopped, with 1 if its folder can't be watched or goes away, and
   with 2 for a wrong option. The verdicts don't affect the code.

@@ -1,5 +1,6 @@
 // Decides where one save ends and the next begins. Each document has its own clock, so saves of
 // different documents may overlap, and a busy log holds nothing up.
+import ./absences { Absences }
 import ./history { History, Step }
 import ./names
 
@@ -10,7 +11,10 @@ pub data Rules {
 }
 
 // A document that never rests is reported in pieces of this length.
-const longest_save = 5m
+pub const longest_save = 5m
+
+// A document that comes back within this time, or within `patience`, is the same document.
+const longest_absence = 1m
 
 // The first and last steps that a save took on the document's own name.
 pub data Span {
@@ -21,6 +25,7 @@ pub data Span {
   ended: Duration,
   is_resumed: Bool = false,  // it may still have been open, and was written again within `patience`
   drafted: Int? = none,  // the first step under a temporary name, which gets no report of its own
+  ends_missing: Bool = false,  // its last step left the name free
 }
 
 type Ongoing {
@@ -34,9 +39,16 @@ type Ongoing {
 // A save that the next one has ended.
 type CutOff { span: Span, due: Duration }
 
-pub type Grouper { rules: Rules, ongoing: Map<Text, Ongoing> = Map(), cut_off: List<CutOff> = [] }
+pub type Grouper {
+  rules: Rules,
+  ongoing: Map<Text, Ongoing> = Map(),
+  cut_off: List<CutOff> = [],
+  absences: Absences,
+}
 
-pub fn Grouper.new(rules: Rules) -> Grouper { Grouper { rules } }
+pub fn Grouper.new(rules: Rules) -> Grouper {
+  Grouper { rules, absences: Absences.new(max(longest_absence, rules.patience)) }
+}
 
 pub fn Grouper.is_idle(self) -> Bool { @ongoing.is_empty() and @cut_off.is_empty() }
 
@@ -49,7 +61,7 @@ pub fn Grouper.note(edit self, step: Step) {
     :written => @arrive(step, is_new: false)
     :unseen | :created | :moved_in => @arrive(step, is_new: true)
     :renamed(from) => {
-      is_temporary = @is_new(from) and @rules.follows(step.name)
+      is_temporary = @is_temporary(from, step.name)
       draft = if is_temporary { @ongoing.swap_remove(from) } else { none }
       if not is_temporary { @depart(from, step) }
       @arrive(step, is_new: true)
@@ -69,46 +81,69 @@ pub fn Grouper.note(edit self, step: Step) {
 pub fn Grouper.take_due(edit self, past: History, now: Duration) -> List<Span> {
   var over = List<Text>(), due = List<Span>()
   for name, save in @ongoing {
-    if save.is_over(@rules, past, now) { over.push(name) }
+    if @is_over(save, past, now) { over.push(name) }
   }
 
-  @conclude(over, past, edit due)
+  passing = @conclude(over, past, edit due)
   for save in replace(edit @cut_off, []) {
     span = save.span
     is_undecided = @is_new(span.document)
       and (past.holder(span.document) is none or now - span.ended < @rules.patience)
-    if is_undecided or now < save.due { @cut_off.push(save) } else { due.push(span) }
+    is_early = now < save.due and not passing.has(span.document)
+    if is_undecided or is_early { @cut_off.push(save) } else { due.push(span) }
   }
 
-  due.sorted_by(span => span.first)
+  @admit(due, passing)
 }
 
 pub fn Grouper.take_all(edit self, past: History) -> List<Span> {
   var all = List<Span>()
-  @conclude(@ongoing.keys(), past, edit all)
-  (all + replace(edit @cut_off, []).map(save => save.span)).sorted_by(span => span.first)
+  passing = @conclude(@ongoing.keys(), past, edit all)
+  @admit(all + replace(edit @cut_off, []).map(save => save.span), passing)
 }
 
-// A name that came and went was never a document, so nothing is reported about it.
-fn Grouper.conclude(edit self, documents: [Text], past: History, edit spans: List<Span>) {
-  var temporary = Set<Text>()
+// Ends these documents' saves, and returns the names that came and went.
+fn Grouper.conclude(
+  edit self,
+  documents: [Text],
+  past: History,
+  edit spans: List<Span>,
+) -> Set<Text> {
+  var passing = Set<Text>()
   for name in documents {
     save = @ongoing.swap_remove(name) else panic("only an ongoing save is concluded")
-    if save.is_new and past.holder(name) is none {
-      temporary.add(name)
-    } else {
-      spans.push(save.span)
-    }
+    if save.is_new and past.holder(name) is none { passing.add(name) }
+    spans.push(save.span)
   }
 
-  @cut_off.retain(save => not temporary.has(save.span.document))
+  passing
+}
+
+fn Grouper.admit(edit self, over: [Span], passing: Set<Text>) -> List<Span> {
+  var admitted = List<Span>()
+  for name, spans in over.group_by(span => copy span.document) {
+    admitted.append(@absences.admit(spans.sorted_by(span => span.first), passing.has(name)))
+  }
+
+  admitted.sorted_by(span => span.first)
 }
 
 fn Grouper.is_new(self, name: Str) -> Bool { @ongoing.get(name)?.is_new == true }
 
-// Returns when the oldest save that hasn't been taken began.
-pub fn Grouper.oldest(self) -> Duration? {
-  (@cut_off.map(save => save.span.began) + @ongoing.map((_, save) => save.span.began)).min()
+// Whether a rename shows a new name to be a temporary one. A document that has come back isn't new,
+// but a leftover temporary file looks like one, and shows itself by taking a document's place.
+fn Grouper.is_temporary(self, from: Str, to: Str) -> Bool {
+  save = @ongoing.get(from) else return false
+  save.is_new and @rules.follows(to) and (@ongoing.has(to) or not @absences.is_return(save.span))
+}
+
+// Forgets the documents that have been gone too long, and returns the earliest time at which a save
+// that's yet to be taken can begin.
+pub fn Grouper.expire(edit self, now: Duration) -> Duration {
+  starts = @cut_off.map(save => save.span.began) + @ongoing.map((_, save) => save.span.began)
+  oldest = min(starts.min() else now, now)
+  @absences.expire(oldest)
+  min(@absences.oldest() else oldest, oldest)
 }
 
 fn Grouper.arrive(edit self, step: Step, is_new: Bool) {
@@ -152,6 +187,7 @@ fn Grouper.extend(edit self, name: Str, step: Step, is_finished: Bool, is_new: B
   edit save = @ongoing.get_or_insert(name, Ongoing { span, is_new, is_finished })
   save.span.last = step.index
   save.span.ended = step.at
+  save.span.ends_missing = step.phase is :gone or step.name != name
   save.is_finished = is_finished
   if step.action is not :closed { save.is_blank = step.action is :created }
   save.may_be_open = not (is_finished and step.action is :renamed(_) | :swapped(_))
@@ -165,10 +201,12 @@ fn Ongoing.has_rested(self, now: Duration, rules: Rules) -> Bool {
   @is_finished and now - @span.ended >= rules.quiet
 }
 
-fn Ongoing.is_over(self, rules: Rules, past: History, now: Duration) -> Bool {
-  if now - @span.began >= longest_save { return true }
-  if not @may_be_open and not @is_new { return @has_rested(now, rules) }
-  now - @span.ended >= max(rules.patience, rules.quiet) and not is_being_refilled(@span, past)
+fn Grouper.is_over(self, save: Ongoing, past: History, now: Duration) -> Bool {
+  if now - save.span.began >= longest_save { return true }
+  if not save.may_be_open and not save.is_new { return save.has_rested(now, @rules) }
+  now - save.span.ended >= max(@rules.patience, @rules.quiet)
+    and not is_being_refilled(save.span, past)
+    and not is_being_refilled(@absences.joined(save.span), past)
 }
 
 // Whether the document is still open, and shorter than it was.

@@ -169,7 +169,7 @@ test "any events at all can be reported on" (noise: List<Noise>) {
   var past = History.new(), grouper = Grouper.new(Rules {})
   for event in script.events("have a 1 2; {noise.map(item => item.text()).join("; ")}") {
     for span in grouper.take_due(past, event.at) { report_on(past, span) }
-    past.forget_before(min(grouper.oldest() else event.at, event.at) - 1s)
+    past.forget_before(grouper.expire(event.at) - 1s)
     for step in past.apply(event) { grouper.note(step) }
   }
 

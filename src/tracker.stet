@@ -27,7 +27,7 @@ pub fn Tracker.take_due(edit self, now: Duration) -> List<Finding> {
   findings = @examine(@grouper.take_due(@past, now))
   if now - @forgot >= memory {
     @forgot = now
-    @past.forget_before(min(@grouper.oldest() else now, now) - memory - @rules.quiet)
+    @past.forget_before(@grouper.expire(now) - memory - @rules.quiet)
   }
 
   findings

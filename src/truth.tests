@@ -46,23 +46,23 @@ pub fn observe(story: Story, queue_limit: Int = 1000) -> (World, List<Applicatio
   (world.run(files, applications.flat_map(it => it.operations), conditions), applications)
 }
 
-// `remains` is what an earlier save left, if the watcher said that it might be unfinished. A crash
-// that keeps it loses nothing more.
-fn check_crash(application: Application, save: Save, row: Row, truth: Snapshot, remains: Text?) {
+// `trusted` is the latest version that was there at the start, or was called safe to read.
+fn check_crash(application: Application, save: Save, row: Row, truth: Snapshot, trusted: Text?) {
   // The next save may begin while this one's last rows are still being added.
   end = save.rows.last_where(it => it.name == save.document and it.action is not :closed)
     else panic("a save changes its document")
   attempt = application.attempt_at(min(row.at, end.at).ms())
   if row.crash is :dangerous and not save.is_first {
     expect not truth.files.any((_, text) => text == attempt.before or text == attempt.after)
+    expect not truth.files.any((_, text) => text == trusted)
     expect not (truth.files.get(save.document) is some(text) and text.starts_with(attempt.before))
   }
 
-  // The very file that's named has to be the copy.
+  // The very file that's named has to be the copy, and what a killed save left is none.
   if row.crash is :safe(_) {
     text = truth.files.get(row.witness?.name else "")
     expect text is some(held)
-      and (held == attempt.before or held == attempt.after or held == remains)
+      and ((held == attempt.before and not attempt.starts_torn) or held == attempt.after)
   }
 
   expect not application.locks.has(row.witness?.name else "")
@@ -114,9 +114,8 @@ fn check_losses(disk: World, save: Save) {
 }
 
 fn check(disk: World, application: Application) {
-  var was_doubted = false
+  var trusted = disk.text(application.document, 0)
   for save in disk.saves(application.document) {
-    remains = if was_doubted { disk.text(save.document, save.rows[0].at.ms() - 1) } else { none }
     check_losses(disk, save)
     if save.is_first { expect save.verdict != :dangerous }
     if disk.dropped.is_empty() {
@@ -132,12 +131,13 @@ fn check(disk: World, application: Application) {
     for index, row in save.rows {
       if row.crash is :blind { continue }
       for truth in disk.during(save, index) {
-        check_crash(application, save, row, truth, remains)
+        check_crash(application, save, row, truth, trusted)
         check_reading(application, row, truth)
       }
     }
 
-    was_doubted = save.rows.last()?.reading != :complete
+    last = save.rows[save.rows.size - 1]
+    if last.reading is :complete { trusted = disk.text(save.document, last.at.ms()) }
   }
 }
 

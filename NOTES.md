@@ -15,8 +15,6 @@
 - **Is a new file that's renamed within `--patience` a temporary one?** We say yes, if its new name is
   a document's. So if a first save is at once moved aside to a name like scene.blend1, it's reported
   under that name, and the second save is called a first. `--document` avoids that.
-- **Is what a killed save left a complete copy?** In the next save's crash column we say yes, since a
-  crash that keeps it loses nothing more. The alternative is to call those moments uncertain.
 - **Which crash?** We judge a crash of the application. What a power cut leaves depends on flushes,
   which a watcher can't see.
 
@@ -35,6 +33,8 @@
    A file that was there when the watch began is taken to be whole.
 5. It never claims to have seen a flush to disk.
 6. Watching leaves the application's files untouched.
+7. A save is called safe only if there was nothing to lose, or every moment had a copy that isn't in
+   doubt.
 
 ## Other rules
 - Subfolders are watched too, and symbolic links aren't followed. A subfolder that can't be watched
@@ -73,7 +73,9 @@
   or the new writes are seen to start it afresh.
 - A save that leaves an empty file where there were contents is uncertain.
 - The old version is whatever the document held when the save began. If the save before didn't end
-  safe to read, it isn't safe to read in this one either, but a crash that keeps it loses nothing.
+  safe to read, what it left is in doubt under any name, and so is a backup made from it. They aren't
+  safe to read, and a moment that rests on them alone is uncertain. So is one with a file that has the
+  size of the last version that wasn't in doubt. The doubt ends with a save that ends safe to read.
 - A first save is never dangerous, since there's nothing to lose.
 - Danger that was seen stands even if another moment of that save is uncertain. Lost events, or a
   change with no event, as through a memory map, make every moment uncertain and the method unknown.

@@ -1,7 +1,7 @@
 // Gathers the files and steps of one save, and says what was known of each file at each moment. It
 // looks back on a save that's over, so a later write can show that a file wasn't finished.
 import ./grouping { Span }
-import ./history { File, History, Step }
+import ./history { Doubt, File, History, Step }
 import ./names
 import ./verdict { Fill, Role, Witness }
 
@@ -96,6 +96,18 @@ pub fn Evidence.was_reopened(self) -> Bool {
 }
 
 pub fn Evidence.is_still_open(self) -> Bool { @successor?.state(@span.last)?.phase != :settled }
+
+// Returns the doubt about the old version, if the save before didn't end safe to read.
+pub fn Evidence.old_doubt(self) -> read Doubt? { @original?.doubt_at(@span.first - 1) }
+
+// Whether a file held what an earlier save may have left unfinished, with no sound save since.
+fn Evidence.is_in_doubt(self, file: File, step: Step) -> Bool {
+  file.doubts.any(doubt => {
+    doubt.version == step.version
+      and (file.id == @original?.id
+        or (doubt.document == @span.document and (@original is none or @old_doubt() is not none)))
+  })
+}
 
 pub fn Evidence.has_lost_events(self) -> Bool {
   @past.last_loss is some(time) and time >= min(@entries[0].step.at, @span.began) - @quiet
@@ -205,7 +217,8 @@ pub fn Evidence.witness(self, id: Int, index: Int) -> Witness? {
 
   // If the document is written again, a copy from before its first writing may be out of date.
   is_outdated = index > @finished and @was_reopened() and source.id != @successor?.id
-  is_doubtful = is_outdated or @was_reused(source, source.steps[position])
+  is_leftover = step.name != @span.document and @is_in_doubt(source, source.steps[position])
+  is_doubtful = is_outdated or is_leftover or @was_reused(source, source.steps[position])
   Witness {
     name: step.name,
     role: if is_doubtful and role is :document | :backup { :named_after } else { role },
@@ -230,12 +243,7 @@ pub fn Evidence.document(self, index: Int) -> Witness? {
   }
 
   id = try @cast.first_where(id => @past.files[id].state(index)?.name == @span.document)
-  file = @past.files[id]
-  witness = try @witness(id, index)
-  is_doubted = witness.fill is :finished
-    and id == @original?.id
-    and file.state(index)?.version == file.doubted_version
-  if is_doubted { Witness { ..witness, fill: :unsure } } else { witness }
+  @witness(id, index)
 }
 
 // Looks through the rest of the folder for a file that may have held a copy at any time in the
@@ -312,7 +320,7 @@ fn Evidence.as_bystander(self, file: File) -> Witness? {
     role: Role = match names.relation(step.name, @span.document) {
       :lock => :lock
       :backup | :named_after => :named_after
-      :unrelated => if @may_be_draft(file, step) { :named_after } else { :unrelated }
+      :unrelated => if @may_be_other_version(file, step) { :named_after } else { :unrelated }
     }
 
     witness = Witness { name: step.name, role, fill: :unsure, size: size_of(file, step) }
@@ -321,6 +329,14 @@ fn Evidence.as_bystander(self, file: File) -> Witness? {
   }
 
   none
+}
+
+// Whether a file may hold a version, though its name is unrelated and its size may be neither the
+// old one nor the new. If the old version is in doubt, the last whole one may be an earlier one.
+fn Evidence.may_be_other_version(self, file: File, step: Step) -> Bool {
+  @may_be_draft(file, step)
+    or (@old_doubt() is some(doubt)
+      and (step.size == doubt.trusted_size or @is_in_doubt(file, step)))
 }
 
 // Some applications write the new version elsewhere, and then link or copy it into the document. If
@@ -356,10 +372,11 @@ pub fn Evidence.role(self, entry: Entry) -> Role {
     == (not @versions.has(entry.id) and names.relation(entry.step.name, @span.document) is :lock)
 
   // A backup is named like one, and was seen being written, with no loss since, while the
-  // document's name was on the old version.
+  // document's name was on an old version that isn't in doubt.
   claim if result is :backup {
     names.relation(entry.step.name, @span.document) is :backup
       and @original?.state(@span.first - 1) is some(before)
+      and not follows_unfinished_save(self)
       and @past.files.get(entry.id)?.state(entry.step.version) is some(writing)
       and writing.action is :written
       and before.version < writing.index < @span.first
@@ -372,7 +389,7 @@ pub fn Evidence.role(self, entry: Entry) -> Role {
     :lock => :lock
     :backup if @was_written_from_original(entry) and not @may_back_up_another(entry) => :backup
     :backup | :named_after => :named_after
-    :unrelated => if @may_be_draft(@past.files[entry.id], entry.step) {
+    :unrelated => if @may_be_other_version(@past.files[entry.id], entry.step) {
       :named_after
     } else {
       :unrelated
@@ -386,6 +403,7 @@ fn Evidence.was_written_from_original(self, entry: Entry) -> Bool {
   before = @original?.state(@span.first - 1) else return false
   writing = @past.files[entry.id].state(entry.step.version) else return false
   writing.action is :written
+    and @old_doubt() is none
     and before.version < writing.index < @span.first
     and @original?.state(writing.index)?.name == @span.document
     and not (@past.last_loss is some(time) and time >= writing.at)
@@ -415,11 +433,26 @@ fn Evidence.note_neighbor(edit self, file: File) {
   }
 }
 
+spec fn follows_unfinished_save(save: Evidence) -> Bool {
+  save.original is some(file)
+    and any doubt in file.doubts { doubt.version == file.state(save.span.first - 1)?.version }
+}
+
+// Whether a doubt was recorded of these contents, and no save has ended it. Names don't matter.
+spec fn is_left_over(save: Evidence, file: File, step: Step) -> Bool {
+  any doubt in file.doubts {
+    doubt.version == step.version
+      and (file.id == save.original?.id
+        or (doubt.document == save.span.document and follows_unfinished_save(save)))
+  }
+}
+
 // Whether the events show that a file was finished after one of its steps. Unless it's the old
 // version, it was closed or renamed, wasn't written again in the save, and its close isn't doubted.
 pub spec fn is_shown_finished(save: Evidence, file: File, position: Int) -> Bool {
   file.steps.get(position) is some(step)
     and step.phase is not :open
+    and not is_left_over(save, file, step)
     and ((file.id == save.original?.id and step.version < save.span.first)
       or (step.phase is not :fresh
         and (file.id != save.successor?.id or save.misgiving is none)
@@ -444,6 +477,7 @@ fn Evidence.fill(self, file: File, position: Int) -> Fill {
   claim if result is :partial { is_shown_partial(self, file, position) }
 
   step = file.steps[position]
+  if @is_in_doubt(file, step) { return :unsure }
   if file.id == @original?.id and step.version < @span.first {
     return if step.phase is :open { :unsure } else { :finished }
   }

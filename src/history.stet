@@ -32,6 +32,13 @@ pub data Step {
   size: Int?,
 }
 
+// Contents that a save of `document` didn't show to be finished, or a backup of them.
+pub data Doubt {
+  document: Text,
+  version: Int,
+  trusted_size: Int?,  // that of the document's last version that wasn't in doubt
+}
+
 pub data File {
   id: Int,
   steps: List<Step>,
@@ -39,7 +46,7 @@ pub data File {
   inode: Inode? = none,
   is_regular: Bool? = none,
   modified: system.FileTime? = none,
-  doubted_version: Int? = none,  // one that its own save didn't show to be finished
+  doubts: List<Doubt> = [],
 }
 
 pub fn File.last(self) -> read Step { @steps[@steps.size - 1] }
@@ -78,6 +85,11 @@ pub fn File.state(self, index: Int) -> read Step? {
 
   step = @steps[try @position(index)]
   if step.phase is :gone { none } else { step }
+}
+
+pub fn File.doubt_at(self, index: Int) -> read Doubt? {
+  version = (try @state(index)).version
+  @doubts.first_where(doubt => doubt.version == version)
 }
 
 pub type History {
@@ -147,11 +159,33 @@ pub fn History.apply(edit self, event: Event) -> List<Step> {
   replace(edit @added, [])
 }
 
-// Remembers that what had this name after the step at `index` may have been left unfinished.
-pub fn History.doubt(edit self, name: Str, index: Int) {
-  file = @holder_at(name, index) else return
-  version = copy file.state(index)?.version
-  @file(file.id).doubted_version = version
+// Remembers that the save from step `first` to `last` may have left its document unfinished.
+pub fn History.doubt(edit self, document: Str, first: Int, last: Int) {
+  file = @holder_at(document, last) else return
+  version = file.state(last)?.version else panic("a holder is there")
+  original = @holder_at(document, first - 1)
+  trusted_size = if original?.doubt_at(first - 1) is some(earlier) {
+    earlier.trusted_size
+  } else {
+    original?.state(first - 1)?.size
+  }
+
+  doubt = Doubt { document, version, trusted_size }
+  @file(file.id).doubts.push(doubt)
+}
+
+// If a document is in doubt after the step at `index`, so is each backup that was made from it.
+pub fn History.doubt_backups(edit self, document: Str, index: Int) {
+  original = @holder_at(document, index) else return
+  doubt = copy original.doubt_at(index) else return
+  size = copy original.state(index)?.size
+  for id in @relatives(document) {
+    step = copy @files[id].state(index) else continue
+    is_copy = step.version > doubt.version and step.size == size
+    if is_copy and names.relation(step.name, document) is :backup {
+      @file(id).doubts.push_unique(Doubt { ..doubt, version: step.version })
+    }
+  }
 }
 
 // Drops what happened before `time`, apart from the state that it left.
@@ -163,6 +197,8 @@ pub fn History.forget_before(edit self, time: Duration) {
   for id, edit file in @files {
     stale = file.steps.partition_point(step => step.at < time)
     if stale > 1 { file.steps.remove_range(0, stale - 1) }
+    earliest = file.steps[0].version
+    file.doubts.retain(doubt => doubt.version >= earliest)
     for step in file.steps {
       @families.get_or_insert(names.family(step.name), Set()).add(id)
     }

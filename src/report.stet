@@ -118,6 +118,10 @@ fn doubts(save: Save) -> List<Text> {
   var all = List<Text>()
   if save.has_lost_events { all.push("events were lost, so steps may be missing") }
   if save.has_unseen_changes { all.push("a file changed with no event to say how") }
+  if save.starts_in_doubt {
+    all.push("the save before may not have left a complete copy")
+  }
+
   if save.is_still_open { all.push("{shown(save.document)} wasn't seen to be closed") }
   if save.was_reopened {
     all.push(

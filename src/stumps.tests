@@ -9,9 +9,11 @@ test "a save that puts a stump over the last good copy is uncertain" {
   disk = play("{killed}; wait 4000; {second_save}; wait 4000; {third_save}")
   [first, second, third] = disk.saves("doc.txt")[..] else panic("three saves")
   expect first.verdict == :safe and says(first, "Reading  uncertain")
-  expect second.verdict == :uncertain and rail(second) == "?????.."
-  expect second.rows[5].witness?.name == "doc.txt"
+  expect second.verdict == :uncertain and rail(second) == "???.."
+  expect second.rows[3].witness?.name == "doc.txt"
   expect says(second, "Reading  safe from 250.0 ms (IN_CLOSE_WRITE)")
+  expect says(second, "doc.txt~ may hold a copy") and says(second, "Doubt    the save before")
+  expect not says(third, "Doubt")
   expect third.verdict == :safe and says(third, "Reading  safe throughout")
 }
 
@@ -49,4 +51,28 @@ test "whatever is done with a stump, it's never relied on, and hides no whole co
       }
     }
   }
+}
+
+test "a moment that rests on a stump or its backup alone is uncertain" {
+  (next, marks) = each(
+    ("write doc.txt~ 100; write doc.txt 4893", "?????."),
+    ("write t 4893; rename t doc.txt", "??.."),
+  )
+  expect rail(play("die doc.txt 100; wait 4000; {next}").saves("doc.txt")[1]) == marks
+}
+
+test "a stump is still in doubt if it comes back as a first save" {
+  steps = "die doc.txt 100; rename doc.txt doc.txt~; wait 200000; rename doc.txt~ doc.txt"
+  expect says(play(steps).saves("doc.txt")[1], "Reading  uncertain")
+}
+
+test "the doubt ends with a save that ends safe to read" {
+  steps = "write doc.txt 100; wait 4000; rename doc.txt doc.txt~; write doc.txt 200"
+  third = play("{steps}; wait 4000; rename doc.txt~ doc.txt").saves("doc.txt")[2]
+  expect third.verdict == :safe and says(third, "Reading  safe throughout")
+}
+
+test "a leftover temporary file that's reused brings no doubt to the document" {
+  disk = play("write t 100; wait 4000; rename t doc.txt", "doc.txt t")
+  expect disk.saves("doc.txt")[0].verdict == :safe
 }

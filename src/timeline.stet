@@ -39,7 +39,8 @@ pub data Save {
   method: Method,
   rows: List<Row>,
   verdict: Verdict,
-  is_first: Bool,  // there was no earlier version to lose
+  is_first: Bool,         // there was no earlier version to lose
+  starts_in_doubt: Bool,  // the save before didn't end safe to read
   is_still_open: Bool,
   was_reopened: Bool,
   misgiving: Misgiving?,
@@ -106,6 +107,7 @@ pub fn examine(past: History, span: Span, quiet: Duration) -> Finding? {
     verdict: verdict.overall(at_stake.map(row => row.crash), missed_events, uninspected.size > 0),
     rows,
     is_first,
+    starts_in_doubt: save.old_doubt() is not none,
     is_still_open: save.is_still_open(),
     was_reopened: save.was_reopened(),
     misgiving: save.misgiving,

@@ -38,11 +38,12 @@ pub fn Tracker.take_all(edit self) -> List<Finding> { @examine(@grouper.take_all
 fn Tracker.examine(edit self, spans: [Span]) -> List<Finding> {
   var findings = List<Finding>()
   for span in spans {
+    @past.doubt_backups(span.document, span.first - 1)
     finding = timeline.examine(@past, span, @rules.quiet) else continue
 
     // What one save may have left half-written is the next one's old version.
     if finding is :save(save) and save.rows.last()?.reading != :complete {
-      @past.doubt(span.document, span.last)
+      @past.doubt(span.document, span.first, span.last)
     }
 
     findings.push(finding)

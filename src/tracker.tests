@@ -16,7 +16,7 @@ test "what a save may have left unfinished isn't safe to read during the next" {
   next = "wait {each(9000, 900_000)}; created a.tmp; written a.tmp; closed a.tmp; renamed a.tmp a"
   [_, second] = saves("lost a; seen a 1 40; {next}; seen a 2 120")[..] else panic("two saves")
   expect second.rows.map(row => row.reading) == [:unknown, :unknown, :unknown, :complete]
-  expect second.verdict == :safe
+  expect second.verdict == :uncertain
 }
 
 const overwrite = "written a; seen a 1 0; written a; closed a; seen a 1 110"

@@ -76,3 +76,9 @@ test "a leftover temporary file that's reused brings no doubt to the document" {
   disk = play("write t 100; wait 4000; rename t doc.txt", "doc.txt t")
   expect disk.saves("doc.txt")[0].verdict == :safe
 }
+
+test "a stump isn't relied on if it's moved aside before its saver dies" {
+  stalled = "open doc.txt; put doc.txt 0 100; wait 1000"
+  disk = play("{stalled}; rename doc.txt doc.txt~; close doc.txt~; write doc.txt 4893")
+  expect not says(disk.saves("doc.txt")[0], "safe in doc.txt~")
+}

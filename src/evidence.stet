@@ -449,6 +449,7 @@ spec fn is_left_over(save: Evidence, file: File, step: Step) -> Bool {
 
 // Whether the events show that a file was finished after one of its steps. Unless it's the old
 // version, it was closed or renamed, wasn't written again in the save, and its close isn't doubted.
+// If it had the document's name, it kept it.
 pub spec fn is_shown_finished(save: Evidence, file: File, position: Int) -> Bool {
   file.steps.get(position) is some(step)
     and step.phase is not :open
@@ -456,6 +457,7 @@ pub spec fn is_shown_finished(save: Evidence, file: File, position: Int) -> Bool
     and ((file.id == save.original?.id and step.version < save.span.first)
       or (step.phase is not :fresh
         and (file.id != save.successor?.id or save.misgiving is none)
+        and (file.id == save.successor?.id or not save.versions.has(file.id))
         and save.entries.last() is some(last)
         and file.steps.get(file.position(last.step.index) else position)?.version == step.version))
 }

@@ -60,7 +60,7 @@
   and shorter than it was is waited for. A save is cut after 5 minutes, so that a file that never rests
   is still reported.
 - A file that's renamed while it's still open isn't finished until it's closed. If no write comes
-  between, it counts as finished from the rename.
+  between, it counts as finished from the rename, unless that took the document's name from it.
 - Replacing a finished document always starts a new save. Writing to it again within `--quiet`
   doesn't, and the second writing is never called dangerous.
 - An empty file that's created and removed within `--quiet` only tried the name out, and is no save.

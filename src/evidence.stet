@@ -491,7 +491,15 @@ fn Evidence.fill(self, file: File, position: Int) -> Fill {
     :open => if is_written_next and @is_torn(file, position) { :partial } else { :unsure }
     :settled | :gone => {
       is_rewritten = file.steps[file.position(@end()) else position].version != step.version
-      is_doubted = file.id == @successor?.id and @misgiving is not none
+
+      // A version that lost the document's name was unfinished then, or it would have ended the
+      // save.
+      is_doubted = if file.id == @successor?.id {
+        @misgiving is not none
+      } else {
+        @versions.has(file.id)
+      }
+
       if is_rewritten or is_doubted or @is_suspiciously_empty(file, position) {
         :unsure
       } else {

@@ -82,6 +82,7 @@
 - A document that goes and doesn't come back within `--patience` gets one line, and isn't a save. If
   it comes back within a minute, or within `--patience` if that's longer, that's one save from its
   going, judged as if the gap were short. After that time it's a first save.
+- Of two names that are swapped, the newer is a temporary one if it's new and then goes first.
 - A new name that goes within `--patience` gets no line. Its saves are reported only if it comes back
   in that same time, and stays.
 - A file that stays open and only grows is shown once. Its later writes are only counted.

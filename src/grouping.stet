@@ -30,10 +30,12 @@ pub data Span {
 
 type Ongoing {
   span: Span,
-  is_new: Bool,  // a name that's new may yet turn out to be a temporary file's
+  is_new: Bool,         // a name that's new may yet turn out to be a temporary file's
+  appeared: Duration?,  // when the name did, if it has been busy ever since
   is_finished: Bool,
-  is_blank: Bool = false,    // the file was created, and hasn't been written
-  may_be_open: Bool = true,  // a close may be another handle's, so only a rename rules this out
+  traded_with: Text? = none,  // the document that it was swapped with, if it seems temporary
+  is_blank: Bool = false,     // the file was created, and hasn't been written
+  may_be_open: Bool = true,   // a close may be another handle's, so only a rename rules this out
 }
 
 // A save that the next one has ended.
@@ -61,17 +63,19 @@ pub fn Grouper.note(edit self, step: Step) {
     :written => @arrive(step, is_new: false)
     :unseen | :created | :moved_in => @arrive(step, is_new: true)
     :renamed(from) => {
-      is_temporary = @is_temporary(from, step.name)
-      draft = if is_temporary { @ongoing.swap_remove(from) } else { none }
+      is_temporary = @is_temporary(from, step)
+      draft = if is_temporary { @discard(from) } else { none }
       if not is_temporary { @depart(from, step) }
       @arrive(step, is_new: true)
       if draft is some(it) and edit @ongoing.get(step.name) is some(save) {
         save.span.drafted = it.span.drafted else it.span.first
       }
     }
-    :swapped(_) => {
+    :swapped(other) => {
+      is_traded = @is_temporary_in_swap(step, other)
       @depart(step.name, step)
       @extend(step.name, step, is_finished: step.phase is :settled)
+      if is_traded and edit @ongoing.get(step.name) is some(save) { save.traded_with = other }
     }
     :removed | :replaced | :moved_out | :vanished => @depart(step.name, step)
   }
@@ -87,10 +91,14 @@ pub fn Grouper.take_due(edit self, past: History, now: Duration) -> List<Span> {
   passing = @conclude(over, past, edit due)
   for save in replace(edit @cut_off, []) {
     span = save.span
-    is_undecided = @is_new(span.document)
-      and (past.holder(span.document) is none or now - span.ended < @rules.patience)
     is_early = now < save.due and not passing.has(span.document)
-    if is_undecided or is_early { @cut_off.push(save) } else { due.push(span) }
+    if is_early or @is_undecided(span, now) {
+      @cut_off.push(save)
+      continue
+    }
+
+    if edit @ongoing.get(span.document) is some(next) { next.is_new = false }
+    due.push(span)
   }
 
   @admit(due, passing)
@@ -132,9 +140,33 @@ fn Grouper.is_new(self, name: Str) -> Bool { @ongoing.get(name)?.is_new == true 
 
 // Whether a rename shows a new name to be a temporary one. A document that has come back isn't new,
 // but a leftover temporary file looks like one, and shows itself by taking a document's place.
-fn Grouper.is_temporary(self, from: Str, to: Str) -> Bool {
+fn Grouper.is_temporary(self, from: Str, step: Step) -> Bool {
   save = @ongoing.get(from) else return false
-  save.is_new and @rules.follows(to) and (@ongoing.has(to) or not @absences.is_return(save.span))
+  save.may_be_temporary(step.at, @rules)
+    and @rules.follows(step.name)
+    and (@ongoing.has(step.name) or not @absences.is_return(save.span))
+}
+
+// A swap treats its two names alike, so the temporary one is the one that appeared later.
+fn Grouper.is_temporary_in_swap(self, step: Step, other: Str) -> Bool {
+  save = @ongoing.get(step.name) else return false
+  is_elder =
+    (save.appeared, @ongoing.get(other)?.appeared) is (some(own), some(others)) and own <= others
+  save.may_be_temporary(step.at, @rules) and @rules.follows(other) and not is_elder
+}
+
+// Whether a save that was cut off may yet turn out to be a temporary name's. A new name is taken
+// for a document's once a file rests there, `patience` after its first save.
+fn Grouper.is_undecided(self, span: Span, now: Duration) -> Bool {
+  next = @ongoing.get(span.document) else return false
+  next.is_young(now, @rules)
+    or (next.is_new and (now - span.ended < @rules.patience or not next.has_rested(now, @rules)))
+}
+
+// Drops all that was done under a temporary name, and returns its latest save.
+fn Grouper.discard(edit self, name: Str) -> Ongoing? {
+  @cut_off.retain(save => save.span.document != name)
+  @ongoing.swap_remove(name)
 }
 
 // Forgets the documents that have been gone too long, and returns the earliest time at which a save
@@ -147,6 +179,7 @@ pub fn Grouper.expire(edit self, now: Duration) -> Duration {
 }
 
 fn Grouper.arrive(edit self, step: Step, is_new: Bool) {
+  appeared = @ongoing.get(step.name)?.appeared
   if @ongoing.get(step.name) is some(save) and save.has_rested(step.at, @rules) {
     is_resumed =
       step.action is :written and save.may_be_open and step.at - save.span.ended < @rules.patience
@@ -156,14 +189,22 @@ fn Grouper.arrive(edit self, step: Step, is_new: Bool) {
     @ongoing.swap_remove(step.name)
   }
 
-  @extend(step.name, step, step.phase is :settled, is_new)
+  @extend(step.name, step, step.phase is :settled, is_new, appeared)
 }
 
 // Replacing a finished document begins another save, however soon. Writing to it again may not,
 // since some applications close and reopen a file within one save. Nor does removing an empty file
 // that only tried the name out.
 fn Grouper.depart(edit self, name: Str, step: Step) {
+  if @ongoing.get(name)?.traded_with is some(document)
+      and @ongoing.get(document)?.span.ends_missing != true
+      and step.action is not :replaced | :swapped(_) {
+    _ = @discard(name)
+    return
+  }
+
   is_new = @is_new(name) and step.action is not :replaced
+  appeared = if step.action is :replaced { none } else { @ongoing.get(name)?.appeared }
   if @ongoing.get(name) is some(save)
       and save.is_finished
       and not (save.is_blank and step.action is :removed and not save.has_rested(step.at, @rules)) {
@@ -171,10 +212,17 @@ fn Grouper.depart(edit self, name: Str, step: Step) {
     @ongoing.swap_remove(name)
   }
 
-  @extend(name, step, is_finished: false, is_new)
+  @extend(name, step, is_finished: false, is_new, appeared)
 }
 
-fn Grouper.extend(edit self, name: Str, step: Step, is_finished: Bool, is_new: Bool = false) {
+fn Grouper.extend(
+  edit self,
+  name: Str,
+  step: Step,
+  is_finished: Bool,
+  is_new: Bool = false,
+  appeared: Duration? = none,
+) {
   if not @rules.follows(name) { return }
   span = Span {
     document: name,
@@ -184,7 +232,8 @@ fn Grouper.extend(edit self, name: Str, step: Step, is_finished: Bool, is_new: B
     ended: step.at,
   }
 
-  edit save = @ongoing.get_or_insert(name, Ongoing { span, is_new, is_finished })
+  since: Duration? = if is_new { appeared else step.at } else { appeared }
+  edit save = @ongoing.get_or_insert(name, Ongoing { span, is_new, appeared: since, is_finished })
   save.span.last = step.index
   save.span.ended = step.at
   save.span.ends_missing = step.phase is :gone or step.name != name
@@ -195,6 +244,14 @@ fn Grouper.extend(edit self, name: Str, step: Step, is_finished: Bool, is_new: B
 
 fn Rules.follows(self, name: Str) -> Bool {
   if @document is some(chosen) { name == chosen } else { names.label(name) is :plain }
+}
+
+fn Ongoing.is_young(self, now: Duration, rules: Rules) -> Bool {
+  @appeared is some(time) and now - time < rules.patience
+}
+
+fn Ongoing.may_be_temporary(self, now: Duration, rules: Rules) -> Bool {
+  @is_new or @is_young(now, rules)
 }
 
 fn Ongoing.has_rested(self, now: Duration, rules: Rules) -> Bool {

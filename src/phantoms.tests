@@ -58,3 +58,8 @@ test "but a new document's quick saves are all reported, though it's renamed in 
   disk = play("write a 10; {"wait 1000; {again}; ".repeat(6)} wait 1000; rename a b")
   expect disk.saves("a").size == 7
 }
+
+test "and it isn't taken for the temporary one of a swap with an older draft" {
+  disk = play("write t 20; write a 10; swap t a; remove t; remove a; write a 30")
+  expect disk.saves("a").map(save => save.method.way) == [:new_file, :swap, :delete_then_write]
+}

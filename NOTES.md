@@ -12,9 +12,6 @@
 - **Is a shorter document a finished save, or a killed one?** The events are the same. We keep rule 4
   and say uncertain, so a real save that shrinks the document in place isn't called safe to read. For
   the same reason, nor is the first of two quick saves in place within `--patience`.
-- **Is a new file that's renamed within `--patience` a temporary one?** We say yes, if its new name is
-  a document's. So if a first save is at once moved aside to a name like scene.blend1, it's reported
-  under that name, and the second save is called a first. `--document` avoids that.
 - **Which crash?** We judge a crash of the application. What a power cut leaves depends on flushes,
   which a watcher can't see.
 
@@ -82,6 +79,11 @@
 - A document that goes and doesn't come back within `--patience` gets one line, and isn't a save. If
   it comes back within a minute, or within `--patience` if that's longer, that's one save from its
   going, judged as if the gap were short. After that time it's a first save.
+- A document's whole name, with its extension, plus digits is one of its numbered names. Renaming it to
+  one moves it aside, however new it is. That's no save of the numbered name. Nor is passing a file from
+  one numbered name to another, or removing one that got there so or to make room, and those get no
+  line. A file that's written under such a name is a document, and `--document` follows any name.
+- Any other new file that's renamed to a document's name within `--patience` is a temporary one.
 - Of two names that are swapped, the newer is a temporary one if it's new and then goes first.
 - A new name that goes within `--patience` gets no line. Its saves are reported only if it comes back
   in that same time, and stays.

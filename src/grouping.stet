@@ -3,6 +3,7 @@
 import ./absences { Absences }
 import ./history { History, Step }
 import ./names
+import ./rolling
 
 pub data Rules {
   quiet: Duration = 500ms,  // how long a finished document is left alone before its save is over
@@ -63,6 +64,8 @@ pub fn Grouper.note(edit self, step: Step) {
     :written => @arrive(step, is_new: false)
     :unseen | :created | :moved_in => @arrive(step, is_new: true)
     :renamed(from) => {
+      // This moves a document aside, however new it is.
+      if names.is_numbered(step.name, from) { @confirm(from) }
       is_temporary = @is_temporary(from, step)
       draft = if is_temporary { @discard(from) } else { none }
       if not is_temporary { @depart(from, step) }
@@ -97,17 +100,17 @@ pub fn Grouper.take_due(edit self, past: History, now: Duration) -> List<Span> {
       continue
     }
 
-    if edit @ongoing.get(span.document) is some(next) { next.is_new = false }
+    @confirm(span.document)
     due.push(span)
   }
 
-  @admit(due, passing)
+  @admit(past, due, passing)
 }
 
 pub fn Grouper.take_all(edit self, past: History) -> List<Span> {
   var all = List<Span>()
   passing = @conclude(@ongoing.keys(), past, edit all)
-  @admit(all + replace(edit @cut_off, []).map(save => save.span), passing)
+  @admit(past, all + replace(edit @cut_off, []).map(save => save.span), passing)
 }
 
 // Ends these documents' saves, and returns the names that came and went.
@@ -127,12 +130,13 @@ fn Grouper.conclude(
   passing
 }
 
-fn Grouper.admit(edit self, over: [Span], passing: Set<Text>) -> List<Span> {
+fn Grouper.admit(edit self, past: History, over: [Span], passing: Set<Text>) -> List<Span> {
   var admitted = List<Span>()
   for name, spans in over.group_by(span => copy span.document) {
     admitted.append(@absences.admit(spans.sorted_by(span => span.first), passing.has(name)))
   }
 
+  admitted.retain(span => not rolling.only_rolls_backup(past, span, @rules))
   admitted.sorted_by(span => span.first)
 }
 
@@ -161,6 +165,14 @@ fn Grouper.is_undecided(self, span: Span, now: Duration) -> Bool {
   next = @ongoing.get(span.document) else return false
   next.is_young(now, @rules)
     or (next.is_new and (now - span.ended < @rules.patience or not next.has_rested(now, @rules)))
+}
+
+// Notes that a name is a document's, and no temporary one.
+fn Grouper.confirm(edit self, name: Str) {
+  edit save = @ongoing.get(name) else return
+  save.is_new = false
+  save.appeared = none
+  save.traded_with = none
 }
 
 // Drops all that was done under a temporary name, and returns its latest save.
@@ -242,7 +254,7 @@ fn Grouper.extend(
   save.may_be_open = not (is_finished and step.action is :renamed(_) | :swapped(_))
 }
 
-fn Rules.follows(self, name: Str) -> Bool {
+pub fn Rules.follows(self, name: Str) -> Bool {
   if @document is some(chosen) { name == chosen } else { names.label(name) is :plain }
 }
 

@@ -119,6 +119,11 @@ pub fn History.holder_at(self, name: Str, index: Int) -> read File? {
   none
 }
 
+// Whether any file that's remembered has had this name.
+pub fn History.knows_name(self, name: Str) -> Bool {
+  @relatives(name).any(id => @files[id].steps.any(step => step.name == name))
+}
+
 // Returns the ids of the files that have had a name in the same family as `name`.
 pub fn History.relatives(self, name: Str) -> List<Int> {
   (@families.get(names.family(name)) else return []).keys()

@@ -75,6 +75,23 @@ pub fn is_in_series(name: Str, document: Str) -> Bool {
     and title.trim_chars(digits) == own_title.trim_chars(digits)
 }
 
+// Whether a name is the document's whole name, with its extension, plus digits, as a.blend1 is.
+pub fn is_numbered(name: Str, document: Str) -> Bool {
+  number = name.strip_prefix(document) else return false
+  (title, some(extension)) = base(document).cut_last('.') else return false
+  title != "" and extension != "" and number != "" and number.trim_chars(digits) == ""
+}
+
+// Returns the names of which this is a numbered name.
+pub fn unnumbered(name: Str) -> List<Text> {
+  var all = List<Text>(), rest: Text = name
+  while rest.pop() is some('0'..='9') {
+    if is_numbered(name, rest) { all.push(rest) }
+  }
+
+  all
+}
+
 pub fn relation(name: Str, document: Str) -> Relation {
   claim if label(name) is :lock and label(document) is not :lock {
     result is :lock or (result is :named_after and is_short_backup(name, document))

@@ -1,5 +1,4 @@
 // Rolling backups, which are kept under a document's numbered names.
-import ./grouping { Rules }
 import ./scenes { headlines, play }
 
 const first = "a.blend, safe: write a temporary file, and rename it to the new name"

@@ -55,7 +55,7 @@ pub fn Grouper.new(rules: Rules) -> Grouper {
 
 pub fn Grouper.is_idle(self) -> Bool { @ongoing.is_empty() and @cut_off.is_empty() }
 
-pub fn Grouper.note(edit self, step: Step) {
+pub fn Grouper.note(edit self, past: History, step: Step) {
   match step.action {
     :found => {}
     :closed => if @ongoing.get(step.name) is some(save) and not save.has_rested(step.at, @rules) {
@@ -64,8 +64,7 @@ pub fn Grouper.note(edit self, step: Step) {
     :written => @arrive(step, is_new: false)
     :unseen | :created | :moved_in => @arrive(step, is_new: true)
     :renamed(from) => {
-      // This moves a document aside, however new it is.
-      if names.is_numbered(step.name, from) { @confirm(from) }
+      if rolling.is_roll(past, step, @rules) { @confirm(from) }
       is_temporary = @is_temporary(from, step)
       draft = if is_temporary { @discard(from) } else { none }
       if not is_temporary { @depart(from, step) }

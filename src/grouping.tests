@@ -6,7 +6,7 @@ fn saves(text: Str, later: Duration, rules: Rules = Rules {}) -> List<Text> {
   for event in script.events(text) {
     now = event.at
     spans.append(grouper.take_due(past, now))
-    for step in past.apply(event) { grouper.note(step) }
+    for step in past.apply(event) { grouper.note(past, step) }
   }
 
   spans.append(grouper.take_due(past, now + later))

@@ -170,7 +170,7 @@ test "any events at all can be reported on" (noise: List<Noise>) {
   for event in script.events("have a 1 2; {noise.map(item => item.text()).join("; ")}") {
     for span in grouper.take_due(past, event.at) { report_on(past, span) }
     past.forget_before(grouper.expire(event.at) - 1s)
-    for step in past.apply(event) { grouper.note(step) }
+    for step in past.apply(event) { grouper.note(past, step) }
   }
 
   for span in grouper.take_all(past) { report_on(past, span) }

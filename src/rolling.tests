@@ -89,3 +89,14 @@ test "--document follows a numbered name like any other" {
   expect headlines(disk)
     == ["a.blend1, safe: write a temporary file, and rename it over the original"]
 }
+
+test "a file that's written under a numbered name, and soon passed on, was saved where it was written" {
+  expect fonts("write font.woff3 10; rename font.woff3 font.woff4")
+    == "font.woff3, safe: write a new file"
+}
+
+test "removing the oldest backup makes room, even if its name isn't used again" {
+  saving = "write a.blend@ 4890; rename a.blend a.blend3; rename a.blend@ a.blend"
+  steps = each("remove a.blend1; {saving}", "{saving}; remove a.blend1")
+  expect headlines(play(steps, "a.blend a.blend1 a.blend2")) == [later]
+}

@@ -39,7 +39,7 @@ pub fn events(script: Str) -> List<Event> {
 pub fn play(script: Str) -> (History, List<Span>) {
   var past = History.new(), grouper = Grouper.new(Rules {})
   for event in events(script) {
-    for step in past.apply(event) { grouper.note(step) }
+    for step in past.apply(event) { grouper.note(past, step) }
   }
 
   spans = grouper.take_all(past)

@@ -19,7 +19,7 @@ pub fn Tracker.new(take rules: Rules) -> Tracker { Tracker { grouper: Grouper.ne
 pub fn Tracker.is_idle(self) -> Bool { @grouper.is_idle() }
 
 pub fn Tracker.note(edit self, event: Event) {
-  for step in @past.apply(event) { @grouper.note(step) }
+  for step in @past.apply(event) { @grouper.note(@past, step) }
 }
 
 // Judges the saves that are over. Every event before `now` has to have been noted.

@@ -29,17 +29,24 @@ pub fn is_below(name: Str, folder: Str) -> Bool {
   name.starts_with(folder) and name.get(folder.size) == '/'
 }
 
+// The claims spell the names out again, so that a slip in the lists above can't change them too.
 spec fn is_named_like_lock(lower: Str) -> Bool {
   lower == "lock"
-    or (any prefix in lock_prefixes { lower.starts_with(prefix) })
-    or any suffix in lock_suffixes { lower.ends_with(suffix) }
+    or [".~lock.", ".#", "~$"].any(prefix => lower.starts_with(prefix))
+    or [
+      ".lock", "-lock", "_lock", ".lockfile", ".lck", ".lk", ".pid", ".dwl", ".dwl2", ".laccdb",
+      "-shm", ".swp", ".swo", ".swx", ".swpx", ".kate-swp",
+    ].any(suffix => lower.ends_with(suffix))
+}
+
+spec fn is_named_like_backup(lower: Str) -> Bool {
+  ["~", ".bak", "-bak", ".bk", ".backup", ".old", ".orig"].any(suffix => lower.ends_with(suffix))
 }
 
 pub fn label(name: Str) -> Label {
-  claim if is_named_like_lock(base(name).lower_ascii()) { result is :lock }
-  claim if result is :lock and not is_named_like_lock(base(name).lower_ascii()) {
-    any suffix in backup_suffixes { base(name).lower_ascii().ends_with(suffix) }
-  }
+  spec folded = base(name).lower_ascii()
+  claim if is_named_like_lock(folded) { result is :lock }
+  claim (result is :lock | :backup) == (is_named_like_lock(folded) or is_named_like_backup(folded))
 
   lower = base(name).lower_ascii()
   backed_up = backup_suffixes.filter_map(suffix => lower.strip_suffix(suffix)).first()

@@ -1,3 +1,34 @@
+import ./scenes { headlines, play, says }
+
+// These are written out, and not read from the code, so that a slip in its lists fails a test.
+const lock_beginnings: List<Text> = [".~lock.", ".#", "~$"]
+
+const lock_endings: List<Text> = [
+  ".lock", "-lock", "_lock", ".lockfile", ".lck", ".lk", ".pid", ".dwl", ".dwl2", ".laccdb", "-shm",
+  ".swp", ".swo", ".swx", ".swpx", ".kate-swp",
+]
+
+const backup_endings: List<Text> = ["~", ".bak", "-bak", ".bk", ".backup", ".old", ".orig"]
+const scratch_beginnings: List<Text> = [".goutputstream-", ".tmp", "#"]
+const scratch_endings: List<Text> = [".tmp", ".temp", ".part", ".autosave", "-journal", "-wal"]
+
+test "no lock protects a save, though it has the document's size and a backup's suffix" {
+  backup = each([""] + backup_endings)
+  endings = lock_endings + lock_endings.map(ending => ending.upper_ascii())
+  for lock in endings.map(it => "doc.txt{it}") + lock_beginnings.map(it => "{it}doc.txt") {
+    disk = play("write {lock}{backup} 4890; write doc.txt 4893")
+    expect headlines(disk) == ["doc.txt, dangerous: overwrite in place"]
+    for verb in ["create", "write", "close"] {
+      expect says(disk.saves("doc.txt")[0], "{verb} lock {lock}{backup} ")
+    }
+  }
+}
+
+test "scratch files" {
+  for ending in scratch_endings { expect label("notes{ending}") == :scratch }
+  for beginning in scratch_beginnings { expect label("{beginning}notes") == :scratch }
+}
+
 test "the lock files of well-known applications are locks" {
   name = each(
     ".~lock.notes.txt#",
@@ -49,23 +80,23 @@ test "a document may itself be named like a lock" {
 
 test "a lock is a lock, and a backup a backup, even if the document's name is a part of the suffix" {
   document = each("notes.txt", "a", "k", "o", "ck", "lo", "sw", "my notes", "a.b.c")
-  for backup in backup_suffixes {
+  for backup in backup_endings {
     expect relation("{document}{backup}", document) == :backup
-    for lock in lock_suffixes {
+    for lock in lock_endings {
       expect relation("{document}{lock}", document) == :lock
       expect relation("{document}{lock}{backup}", document) == :lock
     }
   }
 
-  for lock in lock_prefixes { expect relation("{lock}{document}", document) == :lock }
+  for lock in lock_beginnings { expect relation("{lock}{document}", document) == :lock }
 }
 
 test "no backup of a document is ruled out as a lock, whatever the document is called" {
-  for word in lock_suffixes + lock_prefixes + backup_suffixes + scratch_suffixes + ["lock"] {
+  for word in lock_endings + lock_beginnings + backup_endings + scratch_endings + ["lock"] {
     for title in ["{word}", "door{word}", "{word}door", "Door{word}{word}"] {
       document = "{title}.txt"
       if label(document) is not :plain { continue }
-      for backup in backup_suffixes {
+      for backup in backup_endings {
         expect relation("{document}{backup}", document) == :backup
         expect relation("{title}{backup}", document) != :lock
       }

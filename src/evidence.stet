@@ -190,6 +190,9 @@ pub spec fn testifies(save: Evidence, id: Int, index: Int, witness: Witness) -> 
     and (witness.role is not :document or save.versions.has(save.source(id, index).id))
     and (witness.role is not :backup or names.relation(step.name, save.span.document) is :backup)
     and (witness.role is not :lock or names.relation(step.name, save.span.document) is :lock)
+    and (witness.role is not :unrelated
+      or not (save.past.files.get(save.source(id, index).id) is some(file)
+        and could_be_draft(save, file, step)))
     and any position, held in save.source(id, index).steps {
       is_current(save.source(id, index), position, index)
         and (witness.fill is not :finished
@@ -274,11 +277,35 @@ pub fn Evidence.find_bystander(self) -> Witness? {
   none
 }
 
+spec fn old_version(save: Evidence) -> Int? {
+  if save.span.first > Int.min_value() {
+    save.original?.state(save.span.first - 1)?.version
+  } else {
+    none
+  }
+}
+
+// Whether the save may have stopped short, and a file is longer than what it left, and came into
+// the folder after the old version.
+spec fn could_be_draft(save: Evidence, file: File, step: Step) -> Bool {
+  (save.misgiving is not none
+      or save.is_still_open()
+      or save.was_reopened()
+      or save.new_size is none)
+    and (step.size is some(size) and size > 0 and size > (save.new_size else 0))
+    and file.steps.first() is some(birth)
+    and birth.action is :created | :moved_in
+    and birth.index > (old_version(save) else 0)
+}
+
 // Whether a step shows that a file from outside the cast was no copy just then.
 spec fn is_cleared(save: Evidence, file: File, position: Int) -> Bool {
   file.steps.get(position) is some(step)
     and (names.relation(step.name, save.span.document) is :lock
-      or (step.size is some(size) and size != save.old_size and size != save.new_size)
+      or (step.size is some(size)
+        and size != save.old_size
+        and size != save.new_size
+        and not could_be_draft(save, file, step))
       or (step.size is none
         and step.phase is :fresh
         and file.steps.get(position + 1)?.action == :written)
@@ -370,6 +397,7 @@ pub fn Evidence.role(self, entry: Entry) -> Role {
   claim (result is :document) == @versions.has(entry.id)
   claim (result is :lock)
     == (not @versions.has(entry.id) and names.relation(entry.step.name, @span.document) is :lock)
+  claim if result is :unrelated { not could_be_draft(self, @past.files[entry.id], entry.step) }
 
   // A backup is named like one, and was seen being written, with no loss since, while the
   // document's name was on an old version that isn't in doubt.
@@ -434,8 +462,7 @@ fn Evidence.note_neighbor(edit self, file: File) {
 }
 
 spec fn follows_unfinished_save(save: Evidence) -> Bool {
-  save.original is some(file)
-    and any doubt in file.doubts { doubt.version == file.state(save.span.first - 1)?.version }
+  save.original is some(file) and any doubt in file.doubts { doubt.version == old_version(save) }
 }
 
 // Whether a doubt was recorded of these contents, and no save has ended it. Names don't matter.

@@ -75,7 +75,7 @@ test "a slow temporary file is part of the save, and an old lock isn't" {
 test "what else in the folder may hold a copy" {
   expect bystander("have b 2 100") == "b"
   expect bystander("have old/ 2 0; have old/a.bak 3 7") == "old/a.bak"
-  expect bystander("created d/; seen d 2 0") == "d/"
+  expect bystander("{each("created", "moved_in", "found_late")} d/; seen d 2 0") == "d/"
   expect bystander("found_late d/; wait 900") == "d/"
 }
 

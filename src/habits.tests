@@ -50,6 +50,7 @@ pub data Habit {
   copying: Copying = :no_copy,
   lock: Lock? = none,
   keeps_copy: Bool = false,
+  drafts_outside: Bool = false,  // what it copies over the document is moved in whole
   sets_length_last: Bool = false,
   keeps_start: Bool = false,  // the edit is at the end, so the first writes repeat the old bytes
   size: Small = 4,
@@ -241,7 +242,14 @@ fn Application.save(edit self, habit: Habit, letter: Str) {
   }
 
   if @make_copy(habit.copying) is some(name) and not habit.keeps_copy { leftovers.push(name) }
-  if habit.way is :copy_over { @write_new(temporary, after) }
+  if habit.way is :copy_over {
+    if habit.drafts_outside {
+      @call(temporary, :move_in(after))
+    } else {
+      @write_new(temporary, after)
+    }
+  }
+
   if habit.way is :aside { @call(document, :rename("{document}~")) }
   if @write_version(after, habit, temporary) {
     for name in leftovers { @call(name, :remove) }

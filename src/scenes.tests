@@ -55,6 +55,10 @@ fn Saver.perform(edit self, words: [Str]) {
       @names.add(to)
       @call(from, :link(to))
     }
+    ["move_in", name, size] => {
+      @names.add(name)
+      @call(name, :move_in("n".repeat(number(size))))
+    }
     ["swap", one, other] => @call(one, :swap(other))
     else => panic("not a step")
   }

@@ -170,7 +170,10 @@ spec fn rules_out_cast(save: Evidence, index: Int) -> Bool {
       evidence.testifies(save, id, index, file)
         and (file.role is :lock
           or file.fill is :partial
-          or (file.size is not none and file.size != save.old_size and file.size != save.new_size))
+          or (file.size is not none
+            and file.size != save.old_size
+            and file.size != save.new_size
+            and (file.size == 0 or file.role is :unrelated)))
     }
   }
 }

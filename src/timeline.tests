@@ -169,6 +169,15 @@ test "or if the draft was once the document" {
   expect last is some(:save(save)) and save.verdict == :uncertain
 }
 
+test "but a longer file that was there all along is no draft" {
+  expect save_of("have b 2 500; {overwrite.replace("120", "40")}").verdict == :dangerous
+}
+
+test "a file that's linked to the new version may hold a copy, whatever its size was" {
+  linking = "have t 2 50; removed a; created a; seen a 2 50"
+  expect save_of("{linking}; written a; closed a; seen a 2 120").verdict == :uncertain
+}
+
 test "any file may be the draft of a version that was never inspected" {
   expect save_of("have b 2 7; removed a; created a; written a; closed a").verdict == :uncertain
 }

@@ -18,6 +18,7 @@ pub type Call =
   | rename(to: Text)
   | swap(other: Text)
   | link(to: Text)
+  | move_in(text: Text)  // from outside the folder
   | make_folder
 
 // One system call. Times are in milliseconds, and no two calls share one.
@@ -153,6 +154,10 @@ fn World.perform(edit self, name: Str, call: Call) {
     :link(to) => {
       @disk.inodes[to] = @disk.inodes[name]
       @notify(to, :created)
+    }
+    :move_in(text) => {
+      @disk.create(name, text, @now)
+      @notify(name, :moved_here, @now * 2)
     }
     :make_folder => if not @folders.has(name) {
       @folders.push(name)

@@ -169,6 +169,11 @@ test "or if the draft was once the document" {
   expect last is some(:save(save)) and save.verdict == :uncertain
 }
 
+test "or came in a folder, so that it was only found by a listing" {
+  draft = "moved_in d/; seen d 3 0; found_late d/t; seen d/t 2 500; wait 1000"
+  expect save_of("{draft}; {overwrite.replace("120", "40")}").verdict == :uncertain
+}
+
 test "but a longer file that was there all along is no draft" {
   expect save_of("have b 2 500; {overwrite.replace("120", "40")}").verdict == :dangerous
 }

@@ -294,7 +294,7 @@ spec fn could_be_draft(save: Evidence, file: File, step: Step) -> Bool {
       or save.new_size is none)
     and (step.size is some(size) and size > 0 and size > (save.new_size else 0))
     and file.steps.first() is some(birth)
-    and birth.action is :created | :moved_in
+    and birth.action is :created | :moved_in | :unseen
     and birth.index > (old_version(save) else 0)
 }
 

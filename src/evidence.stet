@@ -375,7 +375,7 @@ fn Evidence.may_be_draft(self, file: File, step: Step) -> Bool {
     @new_size is not none and @misgiving is none and not @was_reopened() and not @is_still_open()
   if knows_new_size { return false }
   birth = file.steps[0]
-  is_new = birth.action is :created | :moved_in
+  is_new = birth.action is :created | :moved_in | :unseen
     and (birth.index > (@original?.state(@span.first - 1)?.version else 0)
       or step.at >= @span.began - @quiet)
   (is_new and (step.size else 0) > (@new_size else 0))

@@ -108,7 +108,9 @@ fn check_losses(disk: World, save: Save) {
     expect not save.has_lost_events
 
     // A swap can't be told from a rename there and back, if its file is replaced before any look.
-    has_hidden_swap = save.rows.any(row => row.action is :unseen and disk.swaps.has(row.at.ms()))
+    // A neighbor's timeline may show just the first half of that, which is the file vanishing.
+    has_hidden_swap =
+      save.rows.any(row => row.action is :unseen | :vanished and disk.swaps.has(row.at.ms()))
     expect not save.has_unseen_changes or (disk.lags() and has_hidden_swap)
   }
 }

@@ -52,6 +52,11 @@ test "so is one that's renamed before its first write, unless it's a link to a f
   expect save.rows.last()?.reading == reading
 }
 
+test "one that's renamed while it's open, and is then written afresh, may have been whole" {
+  early = "created t; written t; renamed t a; seen a 2 40; wait 1000"
+  expect save_of("{early}; {overwrite.replace("a 1 ", "a 2 ")}").marks() == "..?!?."
+}
+
 test "a document that's moved aside is safe, but missing" {
   save = save_of("renamed a a~; created a; written a; closed a; seen a 2 120; removed a~")
   expect save.marks() == "....." and save.rows[0].witness?.name == "a~"

@@ -63,7 +63,7 @@
 - An empty file that's created and removed within `--quiet` only tried the name out, and is no save.
 - A file is known to be partial only if it's written again, and was just created or was seen to be
   shorter than both versions. So a write in place that's too fast for that, or that never shortens the
-  file, is uncertain and not dangerous.
+  file, is uncertain and not dangerous. After a rename, the next write has to be seen to lengthen it.
 - A document that's closed shorter than it was may have been cut short, so it isn't called safe,
   unless it was renamed into place after its last write, or its backup is then removed.
 - Nor is one that's closed and then written again within `--patience`, unless its backup was removed

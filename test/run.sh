@@ -19,7 +19,7 @@ await() {
 
 # Starts a scene with a folder that holds one document.
 prepare() { scene=$1; rm -rf work; mkdir work; seq 1000 > work/doc.txt; }
-start() { : > out; "$PROGRAM" watch work --quiet "${1:-5s}" --patience 10s > out & watcher=$!; await Watching; }
+start() { : > out; "$PROGRAM" watch work --quiet "${1:-5s}" --patience "${2:-10s}" > out & watcher=$!; await Watching; }
 stop() { kill -TERM "$watcher"; wait "$watcher" || fail "exit code $?"; watcher=; }
 step() { sleep 0.3; }
 
@@ -43,6 +43,23 @@ prepare "the only document is deleted, and the gap is timed"
 start; rm work/doc.txt; step; seq 5 > work/doc.txt; stop
 expect "delete the original, and write a new file"
 grep -q "DANGEROUS.* from 0.0 to [0-9][0-9][0-9]" out || fail "the gap was about 300 ms"
+
+prepare "it comes back after the line that says it went"
+start 500ms 1s; rm work/doc.txt; await "doc.txt was removed"; seq 2000 > work/doc.txt; step; stop
+expect "0          0          1  doc.txt   delete the original, and write a new file"
+
+prepare "a killed save's stump is renamed over the last good copy"
+start; for lines in 30 2000; do mv work/doc.txt work/doc.txt~; step; seq $lines > work/doc.txt; step; done; stop
+expect "1          1          0  doc.txt   move the original aside, and write a new file"
+
+prepare "backups are rolled"
+start
+for lines in 2000 3000 4000; do
+  seq $lines > work/doc.txt@
+  [ ! -e work/doc.txt1 ] || mv work/doc.txt1 work/doc.txt2
+  mv work/doc.txt work/doc.txt1; mv work/doc.txt@ work/doc.txt; step
+done
+stop; expect "3 saves in all"; refuse "nothing took its place"
 
 prepare "a backup that's gone too soon"
 start; freeze; cp work/doc.txt work/doc.txt~; seq 5 > work/doc.txt; rm work/doc.txt~; thaw; stop

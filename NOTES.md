@@ -1,19 +1,16 @@
 # Notes
 
 ## Open questions
-- **What is a complete copy, to a watcher that never opens a file?** We take it to be the old or the
-  new document itself, under any name, or a finished file that is named like its backup, was made
-  from this version, and has its size. Anything else that could be a copy, such as an older backup,
-  one that may be another document's, or another file of the same size, makes the moment uncertain,
-  and neither safe nor dangerous.
-- **Does every file that's gone too soon make a verdict uncertain?** We say yes if it is the document
-  or is named after it. An unrelated one only stops a moment from being called dangerous, and a lock
-  file changes nothing.
-- **Is a shorter document a finished save, or a killed one?** The events are the same. We keep rule 4
-  and say uncertain, so a real save that shrinks the document in place isn't called safe to read. For
-  the same reason, nor is the first of two quick saves in place within `--patience`.
-- **Which crash?** We judge a crash of the application. What a power cut leaves depends on flushes,
-  which a watcher can't see.
+- **Has a document with no extension any numbered names?** We say no, so renaming take to take2 is an
+  ordinary rename. The alternative is to treat it as a.blend to a.blend1 is.
+- **Is a file that comes back, and is renamed within `--patience`, a document or a temporary file?**
+  We say temporary if it takes another document's place, as a reused doc.txt.new does, and otherwise
+  the same document. So a scratch name that once outlasted `--patience` is reported at each later use,
+  until it has been gone for a minute, unless it's renamed over a document or swapped with one.
+- **May an old file that's rewritten be a draft?** We say no, unless it has a size that the document
+  had. So a saver that reuses a scratch file of an unrelated name, and dies while copying it into the
+  document, is called dangerous, against rule 1. The alternative is that any longer file that was
+  written since the old version, such as a log, makes a killed save uncertain.
 
 ## Rules that must always hold
 1. A moment is called dangerous only when the evidence shows no complete copy in the folder.
@@ -34,6 +31,13 @@
    doubt.
 
 ## Other rules
+- A complete copy is the old or the new document itself, under any name, or a finished file that is
+  named like its backup, was made from this version, and has its size. Anything else that could be a
+  copy, such as an older backup, one that may be another document's, or another file of the same size,
+  makes the moment uncertain, and neither safe nor dangerous.
+- A file that's gone too soon makes a verdict uncertain if it is the document or is named after it. An
+  unrelated one only stops a moment from being called dangerous, and a lock file changes nothing.
+- The crash that's judged is the application's. What a power cut leaves depends on flushes.
 - Subfolders are watched too, and symbolic links aren't followed. A subfolder that can't be watched
   gets a warning, and then no moment is called dangerous, since it might hold a copy.
 - If a save replaces a symbolic link, the old size isn't known, so any file may hold a copy.
@@ -65,9 +69,10 @@
   shorter than both versions. So a write in place that's too fast for that, or that never shortens the
   file, is uncertain and not dangerous. After a rename, the next write has to be seen to lengthen it.
 - A document that's closed shorter than it was may have been cut short, so it isn't called safe,
-  unless it was renamed into place after its last write, or its backup is then removed.
+  unless it was renamed into place after its last write, or its backup is then removed. That goes for
+  a real save that shrinks the document in place too, since the events are the same.
 - Nor is one that's closed and then written again within `--patience`, unless its backup was removed
-  or the new writes are seen to start it afresh.
+  or the new writes are seen to start it afresh. That includes the first of two quick saves in place.
 - A save that leaves an empty file where there were contents is uncertain.
 - The old version is whatever the document held when the save began. If the save before didn't end
   safe to read, what it left is in doubt under any name, and so is a backup made from it. They aren't

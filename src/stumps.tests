@@ -82,3 +82,10 @@ test "a stump isn't relied on if it's moved aside before its saver dies" {
   disk = play("{stalled}; rename doc.txt doc.txt~; close doc.txt~; write doc.txt 4893")
   expect not says(disk.saves("doc.txt")[0], "safe in doc.txt~")
 }
+
+test "a document that's refilled past its last whole version's size isn't known to be partial" {
+  doubted = "write doc.txt 10; wait 4000; open doc.txt; put doc.txt 0 500; wait 4000"
+  refill = "open doc.txt; put doc.txt 0 10; put doc.txt 10 600; close doc.txt"
+  save = play("{doubted}; {refill}", "").saves("doc.txt")[2]
+  expect says(save, "held no complete copy from 0.0 to 50.0 ms")
+}

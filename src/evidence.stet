@@ -653,6 +653,7 @@ fn Evidence.is_torn(self, file: File, position: Int) -> Bool {
 // Whether a size is known to be less than that of each version.
 fn Evidence.is_short(self, size: Int?) -> Bool {
   (some(bytes), some(after)) = (size, @new_size) else return false
+  if @old_doubt()?.trusted_size is some(earlier) and bytes >= earlier { return false }
   bytes < after and (@original is none or (@old_size is some(before) and bytes < before))
 }
 

@@ -50,6 +50,7 @@ fn change(verb: Str, words: [Str]) -> Change {
   match verb {
     "have" | "seen" =>
       :seen(look(number(words[1]), number(words[2]), number(words.get(3) else "0")))
+    "found" => :found
     "found_late" => :found_late
     "created" => :created
     "written" => :written

@@ -2,9 +2,9 @@ import ./script
 import ./timeline { Save }
 
 // Returns the saves of a document of 100 bytes, each judged as soon as it's due.
-fn saves(text: Str) -> List<Save> {
+fn saves(text: Str, start: Str = "have a 1 100") -> List<Save> {
   var tracker = Tracker.new(Rules {}), findings = List<Finding>()
-  for event in script.events("have a 1 100; {text}") {
+  for event in script.events("{start}; {text}") {
     findings.append(tracker.take_due(event.at - 1ms))
     tracker.note(event)
   }
@@ -17,6 +17,13 @@ test "what a save may have left unfinished isn't safe to read during the next" {
   [_, second] = saves("lost a; seen a 1 40; {next}; seen a 2 120")[..] else panic("two saves")
   expect second.rows.map(row => row.reading) == [:unknown, :unknown, :unknown, :complete]
   expect second.verdict == :uncertain
+}
+
+test "if the last whole version was never inspected, any file may hold it" {
+  unfinished = "moved_in a; lost a b; seen a 3 40"
+  next = "wait 9000; removed a; created a; written a; closed a; seen a 4 120"
+  last = saves("have b 2 7; {unfinished}; {next}", start: "found a").last()
+  expect last?.verdict == :uncertain
 }
 
 const overwrite = "written a; seen a 1 0; written a; closed a; seen a 1 110"

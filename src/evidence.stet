@@ -361,9 +361,12 @@ fn Evidence.as_bystander(self, file: File) -> Witness? {
 // Whether a file may hold a version, though its name is unrelated and its size may be neither the
 // old one nor the new. If the old version is in doubt, the last whole one may be an earlier one.
 fn Evidence.may_be_other_version(self, file: File, step: Step) -> Bool {
-  @may_be_draft(file, step)
-    or (@old_doubt() is some(doubt)
-      and (step.size == doubt.trusted_size or @is_in_doubt(file, step)))
+  if @may_be_draft(file, step) or @is_in_doubt(file, step) { return true }
+  match @old_doubt()?.trusted {
+    none | some(:no_version) => false
+    some(:uninspected) => true
+    some(:sized(size)) => step.size == size
+  }
 }
 
 // Some applications write the new version elsewhere, and then link or copy it into the document. If
@@ -653,7 +656,7 @@ fn Evidence.is_torn(self, file: File, position: Int) -> Bool {
 // Whether a size is known to be less than that of each version.
 fn Evidence.is_short(self, size: Int?) -> Bool {
   (some(bytes), some(after)) = (size, @new_size) else return false
-  if @old_doubt()?.trusted_size is some(earlier) and bytes >= earlier { return false }
+  if @old_doubt()?.trusted is some(:sized(earlier)) and bytes >= earlier { return false }
   bytes < after and (@original is none or (@old_size is some(before) and bytes < before))
 }
 

@@ -32,12 +32,11 @@ pub data Step {
   size: Int?,
 }
 
+// A document's last version that wasn't in doubt.
+pub type Trusted = no_version | uninspected | sized(Int)
+
 // Contents that a save of `document` didn't show to be finished, or a backup of them.
-pub data Doubt {
-  document: Text,
-  version: Int,
-  trusted_size: Int?,  // that of the document's last version that wasn't in doubt
-}
+pub data Doubt { document: Text, version: Int, trusted: Trusted }
 
 pub data File {
   id: Int,
@@ -169,13 +168,17 @@ pub fn History.doubt(edit self, document: Str, first: Int, last: Int) {
   file = @holder_at(document, last) else return
   version = file.state(last)?.version else panic("a holder is there")
   original = @holder_at(document, first - 1)
-  trusted_size = if original?.doubt_at(first - 1) is some(earlier) {
-    earlier.trusted_size
+  trusted: Trusted = if original?.doubt_at(first - 1) is some(earlier) {
+    earlier.trusted
+  } else if original?.state(first - 1)?.size is some(size) {
+    :sized(size)
+  } else if original is none {
+    :no_version
   } else {
-    original?.state(first - 1)?.size
+    :uninspected
   }
 
-  doubt = Doubt { document, version, trusted_size }
+  doubt = Doubt { document, version, trusted }
   @file(file.id).doubts.push(doubt)
 }
 

@@ -73,8 +73,14 @@ test "the doubt ends with a save that ends safe to read" {
 }
 
 test "a leftover temporary file that's reused brings no doubt to the document" {
-  disk = play("write t 100; wait 4000; rename t doc.txt", "doc.txt t")
-  expect disk.saves("doc.txt")[0].verdict == :safe
+  steps = "write t 100; wait 4000; rename t doc.txt; wait 4000; write u 200; rename u doc.txt"
+  expect play(steps, "doc.txt t").saves("doc.txt").map(save => save.verdict) == [:safe, :safe]
+}
+
+test "nor does its own doubt hide the document's last whole version" {
+  stalled = "write kept 4890; open t; put t 0 100; wait 4000; rename t doc.txt; wait 310000"
+  disk = play("{stalled}; remove doc.txt; write doc.txt 200")
+  expect disk.saves("doc.txt").map(save => save.verdict) == [:uncertain, :uncertain]
 }
 
 test "a stump isn't relied on if it's moved aside before its saver dies" {

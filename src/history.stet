@@ -86,9 +86,10 @@ pub fn File.state(self, index: Int) -> read Step? {
   if step.phase is :gone { none } else { step }
 }
 
+// Returns the latest doubt about what the file held after the step at `index`.
 pub fn File.doubt_at(self, index: Int) -> read Doubt? {
   version = (try @state(index)).version
-  @doubts.first_where(doubt => doubt.version == version)
+  @doubts.last_where(doubt => doubt.version == version)
 }
 
 pub type History {
@@ -180,6 +181,13 @@ pub fn History.doubt(edit self, document: Str, first: Int, last: Int) {
 
   doubt = Doubt { document, version, trusted }
   @file(file.id).doubts.push(doubt)
+}
+
+// Ends any doubt about what a document held after the step at `index`.
+pub fn History.trust(edit self, document: Str, index: Int) {
+  file = @holder_at(document, index) else return
+  version = copy file.state(index)?.version
+  @file(file.id).doubts.retain(doubt => doubt.version != version)
 }
 
 // If a document is in doubt after the step at `index`, so is each backup that was made from it.

@@ -42,8 +42,12 @@ fn Tracker.examine(edit self, spans: [Span]) -> List<Finding> {
     finding = timeline.examine(@past, span, @rules.quiet) else continue
 
     // What one save may have left half-written is the next one's old version.
-    if finding is :save(save) and save.rows.last()?.reading != :complete {
-      @past.doubt(span.document, span.first, span.last)
+    if finding is :save(save) {
+      if save.rows.last()?.reading == :complete {
+        @past.trust(span.document, span.last)
+      } else {
+        @past.doubt(span.document, span.first, span.last)
+      }
     }
 
     findings.push(finding)

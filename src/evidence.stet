@@ -98,12 +98,15 @@ pub fn Evidence.was_reopened(self) -> Bool {
 pub fn Evidence.is_still_open(self) -> Bool { @successor?.state(@span.last)?.phase != :settled }
 
 // Returns the doubt about the old version, if the save before didn't end safe to read.
-pub fn Evidence.old_doubt(self) -> read Doubt? { @original?.doubt_at(@span.first - 1) }
+pub fn Evidence.old_doubt(self) -> read Doubt? {
+  @original?.doubt_at(@span.document, @span.first - 1)
+}
 
 // Whether a file held what an earlier save may have left unfinished, with no sound save since.
 fn Evidence.is_in_doubt(self, file: File, step: Step) -> Bool {
   file.doubts.any(doubt => {
     doubt.version == step.version
+      and doubt.ended_for != @span.document
       and (file.id == @original?.id
         or (doubt.document == @span.document and (@original is none or @old_doubt() is not none)))
   })
@@ -465,13 +468,16 @@ fn Evidence.note_neighbor(edit self, file: File) {
 }
 
 spec fn follows_unfinished_save(save: Evidence) -> Bool {
-  save.original is some(file) and any doubt in file.doubts { doubt.version == old_version(save) }
+  save.original is some(file) and any doubt in file.doubts {
+    doubt.version == old_version(save) and doubt.ended_for != save.span.document
+  }
 }
 
 // Whether a doubt was recorded of these contents, and no save has ended it. Names don't matter.
 spec fn is_left_over(save: Evidence, file: File, step: Step) -> Bool {
   any doubt in file.doubts {
     doubt.version == step.version
+      and doubt.ended_for != save.span.document
       and (file.id == save.original?.id
         or (doubt.document == save.span.document and follows_unfinished_save(save)))
   }

@@ -36,7 +36,12 @@ pub data Step {
 pub type Trusted = no_version | uninspected | sized(Int)
 
 // Contents that a save of `document` didn't show to be finished, or a backup of them.
-pub data Doubt { document: Text, version: Int, trusted: Trusted }
+pub data Doubt {
+  document: Text,
+  version: Int,
+  trusted: Trusted,
+  ended_for: Text? = none,  // a document that was since saved soundly with these contents
+}
 
 pub data File {
   id: Int,
@@ -86,10 +91,10 @@ pub fn File.state(self, index: Int) -> read Step? {
   if step.phase is :gone { none } else { step }
 }
 
-// Returns the latest doubt about what the file held after the step at `index`.
-pub fn File.doubt_at(self, index: Int) -> read Doubt? {
+// Returns the latest doubt about what the file held, as `document`, after the step at `index`.
+pub fn File.doubt_at(self, document: Str, index: Int) -> read Doubt? {
   version = (try @state(index)).version
-  @doubts.last_where(doubt => doubt.version == version)
+  @doubts.last_where(doubt => doubt.version == version and doubt.ended_for != document)
 }
 
 pub type History {
@@ -169,7 +174,7 @@ pub fn History.doubt(edit self, document: Str, first: Int, last: Int) {
   file = @holder_at(document, last) else return
   version = file.state(last)?.version else panic("a holder is there")
   original = @holder_at(document, first - 1)
-  trusted: Trusted = if original?.doubt_at(first - 1) is some(earlier) {
+  trusted: Trusted = if original?.doubt_at(document, first - 1) is some(earlier) {
     earlier.trusted
   } else if original?.state(first - 1)?.size is some(size) {
     :sized(size)
@@ -187,19 +192,21 @@ pub fn History.doubt(edit self, document: Str, first: Int, last: Int) {
 pub fn History.trust(edit self, document: Str, index: Int) {
   file = @holder_at(document, index) else return
   version = copy file.state(index)?.version
-  @file(file.id).doubts.retain(doubt => doubt.version != version)
+  for edit doubt in @file(file.id).doubts {
+    if doubt.version == version { doubt.ended_for = document }
+  }
 }
 
 // If a document is in doubt after the step at `index`, so is each backup that was made from it.
 pub fn History.doubt_backups(edit self, document: Str, index: Int) {
   original = @holder_at(document, index) else return
-  doubt = copy original.doubt_at(index) else return
+  doubt = copy original.doubt_at(document, index) else return
   size = copy original.state(index)?.size
   for id in @relatives(document) {
     step = copy @files[id].state(index) else continue
     is_copy = step.version > doubt.version and step.size == size
     if is_copy and names.relation(step.name, document) is :backup {
-      @file(id).doubts.push_unique(Doubt { ..doubt, version: step.version })
+      @file(id).doubts.push_unique(Doubt { ..doubt, document, version: step.version })
     }
   }
 }

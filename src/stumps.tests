@@ -95,3 +95,8 @@ test "a document that's refilled past its last whole version's size isn't known 
   save = play("{doubted}; {refill}", "").saves("doc.txt")[2]
   expect says(save, "held no complete copy from 0.0 to 50.0 ms")
 }
+
+test "a stump is still in doubt though a slow temporary name is swapped onto it" {
+  disk = play("die doc.txt 100; open t; wait 4000; write t 4893; swap t doc.txt; remove t")
+  expect disk.saves("doc.txt")[1].verdict == :uncertain
+}

@@ -97,6 +97,7 @@ test "a document that's refilled past its last whole version's size isn't known 
 }
 
 test "a stump is still in doubt though a slow temporary name is swapped onto it" {
-  disk = play("die doc.txt 100; open t; wait 4000; write t 4893; swap t doc.txt; remove t")
+  slow = "open t; wait 4000; put t 0 4893; swap t doc.txt; close doc.txt; remove t"
+  disk = play("die doc.txt 100; {slow}")
   expect disk.saves("doc.txt")[1].verdict == :uncertain
 }

@@ -46,7 +46,8 @@ pub fn observe(story: Story, queue_limit: Int = 1000) -> (World, List<Applicatio
   (world.run(files, applications.flat_map(it => it.operations), conditions), applications)
 }
 
-// `trusted` is the latest version that was there at the start, or was called safe to read.
+// `trusted` is the latest version that was there at the start, or was called safe to read. Every
+// file is empty at first, and that's no copy of it.
 fn check_crash(application: Application, save: Save, row: Row, truth: Snapshot, trusted: Text?) {
   // The next save may begin while this one's last rows are still being added.
   end = save.rows.last_where(it => it.name == save.document and it.action is not :closed)
@@ -54,7 +55,7 @@ fn check_crash(application: Application, save: Save, row: Row, truth: Snapshot, 
   attempt = application.attempt_at(min(row.at, end.at).ms())
   if row.crash is :dangerous and not save.is_first {
     expect not truth.files.any((_, text) => text == attempt.before or text == attempt.after)
-    expect not truth.files.any((_, text) => text == trusted)
+    expect not truth.files.any((_, text) => text == trusted and text != "")
     expect not (truth.files.get(save.document) is some(text) and text.starts_with(attempt.before))
   }
 

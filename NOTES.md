@@ -66,9 +66,9 @@
   doesn't, and the second writing is never called dangerous.
 - An empty file that's created and removed within `--quiet` only tried the name out, and is no save.
 - A file is known to be partial only if it's written again, and was just created or was seen to be
-  shorter than both versions, and than the last whole one if the old one is in doubt.
-  So a write in place that's too fast for that, or that never shortens the
-  file, is uncertain and not dangerous. After a rename, the next write has to be seen to lengthen it.
+  shorter than both versions, and than the last whole one if the old one is in doubt. So a write in
+  place that's too fast for that, or that never shortens the file, is uncertain and not dangerous.
+  After a rename, the next write has to be seen to lengthen it.
 - A document that's closed shorter than it was may have been cut short, so it isn't called safe,
   unless it was renamed into place after its last write, or its backup is then removed. That goes for
   a real save that shrinks the document in place too, since the events are the same.
@@ -78,8 +78,8 @@
 - The old version is whatever the document held when the save began. If the save before didn't end
   safe to read, what it left is in doubt under any name, and so is a backup made from it. They aren't
   safe to read, and a moment that rests on them alone is uncertain. So is one with a file that has the
-  size of the last version that wasn't in doubt, or any other file if that size wasn't seen.
-  The doubt ends with a save that ends safe to read.
+  size of the last version that wasn't in doubt, or any other file if that size wasn't seen. The doubt
+  ends with a save that ends safe to read.
 - A first save is never dangerous, since there's nothing to lose.
 - Danger that was seen stands even if another moment of that save is uncertain. Lost events, or a
   change with no event, as through a memory map, make every moment uncertain and the method unknown.

@@ -55,6 +55,9 @@ test "so is one that's renamed before its first write, unless it's a link to a f
 test "one that's renamed while it's open, and is then written afresh, may have been whole" {
   early = "created t; written t; renamed t a; seen a 2 40; wait 1000"
   expect save_of("{early}; {overwrite.replace("a 1 ", "a 2 ")}").marks() == "..?!?."
+
+  // The kernel may merge the emptying with the writes, so that the file only seems to grow.
+  expect save_of("{early}; written a; closed a; seen a 2 120").marks() == "..??."
 }
 
 test "a document that's moved aside is safe, but missing" {

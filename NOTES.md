@@ -68,7 +68,7 @@
 - A file is known to be partial only if it's written again, and was just created or was seen to be
   shorter than both versions, and than the last whole one if the old one is in doubt. So a write in
   place that's too fast for that, or that never shortens the file, is uncertain and not dangerous.
-  After a rename, the next write has to be seen to lengthen it.
+  So is the moment after an open file is renamed.
 - A document that's closed shorter than it was may have been cut short, so it isn't called safe,
   unless it was renamed into place after its last write, or its backup is then removed. That goes for
   a real save that shrinks the document in place too, since the events are the same.

@@ -644,13 +644,8 @@ fn Evidence.is_torn(self, file: File, position: Int) -> Bool {
   // The sizes that we compare with are those of the first time that the document was written.
   if step.index > @finished { return false }
 
-  // A rename may have published a whole version, unless the next write was seen to add to it.
-  if step.action is :renamed(_) | :swapped(_) {
-    is_growing =
-      (step.size, file.steps[position + 1].size) is (some(size), some(later)) and size < later
-    if not is_growing { return false }
-  }
-
+  // A rename may have published a whole version, which the next write starts afresh.
+  if step.action is :renamed(_) | :swapped(_) { return false }
   if step.size is not none { return @is_short(step.size) }
 
   // A write that wasn't inspected is judged by those on either side.

@@ -1,16 +1,16 @@
 # Notes
 
 ## Open questions
-- **Has a document with no extension any numbered names?** We say no, so renaming take to take2 is an
-  ordinary rename. The alternative is to treat it as a.blend to a.blend1 is.
-- **Is a file that comes back, and is renamed within `--patience`, a document or a temporary file?**
-  We say temporary if it takes another document's place, as a reused doc.txt.new does, and otherwise
-  the same document. So a scratch name that once outlasted `--patience` is reported at each later use,
-  until it has been gone for a minute, unless it's renamed over a document or swapped with one.
-- **May an old file that's rewritten be a draft?** We say no, unless it has a size that the document
-  had. So a saver that reuses a scratch file of an unrelated name, and dies while copying it into the
-  document, is called dangerous, against rule 1. The alternative is that any longer file that was
-  written since the old version, such as a log, makes a killed save uncertain.
+- **Does a file that was gone too soon to inspect give a save "gaps", for the triggers?** We say no:
+  only lost events and a change with no event do. Every event of such a save is known, and its timeline
+  says when reading was uncertain, though its Crash line may say "the evidence has gaps". The
+  alternative leaves a fast saver with a brief backup with no trigger at all.
+- **Does an event that's in no save's timeline count for a save?** We say no, so a close with no write,
+  long after a rename, doesn't make close good. It does restart a wait for quiet. If the document goes
+  for good before that wait ends, the save is missed, and not early.
+- **Which folder is watched once a document's folder has been replaced?** We say the one that has its
+  path, as if the plugin renewed its watch at once. The alternative is that the first five triggers
+  miss every later save.
 
 ## Rules that must always hold
 1. A moment is called dangerous only when the evidence shows no complete copy in the folder.
@@ -29,6 +29,10 @@
 6. Watching leaves the application's files untouched.
 7. A save is called safe only if there was nothing to lose, or every moment had a copy that isn't in
    doubt.
+8. I'm told to use a trigger only if, in every save of that document, it fired on the new version and
+   never when reading was unsafe or uncertain.
+9. After lost events, I'm never told to use a trigger, only to try one.
+10. Asking for triggers changes no save's verdicts, and rule 6 still holds.
 
 ## Other rules
 - A complete copy is the old or the new document itself, under any name, or a finished file that is
@@ -49,9 +53,9 @@
 - A backup that could be another document's by its name, as notes.bak could with both notes.txt and
   notes.md, isn't relied on, or named in the method.
 - door-lock.bak may be the backup of door-lock.txt or of a lock, so it leaves a moment uncertain.
-- If a save may not have reached its full size, a longer file may be its draft, if that was made since
-  the old version and within about a minute. If the new size was never seen, any file may be. Then no
-  moment is called dangerous.
+- If a save may not have reached its full size, a longer file may be its draft, if that was made, or
+  written and closed, since the old version and within about a minute. An old log that stays open may
+  not. If the new size was never seen, any file may be. Then no moment is called dangerous.
 - Nor is one if another file was being written and its size wasn't seen, as a busy log's may not be.
 - Linux reports a swap just as it does a rename onto a name and back. They're told apart by whether
   that name is still in use. If it's replaced again before it can be inspected, the save is uncertain.
@@ -90,11 +94,21 @@
   one moves it aside, however new it is. That's no save of the numbered name. Nor is passing a file from
   one numbered name to another, or removing one that got there so or to make room, and those get no
   line. A file that's written under such a name is a document, and `--document` follows any name.
+- A document with no extension has no numbered names, so renaming take to take2 is an ordinary rename.
 - Any other new file that's renamed to a document's name within `--patience` is a temporary one.
+- A file that comes back, and is renamed within `--patience`, is a temporary one if it takes another
+  document's place, as a reused doc.txt.new does, and otherwise the same document. So a scratch name
+  that once outlasted `--patience` is reported at each later use, until it has been gone for a minute,
+  unless it's renamed over a document or swapped with one.
 - Of two names that are swapped, the newer is a temporary one if it's new and then goes first.
 - A new name that goes within `--patience` gets no line. Its saves are reported only if it comes back
   in that same time, and stays.
 - A file that stays open and only grows is shown once. Its later writes are only counted.
+- A change of mode, owner or times is no event for a trigger. A swap is a rename each way.
+- A wait for quiet counts for one save: the latest to have touched the document when the wait ends,
+  even through another hard link. If it ends at the very time of an event, it comes first.
+- Pauses in a save with gaps count toward TIME, which goes on 20 s, 50 s, 100 s, always in seconds.
+- The file itself is followed through renames and hard links, but not once it has left the folder.
 - `watch` exits with 0 when it's stopped, with 1 if its folder can't be watched or goes away, and
   with 2 for a wrong option. The verdicts don't affect the code.
 - `imitate` changes only imitation.txt and its `~`, `.tmp` and `.lock`. `practice` works in a

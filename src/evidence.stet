@@ -5,6 +5,9 @@ import ./history { Doubt, File, History, Step }
 import ./names
 import ./verdict { Fill, Role, Witness }
 
+// How long before a save an old file can have been written, and still be its draft.
+const oldest_draft = 1m
+
 pub data Entry { id: Int, step: Step }
 
 // Why a close may not have been the end of a save. The kernel reports the same event when it closes
@@ -289,16 +292,21 @@ spec fn old_version(save: Evidence) -> Int? {
 }
 
 // Whether the save may have stopped short, and a file is longer than what it left, and came into
-// the folder after the old version.
+// the folder after the old version, or was written and closed since then and within a minute.
 spec fn could_be_draft(save: Evidence, file: File, step: Step) -> Bool {
   (save.misgiving is not none
       or save.is_still_open()
       or save.was_reopened()
       or save.new_size is none)
     and (step.size is some(size) and size > 0 and size > (save.new_size else 0))
-    and file.steps.first() is some(birth)
-    and birth.action is :created | :moved_in | :unseen
-    and birth.index > (old_version(save) else 0)
+    and ((file.steps.first() is some(birth)
+        and birth.action is :created | :moved_in | :unseen
+        and birth.index > (old_version(save) else 0))
+      or (file.state(step.version) is some(writing)
+        and writing.action is :written
+        and file.last_close is some(close)
+        and (old_version(save) else 0) < writing.index < close
+        and writing.at >= save.span.began - 1m))
 }
 
 // Whether a step shows that a file from outside the cast was no copy just then.
@@ -383,10 +391,24 @@ fn Evidence.may_be_draft(self, file: File, step: Step) -> Bool {
   birth = file.steps[0]
   is_new = birth.action is :created | :moved_in | :unseen
     and (birth.index > (@original?.state(@span.first - 1)?.version else 0)
-      or step.at >= @span.began - @quiet)
-  (is_new and (step.size else 0) > (@new_size else 0))
+      or (if stays_open(file, step) { birth.at } else { step.at }) >= @span.began - @quiet)
+  ((step.size else 0) > (@new_size else 0) and (is_new or @was_just_rewritten(file, step)))
     or @left_sizes.has(step.size)
     or @left_sizes.has(none)
+}
+
+// Whether what a file held was written since the old version, and not long before the save. It has
+// to have been closed too, or any log would count.
+fn Evidence.was_just_rewritten(self, file: File, step: Step) -> Bool {
+  writing = file.state(step.version) else return false
+  writing.action is :written | :unseen
+    and not stays_open(file, writing)
+    and writing.index > (@original?.state(@span.first - 1)?.version else 0)
+    and writing.at >= @span.began - oldest_draft
+}
+
+fn stays_open(file: File, step: Step) -> Bool {
+  step.phase is :open and not (file.last_close is some(close) and close > step.index)
 }
 
 // Returns the document's size at each close or rename in the save, and at its end.

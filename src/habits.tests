@@ -45,12 +45,15 @@ pub type Hitch = no_hitch | stalls(Pause) | is_closed(then: Pause) | dies
 // When a temporary file is given the document's name.
 pub type Renaming = once_closed | before_closing | midway
 
+// Where the draft that's copied over the document comes from.
+pub type Drafting = new_file | moved_in | old_file
+
 pub data Habit {
   way: Way,
   copying: Copying = :no_copy,
   lock: Lock? = none,
   keeps_copy: Bool = false,
-  drafts_outside: Bool = false,  // what it copies over the document is moved in whole
+  drafting: Drafting = :new_file,
   sets_length_last: Bool = false,
   keeps_start: Bool = false,  // the edit is at the end, so the first writes repeat the old bytes
   size: Small = 4,
@@ -76,6 +79,9 @@ pub type Application {
 }
 
 pub fn first_version(letters: Str) -> Text { letters[..1].repeat(3) }
+
+// The name and contents of a file that an application keeps for its drafts.
+pub fn scratch_file(letters: Str) -> (Text, Text) { ("work-{letters[..1]}", "") }
 
 // It makes a call every 2 ms, so one that starts at an odd time can overlap one that doesn't.
 pub fn plan(
@@ -243,10 +249,15 @@ fn Application.save(edit self, habit: Habit, letter: Str) {
 
   if @make_copy(habit.copying) is some(name) and not habit.keeps_copy { leftovers.push(name) }
   if habit.way is :copy_over {
-    if habit.drafts_outside {
-      @call(temporary, :move_in(after))
-    } else {
-      @write_new(temporary, after)
+    match habit.drafting {
+      :new_file => @write_new(temporary, after)
+      :moved_in => @call(temporary, :move_in(after))
+      :old_file => {
+        (name, _) = scratch_file(@letters)
+        @call(name, :resize(0))
+        @write(name, after, 0, after.size)
+        @call(name, :close)
+      }
     }
   }
 

@@ -51,6 +51,7 @@ pub data File {
   is_regular: Bool? = none,
   modified: system.FileTime? = none,
   doubts: List<Doubt> = [],
+  last_close: Int? = none,  // the index of that step
 }
 
 pub fn File.last(self) -> read Step { @steps[@steps.size - 1] }
@@ -352,6 +353,7 @@ fn History.add_step(edit self, id: Int, action: Action, name: Str) {
 
   // A close with no further write shows that the file was finished when it was renamed.
   if action is :closed {
+    file.last_close = step.index
     for edit earlier in reverse file.steps {
       if earlier.action is not :renamed(_) | :swapped(_) { break }
       earlier.phase = :settled

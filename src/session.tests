@@ -40,20 +40,22 @@ fn overwrite(path: Path, size: Int) {
   }
 }
 
-fn delete_and_write(path: Path) {
+fn delete_and_write(path: Path, size: Int) {
   io.remove(path) catch _ { panic("the disk works") }
-  overwrite(path, 8)
+  overwrite(path, size)
 }
 
 test "two applications save at the same time" {
+  // If b ends up shorter than it was, and than a, then a may be its draft.
+  (size, counts) = each((8, "1          0"), (40, "0          1"))
   summary = watched(() => {
-    _ = tasks.all(() => overwrite("top/a", 31), () => delete_and_write("top/b"))
+    _ = tasks.all(() => overwrite("top/a", 31), () => delete_and_write("top/b", size))
   })
 
   expect summary == """
     2 saves in all
     safe  uncertain  dangerous  document  method
-       0          0          1  b         delete the original, and write a new file
+       0          {counts}  b         delete the original, and write a new file
        0          0          1  a         overwrite in place
     """
 }

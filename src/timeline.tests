@@ -182,6 +182,11 @@ test "or came in a folder, so that it was only found by a listing" {
   expect save_of("{draft}; {overwrite.replace("120", "40")}").verdict == :uncertain
 }
 
+test "or is an old file that was rewritten through a memory map" {
+  draft = "have t 2 500; closed t; seen t 2 500 9; wait 1000"
+  expect save_of("{draft}; {overwrite.replace("120", "40")}").verdict == :uncertain
+}
+
 test "but a longer file that was there all along is no draft" {
   expect save_of("have b 2 500; {overwrite.replace("120", "40")}").verdict == :dangerous
 }

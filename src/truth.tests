@@ -38,6 +38,8 @@ pub fn observe(story: Story, queue_limit: Int = 1000) -> (World, List<Applicatio
   var files: List<(Text, Text)> = [
     (neighbor, habits.first_version("w")),
     ("sub/readme", "#".repeat(40)),
+    habits.scratch_file("a"),
+    habits.scratch_file("w"),
   ]
 
   if not story.is_new { files.push(("doc", habits.first_version("a"))) }

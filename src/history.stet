@@ -106,7 +106,7 @@ pub type History {
   // The ids of the files that are there. Each hard link has an id of its own.
   inodes: Map<Inode, List<Int>> = Map(),
   file_count: Int = 0,
-  index: Int = 0,
+  pub readonly index: Int = 0,  // of the latest event's last steps
   now: Duration = 0s,
   added: List<Step> = [],
 }

@@ -9,11 +9,20 @@ type Saver { names: Set<Text>, operations: List<Operation> = [], now: Int = 1000
 
 // Watches steps such as "remove a; wait MS; write a SIZE; rename a b". "die a SIZE" is killed after
 // one write. The folder begins with these files, of 4,890 bytes each.
-pub fn play(steps: Str, files: Str = "doc.txt", rules: Rules = Rules {}) -> World {
+pub fn play(
+  steps: Str,
+  files: Str = "doc.txt",
+  rules: Rules = Rules {},
+  links: List<(Text, Text)> = [],
+) -> World {
   names = files.words().map(name => "{name}")
-  var saver = Saver { names: Set.of(names) }
+  folders = names.map(name => "{name.cut('/').0}")
+  var saver = Saver { names: Set.of(names + folders + links.map(link => copy link.1)) }
   for step in steps.split(';') { saver.perform(step.words().list()) }
-  world.run(names.map(name => (name, "o".repeat(4890))), saver.operations, Conditions { rules })
+  world.run(names.map(name => (name, "o".repeat(4890))), saver.operations, Conditions {
+    rules,
+    links,
+  })
 }
 
 // Returns a line for each finding.
@@ -45,6 +54,8 @@ fn Saver.perform(edit self, words: [Str]) {
     ["die", name, size] => @write(name, number(size), parts: 1)
     ["open", name] => @open(name)
     ["put", name, at, size] => @call(name, :write(number(at), "n".repeat(number(size))))
+    ["map", name] => @call(name, :change_unheard)
+    ["mkdir", name] => if @names.add(name) { @call(name, :make_folder) }
     ["close", name] => @call(name, :close)
     ["remove", name] => if @names.swap_remove(name) { @call(name, :remove) }
     ["rename", from, to] => if @names.swap_remove(from) {

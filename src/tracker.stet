@@ -2,6 +2,7 @@
 import ./events { Event }
 import ./grouping { Grouper, Rules, Span }
 import ./history { History }
+import ./listener { Listener, Scorecard }
 import ./timeline { Finding }
 
 // How far before a save its lock, backup or temporary file can still be shown.
@@ -10,16 +11,24 @@ pub const memory = 1m
 pub type Tracker {
   rules: Rules,
   grouper: Grouper,
+  listener: Listener?,  // if triggers were asked for
   past: History = History.new(),
   forgot: Duration = 0s,
 }
 
-pub fn Tracker.new(take rules: Rules) -> Tracker { Tracker { grouper: Grouper.new(rules), rules } }
+pub fn Tracker.new(take rules: Rules, tries_triggers: Bool = false) -> Tracker {
+  Tracker {
+    grouper: Grouper.new(rules),
+    listener: if tries_triggers { Listener.new(rules) } else { none },
+    rules,
+  }
+}
 
 pub fn Tracker.is_idle(self) -> Bool { @grouper.is_idle() }
 
 pub fn Tracker.note(edit self, event: Event) {
   for step in @past.apply(event) { @grouper.note(@past, step) }
+  if edit @listener is some(it) { it.note(@past, event) }
 }
 
 // Judges the saves that are over. Every event before `now` has to have been noted.
@@ -27,13 +36,20 @@ pub fn Tracker.take_due(edit self, now: Duration) -> List<Finding> {
   findings = @examine(@grouper.take_due(@past, now))
   if now - @forgot >= memory {
     @forgot = now
-    @past.forget_before(@grouper.expire(now) - memory - @rules.quiet)
+    horizon = @grouper.expire(now) - memory - @rules.quiet
+    @past.forget_before(horizon)
+    if edit @listener is some(it) { it.forget_before(horizon) }
   }
 
   findings
 }
 
 pub fn Tracker.take_all(edit self) -> List<Finding> { @examine(@grouper.take_all(@past)) }
+
+// Says how each trigger did in the saves that have been taken.
+pub fn Tracker.scorecards(self) -> List<Scorecard> {
+  (@listener else return []).scorecards(has_lost_events: @past.last_loss is not none)
+}
 
 fn Tracker.examine(edit self, spans: [Span]) -> List<Finding> {
   var findings = List<Finding>()
@@ -48,6 +64,8 @@ fn Tracker.examine(edit self, spans: [Span]) -> List<Finding> {
       } else {
         @past.doubt(span.document, span.first, span.last)
       }
+
+      if edit @listener is some(it) { it.add_save(span, save) }
     }
 
     findings.push(finding)

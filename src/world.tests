@@ -4,6 +4,7 @@ import unix { ChangeKind }
 import ./events { Look }
 import ./feed { Feed }
 import ./grouping { Rules }
+import ./listener { Scorecard }
 import ./names
 import ./script
 import ./timeline { Finding, Save }
@@ -13,6 +14,7 @@ pub type Call =
   | create
   | write(at: Int, bytes: Text)
   | resize(Int)
+  | change_unheard  // as through a memory map
   | close
   | remove  // if it's there
   | rename(to: Text)
@@ -28,7 +30,14 @@ pub data Operation { time: Int, name: Text, call: Call }
 // next operation comes before it gets to look at the files.
 pub type Turn = runs | sleeps | is_overtaken
 
-pub data Conditions { turns: List<Turn> = [], queue_limit: Int = 1000, rules: Rules = Rules {} }
+pub data Conditions {
+  turns: List<Turn> = [],
+  queue_limit: Int = 1000,
+  rules: Rules = Rules {},
+  links: List<(Text, Text)> = [],  // each first file that has a second name, and that name
+  tries_triggers: Bool = true,
+}
+
 pub data Notice { time: Int, name: Text, kind: ChangeKind, move_id: Int, is_folder: Bool }
 
 // What every file held, from this time until the next snapshot.
@@ -58,12 +67,17 @@ pub type World {
 
 // The watch begins with these files, and goes on for a while after the last operation.
 pub fn run(files: [(Text, Text)], operations: [Operation], conditions: Conditions) -> World {
-  var world = World { conditions, tracker: Tracker.new(conditions.rules) }
+  var world = World {
+    conditions,
+    tracker: Tracker.new(conditions.rules, conditions.tries_triggers),
+  }
+
   for (name, text) in files {
     world.disk.create(name, text, 0)
     if name.cut_last('/') is (folder, some(_)) { world.folders.push_unique("{folder}") }
   }
 
+  for (name, link) in conditions.links { world.disk.inodes[link] = world.disk.inodes[name] }
   world.list("", is_late: false)
   world.take_snapshot()
   turns = conditions.turns
@@ -89,6 +103,8 @@ pub fn World.saves(self, document: Str) -> List<Save> {
     if finding is :save(save) and save.document == document { save } else { none }
   })
 }
+
+pub fn World.scorecards(self) -> List<Scorecard> { @tracker.scorecards() }
 
 // Returns the states that the disk was in, from `start` until just before `end`.
 pub fn World.between(self, start: Int, end: Int) -> [Snapshot] {
@@ -137,8 +153,10 @@ fn World.perform(edit self, name: Str, call: Call) {
       @set(name, "{before[..at]}{bytes}{before[min(at + bytes.size, before.size)..]}")
     }
     :resize(size) => @set(name, @disk.text(name).first_bytes(size))
+    :change_unheard => @disk.contents[@disk.inodes[name]].modified = @now
     :close => @notify(name, :closed_after_write)
     :remove => if @disk.inodes.swap_remove(name) is not none { @notify(name, :removed) }
+    :rename(to) if @folders.has(name) => @rename_folder(name, to)
     :rename(to) => {
       @disk.inodes[to] = @disk.inodes.swap_remove(name) else panic("it's there")
       @notify_move(name, to, @now * 2)
@@ -164,6 +182,19 @@ fn World.perform(edit self, name: Str, call: Call) {
       @notify(name, :created)
     }
   }
+}
+
+// It has no subfolders, and its watch goes with it.
+fn World.rename_folder(edit self, from: Str, to: Str) {
+  for name in @disk.inodes.keys().filter(name => names.is_below(name, from)) {
+    @disk.inodes["{to}{name.trim_prefix(from)}"] =
+      @disk.inodes.swap_remove(name) else panic("it's there")
+  }
+
+  @folders.push(to)
+  @notify_move(from, to, @now * 2)
+  @folders.retain(folder => folder != from)
+  if @watched.swap_remove(from) { @watched.add(to) }
 }
 
 fn World.set(edit self, name: Str, take text: Text) {

@@ -777,7 +777,7 @@ fn Evidence.is_tidying(self, entry: Entry, ended: Duration) -> Bool {
 }
 
 // Inode numbers are reused, so two files are links to one only if they were there together.
-fn is_link(file: File, original: File) -> Bool {
+pub fn is_link(file: File, original: File) -> Bool {
   birth = file.steps[0]
   file.inode is not none
     and file.inode == original.inode

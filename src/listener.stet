@@ -2,26 +2,28 @@
 // history and the saves, so it can't change a verdict.
 import ./events { Event }
 import ./grouping { Rules, Span }
-import ./history { History }
+import ./history { History, Step }
+import ./originals { Originals }
 import ./timeline { Row, Save }
 import ./triggers { Advice, Score, Sight, Trial, Trigger }
 
 pub data Scorecard { document: Text, scores: List<Score>, advice: Advice }
 
 // What Linux reported under a document's name. `other` is a creation, a write, a removal or a
-// rename away.
-type Signal = closed | moved_to | other
+// rename away. A watch on the first file that had the name gets `original_closed`.
+type Signal = closed | moved_to | other | original_closed
 
 // Its index is that of the steps that the event caused.
 type Cue { index: Int, at: Duration, signal: Signal }
 
 // The triggers that fire at an event.
-const instant: List<Trigger> = [:close, :rename, :close_or_rename, :any_event]
+const instant: List<Trigger> = [:close, :rename, :close_or_rename, :any_event, :file_itself]
 
 table fires(trigger: Trigger, signal: Signal) -> Bool {
   :close or :close_or_rename  | :closed                        => true
   :rename or :close_or_rename | :moved_to                      => true
   :any_event                  | :closed or :moved_to or :other => true
+  :file_itself                | :original_closed               => true
   _                           | _                              => false
 }
 
@@ -34,6 +36,7 @@ type Channel { cues: List<Cue> = [] }
 pub type Listener {
   rules: Rules,
   channels: Map<Text, Channel> = Map(),
+  originals: Originals = Originals.new(),
   rounds: Map<Text, List<Round>> = Map(),
   index: Int = 0,  // the history's, after the latest event
 }
@@ -42,12 +45,17 @@ pub fn Listener.new(rules: Rules) -> Listener { Listener { rules } }
 
 // Takes each event just after the history has. It goes by the event's own names, since the steps
 // also reach hard links and the files in a renamed folder.
-pub fn Listener.note(edit self, past: History, event: Event) {
+pub fn Listener.note(edit self, past: History, event: Event, steps: [Step]) {
+  for step in steps { @tune_in(past, step) }
   first = replace(edit @index, past.index) + 1
   cue = Cue { index: first, at: event.at, signal: :other }
   match event.change {
     :created | :written | :removed | :moved_out => @hear(event.name, cue)
-    :closed => @hear(event.name, Cue { ..cue, signal: :closed })
+    :closed => {
+      @hear(event.name, Cue { ..cue, signal: :closed })
+      file = past.holder(event.name) else panic("a file that's closed has its name")
+      for name in @originals.names_of(file) { @hear(name, Cue { ..cue, signal: :original_closed }) }
+    }
     :moved_in => @hear(event.name, Cue { ..cue, signal: :moved_to })
     :renamed(to) => @hear_rename(event.name, to, cue)
     :swapped(other) | :crossed(other, _) => {
@@ -55,20 +63,22 @@ pub fn Listener.note(edit self, past: History, event: Event) {
       at = if event.change is :crossed(_, back) { back } else { event.at }
       @hear_rename(other, event.name, Cue { ..cue, index: past.index, at })
     }
-    :found | :found_late | :touched | :seen(_) | :lost(_) => {}
+    :seen(_) => if past.holder(event.name) is some(file) { @originals.note_inode(past, file) }
+    :found | :found_late | :touched | :lost(_) => {}
   }
 }
 
 pub fn Listener.add_save(edit self, span: Span, save: Save) {
   has_gaps = save.has_lost_events or save.has_unseen_changes
   last = max(span.last, save.rows[save.rows.size - 1].index)
-  cues = @channels.get_or_insert(save.document, Channel {}).cues_between(save.rows[0].index, last)
+  cues = @channels[save.document].cues_between(save.rows[0].index, last)
   trials = Map.of(instant, trigger => (trigger, try_instant(trigger, cues, save.rows, has_gaps)))
   @rounds.get_or_insert(save.document, []).push(Round { trials })
 }
 
 // No save that's yet to be added may begin before `time`.
-pub fn Listener.forget_before(edit self, time: Duration) {
+pub fn Listener.forget_before(edit self, past: History, time: Duration) {
+  @originals.forget(past)
   for _, edit channel in @channels { channel.cues = channel.cues.filter(cue => cue.at >= time) }
 }
 
@@ -81,9 +91,20 @@ pub fn Listener.scorecards(self, has_lost_events: Bool) -> List<Scorecard> {
   })
 }
 
+// Starts to listen to a name when a file first has it.
+fn Listener.tune_in(edit self, past: History, step: Step) {
+  if @channels.has(step.name) or not @rules.follows(step.name) { return }
+  @channels[step.name] = Channel {}
+
+  // Only a rename there and back leaves the name free again, and needs the slower search.
+  file = past.holder(step.name)
+    else past.holder_at(step.name, step.index)
+    else panic("the step gave it the name")
+  @originals.add(step.name, file)
+}
+
 fn Listener.hear(edit self, name: Str, cue: Cue) {
-  if not @channels.has(name) and not @rules.follows(name) { return }
-  @channels.get_or_insert(name, Channel {}).cues.push(cue)
+  if edit @channels.get(name) is some(channel) { channel.cues.push(cue) }
 }
 
 fn Listener.hear_rename(edit self, from: Str, to: Str, cue: Cue) {

@@ -27,8 +27,9 @@ pub fn Tracker.new(take rules: Rules, tries_triggers: Bool = false) -> Tracker {
 pub fn Tracker.is_idle(self) -> Bool { @grouper.is_idle() }
 
 pub fn Tracker.note(edit self, event: Event) {
-  for step in @past.apply(event) { @grouper.note(@past, step) }
-  if edit @listener is some(it) { it.note(@past, event) }
+  steps = @past.apply(event)
+  for step in steps { @grouper.note(@past, step) }
+  if edit @listener is some(it) { it.note(@past, event, steps) }
 }
 
 // Judges the saves that are over. Every event before `now` has to have been noted.
@@ -38,7 +39,7 @@ pub fn Tracker.take_due(edit self, now: Duration) -> List<Finding> {
     @forgot = now
     horizon = @grouper.expire(now) - memory - @rules.quiet
     @past.forget_before(horizon)
-    if edit @listener is some(it) { it.forget_before(horizon) }
+    if edit @listener is some(it) { it.forget_before(@past, horizon) }
   }
 
   findings

@@ -3,11 +3,12 @@
 import ./events { Event }
 import ./grouping { Rules, Span }
 import ./history { History, Step }
+import ./lulls { Contents, Lulls, Wait }
 import ./originals { Originals }
 import ./timeline { Row, Save }
 import ./triggers { Advice, Score, Sight, Trial, Trigger }
 
-pub data Scorecard { document: Text, scores: List<Score>, advice: Advice }
+pub data Scorecard { document: Text, quiet_time: Duration, scores: List<Score>, advice: Advice }
 
 // What Linux reported under a document's name. `other` is a creation, a write, a removal or a
 // rename away. A watch on the first file that had the name gets `original_closed`.
@@ -16,9 +17,7 @@ type Signal = closed | moved_to | other | original_closed
 // Its index is that of the steps that the event caused.
 type Cue { index: Int, at: Duration, signal: Signal }
 
-// The triggers that fire at an event.
-const instant: List<Trigger> = [:close, :rename, :close_or_rename, :any_event, :file_itself]
-
+// Whether a trigger fires at the event itself, which quiet never does.
 table fires(trigger: Trigger, signal: Signal) -> Bool {
   :close or :close_or_rename  | :closed                        => true
   :rename or :close_or_rename | :moved_to                      => true
@@ -27,11 +26,22 @@ table fires(trigger: Trigger, signal: Signal) -> Bool {
   _                           | _                              => false
 }
 
+type Stretch { since: Duration, sight: Sight }
+
 // One save, as a plugin met it.
-type Round { trials: Map<Trigger, Trial> }
+type Round {
+  first: Int,       // the step that first touched the document
+  began: Duration,  // at that step
+  ended: Duration,  // with its timeline
+  has_gaps: Bool,
+  trials: List<Trial>,  // one for each trigger, of the firings at events
+  longest_pause: Duration,
+  stretches: List<Stretch>,
+  left: Contents,
+}
 
 // What was heard under one name.
-type Channel { cues: List<Cue> = [] }
+type Channel { cues: List<Cue> = [], lulls: Lulls = Lulls.new() }
 
 pub type Listener {
   rules: Rules,
@@ -46,7 +56,12 @@ pub fn Listener.new(rules: Rules) -> Listener { Listener { rules } }
 // Takes each event just after the history has. It goes by the event's own names, since the steps
 // also reach hard links and the files in a renamed folder.
 pub fn Listener.note(edit self, past: History, event: Event, steps: [Step]) {
-  for step in steps { @tune_in(past, step) }
+  for step in steps {
+    @tune_in(past, step)
+    @note_contents(past, step.name, step.at)
+    if step.action is :renamed(from) | :swapped(from) { @note_contents(past, from, step.at) }
+  }
+
   first = replace(edit @index, past.index) + 1
   cue = Cue { index: first, at: event.at, signal: :other }
   match event.change {
@@ -68,26 +83,51 @@ pub fn Listener.note(edit self, past: History, event: Event, steps: [Step]) {
   }
 }
 
-pub fn Listener.add_save(edit self, span: Span, save: Save) {
+pub fn Listener.add_save(edit self, past: History, span: Span, save: Save) {
   has_gaps = save.has_lost_events or save.has_unseen_changes
   last = max(span.last, save.rows[save.rows.size - 1].index)
   cues = @channels[save.document].cues_between(save.rows[0].index, last)
-  trials = Map.of(instant, trigger => (trigger, try_instant(trigger, cues, save.rows, has_gaps)))
-  @rounds.get_or_insert(save.document, []).push(Round { trials })
+  file = past.holder_at(save.document, span.last) else panic("a save leaves a document")
+  version = file.state(span.last)?.version else panic("a holder is there")
+  @rounds.get_or_insert(save.document, []).push(Round {
+    first: span.first,
+    began: span.began,
+    ended: max(span.ended, save.rows[save.rows.size - 1].at),
+    has_gaps,
+    trials: Trigger.all.map(trigger => try_at_events(trigger, cues, save.rows, has_gaps)),
+    longest_pause: longest_pause(cues),
+    stretches: save.rows
+      .chunks_by(row => sight(row))
+      .map(run => Stretch { since: run[0].at, sight: sight(run[0]) }),
+    left: Contents { id: file.id, version },
+  })
 }
 
 // No save that's yet to be added may begin before `time`.
 pub fn Listener.forget_before(edit self, past: History, time: Duration) {
   @originals.forget(past)
-  for _, edit channel in @channels { channel.cues = channel.cues.filter(cue => cue.at >= time) }
+  for name, edit channel in @channels {
+    channel.cues = channel.cues.filter(cue => cue.at >= time)
+    saved: List<Contents> = @rounds.get(name)?.map(round => round.left) else []
+    channel.lulls.forget_before(time, Set.of(saved))
+  }
 }
 
 // Returns one for each document, in the order of their first reports.
 pub fn Listener.scorecards(self, has_lost_events: Bool) -> List<Scorecard> {
-  @rounds.map((document, rounds) => {
-    scores =
-      instant.map(trigger => Score { trigger, trials: rounds.map(round => round.trials[trigger]) })
-    Scorecard { document, advice: triggers.advise(scores, has_lost_events), scores }
+  @rounds.map((document, reported) => {
+    rounds = reported.sorted_by(round => round.first)
+    quiet_time =
+      lulls.quiet_time(rounds.map(round => round.longest_pause).max() else panic("it was saved"))
+    scores = Trigger.all.map(trigger => {
+      if trigger is :quiet {
+        Score { trigger, trials: try_quiet(quiet_time, rounds, @channels[document].lulls) }
+      } else {
+        Score { trigger, trials: rounds.map(round => round.trials[Int(trigger)]) }
+      }
+    })
+
+    Scorecard { document, quiet_time, advice: triggers.advise(scores, has_lost_events), scores }
   })
 }
 
@@ -103,8 +143,16 @@ fn Listener.tune_in(edit self, past: History, step: Step) {
   @originals.add(step.name, file)
 }
 
+fn Listener.note_contents(edit self, past: History, name: Str, at: Duration) {
+  edit channel = @channels.get(name) else return
+  contents = past.holder(name).map(file => Contents { id: file.id, version: file.last().version })
+  channel.lulls.note_contents(at, contents)
+}
+
 fn Listener.hear(edit self, name: Str, cue: Cue) {
-  if edit @channels.get(name) is some(channel) { channel.cues.push(cue) }
+  edit channel = @channels.get(name) else return
+  channel.cues.push(cue)
+  if fires(:any_event, cue.signal) { channel.lulls.note_event(cue.at) }
 }
 
 fn Listener.hear_rename(edit self, from: Str, to: Str, cue: Cue) {
@@ -113,12 +161,42 @@ fn Listener.hear_rename(edit self, from: Str, to: Str, cue: Cue) {
 }
 
 fn Channel.cues_between(self, first: Int, last: Int) -> [Cue] {
-  @cues[
-    @cues.partition_point(cue => cue.index < first)..@cues.partition_point(cue => cue.index <= last)
-  ]
+  start = @cues.partition_point(cue => cue.index < first)
+  @cues[start..@cues.partition_point(cue => cue.index <= last)]
 }
 
-fn try_instant(trigger: Trigger, cues: [Cue], rows: [Row], has_gaps: Bool) -> Trial {
+fn longest_pause(cues: [Cue]) -> Duration {
+  events = cues.filter(cue => fires(:any_event, cue.signal))
+  var longest = 0s
+  for at in 1..events.size { longest = max(longest, events[at].at - events[at - 1].at) }
+  longest
+}
+
+// Returns a trial for each round.
+fn try_quiet(time: Duration, rounds: [Round], heard: Lulls) -> List<Trial> {
+  var sights = List.filled(rounds.size, List<Sight>())
+  for wait in heard.waits(time) {
+    // The next save's timeline may have begun, with its lock or its temporary file.
+    next = rounds.partition_point(round => round.began < wait.fired)
+    contents = heard.contents_before(wait.fired)
+    for at in [next - 1, next] {
+      found = rounds.get(at)?.sight_after(wait, contents) else continue
+      sights[at].push(found)
+      break
+    }
+  }
+
+  List.filled_by(rounds.size, at => Trial.of(sights[at], rounds[at].has_gaps))
+}
+
+// Returns none if the wait is no part of this save. One that outlasts the timeline reads what the
+// last row says, for as long as the document is what the save left.
+fn Round.sight_after(self, wait: Wait, contents: Contents?) -> Sight? {
+  if wait.began > @ended or (wait.fired > @ended and contents != @left) { return none }
+  @stretches.last_where(stretch => stretch.since < wait.fired)?.sight
+}
+
+fn try_at_events(trigger: Trigger, cues: [Cue], rows: [Row], has_gaps: Bool) -> Trial {
   firings = cues.filter(cue => fires(trigger, cue.signal))
   Trial.of(firings.map(cue => sight(row_at(rows, cue.index))), has_gaps)
 }

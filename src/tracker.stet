@@ -66,7 +66,7 @@ fn Tracker.examine(edit self, spans: [Span]) -> List<Finding> {
         @past.doubt(span.document, span.first, span.last)
       }
 
-      if edit @listener is some(it) { it.add_save(span, save) }
+      if edit @listener is some(it) { it.add_save(@past, span, save) }
     }
 
     findings.push(finding)

@@ -24,10 +24,12 @@ data WatchOptions {
   quiet: Pause = 500ms,  // a save is over once its document has been left alone this long
   patience: Pause = 3s,  // the same, for a document that's new, missing or may still be open
   duration: Pause?,      // stop after this long
+  triggers: Bool,        // end by saying what a plugin should wait for
 }
 
 data PracticeOptions {
   pace: Pace = default_pace,  // how long a saver waits after each step
+  triggers: Bool,             // after each saver, say what a plugin should wait for
 }
 
 data ImitateOptions {
@@ -63,12 +65,13 @@ fn watch(folder: cli.File, options: WatchOptions) -> u8 {
   claim never uses programs
 
   rules = Rules { quiet: options.quiet, patience: options.patience, document: options.document }
-  var session = Session.start(folder.path(), rules)
+  var session = Session.start(folder.path(), rules, options.triggers)
   Console.print(
     "Watching \"{report.shown(folder.text())}\". Save a few times, then press Ctrl-C.\n"
   )
   tasks.cancel_when(() => session.run(), () => { _ = tasks.sleep(options.duration else forever) })
   Console.print(session.tally.summary())
+  for text in session.trigger_reports() { Console.print("\n{text}") }
   if session.has_lost_folder() {
     io.report(1, "how-it-saves: {folder} was removed or moved")
   } else {
@@ -80,7 +83,11 @@ fn run(command: Subcommand) -> u8 {
   match command {
     :watch(folder, options) => watch(folder, options)
     :practice(chosen, options) => {
-      practice.run(if chosen.is_empty() { Saver.all[..] } else { chosen[..] }, options.pace)
+      practice.run(
+        if chosen.is_empty() { Saver.all[..] } else { chosen[..] },
+        options.pace,
+        options.triggers,
+      )
       0
     }
     :imitate(saver, options) => {

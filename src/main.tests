@@ -10,6 +10,7 @@ test "a watch with no saves says so" with scenarios {
   with_folder(() => {
     result = run_command("watch work --for 2s")
     expect result.exit_code == 0 and result.stdout.contains("No saves were seen.")
+    expect run_command("watch work --for 2s --triggers") == result
   })
 }
 

@@ -2,7 +2,9 @@
 import printf
 import unicode
 import ./history { Action }
+import ./listener { Scorecard }
 import ./timeline { Row, Save }
+import ./triggers { Outcome, Trigger }
 import ./verdict { Verdict }
 
 const flush_notice = "can't be seen from file events, so none of this says what a power cut leaves"
@@ -250,4 +252,28 @@ pub fn Tally.summary(self) -> Text {
   }
 
   "{@saves.with_noun("save", "saves")} in all\n{unicode.format_table(table, [:right, :right, :right]).trim_end()}"
+}
+
+pub fn trigger_report(card: Scorecard) -> Text {
+  var table: List<List<Text>> = [Outcome.all.map(outcome => "{outcome}") + ["trigger"]]
+  for score in card.scores {
+    counts = Outcome.all.map(outcome => "{score.trials.count(trial => trial.outcome() == outcome)}")
+    table.push(counts + [trigger_title(card, score.trigger)])
+  }
+
+  advice = match card.advice {
+    :use(trigger) => "use {trigger_title(card, trigger)}"
+    :try_out(trigger) => "try {trigger_title(card, trigger)}, but check what you read"
+    :no_trigger => "no trigger was seen to work"
+  }
+
+  saves = card.scores[0].trials.size.with_noun("save", "saves")
+  lines = unicode.format_table(table, [:right, :right, :right, :right])
+  "Triggers for {shown(card.document)}, over {saves}\n{lines}Advice: {advice}"
+}
+
+fn trigger_title(card: Scorecard, trigger: Trigger) -> Text {
+  if trigger is not :quiet { return trigger.title }
+  time = card.quiet_time
+  "{trigger.title} for {if time < 1s { "{time.ms()} ms" } else { "{time.seconds()} s" }}"
 }

@@ -1,5 +1,6 @@
 import ./grouping { Grouper, Rules, Span }
 import ./history { History }
+import ./scenes
 import ./script
 import ./timeline
 
@@ -180,4 +181,43 @@ fn report_on(past: History, span: Span) {
   if timeline.examine(past, span, 500ms) is some(:save(save)) {
     expect save_report(1, save).contains("Flush    can't be seen")
   }
+}
+
+fn triggers_after(steps: Str) -> Text { trigger_report(scenes.play(steps).scorecards()[0]) }
+
+test "the table of triggers" {
+  rename = "rename doc.txt.tmp doc.txt"
+  steps = "write doc.txt.tmp 4893; {rename}; wait 4000; write doc.txt.tmp 4896; {rename}"
+  expect triggers_after(steps) == """
+    Triggers for doc.txt, over 2 saves
+    good  early  missed  uncertain  trigger
+       0      0       2          0  close
+       2      0       0          0  rename
+       2      0       0          0  close or rename
+       2      0       0          0  quiet for 100 ms
+       2      0       0          0  any event
+       0      0       2          0  the file itself
+    Advice: use rename
+    """
+}
+
+test "a trigger that's only to be tried" {
+  expect triggers_after("write doc.txt 4866") == """
+    Triggers for doc.txt, over 1 save
+    good  early  missed  uncertain  trigger
+       0      0       0          1  close
+       0      0       1          0  rename
+       0      0       0          1  close or rename
+       0      0       0          1  quiet for 200 ms
+       0      1       0          0  any event
+       0      0       0          1  the file itself
+    Advice: try close, but check what you read
+    """
+}
+
+test "the advice says how long to wait, or that nothing worked" {
+  halves = "die doc.txt 1000; wait 250; put doc.txt 1000 3893; close doc.txt"
+  expect triggers_after(halves).ends_with("\nAdvice: use quiet for 1 s")
+  expect triggers_after("map doc.txt; close doc.txt")
+    .ends_with("\nAdvice: no trigger was seen to work")
 }

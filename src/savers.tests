@@ -39,3 +39,23 @@ test "the watcher works out what each saver did" {
   [_, _, line] = watch.tally.summary().lines()[..] else panic("there's one kind of save")
   expect line.words().list().join(" ") == expected(saver)
 }
+
+test "and what to wait for with each, if it's asked" {
+  saver = each(Saver.all)
+  is_asked = each(true, false)
+  create_document("top")
+  var watch = Session.start("top", Rules {}, tries_triggers: is_asked)
+  tasks.cancel_when(
+    () => watch.run(),
+    () => {
+      save(saver, "top", 40ms) catch _ { panic("the disk works") }
+    },
+  )
+  advice = if saver is :rename | :swap { "Advice: use rename" } else { "Advice: use close" }
+  reports = watch.trigger_reports()
+  expect if is_asked {
+    reports.size == 1 and reports[0].ends_with(advice)
+  } else {
+    reports.is_empty()
+  }
+}

@@ -18,10 +18,13 @@ pub type Session {
   growing: Set<Text> = Set(),  // the files whose appends are only counted
 }
 
-pub fn Session.start(folder: Path, take rules: Rules) -> Session {
+pub fn Session.start(folder: Path, take rules: Rules, tries_triggers: Bool = false) -> Session {
   claim never uses files except [Watch, Fs.list_with_stat, Fs.stat_path, FileInfo.stat]
 
-  var session = Session { watcher: Watcher.open(folder), tracker: Tracker.new(rules) }
+  var session = Session {
+    watcher: Watcher.open(folder),
+    tracker: Tracker.new(rules, tries_triggers),
+  }
 
   // This confirms the first sizes, before anyone is told to go ahead and save.
   session.take_in(session.watcher.poll(0s))
@@ -29,6 +32,11 @@ pub fn Session.start(folder: Path, take rules: Rules) -> Session {
 }
 
 pub fn Session.has_lost_folder(self) -> Bool { @watcher.has_ended }
+
+// Returns one for each saved document, if triggers were asked for.
+pub fn Session.trigger_reports(self) -> List<Text> {
+  @tracker.scorecards().map(card => report.trigger_report(card))
+}
 
 // Watches until the task is canceled or the folder is gone, and then reports what's unfinished.
 pub fn Session.run(edit self) {

@@ -98,3 +98,25 @@ test "lost events are announced at once, and spoil the save around them" {
 
   expect summary.ends_with("0          1          0  a         unknown")
 }
+
+test "events that are lost at any time in the watch leave a trigger only to be tried" {
+  is_loss_first = each(true, false)
+  var session = Session.start("top", Rules {}, tries_triggers: true)
+  tasks.cancel_when(
+    () => session.run(),
+    () => {
+      if is_loss_first { Watch.emit(-1, :events_lost, false, 0, "") }
+      pause(5m)
+      _ = tasks.all(() => overwrite("top/a", 31), () => overwrite("top/b", 41))
+      pause(5m)
+      if not is_loss_first { Watch.emit(-1, :events_lost, false, 0, "") }
+      pause()
+    },
+  )
+
+  expect session.trigger_reports().size == 2
+  for text in session.trigger_reports() {
+    expect text.contains("1      0       0          0  close\n")
+    expect text.ends_with("Advice: try close, but check what you read")
+  }
+}

@@ -3,6 +3,7 @@
 set -eu
 
 watcher=
+options=
 trap '[ -z "$watcher" ] || kill -KILL "$watcher" 2> /dev/null' EXIT
 
 fail() { echo "$scene: $1"; cat out; exit 1; }
@@ -19,7 +20,7 @@ await() {
 
 # Starts a scene with a folder that holds one document.
 prepare() { scene=$1; rm -rf work; mkdir work; seq 1000 > work/doc.txt; }
-start() { : > out; "$PROGRAM" watch work --quiet "${1:-5s}" --patience "${2:-10s}" > out & watcher=$!; await Watching; }
+start() { : > out; "$PROGRAM" watch work --quiet "${1:-5s}" --patience "${2:-10s}" $options > out & watcher=$!; await Watching; }
 stop() { kill -TERM "$watcher"; wait "$watcher" || fail "exit code $?"; watcher=; }
 step() { sleep 0.3; }
 
@@ -140,3 +141,48 @@ start 2> err; rm -r work
 code=0; wait "$watcher" || code=$?; watcher=
 [ "$code" = 1 ] && grep -q "removed or moved" err || fail "exit code $code"
 expect "doc.txt was removed, and nothing took its place"
+
+scene="practice, with triggers"
+"$PROGRAM" practice --pace 150ms --triggers linked swap > out
+[ "$(grep -e '^==' -e ^Advice out | cut -d ' ' -f 2,3 | xargs)" = "linked: a use close swap: a use rename" ] ||
+  fail "wrong advice"
+
+options=--triggers
+
+prepare "a save in place, and one by a rename"
+start; { step; seq 2000; step; } > work/doc.txt; step; sed -i s/1/one/ work/doc.txt; stop
+expect "Triggers for doc.txt, over 2 saves"; expect "Advice: use close or rename"
+expect "1      0       1          0  the file itself"
+
+prepare "a new file isn't the file itself, whatever its inode's number"
+start; rm work/doc.txt; step; seq 2000 > work/doc.txt; stop
+expect "0      0       1          0  the file itself"; expect "Advice: use close"
+
+prepare "a save through another hard link"
+ln work/doc.txt work/other.txt
+start; seq 2000 > work/other.txt; stop
+grep -A 8 "^Triggers for doc.txt" out | grep -qx "Advice: use the file itself" || fail "doc.txt's advice"
+grep -A 8 "^Triggers for other.txt" out | grep -qx "Advice: use close" || fail "other.txt's advice"
+
+prepare "a save through a memory map"
+touch -d 2001-01-01 work/doc.txt
+start; python3 -c '
+import mmap
+with open("work/doc.txt", "r+b") as file, mmap.mmap(file.fileno(), 0) as pages: pages[0] = 65'
+stop; expect "0      0       0          1  rename"; expect "Advice: no trigger was seen to work"
+
+prepare "a save by renaming folders"
+mkdir work/book; seq 10 > work/book/text
+start; mkdir work/book.new; step; seq 20 > work/book.new/text; step
+mv work/book work/book.old; mv work/book.new work/book; stop
+[ "$(grep -c "^   0      0       1          0  " out)" = 6 ] || fail "all six are missed"
+
+prepare "100,000 writes and closes in one save"
+start; python3 -c '
+import time
+for count in range(100000):
+    with open("work/doc.txt", "a") as file: file.write("line")
+    if count % 100 == 0: time.sleep(0.001)'
+began=$(date +%s); stop; took=$(($(date +%s) - began))
+tail -n 9 out > summary; mv summary out
+expect "Triggers for doc.txt"; [ "$took" -lt 30 ] || fail "the report took $took s"

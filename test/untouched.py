@@ -57,19 +57,21 @@ write("work/sub/inner.txt", "old")
 spy = spy_on("work", "work/sub")
 alone = save(spy, 0)
 
-command = [os.environ["PROGRAM"], "watch", "work", "--for", "60s"]
-watcher = subprocess.Popen(command, stdout=subprocess.PIPE, text=True)
-try:
-    assert watcher.stdout.readline().startswith("Watching")
-    watched = save(spy, 0.1)
-    watcher.send_signal(signal.SIGTERM)
-    report = watcher.communicate()[0]
-finally:
-    watcher.kill()
+for options in [], ["--triggers"]:
+    command = [os.environ["PROGRAM"], "watch", "work", "--for", "60s", *options]
+    watcher = subprocess.Popen(command, stdout=subprocess.PIPE, text=True)
+    try:
+        assert watcher.stdout.readline().startswith("Watching")
+        watched = save(spy, 0.1)
+        watcher.send_signal(signal.SIGTERM)
+        report = watcher.communicate()[0]
+    finally:
+        watcher.kill()
 
-watched += news(spy)
-assert "2 saves in all" in report, report
-assert watched == alone, f"the saver alone did {alone}, but with the watcher there was {watched}"
+    watched += news(spy)
+    assert "2 saves in all" in report, report
+    assert report.count("Advice: ") == 2 * len(options), report
+    assert watched == alone, f"the saver alone did {alone}, but with the watcher there was {watched}"
 
 # A read would have been noticed.
 with open("work/doc.txt") as file:

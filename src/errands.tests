@@ -1,6 +1,7 @@
 // Checks the reports against the truth, for whole-file operations in any order. The applications in
 // src/truth.tests keep to a method, so the sequences that nobody planned are tried here.
 import ./habits { Pause, Small }
+import ./plugins
 import ./timeline { Row, Save }
 import ./world { Call, Conditions, Operation, Snapshot, Turn, World }
 
@@ -198,4 +199,14 @@ test "no report is false, in whatever order files are written, copied, linked, r
   turns: List<Turn>,
 ) {
   for errands in lists { check(errands, turns) }
+}
+
+test "and a plugin fares as the table of triggers says" (lists: [Errands; 32], turns: List<Turn>) {
+  for errands in lists {
+    [asked, unasked] = [true, false].map(tries_triggers => {
+      world.run([("doc", "aaa")], plan(errands).operations, Conditions { turns, tries_triggers })
+    })[..] else panic("there are two")
+
+    plugins.check(asked, unasked)
+  }
 }

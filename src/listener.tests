@@ -110,6 +110,9 @@ test "it fires on whatever the document is when it's closed" {
 test "a new document's first file is the one that was created" {
   disk = play("write new 5; wait 4000; write new 6; wait 4000; remove new; write new 7")
   expect card_of(disk, "new").marks().ends_with(" ggm")
+
+  // Nobody could have watched it before it had the name.
+  expect card_of(play("write t 5; rename t new"), "new").marks_of(:file_itself) == "m"
 }
 
 test "a close that's in no timeline counts for no save" {

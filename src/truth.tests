@@ -2,6 +2,7 @@
 // the watcher falls behind at random, and the kernel merges and drops events.
 import ./grouping { Rules }
 import ./habits { Application, Copying, Habit, Hitch, Lock, Renaming, Small, Way }
+import ./plugins
 import ./timeline { Row, Save }
 import ./world { Conditions, Snapshot, Turn, World }
 
@@ -28,7 +29,11 @@ pub data Story {
 // A test gets only a few hundred runs, and most mistakes need thousands of stories to show.
 pub type Stories = [Story; 16]
 
-pub fn observe(story: Story, queue_limit: Int = 1000) -> (World, List<Application>) {
+pub fn observe(
+  story: Story,
+  queue_limit: Int = 1000,
+  tries_triggers: Bool = false,
+) -> (World, List<Application>) {
   neighbor = story.neighbor.document
   applications: List<Application> = [
     habits.plan("doc", "abcd", 1000, story.habits, exists: not story.is_new),
@@ -44,7 +49,7 @@ pub fn observe(story: Story, queue_limit: Int = 1000) -> (World, List<Applicatio
 
   if not story.is_new { files.push(("doc", habits.first_version("a"))) }
   rules = Rules { document: if story.follows_one { "doc" } else { none } }
-  conditions = Conditions { turns: story.turns, queue_limit, rules }
+  conditions = Conditions { turns: story.turns, queue_limit, rules, tries_triggers }
   (world.run(files, applications.flat_map(it => it.operations), conditions), applications)
 }
 
@@ -158,6 +163,16 @@ test "or when events are lost" (stories: Stories, room: Small) {
   for story in stories {
     (disk, applications) = observe(story, queue_limit: room * 2)
     for application in applications { check(disk, application) }
+  }
+}
+
+test "a plugin fares as the table of triggers says" (stories: Stories, room: Small?) {
+  queue_limit = (room else 500) * 2
+  for story in stories {
+    plugins.check(
+      observe(story, queue_limit, tries_triggers: true).0,
+      observe(story, queue_limit).0,
+    )
   }
 }
 

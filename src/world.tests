@@ -43,9 +43,10 @@ pub data Notice { time: Int, name: Text, kind: ChangeKind, move_id: Int, is_fold
 // What every file held, from this time until the next snapshot.
 pub data Snapshot { time: Int, files: Map<Text, Text> }
 
-type Content { text: Text, modified: Int }
+// Unlike an inode's number, a serial number is never reused.
+type Content { text: Text, modified: Int, serial: Int }
 
-type Disk { inodes: Map<Text, Int> = Map(), contents: Map<Int, Content> = Map() }
+type Disk { inodes: Map<Text, Int> = Map(), contents: Map<Int, Content> = Map(), made: Int = 0 }
 
 pub type World {
   pub readonly snapshots: List<Snapshot> = [],
@@ -56,6 +57,8 @@ pub type World {
   conditions: Conditions,
   now: Int = 0,
   disk: Disk = Disk {},
+  first_serials: Map<Text, Int> = Map(),
+  closes: Map<Text, List<Int>> = Map(),  // of each name's first file, once it has had the name
   folders: List<Text> = [],
   watched: Set<Text> = Set(),
   queue: List<Notice> = [],
@@ -106,6 +109,8 @@ pub fn World.saves(self, document: Str) -> List<Save> {
 
 pub fn World.scorecards(self) -> List<Scorecard> { @tracker.scorecards() }
 
+pub fn World.closes_of_first_file(self, name: Str) -> List<Int> { copy @closes.get(name) else [] }
+
 // Returns the states that the disk was in, from `start` until just before `end`.
 pub fn World.between(self, start: Int, end: Int) -> [Snapshot] {
   first = @snapshots.partition_point(snapshot => snapshot.time <= start) - 1
@@ -127,10 +132,13 @@ fn Disk.create(edit self, name: Str, text: Str, now: Int) {
   var inode = 1
   while @inodes.values().has(inode) { inode += 1 }
   @inodes[name] = inode
-  @contents[inode] = Content { text, modified: now }
+  @made += 1
+  @contents[inode] = Content { text, modified: now, serial: @made }
 }
 
 fn Disk.text(self, name: Str) -> Text { @contents[@inodes[name]].text }
+
+fn Disk.serial(self, name: Str) -> Int { @contents[@inodes[name]].serial }
 
 fn Disk.look(self, name: Str) -> Look {
   inode = @inodes.get(name) else return Look { ..script.look(0, 0), is_regular: false }
@@ -139,6 +147,7 @@ fn Disk.look(self, name: Str) -> Look {
 
 fn World.take_snapshot(edit self) {
   files = Map.of(@disk.inodes.keys(), name => (name, @disk.text(name)))
+  for name, _ in files { _ = @first_serials.get_or_insert(name, @disk.serial(name)) }
   @snapshots.push(Snapshot { time: @now, files })
 }
 
@@ -154,7 +163,13 @@ fn World.perform(edit self, name: Str, call: Call) {
     }
     :resize(size) => @set(name, @disk.text(name).first_bytes(size))
     :change_unheard => @disk.contents[@disk.inodes[name]].modified = @now
-    :close => @notify(name, :closed_after_write)
+    :close => {
+      for first_name, serial in @first_serials {
+        if serial == @disk.serial(name) { @closes.get_or_insert(first_name, []).push(@now) }
+      }
+
+      @notify(name, :closed_after_write)
+    }
     :remove => if @disk.inodes.swap_remove(name) is not none { @notify(name, :removed) }
     :rename(to) if @folders.has(name) => @rename_folder(name, to)
     :rename(to) => {
@@ -198,7 +213,7 @@ fn World.rename_folder(edit self, from: Str, to: Str) {
 }
 
 fn World.set(edit self, name: Str, take text: Text) {
-  @disk.contents[@disk.inodes[name]] = Content { text, modified: @now }
+  @disk.contents[@disk.inodes[name]] = Content { text, modified: @now, serial: @disk.serial(name) }
   @notify(name, :written)
 }
 

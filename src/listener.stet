@@ -113,8 +113,18 @@ pub fn Listener.forget_before(edit self, past: History, time: Duration) {
   }
 }
 
+pub spec fn backs(card: Scorecard, trigger: Trigger) -> Bool {
+  any score in card.scores {
+    score.trigger == trigger and every trial in score.trials { triggers.is_sound(trial) }
+  }
+}
+
 // Returns one for each document, in the order of their first reports.
 pub fn Listener.scorecards(self, has_lost_events: Bool) -> List<Scorecard> {
+  claim every card in result {
+    if card.advice is :use(trigger) { not has_lost_events and backs(card, trigger) }
+  }
+
   @rounds.map((document, reported) => {
     rounds = reported.sorted_by(round => round.first)
     quiet_time =
@@ -196,9 +206,32 @@ fn Round.sight_after(self, wait: Wait, contents: Contents?) -> Sight? {
   @stretches.last_where(stretch => stretch.since < wait.fired)?.sight
 }
 
+spec fn is_woken(trigger: Trigger, signal: Signal) -> Bool {
+  match trigger {
+    :close => signal is :closed
+    :rename => signal is :moved_to
+    :close_or_rename => signal is :closed | :moved_to
+    :quiet => false
+    :any_event => signal is not :original_closed
+    :file_itself => signal is :original_closed
+  }
+}
+
 fn try_at_events(trigger: Trigger, cues: [Cue], rows: [Row], has_gaps: Bool) -> Trial {
+  // It's sound exactly if every firing was safe to read, and one of them was on the new version.
+  claim triggers.is_sound(result)
+    == (not has_gaps
+      and (every cue in cues {
+        not is_woken(trigger, cue.signal) or row_at(rows, cue.index).reading is :complete
+      })
+      and any cue in cues {
+        is_woken(trigger, cue.signal) and not row_at(rows, cue.index).is_old_version
+      })
+
   firings = cues.filter(cue => fires(trigger, cue.signal))
-  Trial.of(firings.map(cue => sight(row_at(rows, cue.index))), has_gaps)
+  sights = firings.map(cue => sight(row_at(rows, cue.index)))
+  prove every cue in firings { sights.has(sight(row_at(rows, cue.index))) }
+  Trial.of(sights, has_gaps)
 }
 
 // A write is folded into an earlier row only if every row since has its verdicts.

@@ -20,6 +20,8 @@ pub fn Lulls.new() -> Lulls { Lulls {} }
 
 // Returns the first of 100 ms, 200 ms, 500 ms, 1 s and so on that's more than twice the pause.
 pub fn quiet_time(longest_pause: Duration) -> Duration {
+  claim result > longest_pause * 2
+
   var unit = shortest_wait
   loop {
     for factor in [1, 2, 5] {

@@ -3,6 +3,7 @@ import ./history { History }
 import ./scenes
 import ./script
 import ./timeline
+import ./tracker { Tracker }
 
 fn first_save(text: Str) -> Save {
   (past, spans) = script.play(text)
@@ -175,6 +176,21 @@ test "any events at all can be reported on" (noise: List<Noise>) {
   }
 
   for span in grouper.take_all(past) { report_on(past, span) }
+}
+
+test "and triggers can be tried on them" (noise: List<Noise>) {
+  var tracker = Tracker.new(Rules {}, tries_triggers: true)
+  events = script.events("have a 1 2; {noise.map(item => item.text()).join("; ")}")
+  for event in events {
+    _ = tracker.take_due(event.at)
+    tracker.note(event)
+  }
+
+  _ = tracker.take_all()
+  has_loss = events.any(event => event.change is :lost(_))
+  for card in tracker.scorecards() {
+    expect not (trigger_report(card).contains("Advice: use") and has_loss)
+  }
 }
 
 fn report_on(past: History, span: Span) {

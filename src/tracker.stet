@@ -49,6 +49,11 @@ pub fn Tracker.take_all(edit self) -> List<Finding> { @examine(@grouper.take_all
 
 // Says how each trigger did in the saves that have been taken.
 pub fn Tracker.scorecards(self) -> List<Scorecard> {
+  // Nobody is told to use a trigger after a loss, or one that any save showed to be unsound.
+  claim every card in result {
+    if card.advice is :use(trigger) { @past.last_loss is none and listener.backs(card, trigger) }
+  }
+
   (@listener else return []).scorecards(has_lost_events: @past.last_loss is not none)
 }
 

@@ -30,6 +30,12 @@ pub data Score { trigger: Trigger, trials: List<Trial> }
 pub type Advice = use(Trigger) | try_out(Trigger) | no_trigger
 
 pub fn Trial.of(sights: [Sight], has_gaps: Bool) -> Trial {
+  claim is_sound(result)
+    == (not has_gaps
+      and sights.has(:new_version)
+      and not sights.has(:broken)
+      and not sights.has(:uncertain))
+
   Trial {
     has_gaps,
     broken: sights.count(sight => sight is :broken),

@@ -230,7 +230,6 @@ fn try_at_events(trigger: Trigger, cues: [Cue], rows: [Row], has_gaps: Bool) -> 
 
   firings = cues.filter(cue => fires(trigger, cue.signal))
   sights = firings.map(cue => sight(row_at(rows, cue.index)))
-  prove every cue in firings { sights.has(sight(row_at(rows, cue.index))) }
   Trial.of(sights, has_gaps)
 }
 

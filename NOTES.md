@@ -105,8 +105,8 @@
   in that same time, and stays.
 - A file that stays open and only grows is shown once. Its later writes are only counted.
 - A change of mode, owner or times is no event for a trigger. A swap is a rename each way.
-- A wait for quiet counts for one save: the latest to have touched the document when the wait ends,
-  even through another hard link. If it ends at the very time of an event, it comes first.
+- A wait for quiet counts for at most one save: the latest to have touched the document when the wait
+  ends, even through another hard link. If it ends at the very time of an event, it comes first.
 - Pauses in a save with gaps count toward TIME, which goes on 20 s, 50 s, 100 s, always in seconds.
 - The file itself is heard from when it gets the document's name. It's followed through renames and
   hard links, but not once it has left the folder.

@@ -109,7 +109,8 @@
   ends, even through another hard link. If it ends at the very time of an event, it comes first.
 - Pauses in a save with gaps count toward TIME, which goes on 20 s, 50 s, 100 s, always in seconds.
 - The file itself is heard from when it gets the document's name. It's followed through renames and
-  hard links, but not once it has left the folder.
+  hard links, but not once it has left the folder. One that came and went in a new folder before that
+  could be watched doesn't count.
 - `watch` exits with 0 when it's stopped, with 1 if its folder can't be watched or goes away, and
   with 2 for a wrong option. The verdicts don't affect the code.
 - `imitate` changes only imitation.txt and its `~`, `.tmp` and `.lock`. `practice` works in a

@@ -147,11 +147,20 @@ fn Disk.look(self, name: Str) -> Look {
 
 fn World.take_snapshot(edit self) {
   files = Map.of(@disk.inodes.keys(), name => (name, @disk.text(name)))
-  for name, _ in files { _ = @first_serials.get_or_insert(name, @disk.serial(name)) }
   @snapshots.push(Snapshot { time: @now, files })
 }
 
+// Nothing is known of a new folder's files until the watcher has got to it.
+fn World.is_in_view(self, name: Str) -> Bool {
+  (folder, some(_)) = name.cut_last('/') else return true
+  @watched.has(folder)
+}
+
 fn World.perform(edit self, name: Str, call: Call) {
+  for known in @disk.inodes.keys().filter(known => @is_in_view(known)) {
+    _ = @first_serials.get_or_insert(known, @disk.serial(known))
+  }
+
   match call {
     :create => {
       @disk.create(name, "", @now)
@@ -222,9 +231,8 @@ fn World.notify_move(edit self, from: Str, to: Str, move_id: Int) {
   @notify(to, :moved_here, move_id)
 }
 
-// Nothing is reported from a new folder until the watcher has got to it.
 fn World.notify(edit self, name: Str, kind: ChangeKind, move_id: Int = 0) {
-  if name.cut_last('/') is (folder, some(_)) and not @watched.has(folder) { return }
+  if not @is_in_view(name) { return }
   notice = Notice { time: @now, name, kind, move_id, is_folder: @folders.has(name) }
   @notices.push(notice)
   if @queue.size >= @conditions.queue_limit { @has_overflowed = true }

@@ -45,7 +45,9 @@ pub fn Watcher.open(top: Path) -> Watcher {
 
   var watcher = Watcher { top, handle, started: Clock.monotonic() }
   watcher.add_listing(watcher.explore(""), is_late: false)
-  _ = watcher.catch_up()
+
+  // This takes the first looks. At 0s no event is ready yet, however long the listing took.
+  _ = watcher.feed.catch_up(0s, name => look_at(top, name))
   watcher
 }
 

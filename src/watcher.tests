@@ -31,6 +31,13 @@ test "it starts with all that's there" {
     == ["a found", "sub found", "sub/b found", "sub is seen", "a has 5", "sub/b has 3"]
 }
 
+test "even if there's so much that noting it takes a while" {
+  start = Clock.monotonic()
+  for taken in [0s, 0s, 1s] { Clock.monotonic.answer_next(start + taken) }
+  var watcher = Watcher.open("top")
+  expect watcher.news().has("a found")
+}
+
 test "a renamed folder is still watched, under its new name" {
   var watcher = Watcher.open("top")
   _ = watcher.news()

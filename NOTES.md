@@ -1,16 +1,13 @@
 # Notes
 
 ## Open questions
-- **Does a file that was gone too soon to inspect give a save "gaps", for the triggers?** We say no:
-  only lost events and a change with no event do. Every event of such a save is known, and its timeline
-  says when reading was uncertain, though its Crash line may say "the evidence has gaps". The
-  alternative leaves a fast saver with a brief backup with no trigger at all.
-- **Does an event that's in no save's timeline count for a save?** We say no, so a close with no write,
-  long after a rename, doesn't make close good. It does restart a wait for quiet. If the document goes
-  for good before that wait ends, the save is missed, and not early.
-- **Which folder is watched once a document's folder has been replaced?** We say the one that has its
-  path, as if the plugin renewed its watch at once. The alternative is that the first five triggers
-  miss every later save.
+- **May a report still name an ignored file?** We say yes, as the reason for a verdict or a doubt, as
+  in "safe in doc.txt~". It may be the only complete copy, so rules 1 and 3 need it as evidence.
+- **What if an ignored file's event changes a verdict?** It still gets no row. The row before it then
+  says when its own verdict ended, as in "NO COMPLETE COPY, until 200.0 ms", and the Crash and Reading
+  lines count every event. The alternative is to show such an event after all.
+- **Is it a save when an ignored document that's at rest is renamed to a free name that isn't ignored?**
+  We say no, as without `--ignore`, so nothing is printed. The alternative is a first save of that name.
 
 ## Rules that must always hold
 1. A moment is called dangerous only when the evidence shows no complete copy in the folder.
@@ -33,6 +30,9 @@
    never when reading was unsafe or uncertain.
 9. After lost events, I'm never told to use a trigger, only to try one.
 10. Asking for triggers changes no save's verdicts, and rule 6 still holds.
+11. An ignored file never gets a report or a table of its own.
+12. Every save of a document that isn't ignored is still reported, with the same method and verdicts.
+13. Without `--ignore`, nothing is left out.
 
 ## Other rules
 - A complete copy is the old or the new document itself, under any name, or a finished file that is
@@ -43,7 +43,8 @@
   unrelated one only stops a moment from being called dangerous, and a lock file changes nothing.
 - The crash that's judged is the application's. What a power cut leaves depends on flushes.
 - Subfolders are watched too, and symbolic links aren't followed. A subfolder that can't be watched
-  gets a warning, and then no moment is called dangerous, since it might hold a copy.
+  gets a warning, unless it's ignored and `--document` isn't in it. Either way no moment is then
+  called dangerous, since it might hold a copy.
 - If a save replaces a symbolic link, the old size isn't known, so any file may hold a copy.
 - A write through one hard link is a save of every document that's linked to it. The timeline shows
   it under the document's name, though a plugin that watches the folder gets the link's.
@@ -104,6 +105,12 @@
 - A new name that goes within `--patience` gets no line. Its saves are reported only if it comes back
   in that same time, and stays.
 - A file that stays open and only grows is shown once. Its later writes are only counted.
+- For the triggers, only lost events and a change with no event give a save gaps. A file that was gone
+  too soon to inspect doesn't, though its Crash line may say "the evidence has gaps".
+- An event that's in no save's timeline counts for no save, so a close with no write, long after a
+  rename, doesn't make close good. It does restart a wait for quiet. If the document goes for good
+  before that wait ends, the save is missed, and not early.
+- Once a document's folder has been replaced, a plugin is taken to watch the one that has its path.
 - A change of mode, owner or times is no event for a trigger. A swap is a rename each way.
 - A wait for quiet counts for at most one save: the latest to have touched the document when the wait
   ends, even through another hard link. If it ends at the very time of an event, it comes first.
@@ -111,6 +118,9 @@
 - The file itself is heard from when it gets the document's name. It's followed through renames and
   hard links, but not once it has left the folder. One that came and went in a new folder before that
   could be watched doesn't count.
+- A file is ignored by the name that it has at each event. A document that's renamed to an ignored name
+  still gets its line, and a write through an ignored hard link is still its save.
+- Lost events are announced, and make saves uncertain, even if they were all an ignored file's.
 - `watch` exits with 0 when it's stopped, with 1 if its folder can't be watched or goes away, and
   with 2 for a wrong option. The verdicts don't affect the code.
 - `imitate` changes only imitation.txt and its `~`, `.tmp` and `.lock`. `practice` works in a

@@ -3,12 +3,14 @@
 import ./absences { Absences }
 import ./history { History, Step }
 import ./names
+import ./patterns { Pattern }
 import ./rolling
 
 pub data Rules {
   quiet: Duration = 500ms,  // how long a finished document is left alone before its save is over
   patience: Duration = 3s,  // the same, for one that's new, missing or may still be open
   document: Text? = none,   // the only name to follow, whatever it looks like
+  ignored: List<Pattern> = [],
 }
 
 // A document that never rests is reported in pieces of this length.
@@ -255,6 +257,12 @@ fn Grouper.extend(
 
 pub fn Rules.follows(self, name: Str) -> Bool {
   if @document is some(chosen) { name == chosen } else { names.label(name) is :plain }
+}
+
+// An ignored file is followed and judged like any other, since it may be a document's temporary
+// file or its only copy. It's only left out of what's shown.
+pub fn Rules.ignores(self, name: Str) -> Bool {
+  @document != name and @ignored.any(pattern => pattern.matches(name))
 }
 
 fn Ongoing.is_young(self, now: Duration, rules: Rules) -> Bool {

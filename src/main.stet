@@ -6,6 +6,7 @@ import io
 import sockets
 import tasks
 import ./grouping { Rules }
+import ./patterns { Pattern }
 import ./practice
 import ./report
 import ./savers { Saver }
@@ -20,11 +21,12 @@ type Subcommand =
   | imitate(saver: Saver, ImitateOptions)  // save imitation.txt once, as one of those savers
 
 data WatchOptions {
-  document: Document?,   // follow only this file, given by its path within the folder
-  quiet: Pause = 500ms,  // a save is over once its document has been left alone this long
-  patience: Pause = 3s,  // the same, for a document that's new, missing or may still be open
-  duration: Pause?,      // stop after this long
-  triggers: Bool,        // end by saying what a plugin should wait for
+  document: Document?,    // follow only this file, given by its path within the folder
+  ignore: List<Ignored>,  // leave out what matches, as with '*.log', .git or 'out/v?'
+  quiet: Pause = 500ms,   // a save is over once its document has been left alone this long
+  patience: Pause = 3s,   // the same, for a document that's new, missing or may still be open
+  duration: Pause?,       // stop after this long
+  triggers: Bool,         // end by saying what a plugin should wait for
 }
 
 data PracticeOptions {
@@ -45,10 +47,15 @@ type Pause = Duration where it > 0s, "has to be more than 0s"
 type Document = Text
   where is_inner_path(it), "has to be a path within the folder, such as notes.txt"
 
+type Ignored = Text
+  where is_inner_path(it.trim_suffix("/")),
+    "has to be a name or a path within the folder, such as *.log or out/v?"
+
 Options is cli.Cli { command as "COMMAND" }
 
 WatchOptions is cli.Cli {
   document as "--document NAME"
+  ignore as "--ignore PATTERN"
   quiet as "--quiet TIME"
   patience as "--patience TIME"
   duration as "--for TIME"
@@ -64,7 +71,13 @@ fn watch(folder: cli.File, options: WatchOptions) -> u8 {
   claim never uses files except [Watch, Fs.list_with_stat, Fs.stat_path, FileInfo.stat]
   claim never uses programs
 
-  rules = Rules { quiet: options.quiet, patience: options.patience, document: options.document }
+  rules = Rules {
+    quiet: options.quiet,
+    patience: options.patience,
+    document: options.document,
+    ignored: options.ignore.map(text => Pattern(text)),
+  }
+
   var session = Session.start(folder.path(), rules, options.triggers)
   Console.print(
     "Watching \"{report.shown(folder.text())}\". Save a few times, then press Ctrl-C.\n"

@@ -28,6 +28,32 @@ test "mistakes on the command line" with scenarios {
   })
 }
 
+test "a pattern that's empty, or has a part that's empty, . or .., is a wrong option"
+    with scenarios {
+  pattern = each("''", "/", "/build", "build//", "a//b", ".", "./", "./a", "a/../b", "a/..")
+  with_folder(() => {
+    result = run_command("watch --ignore *.log --ignore {pattern} --for 100ms work")
+    expect result.exit_code == 2 and result.stdout == "" and result.stderr.contains("--ignore")
+  })
+}
+
+test "any other pattern is accepted" with scenarios {
+  with_folder(() => {
+    patterns = "--ignore *.log --ignore build/ --ignore no/such[file --ignore ..."
+    expect run_command("watch {patterns} --for 100ms work") == CommandResult {
+      exit_code: 0,
+      stdout: """
+        Watching "work". Save a few times, then press Ctrl-C.
+
+        No saves were seen. A document that's named like a lock or a backup needs --document.
+
+        """,
+    }
+
+    expect run_command("watch --help").stdout.contains("--ignore PATTERN")
+  })
+}
+
 test "practice says so if a saver fails" with scenarios {
   with_folder(() => {
     Exec.register("/proc/self/exe", exec.Script { code: 1 })

@@ -1,5 +1,6 @@
 // A short way to write what a saver does on the model disk, and to read what's reported.
 import ./grouping { Rules }
+import ./patterns { Pattern }
 import ./report
 import ./timeline { Save }
 import ./world { Call, Conditions, Operation, World }
@@ -23,6 +24,10 @@ pub fn play(
     rules,
     links,
   })
+}
+
+pub fn ignoring(patterns: Str) -> Rules {
+  Rules { ignored: patterns.words().map(text => Pattern(text)) }
 }
 
 // Returns a line for each finding.

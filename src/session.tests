@@ -1,6 +1,7 @@
 import io
 import system { Disks, FakeDisk, FakeStdout }
 import unix { FakeWatch }
+import ./scenes
 
 fn disk() -> FakeDisk {
   var made = FakeDisk.new()
@@ -119,4 +120,29 @@ test "events that are lost at any time in the watch leave a trigger only to be t
     expect text.contains("1      0       0          0  close\n")
     expect text.ends_with("Advice: try close, but check what you read")
   }
+}
+
+test "saves are numbered and counted without an ignored file that's saved at the same time" {
+  var session = Session.start("top", scenes.ignoring("a"), tries_triggers: true)
+  tasks.cancel_when(
+    () => session.run(),
+    () => {
+      for size in [41, 42] {
+        _ = tasks.all(() => overwrite("top/a", size - 10), () => overwrite("top/b", size))
+        pause(4s)
+      }
+    },
+  )
+
+  titles = Stdout.out.utf8_lossy()
+    .lines()
+    .filter(line => line.starts_with("Save"))
+    .map(line => "{line.cut(',').0}")
+  expect titles == ["Save 1: b", "Save 2: b"]
+  expect session.tally.summary() == """
+    2 saves in all
+    safe  uncertain  dangerous  document  method
+       0          0          2  b         overwrite in place
+    """
+  expect session.trigger_reports().map(text => "{text.cut(',').0}") == ["Triggers for b"]
 }

@@ -70,10 +70,11 @@ fn Tracker.examine(edit self, spans: [Span]) -> List<Finding> {
       } else {
         @past.doubt(span.document, span.first, span.last)
       }
-
-      if edit @listener is some(it) { it.add_save(@past, span, save) }
     }
 
+    // An ignored file's doubt is kept, since it may yet be renamed to a document's name.
+    if @rules.ignores(span.document) { continue }
+    if finding is :save(save) and edit @listener is some(it) { it.add_save(@past, span, save) }
     findings.push(finding)
   }
 

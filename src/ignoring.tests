@@ -1,6 +1,8 @@
 // What --ignore leaves out, and what it mustn't change.
 import ./grouping { Rules }
+import ./report
 import ./scenes { headlines, ignoring, play }
+import ./world { World }
 
 const by_rename = "write a temporary file, and rename it over the original"
 
@@ -9,7 +11,7 @@ test "a build, a log and git's files get no reports and no tables" {
   rename = "rename doc.txt.tmp doc.txt"
   disk = play(
     "{noise}; write doc.txt.tmp 4893; {rename}; wait 4000; {noise}; write doc.txt.tmp 4896; {rename}",
-    "doc.txt app.log .git/index build/out.bin",
+    "doc.txt app.log=30 .git/index=30 build/out.bin=30",
     ignoring("*.log .git build/"),
   )
 
@@ -63,4 +65,71 @@ test "what an ignored file's save may have left unfinished isn't safe to read un
   steps = "die a.log 100; wait 4000; rename a.log doc.txt; wait 4000; write doc.txt.lock 1; write doc.txt 4893"
   disk = play(steps, "a.log", ignoring("*.log"))
   expect disk.saves("doc.txt")[0].rows[0].reading == :unknown
+}
+
+fn report_of(disk: World, document: Str = "doc.txt") -> Text {
+  report.save_report(1, disk.saves(document)[0])
+}
+
+// Returns the time and the event of each row that's drawn.
+fn drawn(text: Str) -> List<Text> {
+  table = text.cut_text("a plugin reads\n").1 else panic("there's a timeline")
+  table.lines().map(line => line.trim().split_text("  ").list().first_items(2).join(" "))
+}
+
+test "an ignored lock gets no rows, and times still count from it" {
+  steps =
+    "write doc.txt.lock 12; write doc.txt 4893; remove doc.txt.lock; wait 4000; remove app.log"
+  disk = play(steps, "doc.txt app.log=30", ignoring("*.lock *.log"))
+  expect headlines(disk) == ["doc.txt, dangerous: overwrite in place"]
+  expect report_of(disk) == """
+    Save 1: doc.txt, 1.0 s into the watch
+      Method   overwrite in place
+      Crash    DANGEROUS: the folder held no complete copy from 250.0 to 400.0 ms
+      Reading  safe from 450.0 ms (IN_CLOSE_WRITE), so wait for that
+      Flush    can't be seen from file events, so none of this says what a power cut leaves
+
+         ms  event             inode      bytes  after a crash                        a plugin reads
+      250.0  write doc.txt ×3      1  0 → 3,262  █ NO COMPLETE COPY                   █ a partial file
+      400.0  write doc.txt         1      4,893  ▒ uncertain: doc.txt may be partial  ▒ uncertain
+      450.0  close doc.txt         1      4,893  │ safe in doc.txt                    │ the new version
+
+    """
+}
+
+test "a rename or a swap gets a row if either name isn't ignored" {
+  (steps, rows): (Str, List<Text>) = each(
+    ("rename doc.txt.tmp doc.txt", ["250.0 rename doc.txt.tmp → doc.txt"]),
+    ("rename doc.txt.tmp doc.tmp; rename doc.tmp doc.txt", ["300.0 rename doc.tmp → doc.txt"]),
+    ("swap doc.txt.tmp doc.txt; remove doc.txt.tmp", ["250.0 swap doc.txt.tmp ↔ doc.txt"]),
+    (
+      "rename doc.txt doc.tmp; rename doc.txt.tmp doc.txt; remove doc.tmp",
+      ["250.0 rename doc.txt → doc.tmp", "300.0 rename doc.txt.tmp → doc.txt"],
+    ),
+  )
+
+  disk = play("write doc.txt.tmp 4893; {steps}", rules: ignoring("*.tmp"))
+  expect disk.saves("doc.txt")[0].verdict == :safe and drawn(report_of(disk)) == rows
+}
+
+test "a folder's rename is shown by the document, and not by an ignored file that goes with it" {
+  steps = "mkdir new; write new/a 4893; rename book old; rename new book"
+  disk = play(steps, each("book/a book/a~", "book/a~ book/a"), ignoring("*~ new"))
+  expect drawn(report_of(disk, "book/a"))
+    == ["250.0 rename book/a → old/a", "300.0 rename new/a → book/a"]
+}
+
+test "danger isn't drawn as lasting once an ignored file has ended it" {
+  steps = "remove doc.txt; write doc.txt.tmp 4893; rename doc.txt.tmp doc.txt"
+  text = report_of(play(steps, rules: ignoring("*.tmp")))
+  expect drawn(text) == ["0.0 remove doc.txt", "300.0 rename doc.txt.tmp → doc.txt"]
+  expect text.contains("no complete copy from 0.0 to 200.0 ms\n")
+  expect text.contains("  █ NO COMPLETE COPY, until 200.0 ms  █ no file\n")
+}
+
+test "nor is safety, once an ignored copy has gone" {
+  steps = "rename doc.txt doc.txt~; remove doc.txt~; write doc.txt 4893"
+  text = report_of(play(steps, rules: ignoring("*~")))
+  expect text.contains("no complete copy from 50.0 to 250.0 ms\n")
+  expect text.contains("│ safe in doc.txt~, until 50.0 ms ") and not text.contains("remove")
 }

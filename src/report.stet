@@ -165,18 +165,30 @@ fn draw(save: Save) -> Text {
   var table: List<List<Text>> = [
     ["ms", "event", "inode", "bytes", "after a crash", "a plugin reads"],
   ]
-  for row in save.rows {
+  for at, row in save.rows {
+    if row.is_hidden { continue }
     table.push([
       offset(save, row),
       event_text(row),
       if row.inode is some(inode) { "{inode}" } else { "" },
       size_text(row),
-      crash_text(save, row),
-      reading_text(row),
+      verdict_cell(save, at, it => crash_text(save, it)),
+      verdict_cell(save, at, it => reading_text(it)),
     ])
   }
 
   unicode.format_table(table, [:right, :left, :right, :right])
+}
+
+// A verdict is read as holding until the next row that's drawn, so it says if a hidden one ends it.
+fn verdict_cell(save: Save, at: Int, words: fn(Row) -> Text) -> Text {
+  text = words(save.rows[at])
+  for later in save.rows[at + 1..] {
+    if not later.is_hidden { break }
+    if words(later) != text { return "{text}, until {offset(save, later)} ms" }
+  }
+
+  text
 }
 
 fn offset(save: Save, row: Row) -> Text {

@@ -7,7 +7,7 @@ import ./tracker { Tracker }
 
 fn first_save(text: Str) -> Save {
   (past, spans) = script.play(text)
-  some(:save(save)) = timeline.examine(past, spans[0], 500ms) else panic("there's a save")
+  some(:save(save)) = timeline.examine(past, spans[0], Rules {}) else panic("there's a save")
   save
 }
 
@@ -194,7 +194,7 @@ test "and triggers can be tried on them" (noise: List<Noise>) {
 }
 
 fn report_on(past: History, span: Span) {
-  if timeline.examine(past, span, 500ms) is some(:save(save)) {
+  if timeline.examine(past, span, Rules {}) is some(:save(save)) {
     expect save_report(1, save).contains("Flush    can't be seen")
   }
 }

@@ -9,21 +9,20 @@ import ./world { Call, Conditions, Operation, World }
 type Saver { names: Set<Text>, operations: List<Operation> = [], now: Int = 1000 }
 
 // Watches steps such as "remove a; wait MS; write a SIZE; rename a b". "die a SIZE" is killed after
-// one write. The folder begins with these files, of 4,890 bytes each.
+// one write. The folder begins with these files, of 4,890 bytes each unless it says NAME=SIZE.
 pub fn play(
   steps: Str,
   files: Str = "doc.txt",
   rules: Rules = Rules {},
   links: List<(Text, Text)> = [],
 ) -> World {
-  names = files.words().map(name => "{name}")
+  names = files.words().map(file => "{file.cut('=').0}")
   folders = names.map(name => "{name.cut('/').0}")
   var saver = Saver { names: Set.of(names + folders + links.map(link => copy link.1)) }
   for step in steps.split(';') { saver.perform(step.words().list()) }
-  world.run(names.map(name => (name, "o".repeat(4890))), saver.operations, Conditions {
-    rules,
-    links,
-  })
+  sizes = files.words().map(file => number(file.cut('=').1 else "4890"))
+  contents = List.filled_by(names.size, at => (names[at], "o".repeat(sizes[at])))
+  world.run(contents, saver.operations, Conditions { rules, links })
 }
 
 pub fn ignoring(patterns: Str) -> Rules {

@@ -1,7 +1,7 @@
 // Gives each moment of a save its verdicts.
 import ./evidence { Entry, Evidence, Misgiving }
-import ./grouping { Span }
-import ./history { Action, History }
+import ./grouping { Rules, Span }
+import ./history { Action, History, Step }
 import ./method { Method }
 import ./names
 import ./verdict { Crash, Reading, Scene, Verdict, Witness }
@@ -31,7 +31,8 @@ pub data Row {
   crash: Crash,
   witness: Grounds?,  // the file that decided `crash`
   reading: Reading,
-  is_old_version: Bool,  // whether the document's own name was still untouched
+  is_old_version: Bool,     // whether the document's own name was still untouched
+  is_hidden: Bool = false,  // it's an ignored file's, so it counts but isn't drawn
 }
 
 pub data Save {
@@ -52,10 +53,10 @@ pub data Save {
 pub type Finding = save(Save) | gone(document: Text, action: Action, name: Text)
 
 // Returns none if the span was no save, but a mere rename or the like.
-pub fn examine(past: History, span: Span, quiet: Duration) -> Finding? {
+pub fn examine(past: History, span: Span, rules: Rules) -> Finding? {
   // Each row rests on the events, and there's no alarm while another file may hold a copy.
   claim if result is some(:save(found)) {
-    gathered = evidence.gather(past, span, quiet)
+    gathered = evidence.gather(past, span, rules.quiet)
     every row in found.rows {
       is_founded(gathered, row)
         and (row.crash is not :dangerous or found.is_first or gathered.find_bystander() is none)
@@ -63,14 +64,14 @@ pub fn examine(past: History, span: Span, quiet: Duration) -> Finding? {
   }
 
   // Missed events leave nothing certain, and nor is a save safe if a file was gone too soon.
-  claim if result is some(:save(found)) and has_gap(evidence.gather(past, span, quiet)) {
+  claim if result is some(:save(found)) and has_gap(evidence.gather(past, span, rules.quiet)) {
     found.verdict is :uncertain
       and found.method.way is :unknown
       and every row in found.rows { row.crash is :blind and row.reading is :unknown }
   }
 
   claim if result is some(:save(found)) and found.verdict is :safe {
-    gathered = evidence.gather(past, span, quiet)
+    gathered = evidence.gather(past, span, rules.quiet)
     every id in gathered.cast { not evidence.was_too_brief(gathered, id) }
   }
 
@@ -80,7 +81,7 @@ pub fn examine(past: History, span: Span, quiet: Duration) -> Finding? {
       and (found.verdict is not :safe or every row in found.rows { row.crash is :safe(_) })
   }
 
-  save = evidence.gather(past, span, quiet)
+  save = evidence.gather(past, span, rules.quiet)
   successor = save.successor else {
     exit = (try save.original).state(span.last) else (try save.original).last()
     return :gone(span.document, exit.action, exit.name)
@@ -91,11 +92,11 @@ pub fn examine(past: History, span: Span, quiet: Duration) -> Finding? {
   has_unseen_changes = save.has_unseen_changes()
   missed_events = has_lost_events or has_unseen_changes
   is_first = save.original is none
-  var rows = judge(save, missed_events, none)
+  var rows = judge(save, missed_events, none, rules)
   if not is_first
       and rows.any(row => row.crash is :dangerous)
       and save.find_bystander() is some(file) {
-    rows = judge(save, missed_events, file)
+    rows = judge(save, missed_events, file, rules)
   }
 
   // Until a first version is finished there's nothing to lose, so only the end of its save counts.
@@ -201,23 +202,36 @@ spec fn is_possible_copy(save: Evidence, bystander: Witness?) -> Bool {
   }
 }
 
-fn judge(save: Evidence, missed_events: Bool, bystander: Witness?) -> List<Row> {
+fn judge(save: Evidence, missed_events: Bool, bystander: Witness?, rules: Rules) -> List<Row> {
   proved require is_possible_copy(save, bystander)
   claim every row in result { is_fair(save, row, missed_events, bystander) }
 
   var rows = List<Row>(), stage = set_stage(save, save.start())
   for moment in save.entries.chunks_by(entry => entry.step.index) {
-    // A rename is shown by the file that arrives, and not by the one that it displaces.
-    entry = moment.max_by(it => (it.step.phase is not :gone, it.step.name == save.span.document))
-      else panic("a moment has a step")
+    // A rename is shown by the file that arrives, and not by the one that it displaces. A
+    // folder's rename moves several files, and an ignored one mustn't hide the rest.
+    entry = moment.max_by(
+      it => (
+        not is_hidden(it.step, rules),
+        it.step.phase is not :gone,
+        it.step.name == save.span.document,
+      )
+    ) else panic("a moment has a step")
     if not (stage.first <= entry.step.index <= stage.last) {
       stage = set_stage(save, entry.step.index)
     }
 
-    add_row(edit rows, judge_moment(save, stage, entry, missed_events, bystander))
+    row = judge_moment(save, stage, entry, missed_events, bystander)
+    add_row(edit rows, Row { ..row, is_hidden: is_hidden(entry.step, rules) })
   }
 
   rows
+}
+
+// A rename or a swap is shown unless both of its names are ignored.
+fn is_hidden(step: Step, rules: Rules) -> Bool {
+  if step.action is :renamed(from) | :swapped(from) and not rules.ignores(from) { return false }
+  rules.ignores(step.name)
 }
 
 // The part of the cast that's there during some steps. A database may make thousands of journals in

@@ -2,7 +2,7 @@ import ./script
 
 fn findings(text: Str) -> List<Finding> {
   (past, spans) = script.play(text)
-  spans.filter_map(span => examine(past, span, 500ms))
+  spans.filter_map(span => examine(past, span, Rules {}))
 }
 
 // Returns the save of a document of 100 bytes.

@@ -61,7 +61,7 @@ fn Tracker.examine(edit self, spans: [Span]) -> List<Finding> {
   var findings = List<Finding>()
   for span in spans {
     @past.doubt_backups(span.document, span.first - 1)
-    finding = timeline.examine(@past, span, @rules.quiet) else continue
+    finding = timeline.examine(@past, span, @rules) else continue
 
     // What one save may have left half-written is the next one's old version.
     if finding is :save(save) {

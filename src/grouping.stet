@@ -265,6 +265,11 @@ pub fn Rules.ignores(self, name: Str) -> Bool {
   @document != name and @ignored.any(pattern => pattern.matches(name))
 }
 
+// Whether every file that's below a folder is ignored along with it.
+pub fn Rules.ignores_folder(self, folder: Str) -> Bool {
+  @ignores(folder) and not (@document is some(chosen) and names.is_below(chosen, folder))
+}
+
 fn Ongoing.is_young(self, now: Duration, rules: Rules) -> Bool {
   @appeared is some(time) and now - time < rules.patience
 }

@@ -22,7 +22,7 @@ pub fn Session.start(folder: Path, take rules: Rules, tries_triggers: Bool = fal
   claim never uses files except [Watch, Fs.list_with_stat, Fs.stat_path, FileInfo.stat]
 
   var session = Session {
-    watcher: Watcher.open(folder),
+    watcher: Watcher.open(folder, rules),
     tracker: Tracker.new(rules, tries_triggers),
   }
 

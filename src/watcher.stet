@@ -9,6 +9,7 @@ import tasks
 import unix { Watch }
 import ./events { Event, Inode, Look }
 import ./feed { Feed }
+import ./grouping { Rules }
 import ./names
 
 // One read has room for more changes than this, however long their names. So a read that returns
@@ -23,6 +24,7 @@ type Displaced { from: Text, folders: Map<Int, Text> }
 
 pub type Watcher {
   top: Path,
+  rules: Rules,
   handle: unix.Watcher,
   started: MonotonicTime,
   folders: Map<Int, Text> = Map(),  // the name of each watch's folder, which is empty for the top
@@ -33,7 +35,7 @@ pub type Watcher {
   pub readonly has_ended: Bool = false,   // the top folder was removed or moved
 }
 
-pub fn Watcher.open(top: Path) -> Watcher {
+pub fn Watcher.open(top: Path, take rules: Rules = Rules {}) -> Watcher {
   if (io.stat(top) else fail io.error(top, :missing)).kind is not :folder {
     fail io.error(top, :not_folder)
   }
@@ -43,7 +45,7 @@ pub fn Watcher.open(top: Path) -> Watcher {
     :failed(reason) => fail io.error(top, reason)
   }
 
-  var watcher = Watcher { top, handle, started: Clock.monotonic() }
+  var watcher = Watcher { top, rules, handle, started: Clock.monotonic() }
   watcher.add_listing(watcher.explore(""), is_late: false)
 
   // This takes the first looks. At 0s no event is ready yet, however long the listing took.
@@ -177,7 +179,10 @@ fn Watcher.explore(edit self, folder: Str) -> List<Listed> {
 // A folder that can't be watched is never inspected, so it goes on counting as a place for a copy.
 fn Watcher.explore_below(edit self, folder: Str) -> List<Listed> {
   @explore(folder) catch e {
-    if e.reason is not :missing | :not_folder { Log.line("can't watch {e}") }
+    if e.reason is not :missing | :not_folder and not @rules.ignores_folder(folder) {
+      Log.line("can't watch {e}")
+    }
+
     []
   }
 }

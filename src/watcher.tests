@@ -1,5 +1,6 @@
 import system { Disks, FakeDisk }
 import unix { FakeWatch }
+import ./scenes
 
 fn disk() -> FakeDisk {
   var made = FakeDisk.new()
@@ -92,5 +93,23 @@ test "a subfolder that can't be read is found, but never inspected" {
   Watch.add.answer_next(:ok(1))
   Watch.add.answer_next(:failed(:denied))
   var watcher = Watcher.open("top")
+  expect watcher.news() == ["a found", "sub found", "a has 5"]
+}
+
+test "it gets a warning, unless it's ignored and the chosen document isn't in it" {
+  (rules, warnings) = each(
+    (Rules {}, 1),
+    (scenes.ignoring("b"), 1),
+    (scenes.ignoring("s*/"), 0),
+    (Rules { ..scenes.ignoring("sub"), document: "a" }, 0),
+    (Rules { ..scenes.ignoring("sub"), document: "sub/b" }, 1),
+  )
+
+  Watch.add.answer_next(:ok(1))
+  Watch.add.answer_next(:failed(:denied))
+  var watcher = Watcher.open("top", rules)
+  expect Log.line.calls.size == warnings
+
+  // It's still uninspected, so it may still hold a copy.
   expect watcher.news() == ["a found", "sub found", "a has 5"]
 }

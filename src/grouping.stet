@@ -262,6 +262,8 @@ pub fn Rules.follows(self, name: Str) -> Bool {
 // An ignored file is followed and judged like any other, since it may be a document's temporary
 // file or its only copy. It's only left out of what's shown.
 pub fn Rules.ignores(self, name: Str) -> Bool {
+  claim if @document == name or @ignored.is_empty() { not result }
+
   @document != name and @ignored.any(pattern => pattern.matches(name))
 }
 

@@ -1,7 +1,12 @@
 // What --ignore leaves out, and what it mustn't change.
 import ./grouping { Rules }
+import ./habits { Small }
+import ./patterns { Pattern }
 import ./report
 import ./scenes { headlines, ignoring, play }
+import ./timeline { Save }
+import ./truth { Stories }
+import ./words { Line }
 import ./world { World }
 
 const by_rename = "write a temporary file, and rename it over the original"
@@ -132,4 +137,85 @@ test "nor is safety, once an ignored copy has gone" {
   text = report_of(play(steps, rules: ignoring("*~")))
   expect text.contains("no complete copy from 50.0 to 250.0 ms\n")
   expect text.contains("│ safe in doc.txt~, until 50.0 ms ") and not text.contains("remove")
+}
+
+table Clutter | pattern: Str {
+  backups     | "*.bak"
+  asides      | "*~"
+  drafts      | "x?"
+  locks       | "*lock*"
+  subfolder   | "sub/"
+  inner       | "sub/*o*"
+  document    | "doc"
+  namesakes   | "doc.*"
+  everything  | "*"
+}
+
+// Returns the names in a line's event, as in "rename a → b" or "a changed unseen".
+fn names_in(line: Line) -> List<Text> {
+  match line.event.words().list()[..] {
+    [_, from, "→" | "↔", to] => [from, to]
+    [name, _, "unseen"] | [_, "lock", name, ..] | ["move", _, name] | [_, name, ..] => [name]
+    else => panic("not an event")
+  }
+}
+
+fn is_ignored(line: Line, rules: Rules) -> Bool { names_in(line).all(name => rules.ignores(name)) }
+
+// Reads one column as a user would. A verdict holds until the next line, unless it says otherwise.
+fn check_column(drawn: [Line], all: [Line], cell: fn(Line) -> Text, start: Int) {
+  for at, line in drawn {
+    text = cell(line)
+    (verdict, until) = text.cut_text(", until ")
+    end = until.map(time => start + words.whole_ms(time.trim_suffix(" ms")))
+    next = drawn.get(at + 1)?.time else Int.max_value()
+    change = all.first_where(it => line.time < it.time < next and cell(it) != verdict)
+    expect end == change?.time
+    expect all.any(it => it.time == line.time and cell(it) == verdict)
+  }
+}
+
+fn check_page(save: Save, unfiltered: Save, rules: Rules) {
+  page = words.read_page(save)
+  whole = words.read_page(unfiltered)
+  expect page.text.cut_text("\n\n").0 == whole.text.cut_text("\n\n").0
+  expect not page.lines.any(line => is_ignored(line, rules))
+  kept =
+    whole.lines.filter(line => not is_ignored(line, rules)).map(line => (line.time, line.event))
+  shown = page.lines.map(line => (line.time, line.event))
+  expect shown.filter(line => kept.has(line)) == kept
+
+  // An event that changes several files has one row, which may have been the ignored one's.
+  for row in save.rows.filter(row => not row.is_hidden) {
+    expect unfiltered.rows.any(it => {
+      it == row or (it.index == row.index and it.name != row.name and rules.ignores(it.name))
+    })
+  }
+
+  check_column(page.lines, whole.lines, line => line.crash, page.start)
+  check_column(page.lines, whole.lines, line => line.reading, page.start)
+}
+
+test "all but the ignored is reported just as it is without --ignore" (
+  stories: Stories,
+  clutter: [Clutter; 2],
+  room: Small?,
+) {
+  queue_limit = (room else 500) * 2
+  ignored = clutter.map(it => Pattern(it.pattern))
+  for story in stories {
+    rules = Rules { document: if story.follows_one { "doc" } else { none }, ignored }
+    (disk, _) = truth.observe(story, queue_limit, tries_triggers: true, ignored: ignored)
+    (whole, _) = truth.observe(story, queue_limit, tries_triggers: true)
+    expect disk.scorecards() == whole.scorecards().filter(card => not rules.ignores(card.document))
+    kept = whole.findings.filter(finding => not rules.ignores(finding.document()))
+    expect disk.findings.size == kept.size
+    for at, finding in disk.findings {
+      if (finding, kept[at]) is (:save(save), :save(unfiltered)) {
+        check_page(save, unfiltered, rules)
+      } else {
+        expect finding == kept[at]
+      }
+    }
+  }
 }

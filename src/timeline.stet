@@ -52,8 +52,17 @@ pub data Save {
 
 pub type Finding = save(Save) | gone(document: Text, action: Action, name: Text)
 
+pub fn Finding.document(self) -> Str {
+  match self {
+    :save(save) => save.document
+    :gone(document, _, _) => document
+  }
+}
+
 // Returns none if the span was no save, but a mere rename or the like.
 pub fn examine(past: History, span: Span, rules: Rules) -> Finding? {
+  claim if result is some(finding) { finding.document() == span.document }
+
   // Each row rests on the events, and there's no alarm while another file may hold a copy.
   claim if result is some(:save(found)) {
     gathered = evidence.gather(past, span, rules.quiet)

@@ -34,6 +34,8 @@ pub fn Tracker.note(edit self, event: Event) {
 
 // Judges the saves that are over. Every event before `now` has to have been noted.
 pub fn Tracker.take_due(edit self, now: Duration) -> List<Finding> {
+  claim every finding in result { not (old @rules).ignores(finding.document()) }
+
   findings = @examine(@grouper.take_due(@past, now))
   if now - @forgot >= memory {
     @forgot = now
@@ -45,7 +47,11 @@ pub fn Tracker.take_due(edit self, now: Duration) -> List<Finding> {
   findings
 }
 
-pub fn Tracker.take_all(edit self) -> List<Finding> { @examine(@grouper.take_all(@past)) }
+pub fn Tracker.take_all(edit self) -> List<Finding> {
+  claim every finding in result { not (old @rules).ignores(finding.document()) }
+
+  @examine(@grouper.take_all(@past))
+}
 
 // Says how each trigger did in the saves that have been taken.
 pub fn Tracker.scorecards(self) -> List<Scorecard> {

@@ -2,6 +2,7 @@
 // the watcher falls behind at random, and the kernel merges and drops events.
 import ./grouping { Rules }
 import ./habits { Application, Copying, Habit, Hitch, Lock, Renaming, Small, Way }
+import ./patterns { Pattern }
 import ./plugins
 import ./timeline { Row, Save }
 import ./world { Conditions, Snapshot, Turn, World }
@@ -33,6 +34,7 @@ pub fn observe(
   story: Story,
   queue_limit: Int = 1000,
   tries_triggers: Bool = false,
+  ignored: List<Pattern> = [],
 ) -> (World, List<Application>) {
   neighbor = story.neighbor.document
   applications: List<Application> = [
@@ -48,7 +50,7 @@ pub fn observe(
   ]
 
   if not story.is_new { files.push(("doc", habits.first_version("a"))) }
-  rules = Rules { document: if story.follows_one { "doc" } else { none } }
+  rules = Rules { document: if story.follows_one { "doc" } else { none }, ignored }
   conditions = Conditions { turns: story.turns, queue_limit, rules, tries_triggers }
   (world.run(files, applications.flat_map(it => it.operations), conditions), applications)
 }

@@ -7,16 +7,16 @@ import ./truth { Stories }
 import ./world { Notice, Snapshot, World }
 
 // A line of the timeline. Its time counts from the start of the watch.
-data Line { time: Int, event: Text, crash: Text, reading: Text }
+pub data Line { time: Int, event: Text, crash: Text, reading: Text }
 
-data Page { save: Save, text: Text, start: Int, end: Int, lines: List<Line> }
+pub data Page { save: Save, text: Text, start: Int, end: Int, lines: List<Line> }
 
-fn whole_ms(text: Str) -> Int {
+pub fn whole_ms(text: Str) -> Int {
   text.trim_suffix(".0").to_int() else panic("not a time: {text}")
 }
 
 // Two spaces or more part the columns.
-fn read_page(save: Save) -> Page {
+pub fn read_page(save: Save) -> Page {
   text = report.save_report(1, save)
   start = save.rows[0].at.ms()
   table = text.cut_text("a plugin reads\n").1 else panic("there's a timeline")

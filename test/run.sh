@@ -186,3 +186,32 @@ for count in range(100000):
 began=$(date +%s); stop; took=$(($(date +%s) - began))
 tail -n 9 out > summary; mv summary out
 expect "Triggers for doc.txt"; [ "$took" -lt 30 ] || fail "the report took $took s"
+
+set -f  # The patterns aren't for the shell.
+options="--triggers --ignore *.log --ignore .git --ignore build/ --ignore *.tmp"
+
+prepare "a build, a log, git's files and the temporary file are ignored"
+mkdir work/.git work/build; echo old > work/gone.log
+start; rm work/gone.log
+for lines in 2000 3000; do
+  for name in app.log .git/index build/out.bin doc.txt.tmp; do seq $lines > work/$name; done
+  step; mv work/doc.txt.tmp work/doc.txt; step
+done
+stop; expect "Save 2: doc.txt"; expect "2 saves in all"; expect "Advice: use rename"
+refuse .log; refuse .git; refuse build/
+[ "$(grep -c "doc.txt.tmp" out)" = 2 ] || fail "only the renames name the temporary file"
+
+prepare "an ignored file may hold a copy"
+cp work/doc.txt work/copy.log
+start; rm work/doc.txt; step; seq 2000 > work/doc.txt; stop
+expect "copy.log may hold a copy"; refuse DANGEROUS
+
+prepare "a build writes 5,000 ignored files around a save"
+mkdir work/build
+start; python3 -c '
+import time
+for count in range(5000):
+    with open(f"work/build/{count}.o", "w") as file: file.write("code")
+    if count % 100 == 0: time.sleep(0.01)'
+sed -i s/1/one/ work/doc.txt; stop
+expect "Save 1: doc.txt"; expect "1 save in all"; refuse build/

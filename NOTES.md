@@ -119,7 +119,8 @@
   hard links, but not once it has left the folder. One that came and went in a new folder before that
   could be watched doesn't count.
 - A file is ignored by the name that it has at each event. A document that's renamed to an ignored name
-  still gets its line, and a write through an ignored hard link is still its save.
+  still gets its line, and a write through an ignored hard link is still its save. A new file that's
+  renamed to an ignored document's name within `--patience` is that one's temporary file, and no save.
 - Lost events are announced, and make saves uncertain, even if they were all an ignored file's.
 - `watch` exits with 0 when it's stopped, with 1 if its folder can't be watched or goes away, and
   with 2 for a wrong option. The verdicts don't affect the code.

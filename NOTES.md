@@ -1,13 +1,7 @@
 # Notes
 
 ## Open questions
-- **May a report still name an ignored file?** We say yes, as the reason for a verdict or a doubt, as
-  in "safe in doc.txt~". It may be the only complete copy, so rules 1 and 3 need it as evidence.
-- **What if an ignored file's event changes a verdict?** It still gets no row. The row before it then
-  says when its own verdict ended, as in "NO COMPLETE COPY, until 200.0 ms", and the Crash and Reading
-  lines count every event. The alternative is to show such an event after all.
-- **Is it a save when an ignored document that's at rest is renamed to a free name that isn't ignored?**
-  We say no, as without `--ignore`, so nothing is printed. The alternative is a first save of that name.
+None.
 
 ## Rules that must always hold
 1. A moment is called dangerous only when the evidence shows no complete copy in the folder.
@@ -21,7 +15,8 @@
      carries on with it before the report. That comes after `--patience`, after `--quiet` if the file
      was closed and then renamed, or when the watch ends.
 
-   A file that was there when the watch began is taken to be whole.
+   A file that was there when the watch began is taken to be whole. And a write is seen only once it
+   ends, so the row before a long one lasts too long.
 5. It never claims to have seen a flush to disk.
 6. Watching leaves the application's files untouched.
 7. A save is called safe only if there was nothing to lose, or every moment had a copy that isn't in
@@ -121,6 +116,11 @@
 - A file is ignored by the name that it has at each event. A document that's renamed to an ignored name
   still gets its line, and a write through an ignored hard link is still its save. A new file that's
   renamed to an ignored document's name within `--patience` is that one's temporary file, and no save.
+- A report may name an ignored file as the reason for a verdict or a doubt, as in "safe in doc.txt~".
+- An ignored file's event gets no row even if it changes a verdict. The row before it then says when
+  its own verdict ended, and the Crash and Reading lines count every event.
+- Renaming an ignored document that's at rest to a free name that isn't ignored is no save, as without
+  `--ignore`, so nothing is printed.
 - Lost events are announced, and make saves uncertain, even if they were all an ignored file's.
 - `watch` exits with 0 when it's stopped, with 1 if its folder can't be watched or goes away, and
   with 2 for a wrong option. The verdicts don't affect the code.

@@ -63,7 +63,7 @@ fn Saver.perform(edit self, words: [Str]) {
     ["close", name] => @call(name, :close)
     ["remove", name] => if @names.swap_remove(name) { @call(name, :remove) }
     ["rename", from, to] => if @names.swap_remove(from) {
-      @names.add(to)
+      @names = Set.of(@names.map(name => moved(name, from, to)) + [to])
       @call(from, :rename(to))
     }
     ["link", from, to] => {
@@ -97,6 +97,11 @@ fn Saver.write(edit self, name: Str, size: Int, parts: Int) {
   }
 
   @call(name, :close)
+}
+
+// A folder takes its files along.
+fn moved(name: Str, from: Str, to: Str) -> Text {
+  if name.strip_prefix("{from}/") is some(rest) { "{to}/{rest}" } else { name }
 }
 
 fn number(word: Str) -> Int { word.to_int() else panic("not a number") }

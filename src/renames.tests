@@ -1,5 +1,10 @@
 // A document that's renamed keeps its old version.
+import ./grouping { Rules }
+import ./method { Way }
 import ./scenes { headlines, play, says }
+import ./timeline { Save }
+import ./verdict { Verdict }
+import ./world { World }
 
 // A scene pauses for 50 ms after each call, so the first of these leaves 1 ms.
 const gaps: List<Text> = ["wait -49", "", "wait 1000"]
@@ -24,4 +29,85 @@ test "a new temporary file that's renamed to a free name is still a first save" 
   again = each("", "write new.txt 4893")
   disk = play("write {name} 4890; rename {name} new.txt; {again}")
   expect headlines(disk) == ["new.txt, safe: write a temporary file, and rename it to the new name"]
+}
+
+table Gap       | ms: Int {
+  next_to_none  | -49
+  short         | 0
+  past_quiet    | 1000
+  past_patience | 4000
+}
+
+// A hop takes the document to a name that it has never had, and may go by way of another.
+type Hop = direct | by_its_folder | by_a_plain_name | by_a_scratch_name | there_and_back
+type Overwrite = after_the_hop | around_the_hop | closed_after_the_hop
+
+data Leg { hop: Hop, gap: Gap, overwrite: Overwrite?, rest: Gap }
+type Legs = List<Leg> where 1 <= it.size <= 4
+
+// Returns the steps, and the last name of the only document, which begins as d/doc.txt.
+fn journey(legs: [Leg]) -> (Text, Text) {
+  var steps = "", folder = "d", file = "doc.txt"
+  for at, leg in legs {
+    from = "{folder}/{file}"
+    var hop = "rename {folder} d{at}"
+    if leg.hop is :by_its_folder { folder = "d{at}" } else { file = "new{at}.txt" }
+    to = "{folder}/{file}"
+    match leg.hop {
+      :by_its_folder => {}
+      :direct => hop = "rename {from} {to}"
+      :by_a_plain_name | :by_a_scratch_name => {
+        stop = "{folder}/via{at}{if leg.hop is :by_a_scratch_name { ".tmp" } else { "" }}"
+        hop = "rename {from} {stop}; rename {stop} {to}"
+      }
+      :there_and_back => hop = "rename {from} {to}; rename {to} {from}; rename {from} {to}"
+    }
+
+    size = 4900 + at
+    start = "open {from}; put {from} 0 100"
+    steps.add(match leg.overwrite {
+      none => "{hop}; wait {leg.gap.ms}"
+      some(:after_the_hop) => "{hop}; wait {leg.gap.ms}; write {to} {size}"
+      some(:around_the_hop) => "{start}; {hop}; wait {leg.gap.ms}; put {to} 100 {size}; close {to}"
+      some(:closed_after_the_hop) => "{start}; put {from} 100 {size}; {hop}; close {to}"
+    })
+
+    steps.add("; wait {leg.rest.ms}; ")
+  }
+
+  (steps, "{folder}/{file}")
+}
+
+fn all_saves(disk: World) -> List<Save> {
+  disk.findings.filter_map(finding => if finding is :save(save) { save } else { none })
+}
+
+// Returns the times at which the only copy was emptied.
+fn emptyings(disk: World) -> List<Int> {
+  runs = disk.snapshots.chunks_by(truth => truth.files.any((_, text) => text == ""))
+  runs.filter(run => run[0].files.any((_, text) => text == "")).map(run => run[0].time)
+}
+
+fn covers(save: Save, time: Int) -> Bool {
+  save.rows[0].at.ms() <= time <= save.rows[save.rows.size - 1].at.ms()
+}
+
+test "however a document is renamed, each overwrite is reported, and none as safe" (legs: Legs) {
+  disk = play(journey(legs).0, "d/doc.txt")
+  saves = all_saves(disk)
+  expect saves.all(save => not save.is_first and save.verdict is not :safe)
+  for time in emptyings(disk) { expect saves.count(save => covers(save, time)) == 1 }
+}
+
+test "and one that follows a rename is dangerous, however short the gap" (legs: Legs) {
+  whole = legs.map(leg => Leg { ..leg, overwrite: leg.overwrite.map(_ => :after_the_hop) })
+  disk = play(journey(whole).0, "d/doc.txt")
+  expect all_saves(disk).map(save => (save.verdict, save.method.way))
+    == emptyings(disk).map(_ => (Verdict.dangerous, Way.overwrite))
+}
+
+test "even if --document follows only its last name" (leg: Leg) {
+  (steps, last) = journey([leg])
+  disk = play(steps, "d/doc.txt", Rules { document: last })
+  expect all_saves(disk).map(save => save.verdict) == emptyings(disk).map(_ => Verdict.dangerous)
 }

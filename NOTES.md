@@ -28,6 +28,7 @@ None.
 11. An ignored file never gets a report or a table of its own.
 12. Every save of a document that isn't ignored is still reported, with the same method and verdicts.
 13. Without `--ignore`, nothing is left out.
+14. Renaming a document never makes its overwrite look safe.
 
 ## Other rules
 - A complete copy is the old or the new document itself, under any name, or a finished file that is
@@ -64,6 +65,12 @@ None.
   between, it counts as finished from the rename, unless that took the document's name from it.
 - Replacing a finished document always starts a new save. Writing to it again within `--quiet`
   doesn't, and the second writing is never called dangerous.
+- A document keeps its old version when it or its folder is renamed, even by way of other names within
+  a minute. A rename to a free name is no save, and the next write starts one, however soon. If it's
+  renamed partway through an overwrite, that's a save of the new name, from its first write. But if it
+  then takes another document's place, it was that one's temporary file.
+- A temporary file or a backup that's renamed to a free name is a first save. So is a file that's written
+  just before or during that rename, if it was first finished within a minute and wasn't seen to shrink.
 - An empty file that's created and removed within `--quiet` only tried the name out, and is no save.
 - A file is known to be partial only if it's written again, and was just created or was seen to be
   shorter than both versions, and than the last whole one if the old one is in doubt. So a write in

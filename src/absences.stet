@@ -15,7 +15,7 @@ pub fn Absences.is_return(self, span: Span) -> Bool { @ended_by(span)?.was_docum
 // Returns the span, stretched back to its document's going if it ends an absence.
 pub fn Absences.joined(self, span: Span) -> Span {
   going = (@ended_by(span) else return span).going
-  Span { ..span, first: going.first, began: going.began }
+  Span { ..span, first: going.first, began: going.began, former: going.former }
 }
 
 // Takes one name's spans that are over, in order, and returns those to report. `is_passing` says

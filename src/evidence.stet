@@ -38,7 +38,7 @@ pub fn gather(past: History, span: Span, quiet: Duration) -> Evidence {
   // length of a symbolic link is no document's size.
   claim if result.original is some(file) {
     file.state(span.first - 1) is some(step)
-      and step.name == span.document
+      and step.name == span.old_name()
       and result.old_size == (if file.is_regular == false { none } else { step.size })
   }
 
@@ -58,7 +58,7 @@ pub fn gather(past: History, span: Span, quiet: Duration) -> Evidence {
     }
   }
 
-  original = past.holder_at(span.document, span.first - 1)
+  original = past.holder_at(span.old_name(), span.first - 1)
   successor = past.holder_at(span.document, span.last)
   finish = successor?.steps.first_where(step => {
     step.name == span.document and step.phase is :settled and span.first <= step.index <= span.last
@@ -726,7 +726,7 @@ fn Evidence.find_entries(self, relatives: [Int]) -> List<Entry> {
     for step in @past.files[id].steps {
       if step.index < @span.first
           and step.index > (previous?.index else 0)
-          and @is_on_document(step) {
+          and (@is_on_document(step) or step.name == @span.former) {
         previous = step
       }
 

@@ -1,7 +1,8 @@
 // Decides where one save ends and the next begins. Each document has its own clock, so saves of
 // different documents may overlap, and a busy log holds nothing up.
 import ./absences { Absences }
-import ./history { History, Step }
+import ./history { File, History, Step }
+import ./moves { Move, Moves }
 import ./names
 import ./patterns { Pattern }
 import ./rolling
@@ -29,6 +30,13 @@ pub data Span {
   is_resumed: Bool = false,  // it may still have been open, and was written again within `patience`
   drafted: Int? = none,  // the first step under a temporary name, which gets no report of its own
   ends_missing: Bool = false,  // its last step left the name free
+  former: Text? = none,  // the name that the save began under, if it was renamed partway
+  is_mere_rename: Bool = false,  // it only brought a document from another name
+}
+
+// Returns the name that the document had just before the save.
+pub fn Span.old_name(self) -> Str {
+  if @former is some(name) { name } else { @document }
 }
 
 type Ongoing {
@@ -38,6 +46,7 @@ type Ongoing {
   is_finished: Bool,
   traded_with: Text? = none,  // the document that it was swapped with, if it seems temporary
   is_blank: Bool = false,     // the file was created, and hasn't been written
+  is_moved: Bool = false,     // a document has just been renamed to it, so a write is a new save
   may_be_open: Bool = true,   // a close may be another handle's, so only a rename rules this out
 }
 
@@ -49,10 +58,12 @@ pub type Grouper {
   ongoing: Map<Text, Ongoing> = Map(),
   cut_off: List<CutOff> = [],
   absences: Absences,
+  moves: Moves,
 }
 
 pub fn Grouper.new(rules: Rules) -> Grouper {
-  Grouper { rules, absences: Absences.new(max(longest_absence, rules.patience)) }
+  longest = max(longest_absence, rules.patience)
+  Grouper { rules, absences: Absences.new(longest), moves: Moves.new(longest) }
 }
 
 pub fn Grouper.is_idle(self) -> Bool { @ongoing.is_empty() and @cut_off.is_empty() }
@@ -67,13 +78,17 @@ pub fn Grouper.note(edit self, past: History, step: Step) {
     :unseen | :created | :moved_in => @arrive(step, is_new: true)
     :renamed(from) => {
       if rolling.is_roll(past, step, @rules) { @confirm(from) }
-      is_temporary = @is_temporary(from, step)
+      file = past.holder_at(step.name, step.index) else panic("the step gave it the name")
+      move = @note_move(file, from, step)
+      is_temporary = @is_temporary(from, step) and @rules.follows(step.name)
       draft = if is_temporary { @discard(from) } else { none }
       if not is_temporary { @depart(from, step) }
       @arrive(step, is_new: true)
       if draft is some(it) and edit @ongoing.get(step.name) is some(save) {
         save.span.drafted = it.span.drafted else it.span.first
       }
+
+      if move is some(it) { @take_over(past, file, it, step) }
     }
     :swapped(other) => {
       is_traded = @is_temporary_in_swap(step, other)
@@ -133,7 +148,8 @@ fn Grouper.conclude(
 
 fn Grouper.admit(edit self, past: History, over: [Span], passing: Set<Text>) -> List<Span> {
   var admitted = List<Span>()
-  for name, spans in over.group_by(span => copy span.document) {
+  reviewed = over.map(span => @moves.review(past, span, @rules.quiet))
+  for name, spans in reviewed.group_by(span => copy span.document) {
     admitted.append(@absences.admit(spans.sorted_by(span => span.first), passing.has(name)))
   }
 
@@ -148,8 +164,60 @@ fn Grouper.is_new(self, name: Str) -> Bool { @ongoing.get(name)?.is_new == true 
 fn Grouper.is_temporary(self, from: Str, step: Step) -> Bool {
   save = @ongoing.get(from) else return false
   save.may_be_temporary(step.at, @rules)
-    and @rules.follows(step.name)
     and (@ongoing.has(step.name) or not @absences.is_return(save.span))
+}
+
+// Returns none if the file that's renamed is no document, and wasn't one lately.
+fn Grouper.note_move(edit self, file: File, from: Str, step: Step) -> Move? {
+  earlier = @moves.get(file, step.at)
+
+  // A name that a document was written under is no temporary one, unless it now goes back.
+  if earlier is some(it) and it.home != step.name and it.first_write(file) is not none {
+    @confirm(from)
+  }
+
+  move = if @reported_under(from, file, step) is some(reported) {
+    Move { home: from, reported, at: step.at }
+  } else {
+    Move { ..try earlier, at: step.at }
+  }
+
+  @moves.add(file, move)
+  move
+}
+
+// If a file leaves a document's name, returns the step up to which that name's saves cover it.
+fn Grouper.reported_under(self, name: Str, file: File, step: Step) -> Int? {
+  if not @rules.follows(name) {
+    return if names.label(name) is :plain {
+      moves.last_rest(file, name, @rules.quiet)
+    } else {
+      none
+    }
+  }
+
+  if @is_temporary(name, step) { return none }
+  if @ongoing.get(name) is some(save) and not save.is_finished {
+    save.span.first - 1
+  } else {
+    step.index
+  }
+}
+
+// Lets a document keep its old version under its new name. Its next write is another save, unless
+// one is under way, and then that goes on from its first write.
+fn Grouper.take_over(edit self, past: History, file: File, move: Move, step: Step) {
+  edit save = @ongoing.get(step.name) else return
+  write = move.first_write(file) else {
+    save.is_moved = true
+    save.span.is_mere_rename = true
+    return
+  }
+
+  was_free = save.span.first == step.index and past.holder_at(step.name, step.index - 1) is none
+  if was_free and file.state(write.index - 1) is some(before) {
+    save.span = Span { ..save.span, first: write.index, began: write.at, former: before.name }
+  }
 }
 
 // A swap treats its two names alike, so the temporary one is the one that appeared later.
@@ -188,12 +256,13 @@ pub fn Grouper.expire(edit self, now: Duration) -> Duration {
   starts = @cut_off.map(save => save.span.began) + @ongoing.map((_, save) => save.span.began)
   oldest = min(starts.min() else now, now)
   @absences.expire(oldest)
+  @moves.expire(now)
   min(@absences.oldest() else oldest, oldest)
 }
 
 fn Grouper.arrive(edit self, step: Step, is_new: Bool) {
   appeared = @ongoing.get(step.name)?.appeared
-  if @ongoing.get(step.name) is some(save) and save.has_rested(step.at, @rules) {
+  if @ongoing.get(step.name) is some(save) and (save.is_moved or save.has_rested(step.at, @rules)) {
     is_resumed =
       step.action is :written and save.may_be_open and step.at - save.span.ended < @rules.patience
 
@@ -219,7 +288,7 @@ fn Grouper.depart(edit self, name: Str, step: Step) {
   is_new = @is_new(name) and step.action is not :replaced
   appeared = if step.action is :replaced { none } else { @ongoing.get(name)?.appeared }
   if @ongoing.get(name) is some(save)
-      and save.is_finished
+      and (save.is_finished or save.is_moved)
       and not (save.is_blank and step.action is :removed and not save.has_rested(step.at, @rules)) {
     @cut_off.push(CutOff { span: save.span, due: save.span.ended + @rules.quiet })
     @ongoing.swap_remove(name)
@@ -296,6 +365,6 @@ fn Grouper.is_over(self, save: Ongoing, past: History, now: Duration) -> Bool {
 fn is_being_refilled(span: Span, past: History) -> Bool {
   now = (past.holder(span.document) else return false).last()
   if now.phase is :settled { return false }
-  original = past.holder_at(span.document, span.first - 1) else return false
+  original = past.holder_at(span.old_name(), span.first - 1) else return false
   now.size is some(size) and original.state(span.first - 1)?.size is some(was) and size < was
 }

@@ -171,10 +171,10 @@ pub fn History.apply(edit self, event: Event) -> List<Step> {
 }
 
 // Remembers that the save from step `first` to `last` may have left its document unfinished.
-pub fn History.doubt(edit self, document: Str, first: Int, last: Int) {
+pub fn History.doubt(edit self, document: Str, old_name: Str, first: Int, last: Int) {
   file = @holder_at(document, last) else return
   version = file.state(last)?.version else panic("a holder is there")
-  original = @holder_at(document, first - 1)
+  original = @holder_at(old_name, first - 1)
   trusted: Trusted = if original?.doubt_at(document, first - 1) is some(earlier) {
     earlier.trusted
   } else if original?.state(first - 1)?.size is some(size) {

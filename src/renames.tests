@@ -31,6 +31,29 @@ test "a new temporary file that's renamed to a free name is still a first save" 
   expect headlines(disk) == ["new.txt, safe: write a temporary file, and rename it to the new name"]
 }
 
+test "so is one that's written so slowly that it passes for a document" {
+  ending = each(
+    "close t; rename t new.txt",
+    "rename t new.txt; put new.txt 300 9; close new.txt",
+    "rename t new.txt; close new.txt; write new.txt 50",
+    "rename t new.txt; close new.txt; open new.txt; wait 1000; put new.txt 0 50; close new.txt",
+  )
+  steps = "open t; put t 0 100; {each("", "close t")}; wait 4000; put t 100 200; {ending}"
+  disk = play(steps, rules: Rules { document: each(none, some("new.txt")) })
+  expect disk.saves("new.txt").map(save => save.method.way) == [:new_by_rename]
+}
+
+test "a document that was made during the watch keeps its version too" {
+  making = each(
+    "write a 100; wait 4000",
+    "write t 100; rename t a; wait 4000",
+    "write a 9; wait 4000; write t 100; rename t a",
+  )
+  steps = each("rename a b; write b 200", "open a; rename a b; put b 0 50; put b 50 150; close b")
+  disk = play("{making}; {steps}")
+  expect disk.saves("b").last()?.verdict == :dangerous
+}
+
 table Gap       | ms: Int {
   next_to_none  | -49
   short         | 0
@@ -66,7 +89,7 @@ fn journey(legs: [Leg]) -> (Text, Text) {
     size = 4900 + at
     start = "open {from}; put {from} 0 100"
     steps.add(match leg.overwrite {
-      none => "{hop}; wait {leg.gap.ms}"
+      none => hop
       some(:after_the_hop) => "{hop}; wait {leg.gap.ms}; write {to} {size}"
       some(:around_the_hop) => "{start}; {hop}; wait {leg.gap.ms}; put {to} 100 {size}; close {to}"
       some(:closed_after_the_hop) => "{start}; put {from} 100 {size}; {hop}; close {to}"

@@ -135,6 +135,8 @@ fn is_save(save: Evidence) -> Bool {
       or original.state(span.last)?.version != original.state(span.first - 1)?.version
   }
 
+  if span.is_mere_rename { return false }
+
   // A file that had long been at rest under a document's name has only been renamed, unless its
   // writing was never reported.
   before = successor.state(span.first - 1) else return true

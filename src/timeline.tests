@@ -67,9 +67,8 @@ test "a document that's moved aside is safe, but missing" {
     == [:missing, :incomplete, :unknown, :complete, :complete]
 }
 
-test "and if it's moved back before it's written, it's still the old version" {
-  save = save_of("renamed a a~; renamed a~ a; {overwrite}")
-  expect save.rows[1].reading == :complete and save.rows[1].is_old_version
+test "and if it's moved back before it's written, that's a plain overwrite" {
+  expect save_of("renamed a a~; renamed a~ a; {overwrite}").marks() == "!?."
 }
 
 test "but once it's overwritten under its other name, it's no longer the document" {

@@ -66,7 +66,7 @@ pub fn Tracker.scorecards(self) -> List<Scorecard> {
 fn Tracker.examine(edit self, spans: [Span]) -> List<Finding> {
   var findings = List<Finding>()
   for span in spans {
-    @past.doubt_backups(span.document, span.first - 1)
+    @past.doubt_backups(span.old_name(), span.first - 1)
     finding = timeline.examine(@past, span, @rules) else continue
 
     // What one save may have left half-written is the next one's old version.
@@ -74,7 +74,7 @@ fn Tracker.examine(edit self, spans: [Span]) -> List<Finding> {
       if save.rows.last()?.reading == :complete {
         @past.trust(span.document, span.last)
       } else {
-        @past.doubt(span.document, span.first, span.last)
+        @past.doubt(span.document, span.old_name(), span.first, span.last)
       }
     }
 

@@ -264,6 +264,7 @@ fn World.read(edit self) {
   for notice in replace(edit @queue, []) {
     at = Duration.from_ms(notice.time)
     @feed.add_change(at, notice.name, notice.kind, notice.is_folder, notice.move_id)
+    if notice.is_folder and notice.kind is :moved_here { @list(notice.name, is_late: true) }
   }
 
   if replace(edit @has_overflowed, false) {

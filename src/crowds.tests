@@ -3,7 +3,7 @@ import ./report
 import ./scenes { headlines, play }
 import ./world { World }
 
-// Writes a file for each number, with no pauses to speak of. N in the steps is its hex digits.
+// Repeats the steps, each time with eight other hex digits for N.
 fn build(steps: Str, count: Int) -> Text {
   List
     .filled_by(count, at => steps.replace("N", ((at + 1) * 2654435761 % 4294967296).hex(8)))
@@ -32,4 +32,63 @@ test "a dotted document's own backup and temporary file count" {
     "plan.v2.txt, safe: copy to a backup, then overwrite in place",
     "plan.v2.txt, safe: write a temporary file, and rename it over the original",
   ]
+}
+
+table Part | word: Str {
+  minified | "min"
+  script   | "js"
+  version  | "v2"
+}
+
+type Parts = List<Part> where it.size <= 2
+
+// F is the file's name, and S is its stem.
+table Making      | steps: Str {
+  directly        | "die F 100"
+  by_own_draft    | "die F.tmp 100; rename F.tmp F"
+  by_shared_draft | "die S.tmp 100; rename S.tmp F"
+  by_random_draft | "die S.tN.tmp 100; rename S.tN.tmp F"
+  under_a_lock    | "die F.lock 1; die F 100; remove F.lock"
+  with_a_map      | "die F 100; die F.map 50"
+}
+
+fn dotted(parts: [Part]) -> Text { parts.map(part => ".{part.word}").join("") }
+
+fn Making.of(self, stem: Str, rest: Str) -> World {
+  play("pace 2; {build(@steps.replace("F", "S{rest}").replace("S", stem), 40)}")
+}
+
+test "wherever a build's names differ, its reports are as long as if they shared no stem" (
+  before: Parts,
+  after: Parts,
+  making: Making,
+) {
+  crowd = making.of("chunk", "{dotted(before)}.N{dotted(after)}")
+  apart = making.of("chunk-N", "{dotted(before)}.x{dotted(after)}")
+  expect crowd.findings.size == apart.findings.size and lines(crowd) == lines(apart)
+}
+
+table Habit          | steps: Str {
+  short_backup       | "write TITLE.bak 4890; write DOC 4893"
+  whole_backup       | "write DOC~ 4890; write DOC 4893; remove DOC~"
+  dated_backup       | "write DOC.2027.bak 4890; write DOC 4893"
+  locked             | "write .~lock.DOC# 9; write DOC 4893; remove .~lock.DOC#"
+  with_a_swap_file   | "write .DOC.swp 9; remove DOC; write DOC 4893"
+  with_a_journal     | "write DOC-journal 9; write DOC 4893; remove DOC-journal"
+  copied_from_draft  | "write DOC.a1b2c3 4893; write DOC 4893; remove DOC.a1b2c3"
+  renamed_from_draft | "write TITLE.a1b2c3.txt 4893; rename TITLE.a1b2c3.txt DOC"
+}
+
+// Any one of the others may hold a copy, or own a backup that doesn't spell out the whole name.
+test "a document's save is judged beside a crowd as it is beside one of them" {
+  title = each("plan", "plan.v2")
+  steps = each(Habit.all).steps.replace("TITLE", title).replace("DOC", "{title}.txt")
+  [one, many] = [1, 40].map(count => {
+    others = build("plan.N.js=7", count).replace(";", "")
+    play(steps, "{title}.txt {others}").saves("{title}.txt")
+  })[..] else panic("there are two")
+
+  expect many.map(save => (save.method, save.verdict))
+    == one.map(save => (save.method, save.verdict))
+  if not steps.starts_with("write plan.bak") { expect many[0].rows.size == one[0].rows.size }
 }

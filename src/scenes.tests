@@ -5,8 +5,8 @@ import ./report
 import ./timeline { Save }
 import ./world { Call, Conditions, Operation, World }
 
-// It pauses for 50 ms after each call.
-type Saver { names: Set<Text>, operations: List<Operation> = [], now: Int = 1000 }
+// It pauses for `pace` ms after each call.
+type Saver { names: Set<Text>, operations: List<Operation> = [], now: Int = 1000, pace: Int = 50 }
 
 // Watches steps such as "remove a; wait MS; write a SIZE; rename a b". "die a SIZE" is killed after
 // one write. The folder begins with these files, of 4,890 bytes each unless it says NAME=SIZE.
@@ -54,6 +54,7 @@ fn Saver.perform(edit self, words: [Str]) {
   match words {
     [] => {}
     ["wait", time] => @now += number(time)
+    ["pace", time] => @pace = number(time)
     ["write", name, size] => @write(name, number(size), parts: 3)
     ["die", name, size] => @write(name, number(size), parts: 1)
     ["open", name] => @open(name)
@@ -81,7 +82,7 @@ fn Saver.perform(edit self, words: [Str]) {
 
 fn Saver.call(edit self, name: Str, take call: Call) {
   @operations.push(Operation { time: @now, name, call })
-  @now += 50
+  @now += @pace
 }
 
 fn Saver.open(edit self, name: Str) {

@@ -29,6 +29,7 @@ None.
 12. Every save of a document that isn't ignored is still reported, with the same method and verdicts.
 13. Without `--ignore`, nothing is left out.
 14. Renaming a document never makes its overwrite look safe.
+15. Other files' names never hold up my document's report.
 
 ## Other rules
 - A complete copy is the old or the new document itself, under any name, or a finished file that is
@@ -46,7 +47,11 @@ None.
   it under the document's name, though a plugin that watches the folder gets the link's.
 - Every regular file is a document, unless it's named like a lock, a backup or a temporary file.
   src/names.stet lists those names. An editor's swap file counts as a lock.
-- Numbered files, such as frame.001.png and frame.002.png, are left out of each other's timelines.
+- Files that differ only between dots, such as frame.001.png and frame.002.png or plan.v2.txt and
+  plan.v3.txt, are left out of each other's timelines. Either may still hold a copy of the other.
+- If more than 32 other documents begin as one does, up to a dot, that beginning ties no file to it. So
+  among chunk.HEX.js files, chunk.lock is in nobody's timeline, and a backup is relied on only if it
+  begins with the document's whole name. More than 32 files such as doc.txt.HEX are other documents too.
 - A backup that could be another document's by its name, as notes.bak could with both notes.txt and
   notes.md, isn't relied on, or named in the method.
 - door-lock.bak may be the backup of door-lock.txt or of a lock, so it leaves a moment uncertain.

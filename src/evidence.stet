@@ -27,6 +27,7 @@ pub data Evidence {
   cast: List<Int> = [],          // the files that were there, of those named after the document
   versions: Set<Int> = Set(),    // those that had its very name
   neighbors: Set<Text> = Set(),  // the names of the other documents that share its stem
+  is_in_crowd: Bool = false,     // there are too many of those to list
   left_sizes: Set<Int?> = Set(),
   misgiving: Misgiving? = none,
 }
@@ -80,7 +81,10 @@ pub fn gather(past: History, span: Span, quiet: Duration) -> Evidence {
     new_size: successor?.state(finished)?.size,
   }
 
-  relatives = past.relatives(span.document)
+  family = past.family(span.document)
+  evidence.is_in_crowd = family.is_in_crowd
+  for id in family.ids { evidence.note_neighbor(past.files[id]) }
+  relatives = evidence.without_crowd(family.ids)
   evidence.entries = evidence.find_entries(relatives)
   for id in relatives { evidence.enlist(id) }
   evidence.left_sizes = evidence.find_left_sizes()
@@ -469,6 +473,7 @@ fn Evidence.was_written_from_original(self, entry: Entry) -> Bool {
 // may be short or compressed. One that spells out a whole name belongs to the longest such.
 pub fn Evidence.may_back_up_another(self, entry: Entry) -> Bool {
   backup = entry.step.name
+  if @is_in_crowd and not backup.starts_with(@span.document) { return true }
   @neighbors.any(other => {
     is_closer = backup.starts_with(other) and other.size > @span.document.size
     (is_closer or not backup.starts_with(@span.document))
@@ -702,7 +707,6 @@ fn Evidence.was_present(self, file: File) -> Bool {
 
 fn Evidence.enlist(edit self, id: Int) {
   file = @past.files[id]
-  @note_neighbor(file)
   if not @was_present(file) or not @is_relative(file) { return }
   @cast.push(id)
   had_name =
@@ -710,7 +714,20 @@ fn Evidence.enlist(edit self, id: Int) {
   if had_name { @versions.add(id) }
 }
 
-// The rest of a numbered series may hold a copy, like any file, but has no part in this save.
+// A few files such as notes.txt.1 are the document's own, but a crowd of them is other documents.
+fn Evidence.without_crowd(self, ids: [Int]) -> List<Int> {
+  since = @original?.state(@span.first - 1)?.version else 0
+  others = Set.of(ids.filter(id => {
+    file = @past.files[id]
+    (file.last().phase is not :gone or file.last().index > since)
+      and names.label(file.last().name) is :plain
+      and not file.steps.any(step => step.name == @span.document)
+  }))
+
+  ids.filter(id => others.size <= history.crowd or not others.has(id))
+}
+
+// The rest of a series may hold a copy, like any file, but has no part in this save.
 fn Evidence.is_relative(self, file: File) -> Bool {
   not file.is_folder and file.steps.any(step => {
     step.name == @span.document

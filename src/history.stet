@@ -1,4 +1,5 @@
 // Follows each file through its renames, and keeps the steps of its life.
+import sorted { SortedMap }
 import system
 import ./events { Event, Inode, Look }
 import ./names
@@ -98,11 +99,19 @@ pub fn File.doubt_at(self, document: Str, index: Int) -> read Doubt? {
   @doubts.last_where(doubt => doubt.version == version and doubt.ended_for != document)
 }
 
+// With more documents than this, a name that they all begin with is no clue to whose a file is.
+pub const crowd = 32
+
+// The ids of the files that have had a name that may tie them to a document.
+pub data Family { ids: List<Int>, is_in_crowd: Bool }
+
 pub type History {
   pub readonly files: Map<Int, File> = Map(),
   pub readonly last_loss: Duration? = none,
   holders: Map<Text, Int> = Map(),
-  families: Map<Text, Set<Int>> = Map(),
+  by_key: SortedMap<Text, Set<Int>> = SortedMap.new(),  // under each name that they have had
+  // by a document's name, those passed on to its numbered ones
+  rolled: Map<Text, Set<Int>> = Map(),
   // The ids of the files that are there. Each hard link has an id of its own.
   inodes: Map<Inode, List<Int>> = Map(),
   file_count: Int = 0,
@@ -117,7 +126,7 @@ pub fn History.holder(self, name: Str) -> read File? { @files.get(try @holders.g
 
 // Returns the file that had a name just after the step at `index`, unless it was a folder's.
 pub fn History.holder_at(self, name: Str, index: Int) -> read File? {
-  for id in try @families.get(names.family(name)) {
+  for id in try @by_key.get(names.key(name)) {
     file = @files[id]
     if not file.is_folder and file.state(index) is some(step) and step.name == name { return file }
   }
@@ -127,12 +136,53 @@ pub fn History.holder_at(self, name: Str, index: Int) -> read File? {
 
 // Whether any file that's remembered has had this name.
 pub fn History.knows_name(self, name: Str) -> Bool {
-  @relatives(name).any(id => @files[id].steps.any(step => step.name == name))
+  ids = @by_key.get(names.key(name)) else return false
+  ids.any(id => @files[id].steps.any(step => step.name == name))
 }
 
-// Returns the ids of the files that have had a name in the same family as `name`.
-pub fn History.relatives(self, name: Str) -> List<Int> {
-  (@families.get(names.family(name)) else return []).keys()
+// A document's family shares the shortest of its titles that no crowd does, or else its whole name.
+// So a build's files aren't each compared with all the others.
+pub fn History.family(self, document: Str) -> Family {
+  whole = names.key(document)
+  titles = names.titles(document)
+  if titles.is_empty() {
+    return Family { ids: @ids_under(whole, "{whole}."), is_in_crowd: false }
+  }
+
+  for at, title in titles {
+    if not @is_crowded(title, whole) {
+      return Family { ids: @ids_under(title, "{title}."), is_in_crowd: at > 0 }
+    }
+  }
+
+  Family { ids: @ids_under(whole, whole), is_in_crowd: true }
+}
+
+// Returns the ids of the files that went to one of a document's numbered names, from its own or
+// from another.
+pub fn History.rolled_from(self, document: Str) -> List<Int> {
+  @rolled.get(document)?.keys() else []
+}
+
+// Returns the ids under one key, and under those that have a prefix, oldest first.
+fn History.ids_under(self, key: Text, prefix: Str) -> List<Int> {
+  var all: List<Int> = @by_key.get(key)?.keys() else []
+  for (_, ids) in sorted.with_prefix(@by_key.iter(), prefix).pairs() { all.append(ids.keys()) }
+  all.sort()
+  all.dedup()
+  all
+}
+
+// A name counts by what its latest file became, so a document's temporary files make no crowd.
+fn History.is_crowded(self, title: Str, whole: Str) -> Bool {
+  var count = 0
+  for (_, ids) in sorted.with_prefix(@by_key.iter(), "{title}.").pairs() {
+    name = @files[ids.key_at(ids.size - 1)].last().name
+    if names.label(name) is :plain and not names.key(name).starts_with(whole) { count += 1 }
+    if count > crowd { return true }
+  }
+
+  false
 }
 
 // Returns the steps that the event added.
@@ -203,7 +253,7 @@ pub fn History.doubt_backups(edit self, document: Str, index: Int) {
   original = @holder_at(document, index) else return
   doubt = copy original.doubt_at(document, index) else return
   size = copy original.state(index)?.size
-  for id in @relatives(document) {
+  for id in @family(document).ids {
     step = copy @files[id].state(index) else continue
     is_copy = step.version > doubt.version and step.size == size
     if is_copy and names.relation(step.name, document) is :backup {
@@ -217,14 +267,27 @@ pub fn History.forget_before(edit self, time: Duration) {
   claim @last_loss == old @last_loss
 
   @files.retain((_, file) => file.last().phase is not :gone or file.last().at >= time)
-  @families.clear()
-  for id, edit file in @files {
+  for _, edit file in @files {
     stale = file.steps.partition_point(step => step.at < time)
     if stale > 1 { file.steps.remove_range(0, stale - 1) }
     earliest = file.steps[0].version
     file.doubts.retain(doubt => doubt.version >= earliest)
-    for step in file.steps {
-      @families.get_or_insert(names.family(step.name), Set()).add(id)
+  }
+
+  @by_key.clear()
+  @rolled.clear()
+  for id in @files.keys() {
+    arrivals = @files[id].steps.chunks_by(step => step.name[..]).map(run => copy run[0])
+    for step in arrivals { @note_name(id, step.action, step.name) }
+  }
+}
+
+fn History.note_name(edit self, id: Int, action: Action, name: Str) {
+  @by_key.get_or_insert(names.key(name), Set()).add(id)
+  :renamed(from) = action else return
+  for document in names.unnumbered(name) {
+    if from == document or names.is_numbered(from, document) {
+      @rolled.get_or_insert(document, Set()).add(id)
     }
   }
 }
@@ -263,7 +326,7 @@ fn History.begin(edit self, name: Str, is_folder: Bool, action: Action) {
 fn History.give_name(edit self, id: Int, action: Action, name: Str) {
   @end(name, :replaced)
   @holders[name] = id
-  @families.get_or_insert(names.family(name), Set()).add(id)
+  @note_name(id, action, name)
   @add_step(id, action, name)
 }
 

@@ -65,21 +65,34 @@ fn has_affix(text: Str, prefixes: [Text], suffixes: [Text]) -> Bool {
   prefixes.any(prefix => text.starts_with(prefix)) or suffixes.any(suffix => text.ends_with(suffix))
 }
 
+fn undecorated(name: Str) -> Str { base(name).trim_prefix(".~lock.").trim_chars(decoration) }
+
 // Returns "notes" for notes.txt, .notes.txt.swp and .~lock.notes.txt#.
-fn stem(name: Str) -> Str {
-  base(name).trim_prefix(".~lock.").trim_chars(decoration).cut('.').0
+fn stem(name: Str) -> Str { undecorated(name).cut('.').0 }
+
+// Returns a key that sorts a document beside its locks, backups and temporary files. The extra
+// slash keeps a subfolder's files apart from them.
+pub fn key(name: Str) -> Text { "{name.trim_suffix(base(name))}/{undecorated(name)}" }
+
+// Returns what the key has before each dot, shortest first, as plan and plan.v2 for plan.v2.txt.
+pub fn titles(name: Str) -> List<Text> {
+  whole = key(name)
+  var all = List<Text>()
+  for at in whole.size - undecorated(name).size..whole.size {
+    if whole[at] == '.' { all.push(whole[..at]) }
+  }
+
+  all
 }
 
-// Returns a key that a document shares with the locks, backups and temporary files beside it.
-pub fn family(name: Str) -> Text { "{name.trim_suffix(base(name))}{stem(name)}" }
-
-// Whether two names in a family are numbered alike, as frame.001.png and frame.002.png are.
+// Whether two names end alike and neither has the other's title in it, as with frame.001.png and
+// frame.002.png, or chunk.3fa81c07.js and chunk.9b02e4d1.js.
 pub fn is_in_series(name: Str, document: Str) -> Bool {
-  (title, extension) = name.cut_last('.')
-  (own_title, own_extension) = document.cut_last('.')
-  title != own_title
-    and extension == own_extension
-    and title.trim_chars(digits) == own_title.trim_chars(digits)
+  (title, some(extension)) = undecorated(name).cut_last('.') else return false
+  (own_title, some(own_extension)) = undecorated(document).cut_last('.') else return false
+  extension == own_extension
+    and find_word(title, own_title, may_be_numbered: false) is none
+    and find_word(own_title, title, may_be_numbered: false) is none
 }
 
 // Whether a name is the document's whole name, with its extension, plus digits, as a.blend1 is.

@@ -105,12 +105,15 @@ test "no backup of a document is ruled out as a lock, whatever the document is c
 }
 
 test "a family is the files beside a document that share its stem" {
-  expect family(each("a/.~lock.notes.txt#", "a/.notes.txt.swp", "a/notes~")) == "a/notes"
+  name = each("a/.~lock.notes.txt#", "a/.notes.txt.swp", "a/notes~")
+  expect (titles(name).first() else key(name)) == key("a/notes")
+  expect not key("a/notes.d/b").starts_with(key("a/notes"))
 }
 
 test "no name makes it panic" (name: Text, document: Text) {
   _ = relation(name, document)
-  _ = family(name)
+  _ = titles(name)
+  _ = is_in_series(name, document)
 }
 
 expect label("clock") == :plain and label("package-lock.json") == :plain

@@ -31,7 +31,8 @@ pub fn only_rolls_backup(past: History, span: Span, rules: Rules) -> Bool {
 // Whether a numbered name went at about the time that its document's backups were rolled.
 fn makes_room(past: History, span: Span, rules: Rules) -> Bool {
   documents = names.unnumbered(span.document)
-  past.relatives(span.document).any(id => past.files[id].steps.any(step => {
+  rolled = documents.flat_map(document => past.rolled_from(document))
+  rolled.any(id => past.files[id].steps.any(step => {
     span.ended - rules.patience < step.at < span.ended + rules.patience
       and documents.any(document => names.is_numbered(step.name, document))
       and is_roll(past, step, rules)

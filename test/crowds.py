@@ -3,8 +3,6 @@
 # Whatever they're called, the document's report has to come as soon as it does for dashed names.
 import os, shutil, signal, subprocess, threading, time
 
-COUNT = 3000
-
 
 def write(path, size):
     with open(path, "w") as file:
@@ -20,19 +18,30 @@ def by_shared_draft(name):
     os.rename("work/build/chunk.tmp", name)
 
 
+# The file was there from the start.
+def by_removing(name):
+    os.remove(name)
+
+
 # Returns the seconds that the watcher spent, up to the report of a save that follows the build.
-def cost(shape, make, limit):
+def cost(shape, make, count):
     shutil.rmtree("work", ignore_errors=True)
     os.makedirs("work/build")
     write("work/doc.txt", 4890)
+    hashes = [f"{number * 2654435761 % 2**32:08x}" for number in range(count)]
+    names = ["work/" + shape.format(hash=hash, number=at) for at, hash in enumerate(hashes)]
+    if make is by_removing:
+        for name in names:
+            directly(name)
+
     options = ["--ignore", "build", "--ignore", "doc.*.*", "--quiet", "100ms", "--patience", "300ms"]
     command = [os.environ["PROGRAM"], "watch", "work", "--for", "100s", *options]
     watcher = subprocess.Popen(command, stdout=subprocess.PIPE, text=True)
-    timer = threading.Timer(limit, watcher.kill)
+    timer = threading.Timer(30, watcher.kill)
     try:
         assert watcher.stdout.readline().startswith("Watching")
-        for number in range(COUNT):
-            make("work/" + shape.format(hash=f"{number * 2654435761 % 2**32:08x}", number=number))
+        for number, name in enumerate(names):
+            make(name)
             if number % 20 == 0:
                 time.sleep(0.005)
 
@@ -50,15 +59,14 @@ def cost(shape, make, limit):
         watcher.kill()
 
 
-dashed = cost("build/chunk-{hash}.js", directly, 30)
-for shape, make in [
-    ("build/chunk.{hash}.js", directly),
-    ("build/chunk.{hash}.js", by_shared_draft),
-    ("build/chunk.js.{hash}", directly),
-    ("build/frame.{number:05}.png", directly),
-    ("build/chunk.{number}", directly),
-    ("doc.{hash}.txt", directly),
-    ("doc.txt.{hash}", directly),
-]:
-    spent = cost(shape, make, 30)
-    assert spent < 3 * dashed + 1, f"{shape} took {spent:.1f} s, and dashed names {dashed:.1f} s"
+def compare(make, count, shapes):
+    dashed = cost("build/chunk-{hash}.js", make, count)
+    for shape in shapes:
+        spent = cost(shape, make, count)
+        assert spent < 3 * dashed + 1, f"{shape} took {spent:.1f} s, and dashed names {dashed:.1f} s"
+
+
+in_build = ["chunk.{hash}.js", "chunk.js.{hash}", "frame.{number:05}.png", "chunk.{number}"]
+compare(directly, 3000, ["build/" + name for name in in_build] + ["doc.{hash}.txt", "doc.txt.{hash}"])
+compare(by_shared_draft, 3000, ["build/chunk.{hash}.js"])
+compare(by_removing, 15000, ["build/chunk.{hash}.js", "build/chunk.{number}", "doc.txt.{hash}"])

@@ -142,6 +142,14 @@ code=0; wait "$watcher" || code=$?; watcher=
 [ "$code" = 1 ] && grep -q "removed or moved" err || fail "exit code $code"
 expect "doc.txt was removed, and nothing took its place"
 
+prepare "or it's removed and made again, while the watcher is working in it"
+: > out; (cd work; exec "$PROGRAM" watch --for 30s .) > out 2> err & watcher=$!; await Watching
+sed -i s/1/one/ work/doc.txt; step; rm -r work; mkdir work; began=$(date +%s%N)
+code=0; wait "$watcher" || code=$?; watcher=
+[ "$code" = 1 ] && grep -q "was removed or moved" err || fail "exit code $code"
+[ $(($(date +%s%N) - began)) -lt 2000000000 ] || fail "it took over 2 s"
+expect "Save 1: doc.txt"; expect "1 save in all"
+
 scene="practice, with triggers"
 "$PROGRAM" practice --pace 150ms --triggers linked swap > out
 [ "$(grep -e '^==' -e ^Advice out | cut -d ' ' -f 2,3 | xargs)" = "linked: a use close swap: a use rename" ] ||

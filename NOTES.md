@@ -136,5 +136,8 @@ None.
 - Lost events are announced, and make saves uncertain, even if they were all an ignored file's.
 - `watch` exits with 0 when it's stopped, with 1 if its folder can't be watched or goes away, and
   with 2 for a wrong option. The verdicts don't affect the code.
+- The folder has gone once it's removed or moved, or the path that was given leads elsewhere, as it may
+  if a folder above is renamed or a link is changed. The watch then ends within 2 seconds, whoever is
+  still using the folder, and earlier saves keep their reports and summary.
 - `imitate` changes only imitation.txt and its `~`, `.tmp` and `.lock`. `practice` works in a
   temporary folder, which it removes.

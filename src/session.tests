@@ -72,6 +72,15 @@ test "a save is reported without waiting for the end, even after old events are 
   })
 }
 
+test "the watch ends by itself if its folder's path leads elsewhere, though no event says so" {
+  io.make_folders("project/docs")
+  var session = Session.start("project/docs", Rules {})
+  io.rename("project", "old")
+  if each(false, true) { io.make_folders("project/docs") }
+  tasks.cancel_when(() => session.run(), () => pause(2s))
+  expect session.has_lost_folder()
+}
+
 test "a log that stays open is shown once" {
   summary = watched(() => {
     {

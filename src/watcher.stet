@@ -16,6 +16,10 @@ import ./names
 // fewer has emptied the kernel's queue.
 const full_read = 64
 
+// How often to see that the top folder is still there. Linux says that it was removed only once
+// nobody is using it, and says nothing if a folder above it is renamed.
+const checkup = 500ms
+
 // The folders below one that's being renamed.
 type Moving { move_id: Int, from: Text, folders: Map<Int, Text> }
 
@@ -24,6 +28,7 @@ type Displaced { from: Text, folders: Map<Int, Text> }
 
 pub type Watcher {
   top: Path,
+  first_seen: unix.Metadata,  // of the top folder
   rules: Rules,
   handle: unix.Watcher,
   started: MonotonicTime,
@@ -36,16 +41,15 @@ pub type Watcher {
 }
 
 pub fn Watcher.open(top: Path, take rules: Rules = Rules {}) -> Watcher {
-  if (io.stat(top) else fail io.error(top, :missing)).kind is not :folder {
-    fail io.error(top, :not_folder)
-  }
+  first_seen = file_details.metadata(top, follow: true) else fail io.error(top, :missing)
+  if first_seen.kind is not :folder { fail io.error(top, :not_folder) }
 
   handle = match Watch.open() {
     :ok(opened) => opened
     :failed(reason) => fail io.error(top, reason)
   }
 
-  var watcher = Watcher { top, rules, handle, started: Clock.monotonic() }
+  var watcher = Watcher { top, first_seen, rules, handle, started: Clock.monotonic() }
   watcher.add_listing(watcher.explore(""), is_late: false)
 
   // This takes the first looks. At 0s no event is ready yet, however long the listing took.
@@ -58,7 +62,7 @@ pub fn Watcher.is_idle(self) -> Bool { @feed.is_idle() }
 // Waits for changes, for at most `patience`, and returns the events that are ready.
 pub fn Watcher.poll(edit self, patience: Duration) -> List<Event> {
   asked = @now()
-  wait = if @feed.is_idle() { patience } else { 1us }
+  wait = if @feed.is_idle() { min(patience, checkup) } else { 1us }
   changes: List<unix.Change> = match tasks.limit_waits(wait, () => Watch.read(@handle)) {
     :ok(changes) => changes
     :timed_out => []
@@ -79,9 +83,21 @@ pub fn Watcher.drain(edit self) -> List<Event> { @feed.drain() }
 
 fn Watcher.now(self) -> Duration { Clock.monotonic() - @started }
 
+// Whether the path still leads to the folder that's watched. A removed one has no links, though on
+// some disks no folder has any. A look that fails shows nothing either way.
+fn Watcher.is_top_there(self) -> Bool {
+  found = file_details.metadata(@top, follow: true) catch _ { return true }
+  folder = found else return false
+  (folder.device, folder.inode) == (@first_seen.device, @first_seen.inode)
+    and (folder.links > 0 or @first_seen.links == 0)
+}
+
+// Once the folder has gone, its path may lead to another's files.
 fn Watcher.catch_up(edit self) -> List<Event> {
   top = @top
-  @feed.catch_up(@now(), name => look_at(top, name))
+  is_there = @is_top_there()
+  if not is_there { @has_ended = true }
+  @feed.catch_up(@now(), name => if is_there { look_at(top, name) } else { none })
 }
 
 fn Watcher.take_in(edit self, changes: [unix.Change]) {
@@ -108,8 +124,7 @@ fn Watcher.take_in(edit self, changes: [unix.Change]) {
   }
 
   if has_loss {
-    @folders.clear()
-    listing = @explore("")
+    listing = @explore_again()
     @feed.add_loss(@now(), Set.of(listing.map(entry => entry.name)))
     @add_listing(listing, is_late: true)
   } else {
@@ -174,6 +189,21 @@ fn Watcher.explore(edit self, folder: Str) -> List<Listed> {
 
   if not folder.is_empty() { @feed.want(folder) }
   listing
+}
+
+// The lost events may have said that the top folder went. Another in its place may have the same
+// inode number, but gets a new watch.
+fn Watcher.explore_again(edit self) -> List<Listed> {
+  watched = replace(edit @folders, Map())
+  listing = @explore("") catch e {
+    if @is_top_there() { fail e }
+    []
+  }
+
+  if @folders.any((id, folder) => folder.is_empty() and watched.has(id)) { return listing }
+  @has_ended = true
+  @folders.clear()
+  []
 }
 
 // A folder that can't be watched is never inspected, so it goes on counting as a place for a copy.

@@ -59,6 +59,8 @@ fn Saver.perform(edit self, words: [Str]) {
     ["die", name, size] => @write(name, number(size), parts: 1)
     ["open", name] => @open(name)
     ["put", name, at, size] => @call(name, :write(number(at), "n".repeat(number(size))))
+    ["cut_nameless", name] => @call(name, :resize_nameless)
+    ["cut", name] => @call(name, :resize(0))
     ["map", name] => @call(name, :change_unheard)
     ["mkdir", name] => if @names.add(name) { @call(name, :make_folder) }
     ["close", name] => @call(name, :close)

@@ -22,6 +22,7 @@ pub type Call =
   | link(to: Text)
   | move_in(text: Text)  // from outside the folder
   | make_folder
+  | resize_nameless  // by a handle to a file that has lost this name, or never had it
 
 // One system call. Times are in milliseconds, and no two calls share one.
 pub data Operation { time: Int, name: Text, call: Call }
@@ -201,6 +202,7 @@ fn World.perform(edit self, name: Str, call: Call) {
       @disk.create(name, text, @now)
       @notify(name, :moved_here, @now * 2)
     }
+    :resize_nameless => @notify(name, :written)
     :make_folder => if not @folders.has(name) {
       @folders.push(name)
       @notify(name, :created)

@@ -1,5 +1,6 @@
 // Linux reports no write or close of a file that has no name, but it does report a truncation. That
 // comes under the name that the file had, or under # and its inode's number.
+import ./report
 import ./scenes { headlines, play }
 
 const by_rename = "doc.txt, safe: write a temporary file, and rename it over the original"
@@ -21,4 +22,55 @@ test "truncating the version that a save replaced is no second save" {
 test "but truncating the new one is" {
   expect headlines(play("{renaming}; wait 1000; cut doc.txt; {each("", "close doc.txt")}"))
     == [by_rename, "doc.txt, uncertain: overwrite in place"]
+}
+
+test "so is one that came too soon to tell which was truncated" {
+  disk = play("write doc.txt.tmp 4893; pace 1; rename doc.txt.tmp doc.txt; cut_nameless doc.txt")
+  expect disk.saves("doc.txt").map(save => save.verdict) == [:uncertain]
+}
+
+table Saving    | steps: Str {
+  in_place      | "write doc.txt SIZE"
+  by_rename     | "write t SIZE; NOW; rename t doc.txt"
+  by_swap       | "write t SIZE; swap t doc.txt; NOW; remove t"
+  moved_aside   | "rename doc.txt doc.txt~; NOW; write doc.txt SIZE; NOW; remove doc.txt~"
+  deleted_first | "remove doc.txt; NOW; write doc.txt SIZE"
+  backed_up     | "remove doc.bak; write doc.bak 4890; NOW; write doc.txt 4890"
+}
+
+table Former | file: Str {
+  document   | "doc.txt"
+  draft      | "t"
+  aside      | "doc.txt~"
+  backup     | "doc.bak"
+  bystander  | "other"
+  unnamed    | "#77"
+}
+
+data Round { saving: Saving, cuts: List<Former>, is_long_after: Bool }
+type Rounds = List<Round> where it.size <= 4
+
+// Returns all that's printed. The truncations come at each NOW, and take no time of the saver's.
+fn printed(rounds: [Round], has_cuts: Bool) -> List<Text> {
+  var steps = ""
+  for at, round in rounds {
+    cuts = if has_cuts { round.cuts.first_items(3) } else { [] }
+    now = cuts.map(cut => "cut_nameless {cut.file}; ").join("")
+    lull = "wait 150; pace 1; {now} pace 50; wait {150 - cuts.size}"
+    saving = "{round.saving.steps}; NOW".replace("NOW", lull).replace("SIZE", "{4893 + at}")
+    steps.add("{saving}; wait {if round.is_long_after { 4000 } else { 0 }}; ")
+  }
+
+  disk = play(steps, "doc.txt other=7")
+  saves = disk.findings.filter_map(it => if it is :save(save) {
+    report.save_report(1, save)
+  } else {
+    none
+  })
+
+  headlines(disk) + saves
+}
+
+test "whatever name it once had, a file that has none changes no report" (rounds: Rounds) {
+  expect printed(rounds, has_cuts: true) == printed(rounds, has_cuts: false)
 }

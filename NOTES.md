@@ -43,6 +43,9 @@ None.
   gets a warning, unless it's ignored and `--document` isn't in it. Either way no moment is then
   called dangerous, since it might hold a copy.
 - If a save replaces a symbolic link, the old size isn't known, so any file may hold a copy.
+- A file with no name in the folder is no document and holds no copy. Truncating one is taken for a
+  write to the file that now has its old name only if that can't be shown to be untouched, and that
+  leaves a save uncertain. README.md gives the limit.
 - A write through one hard link is a save of every document that's linked to it. The timeline shows
   it under the document's name, though a plugin that watches the folder gets the link's.
 - Every regular file is a document, unless it's named like a lock, a backup or a temporary file.

@@ -23,4 +23,10 @@ pub type Change =
   | lost(present: Set<Text>)  // events were lost, and these names were there afterward
 
 // `at` is when the watcher got the event, counted from the start of the watch.
-pub data Event { at: Duration, name: Text, change: Change, is_folder: Bool = false }
+pub data Event {
+  at: Duration,
+  name: Text,
+  change: Change,
+  is_folder: Bool = false,
+  outcome: Look? = none,  // the look after a write, if nothing but writes came in between
+}

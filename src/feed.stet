@@ -23,6 +23,7 @@ pub type Feed {
   latest: Int? = none,              // the position of the latest change, if that was a rename
   wanted: Map<Text, Bool> = Map(),  // the names to look at, and whether each was last written to
   unconfirmed: Map<Text, Unconfirmed> = Map(),
+  writes: Map<Text, List<Int>> = Map(),    // the positions of those that await their outcome
   crossings: Map<Text, Crossing> = Map(),  // by that name, until it's known whether it's in use
 }
 
@@ -46,6 +47,12 @@ pub fn Feed.add_change(
     @wanted.swap_remove(name)
   } else if not is_folder {
     @wanted[name] = kind is :written
+  }
+
+  if kind is :written {
+    @writes.get_or_insert(name, []).push(@released + @held.size)
+  } else {
+    @writes.swap_remove(name)
   }
 
   if kind is not :moved_away | :moved_here { @latest = none }
@@ -86,7 +93,7 @@ pub fn Feed.want(edit self, name: Str) { _ = @wanted.get_or_insert(name, false) 
 // Call this when the kernel's queue has been emptied, at `now`. It returns the events that can no
 // longer change, and looks at the names that have changed since the last call.
 pub fn Feed.catch_up(edit self, now: Duration, look_at: fn(Str) -> Look?) -> List<Event> {
-  @unconfirmed.clear()
+  for name, look in replace(edit @unconfirmed, Map()) { @note_outcome(name, look.position) }
   var count = @held.find_where(event => event is some(it) and now - it.at < hold) else @held.size
   for name, crossing in copy @crossings {
     if crossing.is_in_use is none {
@@ -100,7 +107,11 @@ pub fn Feed.catch_up(edit self, now: Duration, look_at: fn(Str) -> Look?) -> Lis
   for name, follows_write in replace(edit @wanted, Map()) {
     found = look_at(name)
     if edit @crossings.get(name) is some(crossing) { crossing.is_in_use = found is not none }
-    look = found else continue
+    look = found else {
+      @writes.swap_remove(name)
+      continue
+    }
+
     @unconfirmed[name] = Unconfirmed { position: @released + @held.size, follows_write }
     @held.push(Event { at: now, name, change: :seen(look) })
   }
@@ -112,6 +123,19 @@ pub fn Feed.catch_up(edit self, now: Duration, look_at: fn(Str) -> Look?) -> Lis
 pub fn Feed.drain(edit self) -> List<Event> {
   @spoil_all()
   @release(@held.size)
+}
+
+// Gives a look that's confirmed to the writes before it, if they're still held.
+fn Feed.note_outcome(edit self, name: Str, position: Int) {
+  writes = @writes.swap_remove(name) else return
+  :seen(look) = copy @event(position).change else panic("a look is there")
+  for write in writes {
+    if write > position {
+      @writes.get_or_insert(name, []).push(write)
+    } else if write >= @released {
+      @event(write).outcome = look
+    }
+  }
 }
 
 fn Feed.release(edit self, count: Int) -> List<Event> {
@@ -138,6 +162,7 @@ fn Feed.spoil(edit self, name: Str) {
 }
 
 fn Feed.spoil_all(edit self) {
+  @writes.clear()
   for name in @crossings.keys() { @decide(name, none) }
   for name in @unconfirmed.keys() {
     @spoil(name)
@@ -146,7 +171,7 @@ fn Feed.spoil_all(edit self) {
 }
 
 fn Feed.event(edit self, position: Int) -> edit Event {
-  @held[position - @released] else panic("a rename is held until it's released")
+  @held[position - @released] else panic("an event is held until it's released")
 }
 
 fn Feed.finish_rename(edit self, position: Int, to: Str) {

@@ -88,3 +88,12 @@ test "a look that was never confirmed isn't passed on" {
   _ = feed.look(0s, 0)
   expect feed.drain().map(event => event.change) == [:written]
 }
+
+test "a write carries the look after it, unless more than writes came in between" {
+  next = each(ChangeKind.written, :metadata_changed, :closed_after_write, :moved_here)
+  var feed = Feed.new()
+  feed.add_change(0s, "a", :written)
+  _ = feed.look(0s, 5)
+  feed.add_change(1ms, "a", next)
+  expect feed.look(1s, 9)[0].outcome?.size == if next is :written { 5 } else { none }
+}

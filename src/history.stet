@@ -52,7 +52,8 @@ pub data File {
   is_regular: Bool? = none,
   modified: system.FileTime? = none,
   doubts: List<Doubt> = [],
-  last_close: Int? = none,  // the index of that step
+  last_close: Int? = none,        // the index of that step
+  has_stray_write: Bool = false,  // one came under its name since it last changed, and left no mark
 }
 
 pub fn File.last(self) -> read Step { @steps[@steps.size - 1] }
@@ -197,8 +198,8 @@ pub fn History.apply(edit self, event: Event) -> List<Step> {
     :found => @discover(event, :found)
     :found_late => @discover(event, :unseen)
     :created => @discover(event, :created)
-    :written => @change(event, :written)
-    :closed => @change(event, :closed)
+    :written => @write(event)
+    :closed => @close(event)
     :touched => if @holders.get(name) is some(id) {
       for link in @links(id) { @file(link).modified = none }
     }
@@ -307,6 +308,24 @@ fn History.links(self, id: Int) -> List<Int> {
   copy @inodes[inode]
 }
 
+// Linux reports the truncation of a file that has no name, under the one that it had. So a write
+// counts only if some file has the name, and unless that one is then seen to be just as it was.
+fn History.write(edit self, event: Event) {
+  id = copy @holders.get(event.name) else return
+  if event.outcome is some(look) and @files[id].is_untouched_in(look) {
+    @file(id).has_stray_write = true
+  } else {
+    @change(event, :written)
+  }
+}
+
+// Linux reports no close of a file that has no name. So a stray write may have been this file's
+// after all, if the disk's clock is coarse, or the look before it came while it was under way.
+fn History.close(edit self, event: Event) {
+  if @holder(event.name)?.has_stray_write == true { @change(event, :unseen) }
+  @change(event, :closed)
+}
+
 // The kernel names only the link that was used, but they all change.
 fn History.change(edit self, event: Event, action: Action) {
   if @holders.get(event.name) is some(id) {
@@ -403,6 +422,7 @@ fn History.add_step(edit self, id: Int, action: Action, name: Str) {
     :unseen | :moved_in | :created | :written => {
       step.version = @index
       file.modified = none
+      file.has_stray_write = false
       if action is :created { step.phase = :fresh }
       if action is :written { step.phase = :open }
     }
@@ -462,6 +482,13 @@ fn History.record(edit self, id: Int, look: Look) {
     if step.version != version { break }
     step.size = look.size
   }
+}
+
+// One that's being written may have been seen in the middle of this very write.
+fn File.is_untouched_in(self, look: Look) -> Bool {
+  @last().phase is not :open
+    and (@inode, @last().size, @modified)
+      == (some(look.inode), some(look.size), some(look.modified))
 }
 
 fn File.is_contradicted_by(self, look: Look) -> Bool {

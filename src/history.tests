@@ -68,3 +68,11 @@ test "no two files share a name, even after events that contradict each other" {
   names_now = history.files.values().filter_map(file => file.state(99)?.name)
   expect names_now.sorted() == ["d", "d/a"]
 }
+
+test "a write that leaves no mark is another file's, unless this one is then closed" {
+  var history = after("have a 1 5")
+  _ = history.apply(Event { at: 1s, name: "a", change: :written, outcome: script.look(1, 5) })
+  expect history.life(0) == [:found]
+  _ = history.apply(Event { at: 2s, name: "a", change: :closed })
+  expect history.life(0) == [:found, :unseen, :closed]
+}

@@ -24,8 +24,13 @@ test "but truncating the new one is" {
     == [by_rename, "doc.txt, uncertain: overwrite in place"]
 }
 
-test "so is one that came too soon to tell which was truncated" {
-  disk = play("write doc.txt.tmp 4893; pace 1; rename doc.txt.tmp doc.txt; cut_nameless doc.txt")
+test "it's uncertain which was truncated if the new one is being written, or wasn't yet inspected" {
+  disk = play(
+    each(
+      "open t; put t 0 4893; rename t doc.txt; wait 200; cut_nameless doc.txt; close doc.txt",
+      "pace 1; move_in doc.txt 4893; cut_nameless doc.txt",
+    )
+  )
   expect disk.saves("doc.txt").map(save => save.verdict) == [:uncertain]
 }
 

@@ -179,6 +179,21 @@ import mmap
 with open("work/doc.txt", "r+b") as file, mmap.mmap(file.fileno(), 0) as pages: pages[0] = 65'
 stop; expect "0      0       0          1  rename"; expect "Advice: no trigger was seen to work"
 
+prepare "scratch files with no name are truncated"
+start; python3 -c '
+import os, tempfile
+with tempfile.TemporaryFile(dir="work") as file: file.write(b"abc"); file.truncate(0)
+handle, name = tempfile.mkstemp(dir="work"); os.unlink(name); os.ftruncate(handle, 100)'
+sleep 1; { step; seq 2000; step; } > work/doc.txt; stop
+expect "0          0          1  doc.txt   overwrite in place"; expect "1 save in all"
+
+prepare "so is the version that a save replaced"
+start; python3 -c '
+import os, time
+with open("work/doc.txt", "r+") as old:
+    os.system("sed -i s/1/one/ work/doc.txt"); time.sleep(1); old.truncate(0)'
+step; stop; expect "1 save in all"; expect "Advice: use rename"
+
 prepare "a save by renaming folders"
 mkdir work/book; seq 10 > work/book/text
 start; mkdir work/book.new; step; seq 20 > work/book.new/text; step

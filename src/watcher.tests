@@ -1,6 +1,9 @@
+import sim
 import system { Disks, FakeDisk }
 import unix { FakeWatch }
 import ./scenes
+import ./timeline { Finding }
+import ./tracker { Tracker }
 
 fn disk() -> FakeDisk {
   var made = FakeDisk.new()
@@ -112,4 +115,66 @@ test "it gets a warning, unless it's ignored and the chosen document isn't in it
 
   // It's still uninspected, so it may still hold a copy.
   expect watcher.news() == ["a found", "sub found", "a has 5"]
+}
+
+// A watch whose turns a test can come between.
+type Bench { watcher: Watcher, tracker: Tracker, unread: List<unix.Change> = [] }
+
+fn Bench.start() -> Bench {
+  sim.set_max_delay(0ms)
+  var bench = Bench { watcher: Watcher.open("top"), tracker: Tracker.new(Rules {}) }
+  _ = bench.settle(1s)
+  bench
+}
+
+fn Bench.read(edit self) {
+  handle = @watcher.handle
+  if tasks.limit_waits(1us, () => Watch.read(handle)) is :ok(changes) { @unread.extend(changes) }
+}
+
+// The rest of a turn, which may come after the disk has changed again.
+fn Bench.act(edit self) {
+  @watcher.take_in(replace(edit @unread, []))
+  for event in @watcher.catch_up() { @tracker.note(event) }
+}
+
+fn Bench.settle(edit self, time: Duration) -> List<Finding> {
+  for _ in 0..6 {
+    @read()
+    @act()
+    _ = tasks.sleep(time / 6)
+  }
+
+  @tracker.take_due(@watcher.now() - feed.hold)
+}
+
+// Overwrites these files, and returns a line for each finding.
+fn Bench.overwrite(edit self, files: [Text]) -> List<Text> {
+  var findings = List<Finding>()
+  for name in files {
+    file = io.open_to_write(path_of("top", name))
+    file.resize(0)
+    findings.append(@settle(50ms))
+    file.write_at(0, "x".repeat(20))
+    file.close()
+    findings.append(@settle(4s))
+  }
+
+  findings.map(finding => match finding {
+    :save(save) => "{save.document}: {save.method.title()}"
+    :gone(document, _, _) => "{document} went"
+  })
+}
+
+test "a folder that's renamed and put back gets no saves, however the renames are read" {
+  var bench = Bench.start()
+  io.rename("top/sub", "top/sub.old")
+  for _ in 0..each(0..4) {
+    bench.read()
+    bench.act()
+  }
+
+  io.rename("top/sub.old", "top/sub")
+  expect bench.settle(4s) == []
+  expect bench.overwrite(["sub/b"]) == ["sub/b: overwrite in place"]
 }

@@ -104,6 +104,16 @@ python3 -c 'import ctypes; assert ctypes.CDLL(None).renameat2(-100, b"work/book"
 rm -r work/book.tmp; thaw; stop
 expect "1          0          0  book/text  write a temporary file, and swap it"; expect "1 save in all"
 
+for gap in 0 0.001 0.002 0.005 0.05; do
+  prepare "a folder is renamed, and put back after $gap s"
+  mkdir work/book; seq 10 > work/book/text.xml
+  start; python3 -c '
+import os, sys, time
+os.rename("work/book", "work/book.old"); time.sleep(float(sys.argv[1])); os.rename("work/book.old", "work/book")' $gap
+  step; { step; seq 20; step; } > work/book/text.xml; stop
+  expect "0          0          1  book/text.xml  overwrite in place"; expect "1 save in all"
+done
+
 prepare "the kernel's queue overflows"
 start; freeze; rm work/doc.txt
 yes "work/1.tmp work/2.tmp" | head -n "$(cat /proc/sys/fs/inotify/max_queued_events)" | xargs touch

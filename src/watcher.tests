@@ -178,3 +178,92 @@ test "a folder that's renamed and put back gets no saves, however the renames ar
   expect bench.settle(4s) == []
   expect bench.overwrite(["sub/b"]) == ["sub/b: overwrite in place"]
 }
+
+table Spot | folder: Str {
+  sub      | "top/sub"
+  other    | "top/other"
+  free     | "top/free"
+  in_sub   | "top/sub/in"
+  in_free  | "top/free/in"
+  outside  | "away/out"
+}
+
+type Chore = rename | swap | make | add_file | clear
+
+// What the watcher gets to do before the next chore.
+type Turn = sleeps | reads | acts | keeps_up
+
+// The picks choose among the spots that make sense just then.
+data Stint { chore: Chore, pick: u8, second_pick: u8, turn: Turn }
+type Burst = List<Stint> where 4 <= it.size <= 12
+
+fn Spot.path(self) -> Path { system.any_path(@folder) }
+
+fn Spot.is_free(self) -> Bool {
+  not io.exists(@path()) and io.exists(system.any_path(@folder.cut_last('/').0))
+}
+
+fn Spot.overlaps(self, other: Spot) -> Bool {
+  @folder.starts_with(other.folder) or other.folder.starts_with(@folder)
+}
+
+fn pick(spots: [Spot], number: u8) -> Spot? {
+  if spots.is_empty() { none } else { spots[Int(number) % spots.size] }
+}
+
+fn Stint.perform(self, spots: [Spot], number: Int) {
+  fitting = spots.filter(it => if @chore is :make { it.is_free() } else { io.exists(it.path()) })
+  spot = pick(fitting, @pick) else return
+  apart = spots.filter(it => not it.overlaps(spot))
+  match @chore {
+    :rename => if pick(apart.filter(it => it.is_free()), @second_pick) is some(to) {
+      io.rename(spot.path(), to.path(), durable: false)
+    }
+    :swap => if pick(apart.filter(it => io.exists(it.path())), @second_pick) is some(to) {
+      expect io.swap(spot.path(), to.path(), durable: false)
+    }
+    :make => io.make_folders(spot.path(), durable: false)
+    :clear => io.remove_tree(spot.path(), durable: false)
+    :add_file => {
+      file = io.open_to_write("{spot.path()}/new{number}", durable: false)
+      file.write_at(0, "123")
+      file.close()
+    }
+  }
+}
+
+fn files_now() -> List<Text> {
+  Fs.files.keys().filter_map(path => path.strip_prefix("top/").map(name => "{name}"))
+}
+
+// Returns the saves that a burst seemed to make. Each has to be of a file that had that name, and
+// each file that's left has to get its own next save, and no other.
+fn saves_in(burst: [Stint], spots: [Spot]) -> List<Text> {
+  io.make_folders("away")
+  io.make_folders("top/other")
+  io.save("top/other/c", "1")
+  var bench = Bench.start(), existed = Set.of(files_now())
+  for number, stint in burst {
+    stint.perform(spots, number)
+    existed.extend(files_now())
+    if stint.turn is :reads | :keeps_up { bench.read() }
+    if stint.turn is :acts | :keeps_up { bench.act() }
+  }
+
+  saved =
+    bench.settle(4s).filter_map(it => if it is :save(save) { copy save.document } else { none })
+  for name in saved { expect existed.has(name) }
+  expect bench.overwrite(files_now()) == files_now().map(name => "{name}: overwrite in place")
+  saved
+}
+
+test "whatever is done to folders, each save is of a file that was there by that name" (
+  burst: Burst,
+) {
+  _ = saves_in(burst, Spot.all)
+}
+
+test "and merely renaming or swapping the watched ones saves nothing" (burst: Burst) {
+  moves = burst.filter(stint => stint.chore is :rename | :swap)
+  expect saves_in(moves, Spot.all.filter(spot => spot is not :outside)) == []
+}

@@ -30,6 +30,7 @@ None.
 13. Without `--ignore`, nothing is left out.
 14. Renaming a document never makes its overwrite look safe.
 15. Other files' names never hold up my document's report.
+16. Every save that's reported is of a file that was in the folder under that name.
 
 ## Other rules
 - A complete copy is the old or the new document itself, under any name, or a finished file that is
@@ -64,6 +65,9 @@ None.
 - Nor is one if another file was being written and its size wasn't seen, as a busy log's may not be.
 - Linux reports a swap just as it does a rename onto a name and back. They're told apart by whether
   that name is still in use. If it's replaced again before it can be inspected, the save is uncertain.
+- Renaming a folder, or renaming it and putting it back, saves none of its files. Nor does swapping two
+  folders, apart from the names that are in both. If a folder goes into one that isn't watched yet, or is
+  swapped with one, its files may be said to have gone, and be found again by an unknown method.
 - A file with a lock's name that is renamed to the document's, as git's are, is the new version.
 - Each document has its own clock, so saves of different documents may overlap. A save is over after
   `--quiet` if it ended with a rename, and otherwise it's reported after `--patience`. One that's open

@@ -2,9 +2,10 @@
 //
 // A look always comes later than the change that prompted it, so it may show a later state, or
 // another file. It's kept only once the changes that were made meanwhile have all been read, and
-// none of them spoils it.
+// none of them spoils it. The same goes for the names in a later listing.
 import unix { ChangeKind }
 import ./events { Change, Event, Look }
+import ./names
 
 // How long an event waits for the rest of its rename.
 pub const hold = 20ms
@@ -24,6 +25,8 @@ pub type Feed {
   wanted: Map<Text, Bool> = Map(),  // the names to look at, and whether each was last written to
   unconfirmed: Map<Text, Unconfirmed> = Map(),
   writes: Map<Text, List<Int>> = Map(),    // the positions of those that await their outcome
+  listed: Map<Text, Int> = Map(),          // the positions of the names that were last found late
+  roll_calls: Map<Text, Int> = Map(),      // and of those listings, by folder
   crossings: Map<Text, Crossing> = Map(),  // by that name, until it's known whether it's in use
 }
 
@@ -40,6 +43,7 @@ pub fn Feed.add_change(
   move_id: Int = 0,
 ) {
   if is_folder and kind is :moved_away | :moved_here { @spoil_all() }
+  @unlist(name, kind, is_folder)
   if @unconfirmed.get(name) is some(look) and spoils(kind, look.follows_write) { @spoil(name) }
   if @crossings.get(name) is some(crossing) { @decide(name, crossing.was_in_use_before(kind)) }
 
@@ -78,12 +82,20 @@ pub fn Feed.add_change(
 
 // Adds a name from a listing. A folder is looked at only once it's watched, through `want`.
 pub fn Feed.add_found(edit self, at: Duration, name: Str, is_folder: Bool, is_late: Bool) {
+  if is_late and @listed.has(name) { return }
+  if is_late { @listed[name] = @released + @held.size }
   @held.push(Event { at, name, change: if is_late { :found_late } else { :found }, is_folder })
   if not is_folder { @want(name) }
 }
 
+pub fn Feed.add_roll_call(edit self, at: Duration, folder: Str, take present: Set<Text>) {
+  @roll_calls[folder] = @released + @held.size
+  @held.push(Event { at, name: folder, change: :roll_call(present, []), is_folder: true })
+}
+
 pub fn Feed.add_loss(edit self, at: Duration, take present: Set<Text>) {
   @spoil_all()
+  @drop_listings(_ => true)
   @latest = none
   @held.push(Event { at, name: "", change: :lost(present) })
 }
@@ -93,6 +105,8 @@ pub fn Feed.want(edit self, name: Str) { _ = @wanted.get_or_insert(name, false) 
 // Call this when the kernel's queue has been emptied, at `now`. It returns the events that can no
 // longer change, and looks at the names that have changed since the last call.
 pub fn Feed.catch_up(edit self, now: Duration, look_at: fn(Str) -> Look?) -> List<Event> {
+  @listed.clear()
+  @roll_calls.clear()
   for name, look in replace(edit @unconfirmed, Map()) { @note_outcome(name, look.position) }
   var count = @held.find_where(event => event is some(it) and now - it.at < hold) else @held.size
   for name, crossing in copy @crossings {
@@ -161,6 +175,36 @@ fn Feed.spoil(edit self, name: Str) {
   if @unconfirmed.swap_remove(name) is some(look) { @held[look.position - @released] = none }
 }
 
+// A listing may have run ahead of this change. If so, the change tells better how the name came,
+// and what was listed below it may be another folder's. That's listed again wherever it ends up.
+fn Feed.unlist(edit self, name: Str, kind: ChangeKind, is_folder: Bool) {
+  if kind is not :created | :removed | :moved_away | :moved_here { return }
+  if @listed.swap_remove(name) is some(position) and kind is :created | :moved_here {
+    @held[position - @released] = none
+  }
+
+  if is_folder { @drop_listings(it => names.is_within(it, name)) }
+  for folder, position in @roll_calls {
+    if not names.is_below(name, folder) { continue }
+    if edit @held[position - @released] is some(Event { change: :roll_call(_, changing), .. }) {
+      changing.push(name)
+    }
+  }
+}
+
+fn Feed.drop_listings(edit self, is_spoiled: fn(Str) -> Bool) {
+  for name, position in @listed {
+    if is_spoiled(name) { @held[position - @released] = none }
+  }
+
+  for name, position in @roll_calls {
+    if is_spoiled(name) { @held[position - @released] = none }
+  }
+
+  @listed.retain((name, _) => not is_spoiled(name))
+  @roll_calls.retain((name, _) => not is_spoiled(name))
+}
+
 fn Feed.spoil_all(edit self) {
   @writes.clear()
   for name in @crossings.keys() { @decide(name, none) }
@@ -179,7 +223,8 @@ fn Feed.finish_rename(edit self, position: Int, to: Str) {
   @event(position).change = :renamed(to)
   if @latest.take() is some(there)
       and @event(there).name == to
-      and @event(there).change == :renamed(from) {
+      and @event(there).change == :renamed(from)
+      and not @was_used_between(there, position, from, to) {
     @crossings[from] = Crossing { there, back: position }
 
     // No folder that holds anything can be replaced by a rename.
@@ -187,6 +232,15 @@ fn Feed.finish_rename(edit self, position: Int, to: Str) {
   } else {
     @latest = position
   }
+}
+
+// Whether anything came to or from these names between two renames, which are then no swap.
+fn Feed.was_used_between(self, there: Int, back: Int, one: Str, other: Str) -> Bool {
+  @held[there + 1 - @released..back - @released].any(event => {
+    event is some(it)
+      and it.change is not :seen(_)
+      and (names.is_within(it.name, one) or names.is_within(it.name, other))
+  })
 }
 
 // A file can be moved to a name whether or not it's in use, and the look may have found that file.

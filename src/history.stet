@@ -203,13 +203,25 @@ pub fn History.apply(edit self, event: Event) -> List<Step> {
     :touched => if @holders.get(name) is some(id) {
       for link in @links(id) { @file(link).modified = none }
     }
-    :removed => @end(name, :removed)
+    :removed => {
+      // Only an empty folder can be removed.
+      if event.is_folder {
+        for inner in @below(name) { @end(inner, :vanished) }
+      }
+
+      @end(name, :removed)
+    }
     :moved_in => @begin(name, event.is_folder, :moved_in)
     :moved_out => for inner in @tree(name) { @end(inner, :moved_out) }
     :renamed(to) => @rename(name, to, event.is_folder)
     :swapped(other) => @swap(name, other, event.is_folder)
     :crossed(other, back) => @cross(name, other, back)
     :seen(look) => @inspect(name, look)
+    :roll_call(present, changing) => for known in @below(name) {
+      if not present.has(known) and not changing.any(it => names.is_within(known, it)) {
+        @end(known, :vanished)
+      }
+    }
     :lost(present) => {
       @last_loss = event.at
       for known in @holders.keys() {
@@ -380,12 +392,16 @@ fn History.swap(edit self, one: Str, other: Str, is_folder: Bool) {
 
   going = @lift(one)
   coming = @lift(other)
-  for (name, id) in coming {
-    @give_name(id, :swapped(name), "{one}{name.trim_prefix(other)}")
-  }
+  @land(coming, other, one, going)
+  @land(going, one, other, coming)
+}
 
-  for (name, id) in going {
-    @give_name(id, :swapped(name), "{other}{name.trim_prefix(one)}")
+// A file in a swapped folder is only renamed, unless the other folder had one of the same name.
+fn History.land(edit self, files: [(Text, Int)], from: Str, to: Str, displaced: [(Text, Int)]) {
+  taken = Set.of(displaced.map(file => copy file.0))
+  for (old_name, id) in files {
+    name = "{to}{old_name.trim_prefix(from)}"
+    @give_name(id, if taken.has(name) { :swapped(old_name) } else { :renamed(old_name) }, name)
   }
 }
 
@@ -401,7 +417,15 @@ fn History.cross(edit self, one: Str, other: Str, back: Duration) {
 // Returns `top`, and every name below it if it's a folder.
 fn History.tree(self, top: Str) -> List<Text> {
   if not (@holder(top) else return []).is_folder { return [top] }
-  @holders.keys().filter(name => name == top or names.is_below(name, top))
+  [top] + @below(top)
+}
+
+fn History.below(self, folder: Str) -> List<Text> {
+  prefix = "{folder}/"
+  @ids_under(prefix, prefix).filter_map(id => {
+    name = @files[id].last().name
+    if @holders.get(name) == id and names.is_below(name, folder) { copy name } else { none }
+  })
 }
 
 // Takes the names from the files of a tree, and returns them.

@@ -29,6 +29,8 @@ pub fn is_below(name: Str, folder: Str) -> Bool {
   name.starts_with(folder) and name.get(folder.size) == '/'
 }
 
+pub fn is_within(name: Str, folder: Str) -> Bool { name == folder or is_below(name, folder) }
+
 // The claims spell the names out again, so that a slip in the lists above can't change them too.
 spec fn is_named_like_lock(lower: Str) -> Bool {
   lower == "lock"

@@ -33,6 +33,12 @@ pub type Watcher {
   handle: unix.Watcher,
   started: MonotonicTime,
   folders: Map<Int, Text> = Map(),  // the name of each watch's folder, which is empty for the top
+  // The folders to explore when the queue is next empty, and whether each came by a move.
+  arrivals: Map<Text, Bool> = Map(),
+  // The watches of those that were last explored. An event that's yet to be read may show that a
+  // folder had only just got the name that it was found under.
+  unconfirmed: Map<Int, Text> = Map(),
+  stand_ins: Int = 0,  // ids from -1 down, which hold new folders' places until they're watched
   moving: Moving? = none,
   displaced: Displaced? = none,
   feed: Feed = Feed.new(),
@@ -51,18 +57,19 @@ pub fn Watcher.open(top: Path, take rules: Rules = Rules {}) -> Watcher {
 
   var watcher = Watcher { top, first_seen, rules, handle, started: Clock.monotonic() }
   watcher.add_listing(watcher.explore(""), is_late: false)
+  watcher.confirm()
 
   // This takes the first looks. At 0s no event is ready yet, however long the listing took.
   _ = watcher.feed.catch_up(0s, name => look_at(top, name))
   watcher
 }
 
-pub fn Watcher.is_idle(self) -> Bool { @feed.is_idle() }
+pub fn Watcher.is_idle(self) -> Bool { @feed.is_idle() and @unconfirmed.is_empty() }
 
 // Waits for changes, for at most `patience`, and returns the events that are ready.
 pub fn Watcher.poll(edit self, patience: Duration) -> List<Event> {
   asked = @now()
-  wait = if @feed.is_idle() { min(patience, checkup) } else { 1us }
+  wait = if @is_idle() { min(patience, checkup) } else { 1us }
   changes: List<unix.Change> = match tasks.limit_waits(wait, () => Watch.read(@handle)) {
     :ok(changes) => changes
     :timed_out => []
@@ -92,21 +99,65 @@ fn Watcher.is_top_there(self) -> Bool {
     and (folder.links > 0 or @first_seen.links == 0)
 }
 
-// Once the folder has gone, its path may lead to another's files.
+// Call this when the kernel's queue has been emptied. Once the top folder has gone, its path may
+// lead to another's files.
 fn Watcher.catch_up(edit self) -> List<Event> {
   top = @top
   is_there = @is_top_there()
   if not is_there { @has_ended = true }
-  @feed.catch_up(@now(), name => if is_there { look_at(top, name) } else { none })
+  @confirm()
+  ready = @feed.catch_up(@now(), name => if is_there { look_at(top, name) } else { none })
+  arrivals = replace(edit @arrivals, Map())
+
+  // A cancel mustn't make a folder seem unreadable.
+  if is_there and not arrivals.is_empty() {
+    tasks.uncanceled(forever, () => @explore_all(arrivals))
+  }
+
+  ready
+}
+
+// If a watch was going by the wrong name, so were its latest events, so both are listed again.
+fn Watcher.confirm(edit self) {
+  for id, folder in replace(edit @unconfirmed, Map()) {
+    if @folders.put(id, folder) is some(earlier) and earlier != folder {
+      for name in [earlier, folder] { @arrivals[name] = true }
+    }
+  }
+
+  if not @arrivals.is_empty() { return }
+  for number in 1..=replace(edit @stand_ins, 0) { @folders.swap_remove(-number) }
+}
+
+// Events can't always show where a moved folder's files went, as when it's swapped with one that
+// isn't watched. So its listing also says which names are no longer there.
+fn Watcher.explore_all(edit self, arrivals: Map<Text, Bool>) {
+  for name, was_moved in arrivals {
+    found = if is_link(@top, name) { none } else { @explore_below(name) }
+    listing = found else []
+    if was_moved {
+      @feed.add_roll_call(@now(), name, Set.of(listing.map(entry => entry.name)))
+      if found is not none {
+        @feed.add_found(@now(), name, is_folder: true, is_late: true)
+      }
+    }
+
+    @add_listing(listing, is_late: true)
+  }
 }
 
 fn Watcher.take_in(edit self, changes: [unix.Change]) {
   at = @now()
-  var arrivals = List<Text>(), has_loss = false
+  var has_loss = false
   for change in changes {
     if change.kind is :events_lost {
       has_loss = true
       continue
+    }
+
+    // A new watch's first event comes after all those from before it began.
+    if not @folders.has(change.id) and @unconfirmed.get(change.id) is some(folder) {
+      @folders[change.id] = folder
     }
 
     folder = @folders.get(change.id) else continue
@@ -117,23 +168,22 @@ fn Watcher.take_in(edit self, changes: [unix.Change]) {
 
     name = join(folder, system.decode_file_name(change.name))
     @feed.add_change(at, name, change.kind, change.is_folder, change.move_id)
-    if change.is_folder {
-      @follow_folder(name, change)
-      if change.kind is :created | :moved_here { arrivals.push(name) }
-    }
+    if change.is_folder { @follow_folder(name, change) }
   }
 
   if has_loss {
     listing = @explore_again()
     @feed.add_loss(@now(), Set.of(listing.map(entry => entry.name)))
     @add_listing(listing, is_late: true)
-  } else {
-    for name in arrivals { @add_listing(@explore_below(name), is_late: true) }
   }
 }
 
 // A watch stays with its folder, so a rename changes the names that its changes stand for.
 fn Watcher.follow_folder(edit self, name: Str, change: unix.Change) {
+  if change.kind is :metadata_changed { return }
+  @unconfirmed.retain((_, folder) => not names.is_within(folder, name))
+  if change.kind is :created { _ = @arrivals.get_or_insert(name, false) }
+  if change.kind is :moved_here { @arrivals[name] = true }
   if change.kind is :moved_away | :removed {
     leaving = @tree(name)
     for id, _ in leaving { @folders.swap_remove(id) }
@@ -151,6 +201,9 @@ fn Watcher.follow_folder(edit self, name: Str, change: unix.Change) {
       stays = is_swap and earlier?.folders.has(id) == false
       @folders[id] = "{if stays { moved.from[..] } else { name }}{rest}"
     }
+  } else {
+    @stand_ins += 1
+    @folders[-@stand_ins] = name
   }
 }
 
@@ -158,7 +211,7 @@ fn Watcher.follow_folder(edit self, name: Str, change: unix.Change) {
 fn Watcher.tree(self, top: Str) -> Map<Int, Text> {
   var found = Map<Int, Text>()
   for id, folder in @folders {
-    if folder == top or names.is_below(folder, top) { found[id] = folder.trim_prefix(top) }
+    if names.is_within(folder, top) { found[id] = folder.trim_prefix(top) }
   }
 
   found
@@ -176,7 +229,7 @@ fn Watcher.add_listing(edit self, listing: [Listed], is_late: Bool) {
 fn Watcher.explore(edit self, folder: Str) -> List<Listed> {
   path = path_of(@top, folder)
   match Watch.add(@handle, path) {
-    :ok(id) => @folders[id] = folder
+    :ok(id) => @unconfirmed[id] = folder
     :failed(reason) => fail io.error(path, reason)
   }
 
@@ -184,7 +237,7 @@ fn Watcher.explore(edit self, folder: Str) -> List<Listed> {
   for entry in io.list(path) {
     name = join(folder, entry.name)
     listing.push(Listed { name, is_folder: entry.stat.kind is :folder })
-    if entry.stat.kind is :folder { listing.append(@explore_below(name)) }
+    if entry.stat.kind is :folder { listing.append(@explore_below(name) else []) }
   }
 
   if not folder.is_empty() { @feed.want(folder) }
@@ -195,11 +248,14 @@ fn Watcher.explore(edit self, folder: Str) -> List<Listed> {
 // inode number, but gets a new watch.
 fn Watcher.explore_again(edit self) -> List<Listed> {
   watched = replace(edit @folders, Map())
+  @arrivals.clear()
+  @unconfirmed.clear()
   listing = @explore("") catch e {
     if @is_top_there() { fail e }
     []
   }
 
+  @confirm()
   if @folders.any((id, folder) => folder.is_empty() and watched.has(id)) { return listing }
   @has_ended = true
   @folders.clear()
@@ -207,13 +263,13 @@ fn Watcher.explore_again(edit self) -> List<Listed> {
 }
 
 // A folder that can't be watched is never inspected, so it goes on counting as a place for a copy.
-fn Watcher.explore_below(edit self, folder: Str) -> List<Listed> {
+fn Watcher.explore_below(edit self, folder: Str) -> List<Listed>? {
   @explore(folder) catch e {
     if e.reason is not :missing | :not_folder and not @rules.ignores_folder(folder) {
       Log.line("can't watch {e}")
     }
 
-    []
+    return none
   }
 }
 
@@ -223,6 +279,11 @@ fn join(folder: Str, name: Str) -> Text {
 
 fn path_of(top: Path, name: Str) -> Path {
   if name.is_empty() { top } else { top.inside(name) else panic("the system gave this name") }
+}
+
+// A folder's name may have been given to a symbolic link by the time that it's explored.
+fn is_link(top: Path, name: Str) -> Bool {
+  (file_details.metadata(path_of(top, name), follow: false) catch _ { none })?.kind == :link
 }
 
 // Whatever stops a look, the file stays uninspected, and the verdicts allow for that.

@@ -25,6 +25,7 @@ fn Watcher.news(edit self) -> List<Text> {
       "{event.name} is seen"
     }
     :lost(_) => "lost"
+    :roll_call(_, _) => "{event.name} is listed"
     else => "{event.name} {event.change}"
   })
 }
@@ -47,7 +48,13 @@ test "a renamed folder is still watched, under its new name" {
   _ = watcher.news()
   io.rename("top/sub", "top/moved")
   io.remove("top/moved/b")
-  expect watcher.news() == [`sub renamed("moved")`, "moved/b removed", "moved is seen"]
+  expect watcher.news() == [
+    `sub renamed("moved")`,
+    "moved/b removed",
+    "moved is listed",
+    "moved found_late",
+    "moved is seen",
+  ]
 }
 
 test "after any moves of folders, a change is put under the name that its folder had just then" {
@@ -118,7 +125,7 @@ test "it gets a warning, unless it's ignored and the chosen document isn't in it
 }
 
 // A watch whose turns a test can come between.
-type Bench { watcher: Watcher, tracker: Tracker, unread: List<unix.Change> = [] }
+type Bench { watcher: Watcher, tracker: Tracker, news: List<unix.Change>? = none }
 
 fn Bench.start() -> Bench {
   sim.set_max_delay(0ms)
@@ -129,12 +136,15 @@ fn Bench.start() -> Bench {
 
 fn Bench.read(edit self) {
   handle = @watcher.handle
-  if tasks.limit_waits(1us, () => Watch.read(handle)) is :ok(changes) { @unread.extend(changes) }
+  var news: List<unix.Change> = @news.take() else []
+  if tasks.limit_waits(1us, () => Watch.read(handle)) is :ok(changes) { news.extend(changes) }
+  @news = news
 }
 
 // The rest of a turn, which may come after the disk has changed again.
 fn Bench.act(edit self) {
-  @watcher.take_in(replace(edit @unread, []))
+  if @news is none { @read() }
+  @watcher.take_in(@news.take() else panic("it has read"))
   for event in @watcher.catch_up() { @tracker.note(event) }
 }
 
@@ -261,6 +271,29 @@ test "whatever is done to folders, each save is of a file that was there by that
   burst: Burst,
 ) {
   _ = saves_in(burst, Spot.all)
+}
+
+// Each step is a chore, its two picks and a turn.
+test "as in these bursts, which once went wrong" {
+  steps = each(
+    "make 0 0 reads; make 0 0 reads; make 0 0 keeps_up; swap 0 2 reads",
+    "make 2 0 reads; swap 0 0 reads; swap 2 0 reads; swap 0 0 sleeps",
+    "make 0 0 acts; swap 0 5 reads; make 0 0 keeps_up; add_file 2 0 sleeps",
+    "make 2 0 keeps_up; swap 2 0 keeps_up; add_file 0 0 acts; make 0 0 acts; rename 0 0 keeps_up",
+    "make 2 0 sleeps; rename 0 0 sleeps; swap 2 0 sleeps; swap 0 0 keeps_up; swap 0 0 keeps_up; make 5 0 sleeps; swap 0 22 sleeps",
+    "make 1 0 keeps_up; make 0 0 reads; make 0 0 keeps_up; swap 0 2 reads; add_file 0 0 keeps_up; clear 0 0 reads",
+  )
+
+  _ = saves_in(steps.split(';').map(step => read_stint(step.words().list())), Spot.all)
+}
+
+fn read_stint(words: [Str]) -> Stint {
+  Stint {
+    chore: Chore.from_name(words[0]) else panic("not a chore"),
+    pick: u8(words[1].to_int() else panic("not a pick")),
+    second_pick: u8(words[2].to_int() else panic("not a pick")),
+    turn: Turn.from_name(words[3]) else panic("not a turn"),
+  }
 }
 
 test "and merely renaming or swapping the watched ones saves nothing" (burst: Burst) {

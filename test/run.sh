@@ -114,6 +114,10 @@ os.rename("work/book", "work/book.old"); time.sleep(float(sys.argv[1])); os.rena
   expect "0          0          1  book/text.xml  overwrite in place"; expect "1 save in all"
 done
 
+prepare "a new folder's name goes to a link before the watcher gets to it"
+start; freeze; mkdir work/new; seq 5 > work/new/text; mv work/new work/v2; ln -s v2 work/new; thaw; stop
+expect "Save 1: v2/text"; expect "1 save in all"
+
 prepare "the kernel's queue overflows"
 start; freeze; rm work/doc.txt
 yes "work/1.tmp work/2.tmp" | head -n "$(cat /proc/sys/fs/inotify/max_queued_events)" | xargs touch

@@ -55,7 +55,9 @@ None.
   plan.v3.txt, are left out of each other's timelines. Either may still hold a copy of the other.
 - If more than 32 other documents begin as one does, up to a dot, that beginning ties no file to it. So
   among chunk.HEX.js files, chunk.lock is in nobody's timeline, and a backup is relied on only if it
-  begins with the document's whole name. More than 32 files such as doc.txt.HEX are other documents too.
+  begins with the document's whole name.
+- Of the names that are made from a document's, a save has only the 32 nearest to it in time of each kind:
+  locks, backups, temporary files and others. The rest count as unrelated files that may hold a copy.
 - A backup that could be another document's by its name, as notes.bak could with both notes.txt and
   notes.md, isn't relied on, or named in the method.
 - door-lock.bak may be the backup of door-lock.txt or of a lock, so it leaves a moment uncertain.

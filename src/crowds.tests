@@ -92,3 +92,16 @@ test "a document's save is judged beside a crowd as it is beside one of them" {
     == one.map(save => (save.method, save.verdict))
   if not steps.starts_with("write plan.bak") { expect many[0].rows.size == one[0].rows.size }
 }
+
+test "its backup counts among a crowd of names that are made from its own" {
+  crowd = build("die doc.txt.N.{each("tmp", "lock", "bak", "js")} 7", 40)
+  disk = play("pace 2; {crowd}; write doc.txt~ 4890; write doc.txt 4893")
+  [save] = disk.saves("doc.txt")[..] else panic("one save")
+  expect save.verdict == :safe and save.rows.last()?.reading == :complete
+}
+
+test "and one of them that's left out of the save may still hold a copy" {
+  crowd = build("die doc.N.tmp 0", 40)
+  disk = play("pace 2; write doc.0.tmp 4000; {crowd}; write doc.txt 4893")
+  expect headlines(disk) == ["doc.txt, uncertain: overwrite in place"]
+}

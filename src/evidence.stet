@@ -714,17 +714,22 @@ fn Evidence.enlist(edit self, id: Int) {
   if had_name { @versions.add(id) }
 }
 
-// A few files such as notes.txt.1 are the document's own, but a crowd of them is other documents.
+// A few files such as notes.txt.1 or notes.2.tmp are the document's own, but a crowd of them isn't.
+// So of each kind, only the names that were used nearest to the save have a part in it.
 fn Evidence.without_crowd(self, ids: [Int]) -> List<Int> {
-  since = @original?.state(@span.first - 1)?.version else 0
-  others = Set.of(ids.filter(id => {
+  var kept = List<Int>(), by_label = Map<names.Label, Set<Text>>()
+  for id in ids.sorted_by(id => (@past.files[id].last().index - @span.first).abs()) {
     file = @past.files[id]
-    (file.last().phase is not :gone or file.last().index > since)
-      and names.label(file.last().name) is :plain
-      and not file.steps.any(step => step.name == @span.document)
-  }))
+    if not file.steps.any(step => step.name == @span.document) {
+      edit chosen = by_label.get_or_insert(names.label(file.last().name), Set())
+      if chosen.size >= history.crowd and not chosen.has(file.last().name) { continue }
+      chosen.add(file.last().name)
+    }
 
-  ids.filter(id => others.size <= history.crowd or not others.has(id))
+    kept.push(id)
+  }
+
+  kept.sorted()
 }
 
 // The rest of a series may hold a copy, like any file, but has no part in this save.

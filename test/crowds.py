@@ -47,7 +47,7 @@ def cost(shape, make, count):
 
         timer.start()
         write("work/doc.txt.tmp", 4893)
-        time.sleep(0.2)
+        time.sleep(0.05)
         os.rename("work/doc.txt.tmp", "work/doc.txt")
         assert any(line.startswith("Save 1: doc.txt") for line in watcher.stdout), f"{shape} stalls"
         watcher.send_signal(signal.SIGTERM)
@@ -67,6 +67,7 @@ def compare(make, count, shapes):
 
 
 in_build = ["chunk.{hash}.js", "chunk.js.{hash}", "frame.{number:05}.png", "chunk.{number}"]
-compare(directly, 3000, ["build/" + name for name in in_build] + ["doc.{hash}.txt", "doc.txt.{hash}"])
+compare(directly, 3000, ["build/" + name for name in in_build])
+compare(directly, 5000, ["doc.{hash}.txt", "doc.txt.{hash}", "doc.{hash}.tmp", "doc.txt.{hash}.bak"])
 compare(by_shared_draft, 3000, ["build/chunk.{hash}.js"])
 compare(by_removing, 15000, ["build/chunk.{hash}.js", "build/chunk.{number}", "doc.txt.{hash}"])

@@ -14,6 +14,26 @@ test "a watch with no saves says so" with scenarios {
   })
 }
 
+test "a folder that stays isn't said to have gone, however it's named" with scenarios {
+  folder = each(".", "docs/../docs/")
+  scenarios.run(
+    main,
+    autostart: false,
+    files: [("docs/doc.txt", "text\n"), ("docs/build/chunk.3fa81c07.js", "x\n")],
+    () => {
+      expect run_command("watch --for 2500ms {folder}") == CommandResult {
+        exit_code: 0,
+        stdout: """
+          Watching "{folder}". Save a few times, then press Ctrl-C.
+
+          No saves were seen. A document that's named like a lock or a backup needs --document.
+
+          """,
+      }
+    },
+  )
+}
+
 test "mistakes on the command line" with scenarios {
   with_folder(() => {
     expect run_command("watch nowhere") == CommandResult {

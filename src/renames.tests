@@ -2,6 +2,7 @@
 import ./grouping { Rules }
 import ./method { Way }
 import ./scenes { headlines, play, says }
+import ./script
 import ./timeline { Save }
 import ./verdict { Verdict }
 import ./world { World }
@@ -52,6 +53,13 @@ test "a document that was made during the watch keeps its version too" {
   steps = each("rename a b; write b 200", "open a; rename a b; put b 0 50; put b 50 150; close b")
   disk = play("{making}; {steps}")
   expect disk.saves("b").last()?.verdict == :dangerous
+}
+
+test "one that takes another's place, and is overwritten before it's inspected, says so" {
+  (past, spans) = script.play("have a 1 5; found b; renamed b a; written a; closed a; seen a 2 9")
+  span = spans.first_where(span => span.document == "a") else panic("a is saved")
+  expect timeline.examine(past, span, Rules {}) is some(:save(save))
+    and says(save, "Doubt    a changed again too soon to inspect")
 }
 
 table Gap       | ms: Int {

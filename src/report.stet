@@ -148,6 +148,10 @@ fn doubts(save: Save) -> List<Text> {
     all.push_unique("{shown(name)} was gone too soon to inspect")
   }
 
+  if all.is_empty() and last is some(row) and row.size is none and row.reading is :unknown {
+    all.push("{shown(save.document)} changed again too soon to inspect")
+  }
+
   if save.method.way is :overwrite | :overwrite_or_append
       and save.verdict is :uncertain
       and save.rows.any(row => row.crash is :uncertain(_) and row.witness?.name == save.document) {

@@ -84,7 +84,8 @@ None.
   renamed partway through an overwrite, that's a save of the new name, from its first write. But if it
   then takes another document's place, it was that one's temporary file.
 - A temporary file or a backup that's renamed to a free name is a first save. So is a file that's written
-  just before or during that rename, if it was first finished within a minute and wasn't seen to shrink.
+  just before or during that rename, if it has had no other name, was first finished within a minute,
+  and has only been seen to grow. That's how a slow temporary file looks.
 - An empty file that's created and removed within `--quiet` only tried the name out, and is no save.
 - A file is known to be partial only if it's written again, and was just created or was seen to be
   shorter than both versions, and than the last whole one if the old one is in doubt. So a write in

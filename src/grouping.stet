@@ -196,7 +196,7 @@ fn Grouper.reported_under(self, name: Str, file: File, step: Step) -> Int? {
     }
   }
 
-  if @is_temporary(name, step) { return none }
+  if @is_temporary(name, step) or moves.was_unfinished(file, step) { return none }
   if @ongoing.get(name) is some(save) and not save.is_finished {
     save.span.first - 1
   } else {

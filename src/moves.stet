@@ -27,6 +27,15 @@ pub fn Move.first_write(self, file: File) -> read Step? {
   file.steps[since..].first_where(step => step.action is :written | :unseen)
 }
 
+// Whether a file was created, and was still empty or being written for the first time when it was
+// renamed. Whatever its name, it then has no version to keep.
+pub fn was_unfinished(file: File, rename: Step) -> Bool {
+  steps = file.steps[..file.steps.partition_point(step => step.index < rename.index)]
+  steps[0].action is :created
+    and steps.all(step => step.phase is not :settled)
+    and (steps.size > 1 or (steps[0].size else 0) == 0)
+}
+
 // Returns the latest step that left a file at rest under this name, with something in it.
 pub fn last_rest(file: File, name: Str, quiet: Duration) -> Int? {
   for at in reverse 1..file.steps.size {
@@ -52,7 +61,8 @@ pub fn Moves.review(self, past: History, take span: Span, quiet: Duration) -> Sp
   }
 }
 
-// Whether a file has only just been finished, if at all, or else is new and has only grown.
+// Whether a file has only just been finished, if at all, or else is new, has had no other
+// name, and has only grown.
 fn Moves.is_draft(self, file: File, span: Span, quiet: Duration) -> Bool {
   finish = file.steps.first_where(step => step.index >= span.first and step.phase is :settled)
   end = min(finish?.index else span.last, span.last)
@@ -61,7 +71,11 @@ fn Moves.is_draft(self, file: File, span: Span, quiet: Duration) -> Bool {
   last = steps[steps.size - 1]
   if first.action is :found or last.at - first.at > @longest { return false }
   if first.version == last.version { return last.at - first.at < quiet }
-  not steps.any(step => {
-    step.index > first.index and (step.size, first.size) is (some(size), some(was)) and size < was
-  })
+  if steps.any(step => step.index < span.first and step.action is :renamed(_) | :swapped(_)) {
+    return false
+  }
+
+  was = first.size else return true
+  last.size != was
+    and not steps.any(step => step.index > first.index and step.size is some(size) and size < was)
 }

@@ -44,6 +44,12 @@ test "so is one that's written so slowly that it passes for a document" {
   expect disk.saves("new.txt").map(save => save.method.way) == [:new_by_rename]
 }
 
+test "and one that's renamed into place before it's finished is one save, whatever its name was" {
+  making = each("remove t; open t", "remove t; open t; put t 0 9; wait 4000")
+  disk = play("{making}; rename t doc.txt; put doc.txt 0 4893; close doc.txt", "doc.txt t")
+  expect disk.saves("doc.txt").map(save => save.method.way) == [:rename_over]
+}
+
 test "a document that was made during the watch keeps its version too" {
   making = each(
     "write a 100; wait 4000",
@@ -53,6 +59,12 @@ test "a document that was made during the watch keeps its version too" {
   steps = each("rename a b; write b 200", "open a; rename a b; put b 0 50; put b 50 150; close b")
   disk = play("{making}; {steps}")
   expect disk.saves("b").last()?.verdict == :dangerous
+}
+
+test "even if it's never seen to shrink" {
+  (making, size) = each(("write a 100", 50), ("write t 100; rename t a", 150))
+  disk = play("{making}; wait 4000; put a 0 50; rename a b; put b 50 {size}; close b")
+  expect disk.saves("b").map(save => save.verdict) == [:uncertain]
 }
 
 test "one that takes another's place, and is overwritten before it's inspected, says so" {

@@ -205,16 +205,19 @@ fn Grouper.reported_under(self, name: Str, file: File, step: Step) -> Int? {
 }
 
 // Lets a document keep its old version under its new name. Its next write is another save, unless
-// one is under way, and then that goes on from its first write.
+// one is under way, and then that goes on from its first write. But a draft that takes another
+// document's place is that one's temporary file.
 fn Grouper.take_over(edit self, past: History, file: File, move: Move, step: Step) {
+  is_draft = @moves.is_draft(file, step.index, step.index, @rules.quiet)
   edit save = @ongoing.get(step.name) else return
+  was_free = save.span.first == step.index and past.holder_at(step.name, step.index - 1) is none
+  if is_draft and not was_free { return }
   write = move.first_write(file) else {
     save.is_moved = true
     save.span.is_mere_rename = true
     return
   }
 
-  was_free = save.span.first == step.index and past.holder_at(step.name, step.index - 1) is none
   if was_free and file.state(write.index - 1) is some(before) {
     save.span = Span { ..save.span, first: write.index, began: write.at, former: before.name }
   }

@@ -54,7 +54,7 @@ pub fn last_rest(file: File, name: Str, quiet: Duration) -> Int? {
 pub fn Moves.review(self, past: History, take span: Span, quiet: Duration) -> Span {
   if span.former is none and not span.is_mere_rename { return span }
   file = past.holder_at(span.document, span.last) else return span
-  if @is_draft(file, span, quiet) {
+  if @is_draft(file, span.first, span.last, quiet) {
     Span { ..span, former: none, is_mere_rename: false }
   } else {
     span
@@ -63,15 +63,15 @@ pub fn Moves.review(self, past: History, take span: Span, quiet: Duration) -> Sp
 
 // Whether a file has only just been finished, if at all, or else is new, has had no other
 // name, and has only grown.
-fn Moves.is_draft(self, file: File, span: Span, quiet: Duration) -> Bool {
-  finish = file.steps.first_where(step => step.index >= span.first and step.phase is :settled)
-  end = min(finish?.index else span.last, span.last)
+pub fn Moves.is_draft(self, file: File, from: Int, to: Int, quiet: Duration) -> Bool {
+  finish = file.steps.first_where(step => step.index >= from and step.phase is :settled)
+  end = min(finish?.index else to, to)
   steps = file.steps[..file.steps.partition_point(step => step.index <= end)]
   first = steps.first_where(step => step.phase is :settled) else return true
   last = steps[steps.size - 1]
   if first.action is :found or last.at - first.at > @longest { return false }
   if first.version == last.version { return last.at - first.at < quiet }
-  if steps.any(step => step.index < span.first and step.action is :renamed(_) | :swapped(_)) {
+  if steps.any(step => step.index < from and step.action is :renamed(_) | :swapped(_)) {
     return false
   }
 

@@ -50,6 +50,11 @@ test "and one that's renamed into place before it's finished is one save, whatev
   expect disk.saves("doc.txt").map(save => save.method.way) == [:rename_over]
 }
 
+test "even if it's slow, and the document is written again at once" {
+  disk = play("open t; wait 4000; put t 0 4893; close t; rename t doc.txt; write doc.txt 4896")
+  expect disk.saves("doc.txt").map(save => save.was_reopened) == [true]
+}
+
 test "a document that was made during the watch keeps its version too" {
   making = each(
     "write a 100; wait 4000",

@@ -201,12 +201,25 @@ test "no report is false, in whatever order files are written, copied, linked, r
   for errands in lists { check(errands, turns) }
 }
 
-test "and a plugin fares as the table of triggers says" (lists: [Errands; 32], turns: List<Turn>) {
-  for errands in lists {
-    [asked, unasked] = [true, false].map(tries_triggers => {
-      world.run([("doc", "aaa")], plan(errands).operations, Conditions { turns, tries_triggers })
-    })[..] else panic("there are two")
+fn check_plugins(errands: [Errand], turns: List<Turn>) {
+  [asked, unasked] = [true, false].map(tries_triggers => {
+    world.run([("doc", "aaa")], plan(errands).operations, Conditions { turns, tries_triggers })
+  })[..] else panic("there are two")
 
-    plugins.check(asked, unasked)
-  }
+  plugins.check(asked, unasked)
+}
+
+test "and a plugin fares as the table of triggers says" (lists: [Errands; 32], turns: List<Turn>) {
+  for errands in lists { check_plugins(errands, turns) }
+}
+
+test "even if the document is linked to its old version again, and then emptied through a link" {
+  errands: List<Errand> = [
+    Errand { task: :link(:document, :elsewhere), rest: :no_pause },
+    Errand { task: :move_aside, rest: :no_pause },
+    Errand { task: :link(:elsewhere, :document), rest: :past_quiet },
+    Errand { task: :empty_backup, rest: :no_pause },
+  ]
+
+  check_plugins(errands, [])
 }

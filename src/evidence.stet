@@ -163,6 +163,18 @@ pub fn Evidence.shows_old_version(self, index: Int) -> Bool {
     or (@original?.state(index) is some(step)
       and step.name == @span.document
       and step.version < @span.first)
+    or @is_relinked_before_writing(index)
+}
+
+// Whether the name had been linked to the original again, and the save had yet to write to it.
+fn Evidence.is_relinked_before_writing(self, index: Int) -> Bool {
+  (some(file), some(original)) = (@successor, @original) else return false
+  step = file.state(index) else return false
+  is_link(file, original)
+    and step.name == @span.document
+    and step.version == file.steps[0].version
+    and step.version != file.state(@span.last)?.version
+    and not original.steps.any(it => it.action is :written and @span.first <= it.index <= index)
 }
 
 // Whether a step gave the document's name, used it or took it away.

@@ -224,7 +224,7 @@ fn Feed.finish_rename(edit self, position: Int, to: Str) {
   if @latest.take() is some(there)
       and @event(there).name == to
       and @event(there).change == :renamed(from)
-      and not @was_used_between(there, position, from, to) {
+      and @clear_between(there, position, from, to) {
     @crossings[from] = Crossing { there, back: position }
 
     // No folder that holds anything can be replaced by a rename.
@@ -234,13 +234,23 @@ fn Feed.finish_rename(edit self, position: Int, to: Str) {
   }
 }
 
-// Whether anything came to or from these names between two renames, which are then no swap.
-fn Feed.was_used_between(self, there: Int, back: Int, one: Str, other: Str) -> Bool {
-  @held[there + 1 - @released..back - @released].any(event => {
-    event is some(it)
-      and it.change is not :seen(_)
-      and (names.is_within(it.name, one) or names.is_within(it.name, other))
-  })
+// Two renames are no swap if anything came to or from these names in between. A listing may come
+// between a swap's halves, but can't follow the joined event, so it's dropped. Another will be
+// made.
+fn Feed.clear_between(edit self, there: Int, back: Int, one: Str, other: Str) -> Bool {
+  var listings = List<Int>()
+  for at in there + 1 - @released..back - @released {
+    event = @held[at] else continue
+    if not (names.is_within(event.name, one) or names.is_within(event.name, other)) { continue }
+    match event.change {
+      :seen(_) => {}
+      :found_late | :roll_call(_, _) => listings.push(at)
+      else => return false
+    }
+  }
+
+  for at in listings { @held[at] = none }
+  true
 }
 
 // A file can be moved to a name whether or not it's in use, and the look may have found that file.

@@ -97,3 +97,15 @@ test "a write carries the look after it, unless more than writes came in between
   feed.add_change(1ms, "a", next)
   expect feed.look(1s, 9)[0].outcome?.size == if next is :written { 5 } else { none }
 }
+
+test "a swap of folders is joined even if one was listed between its halves" {
+  var feed = Feed.new()
+  feed.add_change(0s, "b", :moved_away, is_folder: true, move_id: 4)
+  feed.add_change(0s, "a", :moved_here, is_folder: true, move_id: 4)
+  feed.add_roll_call(0s, "a", Set.of(["a/x"]))
+  feed.add_found(0s, "a/x", is_folder: false, is_late: true)
+  expect feed.catch_up(1ms, _ => none) == []
+  feed.add_change(2ms, "a", :moved_away, is_folder: true, move_id: 5)
+  feed.add_change(2ms, "b", :moved_here, is_folder: true, move_id: 5)
+  expect feed.settle() == [:swapped("a")]
+}

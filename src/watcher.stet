@@ -38,6 +38,8 @@ pub type Watcher {
   // The watches of those that were last explored. An event that's yet to be read may show that a
   // folder had only just got the name that it was found under.
   unconfirmed: Map<Int, Text> = Map(),
+  // and the watches that weren't found where they were taken to be
+  missing: Map<Int, Text> = Map(),
   stand_ins: Int = 0,  // ids from -1 down, which hold new folders' places until they're watched
   moving: Moving? = none,
   displaced: Displaced? = none,
@@ -117,14 +119,14 @@ fn Watcher.catch_up(edit self) -> List<Event> {
   ready
 }
 
-// If a watch was going by the wrong name, so were its latest events, so both are listed again.
+// What a missing watch has said was put under the wrong name, so that's listed again.
 fn Watcher.confirm(edit self) {
-  for id, folder in replace(edit @unconfirmed, Map()) {
-    if @folders.put(id, folder) is some(earlier) and earlier != folder {
-      for name in [earlier, folder] { @arrivals[name] = true }
-    }
+  for id, folder in replace(edit @missing, Map()) {
+    @folders.swap_remove(id)
+    @arrivals[folder] = true
   }
 
+  for id, folder in replace(edit @unconfirmed, Map()) { @folders[id] = folder }
   if not @arrivals.is_empty() { return }
   for number in 1..=replace(edit @stand_ins, 0) { @folders.swap_remove(-number) }
 }
@@ -136,6 +138,11 @@ fn Watcher.explore_all(edit self, arrivals: Map<Text, Bool>) {
     found = if is_link(@top, name) { none } else { @explore_below(name) }
     listing = found else []
     if was_moved {
+      for id, rest in @tree(name) {
+        folder = "{name}{rest}"
+        if id >= 0 and @unconfirmed.get(id) != folder { @missing[id] = folder }
+      }
+
       @feed.add_roll_call(@now(), name, Set.of(listing.map(entry => entry.name)))
       if found is not none {
         @feed.add_found(@now(), name, is_folder: true, is_late: true)
@@ -155,11 +162,7 @@ fn Watcher.take_in(edit self, changes: [unix.Change]) {
       continue
     }
 
-    // A new watch's first event comes after all those from before it began.
-    if not @folders.has(change.id) and @unconfirmed.get(change.id) is some(folder) {
-      @folders[change.id] = folder
-    }
-
+    @hear_from(change.id)
     folder = @folders.get(change.id) else continue
     if change.name.is_empty() {
       if change.kind is :watch_ended and folder.is_empty() { @has_ended = true }
@@ -178,10 +181,21 @@ fn Watcher.take_in(edit self, changes: [unix.Change]) {
   }
 }
 
+// A new watch's first event comes after all those from before it began, so its name holds. An old
+// one that was just found under another name may be going by the wrong one, so both are listed
+// again.
+fn Watcher.hear_from(edit self, id: Int) {
+  found = copy @unconfirmed.get(id) else return
+  known = copy @folders.get_or_insert(id, found)
+  if known == found { return }
+  for name in [known, found] { @arrivals[name] = true }
+}
+
 // A watch stays with its folder, so a rename changes the names that its changes stand for.
 fn Watcher.follow_folder(edit self, name: Str, change: unix.Change) {
   if change.kind is :metadata_changed { return }
   @unconfirmed.retain((_, folder) => not names.is_within(folder, name))
+  @missing.retain((_, folder) => not names.is_within(folder, name))
   if change.kind is :created { _ = @arrivals.get_or_insert(name, false) }
   if change.kind is :moved_here { @arrivals[name] = true }
   if change.kind is :moved_away | :removed {
@@ -250,6 +264,7 @@ fn Watcher.explore_again(edit self) -> List<Listed> {
   watched = replace(edit @folders, Map())
   @arrivals.clear()
   @unconfirmed.clear()
+  @missing.clear()
   listing = @explore("") catch e {
     if @is_top_there() { fail e }
     []

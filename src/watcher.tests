@@ -281,6 +281,9 @@ test "as in these bursts, which once went wrong" {
     "make 0 0 acts; swap 0 5 reads; make 0 0 keeps_up; add_file 2 0 sleeps",
     "make 2 0 keeps_up; swap 2 0 keeps_up; add_file 0 0 acts; make 0 0 acts; rename 0 0 keeps_up",
     "make 2 0 sleeps; rename 0 0 sleeps; swap 2 0 sleeps; swap 0 0 keeps_up; swap 0 0 keeps_up; make 5 0 sleeps; swap 0 22 sleeps",
+    "make 2 0 sleeps; swap 2 0 sleeps; rename 0 0 keeps_up; swap 0 0 keeps_up; rename 2 1 sleeps; clear 0 0 keeps_up",
+    "make 2 0 acts; swap 2 0 reads; swap 22 0 reads; swap 0 5 sleeps; add_file 2 0 acts",
+    "make 2 0 sleeps; swap 2 1 sleeps; swap 0 0 keeps_up; swap 1 5 sleeps; add_file 2 0 reads",
     "make 1 0 keeps_up; make 0 0 reads; make 0 0 keeps_up; swap 0 2 reads; add_file 0 0 keeps_up; clear 0 0 reads",
   )
 

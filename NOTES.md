@@ -67,9 +67,10 @@ None.
 - Nor is one if another file was being written and its size wasn't seen, as a busy log's may not be.
 - Linux reports a swap just as it does a rename onto a name and back. They're told apart by whether
   that name is still in use. If it's replaced again before it can be inspected, the save is uncertain.
-- Renaming a folder, or renaming it and putting it back, saves none of its files. Nor does swapping two
-  folders, apart from the names that are in both. If a folder goes into one that isn't watched yet, or is
-  swapped with one, its files may be said to have gone, and be found again by an unknown method.
+- Renaming a folder, or renaming it and putting it back, saves none of its files. Nor does swapping
+  two folders, apart from the names that are in both. If a folder goes into one that isn't watched
+  yet, or is swapped with one, or is renamed over an empty one and straight back, its files may be
+  said to have gone, and be found again by an unknown method.
 - A file with a lock's name that is renamed to the document's, as git's are, is the new version.
 - Each document has its own clock, so saves of different documents may overlap. A save is over after
   `--quiet` if it ended with a rename, and otherwise it's reported after `--patience`. One that's open

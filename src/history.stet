@@ -203,14 +203,7 @@ pub fn History.apply(edit self, event: Event) -> List<Step> {
     :touched => if @holders.get(name) is some(id) {
       for link in @links(id) { @file(link).modified = none }
     }
-    :removed => {
-      // Only an empty folder can be removed.
-      if event.is_folder {
-        for inner in @below(name) { @end(inner, :vanished) }
-      }
-
-      @end(name, :removed)
-    }
+    :removed => @end(name, :removed)
     :moved_in => @begin(name, event.is_folder, :moved_in)
     :moved_out => for inner in @tree(name) { @end(inner, :moved_out) }
     :renamed(to) => @rename(name, to, event.is_folder)

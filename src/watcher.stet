@@ -33,8 +33,9 @@ pub type Watcher {
   handle: unix.Watcher,
   started: MonotonicTime,
   folders: Map<Int, Text> = Map(),  // the name of each watch's folder, which is empty for the top
-  // The folders to explore when the queue is next empty, and whether each came by a move.
+  // The folders to explore when the queue is next empty, and whether each had a part in a move.
   arrivals: Map<Text, Bool> = Map(),
+  explored: List<Text> = [],  // those with such a part that were last explored
   // The watches of those that were last explored. An event that's yet to be read may show that a
   // folder had only just got the name that it was found under.
   unconfirmed: Map<Int, Text> = Map(),
@@ -121,6 +122,7 @@ fn Watcher.catch_up(edit self) -> List<Event> {
 
 // What a missing watch has said was put under the wrong name, so that's listed again.
 fn Watcher.confirm(edit self) {
+  @explored.clear()
   for id, folder in replace(edit @missing, Map()) {
     @folders.swap_remove(id)
     @arrivals[folder] = true
@@ -138,6 +140,7 @@ fn Watcher.explore_all(edit self, arrivals: Map<Text, Bool>) {
     found = if is_link(@top, name) { none } else { @explore_below(name) }
     listing = found else []
     if was_moved {
+      @explored.push(name)
       for id, rest in @tree(name) {
         folder = "{name}{rest}"
         if id >= 0 and @unconfirmed.get(id) != folder { @missing[id] = folder }
@@ -196,8 +199,12 @@ fn Watcher.follow_folder(edit self, name: Str, change: unix.Change) {
   if change.kind is :metadata_changed { return }
   @unconfirmed.retain((_, folder) => not names.is_within(folder, name))
   @missing.retain((_, folder) => not names.is_within(folder, name))
+  for folder in @explored {
+    if names.is_within(folder, name) { @arrivals[folder] = true }
+  }
+
   if change.kind is :created { _ = @arrivals.get_or_insert(name, false) }
-  if change.kind is :moved_here { @arrivals[name] = true }
+  if change.kind is :moved_here | :moved_away { @arrivals[name] = true }
   if change.kind is :moved_away | :removed {
     leaving = @tree(name)
     for id, _ in leaving { @folders.swap_remove(id) }

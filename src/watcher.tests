@@ -51,6 +51,7 @@ test "a renamed folder is still watched, under its new name" {
   expect watcher.news() == [
     `sub renamed("moved")`,
     "moved/b removed",
+    "sub is listed",
     "moved is listed",
     "moved found_late",
     "moved is seen",
@@ -198,7 +199,7 @@ table Spot | folder: Str {
   outside  | "away/out"
 }
 
-type Chore = rename | swap | make | add_file | clear
+type Chore = rename | swap | make | add_file | clear | rename_over_empty
 
 // What the watcher gets to do before the next chore.
 type Turn = sleeps | reads | acts | keeps_up
@@ -231,6 +232,10 @@ fn Stint.perform(self, spots: [Spot], number: Int) {
     }
     :swap => if pick(apart.filter(it => io.exists(it.path())), @second_pick) is some(to) {
       expect io.swap(spot.path(), to.path(), durable: false)
+    }
+    :rename_over_empty => {
+      empty = apart.filter(it => io.exists(it.path()) and io.list_names(it.path()).is_empty())
+      if pick(empty, @second_pick) is some(to) { io.rename(spot.path(), to.path(), durable: false) }
     }
     :make => io.make_folders(spot.path(), durable: false)
     :clear => io.remove_tree(spot.path(), durable: false)
@@ -284,6 +289,8 @@ test "as in these bursts, which once went wrong" {
     "make 2 0 sleeps; swap 2 0 sleeps; rename 0 0 keeps_up; swap 0 0 keeps_up; rename 2 1 sleeps; clear 0 0 keeps_up",
     "make 2 0 acts; swap 2 0 reads; swap 22 0 reads; swap 0 5 sleeps; add_file 2 0 acts",
     "make 2 0 sleeps; swap 2 1 sleeps; swap 0 0 keeps_up; swap 1 5 sleeps; add_file 2 0 reads",
+    "make 0 0 keeps_up; rename_over_empty 0 0 keeps_up; rename 1 0 keeps_up",
+    "rename 0 0 sleeps; rename 0 0 sleeps; make 0 0 acts; rename_over_empty 0 0 reads; rename 0 0 sleeps; clear 5 0 reads; make 0 0 acts",
     "make 1 0 keeps_up; make 0 0 reads; make 0 0 keeps_up; swap 0 2 reads; add_file 0 0 keeps_up; clear 0 0 reads",
   )
 

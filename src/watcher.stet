@@ -35,12 +35,11 @@ pub type Watcher {
   folders: Map<Int, Text> = Map(),  // the name of each watch's folder, which is empty for the top
   // The folders to explore when the queue is next empty, and whether each had a part in a move.
   arrivals: Map<Text, Bool> = Map(),
-  explored: List<Text> = [],  // those with such a part that were last explored
-  // The watches of those that were last explored. An event that's yet to be read may show that a
-  // folder had only just got the name that it was found under.
-  unconfirmed: Map<Int, Text> = Map(),
-  // and the watches that weren't found where they were taken to be
-  missing: Map<Int, Text> = Map(),
+  // What the last exploring found holds only once the queue has been emptied again, since an unread
+  // event may show that a folder had only just got the name that it was found under.
+  explored: List<Text> = [],  // the moved folders that it was for
+  unconfirmed: Map<Int, Text> = Map(),  // the watches that it found
+  missing: Map<Int, Text> = Map(),  // and those that weren't where they were taken to be
   stand_ins: Int = 0,  // ids from -1 down, which hold new folders' places until they're watched
   moving: Moving? = none,
   displaced: Displaced? = none,
@@ -194,17 +193,22 @@ fn Watcher.hear_from(edit self, id: Int) {
   for name in [known, found] { @arrivals[name] = true }
 }
 
-// A watch stays with its folder, so a rename changes the names that its changes stand for.
-fn Watcher.follow_folder(edit self, name: Str, change: unix.Change) {
-  if change.kind is :metadata_changed { return }
+// A change to a folder's name spoils what was just found under it, and calls for another look.
+fn Watcher.plan_exploring(edit self, name: Str, kind: unix.ChangeKind) {
   @unconfirmed.retain((_, folder) => not names.is_within(folder, name))
   @missing.retain((_, folder) => not names.is_within(folder, name))
   for folder in @explored {
     if names.is_within(folder, name) { @arrivals[folder] = true }
   }
 
-  if change.kind is :created { _ = @arrivals.get_or_insert(name, false) }
-  if change.kind is :moved_here | :moved_away { @arrivals[name] = true }
+  if kind is :created { _ = @arrivals.get_or_insert(name, false) }
+  if kind is :moved_here | :moved_away { @arrivals[name] = true }
+}
+
+// A watch stays with its folder, so a rename changes the names that its changes stand for.
+fn Watcher.follow_folder(edit self, name: Str, change: unix.Change) {
+  if change.kind is :metadata_changed { return }
+  @plan_exploring(name, change.kind)
   if change.kind is :moved_away | :removed {
     leaving = @tree(name)
     for id, _ in leaving { @folders.swap_remove(id) }

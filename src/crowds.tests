@@ -1,6 +1,7 @@
 // Many files whose names begin alike, as a build's do.
 import ./report
 import ./scenes { headlines, play }
+import ./words
 import ./world { World }
 
 // Repeats the steps, each time with eight other hex digits for N.
@@ -91,6 +92,18 @@ test "a document's save is judged beside a crowd as it is beside one of them" {
   expect many.map(save => (save.method, save.verdict))
     == one.map(save => (save.method, save.verdict))
   if not steps.starts_with("write plan.bak") { expect many[0].rows.size == one[0].rows.size }
+}
+
+test "beside a crowd, only a backup that spells out the whole name is relied on" {
+  files = "plan.txt=3000 {List.filled_by(40, at => "plan.{at}.js=7").join(" ")}"
+  short = play("write plan.bak 3000; write plan.txt 3003", files)
+  expect headlines(short) == ["plan.txt, uncertain: overwrite in place"]
+  save = short.saves("plan.txt")[0]
+  expect words.read_page(save).lines[0].crash == "▒ uncertain: plan.bak may hold a copy"
+  expect save.rows.all(row => row.name == "plan.txt")
+
+  expect headlines(play("write plan.txt.bak 3000; write plan.txt 3003", files))
+    == ["plan.txt, safe: copy to a backup, then overwrite in place"]
 }
 
 test "its backup counts among a crowd of names that are made from its own" {

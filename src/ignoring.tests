@@ -117,6 +117,18 @@ test "a rename or a swap gets a row if either name isn't ignored" {
   expect disk.saves("doc.txt")[0].verdict == :safe and drawn(report_of(disk)) == rows
 }
 
+test "a renamed document's saves go by its new name, without its ignored temporary file" {
+  renaming = "write new.txt.tmp 4893; rename new.txt.tmp new.txt"
+  steps = "rename doc.txt new.txt; wait 4000; {renaming}; wait 4000; write new.txt 4896"
+  disk = play(steps, rules: ignoring("*.tmp"))
+  expect headlines(disk)
+    == ["doc.txt went", "new.txt, safe: {by_rename}", "new.txt, dangerous: overwrite in place"]
+  expect disk.findings[0] == :gone("doc.txt", :renamed("doc.txt"), "new.txt")
+  expect drawn(report_of(disk, "new.txt")) == ["250.0 rename new.txt.tmp → new.txt"]
+  expect disk.scorecards().map(card => (card.document, card.advice))
+    == [("new.txt", :use(:close_or_rename))]
+}
+
 test "a folder's rename is shown by the document, and not by an ignored file that goes with it" {
   steps = "mkdir new; write new/a 4893; rename book old; rename new book"
   disk = play(steps, each("book/a book/a~", "book/a~ book/a"), ignoring("*~ new"))

@@ -164,6 +164,14 @@ code=0; wait "$watcher" || code=$?; watcher=
 [ $(($(date +%s%N) - began)) -lt 2000000000 ] || fail "it took over 2 s"
 expect "Save 1: doc.txt"; expect "1 save in all"
 
+prepare "or it's watched through a link, which is then pointed elsewhere"
+mkdir other; ln -s work current
+: > out; "$PROGRAM" watch --for 30s current > out 2> err & watcher=$!; await Watching
+seq 1001 > work/doc.txt.tmp; step; mv work/doc.txt.tmp work/doc.txt; sleep 1; ln -sfn other current
+code=0; wait "$watcher" || code=$?; watcher=
+[ "$code" = 1 ] && grep -q "current was removed or moved" err || fail "exit code $code"
+expect "1 save in all"; expect "1          0          0  doc.txt   write a temporary file, and rename"
+
 scene="practice, with triggers"
 "$PROGRAM" practice --pace 150ms --triggers linked swap > out
 [ "$(grep -e '^==' -e ^Advice out | cut -d ' ' -f 2,3 | xargs)" = "linked: a use close swap: a use rename" ] ||

@@ -1,8 +1,9 @@
 // Remembers the documents that went, so that one that comes back is saved from its going.
 import ./grouping { Span, longest_save }
+import ./temporaries { Ruling }
 
-// A name that came and went is taken for a temporary one, so its saves are withheld. They're
-// reported if it comes back to stay.
+// The saves of a name that seemed temporary are withheld. They're reported if it comes back to
+// stay.
 type Absence { going: Span, withheld: List<Span>, was_document: Bool }
 
 pub type Absences { longest: Duration, by_name: Map<Text, Absence> = Map() }
@@ -18,30 +19,25 @@ pub fn Absences.joined(self, span: Span) -> Span {
   Span { ..span, first: going.first, began: going.began, former: going.former }
 }
 
-// Takes one name's spans that are over, in order, and returns those to report. `is_passing` says
-// that the name came and went in them.
-pub fn Absences.admit(edit self, spans: [Span], is_passing: Bool) -> List<Span> {
+// Takes one name's spans that are over, in order, and returns those to report.
+pub fn Absences.admit(edit self, spans: [Span], ruling: Ruling) -> List<Span> {
   name = spans[0].document
-  was_document = not is_passing or @is_return(spans[0])
+  if ruling.is_trial and @ended_by(spans[0]) is none { return [] }
   var all: List<Span> = @ended_by(spans[0])?.withheld else []
   all.push(@joined(spans[0]))
   all.extend(spans[1..])
-
-  // If it went in the span that it came in, no version was finished.
-  is_trial = is_passing and spans.size == 1
-  if is_trial and @ended_by(spans[0]) is none { return [] }
   @by_name.swap_remove(name)
   going = all[all.size - 1]
   if going.ends_missing {
     // A scratch name may come and go for ever, so only its latest saves are kept.
     withheld = all[..all.size - 1].filter(span => {
-      not was_document and going.began - span.ended < longest_save
+      not ruling.is_document and going.began - span.ended < longest_save
     })
 
-    @by_name[name] = Absence { going, withheld, was_document }
+    @by_name[name] = Absence { going, withheld, was_document: ruling.is_document }
   }
 
-  if was_document and not is_trial { all } else { [] }
+  if ruling.is_document and not ruling.is_trial { all } else { [] }
 }
 
 // Returns when the oldest span that may yet be reported began.

@@ -6,6 +6,7 @@ import ./moves { Move, Moves }
 import ./names
 import ./patterns { Pattern }
 import ./rolling
+import ./temporaries { Standing }
 
 pub data Rules {
   quiet: Duration = 500ms,  // how long a finished document is left alone before its save is over
@@ -28,7 +29,7 @@ pub data Span {
   began: Duration,
   ended: Duration,
   is_resumed: Bool = false,  // it may still have been open, and was written again within `patience`
-  drafted: Int? = none,  // the first step under a temporary name, which gets no report of its own
+  temporary_from: Int? = none,  // the first step under a temporary name, which gets no report
   ends_missing: Bool = false,  // its last step left the name free
   former: Text? = none,  // the name that the save began under, if it was renamed partway
   is_mere_rename: Bool = false,  // it only brought a document from another name
@@ -39,15 +40,14 @@ pub fn Span.old_name(self) -> Str {
   if @former is some(name) { name } else { @document }
 }
 
+// A name's save that isn't over. The flags say where it ends, and the standing says whose it is.
 type Ongoing {
   span: Span,
-  is_new: Bool,         // a name that's new may yet turn out to be a temporary file's
-  appeared: Duration?,  // when the name did, if it has been busy ever since
+  standing: Standing,
   is_finished: Bool,
-  traded_with: Text? = none,  // the document that it was swapped with, if it seems temporary
-  is_blank: Bool = false,     // the file was created, and hasn't been written
-  is_moved: Bool = false,     // a document has just been renamed to it, so a write is a new save
-  may_be_open: Bool = true,   // a close may be another handle's, so only a rename rules this out
+  is_blank: Bool = false,    // the file was created, and hasn't been written
+  is_moved: Bool = false,    // a document has just been renamed to it, so a write is a new save
+  may_be_open: Bool = true,  // a close may be another handle's, so only a rename rules this out
 }
 
 // A save that the next one has ended.
@@ -74,28 +74,9 @@ pub fn Grouper.note(edit self, past: History, step: Step) {
     :closed => if @ongoing.get(step.name) is some(save) and not save.has_rested(step.at, @rules) {
       @extend(step.name, step, is_finished: true)
     }
-    :written => @arrive(step, is_new: false)
-    :unseen | :created | :moved_in => @arrive(step, is_new: true)
-    :renamed(from) => {
-      if rolling.is_roll(past, step, @rules) { @confirm(from) }
-      file = past.holder_at(step.name, step.index) else panic("the step gave it the name")
-      move = @note_move(file, from, step)
-      is_temporary = @is_temporary(from, step) and @rules.follows(step.name)
-      draft = if is_temporary { @discard(from) } else { none }
-      if not is_temporary { @depart(from, step) }
-      @arrive(step, is_new: true)
-      if draft is some(it) and edit @ongoing.get(step.name) is some(save) {
-        save.span.drafted = it.span.drafted else it.span.first
-      }
-
-      if move is some(it) { @take_over(past, file, it, step) }
-    }
-    :swapped(other) => {
-      is_traded = @is_temporary_in_swap(step, other)
-      @depart(step.name, step)
-      @extend(step.name, step, is_finished: step.phase is :settled)
-      if is_traded and edit @ongoing.get(step.name) is some(save) { save.traded_with = other }
-    }
+    :written | :unseen | :created | :moved_in => @arrive(step)
+    :renamed(from) => @note_rename(past, from, step)
+    :swapped(other) => @note_swap(other, step)
     :removed | :replaced | :moved_out | :vanished => @depart(step.name, step)
   }
 }
@@ -139,7 +120,7 @@ fn Grouper.conclude(
   var passing = Set<Text>()
   for name in documents {
     save = @ongoing.swap_remove(name) else panic("only an ongoing save is concluded")
-    if save.is_new and past.holder(name) is none { passing.add(name) }
+    if save.standing.was_passing(past, name) { passing.add(name) }
     spans.push(save.span)
   }
 
@@ -149,41 +130,64 @@ fn Grouper.conclude(
 fn Grouper.admit(edit self, past: History, over: [Span], passing: Set<Text>) -> List<Span> {
   var admitted = List<Span>()
   reviewed = over.map(span => @moves.review(past, span, @rules.quiet))
-  for name, spans in reviewed.group_by(span => copy span.document) {
-    admitted.append(@absences.admit(spans.sorted_by(span => span.first), passing.has(name)))
+  for name, unsorted in reviewed.group_by(span => copy span.document) {
+    spans = unsorted.sorted_by(span => span.first)
+    ruling = temporaries.rule_on(spans, passing.has(name), @absences.is_return(spans[0]))
+    admitted.append(@absences.admit(spans, ruling))
   }
 
   admitted.retain(span => not rolling.only_rolls_backup(past, span, @rules))
   admitted.sorted_by(span => span.first)
 }
 
-fn Grouper.is_new(self, name: Str) -> Bool { @ongoing.get(name)?.is_new == true }
-
-// Whether a rename shows a new name to be a temporary one. A document that has come back isn't new,
-// but a leftover temporary file looks like one, and shows itself by taking a document's place.
-fn Grouper.is_temporary(self, from: Str, step: Step) -> Bool {
-  save = @ongoing.get(from) else return false
-  save.may_be_temporary(step.at, @rules)
-    and (@ongoing.has(step.name) or not @absences.is_return(save.span))
+fn Grouper.standing(self, name: Str) -> Standing {
+  @ongoing.get(name)?.standing else Standing.of_document()
 }
 
-// Returns none if the file that's renamed is no document, and wasn't one lately.
-fn Grouper.note_move(edit self, file: File, from: Str, step: Step) -> Move? {
+fn Grouper.note_rename(edit self, past: History, from: Str, step: Step) {
+  file = past.holder_at(step.name, step.index) else panic("the step gave it the name")
   earlier = @moves.get(file, step.at)
+  if temporaries.confirms_name(past, file, earlier, step, @rules) { @confirm(from) }
+  is_temporary = @ongoing.get(from) is some(leaving)
+    and leaving.standing.is_temporary_in_rename(
+      step.at,
+      @rules,
+      is_return: @absences.is_return(leaving.span),
+      takes_place: @ongoing.has(step.name),
+    )
 
-  // A name that a document was written under is no temporary one, unless it now goes back.
-  if earlier is some(it) and it.home != step.name and it.first_write(file) is not none {
-    @confirm(from)
+  // There's no move if the file is no document, and wasn't one lately.
+  var move = earlier.map(it => Move { ..it, at: step.at })
+  if not is_temporary and @reported_under(from, file, step) is some(reported) {
+    move = Move { home: from, reported, at: step.at }
   }
 
-  move = if @reported_under(from, file, step) is some(reported) {
-    Move { home: from, reported, at: step.at }
+  if is_temporary and @rules.follows(step.name) {
+    @publish(from, step)
   } else {
-    Move { ..try earlier, at: step.at }
+    @depart(from, step)
+    @arrive(step)
   }
 
-  @moves.add(file, move)
-  move
+  if move is some(it) {
+    @moves.add(file, it)
+    @take_over(past, file, it, step)
+  }
+}
+
+// What was done under a temporary name is a part of its document's save.
+fn Grouper.publish(edit self, temporary: Str, step: Step) {
+  dropped = (@discard(temporary) else panic("a temporary name is a busy one")).span
+  @arrive(step)
+  @ongoing[step.name].span.temporary_from = dropped.temporary_from else dropped.first
+}
+
+fn Grouper.note_swap(edit self, other: Str, step: Step) {
+  is_traded = @rules.follows(other)
+    and @standing(step.name).seems_temporary_in_swap(@standing(other), step.at, @rules)
+  @depart(step.name, step)
+  @extend(step.name, step, is_finished: step.phase is :settled)
+  if is_traded and edit @ongoing.get(step.name) is some(save) { save.standing.note_trade(other) }
 }
 
 // If a file leaves a document's name, returns the step up to which that name's saves cover it.
@@ -196,7 +200,7 @@ fn Grouper.reported_under(self, name: Str, file: File, step: Step) -> Int? {
     }
   }
 
-  if @is_temporary(name, step) or moves.was_unfinished(file, step) { return none }
+  if moves.was_unfinished(file, step) { return none }
   if @ongoing.get(name) is some(save) and not save.is_finished {
     save.span.first - 1
   } else {
@@ -223,28 +227,14 @@ fn Grouper.take_over(edit self, past: History, file: File, move: Move, step: Ste
   }
 }
 
-// A swap treats its two names alike, so the temporary one is the one that appeared later.
-fn Grouper.is_temporary_in_swap(self, step: Step, other: Str) -> Bool {
-  save = @ongoing.get(step.name) else return false
-  is_elder =
-    (save.appeared, @ongoing.get(other)?.appeared) is (some(own), some(others)) and own <= others
-  save.may_be_temporary(step.at, @rules) and @rules.follows(other) and not is_elder
-}
-
-// Whether a save that was cut off may yet turn out to be a temporary name's. A new name is taken
-// for a document's once a file rests there, `patience` after its first save.
 fn Grouper.is_undecided(self, span: Span, now: Duration) -> Bool {
   next = @ongoing.get(span.document) else return false
-  next.is_young(now, @rules)
-    or (next.is_new and (now - span.ended < @rules.patience or not next.has_rested(now, @rules)))
+  next.standing.is_undecided(span, now, @rules, has_rested: next.has_rested(now, @rules))
 }
 
 // Notes that a name is a document's, and no temporary one.
 fn Grouper.confirm(edit self, name: Str) {
-  edit save = @ongoing.get(name) else return
-  save.is_new = false
-  save.appeared = none
-  save.traded_with = none
+  if edit @ongoing.get(name) is some(save) { save.standing = Standing.of_document() }
 }
 
 // Drops all that was done under a temporary name, and returns its latest save.
@@ -263,8 +253,8 @@ pub fn Grouper.expire(edit self, now: Duration) -> Duration {
   min(@absences.oldest() else oldest, oldest)
 }
 
-fn Grouper.arrive(edit self, step: Step, is_new: Bool) {
-  appeared = @ongoing.get(step.name)?.appeared
+fn Grouper.arrive(edit self, step: Step) {
+  standing = @standing(step.name).after_arrival(step)
   if @ongoing.get(step.name) is some(save) and (save.is_moved or save.has_rested(step.at, @rules)) {
     is_resumed =
       step.action is :written and save.may_be_open and step.at - save.span.ended < @rules.patience
@@ -274,22 +264,19 @@ fn Grouper.arrive(edit self, step: Step, is_new: Bool) {
     @ongoing.swap_remove(step.name)
   }
 
-  @extend(step.name, step, step.phase is :settled, is_new, appeared)
+  @extend(step.name, step, step.phase is :settled, standing)
 }
 
 // Replacing a finished document begins another save, however soon. Writing to it again may not,
 // since some applications close and reopen a file within one save. Nor does removing an empty file
 // that only tried the name out.
 fn Grouper.depart(edit self, name: Str, step: Step) {
-  if @ongoing.get(name)?.traded_with is some(document)
-      and @ongoing.get(document)?.span.ends_missing != true
-      and step.action is not :replaced | :swapped(_) {
+  before = @standing(name)
+  if before.is_temporary_after_swap(step, other => @ongoing.get(other)?.span.ends_missing == true) {
     _ = @discard(name)
     return
   }
 
-  is_new = @is_new(name) and step.action is not :replaced
-  appeared = if step.action is :replaced { none } else { @ongoing.get(name)?.appeared }
   if @ongoing.get(name) is some(save)
       and (save.is_finished or save.is_moved)
       and not (save.is_blank and step.action is :removed and not save.has_rested(step.at, @rules)) {
@@ -297,16 +284,16 @@ fn Grouper.depart(edit self, name: Str, step: Step) {
     @ongoing.swap_remove(name)
   }
 
-  @extend(name, step, is_finished: false, is_new, appeared)
+  @extend(name, step, is_finished: false, before.after_departure(step))
 }
 
+// Adds a step to a name's save. If there's none, it begins one with this standing.
 fn Grouper.extend(
   edit self,
   name: Str,
   step: Step,
   is_finished: Bool,
-  is_new: Bool = false,
-  appeared: Duration? = none,
+  take standing: Standing = Standing.of_document(),
 ) {
   if not @rules.follows(name) { return }
   span = Span {
@@ -317,8 +304,7 @@ fn Grouper.extend(
     ended: step.at,
   }
 
-  since: Duration? = if is_new { appeared else step.at } else { appeared }
-  edit save = @ongoing.get_or_insert(name, Ongoing { span, is_new, appeared: since, is_finished })
+  edit save = @ongoing.get_or_insert(name, Ongoing { span, standing, is_finished })
   save.span.last = step.index
   save.span.ended = step.at
   save.span.ends_missing = step.phase is :gone or step.name != name
@@ -344,21 +330,13 @@ pub fn Rules.ignores_folder(self, folder: Str) -> Bool {
   @ignores(folder) and not (@document is some(chosen) and names.is_below(chosen, folder))
 }
 
-fn Ongoing.is_young(self, now: Duration, rules: Rules) -> Bool {
-  @appeared is some(time) and now - time < rules.patience
-}
-
-fn Ongoing.may_be_temporary(self, now: Duration, rules: Rules) -> Bool {
-  @is_new or @is_young(now, rules)
-}
-
 fn Ongoing.has_rested(self, now: Duration, rules: Rules) -> Bool {
   @is_finished and now - @span.ended >= rules.quiet
 }
 
 fn Grouper.is_over(self, save: Ongoing, past: History, now: Duration) -> Bool {
   if now - save.span.began >= longest_save { return true }
-  if not save.may_be_open and not save.is_new { return save.has_rested(now, @rules) }
+  if not save.may_be_open and not save.standing.is_new { return save.has_rested(now, @rules) }
   now - save.span.ended >= max(@rules.patience, @rules.quiet)
     and not is_being_refilled(save.span, past)
     and not is_being_refilled(@absences.joined(save.span), past)

@@ -140,7 +140,7 @@ fn is_save(save: Evidence) -> Bool {
   // A file that had long been at rest under a document's name has only been renamed, unless its
   // writing was never reported.
   before = successor.state(span.first - 1) else return true
-  if span.drafted is some(start) and before.version >= start { return true }
+  if span.temporary_from is some(start) and before.version >= start { return true }
   is_rested = before.action is :found or span.began - before.at >= save.quiet
   not (is_rested
     and before.phase is :settled

@@ -44,13 +44,13 @@ table Part | word: Str {
 type Parts = List<Part> where it.size <= 2
 
 // F is the file's name, and S is its stem.
-table Making      | steps: Str {
-  directly        | "die F 100"
-  by_own_draft    | "die F.tmp 100; rename F.tmp F"
-  by_shared_draft | "die S.tmp 100; rename S.tmp F"
-  by_random_draft | "die S.tN.tmp 100; rename S.tN.tmp F"
-  under_a_lock    | "die F.lock 1; die F 100; remove F.lock"
-  with_a_map      | "die F 100; die F.map 50"
+table Making          | steps: Str {
+  directly            | "die F 100"
+  by_own_temporary    | "die F.tmp 100; rename F.tmp F"
+  by_shared_temporary | "die S.tmp 100; rename S.tmp F"
+  by_random_temporary | "die S.tN.tmp 100; rename S.tN.tmp F"
+  under_a_lock        | "die F.lock 1; die F 100; remove F.lock"
+  with_a_map          | "die F 100; die F.map 50"
 }
 
 fn dotted(parts: [Part]) -> Text { parts.map(part => ".{part.word}").join("") }
@@ -77,7 +77,7 @@ table Habit          | steps: Str {
   with_a_swap_file   | "write .DOC.swp 9; remove DOC; write DOC 4893"
   with_a_journal     | "write DOC-journal 9; write DOC 4893; remove DOC-journal"
   copied_from_draft  | "write DOC.a1b2c3 4893; write DOC 4893; remove DOC.a1b2c3"
-  renamed_from_draft | "write TITLE.a1b2c3.txt 4893; rename TITLE.a1b2c3.txt DOC"
+  renamed_into_place | "write TITLE.a1b2c3.txt 4893; rename TITLE.a1b2c3.txt DOC"
 }
 
 // Any one of the others may hold a copy, or own a backup that doesn't spell out the whole name.

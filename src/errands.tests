@@ -7,7 +7,7 @@ import ./world { Call, Conditions, Operation, Snapshot, Turn, World }
 
 table Place | file: Str {
   document  | "doc"
-  draft     | "t"
+  temporary | "t"
   elsewhere | "keep"
 }
 

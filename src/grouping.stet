@@ -18,9 +18,6 @@ pub data Rules {
 // A document that never rests is reported in pieces of this length.
 pub const longest_save = 5m
 
-// A document that comes back within this time, or within `patience`, is the same document.
-const longest_absence = 1m
-
 // The first and last steps that a save took on the document's own name.
 pub data Span {
   document: Text,
@@ -62,7 +59,7 @@ pub type Grouper {
 }
 
 pub fn Grouper.new(rules: Rules) -> Grouper {
-  longest = max(longest_absence, rules.patience)
+  longest = rules.longest_absence()
   Grouper { rules, absences: Absences.new(longest), moves: Moves.new(longest) }
 }
 
@@ -129,7 +126,12 @@ fn Grouper.conclude(
 
 fn Grouper.admit(edit self, past: History, over: [Span], passing: Set<Text>) -> List<Span> {
   var admitted = List<Span>()
-  reviewed = over.map(span => @moves.review(past, span, @rules.quiet))
+  reviewed = over.map(span => if temporaries.was_slow_temporary(past, span, @rules) {
+    Span { ..span, former: none, is_mere_rename: false }
+  } else {
+    span
+  })
+
   for name, unsorted in reviewed.group_by(span => copy span.document) {
     spans = unsorted.sorted_by(span => span.first)
     ruling = temporaries.rule_on(spans, passing.has(name), @absences.is_return(spans[0]))
@@ -158,8 +160,8 @@ fn Grouper.note_rename(edit self, past: History, from: Str, step: Step) {
 
   // There's no move if the file is no document, and wasn't one lately.
   var move = earlier.map(it => Move { ..it, at: step.at })
-  if not is_temporary and @reported_under(from, file, step) is some(reported) {
-    move = Move { home: from, reported, at: step.at }
+  if not is_temporary and temporaries.document_until(file, from, step, @rules) is some(until) {
+    move = Move { home: from, reported: @last_reported(from, until), at: step.at }
   }
 
   if is_temporary and @rules.follows(step.name) {
@@ -173,6 +175,12 @@ fn Grouper.note_rename(edit self, past: History, from: Str, step: Step) {
     @moves.add(file, it)
     @take_over(past, file, it, step)
   }
+}
+
+// Returns the last step up to `index` that's in a finished save of this name.
+fn Grouper.last_reported(self, name: Str, index: Int) -> Int {
+  save = @ongoing.get(name) else return index
+  if save.is_finished { index } else { save.span.first - 1 }
 }
 
 // What was done under a temporary name is a part of its document's save.
@@ -190,32 +198,12 @@ fn Grouper.note_swap(edit self, other: Str, step: Step) {
   if is_traded and edit @ongoing.get(step.name) is some(save) { save.standing.note_trade(other) }
 }
 
-// If a file leaves a document's name, returns the step up to which that name's saves cover it.
-fn Grouper.reported_under(self, name: Str, file: File, step: Step) -> Int? {
-  if not @rules.follows(name) {
-    return if names.label(name) is :plain {
-      moves.last_rest(file, name, @rules.quiet)
-    } else {
-      none
-    }
-  }
-
-  if moves.was_unfinished(file, step) { return none }
-  if @ongoing.get(name) is some(save) and not save.is_finished {
-    save.span.first - 1
-  } else {
-    step.index
-  }
-}
-
 // Lets a document keep its old version under its new name. Its next write is another save, unless
-// one is under way, and then that goes on from its first write. But a draft that takes another
-// document's place is that one's temporary file.
+// one is under way, and then that goes on from its first write.
 fn Grouper.take_over(edit self, past: History, file: File, move: Move, step: Step) {
-  is_draft = @moves.is_draft(file, step.index, step.index, @rules.quiet)
   edit save = @ongoing.get(step.name) else return
   was_free = save.span.first == step.index and past.holder_at(step.name, step.index - 1) is none
-  if is_draft and not was_free { return }
+  if not temporaries.keeps_version(file, step, was_free, @rules) { return }
   write = move.first_write(file) else {
     save.is_moved = true
     save.span.is_mere_rename = true
@@ -312,6 +300,9 @@ fn Grouper.extend(
   if step.action is not :closed { save.is_blank = step.action is :created }
   save.may_be_open = not (is_finished and step.action is :renamed(_) | :swapped(_))
 }
+
+// A document that comes back within this time is the same document.
+pub fn Rules.longest_absence(self) -> Duration { max(1m, @patience) }
 
 pub fn Rules.follows(self, name: Str) -> Bool {
   if @document is some(chosen) { name == chosen } else { names.label(name) is :plain }

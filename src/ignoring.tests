@@ -47,9 +47,9 @@ test "only a document that isn't ignored gets a line when it goes" {
 }
 
 test "a save through an ignored temporary file keeps its method, whatever that's called" {
-  name = each("doc.txt.tmp", "draft", "build/doc.txt")
+  name = each("doc.txt.tmp", "scratch", "build/doc.txt")
   steps = "write {name} 4893; wait {each(0, 4000)}; rename {name} doc.txt"
-  disk = play(steps, "doc.txt build/out.bin", ignoring("*.tmp draft build"))
+  disk = play(steps, "doc.txt build/out.bin", ignoring("*.tmp scratch build"))
   expect headlines(disk) == ["doc.txt, safe: {by_rename}"]
 }
 
@@ -154,7 +154,7 @@ test "nor is safety, once an ignored copy has gone" {
 table Clutter | pattern: Str {
   backups     | "*.bak"
   asides      | "*~"
-  drafts      | "x?"
+  temporaries | "x?"
   locks       | "*lock*"
   subfolder   | "sub/"
   inner       | "sub/*o*"

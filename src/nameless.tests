@@ -45,7 +45,7 @@ table Saving    | steps: Str {
 
 table Former | file: Str {
   document   | "doc.txt"
-  draft      | "t"
+  temporary  | "t"
   aside      | "doc.txt~"
   backup     | "doc.bak"
   bystander  | "other"

@@ -10,11 +10,11 @@ test "a temporary name is no document, though it's swapped in one save and renam
   ]
 }
 
-table Drafting | steps: Str {
-  at_once      | "write T 4893"
-  with_wait    | "write T 4893; wait 1000"
-  reserved     | "open T; close T; wait 1000; write T 4893"
-  tried_out    | "open T; close T; remove T; write T 4893"
+table Writing | steps: Str {
+  at_once     | "write T 4893"
+  with_wait   | "write T 4893; wait 1000"
+  reserved    | "open T; close T; wait 1000; write T 4893"
+  tried_out   | "open T; close T; remove T; write T 4893"
 }
 
 table Publishing  | steps: Str {
@@ -33,11 +33,11 @@ table Rest      | ms: Int {
   past_patience | 4000
 }
 
-data Use { drafting: Drafting, publishing: Publishing, rest: Rest }
+data Use { writing: Writing, publishing: Publishing, rest: Rest }
 type Uses = List<Use> where it.size <= 8
 
 test "however a temporary name is used and reused, each save is the document's" (uses: Uses) {
-  steps = uses.map(use => "{use.drafting.steps}; {use.publishing.steps}; wait {use.rest.ms}")
+  steps = uses.map(use => "{use.writing.steps}; {use.publishing.steps}; wait {use.rest.ms}")
   disk = play(steps.join("; ").replace("T", each("doc.txt.new", "sedXk29a1", "doc.txt4711")))
   expect headlines(disk).all(line => line.starts_with("doc.txt, safe"))
   expect disk.findings.size == uses.size
@@ -59,7 +59,7 @@ test "but a new document's quick saves are all reported, though it's renamed in 
   expect disk.saves("a").size == 7
 }
 
-test "and it isn't taken for the temporary one of a swap with an older draft" {
+test "and it isn't taken for the temporary one of a swap with an older temporary file" {
   disk = play("write t 20; write a 10; swap t a; remove t; remove a; write a 30")
   expect disk.saves("a").map(save => save.method.way) == [:new_file, :swap, :delete_then_write]
 }

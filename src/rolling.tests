@@ -31,7 +31,7 @@ data Roller {
   depth: Depth,
   existing: Depth?,      // how many of the document and its backups are there at the start
   removes_oldest: Bool,  // or else it's renamed over
-  drafts: Bool,
+  uses_temporary: Bool,
   rests: Rests,
 }
 
@@ -41,10 +41,12 @@ test "however backups are rolled, each save is the document's, and nothing else 
   document = roller.document.file
   chain =
     List.filled_by(roller.depth + 1, at => if at == 0 { "{document}" } else { "{document}{at}" })
-  var once = if roller.drafts { "write {document}@ 4890; " } else { "" }
+  var once = if roller.uses_temporary { "write {document}@ 4890; " } else { "" }
   if roller.removes_oldest { once.add("remove {chain[roller.depth]}; ") }
   for at in reverse 0..roller.depth { once.add("rename {chain[at]} {chain[at + 1]}; ") }
-  once.add(if roller.drafts { "rename {document}@ {document}" } else { "write {document} 4890" })
+  once.add(
+    if roller.uses_temporary { "rename {document}@ {document}" } else { "write {document} 4890" }
+  )
 
   files = "v1.0/other {chain.first_items(roller.existing else 0).join(" ")}"
   disk = play(roller.rests.map(rest => "{once}; wait {rest.ms}").join("; "), files)

@@ -5,15 +5,18 @@
 // told by what's done with it:
 // 1. While it's busy, its `Standing` says whether a rename or a swap shows it to be temporary.
 // 2. Once its saves are over, a `Ruling` says whether they were a document's.
+// 3. A name can mislead, so a file that's renamed is also judged by its own steps. If it was a
+//    document it keeps its old version, and otherwise the rename is a save of the new name.
 import ./grouping { Rules, Span }
 import ./history { File, History, Step }
 import ./moves { Move }
+import ./names
 import ./rolling
 
 // What's known of a name during one of its saves.
 pub type Standing {
-  // A file came to the name while it was free. It hasn't been confirmed since, and no later save
-  // has begun with a write to that file.
+  // A file came to the name, or turned up there with no event. The name hasn't been confirmed
+  // since, and no later save has begun with a write to that file.
   pub readonly is_new: Bool = false,
   appeared: Duration? = none,  // when the name did, if it has been busy ever since
   traded_with: Text? = none,   // the document that it was swapped with, if it seems temporary
@@ -115,4 +118,85 @@ pub data Ruling {
 // A name that came and went is a temporary one, unless its coming was a document's return.
 pub fn rule_on(saves: [Span], was_passing: Bool, is_return: Bool) -> Ruling {
   Ruling { is_document: not was_passing or is_return, is_trial: was_passing and saves.size == 1 }
+}
+
+// If a file that's renamed from a name that isn't temporary was a document there, returns the last
+// step at which it was known to be. A name that isn't followed has no standing, so the file has to
+// have rested there.
+pub fn document_until(file: File, from: Str, rename: Step, rules: Rules) -> Int? {
+  if rules.follows(from) {
+    return if was_unfinished(file, rename) { none } else { rename.index }
+  }
+
+  if names.label(from) is :plain { last_rest(file, from, rules.quiet) } else { none }
+}
+
+// Whether a file was created, and was still empty or being written for the first time when it was
+// renamed. Whatever its name, it then has no version to keep.
+fn was_unfinished(file: File, rename: Step) -> Bool {
+  steps = file.steps[..file.steps.partition_point(step => step.index < rename.index)]
+  steps[0].action is :created
+    and steps.all(step => step.phase is not :settled)
+    and (steps.size > 1 or (steps[0].size else 0) == 0)
+}
+
+// Returns the latest step that left a file at rest under this name, with something in it.
+fn last_rest(file: File, name: Str, quiet: Duration) -> Int? {
+  for at in reverse 1..file.steps.size {
+    step = file.steps[at - 1]
+    if step.name == name and step.size != 0 and is_at_rest(step, file.steps[at].at, quiet) {
+      return step.index
+    }
+  }
+
+  none
+}
+
+// Whether a step left its file finished, and long enough before `now` for any save to be over.
+fn is_at_rest(step: Step, now: Duration, quiet: Duration) -> Bool {
+  step.phase is :settled and (step.action is :found or now - step.at >= quiet)
+}
+
+// Whether a span that brought a file to a free name only renamed a document. One that had been at
+// rest under a document's name was only renamed too, unless its writing was never reported.
+pub fn only_renames_document(span: Span, file: File, quiet: Duration) -> Bool {
+  if span.is_mere_rename { return true }
+  before = file.state(span.first - 1) else return false
+  if span.temporary_from is some(start) and before.version >= start { return false }
+  is_at_rest(before, span.began, quiet)
+    and names.label(before.name) is :plain
+    and before.version == file.state(span.last)?.version
+}
+
+// Whether what seemed to be a document keeps its old version through a rename. One that takes
+// another document's place may have been that one's temporary file all along.
+pub fn keeps_version(file: File, rename: Step, was_free: Bool, rules: Rules) -> Bool {
+  was_free or not looks_temporary(file, rename.index, rename.index, rules)
+}
+
+// Whether a span took a temporary file for a renamed document, as it does if that's written slowly.
+// The file's sizes are known only once the span is over.
+pub fn was_slow_temporary(past: History, span: Span, rules: Rules) -> Bool {
+  (span.former is not none or span.is_mere_rename)
+    and past.holder_at(span.document, span.last) is some(file)
+    and looks_temporary(file, span.first, span.last, rules)
+}
+
+// Whether a file has only just been finished, if at all, or else is new, has had no other name, and
+// has only grown. It's judged as of its first finish from step `from` on, or else as of step `to`.
+fn looks_temporary(file: File, from: Int, to: Int, rules: Rules) -> Bool {
+  finish = file.steps.first_where(step => step.index >= from and step.phase is :settled)
+  end = min(finish?.index else to, to)
+  steps = file.steps[..file.steps.partition_point(step => step.index <= end)]
+  first = steps.first_where(step => step.phase is :settled) else return true
+  last = steps[steps.size - 1]
+  if first.action is :found or last.at - first.at > rules.longest_absence() { return false }
+  if first.version == last.version { return last.at - first.at < rules.quiet }
+  if steps.any(step => step.index < from and step.action is :renamed(_) | :swapped(_)) {
+    return false
+  }
+
+  was = first.size else return true
+  last.size != was
+    and not steps.any(step => step.index > first.index and step.size is some(size) and size < was)
 }

@@ -4,6 +4,7 @@ import ./grouping { Rules, Span }
 import ./history { Action, History, Step }
 import ./method { Method }
 import ./names
+import ./temporaries
 import ./verdict { Crash, Reading, Scene, Verdict, Witness }
 
 // Why a file makes a moment safe, or leaves it uncertain.
@@ -135,17 +136,7 @@ fn is_save(save: Evidence) -> Bool {
       or original.state(span.last)?.version != original.state(span.first - 1)?.version
   }
 
-  if span.is_mere_rename { return false }
-
-  // A file that had long been at rest under a document's name has only been renamed, unless its
-  // writing was never reported.
-  before = successor.state(span.first - 1) else return true
-  if span.temporary_from is some(start) and before.version >= start { return true }
-  is_rested = before.action is :found or span.began - before.at >= save.quiet
-  not (is_rested
-    and before.phase is :settled
-    and names.label(before.name) is :plain
-    and before.version == successor.state(span.last)?.version)
+  not temporaries.only_renames_document(span, successor, save.quiet)
 }
 
 // Whether events were lost since just before the save, or one of its files changed without any.

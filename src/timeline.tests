@@ -88,12 +88,12 @@ test "a backup protects only while it's there" {
   expect save_of("{backup}; removed a~; {overwrite}").marks() == "....!?."
 }
 
-test "a backup of the version before is no proof, even if this one was already drafted" {
-  draft = "created t; written t; closed t; seen t 3 100"
+test "a backup of the version before is no proof, even if this one was already written" {
+  temporary = "created t; written t; closed t; seen t 3 100"
   backup = "created a~; written a~; closed a~; seen a~ 2 100"
   later = "wait 9000; written a; seen a 3 0; written a; closed a; seen a 3 120"
-  [_, :save(second)] =
-    findings("have a 1 100; {draft}; {backup}; renamed t a; {later}")[..] else panic("two saves")
+  [_, :save(second)] = findings("have a 1 100; {temporary}; {backup}; renamed t a; {later}")[..]
+    else panic("two saves")
   expect second.marks() == "??."
 }
 

@@ -13,7 +13,7 @@ def directly(name):
     write(name, 100)
 
 
-def by_shared_draft(name):
+def by_shared_temporary(name):
     write("work/build/chunk.tmp", 100)
     os.rename("work/build/chunk.tmp", name)
 
@@ -69,5 +69,5 @@ def compare(make, count, shapes):
 in_build = ["chunk.{hash}.js", "chunk.js.{hash}", "frame.{number:05}.png", "chunk.{number}"]
 compare(directly, 3000, ["build/" + name for name in in_build])
 compare(directly, 5000, ["doc.{hash}.txt", "doc.txt.{hash}", "doc.{hash}.tmp", "doc.txt.{hash}.bak"])
-compare(by_shared_draft, 3000, ["build/chunk.{hash}.js"])
+compare(by_shared_temporary, 3000, ["build/chunk.{hash}.js"])
 compare(by_removing, 15000, ["build/chunk.{hash}.js", "build/chunk.{number}", "doc.txt.{hash}"])

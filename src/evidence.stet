@@ -95,6 +95,9 @@ pub fn gather(past: History, span: Span, quiet: Duration) -> Evidence {
 pub fn Evidence.start(self) -> Int { @entries[0].step.index }
 pub fn Evidence.end(self) -> Int { @entries[@entries.size - 1].step.index }
 
+// Returns the original's last step before the save, which shows the old version.
+pub fn Evidence.old_step(self) -> read Step? { @original?.state(@span.first - 1) }
+
 pub fn Evidence.is_in_place(self) -> Bool { @original is some(file) and file.id == @successor?.id }
 
 // Whether the document was closed, and then written again before it had been quiet.
@@ -149,7 +152,9 @@ pub fn Evidence.uninspected(self) -> List<Text> {
   @cast.filter_map(id => {
     file = @past.files[id]
     last = Entry { id, step: file.last() }
-    if last.step.phase is :gone and size_of(file, last.step) is none and @role(last) is not :lock {
+    if last.step.phase is :gone
+        and file.size_after(last.step) is none
+        and @role(last) is not :lock {
       last.step.name
     } else {
       none
@@ -170,7 +175,7 @@ pub fn Evidence.shows_old_version(self, index: Int) -> Bool {
 fn Evidence.is_relinked_before_writing(self, index: Int) -> Bool {
   (some(file), some(original)) = (@successor, @original) else return false
   step = file.state(index) else return false
-  is_link(file, original)
+  file.is_link_to(original)
     and step.name == @span.document
     and step.version == file.steps[0].version
     and step.version != file.state(@span.last)?.version
@@ -195,7 +200,7 @@ pub fn Evidence.source(self, id: Int, index: Int) -> read File {
   original = @original else return file
   version = file.state(index)?.version else return file
   is_shared = version == file.steps[0].version or original.state(version)?.version == version
-  if is_link(file, original) and is_shared { original } else { file }
+  if file.is_link_to(original) and is_shared { original } else { file }
 }
 
 // Whether a file's contents were in this state after the step at `index`, or when their first name
@@ -248,7 +253,7 @@ pub fn Evidence.witness(self, id: Int, index: Int) -> Witness? {
     name: step.name,
     role: if is_doubtful and role is :document | :backup { :named_after } else { role },
     fill: @fill(source, position),
-    size: size_of(source, source.steps[position]),
+    size: source.size_after(source.steps[position]),
   }
 }
 
@@ -292,7 +297,7 @@ pub fn Evidence.find_bystander(self) -> Witness? {
   cast = Set.of(@cast)
   for id, file in @past.files {
     if not @was_present(file) or cast.has(id) { continue }
-    if @is_in_place() and @original is some(original) and is_link(file, original) { continue }
+    if @is_in_place() and @original is some(original) and file.is_link_to(original) { continue }
     if @as_bystander(file) is some(witness) { return witness }
   }
 
@@ -336,7 +341,7 @@ spec fn is_cleared(save: Evidence, file: File, position: Int) -> Bool {
       or (step.size is none
         and step.phase is :fresh
         and file.steps.get(position + 1)?.action == :written)
-      or (step.size is none and size_of(file, step) == 0))
+      or (step.size is none and file.size_after(step) == 0))
 }
 
 fn Evidence.as_bystander(self, file: File) -> Witness? {
@@ -377,7 +382,7 @@ fn Evidence.as_bystander(self, file: File) -> Witness? {
       :unrelated => if @may_be_other_version(file, step) { :named_after } else { :unrelated }
     }
 
-    witness = Witness { name: step.name, role, fill: :unsure, size: size_of(file, step) }
+    witness = Witness { name: step.name, role, fill: :unsure, size: file.size_after(step) }
     if verdict.holds_copy(witness, @old_size, @new_size) is not :no { return witness }
     if not is_growing and (file.steps.get(position + 1) else break).index > @end() { break }
   }
@@ -400,13 +405,13 @@ fn Evidence.may_be_other_version(self, file: File, step: Step) -> Bool {
 // we may not know its full size, that draft could be any longer file that's newer than the old
 // version, or any that has a size that the document may have been left with.
 fn Evidence.may_be_draft(self, file: File, step: Step) -> Bool {
-  if @versions.any(id => is_link(file, @past.files[id])) { return true }
+  if @versions.any(id => file.is_link_to(@past.files[id])) { return true }
   knows_new_size =
     @new_size is not none and @misgiving is none and not @was_reopened() and not @is_still_open()
   if knows_new_size { return false }
   birth = file.steps[0]
   is_new = birth.action is :created | :moved_in | :unseen
-    and (birth.index > (@original?.state(@span.first - 1)?.version else 0)
+    and (birth.index > (@old_step()?.version else 0)
       or (if stays_open(file, step) { birth.at } else { step.at }) >= @span.began - @quiet)
   ((step.size else 0) > (@new_size else 0) and (is_new or @was_just_rewritten(file, step)))
     or @left_sizes.has(step.size)
@@ -419,7 +424,7 @@ fn Evidence.was_just_rewritten(self, file: File, step: Step) -> Bool {
   writing = file.state(step.version) else return false
   writing.action is :written | :unseen
     and not stays_open(file, writing)
-    and writing.index > (@original?.state(@span.first - 1)?.version else 0)
+    and writing.index > (@old_step()?.version else 0)
     and writing.at >= @span.began - oldest_draft
 }
 
@@ -434,7 +439,7 @@ fn Evidence.find_left_sizes(self) -> Set<Int?> {
     @span.first <= step.index <= @span.last and (step.phase is :settled or step.index == @span.last)
   })
 
-  Set.of(ends.map(step => size_of(file, step)))
+  Set.of(ends.map(step => file.size_after(step)))
 }
 
 pub fn Evidence.role(self, entry: Entry) -> Role {
@@ -472,7 +477,7 @@ pub fn Evidence.role(self, entry: Entry) -> Role {
 // Whether we saw a file being written while the old version was intact and was the document, and
 // have missed nothing since.
 fn Evidence.was_written_from_original(self, entry: Entry) -> Bool {
-  before = @original?.state(@span.first - 1) else return false
+  before = @old_step() else return false
   writing = @past.files[entry.id].state(entry.step.version) else return false
   writing.action is :written
     and @old_doubt() is none
@@ -496,7 +501,7 @@ pub fn Evidence.may_back_up_another(self, entry: Entry) -> Bool {
 // Only a backup made between the old version and the save can count, so a document matters only if
 // it was there since. That spares reading the names of the many files that a busy saver leaves.
 fn Evidence.note_neighbor(edit self, file: File) {
-  since = @original?.state(@span.first - 1)?.version else return
+  since = @old_step()?.version else return
   if file.is_folder or (file.last().phase is :gone and file.last().index <= since) { return }
   if file.steps.any(step => step.name == @span.document) { return }
 
@@ -663,7 +668,7 @@ fn was_put_in_place(file: File, last: Step) -> Bool {
 // remove it.
 fn Evidence.is_suspiciously_empty(self, file: File, position: Int) -> Bool {
   step = file.steps[position]
-  if size_of(file, step) != 0 { return false }
+  if file.size_after(step) != 0 { return false }
   if @versions.has(file.id) and @old_size is some(size) and size > 0 { return true }
   is_unwritten = file.state(step.version)?.action == :created
   if is_unwritten and file.steps.all(it => it.action is not :closed or it.version != step.version) {
@@ -807,24 +812,5 @@ fn Evidence.is_tidying(self, entry: Entry, ended: Duration) -> Bool {
     :closed | :removed | :replaced | :moved_out | :vanished | :renamed(_) | :swapped(_) => true
     :written => names.relation(entry.step.name, @span.document) is :lock
     :found | :unseen | :created | :moved_in => false
-  }
-}
-
-// Inode numbers are reused, so two files are links to one only if they were there together.
-pub fn is_link(file: File, original: File) -> Bool {
-  birth = file.steps[0]
-  file.inode is not none
-    and file.inode == original.inode
-    and (original.state(birth.index) is not none or file.state(original.steps[0].index) is not none)
-}
-
-// A file that was created and closed with no write between is known to be empty.
-fn size_of(file: File, step: Step) -> Int? {
-  if step.size is not none { return step.size }
-  [birth, second, ..] = file.steps[..] else return none
-  if birth.action is :created and second.action is :closed and step.version == birth.version {
-    0
-  } else {
-    none
   }
 }

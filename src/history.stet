@@ -94,6 +94,26 @@ pub fn File.state(self, index: Int) -> read Step? {
   if step.phase is :gone { none } else { step }
 }
 
+// Returns the size after one of the file's steps. One that was created and closed with no write
+// between is known to be empty, even if it wasn't inspected.
+pub fn File.size_after(self, step: Step) -> Int? {
+  if step.size is not none { return step.size }
+  [birth, second, ..] = @steps[..] else return none
+  if birth.action is :created and second.action is :closed and step.version == birth.version {
+    0
+  } else {
+    none
+  }
+}
+
+// Inode numbers are reused, so two files are links to one only if they were there together.
+pub fn File.is_link_to(self, other: File) -> Bool {
+  birth = @steps[0]
+  @inode is not none
+    and @inode == other.inode
+    and (other.state(birth.index) is not none or @state(other.steps[0].index) is not none)
+}
+
 // Returns the latest doubt about what the file held, as `document`, after the step at `index`.
 pub fn File.doubt_at(self, document: Str, index: Int) -> read Doubt? {
   version = (try @state(index)).version

@@ -1,7 +1,6 @@
 // Follows the first file that had each name, as a watch on the file itself would. Such a watch
 // stays with the inode, so it outlives the name if there's another hard link.
 import ./events { Inode }
-import ./evidence
 import ./history { File, History }
 
 pub type Originals {
@@ -24,9 +23,7 @@ pub fn Originals.note_inode(edit self, past: History, file: File) {
   if ids.has(file.id) { return }
 
   // A new file may get an old one's number.
-  if not ids.any(id => past.files.get(id) is some(other) and evidence.is_link(file, other)) {
-    ids.clear()
-  }
+  if not ids.any(id => past.files.get(id) is some(other) and file.is_link_to(other)) { ids.clear() }
 
   ids.retain(id => @names.has(id) or past.files.get(id)?.state(past.index) is not none)
   ids.add(file.id)

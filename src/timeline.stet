@@ -133,7 +133,7 @@ fn is_save(save: Evidence) -> Bool {
   span = save.span
   if save.original is some(original) {
     return original.id != successor.id
-      or original.state(span.last)?.version != original.state(span.first - 1)?.version
+      or original.state(span.last)?.version != save.old_step()?.version
   }
 
   not temporaries.only_renames_document(span, successor, save.quiet)

@@ -1,18 +1,16 @@
 // Gathers the files and steps of one save, and says what was known of each file at each moment. It
 // looks back on a save that's over, so a later write can show that a file wasn't finished.
+import ./fills
 import ./grouping { Span }
 import ./history { Doubt, File, History, Step }
+import ./misgivings { Misgiving }
 import ./names
-import ./verdict { Fill, Role, Witness }
+import ./verdict { Role, Witness }
 
 // How long before a save an old file can have been written, and still be its draft.
 const oldest_draft = 1m
 
 pub data Entry { id: Int, step: Step }
-
-// Why a close may not have been the end of a save. The kernel reports the same event when it closes
-// a dead application's file, and when anyone closes a second handle.
-pub type Misgiving = shorter | resumed
 
 pub data Evidence {
   past: read History,
@@ -48,7 +46,7 @@ pub fn gather(past: History, span: Span, quiet: Duration) -> Evidence {
       and result.new_size == file.state(result.finished)?.size
   }
 
-  claim result.misgiving is not none or may_trust_shrinking(result)
+  claim result.misgiving is not none or misgivings.may_trust_shrinking(result)
 
   // Only a file that had the document's name during the save counts as a version of it.
   claim every id in result.versions {
@@ -88,7 +86,7 @@ pub fn gather(past: History, span: Span, quiet: Duration) -> Evidence {
   evidence.entries = evidence.find_entries(relatives)
   for id in relatives { evidence.enlist(id) }
   evidence.left_sizes = evidence.find_left_sizes()
-  evidence.misgiving = evidence.find_misgiving()
+  evidence.misgiving = misgivings.find(evidence)
   evidence
 }
 
@@ -113,7 +111,7 @@ pub fn Evidence.old_doubt(self) -> read Doubt? {
 }
 
 // Whether a file held what an earlier save may have left unfinished, with no sound save since.
-fn Evidence.is_in_doubt(self, file: File, step: Step) -> Bool {
+pub fn Evidence.is_in_doubt(self, file: File, step: Step) -> Bool {
   file.doubts.any(doubt => {
     doubt.version == step.version
       and doubt.ended_for != @span.document
@@ -223,9 +221,9 @@ pub spec fn testifies(save: Evidence, id: Int, index: Int, witness: Witness) -> 
     and any position, held in save.source(id, index).steps {
       is_current(save.source(id, index), position, index)
         and (witness.fill is not :finished
-          or is_shown_finished(save, save.source(id, index), position))
+          or fills.is_shown_finished(save, save.source(id, index), position))
         and (witness.fill is not :partial
-          or is_shown_partial(save, save.source(id, index), position))
+          or fills.is_shown_partial(save, save.source(id, index), position))
         and (witness.size == held.size or (held.size is none and witness.size == 0))
     }
 }
@@ -252,7 +250,7 @@ pub fn Evidence.witness(self, id: Int, index: Int) -> Witness? {
   Witness {
     name: step.name,
     role: if is_doubtful and role is :document | :backup { :named_after } else { role },
-    fill: @fill(source, position),
+    fill: fills.fill(self, source, position),
     size: source.size_after(source.steps[position]),
   }
 }
@@ -511,198 +509,10 @@ fn Evidence.note_neighbor(edit self, file: File) {
   }
 }
 
-spec fn follows_unfinished_save(save: Evidence) -> Bool {
+pub spec fn follows_unfinished_save(save: Evidence) -> Bool {
   save.original is some(file) and any doubt in file.doubts {
     doubt.version == old_version(save) and doubt.ended_for != save.span.document
   }
-}
-
-// Whether a doubt was recorded of these contents, and no save has ended it. Names don't matter.
-spec fn is_left_over(save: Evidence, file: File, step: Step) -> Bool {
-  any doubt in file.doubts {
-    doubt.version == step.version
-      and doubt.ended_for != save.span.document
-      and (file.id == save.original?.id
-        or (doubt.document == save.span.document and follows_unfinished_save(save)))
-  }
-}
-
-// Whether the events show that a file was finished after one of its steps. Unless it's the old
-// version, it was closed or renamed, wasn't written again in the save, and its close isn't doubted.
-// If it had the document's name, it kept it.
-pub spec fn is_shown_finished(save: Evidence, file: File, position: Int) -> Bool {
-  file.steps.get(position) is some(step)
-    and step.phase is not :open
-    and not is_left_over(save, file, step)
-    and ((file.id == save.original?.id and step.version < save.span.first)
-      or (step.phase is not :fresh
-        and (file.id != save.successor?.id or save.misgiving is none)
-        and (file.id == save.successor?.id or not save.versions.has(file.id))
-        and save.entries.last() is some(last)
-        and file.steps.get(file.position(last.step.index) else position)?.version == step.version))
-}
-
-// Whether they show that it was no version: it was written again, and was new or too short for one.
-pub spec fn is_shown_partial(save: Evidence, file: File, position: Int) -> Bool {
-  file.steps.get(position) is some(step)
-    and file.steps.get(position + 1) is some(next)
-    and next.action is :written
-    and ((step.phase is :fresh and (step.size is none or step.size == 0))
-      or ((step.size else next.size) is some(size)
-        and save.new_size is some(after)
-        and size < after
-        and (save.original is none or (save.old_size is some(before) and size < before))))
-}
-
-fn Evidence.fill(self, file: File, position: Int) -> Fill {
-  claim if result is :finished { is_shown_finished(self, file, position) }
-  claim if result is :partial { is_shown_partial(self, file, position) }
-
-  step = file.steps[position]
-  if @is_in_doubt(file, step) { return :unsure }
-  if file.id == @original?.id and step.version < @span.first {
-    return if step.phase is :open { :unsure } else { :finished }
-  }
-
-  next = file.steps.get(position + 1)
-  is_written_next = next is some(it) and it.action is :written and it.index <= @end()
-  match step.phase {
-    :fresh => if is_written_next and (step.size else 0) == 0 { :partial } else { :unsure }
-    :open => if is_written_next and @is_torn(file, position) { :partial } else { :unsure }
-    :settled | :gone => {
-      is_rewritten = file.steps[file.position(@end()) else position].version != step.version
-
-      // A version that lost the document's name was unfinished then, or it would have ended the
-      // save.
-      is_doubted = if file.id == @successor?.id {
-        @misgiving is not none
-      } else {
-        @versions.has(file.id)
-      }
-
-      if is_rewritten or is_doubted or @is_suspiciously_empty(file, position) {
-        :unsure
-      } else {
-        :finished
-      }
-    }
-  }
-}
-
-// A document that's shorter than it was, before the save or during it, may be trusted only if it
-// was put in place, or a file was then removed.
-pub spec fn may_trust_shrinking(save: Evidence) -> Bool {
-  file = save.successor else return true
-  last = file.state(save.span.last) else return true
-  size = last.size else return true
-  last.phase is not :settled
-    or ((save.original is none or (save.old_size is some(before) and before <= size))
-      and every step in file.steps {
-        if save.span.first <= step.index < last.index and step.size is some(seen) { seen <= size }
-      })
-    or (any step in file.steps {
-      last.version <= step.index <= last.index
-        and step.action is :renamed(_) | :swapped(_) | :moved_in
-    })
-    or any entry in save.entries {
-      entry.step.action is :removed and file.state(entry.step.index)?.version == last.version
-    }
-}
-
-fn Evidence.find_misgiving(self) -> Misgiving? {
-  claim result is not none or may_trust_shrinking(self)
-
-  file = try @successor
-  last = try file.state(@span.last)
-  if last.phase is not :settled or @has_dropped_backup(file, last.version) { return none }
-  if @span.is_resumed and not starts_afresh(file, last) { return :resumed }
-  if @is_shorter(file, last) and not was_put_in_place(file, last) { :shorter } else { none }
-}
-
-// An application that throws its backup away is alive, and takes the new version to be finished.
-fn Evidence.has_dropped_backup(self, file: File, version: Int) -> Bool {
-  if @original is none { return false }
-  @entries.any(entry => {
-    entry.step.action is :removed
-      and file.state(entry.step.index) is some(step)
-      and step.phase is :settled
-      and step.version == version
-      and (entry.id == @original?.id
-        or (names.relation(entry.step.name, @span.document) is :backup
-          and not @may_back_up_another(entry)))
-  })
-}
-
-// Whether the file may have ended up shorter than the document was, before or during the save.
-fn Evidence.is_shorter(self, file: File, last: Step) -> Bool {
-  size = last.size else return false
-  if @original is not none and not (@old_size is some(before) and before <= size) { return true }
-  file.steps.any(step => {
-    @span.first <= step.index < last.index and (step.size else 0) > size
-  })
-}
-
-// Whether the first writes after this step were seen to empty the file, or to cut and refill it.
-fn starts_afresh(file: File, last: Step) -> Bool {
-  full = last.size else return false
-  var least = full
-  for step in file.steps[file.steps.partition_point(step => step.index <= last.index)..] {
-    if step.action is :closed and step.version != last.version { break }
-    size = step.size else continue
-    if (size == 0 and least > 0) or (size > least and least < full) { return true }
-    least = min(least, size)
-  }
-
-  false
-}
-
-fn was_put_in_place(file: File, last: Step) -> Bool {
-  file.steps.any(step => {
-    last.version <= step.index <= last.index
-      and step.action is :renamed(_) | :swapped(_) | :moved_in
-  })
-}
-
-// An application that dies just after emptying a file leaves it closed, as if it were saved. Others
-// rename a file before they write it, or reserve a name with an empty file and then replace or
-// remove it.
-fn Evidence.is_suspiciously_empty(self, file: File, position: Int) -> Bool {
-  step = file.steps[position]
-  if file.size_after(step) != 0 { return false }
-  if @versions.has(file.id) and @old_size is some(size) and size > 0 { return true }
-  is_unwritten = file.state(step.version)?.action == :created
-  if is_unwritten and file.steps.all(it => it.action is not :closed or it.version != step.version) {
-    return true
-  }
-
-  file.steps.get(position + 1) is some(next)
-    and next.action is :replaced | :removed
-    and next.at - step.at < @quiet
-}
-
-// Whether a file was neither the old version nor the new, between this write and the next. Writes
-// alone don't show that, since they may only repeat the bytes that were there.
-fn Evidence.is_torn(self, file: File, position: Int) -> Bool {
-  step = file.steps[position]
-
-  // The sizes that we compare with are those of the first time that the document was written.
-  if step.index > @finished { return false }
-
-  // A rename may have published a whole version, which the next write starts afresh.
-  if step.action is :renamed(_) | :swapped(_) { return false }
-  if step.size is not none { return @is_short(step.size) }
-
-  // A write that wasn't inspected is judged by those on either side.
-  earlier = file.steps.get(position - 1) else return false
-  (earlier.phase is :fresh or (earlier.phase is :open and @is_short(earlier.size)))
-    and @is_short(file.steps[position + 1].size)
-}
-
-// Whether a size is known to be less than that of each version.
-fn Evidence.is_short(self, size: Int?) -> Bool {
-  (some(bytes), some(after)) = (size, @new_size) else return false
-  if @old_doubt()?.trusted is some(:sized(earlier)) and bytes >= earlier { return false }
-  bytes < after and (@original is none or (@old_size is some(before) and bytes < before))
 }
 
 pub fn Evidence.may_be_append(self) -> Bool {

@@ -1,8 +1,9 @@
 // Gives each moment of a save its verdicts.
-import ./evidence { Entry, Evidence, Misgiving }
+import ./evidence { Entry, Evidence }
 import ./grouping { Rules, Span }
 import ./history { Action, History, Step }
 import ./method { Method }
+import ./misgivings { Misgiving }
 import ./names
 import ./temporaries
 import ./verdict { Crash, Reading, Scene, Verdict, Witness }

@@ -5,10 +5,8 @@ import ./grouping { Span }
 import ./history { Doubt, File, History, Step }
 import ./misgivings { Misgiving }
 import ./names
-import ./verdict { Role, Witness }
-
-// How long before a save an old file can have been written, and still be its draft.
-const oldest_draft = 1m
+import ./roles
+import ./verdict { Witness }
 
 pub data Entry { id: Int, step: Step }
 
@@ -125,7 +123,9 @@ pub fn Evidence.has_lost_events(self) -> Bool {
 }
 
 pub fn Evidence.has_unseen_changes(self) -> Bool {
-  @entries.any(entry => entry.step.action is :unseen | :vanished and @role(entry) is not :lock)
+  @entries.any(
+    entry => entry.step.action is :unseen | :vanished and roles.role(self, entry) is not :lock
+  )
 }
 
 // Whether a file that's no lock went without its size being seen. One that was closed as soon as it
@@ -152,7 +152,7 @@ pub fn Evidence.uninspected(self) -> List<Text> {
     last = Entry { id, step: file.last() }
     if last.step.phase is :gone
         and file.size_after(last.step) is none
-        and @role(last) is not :lock {
+        and roles.role(self, last) is not :lock {
       last.step.name
     } else {
       none
@@ -217,7 +217,7 @@ pub spec fn testifies(save: Evidence, id: Int, index: Int, witness: Witness) -> 
     and (witness.role is not :lock or names.relation(step.name, save.span.document) is :lock)
     and (witness.role is not :unrelated
       or not (save.past.files.get(save.source(id, index).id) is some(file)
-        and could_be_draft(save, file, step)))
+        and roles.could_be_draft(save, file, step)))
     and any position, held in save.source(id, index).steps {
       is_current(save.source(id, index), position, index)
         and (witness.fill is not :finished
@@ -241,7 +241,7 @@ pub fn Evidence.witness(self, id: Int, index: Int) -> Witness? {
   source = @source(id, index)
   var position = source.position(index) else panic("a link is made after its source")
   if source.steps[position].phase is :gone and position > 0 { position -= 1 }
-  role = @role(Entry { id: source.id, step })
+  role = roles.role(self, Entry { id: source.id, step })
 
   // If the document is written again, a copy from before its first writing may be out of date.
   is_outdated = index > @finished and @was_reopened() and source.id != @successor?.id
@@ -274,160 +274,12 @@ pub fn Evidence.document(self, index: Int) -> Witness? {
   @witness(id, index)
 }
 
-// Looks through the rest of the folder for a file that may have held a copy at any time in the
-// save. Only a save that would otherwise be called dangerous needs this.
-pub fn Evidence.find_bystander(self) -> Witness? {
-  claim if result is some(witness) {
-    witness.fill is :unsure and verdict.holds_copy(witness, @old_size, @new_size) is :maybe
-  }
-
-  // No file is passed over, unless it's a link to a document that's written in place.
-  claim if result is none {
-    every id, file in @past.files {
-      (file.steps.first() is some(first) and first.index > @end())
-        or (file.steps.last() is some(last) and last.phase is :gone and last.index < @start())
-        or @cast.has(id)
-        or (@is_in_place() and file.inode is not none and file.inode == @original?.inode)
-        or @as_bystander(file) is none
-    }
-  }
-
-  cast = Set.of(@cast)
-  for id, file in @past.files {
-    if not @was_present(file) or cast.has(id) { continue }
-    if @is_in_place() and @original is some(original) and file.is_link_to(original) { continue }
-    if @as_bystander(file) is some(witness) { return witness }
-  }
-
-  none
-}
-
-spec fn old_version(save: Evidence) -> Int? {
+pub spec fn old_version(save: Evidence) -> Int? {
   if save.span.first > Int.min_value() {
     save.original?.state(save.span.first - 1)?.version
   } else {
     none
   }
-}
-
-// Whether the save may have stopped short, and a file is longer than what it left, and came into
-// the folder after the old version, or was written and closed since then and within a minute.
-spec fn could_be_draft(save: Evidence, file: File, step: Step) -> Bool {
-  (save.misgiving is not none
-      or save.is_still_open()
-      or save.was_reopened()
-      or save.new_size is none)
-    and (step.size is some(size) and size > 0 and size > (save.new_size else 0))
-    and ((file.steps.first() is some(birth)
-        and birth.action is :created | :moved_in | :unseen
-        and birth.index > (old_version(save) else 0))
-      or (file.state(step.version) is some(writing)
-        and writing.action is :written
-        and file.last_close is some(close)
-        and (old_version(save) else 0) < writing.index < close
-        and writing.at >= save.span.began - 1m))
-}
-
-// Whether a step shows that a file from outside the cast was no copy just then.
-spec fn is_cleared(save: Evidence, file: File, position: Int) -> Bool {
-  file.steps.get(position) is some(step)
-    and (names.relation(step.name, save.span.document) is :lock
-      or (step.size is some(size)
-        and size != save.old_size
-        and size != save.new_size
-        and not could_be_draft(save, file, step))
-      or (step.size is none
-        and step.phase is :fresh
-        and file.steps.get(position + 1)?.action == :written)
-      or (step.size is none and file.size_after(step) == 0))
-}
-
-fn Evidence.as_bystander(self, file: File) -> Witness? {
-  claim if result is some(witness) {
-    witness.fill is :unsure and verdict.holds_copy(witness, @old_size, @new_size) is :maybe
-  }
-
-  // A folder is cleared only if it's watched, and a file only if each of its states in the save is.
-  claim if result is none and file.is_folder { file.inode is not none }
-  claim if result is none and not file.is_folder and file.is_regular != false {
-    first = file.position(@start()) else 0
-    every position in first..file.steps.size {
-      is_cleared(self, file, position) or any at in first..=position {
-        file.steps[at].phase is :gone or (at > first and file.steps[at].index > @end())
-      }
-    }
-  }
-
-  if file.is_folder {
-    // Files may have come and gone in a folder before it was watched.
-    birth = file.steps[0]
-    is_new = birth.action is :created | :moved_in | :unseen and birth.at >= @span.began - @quiet
-    if file.inode is not none and not is_new { return none }
-    return Witness { name: "{file.last().name}/", role: :unrelated, fill: :unsure, size: none }
-  }
-
-  if file.is_regular == false { return none }
-  for position in (file.position(@start()) else 0)..file.steps.size {
-    step = file.steps[position]
-    if step.phase is :gone { break }
-
-    // A new file is empty until it's written.
-    is_growing = step.phase is not :settled and file.steps.get(position + 1)?.action == :written
-    if is_growing and step.phase is :fresh and step.size is none { continue }
-    role: Role = match names.relation(step.name, @span.document) {
-      :lock => :lock
-      :backup | :named_after => :named_after
-      :unrelated => if @may_be_other_version(file, step) { :named_after } else { :unrelated }
-    }
-
-    witness = Witness { name: step.name, role, fill: :unsure, size: file.size_after(step) }
-    if verdict.holds_copy(witness, @old_size, @new_size) is not :no { return witness }
-    if not is_growing and (file.steps.get(position + 1) else break).index > @end() { break }
-  }
-
-  none
-}
-
-// Whether a file may hold a version, though its name is unrelated and its size may be neither the
-// old one nor the new. If the old version is in doubt, the last whole one may be an earlier one.
-fn Evidence.may_be_other_version(self, file: File, step: Step) -> Bool {
-  if @may_be_draft(file, step) or @is_in_doubt(file, step) { return true }
-  match @old_doubt()?.trusted {
-    none | some(:no_version) => false
-    some(:uninspected) => true
-    some(:sized(size)) => step.size == size
-  }
-}
-
-// Some applications write the new version elsewhere, and then link or copy it into the document. If
-// we may not know its full size, that draft could be any longer file that's newer than the old
-// version, or any that has a size that the document may have been left with.
-fn Evidence.may_be_draft(self, file: File, step: Step) -> Bool {
-  if @versions.any(id => file.is_link_to(@past.files[id])) { return true }
-  knows_new_size =
-    @new_size is not none and @misgiving is none and not @was_reopened() and not @is_still_open()
-  if knows_new_size { return false }
-  birth = file.steps[0]
-  is_new = birth.action is :created | :moved_in | :unseen
-    and (birth.index > (@old_step()?.version else 0)
-      or (if stays_open(file, step) { birth.at } else { step.at }) >= @span.began - @quiet)
-  ((step.size else 0) > (@new_size else 0) and (is_new or @was_just_rewritten(file, step)))
-    or @left_sizes.has(step.size)
-    or @left_sizes.has(none)
-}
-
-// Whether what a file held was written since the old version, and not long before the save. It has
-// to have been closed too, or any log would count.
-fn Evidence.was_just_rewritten(self, file: File, step: Step) -> Bool {
-  writing = file.state(step.version) else return false
-  writing.action is :written | :unseen
-    and not stays_open(file, writing)
-    and writing.index > (@old_step()?.version else 0)
-    and writing.at >= @span.began - oldest_draft
-}
-
-fn stays_open(file: File, step: Step) -> Bool {
-  step.phase is :open and not (file.last_close is some(close) and close > step.index)
 }
 
 // Returns the document's size at each close or rename in the save, and at its end.
@@ -438,50 +290,6 @@ fn Evidence.find_left_sizes(self) -> Set<Int?> {
   })
 
   Set.of(ends.map(step => file.size_after(step)))
-}
-
-pub fn Evidence.role(self, entry: Entry) -> Role {
-  claim (result is :document) == @versions.has(entry.id)
-  claim (result is :lock)
-    == (not @versions.has(entry.id) and names.relation(entry.step.name, @span.document) is :lock)
-  claim if result is :unrelated { not could_be_draft(self, @past.files[entry.id], entry.step) }
-
-  // A backup is named like one, and was seen being written, with no loss since, while the
-  // document's name was on an old version that isn't in doubt.
-  claim if result is :backup {
-    names.relation(entry.step.name, @span.document) is :backup
-      and @original?.state(@span.first - 1) is some(before)
-      and not follows_unfinished_save(self)
-      and @past.files.get(entry.id)?.state(entry.step.version) is some(writing)
-      and writing.action is :written
-      and before.version < writing.index < @span.first
-      and @original?.state(writing.index)?.name == @span.document
-      and not (@past.last_loss is some(time) and time >= writing.at)
-  }
-
-  if @versions.has(entry.id) { return :document }
-  match names.relation(entry.step.name, @span.document) {
-    :lock => :lock
-    :backup if @was_written_from_original(entry) and not @may_back_up_another(entry) => :backup
-    :backup | :named_after => :named_after
-    :unrelated => if @may_be_other_version(@past.files[entry.id], entry.step) {
-      :named_after
-    } else {
-      :unrelated
-    }
-  }
-}
-
-// Whether we saw a file being written while the old version was intact and was the document, and
-// have missed nothing since.
-fn Evidence.was_written_from_original(self, entry: Entry) -> Bool {
-  before = @old_step() else return false
-  writing = @past.files[entry.id].state(entry.step.version) else return false
-  writing.action is :written
-    and @old_doubt() is none
-    and before.version < writing.index < @span.first
-    and @original?.state(writing.index)?.name == @span.document
-    and not (@past.last_loss is some(time) and time >= writing.at)
 }
 
 // notes.bak is as much the backup of notes.md as of notes.txt, and sizes can't tell, since a backup
@@ -527,7 +335,7 @@ pub fn Evidence.may_be_append(self) -> Bool {
   })
 }
 
-fn Evidence.was_present(self, file: File) -> Bool {
+pub fn Evidence.was_present(self, file: File) -> Bool {
   file.steps[0].index <= @end()
     and (file.last().phase is not :gone or file.last().index >= @start())
 }

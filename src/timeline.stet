@@ -1,10 +1,12 @@
 // Gives each moment of a save its verdicts.
+import ./bystanders
 import ./evidence { Entry, Evidence }
 import ./grouping { Rules, Span }
 import ./history { Action, History, Step }
 import ./method { Method }
 import ./misgivings { Misgiving }
 import ./names
+import ./roles
 import ./temporaries
 import ./verdict { Crash, Reading, Scene, Verdict, Witness }
 
@@ -70,7 +72,7 @@ pub fn examine(past: History, span: Span, rules: Rules) -> Finding? {
     gathered = evidence.gather(past, span, rules.quiet)
     every row in found.rows {
       is_founded(gathered, row)
-        and (row.crash is not :dangerous or found.is_first or gathered.find_bystander() is none)
+        and (row.crash is not :dangerous or found.is_first or bystanders.find(gathered) is none)
     }
   }
 
@@ -106,7 +108,7 @@ pub fn examine(past: History, span: Span, rules: Rules) -> Finding? {
   var rows = judge(save, missed_events, none, rules)
   if not is_first
       and rows.any(row => row.crash is :dangerous)
-      and save.find_bystander() is some(file) {
+      and bystanders.find(save) is some(file) {
     rows = judge(save, missed_events, file, rules)
   }
 
@@ -285,7 +287,7 @@ fn judge_moment(
     at: step.at,
     action: step.action,
     name: step.name,
-    is_lock: save.role(entry) is :lock,
+    is_lock: roles.role(save, entry) is :lock,
     inode: save.past.files[entry.id].inode?.number,
     size: if step.phase is :gone { none } else { step.size },
     crash,

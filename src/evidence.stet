@@ -1,12 +1,10 @@
 // Gathers the files and steps of one save, and says what was known of each file at each moment. It
 // looks back on a save that's over, so a later write can show that a file wasn't finished.
-import ./fills
 import ./grouping { Span }
 import ./history { Doubt, File, History, Step }
 import ./misgivings { Misgiving }
 import ./names
 import ./roles
-import ./verdict { Witness }
 
 pub data Entry { id: Int, step: Step }
 
@@ -184,94 +182,6 @@ fn Evidence.is_relinked_before_writing(self, index: Int) -> Bool {
 pub fn Evidence.is_on_document(self, step: Step) -> Bool {
   step.name == @span.document
     or (step.action is :renamed(from) | :swapped(from) and from == @span.document)
-}
-
-// A hard link has the original's contents, until it's written to alone.
-pub fn Evidence.source(self, id: Int, index: Int) -> read File {
-  claim identical(result, @past.files[id])
-    or (@original is some(file)
-      and identical(result, file)
-      and file.inode is not none
-      and file.inode == @past.files[id].inode)
-
-  file = @past.files[id]
-  original = @original else return file
-  version = file.state(index)?.version else return file
-  is_shared = version == file.steps[0].version or original.state(version)?.version == version
-  if file.is_link_to(original) and is_shared { original } else { file }
-}
-
-// Whether a file's contents were in this state after the step at `index`, or when their first name
-// was removed.
-spec fn is_current(source: File, position: Int, index: Int) -> Bool {
-  source.position(index) is some(at)
-    and (position == at or (position == at - 1 and source.steps.get(at)?.phase == :gone))
-}
-
-// Whether a witness says nothing of a file that the events don't show.
-pub spec fn testifies(save: Evidence, id: Int, index: Int, witness: Witness) -> Bool {
-  save.past.files.get(id)?.state(index) is some(step)
-    and witness.name == step.name
-    and (witness.role is not :document or save.versions.has(save.source(id, index).id))
-    and (witness.role is not :backup or names.relation(step.name, save.span.document) is :backup)
-    and (witness.role is not :lock or names.relation(step.name, save.span.document) is :lock)
-    and (witness.role is not :unrelated
-      or not (save.past.files.get(save.source(id, index).id) is some(file)
-        and roles.could_be_draft(save, file, step)))
-    and any position, held in save.source(id, index).steps {
-      is_current(save.source(id, index), position, index)
-        and (witness.fill is not :finished
-          or fills.is_shown_finished(save, save.source(id, index), position))
-        and (witness.fill is not :partial
-          or fills.is_shown_partial(save, save.source(id, index), position))
-        and (witness.size == held.size or (held.size is none and witness.size == 0))
-    }
-}
-
-// Describes a file of the cast just after the step at `index`, if it was in the folder then.
-pub fn Evidence.witness(self, id: Int, index: Int) -> Witness? {
-  claim if result is some(witness) { testifies(self, id, index, witness) }
-  claim if result is none {
-    @past.files[id].state(index) is none or @past.files[id].is_regular == false
-  }
-
-  file = @past.files[id]
-  step = try file.state(index)
-  if file.is_regular == false and not @versions.has(id) { return none }
-  source = @source(id, index)
-  var position = source.position(index) else panic("a link is made after its source")
-  if source.steps[position].phase is :gone and position > 0 { position -= 1 }
-  role = roles.role(self, Entry { id: source.id, step })
-
-  // If the document is written again, a copy from before its first writing may be out of date.
-  is_outdated = index > @finished and @was_reopened() and source.id != @successor?.id
-  is_leftover = step.name != @span.document and @is_in_doubt(source, source.steps[position])
-  is_doubtful = is_outdated or is_leftover or @was_reused(source, source.steps[position])
-  Witness {
-    name: step.name,
-    role: if is_doubtful and role is :document | :backup { :named_after } else { role },
-    fill: fills.fill(self, source, position),
-    size: source.size_after(source.steps[position]),
-  }
-}
-
-// Whether a file was written under another name once it had lost the document's, and never came
-// back.
-fn Evidence.was_reused(self, file: File, step: Step) -> Bool {
-  @versions.has(file.id)
-    and file.id != @successor?.id
-    and step.version >= @span.first
-    and file.state(step.version)?.name != @span.document
-}
-
-// Describes what a plugin would find under the document's name just after the step at `index`.
-pub fn Evidence.document(self, index: Int) -> Witness? {
-  claim if result is some(witness) {
-    witness.name == @span.document and any id in @cast { testifies(self, id, index, witness) }
-  }
-
-  id = try @cast.first_where(id => @past.files[id].state(index)?.name == @span.document)
-  @witness(id, index)
 }
 
 pub spec fn old_version(save: Evidence) -> Int? {

@@ -1,10 +1,11 @@
 import ./script
+import ./witnesses
 
 // Returns how full a's file was after each step of a's first save.
 fn fills(text: Str) -> List<Fill> {
   (past, spans) = script.play(text)
   save = evidence.gather(past, spans[0], 500ms)
-  save.entries.filter_map(entry => save.witness(entry.id, entry.step.index)?.fill)
+  save.entries.filter_map(entry => witnesses.describe(save, entry.id, entry.step.index)?.fill)
 }
 
 test "a truncated file is partial until its last write" {

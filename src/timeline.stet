@@ -9,6 +9,7 @@ import ./names
 import ./roles
 import ./temporaries
 import ./verdict { Crash, Reading, Scene, Verdict, Witness }
+import ./witnesses
 
 // Why a file makes a moment safe, or leaves it uncertain.
 pub type Reason =
@@ -161,8 +162,8 @@ spec fn is_founded(save: Evidence, row: Row) -> Bool {
 
 spec fn names_a_copy(save: Evidence, row: Row) -> Bool {
   any id in save.cast {
-    save.witness(id, row.index) is some(file)
-      and evidence.testifies(save, id, row.index, file)
+    witnesses.describe(save, id, row.index) is some(file)
+      and witnesses.testifies(save, id, row.index, file)
       and row.witness?.name == file.name
       and file.fill is :finished
       and file.size is not none
@@ -172,8 +173,8 @@ spec fn names_a_copy(save: Evidence, row: Row) -> Bool {
 
 spec fn rules_out_cast(save: Evidence, index: Int) -> Bool {
   every id in save.cast {
-    if save.witness(id, index) is some(file) {
-      evidence.testifies(save, id, index, file)
+    if witnesses.describe(save, id, index) is some(file) {
+      witnesses.testifies(save, id, index, file)
         and (file.role is :lock
           or file.fill is :partial
           or (file.size is not none
@@ -185,11 +186,11 @@ spec fn rules_out_cast(save: Evidence, index: Int) -> Bool {
 }
 
 spec fn shows_finished_document(save: Evidence, index: Int) -> Bool {
-  save.document(index) is some(file)
+  witnesses.describe_document(save, index) is some(file)
     and file.name == save.span.document
     and file.fill is :finished
     and file.size is not none
-    and any id in save.cast { evidence.testifies(save, id, index, file) }
+    and any id in save.cast { witnesses.testifies(save, id, index, file) }
 }
 
 // What holds of every row, given what `examine` found out about the save as a whole.
@@ -277,10 +278,16 @@ fn judge_moment(
   step = entry.step
 
   // The document itself comes first, so that it's the copy that gets named if it's complete.
-  var witnesses = stage.cast.filter_map(id => save.witness(id, step.index))
-  witnesses.sort_by(file => (file.name != save.span.document, file.role is not :document))
-  if bystander is some(file) { witnesses.push(file) }
-  scene = Scene { witnesses, old_size: save.old_size, new_size: save.new_size, missed_events }
+  var present = stage.cast.filter_map(id => witnesses.describe(save, id, step.index))
+  present.sort_by(file => (file.name != save.span.document, file.role is not :document))
+  if bystander is some(file) { present.push(file) }
+  scene = Scene {
+    witnesses: present,
+    old_size: save.old_size,
+    new_size: save.new_size,
+    missed_events,
+  }
+
   crash = verdict.crash(scene)
   Row {
     index: step.index,
@@ -292,7 +299,7 @@ fn judge_moment(
     size: if step.phase is :gone { none } else { step.size },
     crash,
     witness: grounds(scene, crash),
-    reading: verdict.reading(save.document(step.index), missed_events),
+    reading: verdict.reading(witnesses.describe_document(save, step.index), missed_events),
     is_old_version: save.shows_old_version(step.index),
   }
 }

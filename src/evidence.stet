@@ -1,5 +1,6 @@
 // Gathers the files and steps of one save, and says what was known of each file at each moment. It
 // looks back on a save that's over, so a later write can show that a file wasn't finished.
+import ./family { Family }
 import ./grouping { Span }
 import ./history { Doubt, File, History, Step }
 import ./misgivings { Misgiving }
@@ -17,11 +18,10 @@ pub data Evidence {
   finished: Int,          // the step that first finished the new version, or else the span's last
   old_size: Int?,
   new_size: Int?,
-  entries: List<Entry> = [],     // the save's steps in order, with those of its locks and backups
-  cast: List<Int> = [],          // the files that were there, of those named after the document
-  versions: Set<Int> = Set(),    // those that had its very name
-  neighbors: Set<Text> = Set(),  // the names of the other documents that share its stem
-  is_in_crowd: Bool = false,     // there are too many of those to list
+  family: Family,
+  entries: List<Entry> = [],   // the save's steps in order, with those of its locks and backups
+  cast: List<Int> = [],        // the files that were there, of those named after the document
+  versions: Set<Int> = Set(),  // those that had its very name
   left_sizes: Set<Int?> = Set(),
   misgiving: Misgiving? = none,
 }
@@ -54,6 +54,7 @@ pub fn gather(past: History, span: Span, quiet: Duration) -> Evidence {
   }
 
   original = past.holder_at(span.old_name(), span.first - 1)
+  old_step = original?.state(span.first - 1)
   successor = past.holder_at(span.document, span.last)
   finish = successor?.steps.first_where(step => {
     step.name == span.document and step.phase is :settled and span.first <= step.index <= span.last
@@ -67,18 +68,12 @@ pub fn gather(past: History, span: Span, quiet: Duration) -> Evidence {
     original,
     successor,
     finished,
-    old_size: if original?.is_regular == false {
-      none
-    } else {
-      original?.state(span.first - 1)?.size
-    },
+    old_size: if original?.is_regular == false { none } else { old_step?.size },
     new_size: successor?.state(finished)?.size,
+    family: Family.of(past, span, old_step?.version),
   }
 
-  family = past.family(span.document)
-  evidence.is_in_crowd = family.is_in_crowd
-  for id in family.ids { evidence.note_neighbor(past.files[id]) }
-  relatives = evidence.without_crowd(family.ids)
+  relatives = copy evidence.family.ids
   evidence.entries = evidence.find_entries(relatives)
   for id in relatives { evidence.enlist(id) }
   evidence.left_sizes = evidence.find_left_sizes()
@@ -202,31 +197,6 @@ fn Evidence.find_left_sizes(self) -> Set<Int?> {
   Set.of(ends.map(step => file.size_after(step)))
 }
 
-// notes.bak is as much the backup of notes.md as of notes.txt, and sizes can't tell, since a backup
-// may be short or compressed. One that spells out a whole name belongs to the longest such.
-pub fn Evidence.may_back_up_another(self, entry: Entry) -> Bool {
-  backup = entry.step.name
-  if @is_in_crowd and not backup.starts_with(@span.document) { return true }
-  @neighbors.any(other => {
-    is_closer = backup.starts_with(other) and other.size > @span.document.size
-    (is_closer or not backup.starts_with(@span.document))
-      and names.relation(backup, other) is :backup
-  })
-}
-
-// Only a backup made between the old version and the save can count, so a document matters only if
-// it was there since. That spares reading the names of the many files that a busy saver leaves.
-fn Evidence.note_neighbor(edit self, file: File) {
-  since = @old_step()?.version else return
-  if file.is_folder or (file.last().phase is :gone and file.last().index <= since) { return }
-  if file.steps.any(step => step.name == @span.document) { return }
-
-  // It may have been moved aside by a save of its own, so each of its names counts.
-  for run in file.steps.chunks_by(step => step.name[..]) {
-    if names.label(run[0].name) is :plain { @neighbors.add(run[0].name) }
-  }
-}
-
 pub spec fn follows_unfinished_save(save: Evidence) -> Bool {
   save.original is some(file) and any doubt in file.doubts {
     doubt.version == old_version(save) and doubt.ended_for != save.span.document
@@ -252,38 +222,11 @@ pub fn Evidence.was_present(self, file: File) -> Bool {
 
 fn Evidence.enlist(edit self, id: Int) {
   file = @past.files[id]
-  if not @was_present(file) or not @is_relative(file) { return }
+  if not @was_present(file) or not @family.is_relative(file) { return }
   @cast.push(id)
   had_name =
     file.steps.any(step => @span.first <= step.index <= @span.last and @is_on_document(step))
   if had_name { @versions.add(id) }
-}
-
-// A few files such as notes.txt.1 or notes.2.tmp are the document's own, but a crowd of them isn't.
-// So of each kind, only the names that were used nearest to the save have a part in it.
-fn Evidence.without_crowd(self, ids: [Int]) -> List<Int> {
-  var kept = List<Int>(), by_label = Map<names.Label, Set<Text>>()
-  for id in ids.sorted_by(id => (@past.files[id].last().index - @span.first).abs()) {
-    file = @past.files[id]
-    if not file.steps.any(step => step.name == @span.document) {
-      edit chosen = by_label.get_or_insert(names.label(file.last().name), Set())
-      if chosen.size >= history.crowd and not chosen.has(file.last().name) { continue }
-      chosen.add(file.last().name)
-    }
-
-    kept.push(id)
-  }
-
-  kept.sorted()
-}
-
-// The rest of a series may hold a copy, like any file, but has no part in this save.
-fn Evidence.is_relative(self, file: File) -> Bool {
-  not file.is_folder and file.steps.any(step => {
-    step.name == @span.document
-      or (not names.is_in_series(step.name, @span.document)
-        and names.relation(step.name, @span.document) is not :unrelated)
-  })
 }
 
 // Returns the span's steps, with those that led up to it and those that tidied up after it.
@@ -305,7 +248,7 @@ fn Evidence.find_entries(self, relatives: [Int]) -> List<Entry> {
   var near = List<Entry>()
   for id in relatives {
     file = @past.files[id]
-    if file.last().index <= after or file.steps[0].index >= next or not @is_relative(file) {
+    if file.last().index <= after or file.steps[0].index >= next or not @family.is_relative(file) {
       continue
     }
 

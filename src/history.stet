@@ -2,6 +2,7 @@
 import sorted { SortedMap }
 import system
 import ./events { Event, Inode, Look }
+import ./family
 import ./names
 
 pub type Action =
@@ -120,17 +121,12 @@ pub fn File.doubt_at(self, document: Str, index: Int) -> read Doubt? {
   @doubts.last_where(doubt => doubt.version == version and doubt.ended_for != document)
 }
 
-// With more documents than this, a name that they all begin with is no clue to whose a file is.
-pub const crowd = 32
-
-// The ids of the files that have had a name that may tie them to a document.
-pub data Family { ids: List<Int>, is_in_crowd: Bool }
-
 pub type History {
   pub readonly files: Map<Int, File> = Map(),
   pub readonly last_loss: Duration? = none,
   holders: Map<Text, Int> = Map(),
-  by_key: SortedMap<Text, Set<Int>> = SortedMap.new(),  // under each name that they have had
+  // under the `names.key` of each name they've had
+  by_key: SortedMap<Text, Set<Int>> = SortedMap.new(),
   // by a document's name, those passed on to its numbered ones
   rolled: Map<Text, Set<Int>> = Map(),
   // The ids of the files that are there. Each hard link has an id of its own.
@@ -161,49 +157,32 @@ pub fn History.knows_name(self, name: Str) -> Bool {
   ids.any(id => @files[id].steps.any(step => step.name == name))
 }
 
-// A document's family shares the shortest of its titles that no crowd does, or else its whole name.
-// So a build's files aren't each compared with all the others.
-pub fn History.family(self, document: Str) -> Family {
-  whole = names.key(document)
-  titles = names.titles(document)
-  if titles.is_empty() {
-    return Family { ids: @ids_under(whole, "{whole}."), is_in_crowd: false }
-  }
-
-  for at, title in titles {
-    if not @is_crowded(title, whole) {
-      return Family { ids: @ids_under(title, "{title}."), is_in_crowd: at > 0 }
-    }
-  }
-
-  Family { ids: @ids_under(whole, whole), is_in_crowd: true }
-}
-
-// Returns the ids of the files that went to one of a document's numbered names, from its own or
-// from another.
-pub fn History.rolled_from(self, document: Str) -> List<Int> {
-  @rolled.get(document)?.keys() else []
-}
-
-// Returns the ids under one key, and under those that have a prefix, oldest first.
-fn History.ids_under(self, key: Text, prefix: Str) -> List<Int> {
-  var all: List<Int> = @by_key.get(key)?.keys() else []
+// Returns the ids of the files that have had a name whose key begins with `prefix`, or is
+// `or_key`. The oldest comes first.
+pub fn History.ids_under(self, prefix: Str, or_key: Str? = none) -> List<Int> {
+  var all = List<Int>()
+  if or_key is some(key) and @by_key.get(key) is some(ids) { all = ids.keys() }
   for (_, ids) in sorted.with_prefix(@by_key.iter(), prefix).pairs() { all.append(ids.keys()) }
   all.sort()
   all.dedup()
   all
 }
 
-// A name counts by what its latest file became, so a document's temporary files make no crowd.
-fn History.is_crowded(self, title: Str, whole: Str) -> Bool {
+// Whether more than `limit` keys begin with `prefix`, of those whose latest file counts.
+pub fn History.has_more_under(self, prefix: Str, limit: Int, counts: fn(File) -> Bool) -> Bool {
   var count = 0
-  for (_, ids) in sorted.with_prefix(@by_key.iter(), "{title}.").pairs() {
-    name = @files[ids.key_at(ids.size - 1)].last().name
-    if names.label(name) is :plain and not names.key(name).starts_with(whole) { count += 1 }
-    if count > crowd { return true }
+  for (_, ids) in sorted.with_prefix(@by_key.iter(), prefix).pairs() {
+    if counts(@files[ids.key_at(ids.size - 1)]) { count += 1 }
+    if count > limit { return true }
   }
 
   false
+}
+
+// Returns the ids of the files that went to one of a document's numbered names, from its own or
+// from another.
+pub fn History.rolled_from(self, document: Str) -> List<Int> {
+  @rolled.get(document)?.keys() else []
 }
 
 // Returns the steps that the event added.
@@ -279,7 +258,7 @@ pub fn History.doubt_backups(edit self, document: Str, index: Int) {
   original = @holder_at(document, index) else return
   doubt = copy original.doubt_at(document, index) else return
   size = copy original.state(index)?.size
-  for id in @family(document).ids {
+  for id in family.search(self, document).ids {
     step = copy @files[id].state(index) else continue
     is_copy = step.version > doubt.version and step.size == size
     if is_copy and names.relation(step.name, document) is :backup {
@@ -434,8 +413,7 @@ fn History.tree(self, top: Str) -> List<Text> {
 }
 
 fn History.below(self, folder: Str) -> List<Text> {
-  prefix = "{folder}/"
-  @ids_under(prefix, prefix).filter_map(id => {
+  @ids_under(names.key_prefix(folder)).filter_map(id => {
     name = @files[id].last().name
     if @holders.get(name) == id and names.is_below(name, folder) { copy name } else { none }
   })

@@ -14,7 +14,7 @@ test "a file is followed through a rename, and inspected under its new name" {
   expect history.life(1) == [:created, :written, :closed, :renamed("t")]
   expect history.files[1].steps.map(step => step.size else -1) == [-1, 9, 9, 9]
   expect history.holder("a")?.id == 1 and history.holder("t") is none
-  expect history.family("a~").ids == [0, 1]
+  expect family.search(history, "a~").ids == [0, 1]
 }
 
 test "a swap keeps both files" {
@@ -60,7 +60,7 @@ test "forgetting keeps the state of each file that's still there" {
   var history = after("have a 1 5; created t; removed t; written a; closed a; wait 900; written a")
   history.forget_before(500ms)
   expect history.files.keys() == [0] and history.life(0) == [:closed, :written]
-  expect history.family("t").ids == [] and history.family("a").ids == [0]
+  expect family.search(history, "t").ids == [] and family.search(history, "a").ids == [0]
 }
 
 test "no two files share a name, even after events that contradict each other" {

@@ -98,7 +98,7 @@ fn backup(save: Evidence) -> Backup {
     step = entry.step
     if step.index >= save.span.first or save.versions.has(entry.id) { continue }
     if names.relation(step.name, save.span.document) is not :backup { continue }
-    if save.may_back_up_another(entry) { continue }
+    if save.family.may_back_up_another(step.name) { continue }
     if step.action is :written { return :copied }
     inode = save.past.files[entry.id].inode
     if step.action is :created and inode is not none and inode == original.inode { return :linked }

@@ -47,7 +47,7 @@ fn has_dropped_backup(save: Evidence, file: File, version: Int) -> Bool {
       and step.version == version
       and (entry.id == save.original?.id
         or (names.relation(entry.step.name, save.span.document) is :backup
-          and not save.may_back_up_another(entry)))
+          and not save.family.may_back_up_another(entry.step.name)))
   })
 }
 

@@ -76,8 +76,11 @@ fn stem(name: Str) -> Str { undecorated(name).cut('.').0 }
 // slash keeps a subfolder's files apart from them.
 pub fn key(name: Str) -> Text { "{name.trim_suffix(base(name))}/{undecorated(name)}" }
 
+// Returns what a key begins with exactly if its name is below this folder.
+pub fn key_prefix(folder: Str) -> Text { "{folder}/" }
+
 // Returns what the key has before each dot, shortest first, as plan and plan.v2 for plan.v2.txt.
-pub fn titles(name: Str) -> List<Text> {
+pub fn key_beginnings(name: Str) -> List<Text> {
   whole = key(name)
   var all = List<Text>()
   for at in whole.size - undecorated(name).size..whole.size {
@@ -87,9 +90,10 @@ pub fn titles(name: Str) -> List<Text> {
   all
 }
 
-// Whether two names end alike and neither has the other's title in it, as with frame.001.png and
-// frame.002.png, or chunk.3fa81c07.js and chunk.9b02e4d1.js.
-pub fn is_in_series(name: Str, document: Str) -> Bool {
+// Whether two names have the same extension, and neither has the other's title in it. A title is a
+// name without its extension. So a.txt and b.txt are peers, and so are frame.001.png and
+// frame.002.png, but notes.2.txt may be made from notes.txt.
+pub fn are_peers(name: Str, document: Str) -> Bool {
   (title, some(extension)) = undecorated(name).cut_last('.') else return false
   (own_title, some(own_extension)) = undecorated(document).cut_last('.') else return false
   extension == own_extension

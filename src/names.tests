@@ -104,16 +104,29 @@ test "no backup of a document is ruled out as a lock, whatever the document is c
   }
 }
 
-test "a family is the files beside a document that share its stem" {
+test "the keys of a document's files begin alike, and those in a subfolder don't" {
   name = each("a/.~lock.notes.txt#", "a/.notes.txt.swp", "a/notes~")
-  expect (titles(name).first() else key(name)) == key("a/notes")
+  expect (key_beginnings(name).first() else key(name)) == key("a/notes")
   expect not key("a/notes.d/b").starts_with(key("a/notes"))
+}
+
+test "a key shows which folders its name is below" {
+  name = each("a", "ab/c", "a.txt", "a/b", "a/.b~", "a/b/c", "b/a/c")
+  folder = each("a", "a/b")
+  expect key(name).starts_with(key_prefix(folder)) == is_below(name, folder)
+}
+
+test are_peers {
+  "a.txt", "b.txt"                 => true
+  "frame.001.png", "frame.002.png" => true
+  "notes.2.txt", "notes.txt"       => false
+  "a.txt", "b.md"                  => false
 }
 
 test "no name makes it panic" (name: Text, document: Text) {
   _ = relation(name, document)
-  _ = titles(name)
-  _ = is_in_series(name, document)
+  _ = key_beginnings(name)
+  _ = are_peers(name, document)
 }
 
 expect label("clock") == :plain and label("package-lock.json") == :plain

@@ -51,8 +51,9 @@ pub fn role(save: Evidence, entry: Entry) -> Role {
   if save.versions.has(entry.id) { return :document }
   match names.relation(entry.step.name, save.span.document) {
     :lock => :lock
-    :backup if was_written_from_original(save, entry) and not save.may_back_up_another(entry) =>
-      :backup
+    :backup
+      if was_written_from_original(save, entry)
+        and not save.family.may_back_up_another(entry.step.name) => :backup
     :backup | :named_after => :named_after
     :unrelated => if may_be_other_version(save, save.past.files[entry.id], entry.step) {
       :named_after

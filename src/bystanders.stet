@@ -1,4 +1,5 @@
 // Searches the files that have no part in a save for one that may hold a copy of its document.
+import ./casting
 import ./evidence { Evidence }
 import ./history { File }
 import ./names
@@ -25,7 +26,7 @@ pub fn find(save: Evidence) -> Witness? {
 
   cast = Set.of(save.cast)
   for id, file in save.past.files {
-    if not save.was_present(file) or cast.has(id) { continue }
+    if not casting.was_present(file, save.entries) or cast.has(id) { continue }
     if save.is_in_place() and save.original is some(original) and file.is_link_to(original) {
       continue
     }

@@ -1,13 +1,16 @@
-// Gathers the files and steps of one save, and says what was known of each file at each moment. It
-// looks back on a save that's over, so a later write can show that a file wasn't finished.
+// Gathers what's known of one save. It looks back on a save that's over, so a later write can show
+// that a file wasn't finished.
+//
+// src/casting.stet picks the save's steps and files, and src/misgivings.stet weighs its last close.
+// src/witnesses.stet then describes each file at each moment, by src/roles.stet and src/fills.stet,
+// and src/bystanders.stet searches the rest of the folder.
+import ./casting { Entry }
 import ./family { Family }
 import ./grouping { Span }
 import ./history { Doubt, File, History, Step }
 import ./misgivings { Misgiving }
 import ./names
 import ./roles
-
-pub data Entry { id: Int, step: Step }
 
 pub data Evidence {
   past: read History,
@@ -19,11 +22,11 @@ pub data Evidence {
   old_size: Int?,
   new_size: Int?,
   family: Family,
-  entries: List<Entry> = [],   // the save's steps in order, with those of its locks and backups
-  cast: List<Int> = [],        // the files that were there, of those named after the document
-  versions: Set<Int> = Set(),  // those that had its very name
-  left_sizes: Set<Int?> = Set(),
-  misgiving: Misgiving? = none,
+  entries: List<Entry>,   // the save's steps in order, with those of its locks and backups
+  cast: List<Int>,        // the files that were there, of those named after the document
+  versions: Set<Int>,     // those that had its very name
+  left_sizes: Set<Int?>,  // the sizes that the document may have been left with
+  misgiving: Misgiving?,
 }
 
 pub fn gather(past: History, span: Span, quiet: Duration) -> Evidence {
@@ -61,7 +64,11 @@ pub fn gather(past: History, span: Span, quiet: Duration) -> Evidence {
   })
 
   finished = finish?.index else span.last
-  var evidence = Evidence {
+  family = Family.of(past, span, old_step?.version)
+  entries = casting.find_entries(past, span, family, successor?.id, quiet)
+  cast = casting.find_cast(past, family, entries)
+  versions = casting.find_versions(past, span, cast)
+  var save = Evidence {
     past,
     span,
     quiet,
@@ -70,15 +77,26 @@ pub fn gather(past: History, span: Span, quiet: Duration) -> Evidence {
     finished,
     old_size: if original?.is_regular == false { none } else { old_step?.size },
     new_size: successor?.state(finished)?.size,
-    family: Family.of(past, span, old_step?.version),
+    family,
+    entries,
+    cast,
+    versions,
+    left_sizes: if successor is some(file) { find_left_sizes(file, span) } else { Set() },
+    misgiving: none,
   }
 
-  relatives = copy evidence.family.ids
-  evidence.entries = evidence.find_entries(relatives)
-  for id in relatives { evidence.enlist(id) }
-  evidence.left_sizes = evidence.find_left_sizes()
-  evidence.misgiving = misgivings.find(evidence)
-  evidence
+  // This is the only field that's filled in afterward, since it's judged from the others.
+  save.misgiving = misgivings.find(save)
+  save
+}
+
+// Returns the document's size at each close or rename in the save, and at its end.
+fn find_left_sizes(file: File, span: Span) -> Set<Int?> {
+  ends = file.steps.filter(step => {
+    span.first <= step.index <= span.last and (step.phase is :settled or step.index == span.last)
+  })
+
+  Set.of(ends.map(step => file.size_after(step)))
 }
 
 pub fn Evidence.start(self) -> Int { @entries[0].step.index }
@@ -99,6 +117,20 @@ pub fn Evidence.is_still_open(self) -> Bool { @successor?.state(@span.last)?.pha
 // Returns the doubt about the old version, if the save before didn't end safe to read.
 pub fn Evidence.old_doubt(self) -> read Doubt? {
   @original?.doubt_at(@span.document, @span.first - 1)
+}
+
+pub spec fn old_version(save: Evidence) -> Int? {
+  if save.span.first > Int.min_value() {
+    save.original?.state(save.span.first - 1)?.version
+  } else {
+    none
+  }
+}
+
+pub spec fn follows_unfinished_save(save: Evidence) -> Bool {
+  save.original is some(file) and any doubt in file.doubts {
+    doubt.version == old_version(save) and doubt.ended_for != save.span.document
+  }
 }
 
 // Whether a file held what an earlier save may have left unfinished, with no sound save since.
@@ -171,117 +203,4 @@ fn Evidence.is_relinked_before_writing(self, index: Int) -> Bool {
     and step.version == file.steps[0].version
     and step.version != file.state(@span.last)?.version
     and not original.steps.any(it => it.action is :written and @span.first <= it.index <= index)
-}
-
-// Whether a step gave the document's name, used it or took it away.
-pub fn Evidence.is_on_document(self, step: Step) -> Bool {
-  step.name == @span.document
-    or (step.action is :renamed(from) | :swapped(from) and from == @span.document)
-}
-
-pub spec fn old_version(save: Evidence) -> Int? {
-  if save.span.first > Int.min_value() {
-    save.original?.state(save.span.first - 1)?.version
-  } else {
-    none
-  }
-}
-
-// Returns the document's size at each close or rename in the save, and at its end.
-fn Evidence.find_left_sizes(self) -> Set<Int?> {
-  file = @successor else return Set()
-  ends = file.steps.filter(step => {
-    @span.first <= step.index <= @span.last and (step.phase is :settled or step.index == @span.last)
-  })
-
-  Set.of(ends.map(step => file.size_after(step)))
-}
-
-pub spec fn follows_unfinished_save(save: Evidence) -> Bool {
-  save.original is some(file) and any doubt in file.doubts {
-    doubt.version == old_version(save) and doubt.ended_for != save.span.document
-  }
-}
-
-pub fn Evidence.may_be_append(self) -> Bool {
-  if not @is_in_place() { return false }
-  before = @old_size else return true
-  @entries.all(entry => {
-    entry.id != @original?.id
-      or entry.step.action is not :written
-      or entry.step.index > @finished
-      or entry.step.size is none
-      or (entry.step.size is some(size) and size > before)
-  })
-}
-
-pub fn Evidence.was_present(self, file: File) -> Bool {
-  file.steps[0].index <= @end()
-    and (file.last().phase is not :gone or file.last().index >= @start())
-}
-
-fn Evidence.enlist(edit self, id: Int) {
-  file = @past.files[id]
-  if not @was_present(file) or not @family.is_relative(file) { return }
-  @cast.push(id)
-  had_name =
-    file.steps.any(step => @span.first <= step.index <= @span.last and @is_on_document(step))
-  if had_name { @versions.add(id) }
-}
-
-// Returns the span's steps, with those that led up to it and those that tidied up after it.
-fn Evidence.find_entries(self, relatives: [Int]) -> List<Entry> {
-  var previous: Step? = none, next = Int.max_value()
-  for id in relatives {
-    for step in @past.files[id].steps {
-      if step.index < @span.first
-          and step.index > (previous?.index else 0)
-          and (@is_on_document(step) or step.name == @span.former) {
-        previous = step
-      }
-
-      if @span.last < step.index < next and @is_on_document(step) { next = step.index }
-    }
-  }
-
-  after = previous?.index else 0
-  var near = List<Entry>()
-  for id in relatives {
-    file = @past.files[id]
-    if file.last().index <= after or file.steps[0].index >= next or not @family.is_relative(file) {
-      continue
-    }
-
-    for step in file.steps {
-      if after < step.index < next and step.action is not :found { near.push(Entry { id, step }) }
-    }
-  }
-
-  near.sort_by_int(entry => entry.step.index)
-  var first = near.partition_point(entry => entry.step.index < @span.first)
-  var end = near.partition_point(entry => entry.step.index <= @span.last)
-  while end < near.size and @is_tidying(near[end], @span.ended) { end += 1 }
-
-  // The temporary file belongs to the save however long it took, and the rest if it had no pause.
-  var earliest = 0
-  if previous is some(step) and step.action is not :found {
-    while earliest < first and @is_tidying(near[earliest], step.at) { earliest += 1 }
-  }
-
-  if near.find_where(entry => entry.id == @successor?.id) is some(birth) {
-    first = min(first, birth)
-  }
-
-  while first > earliest and near[first].step.at - near[first - 1].step.at < @quiet { first -= 1 }
-  copy near[first..end]
-}
-
-// Whether a step tidies up after a save that ended at this time.
-fn Evidence.is_tidying(self, entry: Entry, ended: Duration) -> Bool {
-  if entry.step.at - ended >= @quiet { return false }
-  match entry.step.action {
-    :closed | :removed | :replaced | :moved_out | :vanished | :renamed(_) | :swapped(_) => true
-    :written => names.relation(entry.step.name, @span.document) is :lock
-    :found | :unseen | :created | :moved_in => false
-  }
 }

@@ -37,6 +37,11 @@ pub fn Span.old_name(self) -> Str {
   if @former is some(name) { name } else { @document }
 }
 
+// Whether a step gave the document's name, used it or took it away.
+pub fn Span.is_on_document(self, step: Step) -> Bool {
+  step.name == @document or (step.action is :renamed(from) | :swapped(from) and from == @document)
+}
+
 // A name's save that isn't over. The flags say where it ends, and the standing says whose it is.
 type Ongoing {
   span: Span,

@@ -51,7 +51,7 @@ pub fn identify(save: Evidence) -> Method {
   if save.has_lost_events() or save.has_unseen_changes() { return Method { way: :unknown } }
   way: Way = if not save.is_in_place() {
     way_of(departure(save), arrival(save))
-  } else if save.may_be_append() {
+  } else if may_be_append(save) {
     :overwrite_or_append
   } else {
     :overwrite
@@ -60,10 +60,24 @@ pub fn identify(save: Evidence) -> Method {
   Method { way, backup: backup(save) }
 }
 
+fn may_be_append(save: Evidence) -> Bool {
+  if not save.is_in_place() { return false }
+  before = save.old_size else return true
+  save.entries.all(entry => {
+    entry.id != save.original?.id
+      or entry.step.action is not :written
+      or entry.step.index > save.finished
+      or entry.step.size is none
+      or (entry.step.size is some(size) and size > before)
+  })
+}
+
 // Returns what a file did with the document's name during the save.
 fn actions(save: Evidence, file: File) -> List<Action> {
   file.steps
-    .filter(step => save.span.first <= step.index <= save.span.last and save.is_on_document(step))
+    .filter(
+      step => save.span.first <= step.index <= save.span.last and save.span.is_on_document(step)
+    )
     .map(step => step.action)
 }
 

@@ -1,6 +1,7 @@
 // Says what part a file plays in a save: a version of the document, a lock, a backup, some other
 // file that may hold a copy, or none of those.
-import ./evidence { Entry, Evidence, follows_unfinished_save, old_version }
+import ./casting { Entry }
+import ./evidence { Evidence, follows_unfinished_save, old_version }
 import ./history { File, Step }
 import ./names
 import ./verdict { Role }

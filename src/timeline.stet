@@ -1,6 +1,7 @@
 // Gives each moment of a save its verdicts.
 import ./bystanders
-import ./evidence { Entry, Evidence }
+import ./casting { Entry }
+import ./evidence { Evidence }
 import ./grouping { Rules, Span }
 import ./history { Action, History, Step }
 import ./method { Method }

@@ -1,6 +1,7 @@
 // Describes each file of a save at one moment, by its role, its fill and its size. That's all that
 // src/verdict.stet goes by.
-import ./evidence { Entry, Evidence }
+import ./casting { Entry }
+import ./evidence { Evidence }
 import ./fills
 import ./history { File, Step }
 import ./names

@@ -1,9 +1,12 @@
+import ./evidence
 import ./script
 
 // Returns the names in the steps of each save.
 fn steps(text: Str) -> List<Text> {
   (past, spans) = script.play(text)
-  spans.map(span => gather(past, span, 500ms).entries.map(entry => entry.step.name).join(" "))
+  spans.map(
+    span => evidence.gather(past, span, 500ms).entries.map(entry => entry.step.name).join(" ")
+  )
 }
 
 test "saves in quick succession each get their own lock" {

@@ -20,9 +20,9 @@ pub type Change =
   | swapped(other: Text)
   | crossed(other: Text, back: Duration)  // swapped, or else renamed to the other name and back
   | seen(Look)
-  // A folder was listed. What wasn't present has gone, unless a change is yet to come to its name
-  // or to one above it.
-  | roll_call(present: Set<Text>, changing: List<Text>)
+  // All that a listing found below this folder. What wasn't present has gone, unless a change is
+  // yet to come to its name or to one above it.
+  | listed(present: Set<Text>, changing: List<Text>)
   | lost(present: Set<Text>)  // events were lost, and these names were there afterward
 
 // `at` is when the watcher got the event, counted from the start of the watch.

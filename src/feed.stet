@@ -2,7 +2,10 @@
 //
 // A look always comes later than the change that prompted it, so it may show a later state, or
 // another file. It's kept only once the changes that were made meanwhile have all been read, and
-// none of them spoils it. The same goes for the names in a later listing.
+// none of them spoils it. Until then it's pending.
+//
+// The same goes for a listing after the first. It gives a late find for each name that's there. If
+// the folder had a part in a move, the listing is an event too, which shows what's no longer there.
 import unix { ChangeKind }
 import ./events { Change, Event, Look }
 import ./names
@@ -10,7 +13,7 @@ import ./names
 // How long an event waits for the rest of its rename.
 pub const hold = 20ms
 
-type Unconfirmed { position: Int, follows_write: Bool }
+type PendingLook { position: Int, follows_write: Bool }
 
 // Two renames, to a name and back. Linux reports a swap that way too, and then the name stays in
 // use.
@@ -23,10 +26,10 @@ pub type Feed {
   moves: Map<Int, Int> = Map(),     // the position of each rename's first half
   latest: Int? = none,              // the position of the latest change, if that was a rename
   wanted: Map<Text, Bool> = Map(),  // the names to look at, and whether each was last written to
-  unconfirmed: Map<Text, Unconfirmed> = Map(),
+  pending_looks: Map<Text, PendingLook> = Map(),
   writes: Map<Text, List<Int>> = Map(),    // the positions of those that await their outcome
-  listed: Map<Text, Int> = Map(),          // the positions of the names that were last found late
-  roll_calls: Map<Text, Int> = Map(),      // and of those listings, by folder
+  late_finds: Map<Text, Int> = Map(),      // the positions of the pending ones, by name
+  listings: Map<Text, Int> = Map(),        // the same, by folder
   crossings: Map<Text, Crossing> = Map(),  // by that name, until it's known whether it's in use
 }
 
@@ -44,7 +47,7 @@ pub fn Feed.add_change(
 ) {
   if is_folder and kind is :moved_away | :moved_here { @spoil_all() }
   @unlist(name, kind, is_folder)
-  if @unconfirmed.get(name) is some(look) and spoils(kind, look.follows_write) { @spoil(name) }
+  if @pending_looks.get(name) is some(look) and spoils(kind, look.follows_write) { @spoil(name) }
   if @crossings.get(name) is some(crossing) { @decide(name, crossing.was_in_use_before(kind)) }
 
   if kind is :removed | :moved_away {
@@ -82,15 +85,16 @@ pub fn Feed.add_change(
 
 // Adds a name from a listing. A folder is looked at only once it's watched, through `want`.
 pub fn Feed.add_found(edit self, at: Duration, name: Str, is_folder: Bool, is_late: Bool) {
-  if is_late and @listed.has(name) { return }
-  if is_late { @listed[name] = @released + @held.size }
+  if is_late and @late_finds.has(name) { return }
+  if is_late { @late_finds[name] = @released + @held.size }
   @held.push(Event { at, name, change: if is_late { :found_late } else { :found }, is_folder })
   if not is_folder { @want(name) }
 }
 
-pub fn Feed.add_roll_call(edit self, at: Duration, folder: Str, take present: Set<Text>) {
-  @roll_calls[folder] = @released + @held.size
-  @held.push(Event { at, name: folder, change: :roll_call(present, []), is_folder: true })
+// Says that these are all the names below a folder. Each of them is still added by `add_found`.
+pub fn Feed.add_listing(edit self, at: Duration, folder: Str, take present: Set<Text>) {
+  @listings[folder] = @released + @held.size
+  @held.push(Event { at, name: folder, change: :listed(present, []), is_folder: true })
 }
 
 pub fn Feed.add_loss(edit self, at: Duration, take present: Set<Text>) {
@@ -105,9 +109,9 @@ pub fn Feed.want(edit self, name: Str) { _ = @wanted.get_or_insert(name, false) 
 // Call this when the kernel's queue has been emptied, at `now`. It returns the events that can no
 // longer change, and looks at the names that have changed since the last call.
 pub fn Feed.catch_up(edit self, now: Duration, look_at: fn(Str) -> Look?) -> List<Event> {
-  @listed.clear()
-  @roll_calls.clear()
-  for name, look in replace(edit @unconfirmed, Map()) { @note_outcome(name, look.position) }
+  @late_finds.clear()
+  @listings.clear()
+  for name, look in replace(edit @pending_looks, Map()) { @note_outcome(name, look.position) }
   var count = @held.find_where(event => event is some(it) and now - it.at < hold) else @held.size
   for name, crossing in copy @crossings {
     if crossing.is_in_use is none {
@@ -126,7 +130,7 @@ pub fn Feed.catch_up(edit self, now: Duration, look_at: fn(Str) -> Look?) -> Lis
       continue
     }
 
-    @unconfirmed[name] = Unconfirmed { position: @released + @held.size, follows_write }
+    @pending_looks[name] = PendingLook { position: @released + @held.size, follows_write }
     @held.push(Event { at: now, name, change: :seen(look) })
   }
 
@@ -172,43 +176,44 @@ fn spoils(kind: ChangeKind, follows_write: Bool) -> Bool {
 }
 
 fn Feed.spoil(edit self, name: Str) {
-  if @unconfirmed.swap_remove(name) is some(look) { @held[look.position - @released] = none }
+  if @pending_looks.swap_remove(name) is some(look) { @held[look.position - @released] = none }
 }
 
 // A listing may have run ahead of this change. If so, the change tells better how the name came,
 // and what was listed below it may be another folder's. That's listed again wherever it ends up.
 fn Feed.unlist(edit self, name: Str, kind: ChangeKind, is_folder: Bool) {
   if kind is not :created | :removed | :moved_away | :moved_here { return }
-  if @listed.swap_remove(name) is some(position) and kind is :created | :moved_here {
+  if @late_finds.swap_remove(name) is some(position) and kind is :created | :moved_here {
     @held[position - @released] = none
   }
 
   if is_folder { @drop_listings(it => names.is_within(it, name)) }
-  for folder, position in @roll_calls {
+  for folder, position in @listings {
     if not names.is_below(name, folder) { continue }
-    if edit @held[position - @released] is some(Event { change: :roll_call(_, changing), .. }) {
+    if edit @held[position - @released] is some(Event { change: :listed(_, changing), .. }) {
       changing.push(name)
     }
   }
 }
 
+// Drops the pending listings of these names, and the late finds of them.
 fn Feed.drop_listings(edit self, is_spoiled: fn(Str) -> Bool) {
-  for name, position in @listed {
+  for name, position in @late_finds {
     if is_spoiled(name) { @held[position - @released] = none }
   }
 
-  for name, position in @roll_calls {
+  for name, position in @listings {
     if is_spoiled(name) { @held[position - @released] = none }
   }
 
-  @listed.retain((name, _) => not is_spoiled(name))
-  @roll_calls.retain((name, _) => not is_spoiled(name))
+  @late_finds.retain((name, _) => not is_spoiled(name))
+  @listings.retain((name, _) => not is_spoiled(name))
 }
 
 fn Feed.spoil_all(edit self) {
   @writes.clear()
   for name in @crossings.keys() { @decide(name, none) }
-  for name in @unconfirmed.keys() {
+  for name in @pending_looks.keys() {
     @spoil(name)
     @want(name)
   }
@@ -244,7 +249,7 @@ fn Feed.clear_between(edit self, there: Int, back: Int, one: Str, other: Str) ->
     if not (names.is_within(event.name, one) or names.is_within(event.name, other)) { continue }
     match event.change {
       :seen(_) => {}
-      :found_late | :roll_call(_, _) => listings.push(at)
+      :found_late | :listed(_, _) => listings.push(at)
       else => return false
     }
   }

@@ -102,7 +102,7 @@ test "a swap of folders is joined even if one was listed between its halves" {
   var feed = Feed.new()
   feed.add_change(0s, "b", :moved_away, is_folder: true, move_id: 4)
   feed.add_change(0s, "a", :moved_here, is_folder: true, move_id: 4)
-  feed.add_roll_call(0s, "a", Set.of(["a/x"]))
+  feed.add_listing(0s, "a", Set.of(["a/x"]))
   feed.add_found(0s, "a/x", is_folder: false, is_late: true)
   expect feed.catch_up(1ms, _ => none) == []
   feed.add_change(2ms, "a", :moved_away, is_folder: true, move_id: 5)

@@ -209,7 +209,7 @@ pub fn History.apply(edit self, event: Event) -> List<Step> {
     :swapped(other) => @swap(name, other, event.is_folder)
     :crossed(other, back) => @cross(name, other, back)
     :seen(look) => @inspect(name, look)
-    :roll_call(present, changing) => for known in @below(name) {
+    :listed(present, changing) => for known in @below(name) {
       if not present.has(known) and not changing.any(it => names.is_within(known, it)) {
         @end(known, :vanished)
       }

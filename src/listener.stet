@@ -79,7 +79,7 @@ pub fn Listener.note(edit self, past: History, event: Event, steps: [Step]) {
       @hear_rename(other, event.name, Cue { ..cue, index: past.index, at })
     }
     :seen(_) => if past.holder(event.name) is some(file) { @originals.note_inode(past, file) }
-    :found | :found_late | :touched | :roll_call(_, _) | :lost(_) => {}
+    :found | :found_late | :touched | :listed(_, _) | :lost(_) => {}
   }
 }
 

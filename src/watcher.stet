@@ -58,7 +58,7 @@ pub fn Watcher.open(top: Path, take rules: Rules = Rules {}) -> Watcher {
   }
 
   var watcher = Watcher { top, first_seen, rules, handle, started: Clock.monotonic() }
-  watcher.add_listing(watcher.explore(""), is_late: false)
+  watcher.add_finds(watcher.explore(""), is_late: false)
   watcher.confirm()
 
   // This takes the first looks. At 0s no event is ready yet, however long the listing took.
@@ -145,13 +145,13 @@ fn Watcher.explore_all(edit self, arrivals: Map<Text, Bool>) {
         if id >= 0 and @unconfirmed.get(id) != folder { @missing[id] = folder }
       }
 
-      @feed.add_roll_call(@now(), name, Set.of(listing.map(entry => entry.name)))
+      @feed.add_listing(@now(), name, Set.of(listing.map(entry => entry.name)))
       if found is not none {
         @feed.add_found(@now(), name, is_folder: true, is_late: true)
       }
     }
 
-    @add_listing(listing, is_late: true)
+    @add_finds(listing, is_late: true)
   }
 }
 
@@ -179,7 +179,7 @@ fn Watcher.take_in(edit self, changes: [unix.Change]) {
   if has_loss {
     listing = @explore_again()
     @feed.add_loss(@now(), Set.of(listing.map(entry => entry.name)))
-    @add_listing(listing, is_late: true)
+    @add_finds(listing, is_late: true)
   }
 }
 
@@ -244,7 +244,7 @@ fn Watcher.tree(self, top: Str) -> Map<Int, Text> {
 
 type Listed { name: Text, is_folder: Bool }
 
-fn Watcher.add_listing(edit self, listing: [Listed], is_late: Bool) {
+fn Watcher.add_finds(edit self, listing: [Listed], is_late: Bool) {
   at = @now()
   for entry in listing { @feed.add_found(at, entry.name, entry.is_folder, is_late) }
 }

@@ -25,7 +25,7 @@ fn Watcher.news(edit self) -> List<Text> {
       "{event.name} is seen"
     }
     :lost(_) => "lost"
-    :roll_call(_, _) => "{event.name} is listed"
+    :listed(_, _) => "{event.name} is listed"
     else => "{event.name} {event.change}"
   })
 }

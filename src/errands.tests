@@ -1,6 +1,7 @@
 // Checks the reports against the truth, for whole-file operations in any order. The applications in
 // src/truth.tests keep to a method, so the sequences that nobody planned are tried here.
-import ./habits { Pause, Small }
+import ./habits { Small }
+import ./pauses { Pause }
 import ./plugins
 import ./timeline { Row, Save }
 import ./world { Call, Conditions, Operation, Snapshot, Turn, World }

@@ -1,5 +1,6 @@
 // A model application, which saves its document in whichever ways a test chooses.
 import ./names
+import ./pauses { AnyPause, Pause }
 import ./world { Call, Operation }
 
 pub type Way =
@@ -28,12 +29,6 @@ pub table Lock | prefix: Str | suffix: Str {
   emacs        | ".#"        | ""
   vim          | "."         | ".swp"
   backed_up    | ""          | ".lock~"
-}
-
-pub table Pause | ms: Int {
-  no_pause      | 0
-  past_quiet    | 1000
-  past_patience | 4000
 }
 
 pub type Small = Int where 1 <= it <= 4
@@ -236,7 +231,7 @@ fn Application.save(edit self, habit: Habit, letter: Str) {
   }
 
   // The limit goes by how long the document was, so the watcher gets time to see that.
-  if habit.hitch is :dies | :is_closed(:past_patience) { @now += Pause.past_quiet.ms }
+  if habit.hitch is :dies | :is_closed(:past_patience) { @now += AnyPause.past_quiet.ms }
   @begin(after, at: @now)
   temporary = @beside("x{@letters[..1]}")
   var leftovers: List<Text> = [temporary, "{document}~"]
@@ -268,7 +263,7 @@ fn Application.save(edit self, habit: Habit, letter: Str) {
     @is_torn = false
     @exists = true
   } else {
-    @now += Pause.past_quiet.ms
+    @now += AnyPause.past_quiet.ms
   }
 
   @now += habit.rest.ms

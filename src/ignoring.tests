@@ -1,13 +1,12 @@
 // What --ignore leaves out, and what it mustn't change.
 import ./grouping { Rules }
-import ./habits { Small }
 import ./patterns { Pattern }
 import ./report
 import ./scenes { headlines, ignoring, play }
 import ./timeline { Save }
 import ./truth { Stories }
 import ./words { Line }
-import ./world { World }
+import ./world { QueueLimit, World }
 
 const by_rename = "write a temporary file, and rename it over the original"
 
@@ -211,9 +210,8 @@ fn check_page(save: Save, unfiltered: Save, rules: Rules) {
 test "all but the ignored is reported just as it is without --ignore" (
   stories: Stories,
   clutter: [Clutter; 2],
-  room: Small?,
+  queue_limit: QueueLimit?,
 ) {
-  queue_limit = (room else 500) * 2
   ignored = clutter.map(it => Pattern(it.pattern))
   for story in stories {
     rules = Rules { document: if story.follows_one { "doc" } else { none }, ignored }

@@ -1,4 +1,5 @@
 // Names that a save uses, and that aren't documents.
+import ./pauses { Pause }
 import ./scenes { headlines, play }
 
 test "a temporary name is no document, though it's swapped in one save and renamed in the next" {
@@ -27,13 +28,7 @@ table Publishing  | steps: Str {
   by_another_name | "rename T u; rename u doc.txt"
 }
 
-table Rest      | ms: Int {
-  no_rest       | 0
-  past_quiet    | 1000
-  past_patience | 4000
-}
-
-data Use { writing: Writing, publishing: Publishing, rest: Rest }
+data Use { writing: Writing, publishing: Publishing, rest: Pause }
 type Uses = List<Use> where it.size <= 8
 
 test "however a temporary name is used and reused, each save is the document's" (uses: Uses) {

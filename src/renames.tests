@@ -1,14 +1,14 @@
 // A document that's renamed keeps its old version.
 import ./grouping { Rules }
 import ./method { Way }
+import ./pauses { Pause }
 import ./scenes { headlines, play, says }
 import ./script
 import ./timeline { Save }
 import ./verdict { Verdict }
 import ./world { World }
 
-// A scene pauses for 50 ms after each call, so the first of these leaves 1 ms.
-const gaps: List<Text> = ["wait -49", "", "wait 1000"]
+const gaps: List<Text> = ["at_once", "", "wait 1000"]
 
 test "a document that's renamed and then overwritten is in danger" {
   (files, renaming, name) =
@@ -79,11 +79,11 @@ test "one that takes another's place, and is overwritten before it's inspected, 
     and says(save, "Doubt    a changed again too soon to inspect")
 }
 
-table Gap       | ms: Int {
-  next_to_none  | -49
-  short         | 0
-  past_quiet    | 1000
-  past_patience | 4000
+// Even with no pause, a scene leaves 50 ms between two calls.
+type Gap = at_once | paced(Pause)
+
+fn Gap.step(self) -> Text {
+  if self is :paced(pause) { "wait {pause.ms}" } else { "at_once" }
 }
 
 // A hop takes the document to a name that it has never had, and may go by way of another.
@@ -115,12 +115,12 @@ fn journey(legs: [Leg]) -> (Text, Text) {
     start = "open {from}; put {from} 0 100"
     steps.add(match leg.overwrite {
       none => hop
-      some(:after_the_hop) => "{hop}; wait {leg.gap.ms}; write {to} {size}"
-      some(:around_the_hop) => "{start}; {hop}; wait {leg.gap.ms}; put {to} 100 {size}; close {to}"
+      some(:after_the_hop) => "{hop}; {leg.gap.step()}; write {to} {size}"
+      some(:around_the_hop) => "{start}; {hop}; {leg.gap.step()}; put {to} 100 {size}; close {to}"
       some(:closed_after_the_hop) => "{start}; put {from} 100 {size}; {hop}; close {to}"
     })
 
-    steps.add("; wait {leg.rest.ms}; ")
+    steps.add("; {leg.rest.step()}; ")
   }
 
   (steps, "{folder}/{file}")

@@ -1,4 +1,5 @@
 // Rolling backups, which are kept under a document's numbered names.
+import ./pauses { AnyPause }
 import ./scenes { headlines, play }
 
 const first = "a.blend, safe: write a temporary file, and rename it to the new name"
@@ -16,15 +17,8 @@ table Document  | file: Str {
   in_subfolder  | "v1.0/notes.tar.gz"
 }
 
-table Rest      | ms: Int {
-  no_rest       | 0
-  past_quiet    | 1000
-  past_patience | 4000
-  past_memory   | 130_000
-}
-
 type Depth = Int where 1 <= it <= 11
-type Rests = List<Rest> where it.size <= 5
+type Rests = List<AnyPause> where it.size <= 5
 
 data Roller {
   document: Document,

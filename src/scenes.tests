@@ -9,7 +9,8 @@ import ./world { Call, Conditions, Operation, World }
 type Saver { names: Set<Text>, operations: List<Operation> = [], now: Int = 1000, pace: Int = 50 }
 
 // Watches steps such as "remove a; wait MS; write a SIZE; rename a b". "die a SIZE" is killed after
-// one write. The folder begins with these files, of 4,890 bytes each unless it says NAME=SIZE.
+// one write, and after "at_once" the next call comes just 1 ms after the last. The folder begins
+// with these files, of 4,890 bytes each unless it says NAME=SIZE.
 pub fn play(
   steps: Str,
   files: Str = "doc.txt",
@@ -54,6 +55,7 @@ fn Saver.perform(edit self, words: [Str]) {
   match words {
     [] => {}
     ["wait", time] => @now += number(time)
+    ["at_once"] => @now = @operations[@operations.size - 1].time + 1
     ["pace", time] => @pace = number(time)
     ["write", name, size] => @write(name, number(size), parts: 3)
     ["die", name, size] => @write(name, number(size), parts: 1)

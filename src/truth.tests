@@ -5,7 +5,7 @@ import ./habits { Application, Copying, Habit, Hitch, Lock, Renaming, Small, Way
 import ./patterns { Pattern }
 import ./plugins
 import ./timeline { Row, Save }
-import ./world { Conditions, Snapshot, Turn, World }
+import ./world { Conditions, QueueLimit, Snapshot, Turn, World }
 
 pub type Habits = List<Habit> where 1 <= it.size <= 3
 pub type FewHabits = List<Habit> where it.size <= 2
@@ -32,7 +32,7 @@ pub type Stories = [Story; 16]
 
 pub fn observe(
   story: Story,
-  queue_limit: Int = 1000,
+  queue_limit: QueueLimit? = none,
   tries_triggers: Bool = false,
   ignored: List<Pattern> = [],
 ) -> (World, List<Application>) {
@@ -161,15 +161,14 @@ test "no verdict is false, however the watcher lags" (stories: Stories) {
   }
 }
 
-test "or when events are lost" (stories: Stories, room: Small) {
+test "or when events are lost" (stories: Stories, queue_limit: QueueLimit) {
   for story in stories {
-    (disk, applications) = observe(story, queue_limit: room * 2)
+    (disk, applications) = observe(story, queue_limit)
     for application in applications { check(disk, application) }
   }
 }
 
-test "a plugin fares as the table of triggers says" (stories: Stories, room: Small?) {
-  queue_limit = (room else 500) * 2
+test "a plugin fares as the table of triggers says" (stories: Stories, queue_limit: QueueLimit?) {
   for story in stories {
     plugins.check(
       observe(story, queue_limit, tries_triggers: true).0,

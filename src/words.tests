@@ -1,10 +1,10 @@
 // Reads the printed reports as a user would, and checks what they say against the model disk.
 import unix { ChangeKind }
-import ./habits { Application, Small }
+import ./habits { Application }
 import ./report
 import ./timeline { Save }
 import ./truth { Stories }
-import ./world { Notice, Snapshot, World }
+import ./world { Notice, QueueLimit, Snapshot, World }
 
 // A line of the timeline. Its time counts from the start of the watch.
 pub data Line { time: Int, event: Text, crash: Text, reading: Text }
@@ -206,9 +206,9 @@ fn check_flush(page: Page) {
     == ["  Flush    can't be seen from file events, so none of this says what a power cut leaves"]
 }
 
-test "what's printed is true" (stories: Stories, room: Small?) {
+test "what's printed is true" (stories: Stories, queue_limit: QueueLimit?) {
   for story in stories {
-    (disk, applications) = truth.observe(story, queue_limit: (room else 500) * 2)
+    (disk, applications) = truth.observe(story, queue_limit)
     for application in applications {
       for save in disk.saves(application.document) {
         page = read_page(save)

@@ -31,9 +31,12 @@ pub data Operation { time: Int, name: Text, call: Call }
 // next operation comes before it gets to look at the files.
 pub type Turn = runs | sleeps | is_overtaken
 
+// How many events the kernel's queue holds, if it's short enough for a save to overflow it.
+pub type QueueLimit = Int where 2 <= it <= 8
+
 pub data Conditions {
   turns: List<Turn> = [],
-  queue_limit: Int = 1000,
+  queue_limit: QueueLimit? = none,
   rules: Rules = Rules {},
   links: List<(Text, Text)> = [],  // each first file that has a second name, and that name
   tries_triggers: Bool = true,
@@ -237,7 +240,7 @@ fn World.notify(edit self, name: Str, kind: ChangeKind, move_id: Int = 0) {
   if not @is_in_view(name) { return }
   notice = Notice { time: @now, name, kind, move_id, is_folder: @folders.has(name) }
   @notices.push(notice)
-  if @queue.size >= @conditions.queue_limit { @has_overflowed = true }
+  if @conditions.queue_limit is some(limit) and @queue.size >= limit { @has_overflowed = true }
   if @has_overflowed {
     @dropped.push(notice)
   } else if not (@queue.last() is some(last) and Notice { ..last, time: @now } == notice) {

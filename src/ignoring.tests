@@ -2,24 +2,21 @@
 import ./grouping { Rules }
 import ./patterns { Pattern }
 import ./report
-import ./scenes { headlines, ignoring, play }
+import ./scenes { by_rename, headlines, ignoring, play, safe_rename }
 import ./timeline { Save }
 import ./truth { Stories }
 import ./words { Line }
 import ./world { QueueLimit, World }
 
-const by_rename = "write a temporary file, and rename it over the original"
-
 test "a build, a log and git's files get no reports and no tables" {
   noise = "write app.log 60; write .git/index 60; write build/out.bin 60"
-  rename = "rename doc.txt.tmp doc.txt"
   disk = play(
-    "{noise}; write doc.txt.tmp 4893; {rename}; wait 4000; {noise}; write doc.txt.tmp 4896; {rename}",
+    "{noise}; {by_rename(4893)}; wait 4000; {noise}; {by_rename(4896)}",
     "doc.txt app.log=30 .git/index=30 build/out.bin=30",
     ignoring("*.log .git build/"),
   )
 
-  expect headlines(disk) == ["doc.txt, safe: {by_rename}", "doc.txt, safe: {by_rename}"]
+  expect headlines(disk) == [safe_rename, safe_rename]
   expect disk.scorecards().map(card => (card.document, card.advice)) == [("doc.txt", :use(:rename))]
 }
 
@@ -49,7 +46,7 @@ test "a save through an ignored temporary file keeps its method, whatever that's
   name = each("doc.txt.tmp", "scratch", "build/doc.txt")
   steps = "write {name} 4893; wait {each(0, 4000)}; rename {name} doc.txt"
   disk = play(steps, "doc.txt build/out.bin", ignoring("*.tmp scratch build"))
-  expect headlines(disk) == ["doc.txt, safe: {by_rename}"]
+  expect headlines(disk) == [safe_rename]
 }
 
 test "a write through an ignored hard link is still the document's save" {
@@ -71,14 +68,12 @@ test "what an ignored file's save may have left unfinished isn't safe to read un
   expect disk.saves("doc.txt")[0].rows[0].reading == :unknown
 }
 
-fn report_of(disk: World, document: Str = "doc.txt") -> Text {
-  report.save_report(1, disk.saves(document)[0])
-}
+fn report_of(disk: World) -> Text { report.save_report(1, disk.saves("doc.txt")[0]) }
 
 // Returns the time and the event of each row that's drawn.
-fn drawn(text: Str) -> List<Text> {
-  table = text.cut_text("a plugin reads\n").1 else panic("there's a timeline")
-  table.lines().map(line => line.trim().split_text("  ").list().first_items(2).join(" "))
+fn drawn(disk: World, document: Str = "doc.txt") -> List<Text> {
+  page = words.read_page(disk.saves(document)[0])
+  page.lines.map(line => "{line.time - page.start}.0 {line.event}")
 }
 
 test "an ignored lock gets no rows, and times still count from it" {
@@ -113,17 +108,17 @@ test "a rename or a swap gets a row if either name isn't ignored" {
   )
 
   disk = play("write doc.txt.tmp 4893; {steps}", rules: ignoring("*.tmp"))
-  expect disk.saves("doc.txt")[0].verdict == :safe and drawn(report_of(disk)) == rows
+  expect disk.saves("doc.txt")[0].verdict == :safe and drawn(disk) == rows
 }
 
 test "a renamed document's saves go by its new name, without its ignored temporary file" {
-  renaming = "write new.txt.tmp 4893; rename new.txt.tmp new.txt"
+  renaming = by_rename(4893).replace("doc", "new")
   steps = "rename doc.txt new.txt; wait 4000; {renaming}; wait 4000; write new.txt 4896"
   disk = play(steps, rules: ignoring("*.tmp"))
   expect headlines(disk)
-    == ["doc.txt went", "new.txt, safe: {by_rename}", "new.txt, dangerous: overwrite in place"]
+    == ["doc.txt went", safe_rename.replace("doc", "new"), "new.txt, dangerous: overwrite in place"]
   expect disk.findings[0] == :gone("doc.txt", :renamed("doc.txt"), "new.txt")
-  expect drawn(report_of(disk, "new.txt")) == ["250.0 rename new.txt.tmp → new.txt"]
+  expect drawn(disk, "new.txt") == ["250.0 rename new.txt.tmp → new.txt"]
   expect disk.scorecards().map(card => (card.document, card.advice))
     == [("new.txt", :use(:close_or_rename))]
 }
@@ -131,14 +126,14 @@ test "a renamed document's saves go by its new name, without its ignored tempora
 test "a folder's rename is shown by the document, and not by an ignored file that goes with it" {
   steps = "mkdir new; write new/a 4893; rename book old; rename new book"
   disk = play(steps, each("book/a book/a~", "book/a~ book/a"), ignoring("*~ new"))
-  expect drawn(report_of(disk, "book/a"))
-    == ["250.0 rename book/a → old/a", "300.0 rename new/a → book/a"]
+  expect drawn(disk, "book/a") == ["250.0 rename book/a → old/a", "300.0 rename new/a → book/a"]
 }
 
 test "danger isn't drawn as lasting once an ignored file has ended it" {
   steps = "remove doc.txt; write doc.txt.tmp 4893; rename doc.txt.tmp doc.txt"
-  text = report_of(play(steps, rules: ignoring("*.tmp")))
-  expect drawn(text) == ["0.0 remove doc.txt", "300.0 rename doc.txt.tmp → doc.txt"]
+  disk = play(steps, rules: ignoring("*.tmp"))
+  text = report_of(disk)
+  expect drawn(disk) == ["0.0 remove doc.txt", "300.0 rename doc.txt.tmp → doc.txt"]
   expect text.contains("no complete copy from 0.0 to 200.0 ms\n")
   expect text.contains("  █ NO COMPLETE COPY, until 200.0 ms  █ no file\n")
 }

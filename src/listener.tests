@@ -1,4 +1,4 @@
-import ./scenes { play }
+import ./scenes { by_rename, play }
 import ./triggers { Outcome }
 import ./world { World }
 
@@ -12,8 +12,6 @@ fn Scorecard.marks_of(self, trigger: Trigger) -> Text {
 }
 
 fn Scorecard.marks(self) -> Text { Trigger.all.map(trigger => @marks_of(trigger)).join(" ") }
-
-fn by_rename(size: Int) -> Text { "write doc.txt.tmp {size}; rename doc.txt.tmp doc.txt" }
 
 test "two saves by a rename" {
   card = card_of(play("{by_rename(4893)}; wait 4000; {by_rename(4896)}"))

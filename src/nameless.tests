@@ -1,10 +1,7 @@
 // Linux reports no write or close of a file that has no name, but it does report a truncation. That
 // comes under the name that the file had, or under # and its inode's number.
 import ./report
-import ./scenes { headlines, play }
-
-const by_rename = "doc.txt, safe: write a temporary file, and rename it over the original"
-const renaming = "write doc.txt.tmp 4893; rename doc.txt.tmp doc.txt"
+import ./scenes { by_rename, headlines, play, safe_rename }
 
 test "a scratch file with no name is no document, and holds no copy" {
   scratch = "cut_nameless #9977947; open tmpx1; remove tmpx1; cut_nameless tmpx1"
@@ -14,14 +11,14 @@ test "a scratch file with no name is no document, and holds no copy" {
 }
 
 test "truncating the version that a save replaced is no second save" {
-  disk = play("{renaming}; wait 1000; cut_nameless doc.txt")
-  expect headlines(disk) == [by_rename]
+  disk = play("{by_rename(4893)}; wait 1000; cut_nameless doc.txt")
+  expect headlines(disk) == [safe_rename]
   expect disk.scorecards().map(card => card.advice) == [:use(:rename)]
 }
 
 test "but truncating the new one is" {
-  expect headlines(play("{renaming}; wait 1000; cut doc.txt; {each("", "close doc.txt")}"))
-    == [by_rename, "doc.txt, uncertain: overwrite in place"]
+  expect headlines(play("{by_rename(4893)}; wait 1000; cut doc.txt; {each("", "close doc.txt")}"))
+    == [safe_rename, "doc.txt, uncertain: overwrite in place"]
 }
 
 test "it's uncertain which was truncated if the new one is being written, or wasn't yet inspected" {
@@ -36,8 +33,8 @@ test "it's uncertain which was truncated if the new one is being written, or was
 
 table Saving    | steps: Str {
   in_place      | "write doc.txt SIZE"
-  by_rename     | "write t SIZE; NOW; rename t doc.txt"
-  by_swap       | "write t SIZE; swap t doc.txt; NOW; remove t"
+  renamed_over  | "write t SIZE; NOW; rename t doc.txt"
+  swapped       | "write t SIZE; swap t doc.txt; NOW; remove t"
   moved_aside   | "rename doc.txt doc.txt~; NOW; write doc.txt SIZE; NOW; remove doc.txt~"
   deleted_first | "remove doc.txt; NOW; write doc.txt SIZE"
   backed_up     | "remove doc.bak; write doc.bak 4890; NOW; write doc.txt 4890"
@@ -67,13 +64,7 @@ fn printed(rounds: [Round], has_cuts: Bool) -> List<Text> {
   }
 
   disk = play(steps, "doc.txt other=7")
-  saves = disk.findings.filter_map(it => if it is :save(save) {
-    report.save_report(1, save)
-  } else {
-    none
-  })
-
-  headlines(disk) + saves
+  headlines(disk) + disk.all_saves().map(save => report.save_report(1, save))
 }
 
 test "whatever name it once had, a file that has none changes no report" (rounds: Rounds) {

@@ -29,7 +29,7 @@ test fits {
   "*??", "€"                     => false
 }
 
-// A slow model, from the ticket's words.
+// A slow model, from the rules for patterns in README.md.
 fn spells(pattern: [Char], text: [Char]) -> Bool {
   first = pattern.first() else return text.is_empty()
   if first == '*' and spells(pattern[1..], text) { return true }

@@ -29,7 +29,7 @@ fn during(save: Save, times: [Int]) -> List<Int> {
   times.filter(time => start(save) <= time <= end(save))
 }
 
-// What the ticket's table says of firings at events.
+// Works out how firings at events count for a save, from README.md's words on the four outcomes.
 fn outcome_by_timeline(save: Save, times: [Int]) -> Outcome {
   rows =
     during(save, times).filter_map(time => copy save.rows.last_where(row => row.at.ms() <= time))
@@ -68,7 +68,7 @@ fn check_quiet(disk: World, card: Scorecard, save: Save, outcome: Outcome) {
 pub fn check(disk: World, unasked: World) {
   expect disk.findings == unasked.findings and unasked.scorecards().is_empty()
   cards = disk.scorecards()
-  expect cards.sum(card => card.scores[0].trials.size) == disk.findings.count(it => it is :save(_))
+  expect cards.sum(card => card.scores[0].trials.size) == disk.all_saves().size
   for card in cards {
     if card.advice is :use(trigger) {
       expect disk.dropped.is_empty()

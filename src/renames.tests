@@ -126,10 +126,6 @@ fn journey(legs: [Leg]) -> (Text, Text) {
   (steps, "{folder}/{file}")
 }
 
-fn all_saves(disk: World) -> List<Save> {
-  disk.findings.filter_map(finding => if finding is :save(save) { save } else { none })
-}
-
 // Returns the times at which the only copy was emptied.
 fn emptyings(disk: World) -> List<Int> {
   runs = disk.snapshots.chunks_by(truth => truth.files.any((_, text) => text == ""))
@@ -142,7 +138,7 @@ fn covers(save: Save, time: Int) -> Bool {
 
 test "however a document is renamed, each overwrite is reported, and none as safe" (legs: Legs) {
   disk = play(journey(legs).0, "d/doc.txt")
-  saves = all_saves(disk)
+  saves = disk.all_saves()
   expect saves.all(save => not save.is_first and save.verdict is not :safe)
   for time in emptyings(disk) { expect saves.count(save => covers(save, time)) == 1 }
 }
@@ -150,12 +146,12 @@ test "however a document is renamed, each overwrite is reported, and none as saf
 test "and one that follows a rename is dangerous, however short the gap" (legs: Legs) {
   whole = legs.map(leg => Leg { ..leg, overwrite: leg.overwrite.map(_ => :after_the_hop) })
   disk = play(journey(whole).0, "d/doc.txt")
-  expect all_saves(disk).map(save => (save.verdict, save.method.way))
+  expect disk.all_saves().map(save => (save.verdict, save.method.way))
     == emptyings(disk).map(_ => (Verdict.dangerous, Way.overwrite))
 }
 
 test "even if --document follows only its last name" (leg: Leg) {
   (steps, last) = journey([leg])
   disk = play(steps, "d/doc.txt", Rules { document: last })
-  expect all_saves(disk).map(save => save.verdict) == emptyings(disk).map(_ => Verdict.dangerous)
+  expect disk.all_saves().map(save => save.verdict) == emptyings(disk).map(_ => Verdict.dangerous)
 }

@@ -1,6 +1,6 @@
 import ./grouping { Grouper, Rules, Span }
 import ./history { History }
-import ./scenes
+import ./scenes { by_rename }
 import ./script
 import ./timeline
 import ./tracker { Tracker }
@@ -202,8 +202,7 @@ fn report_on(past: History, span: Span) {
 fn triggers_after(steps: Str) -> Text { trigger_report(scenes.play(steps).scorecards()[0]) }
 
 test "the table of triggers" {
-  rename = "rename doc.txt.tmp doc.txt"
-  steps = "write doc.txt.tmp 4893; {rename}; wait 4000; write doc.txt.tmp 4896; {rename}"
+  steps = "{by_rename(4893)}; wait 4000; {by_rename(4896)}"
   expect triggers_after(steps) == """
     Triggers for doc.txt, over 2 saves
     good  early  missed  uncertain  trigger

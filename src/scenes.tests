@@ -2,6 +2,7 @@
 import ./grouping { Rules }
 import ./patterns { Pattern }
 import ./report
+import ./script { number }
 import ./timeline { Save }
 import ./world { Call, Conditions, Operation, World }
 
@@ -25,6 +26,11 @@ pub fn play(
   contents = List.filled_by(names.size, at => (names[at], "o".repeat(sizes[at])))
   world.run(contents, saver.operations, Conditions { rules, links })
 }
+
+// The steps of a save of doc.txt by a rename, and the headline that it gets.
+pub fn by_rename(size: Int) -> Text { "write doc.txt.tmp {size}; rename doc.txt.tmp doc.txt" }
+
+pub const safe_rename = "doc.txt, safe: write a temporary file, and rename it over the original"
 
 pub fn ignoring(patterns: Str) -> Rules {
   Rules { ignored: patterns.words().map(text => Pattern(text)) }
@@ -108,5 +114,3 @@ fn Saver.write(edit self, name: Str, size: Int, parts: Int) {
 fn moved(name: Str, from: Str, to: Str) -> Text {
   if name.strip_prefix("{from}/") is some(rest) { "{to}/{rest}" } else { name }
 }
-
-fn number(word: Str) -> Int { word.to_int() else panic("not a number") }

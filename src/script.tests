@@ -1,8 +1,9 @@
-// A short way to write events in tests.
+// A short way to write events in tests, and to pick out what comes of them.
 import system
 import ./events { Change, Event, Inode, Look }
 import ./grouping { Grouper, Rules, Span }
 import ./history { History }
+import ./timeline { Finding, Save }
 
 pub fn look(number: Int, size: Int, modified: Int = 0) -> Look {
   Look {
@@ -46,6 +47,10 @@ pub fn play(script: Str) -> (History, List<Span>) {
   (past, spans)
 }
 
+pub fn saves_among(findings: [Finding]) -> List<Save> {
+  findings.filter_map(finding => if finding is :save(save) { save } else { none })
+}
+
 fn change(verb: Str, words: [Str]) -> Change {
   match verb {
     "have" | "seen" =>
@@ -66,4 +71,4 @@ fn change(verb: Str, words: [Str]) -> Change {
   }
 }
 
-fn number(word: Str) -> Int { word.to_int() else panic("not a number") }
+pub fn number(word: Str) -> Int { word.to_int() else panic("not a number") }

@@ -1,11 +1,11 @@
 // What a killed save leaves, and the saves that follow it.
-import ./scenes { headlines, play, rail, says }
+import ./scenes { by_rename, headlines, play, rail, says }
 
 const killed = "rename doc.txt doc.txt~; die doc.txt 100"
 
 test "a save that puts a stump over the last good copy is uncertain" {
   second_save = "rename doc.txt doc.txt~; write doc.txt 4893; remove doc.txt~"
-  third_save = "write doc.txt.tmp 4896; rename doc.txt.tmp doc.txt"
+  third_save = by_rename(4896)
   disk = play("{killed}; wait 4000; {second_save}; wait 4000; {third_save}")
   [first, second, third] = disk.saves("doc.txt")[..] else panic("three saves")
   expect first.verdict == :safe and says(first, "Reading  uncertain")

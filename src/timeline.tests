@@ -1,3 +1,4 @@
+import ./scenes { rail }
 import ./script
 
 fn findings(text: Str) -> List<Finding> {
@@ -7,35 +8,21 @@ fn findings(text: Str) -> List<Finding> {
 
 // Returns the save of a document of 100 bytes.
 fn save_of(text: Str) -> Save {
-  for finding in take findings("have a 1 100; {text}") {
-    if take finding is :save(save) and save.document == "a" { return save }
-  }
-
-  panic("a wasn't saved")
-}
-
-// One mark for each row: . for safe, ? for uncertain and ! for dangerous.
-fn Save.marks(self) -> Text {
-  @rows
-    .map(row => match row.crash {
-      :safe(_) => "."
-      :uncertain(_) | :blind => "?"
-      :dangerous => "!"
-    })
-    .join("")
+  saves = script.saves_among(findings("have a 1 100; {text}"))
+  saves.first_where(save => save.document == "a") else panic("a wasn't saved")
 }
 
 const overwrite = "written a; seen a 1 0; written a; closed a; seen a 1 120"
 
 test "overwriting in place is dangerous until the last write" {
   save = save_of(overwrite)
-  expect save.marks() == "!?." and save.verdict == :dangerous
+  expect rail(save) == "!?." and save.verdict == :dangerous
   expect save.rows.map(row => row.reading) == [:incomplete, :unknown, :complete]
 }
 
 test "a rename over the original is safe throughout" {
   save = save_of("created t; written t; closed t; renamed t a; seen a 2 120")
-  expect save.marks() == "...." and save.verdict == :safe
+  expect rail(save) == "...." and save.verdict == :safe
   expect save.rows.all(row => row.reading is :complete)
 }
 
@@ -43,7 +30,7 @@ test "a file that's renamed while it's open is finished only if it's closed with
   early = "created t; written t; renamed t a; seen a 2 120"
   expect save_of("{early}; closed a").rows.all(row => row.reading is :complete)
   expect save_of(early).rows.last()?.reading == :unknown
-  expect save_of("{early}; wait 1000; written a; closed a; seen a 2 150").marks() == "..??."
+  expect rail(save_of("{early}; wait 1000; written a; closed a; seen a 2 150")) == "..??."
 }
 
 test "so is one that's renamed before its first write, unless it's a link to a finished file" {
@@ -54,30 +41,30 @@ test "so is one that's renamed before its first write, unless it's a link to a f
 
 test "one that's renamed while it's open, and is then written afresh, may have been whole" {
   early = "created t; written t; renamed t a; seen a 2 40; wait 1000"
-  expect save_of("{early}; {overwrite.replace("a 1 ", "a 2 ")}").marks() == "..?!?."
+  expect rail(save_of("{early}; {overwrite.replace("a 1 ", "a 2 ")}")) == "..?!?."
 
   // The kernel may merge the emptying with the writes, so that the file only seems to grow.
-  expect save_of("{early}; written a; closed a; seen a 2 120").marks() == "..??."
+  expect rail(save_of("{early}; written a; closed a; seen a 2 120")) == "..??."
 }
 
 test "a document that's moved aside is safe, but missing" {
   save = save_of("renamed a a~; created a; written a; closed a; seen a 2 120; removed a~")
-  expect save.marks() == "....." and save.rows[0].witness?.name == "a~"
+  expect rail(save) == "....." and save.rows[0].witness?.name == "a~"
   expect save.rows.map(row => row.reading)
     == [:missing, :incomplete, :unknown, :complete, :complete]
 }
 
 test "and if it's moved back before it's written, that's a plain overwrite" {
-  expect save_of("renamed a a~; renamed a~ a; {overwrite}").marks() == "!?."
+  expect rail(save_of("renamed a a~; renamed a~ a; {overwrite}")) == "!?."
 }
 
 test "but once it's overwritten under its other name, it's no longer the document" {
   reused = "renamed a b; written b; closed b; seen b 1 30"
-  expect save_of("{reused}; created a; written a; closed a; seen a 2 120").marks() == ".????."
+  expect rail(save_of("{reused}; created a; written a; closed a; seen a 2 120")) == ".????."
 }
 
 test "deleting first is dangerous, unless the new version is ready" {
-  expect save_of("removed a; created a; written a; closed a; seen a 2 120").marks() == "!!?."
+  expect rail(save_of("removed a; created a; written a; closed a; seen a 2 120")) == "!!?."
   ready = "created t; written t; closed t; removed a; renamed t a; seen a 2 120"
   expect save_of(ready).verdict == :safe
 }
@@ -85,7 +72,7 @@ test "deleting first is dangerous, unless the new version is ready" {
 test "a backup protects only while it's there" {
   backup = "created a~; written a~; closed a~; seen a~ 2 100"
   expect save_of("{backup}; {overwrite}; removed a~").verdict == :safe
-  expect save_of("{backup}; removed a~; {overwrite}").marks() == "....!?."
+  expect rail(save_of("{backup}; removed a~; {overwrite}")) == "....!?."
 }
 
 test "a backup of the version before is no proof, even if this one was already written" {
@@ -94,7 +81,7 @@ test "a backup of the version before is no proof, even if this one was already w
   later = "wait 9000; written a; seen a 3 0; written a; closed a; seen a 3 120"
   [_, :save(second)] = findings("have a 1 100; {temporary}; {backup}; renamed t a; {later}")[..]
     else panic("two saves")
-  expect second.marks() == "??."
+  expect rail(second) == "??."
 }
 
 test "a backup that may be another document's is no proof" {
@@ -115,7 +102,7 @@ test "nor is one that two documents could share" {
 
 test "a lock file of the document's size is no backup" {
   save = save_of("created a.lock; written a.lock; closed a.lock; seen a.lock 2 100; {overwrite}")
-  expect save.marks() == "...!?." and save.rows[0].is_lock
+  expect rail(save) == "...!?." and save.rows[0].is_lock
 }
 
 test "but a backup isn't ruled out because the document's own name has a lock's word in it" {
@@ -128,30 +115,30 @@ test "but a backup isn't ruled out because the document's own name has a lock's 
 }
 
 test "a hard link is no backup against a write in place" {
-  expect save_of("created a~; seen a~ 1 100; {overwrite}").marks() == ".!?."
+  expect rail(save_of("created a~; seen a~ 1 100; {overwrite}")) == ".!?."
   relinked = "created a~; seen a~ 1 100; removed a; created a; written a; closed a; seen a 2 120"
   expect save_of(relinked).verdict == :safe
 }
 
 test "nor is one that's emptied once the document is gone" {
   emptied = "created a~; seen a~ 1 100; removed a; written a~; closed a~; seen a~ 1 0"
-  expect save_of("{emptied}; created a; written a; closed a; seen a 2 120").marks() == "..!!!?."
+  expect rail(save_of("{emptied}; created a; written a; closed a; seen a 2 120")) == "..!!!?."
 }
 
 test "a write through a hard link changes the document" {
   save = save_of("have b 1 100; written b; seen b 1 0; written b; closed b; seen b 1 120")
-  expect save.marks() == "!?." and save.method.way == :overwrite
+  expect rail(save) == "!?." and save.method.way == :overwrite
 }
 
 test "and a write to the document changes the link" {
   later = "wait 9000; removed a; created a; written a; closed a; seen a 2 130"
   last = findings("have a 1 100; have b 1 100; {overwrite}; {later}").last()
-  expect last is some(:save(save)) and save.marks() == "???."
+  expect last is some(:save(save)) and rail(save) == "???."
 }
 
 test "an old backup, or a file of the same size, leaves it open" {
   other = each("have a~ 2 60", "have a~ 2 100", "have b 2 100")
-  expect save_of("{other}; {overwrite}").marks() == "??."
+  expect rail(save_of("{other}; {overwrite}")) == "??."
 }
 
 test "so does a new file that may be the draft of a document whose full size isn't known" {
@@ -207,14 +194,14 @@ test "and a scratch file may have held it, if it was emptied again before it cou
 test "a backup that was gone too soon makes the verdict uncertain" {
   brief = "created a~; written a~; closed a~"
   save = save_of("{brief}; {overwrite}; removed a~")
-  expect save.marks() == "...??.." and save.uninspected == ["a~"]
+  expect rail(save) == "...??.." and save.uninspected == ["a~"]
   expect save_of("{brief}; created t; written t; renamed t a; seen a 2 9; removed a~").verdict
     == :uncertain
 }
 
 test "lost events make every moment uncertain" {
   save = save_of("{overwrite}; lost a")
-  expect save.marks() == "??" and save.verdict == :uncertain
+  expect rail(save) == "??" and save.verdict == :uncertain
   expect save.rows.all(row => row.reading is :unknown)
 }
 
@@ -223,7 +210,7 @@ test "overlapping saves get their own verdicts, if the other document was inspec
   save = save_of(
     "have b 2 50; written b; {look}; written a; seen a 1 0; written b; written a; closed b; seen b 2 55; closed a; seen a 1 120"
   )
-  expect save.marks() == marks
+  expect rail(save) == marks
 }
 
 test "a run of writes is one row" {
@@ -250,12 +237,12 @@ test "what isn't a save" {
 test "the first of two quick saves isn't measured against the second" {
   first = "written a; seen a 1 0; written a; seen a 1 30; written a; closed a; seen a 1 30"
   save = save_of("{first}; {overwrite}")
-  expect save.marks() == "!????." and save.was_reopened
+  expect rail(save) == "!????." and save.was_reopened
 }
 
 test "nor does its backup vouch for the second" {
   backup = "created a~; written a~; closed a~; seen a~ 2 100"
-  expect save_of("{backup}; {overwrite}; {overwrite}").marks() == "......??."
+  expect rail(save_of("{backup}; {overwrite}; {overwrite}")) == "......??."
 }
 
 test "a backup from a time when events were lost may be out of date" {

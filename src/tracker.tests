@@ -9,7 +9,7 @@ fn saves(text: Str, start: Str = "have a 1 100") -> List<Save> {
     tracker.note(event)
   }
 
-  (findings + tracker.take_all()).filter_map(it => if it is :save(save) { save } else { none })
+  script.saves_among(findings + tracker.take_all())
 }
 
 test "what a save may have left unfinished isn't safe to read during the next" {

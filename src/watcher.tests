@@ -2,6 +2,7 @@ import sim
 import system { Disks, FakeDisk }
 import unix { FakeWatch }
 import ./scenes
+import ./script
 import ./timeline { Finding }
 import ./tracker { Tracker }
 
@@ -265,8 +266,7 @@ fn saves_in(burst: [Stint], spots: [Spot]) -> List<Text> {
     if stint.turn is :acts | :keeps_up { bench.act() }
   }
 
-  saved =
-    bench.settle(4s).filter_map(it => if it is :save(save) { copy save.document } else { none })
+  saved = script.saves_among(bench.settle(4s)).map(save => copy save.document)
   for name in saved { expect existed.has(name) }
   expect bench.overwrite(files_now()) == files_now().map(name => "{name}: overwrite in place")
   saved
@@ -300,8 +300,8 @@ test "as in these bursts, which once went wrong" {
 fn read_stint(words: [Str]) -> Stint {
   Stint {
     chore: Chore.from_name(words[0]) else panic("not a chore"),
-    pick: u8(words[1].to_int() else panic("not a pick")),
-    second_pick: u8(words[2].to_int() else panic("not a pick")),
+    pick: u8(script.number(words[1])),
+    second_pick: u8(script.number(words[2])),
     turn: Turn.from_name(words[3]) else panic("not a turn"),
   }
 }

@@ -105,10 +105,10 @@ pub fn run(files: [(Text, Text)], operations: [Operation], conditions: Condition
 
 pub fn World.lags(self) -> Bool { @conditions.turns.any(turn => turn is not :runs) }
 
+pub fn World.all_saves(self) -> List<Save> { script.saves_among(@findings) }
+
 pub fn World.saves(self, document: Str) -> List<Save> {
-  @findings.filter_map(finding => {
-    if finding is :save(save) and save.document == document { save } else { none }
-  })
+  @all_saves().filter(save => save.document == document)
 }
 
 pub fn World.scorecards(self) -> List<Scorecard> { @tracker.scorecards() }

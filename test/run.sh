@@ -150,28 +150,6 @@ prepare "odd names"
 start; echo a > "work/$(printf 'a\033[2J\377\nb')"; stop
 expect "write a new file"; refuse "$(printf '\033')"
 
-prepare "the folder is removed"
-start 2> err; rm -r work
-code=0; wait "$watcher" || code=$?; watcher=
-[ "$code" = 1 ] && grep -q "removed or moved" err || fail "exit code $code"
-expect "doc.txt was removed, and nothing took its place"
-
-prepare "or it's removed and made again, while the watcher is working in it"
-: > out; (cd work; exec "$PROGRAM" watch --for 30s .) > out 2> err & watcher=$!; await Watching
-sed -i s/1/one/ work/doc.txt; step; rm -r work; mkdir work; began=$(date +%s%N)
-code=0; wait "$watcher" || code=$?; watcher=
-[ "$code" = 1 ] && grep -q "was removed or moved" err || fail "exit code $code"
-[ $(($(date +%s%N) - began)) -lt 2000000000 ] || fail "it took over 2 s"
-expect "Save 1: doc.txt"; expect "1 save in all"
-
-prepare "or it's watched through a link, which is then pointed elsewhere"
-mkdir other; ln -s work current
-: > out; "$PROGRAM" watch --for 30s current > out 2> err & watcher=$!; await Watching
-seq 1001 > work/doc.txt.tmp; step; mv work/doc.txt.tmp work/doc.txt; sleep 1; ln -sfn other current
-code=0; wait "$watcher" || code=$?; watcher=
-[ "$code" = 1 ] && grep -q "current was removed or moved" err || fail "exit code $code"
-expect "1 save in all"; expect "1          0          0  doc.txt   write a temporary file, and rename"
-
 scene="practice, with triggers"
 "$PROGRAM" practice --pace 150ms --triggers linked swap > out
 [ "$(grep -e '^==' -e ^Advice out | cut -d ' ' -f 2,3 | xargs)" = "linked: a use close swap: a use rename" ] ||

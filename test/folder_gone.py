@@ -28,6 +28,12 @@ def carried_off(home):
     os.rename(f"{home}/project", f"{home}/old")
 
 
+def pointed_elsewhere(home):
+    os.mkdir(f"{home}/other")
+    os.symlink("other", f"{home}/next")
+    os.rename(f"{home}/next", f"{home}/current")
+
+
 # The kernel's own word of the removal is lost with the rest.
 def overflow(docs):
     with open("/proc/sys/fs/inotify/max_queued_events") as limit:
@@ -45,6 +51,7 @@ def check(number, go, path, is_held, is_remade, is_flooded):
     docs = f"{home}/project/docs"
     os.makedirs(docs)
     write(f"{docs}/doc.txt", "old")
+    os.symlink("project/docs", f"{home}/current")
     holder = os.open(docs if is_held else ".", os.O_RDONLY)
     watcher = subprocess.Popen(
         [os.environ["PROGRAM"], "watch", "--for", "10s", path],
@@ -73,9 +80,15 @@ def check(number, go, path, is_held, is_remade, is_flooded):
         os.close(holder)
 
     scene = f"{go.__name__}, as {path}, {is_held=}, {is_remade=}, {is_flooded=}"
-    if watcher.returncode != 1 or "was removed or moved" not in errors or took > 2:
+    if watcher.returncode != 1 or f"{path} was removed or moved" not in errors or took > 2:
         return f"{scene}: exit code {watcher.returncode} after {took:.1f} s, and {errors!r}"
-    if "Save 1: doc.txt" not in report or "1 save in all" not in report:
+
+    expected = ["Save 1: doc.txt", "1 save in all"]
+    if go is removed and not is_flooded:
+        expected.append("doc.txt was removed, and nothing took its place")
+    if go is pointed_elsewhere:
+        expected.append("1          0          0  doc.txt   write a temporary file, and rename")
+    if not all(words in report for words in expected):
         return f"{scene}: {report}"
 
 
@@ -88,6 +101,7 @@ scenes = [
     )
     if not (path == "." and (go is carried_off or (go is moved and is_flooded)))
 ]
+scenes.append((pointed_elsewhere, "current", False, False, False))
 with ThreadPoolExecutor(4) as pool:
     faults = [fault for fault in pool.map(lambda it: check(it[0], *it[1]), enumerate(scenes)) if fault]
 assert not faults, f"{len(faults)} of {len(scenes)} went wrong:\n" + "\n".join(faults)

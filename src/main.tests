@@ -1,4 +1,4 @@
-// These tests run the real main on a simulated machine. test/run.sh uses the real kernel.
+// These tests run the real main on a simulated machine. Those in test/ use the real kernel.
 import exec
 import server/scenarios { CommandResult, read_file, run_command, start_command }
 

@@ -87,7 +87,6 @@ None.
   door-lock.txt or of a lock, so it leaves a moment uncertain.
 
 ### What a crash would leave
-- The crash that's judged is the application's. What a power cut leaves depends on flushes.
 - A complete copy is the old or the new document itself, under any name, or a finished file that is
   named like its backup, was made from this version, and has its size. Anything else that could be a
   copy, such as an older backup or another file of the same size, makes the moment uncertain, and
@@ -149,8 +148,8 @@ None.
   uncertain, even if they were all an ignored file's.
 
 ### The commands
-- Subfolders are watched too, and symbolic links aren't followed. A subfolder that can't be
-  watched gets a warning, unless it's ignored and `--document` isn't in it.
+- Symbolic links within the folder aren't followed. A subfolder that can't be watched gets a warning,
+  unless it's ignored and `--document` isn't in it.
 - `watch` exits with 0 when it's stopped, with 1 if its folder can't be watched or has gone, and with 2
   for a wrong option. The verdicts don't affect the code.
 - The folder has gone once it's removed or moved, or the path that was given leads elsewhere, as it may

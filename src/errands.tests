@@ -1,5 +1,6 @@
 // Checks the reports against the truth, for whole-file operations in any order. The applications in
-// src/truth.tests keep to a method, so the sequences that nobody planned are tried here.
+// src/truth.tests keep to a method, so the sequences that nobody planned are tried here. Run it
+// with `--for 5m` after a change to how a save is found or judged.
 import ./habits { Small }
 import ./pauses { Pause }
 import ./plugins

@@ -1,5 +1,6 @@
 // Checks the verdicts against the truth. Two model applications save to a model disk at once, while
-// the watcher falls behind at random, and the kernel merges and drops events.
+// the watcher falls behind at random, and the kernel merges and drops events. It renames no
+// folder, and src/watcher.tests does that.
 import ./grouping { Rules }
 import ./habits { Application, Copying, Habit, Hitch, Lock, Renaming, Small, Way }
 import ./patterns { Pattern }

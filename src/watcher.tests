@@ -1,3 +1,5 @@
+// Renames, swaps, makes and removes folders on a fake disk, between any two steps of the watcher.
+// Run it with `--for 2m` after a change to how folders are followed.
 import sim
 import system { Disks, FakeDisk }
 import unix { FakeWatch }

@@ -1,4 +1,5 @@
-// Reads the printed reports as a user would, and checks what they say against the model disk.
+// Reads the printed reports as a user would, and checks what they say against the model disk. Its
+// rarest finds took minutes, so run it with `--for 5m` after a change to how a save is judged.
 import unix { ChangeKind }
 import ./habits { Application }
 import ./report

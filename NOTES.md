@@ -113,8 +113,8 @@ None.
   between, it counts as finished from the rename, unless that took the document's name from it.
 - A document that's closed shorter than it was may have been cut short, so it isn't called safe,
   unless it was renamed into place after its last write, or its backup is then removed. That goes for
-  a real save that shrinks the document in place too, since the events are the same. A save that leaves
-  an empty file where there were contents is uncertain.
+  a real save that shrinks the document in place too, since the events are the same, and for one whose
+  old size was never seen. A save that leaves an empty file where there were contents is uncertain.
 - Nor is a document called safe if it's closed and then written again within `--patience`, unless its
   backup was removed or the new writes are seen to start it afresh. That includes the first of two quick
   saves in place.

@@ -1,10 +1,10 @@
 // Reads the printed reports as a user would, and checks what they say against the model disk. Its
 // rarest finds took minutes, so run it with `--for 5m` after a change to how a save is judged.
 import unix { ChangeKind }
-import ./habits { Application }
+import ./habits { Application, Habit }
 import ./report
 import ./timeline { Save }
-import ./truth { Stories }
+import ./truth { Stories, Story }
 import ./world { Notice, QueueLimit, Snapshot, World }
 
 // A line of the timeline. Its time counts from the start of the watch.
@@ -158,6 +158,13 @@ fn check_reading_line(disk: World, application: Application, page: Page) {
   }
 }
 
+// Whether a watcher that lags never saw the size of what the save before left.
+fn follows_uninspected(disk: World, save: Save) -> Bool {
+  saves = disk.saves(save.document)
+  earlier = saves.last_where(it => it.rows[0].index < save.rows[0].index) else return false
+  disk.lags() and earlier.rows.last_where(row => row.name == save.document)?.size is none
+}
+
 // Each doubt is true, and a save that has one of these causes says so.
 fn check_doubts(disk: World, page: Page) {
   doubts = page.entries("Doubt").join("\n")
@@ -189,7 +196,8 @@ fn check_doubts(disk: World, page: Page) {
     })
   }
 
-  if doubts.contains("cut short") and not doubts.contains("gone too soon") {
+  knows_old_size = not doubts.contains("gone too soon") and not follows_uninspected(disk, page.save)
+  if doubts.contains("cut short") and knows_old_size {
     size = (disk.text(document, page.end) else "").size
     expect disk.between(page.start - 1, page.end)
       .any(it => (it.files.get(document)?.size else 0) > size)
@@ -224,4 +232,24 @@ test "what's printed is true" (stories: Stories, queue_limit: QueueLimit?) {
       }
     }
   }
+}
+
+test "an overwrite of a version whose size was never seen may have been cut short" {
+  story = Story {
+    habits: [
+      Habit { way: :rename, size: 1, hitch: :stalls(:past_patience), rest: :no_pause },
+      Habit { way: :truncate, size: 1 },
+    ],
+    is_new: true,
+    neighbor: :unrelated,
+    neighbor_habits: [],
+    neighbor_delay: 1,
+    turns: [:sleeps],
+    follows_one: false,
+  }
+
+  (disk, _) = truth.observe(story)
+  [_, second] = disk.saves("doc")[..] else panic("two saves")
+  expect second.misgiving == :shorter and follows_uninspected(disk, second)
+  check_doubts(disk, read_page(second))
 }
